@@ -1,0 +1,38 @@
+import test_tabs { css, open_tab }
+import server/scenarios
+import ./account { join_by_form, joined }
+import ./main { play }
+
+with scenarios
+
+test "whoever adopts a pet is its organizer, and nobody else sees it" with test_tabs {
+  play(() => {
+    (ann, bo) = (joined("ann"), joined("bo"))
+    _ = ann.send(Server.pets.adopt(Profile { name: " Biscuit " }))
+    expect ann.send(Server.pets.mine())[0].profile.name == "Biscuit"
+    tab = ann.open_tab("/")
+    expect tab.texts(css(".pet-card h2")) == ["Biscuit"] and tab.is_visible("Organizer")
+    expect bo.send(Server.pets.mine()).is_empty()
+  })
+}
+
+test "an eleventh pet is refused" {
+  play(() => {
+    ann = joined("ann")
+    adoption = Server.pets.adopt(Profile { name: "Biscuit" })
+    for _ in 0..10 { _ = ann.send(adoption) }
+    expect ann.send(adoption) fails e and e.message.starts_with("You already organize 10 pets")
+  })
+}
+
+test "a sign-out clears every tab" with test_tabs {
+  play(() => {
+    tab = open_tab("/")
+    join_by_form(tab, "ann")
+    expect tab.is_visible("Your pets")
+    other = open_tab("/")
+    other.click("Account")
+    other.click("Sign out")
+    expect tab.is_visible("Sign in") and not tab.is_visible("Your pets")
+  })
+}
