@@ -1,0 +1,17 @@
+// The things that an organizer lists for a pet to do.
+
+// An activity's kind decides how hunger sways it, and how it's drawn.
+pub table Kind | label: Str {
+  rest | "Rest"
+  play | "Play"
+  mischief | "Mischief"
+  scrounging | "Scrounging"
+}
+
+pub type ActivityName = Text
+  where not it.is_blank() and it.char_count() <= 50, "Say what it does, in up to 50 characters."
+
+// The name finishes the sentence "Biscuit is …", as "chewing slippers" does.
+pub data Activity { name: ActivityName, kind: Kind = :play }
+
+pub const max_activities = 24
