@@ -1,0 +1,29 @@
+import ../share/activity { Activity, Kind }
+
+// Rest, play, mischief and scrounging, with the ids 0 to 3.
+pub fn one_of_each() -> List<Habit> {
+  Kind.all.map(kind => Habit { id: Int(kind), activity: Activity { name: kind.name, kind } })
+}
+
+fn tickets_held(habits: [Habit], hunger: Hunger, tickets: Size) -> List<Int> {
+  winners = List.filled_by(tickets, ticket => winner(habits, hunger, ticket).id)
+  habits.map(habit => Int(winners.count(id => id == habit.id)))
+}
+
+test "hunger turns a pet from rest and play to mischief and scrounging" {
+  expect tickets_held(one_of_each(), each(0, 19), 260) == [100, 100, 40, 20]
+  expect tickets_held(one_of_each(), each(20, 49), 260) == [80, 80, 60, 40]
+  expect tickets_held(one_of_each(), each(50, 79), 300) == [60, 60, 80, 100]
+  expect tickets_held(one_of_each(), each(80, 100), 340) == [40, 40, 100, 160]
+}
+
+fn hours_of_mischief(habits: [Habit]) -> Int {
+  List.filled_by(1_000, hour => pick(habits, 0, 7, hour).id).count(id => id == 2)
+}
+
+test "a praised activity is picked more often" {
+  var habits = one_of_each()
+  expect 120 < hours_of_mischief(habits) < 190  // It has 40 tickets in 260.
+  for _ in 0..9 { habits[2] = habits[2].praised("bo") }
+  expect 450 < hours_of_mischief(habits) < 550  // It has 220 in 440.
+}

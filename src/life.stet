@@ -1,0 +1,115 @@
+// A pet's life, an hour at a time. Nothing here reads the clock or the store, so what a pet does
+// depends only on its seed and on how it has been treated.
+import ../share/activity { Activity }
+import ../share/hunger { appetite, Hunger }
+import ./choice
+import ./habit { Habit }
+
+const hunger_at_adoption = 30
+const hunger_each_hour = 3
+const hunger_per_treat = 10
+
+// One hour of the diary, as things stood when that hour began.
+pub data Entry {
+  habit_id: Int,
+  activity: Activity,
+  hunger: Hunger,
+  encouraged_by: List<Text>,
+  treat_from: Text?,
+}
+
+pub type Habits = List<Habit> where not it.is_empty()
+
+// Hours are counted from 1970. `hour` is the latest that has been worked out, and `doing`
+// is its entry.
+pub data Life {
+  seed: Int,
+  first_hour: Int,
+  hour: Int,
+  doing: Entry,
+  hunger: Hunger,
+  habits: Habits,
+  jar: List<Text> = [],  // who left each treat that's waiting, oldest first
+}
+
+pub fn Life.new(seed: Int, hour: Int, habits: Habits) -> Life {
+  hunger: Hunger = hunger_at_adoption
+  doing = entry_for(choice.pick(habits, hunger, seed, hour), hunger, none)
+  Life { seed, first_hour: hour, hour, doing, hunger, habits }
+}
+
+fn entry_for(habit: Habit, hunger: Hunger, treat_from: Text?) -> Entry {
+  encouraged_by = habit.encouragers()
+  Entry { habit_id: habit.id, activity: habit.activity, hunger, encouraged_by, treat_from }
+}
+
+pub fn Life.an_hour_later(take self) -> Life {
+  claim result.hour == @hour + 1 and result.first_hour == @first_hour and result.seed == @seed
+
+  var next = Life { ..self, hour: @hour + 1, hunger: min(100, @hunger + hunger_each_hour) }
+  is_new_day = (next.hour - next.first_hour) % 24 == 0
+  if is_new_day { next.habits = next.habits.map(habit => habit.a_day_later()) }
+  treat_from = next.raid_jar()
+  picked = choice.pick(next.habits, next.hunger, next.seed, next.hour)
+  next.doing = entry_for(picked, next.hunger, treat_from)
+  next
+}
+
+// A pet that isn't full eats the oldest treat. Returns who left it.
+fn Life.raid_jar(edit self) -> Text? {
+  if @jar.is_empty() or appetite(@hunger) is :full { return none }
+  @hunger -= hunger_per_treat
+  @jar.remove(0)
+}
+
+// Works out the hours up to and including `hour`, and returns their entries in order.
+pub fn Life.live_through(edit self, hour: Int) -> List<Entry> {
+  claim result.size == max(0, hour - old @hour) and @hour == old @hour + result.size
+  claim identical(self, watched_hourly(old self, result.size))
+  claim every i in 0..result.size { result[i] == watched_hourly(old self, i + 1).doing }
+
+  var entries = List<Entry>()
+  while @hour < hour {
+    self = @an_hour_later()
+    entries.push(@doing)
+  }
+
+  entries
+}
+
+// What becomes of a pet that's looked at every single hour.
+pub spec fn watched_hourly(life: Life, hours: Int) -> Life {
+  if hours <= 0 { life } else { watched_hourly(life, hours - 1).an_hour_later() }
+}
+
+proof fn watching_adds_up(life: Life, first: Int, more: Int) {
+  require first >= 0 and more >= 0
+  claim identical(
+    watched_hourly(watched_hourly(life, first), more),
+    watched_hourly(life, first + more),
+  )
+
+  if more > 0 { watching_adds_up(life, first, more - 1) }
+}
+
+// Looking more often never changes what the pet does. One pet is left alone until `end`, and its
+// twin is also looked at on the way. They end up the same, and so do their diaries.
+pub fn an_extra_look_changes_nothing(life: Life, look: Int, end: Int) -> Bool {
+  require look <= end
+  claim result
+
+  var alone = life, watched = life
+  whole = alone.live_through(end)
+  early = watched.live_through(look)
+  late = watched.live_through(end)
+  prove every more in 0..=late.size {
+    identical(
+      watched_hourly(watched_hourly(life, early.size), more),
+      watched_hourly(life, early.size + more),
+    )
+  } by {
+    watching_adds_up(life, early.size, more)
+  }
+
+  watched == alone and early + late == whole
+}
