@@ -1,10 +1,17 @@
-// Adopting a pet, and listing the ones that someone knows.
+// Adopting a pet, and seeing how it is.
 import calls
-import server/backend { Tx, User }
+import sha256
+import tzdata
+import server/backend { Now, Tx, User }
 import server/private_rows { Private }
+import ../share/activity { Activity }
+import ../share/hunger { Hunger }
 import ../share/profile { Profile }
 import ../share/standing { Standing }
 import ./access
+import ./activities { first_habits }
+import ./hours { hour_at, start_of }
+import ./life { Life }
 import ./state { Member, Pet, State }
 
 // Every pet's diary grows by itself, so one account can't adopt without limit.
@@ -19,15 +26,55 @@ export query mine(user: User, db: State) -> List<PetCard> {
   })
 }
 
+// How a pet is in the latest hour that has been worked out. If that's `hours_behind` the clock, the
+// page pays a visit.
+pub data Overview {
+  key id: Text,
+  profile: Profile,
+  zone: Text,
+  standing: Standing,
+  hours_behind: Int,
+  habit_id: Int,
+  activity: Activity,
+  until: Moment,
+  hunger: Hunger,
+}
+
+export query overview(user: User, db: State, now: Now, pet_id: Text) -> Overview {
+  visitor = access.visitor(db, user, pet_id, :look)
+  Pet { profile, zone, life } = visitor.pet(db)
+  Overview {
+    id: pet_id,
+    profile,
+    zone,
+    standing: visitor.standing,
+    hours_behind: max(0, hour_at(now) - life.hour),
+    habit_id: life.doing.habit_id,
+    activity: life.doing.activity,
+    until: start_of(life.hour + 1),
+    hunger: life.hunger,
+  }
+}
+
+pub data Adoption { profile: Profile, activities: List<Activity>, zone: Text }
+
 // Returns the new pet's id. Whoever adopts it is its organizer.
-export mutation adopt(user: User, edit db: State, edit tx: Tx, profile: Profile) -> Text {
+export mutation adopt(user: User, edit db: State, edit tx: Tx, adoption: Adoption) -> Text {
   organized = access.pet_ids(db, user).count(id => db.standing(id, user.id) == :organizer)
   if organized >= max_pets {
     fail calls.invalid("You already organize {organized} pets, so you can't adopt another.")
   }
 
   id = tx.new_id()
-  db.pets.insert(id, Private(id, Pet { profile: profile.trimmed() }))
+  life = Life(secret_seed(edit tx), hour_at(tx.now), first_habits(adoption.activities))
+
+  // The zone is the device's, which may be one that the server doesn't know.
+  zone: Text = if tzdata.load(adoption.zone) is none { "UTC" } else { adoption.zone }
+  db.diary.insert((id, life.hour), Private(id, life.doing))
+  db.pets.insert(id, Private(id, Pet { profile: adoption.profile.trimmed(), zone, life }))
   db.household.insert((id, user.id), Member { standing: :organizer })
   id
 }
+
+// Nobody is ever shown the seed, so nobody can work out what the pet will do next.
+fn secret_seed(edit tx: Tx) -> Int { sha256.sha256(tx.new_id()).load_le32(0) }

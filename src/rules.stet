@@ -1,6 +1,7 @@
 // The rules that State holds every change to. Each compares the rows before a change with those
 // after it.
-import ./state { State }
+import server/private_rows
+import ./state { Pet, State }
 
 pub fn has_one_organizer(before: State, after: State) -> Bool {
   after.pets.all_changes(before.pets, (pet_id, _, _) => is_organized(after, pet_id))
@@ -13,4 +14,27 @@ fn is_organized(db: State, pet_id: Str) -> Bool {
   } else {
     db.household.count_under(pet_id) == 0
   }
+}
+
+// No two entries can have the same key. So if each is for an hour of the pet's life, and there are
+// as many as it has lived, then every hour has exactly one.
+pub fn covers_every_hour(before: State, after: State) -> Bool {
+  after.pets.all_changes(before.pets, (pet_id, _, _) => has_whole_diary(after, pet_id))
+    and after.diary.all_new_values(before.diary, row => row.owner, id => has_whole_diary(after, id))
+    and after.diary.all_changes(before.diary, (key, _, entry) => match entry {
+      some(row) => row.owner == key.0
+      none => has_whole_diary(after, key.0)
+    })
+}
+
+fn has_whole_diary(db: State, pet_id: Str) -> Bool {
+  entries = db.diary.count_under(pet_id)
+  life = pet_in(db, pet_id)?.life else return entries == 0
+  in_lifetime = db.diary.all().from((pet_id, life.first_hour)).through((pet_id, life.hour)).count()
+  entries == in_lifetime and entries == life.hour - life.first_hour + 1
+}
+
+fn pet_in(db: State, pet_id: Str) -> Pet? {
+  row = try db.pets.get(pet_id)
+  row.read(private_rows.read_as(pet_id))
 }

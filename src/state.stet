@@ -6,6 +6,8 @@ import server/saved_state
 import server/store
 import ../share/profile { Profile }
 import ../share/standing { Standing }
+import ./hours { hour_at }
+import ./life { Entry, Life }
 import ./roles { Role }
 import ./rules
 
@@ -13,7 +15,8 @@ import ./rules
 pub type UserName = Text
   where not it.is_blank() and it.char_count() <= 100, "Enter a name of up to 100 characters."
 
-pub data Pet { profile: Profile }
+// `zone` is the name of the time zone that its diary is kept in.
+pub data Pet { profile: Profile, zone: Text, life: Life }
 
 pub data Member { standing: Standing }
 
@@ -37,11 +40,18 @@ pub type State {
 
   // By pet id and user id.
   pub household: store.Table<(Text, Text), Member, store.InMemory, MemberIndexes> = store.Table(),
+
+  // By pet id and hour.
+  pub diary: store.Table<(Text, Int), Private<Entry>> = store.Table(),
 }
 
 // Returns none for a stranger.
 pub fn State.standing(self, pet_id: Str, person_id: Str) -> Standing? {
   @household.get((pet_id, person_id))?.standing
+}
+
+pub fn State.save_pet(edit self, pet_id: Str, take pet: Pet) {
+  @pets.put(pet_id, Private(pet_id, pet))
 }
 
 pub State is store.Tables
@@ -67,17 +77,31 @@ pub State is saved_state.Stored {
   // This runs after every change, whichever mutation, job or sign-up made it. If a rule is broken,
   // nothing is saved. rules.stet spells each one out, and state.tests breaks each on purpose.
   fn rules(before: State, after: State, edit tx: saved_state.Tx) {
-    State { names, pets: _, household: _ } = after
+    State { names, pets: _, household: _, diary } = after
 
     only_own_name = names.all_changes(before.names, (member_id, _, _) => member_id == tx.user_id)
     tx.guard_rule(
       "only staff can set someone else's name",
       only_own_name or tx.role >= Role.staff.rank(),
     )
+
+    is_unedited = diary.all_changes(before.diary, (key, old_entry, new_entry) => {
+      old_entry is none or (new_entry is none and not after.pets.has(key.0))
+    })
+
+    tx.guard_rule("the diary is never rewritten", is_unedited)
+
+    is_past =
+      diary.all_changes(before.diary, (key, _, entry) => entry is none or key.1 <= hour_at(tx.now))
+    tx.guard_rule("the diary never runs ahead of the clock", is_past)
   }
 
   // These also run on all the stored rows when a new release starts.
   fn invariants(before: State, after: State, edit checks: saved_state.Checks) {
     checks.guard_rule("a pet has exactly one organizer", rules.has_one_organizer(before, after))
+    checks.guard_rule(
+      "the diary covers every hour exactly once",
+      rules.covers_every_hour(before, after),
+    )
   }
 }

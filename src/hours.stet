@@ -1,0 +1,21 @@
+// Hours are numbered from the start of 1970 in UTC, so no change of clocks skips or repeats one.
+// The pet's time zone only decides which day's page an hour is on.
+import time
+import zone { Zone }
+
+pub fn hour_at(moment: Moment) -> Int {
+  claim result * 3_600 <= moment.seconds() < (result + 1) * 3_600
+
+  moment.seconds().floor_div(3_600)
+}
+
+pub fn start_of(hour: Int) -> Moment { Moment.from_seconds(hour * 3_600) }
+
+// An hour belongs to the day on which it begins.
+pub fn day_of(home: Zone, hour: Int) -> time.Date { home.to_local(start_of(hour)).date }
+
+// No zone is a whole day away from UTC, so only the days on either side need to be searched.
+pub fn hours_on(home: Zone, day: time.Date) -> List<Int> {
+  earliest = hour_at(day.start_of_day()) - 24
+  List.filled_by(72, i => earliest + i).filter(hour => day_of(home, hour) == day)
+}

@@ -1,0 +1,42 @@
+// Bringing a pet up to the present. Nothing runs while nobody is there, and queries only show hours
+// that have been saved, so nobody ever reads an hour that could still turn out differently.
+import calls
+import server/backend { Tx, User }
+import server/private_rows { Private }
+import ./access { Visitor }
+import ./hours { hour_at }
+import ./state { Pet, State }
+
+// Other people's saves wait for this one, so a very long absence takes several calls.
+const max_hours_at_once = 90 * 24
+
+export mutation visit(user: User, edit db: State, edit tx: Tx, pet_id: Text) {
+  _ = catch_up(edit db, access.visitor(db, user, pet_id, :look), tx.now)
+}
+
+// Whatever changes a pet starts from this, so that it can't affect an hour that has already begun.
+pub fn present_pet(edit db: State, visitor: Visitor, now: Moment) -> Pet {
+  claim if succeeds { result.life.hour >= hour_at(now) }
+
+  pet = catch_up(edit db, visitor, now)
+  if pet.life.hour < hour_at(now) {
+    fail calls.invalid("{pet.profile.name}'s diary is still catching up. Try again in a moment.")
+  }
+
+  pet
+}
+
+fn catch_up(edit db: State, visitor: Visitor, now: Moment) -> Pet {
+  pet_id = visitor.pet_id()
+  var pet = visitor.pet(db)
+  last_saved = pet.life.hour
+  if last_saved >= hour_at(now) { return pet }
+
+  entries = pet.life.live_through(min(hour_at(now), last_saved + max_hours_at_once))
+  for i, entry in entries {
+    db.diary.insert((pet_id, last_saved + 1 + i), Private(pet_id, entry))
+  }
+
+  db.save_pet(pet_id, pet)
+  pet
+}
