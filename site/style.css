@@ -1,7 +1,17 @@
 @import "stet/look";
 
-/* The build works out the page's colors from this one. `stet doc PAGE-PARTS.look` has the other settings, and the classes. */
+/* The build works out the page's colors from this one. */
 @palette { color: #c2502a; gray: warm }
+
+:root {
+  --radius: 0.75rem;
+  --font-size: 15px;
+  --font-heading: "Iowan Old Style", "Palatino Linotype", Georgia, serif;
+  --background: light-dark(#fdf9f3, #171412);
+}
+
+h1, h2 { overflow-wrap: anywhere }
+h2 { font-family: var(--font-heading); font-size: 1.4rem }
 
 .sign-in { width: 100%; max-width: 24rem; margin-inline: auto }
 .signed-out { visibility: hidden }

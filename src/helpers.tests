@@ -1,7 +1,9 @@
 // What the scenes share. Each scene starts on Monday, March 1, 2027, just after 09:00 UTC.
+import test_tabs { BrowserTab, open_blank_tab }
 import server/scenarios { TestClient }
 import ../share/activity { Activity }
 import ../share/profile { Profile }
+import ./account { sign_in_by_form }
 import ./pets { Adoption, Overview }
 import ./visits
 
@@ -20,4 +22,13 @@ pub fn adopt(organizer: TestClient, activities: [Activity], zone: Str = "UTC") -
 pub fn look(person: TestClient, pet_id: Str) -> Overview {
   person.send(Server.visits.visit(pet_id))
   person.send(Server.pets.overview(pet_id))
+}
+
+// Signs someone in on a device that's in another time zone.
+pub fn open_abroad(name: Str, zone: Str, address: Str) -> BrowserTab {
+  tab = open_blank_tab(browser: zone)
+  tab.set_time_zone(zone)
+  tab.visit(address)
+  sign_in_by_form(tab, name, "a-password")
+  tab
 }

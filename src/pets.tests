@@ -1,7 +1,7 @@
 import test_tabs { css, open_tab }
 import server/scenarios
 import ./account { join_by_form, joined }
-import ./helpers { adopt, biscuit, look, napping }
+import ./helpers { adopt, biscuit, look, napping, open_abroad }
 import ./main { play }
 
 with scenarios
@@ -59,5 +59,32 @@ test "a sign-out clears every tab" with test_tabs {
     other.click("Account")
     other.click("Sign out")
     expect tab.is_visible("Sign in") and not tab.is_visible("Your pets")
+  })
+}
+
+test "someone adopts a pet with the form, and is told of a mistake first" with test_tabs {
+  play(() => {
+    ann = joined("ann")
+    tab = open_abroad("ann", "Asia/Tokyo", "/")
+    tab.click("Adopt a pet")
+    tab.type("Name", "Ember")
+    tab.click("Dragon")
+    tab.click("Mint")
+    for number in reverse 2..=6 { tab.click("Remove activity {number}") }
+    tab.click("Add another")
+    tab.type("Activity 2", "napping")
+    tab.click("Bring it home")
+    expect tab.is_visible("“napping” is already on the list.")
+
+    tab.type("Activity 2", "singeing curtains")
+    tab.type("Kind of activity 2", "Mischief")
+    tab.click("Remove activity 1")
+    tab.click("Bring it home")
+    pet = look(ann, ann.send(Server.pets.mine())[0].id)
+    expect tab.address() == "/pets/{pet.id}" and pet.zone == "Asia/Tokyo"
+    expect pet.profile == Profile { name: "Ember", species: :dragon, coat: :mint }
+    expect pet.activity == Activity { name: "singeing curtains", kind: :mischief }
+    tab.visit("/")
+    expect tab.count(css(".pet-card .coat-mint[data-species=dragon]")) == 1
   })
 }

@@ -2,24 +2,27 @@
 // import that file here.
 import calls { CallError }
 import site
-import ./layout { NarrowLayout }
 import ./account_screen
-import ./pets_screen
+import ./adopt_screen
+import ./layout { Layout }
 import ./people_screen
+import ./pets_screen
 import ./reset_screens
-import ./sign_in { SignInForm }
+import ./welcome { Welcome }
 
 // The page's settings, which an ordinary app leaves as they are.
 const config = site.Config {}
 
 // This takes a screen's place if there's no such address, or if a query that the screen awaits is
 // refused.
-view ErrorPage(error: CallError) at else in NarrowLayout {
-  // If a session has just ended, the layout is already offering a sign-in.
-  if error.kind is :signed_out and not Server.session_ended {
-    <SignInForm/>
-  } else {
-    <h1>{error.message}</h1>
-    <a href="/">"Go to your pets"</a>
-  }
+view ErrorPage(error: CallError) at else in Layout {
+  <main class="flow narrow">
+    // If a session has just ended, the layout is already offering a sign-in.
+    if error.kind is :signed_out and not Server.session_ended {
+      <Welcome/>
+    } else {
+      <h1>{error.message}</h1>
+      <a href="/">"Go to your pets"</a>
+    }
+  </main>
 }

@@ -1,0 +1,73 @@
+// Naming a new pet, and listing what it can do.
+import editing { Draft }
+import icons { Icon }
+import locale
+import router
+import ../../share/activity { Activity, max_activities }
+import ../../share/profile { Profile }
+import ../../src/pets { Adoption }
+import ./kinds { KindOptions, kinds_hint }
+import ./layout { HomeLayout }
+import ./profile_fields { ProfileFields }
+
+data Line { key id: Int, activity: Activity }
+data Papers { profile: Profile, lines: List<Line> = suggestions }
+
+const suggestions: List<Line> = [
+  Line { id: 1, activity: Activity { name: "napping", kind: :rest } },
+  Line { id: 2, activity: Activity { name: "gazing out of the window", kind: :rest } },
+  Line { id: 3, activity: Activity { name: "chasing a ball", kind: :play } },
+  Line { id: 4, activity: Activity { name: "chewing slippers", kind: :mischief } },
+  Line { id: 5, activity: Activity { name: "digging up the fern", kind: :mischief } },
+  Line { id: 6, activity: Activity { name: "begging for scraps", kind: :scrounging } },
+]
+
+view AdoptScreen() at "/adopt" in HomeLayout {
+  var draft = Draft<Papers>.blank()
+
+  fn adopt(papers: Papers) {
+    activities = papers.lines.map(line => line.activity)
+    zone = locale.zone_name() else "UTC"
+    id = await Server.pets.adopt(Adoption { profile: papers.profile, activities, zone })
+    router.push("/pets/{id}")
+  }
+
+  <title>"Adopt a pet"</title>
+  <form class="papers" edits={edit @draft} key={1} on.submit={await adopt(form)}>
+    <hgroup>
+      <h1>"Adopt a pet"</h1>
+      <p>"You'll be its organizer, and can change all of this later."</p>
+    </hgroup>
+    <div class="card"><ProfileFields profile={edit @draft.profile}/></div>
+    <div class="card stack">
+      <hgroup>
+        <h2>"What can it spend an hour doing?"</h2>
+        <p>{kinds_hint}</p>
+      </hgroup>
+      for i, _line in @draft.lines {
+        <LineFields
+          number={i + 1}
+          activity={edit @draft.lines[i].activity}
+          on.remove={_ = @draft.lines.remove(i)}
+        />
+      }
+      if @draft.lines.size < max_activities {
+        <button type="button" on.click={@draft.lines.add().id.set(Random.below(1 << 50))}>
+          <Icon name={icons.plus}/>
+          "Add another"
+        </button>
+      }
+    </div>
+    <footer><button class="primary">"Bring it home"</button></footer>
+  </form>
+}
+
+view LineFields(number: Int, edit activity: Draft<Activity>, on.remove) {
+  <div class="line">
+    <div><input aria-label="Activity {number}" value={edit @activity.name} autocapitalize="none" required/></div>
+    <select aria-label="Kind of activity {number}" value={edit @activity.kind}><KindOptions/></select>
+    <button type="button" class="ghost icon" aria-label="Remove activity {number}" on.click={on.remove()}>
+      <Icon name={icons.x}/>
+    </button>
+  </div>
+}
