@@ -13,6 +13,17 @@
 h1, h2 { overflow-wrap: anywhere }
 h2 { font-family: var(--font-heading); font-size: 1.4rem }
 
+/* Each kind of activity has the same color wherever it appears. */
+.kind-rest { --kind: #8d97dc }
+.kind-play { --kind: #43a68d }
+.kind-mischief { --kind: #d9503c }
+.kind-scrounging { --kind: #e8b33f }
+
+.tinted {
+  background: color-mix(in srgb, var(--kind) 18%, var(--card));
+  color: color-mix(in srgb, var(--kind) 50%, var(--foreground));
+}
+
 .sign-in { width: 100%; max-width: 24rem; margin-inline: auto }
 .signed-out { visibility: hidden }
 .sign-in-again { width: 26rem; border: 0; background: none; box-shadow: none }

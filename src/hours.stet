@@ -1,6 +1,7 @@
 // Hours are numbered from the start of 1970 in UTC, so no change of clocks skips or repeats one.
 // The pet's time zone only decides which day's page an hour is on.
 import time
+import tzdata
 import zone { Zone }
 
 pub fn hour_at(moment: Moment) -> Int {
@@ -10,6 +11,10 @@ pub fn hour_at(moment: Moment) -> Int {
 }
 
 pub fn start_of(hour: Int) -> Moment { Moment.from_seconds(hour * 3_600) }
+
+pub fn zone_named(name: Str) -> Zone { tzdata.load(name) else panic("only known zones are saved") }
+
+pub fn is_night(home: Zone, now: Moment) -> Bool { home.to_local(now).time.hour is not 7..=19 }
 
 // An hour belongs to the day on which it begins.
 pub fn day_of(home: Zone, hour: Int) -> time.Date { home.to_local(start_of(hour)).date }

@@ -1,7 +1,5 @@
-import tzdata
-
 fn hours_in(zone_name: Str, day: Str) -> List<Int> {
-  hours_on(tzdata.load(zone_name) else never, time.Date.parse(day) else never)
+  hours_on(zone_named(zone_name), time.Date.parse(day) else never)
 }
 
 test "a day has 23 or 25 hours when the clocks change" {
@@ -13,7 +11,7 @@ test "a day has 23 or 25 hours when the clocks change" {
 test "a year's days have each of its hours exactly once" {
   name =
     each("UTC", "Asia/Kolkata", "Australia/Lord_Howe", "America/Santiago", "Pacific/Kiritimati")
-  home = tzdata.load(name) else never
+  home = zone_named(name)
   new_year = time.Date.parse("2027-01-01") else never
   var hours = List<Int>()
   for days in 0..365 {

@@ -38,6 +38,7 @@ pub data Overview {
   activity: Activity,
   until: Moment,
   hunger: Hunger,
+  is_night: Bool,
 }
 
 export query overview(user: User, db: State, now: Now, pet_id: Text) -> Overview {
@@ -53,6 +54,7 @@ export query overview(user: User, db: State, now: Now, pet_id: Text) -> Overview
     activity: life.doing.activity,
     until: start_of(life.hour + 1),
     hunger: life.hunger,
+    is_night: hours.is_night(hours.zone_named(zone), now),
   }
 }
 

@@ -4,6 +4,7 @@ import calls { CallError }
 import site
 import ./account_screen
 import ./adopt_screen
+import ./home_screen
 import ./layout { Layout }
 import ./people_screen
 import ./pets_screen

@@ -1,0 +1,9 @@
+.now { display: grid; padding: 0; overflow: hidden }
+.details { --gap: 0.75rem; align-content: center; justify-content: center; min-width: 0; padding: 1.25rem }
+.hunger { display: flex; gap: 0.75rem; align-items: center; white-space: nowrap }
+.hunger meter { flex: 1; min-width: 0 }
+
+@media (min-width: 56rem) {
+  .now { grid-template-columns: 1fr 1fr }
+  .details { padding: 1.5rem 2rem }
+}

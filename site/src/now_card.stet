@@ -1,0 +1,34 @@
+// What the pet is doing at this moment.
+import locale
+import ../../share/hunger { appetite, Hunger }
+import ../../src/pets { Overview }
+import ./kinds { KindBadge }
+import ./room { Room }
+
+pub view NowCard(pet: Overview) {
+  <div class="card now">
+    <div><Room pet={pet}/></div>
+    <div class="stack details">
+      // At the turn of an hour the pet is behind for an instant, which isn't worth a flicker.
+      if pet.hours_behind > 1 {
+        <h1>"What has {pet.profile.name} been up to?"</h1>
+        <p role="status">"Working out the last {pet.hours_behind.with_commas()} hours…"</p>
+      } else {
+        <h1>"{pet.profile.name} is {pet.activity.name}"</h1>
+        <p class="row">
+          <KindBadge kind={pet.activity.kind}/>
+          <span class="muted">"until {locale.moment_time(pet.until)} your time"</span>
+        </p>
+        <HungerMeter hunger={pet.hunger}/>
+      }
+    </div>
+  </div>
+}
+
+view HungerMeter(hunger: Hunger) {
+  <div class="hunger">
+    <strong>{appetite(hunger).label}</strong>
+    <meter aria-label="Hunger" min="0" max="100" low="49" high="79" optimum="0" value={hunger}></meter>
+    <span class="muted">"Hunger {hunger}%"</span>
+  </div>
+}
