@@ -3,8 +3,9 @@
 import calls
 import server/backend { User }
 import server/private_rows { Private, Reader }
+import ../share/profile { Profile }
 import ../share/standing { Right, Standing }
-import ./state { Pet, State }
+import ./state { Invitation, invitation_id, Pet, State }
 
 // Someone who belongs to a pet's household. Only `visitor` makes one.
 pub check Visitor { reader: Reader, pub readonly id: Text, pub readonly standing: Standing }
@@ -33,9 +34,36 @@ pub fn pet_ids(db: State, user: User) -> List<Text> {
 pub fn Visitor.pet_id(self) -> Str { @reader.owner }
 
 pub fn Visitor.pet(self, db: State) -> Pet {
-  @open(db.pets.get(@pet_id()) else panic("a household has a pet"))
+  open(db.pets.get(@pet_id()) else panic("a household has a pet"), @reader)
 }
 
-fn Visitor.open<T: Copy + Owned>(self, row: Private<T>) -> T {
-  row.read(@reader) else panic("a pet's rows belong to it")
+// A code would let someone in, so only the organizer sees these.
+pub fn Visitor.invitations(self, db: State) -> List<Invitation> {
+  claim if @standing is not :organizer { result.is_empty() }
+
+  if not @standing.may(:organize) { return [] }
+  db.invitations.all_with_key(it => it.pet, @pet_id()).map(row => open(row.value(), @reader))
+}
+
+// What an invitation's code shows of a household to someone who isn't in it yet.
+pub data Offer { pet_id: Text, profile: Profile, organizer_id: Text, standing: Standing }
+
+pub fn offer(db: State, code: Str, now: Moment) -> Offer {
+  claim if succeeds { db.invitations.row(invitation_id(code))?.owner == result.pet_id }
+
+  row = db.invitations.get(invitation_id(code))
+    else fail calls.not_found("It has been used or withdrawn, or part of its link is missing.")
+  reader = private_rows.read_as(row.owner)
+  invitation = open(row, reader)
+  if now >= invitation.expires {
+    fail calls.not_found("It has expired. Ask the organizer for a new one.")
+  }
+
+  pet = open(db.pets.get(row.owner) else panic("an invitation has a pet"), reader)
+  (_, organizer_id) = db.household.all_with_key(it => it.organizer_of, row.owner).keys()[0]
+  Offer { pet_id: row.owner, profile: pet.profile, organizer_id, standing: invitation.standing }
+}
+
+fn open<T: Copy + Owned>(row: Private<T>, reader: Reader) -> T {
+  row.read(reader) else panic("a pet's rows belong to it")
 }

@@ -3,7 +3,9 @@ import test_tabs { BrowserTab, open_blank_tab }
 import server/scenarios { TestClient }
 import ../share/activity { Activity }
 import ../share/profile { Profile }
-import ./account { sign_in_by_form }
+import ../share/standing { Standing }
+import ./account { joined, sign_in_by_form }
+import ./invitations { OpenInvitation }
 import ./pets { Adoption, Overview }
 import ./visits
 
@@ -16,6 +18,27 @@ pub fn biscuit(activities: [Activity], zone: Str = "UTC") -> Adoption {
 
 pub fn adopt(organizer: TestClient, activities: [Activity], zone: Str = "UTC") -> Text {
   organizer.send(Server.pets.adopt(biscuit(activities, zone)))
+}
+
+pub fn invitation_for(organizer: TestClient, pet_id: Str, name: Str, standing: Standing) -> OpenInvitation {
+  organizer.send(Server.invitations.invite(pet_id, name, standing))
+  organizer.send(Server.invitations.list(pet_id)).first_where(it => it.name == name) else never
+}
+
+pub fn let_in(organizer: TestClient, pet_id: Str, name: Str, standing: Standing) -> TestClient {
+  newcomer = joined(name)
+  code = invitation_for(organizer, pet_id, name, standing).code
+  _ = newcomer.send(Server.invitations.accept(code))
+  newcomer
+}
+
+// Ann organizes the pet that has this id. Bo is family, and Gus is a guest.
+pub data Home { id: Text, ann: TestClient, bo: TestClient, gus: TestClient }
+
+pub fn household(activities: [Activity]) -> Home {
+  ann = joined("ann")
+  id = adopt(ann, activities)
+  Home { id, ann, bo: let_in(ann, id, "bo", :family), gus: let_in(ann, id, "gus", :guest) }
 }
 
 // Visits the pet, as opening its page would.

@@ -17,8 +17,8 @@ import ./people
 import ./routes
 import ./state { database }
 
-// Only a member of its household, or a rule, can look inside a pet's rows.
-claim never uses private_rows.read_as except [access.visitor, state.State.invariants]
+// A pet's rows are only opened for a member of its household, for an invitation, or for a rule.
+claim never uses private_rows.read_as except [access.visitor, access.offer, state.State.rules, state.State.invariants]
 
 fn main() {
   system.private_file_modes()  // so that this machine's other users can't read what it saves

@@ -1,6 +1,7 @@
 // The rules that State holds every change to. Each compares the rows before a change with those
 // after it.
 import server/private_rows
+import ../share/standing { Standing }
 import ./state { Pet, State }
 
 pub fn has_one_organizer(before: State, after: State) -> Bool {
@@ -14,6 +15,38 @@ fn is_organized(db: State, pet_id: Str) -> Bool {
   } else {
     db.household.count_under(pet_id) == 0
   }
+}
+
+// Whoever adopts a pet needs no invitation.
+pub fn newcomers_were_invited(before: State, after: State, user_id: Str, now: Moment) -> Bool {
+  after.household.all_changes(before.household, (key, old_member, new_member) => {
+    (pet_id, person_id) = key
+    member = new_member else return true
+    if old_member is not none { return true }
+    person_id == user_id
+      and (not before.pets.has(pet_id) or uses_invitation(before, after, pet_id, member.standing, now))
+  })
+}
+
+fn uses_invitation(before: State, after: State, pet_id: Str, standing: Standing, now: Moment) -> Bool {
+  uses_none = after.invitations.all_changes(before.invitations, (_, old_row, new_row) => {
+    row = old_row else return true
+    invitation = row.read(private_rows.read_as(pet_id)) else return true
+    new_row is not none or invitation.standing != standing or now >= invitation.expires
+  })
+
+  not uses_none
+}
+
+pub fn only_organizer_changes_standings(before: State, after: State, user_id: Str) -> Bool {
+  after.household.all_changes(before.household, (key, old_member, new_member) => {
+    (pet_id, person_id) = key
+    is_leaving = person_id == user_id and new_member is none
+    old_member is none
+      or old_member?.standing == new_member?.standing
+      or is_leaving
+      or before.standing(pet_id, user_id) == :organizer
+  })
 }
 
 // No two entries can have the same key. So if each is for an hour of the pet's life, and there are

@@ -1,5 +1,7 @@
 // What the server saves, and the rules that it follows. Rows are held in memory, and each change is
 // synced to a log on disk before the reply is sent.
+import codec
+import sha256
 import server/members
 import server/private_rows { Private }
 import server/saved_state
@@ -30,6 +32,18 @@ pub MemberIndexes is store.Indexes<(Text, Text), Member> {
   }
 }
 
+// `name` only reminds the organizer whom it's for. Whoever has the code can accept it.
+pub data Invitation { code: Text, name: UserName, standing: Standing, expires: Moment }
+
+// A table's keys aren't private, so an invitation is filed under the hash of its code.
+pub fn invitation_id(code: Str) -> Text { codec.hex(sha256.sha256(code)) }
+
+pub data InvitationIndexes { pet: store.Index<Text> }
+
+pub InvitationIndexes is store.Indexes<Text, Private<Invitation>> {
+  fn add_keys(edit self, _id: Text, row: Private<Invitation>) { @pet.add(row.owner) }
+}
+
 // The owner of each Private row is its pet's id. access.stet says who may look inside.
 pub type State {
   // By user id. Show these to others, and not email addresses.
@@ -40,6 +54,10 @@ pub type State {
 
   // By pet id and user id.
   pub household: store.Table<(Text, Text), Member, store.InMemory, MemberIndexes> = store.Table(),
+
+  // By `invitation_id`.
+  pub invitations: store.Table<Text, Private<Invitation>, store.InMemory, InvitationIndexes> =
+    store.Table(),
 
   // By pet id and hour.
   pub diary: store.Table<(Text, Int), Private<Entry>> = store.Table(),
@@ -77,13 +95,26 @@ pub State is saved_state.Stored {
   // This runs after every change, whichever mutation, job or sign-up made it. If a rule is broken,
   // nothing is saved. rules.stet spells each one out, and state.tests breaks each on purpose.
   fn rules(before: State, after: State, edit tx: saved_state.Tx) {
-    State { names, pets: _, household: _, diary } = after
+    State { names, pets: _, household: _, invitations, diary } = after
 
     only_own_name = names.all_changes(before.names, (member_id, _, _) => member_id == tx.user_id)
     tx.guard_rule(
       "only staff can set someone else's name",
       only_own_name or tx.role >= Role.staff.rank(),
     )
+
+    is_by_organizer = invitations.all_changes(before.invitations, (_, _, invitation) => {
+      row = invitation else return true
+      before.standing(row.owner, tx.user_id) == :organizer
+    })
+
+    tx.guard_rule("only the organizer invites people", is_by_organizer)
+
+    was_invited = rules.newcomers_were_invited(before, after, tx.user_id, tx.now)
+    tx.guard_rule("nobody joins without using up an invitation", was_invited)
+
+    keeps_standings = rules.only_organizer_changes_standings(before, after, tx.user_id)
+    tx.guard_rule("only the organizer changes a role, or removes someone else", keeps_standings)
 
     is_unedited = diary.all_changes(before.diary, (key, old_entry, new_entry) => {
       old_entry is none or (new_entry is none and not after.pets.has(key.0))

@@ -11,6 +11,8 @@ fn sample() -> State {
   seat(edit db, "ann", :organizer)
   seat(edit db, "bo", :family)
   seat(edit db, "gus", :guest)
+  invite(edit db, "open", 1_003)
+  invite(edit db, "expired", 1_002)
   db
 }
 
@@ -24,6 +26,11 @@ fn age(edit db: State, hour: Int, written: [Int]) {
   _ = pet.life.live_through(hour)
   for at in written { db.diary.put(("p", at), Private("p", pet.life.doing)) }
   db.save_pet("p", pet)
+}
+
+fn invite(edit db: State, id: Str, expiry_hour: Int) {
+  invitation = Invitation { code: id, name: "Cy", standing: :guest, expires: start_of(expiry_hour) }
+  db.invitations.put(id, Private("p", invitation))
 }
 
 fn seat(edit db: State, person_id: Str, standing: Standing) {
@@ -51,6 +58,33 @@ test "a pet has exactly one organizer" {
   expect broken_by("ann", db => seat(edit db, "bo", :organizer)) == rule
   expect broken_by("ann", db => seat(edit db, "ann", :family)) == rule
   expect broken_by("ann", db => db.household.remove(("p", "ann"))) == rule
+}
+
+test "only the organizer invites people" {
+  expect broken_by("ann", db => invite(edit db, "new", 2_000)) == ""
+  expect broken_by(each("bo", "gus", "mal"), db => invite(edit db, each("new", "expired"), 2_000))
+    == "only the organizer invites people"
+}
+
+fn let_cy_in(edit db: State, invitation: Str, standing: Standing) {
+  db.invitations.remove(invitation)
+  seat(edit db, "cy", standing)
+}
+
+test "nobody joins without using up an invitation" {
+  rule = "nobody joins without using up an invitation"
+  expect broken_by("cy", db => let_cy_in(edit db, "open", :guest)) == ""
+  expect broken_by("cy", db => let_cy_in(edit db, "open", :family)) == rule
+  expect broken_by("cy", db => let_cy_in(edit db, each("expired", "made up"), :guest)) == rule
+  expect broken_by("ann", db => let_cy_in(edit db, "open", :guest)) == rule
+}
+
+test "only the organizer changes a role, or removes someone else" {
+  rule = "only the organizer changes a role, or removes someone else"
+  expect broken_by("ann", db => seat(edit db, "gus", :family)) == ""
+  expect broken_by(each("bo", "gus"), db => seat(edit db, "gus", :family)) == rule
+  expect broken_by(each("ann", "gus"), db => db.household.remove(("p", "gus"))) == ""
+  expect broken_by("bo", db => db.household.remove(("p", "gus"))) == rule
 }
 
 test "the diary covers every hour exactly once" {

@@ -1,0 +1,90 @@
+import tasks
+import test_tabs { css, open_tab }
+import server/scenarios { wait }
+import ./account { join_by_form, joined, signed_in }
+import ./helpers { adopt, household, invitation_for, look, napping }
+import ./main { play }
+import ./pets
+
+with scenarios
+
+test "a newcomer follows a link, creates an account and meets the pet" with test_tabs {
+  play(() => {
+    ann = joined("ann")
+    id = adopt(ann, [napping])
+    link = "/join#{invitation_for(ann, id, "Gus", :guest).code}"
+    tab = open_tab(link)
+    expect tab.texts(css("h1")) == ["ann invites you to meet Biscuit"]
+    join_by_form(tab, "gus")
+    tab.click("Accept the invitation")
+    expect tab.address() == "/pets/{id}" and tab.is_visible("Biscuit is napping")
+    expect look(signed_in("gus"), id).standing is :guest
+
+    expect joined("mal").open_tab(link).is_visible("This invitation can't be opened")
+  })
+}
+
+test "of three people who use one link at once, just one gets in" {
+  play(() => {
+    simulate(only: [], () => {
+      ann = joined("ann")
+      code = invitation_for(ann, adopt(ann, [napping]), "Bo", :family).code
+      people = ["bo", "cy", "di"].map(name => joined(name))
+      _ = tasks.map_index(3, i => people[i].post_call(Server.invitations.accept(code)))
+      expect people.map(person => person.send(Server.pets.mine()).size).sorted() == [0, 0, 1]
+    })
+  })
+}
+
+test "a link stops working when it's withdrawn, or after 14 days" {
+  play(() => {
+    (ann, bo) = (joined("ann"), joined("bo"))
+    id = adopt(ann, [napping])
+    (first, second) =
+      (invitation_for(ann, id, "Bo", :family), invitation_for(ann, id, "Cy", :guest))
+    ann.send(Server.invitations.withdraw(id, first.id))
+    expect bo.send(Server.invitations.accept(first.code)) fails e and e.kind is :not_found
+
+    wait(24h * 14 - 1m)
+    expect signed_in("bo").send(Server.invitations.greeting(second.code)).organizer == "ann"
+    wait(1m)
+    expect signed_in("bo").send(Server.invitations.accept(second.code)) fails e
+      and e.message == "It has expired. Ask the organizer for a new one."
+  })
+}
+
+test "a member who opens a link keeps their standing, and doesn't use it up" {
+  play(() => {
+    home = household([napping])
+    code = invitation_for(home.ann, home.id, "Cy", :family).code
+    for member in [home.ann, home.gus] { _ = member.send(Server.invitations.accept(code)) }
+    expect look(home.ann, home.id).standing is :organizer
+    expect look(home.gus, home.id).standing is :guest
+    expect joined("cy").send(Server.invitations.accept(code)) == home.id
+  })
+}
+
+test "only the organizer makes, sees or withdraws invitations" {
+  play(() => {
+    home = household([napping])
+    open = invitation_for(home.ann, home.id, "Cy", :family)
+    for member in [home.bo, home.gus] {
+      expect member.send(Server.invitations.list(home.id)).is_empty()
+      expect invitation_for(member, home.id, "Di", :guest) fails e and e.kind is :forbidden
+      expect member.send(Server.invitations.withdraw(home.id, open.id)) fails e
+        and e.kind is :forbidden
+      expect member.send(Server.invitations.withdraw(adopt(member, [napping]), open.id)) fails e
+        and e.kind is :not_found
+    }
+  })
+}
+
+test "nobody is invited as a second organizer, or as a 41st member" {
+  play(() => {
+    home = household([napping])
+    expect invitation_for(home.ann, home.id, "Cy", :organizer) fails e and e.kind is :invalid
+    for n in 4..=40 { _ = invitation_for(home.ann, home.id, "Guest {n}", :guest) }
+    expect invitation_for(home.ann, home.id, "Cy", :guest) fails e
+      and e.message.contains("room for 40")
+  })
+}
