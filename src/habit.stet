@@ -19,8 +19,11 @@ pub data Habit {
   credits: List<Credit> = [],
 }
 
+// Claims use this in place of `strength`, since its sum can't overflow.
+pub spec fn Habit.exact_strength(self) -> Int { @instinct + @credits.sum(credit => credit.points) }
+
 pub fn Habit.strength(self) -> Int {
-  claim result >= 1
+  claim result == @exact_strength() and result >= 1
 
   @instinct + @credits.sum(credit => credit.points)
 }
@@ -31,7 +34,7 @@ pub fn Habit.encouragers(self) -> List<Text> {
 }
 
 pub fn Habit.praised(self, person_id: Str) -> Habit {
-  claim result.strength() == @strength() + 10
+  claim result.exact_strength() == @exact_strength() + 10
   claim result.id == @id and result.activity == @activity
 
   var habit = self
@@ -45,7 +48,7 @@ pub fn Habit.praised(self, person_id: Str) -> Habit {
 
 // A scolding takes a quarter from the instinct, and from everyone's praise.
 pub fn Habit.scolded(self) -> Habit {
-  claim result.strength() < @strength() or result.strength() == 1
+  claim result.exact_strength() < @exact_strength() or result.exact_strength() == 1
 
   Habit { ..self, instinct: max(1, @instinct * 3 / 4), credits: shrunk(@credits, 75) }
 }

@@ -29,7 +29,8 @@ pub data Life {
   doing: Entry,
   hunger: Hunger,
   habits: Habits,
-  jar: List<Text> = [],  // who left each treat that's waiting, oldest first
+  jar: List<Text> = [],        // who left each treat that's waiting, oldest first
+  judged_by: List<Text> = [],  // who has praised or scolded it in this hour
 }
 
 pub fn Life.new(seed: Int, hour: Int, habits: Habits) -> Life {
@@ -47,6 +48,7 @@ pub fn Life.an_hour_later(take self) -> Life {
   claim result.hour == @hour + 1 and result.first_hour == @first_hour and result.seed == @seed
 
   var next = Life { ..self, hour: @hour + 1, hunger: min(100, @hunger + hunger_each_hour) }
+  next.judged_by.clear()
   is_new_day = (next.hour - next.first_hour) % 24 == 0
   if is_new_day { next.habits = next.habits.map(habit => habit.a_day_later()) }
   treat_from = next.raid_jar()

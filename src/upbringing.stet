@@ -1,0 +1,65 @@
+// What each act does to a pet, and when it's refused.
+import ../share/act { Act }
+import ../share/hunger { appetite }
+import ./life { Life }
+
+pub const max_treats_each = 3
+
+pub type Obstacle = already_judged | off_the_list | full | jar_full
+
+// Returns what stands in the way of this act, or none if nothing does.
+pub fn obstacle(life: Life, person_id: Str, act: Act) -> Obstacle? {
+  match act {
+    :praise | :scolding if life.judged_by.has(person_id) => :already_judged
+    :praise | :scolding if present_habit(life) is none => :off_the_list
+    :meal if appetite(life.hunger) is :full => :full
+    :treat if life.jar.count(giver => giver == person_id) >= max_treats_each => :jar_full
+    else => none
+  }
+}
+
+// The position of the habit that the pet is acting on, unless that has just been removed.
+fn present_habit(life: Life) -> Size? {
+  life.habits.find_where(habit => habit.id == life.doing.habit_id)
+}
+
+pub fn apply(edit life: Life, person_id: Str, act: Act) {
+  // A refusal changes nothing, and no act changes the hour that's under way.
+  claim fails == (obstacle(old life, person_id, act) is not none)
+  claim if fails { identical(life, old life) }
+  claim life.hour == old life.hour and life.doing == old life.doing
+
+  // Praise strengthens what the pet is doing.
+  claim if succeeds and act is :praise {
+    any i, habit in old life.habits {
+      habit.id == life.doing.habit_id
+        and life.habits[i].exact_strength() == habit.exact_strength() + 10
+    }
+  }
+
+  // No other habit changes, and food teaches nothing.
+  claim life.habits.size == old life.habits.size
+  claim every i, habit in old life.habits {
+    if habit.id != life.doing.habit_id or act is :meal | :treat { life.habits[i] == habit }
+  }
+
+  // A scolding never encourages anything.
+  claim if act is :scolding {
+    every i, habit in old life.habits { life.habits[i].exact_strength() <= habit.exact_strength() }
+  }
+
+  // All that a treat does is wait in the jar.
+  claim if act is :treat { identical(life, Life { ..old life, jar: life.jar }) }
+
+  if obstacle(life, person_id, act) is some(reason) { fail reason }
+  match act {
+    :meal => life.hunger = 0
+    :treat => life.jar.push(person_id)
+    :praise | :scolding => {
+      at = present_habit(life) else panic("that would be an obstacle")
+      habit = life.habits[at]
+      life.habits[at] = if act is :praise { habit.praised(person_id) } else { habit.scolded() }
+      life.judged_by.push(person_id)
+    }
+  }
+}
