@@ -7,3 +7,6 @@ pub table Act | right: Right {
   meal | :raise
   treat | :leave_treats
 }
+
+// A few words that go in the diary along with an act. They may be empty.
+pub type Note = Text where it.char_count() <= 140, "Keep the note to 140 characters."

@@ -1,10 +1,12 @@
 // What the scenes share. Each scene starts on Monday, March 1, 2027, just after 09:00 UTC.
 import test_tabs { BrowserTab, open_blank_tab }
 import server/scenarios { TestClient }
+import ../share/act { Act }
 import ../share/activity { Activity }
 import ../share/profile { Profile }
 import ../share/standing { Standing }
 import ./account { joined, sign_in_by_form }
+import ./care
 import ./invitations { OpenInvitation }
 import ./pets { Adoption, Overview }
 import ./visits
@@ -45,6 +47,10 @@ pub fn household(activities: [Activity]) -> Home {
 pub fn look(person: TestClient, pet_id: Str) -> Overview {
   person.send(Server.visits.visit(pet_id))
   person.send(Server.pets.overview(pet_id))
+}
+
+pub fn care_for(person: TestClient, pet_id: Str, act: Act, note: Str = "") {
+  person.send(Server.care.give(pet_id, act, look(person, pet_id).habit_id, note))
 }
 
 // Signs someone in on a device that's in another time zone.

@@ -38,6 +38,7 @@ pub data Overview {
   activity: Activity,
   until: Moment,
   hunger: Hunger,
+  treats: Int,
   is_night: Bool,
 }
 
@@ -54,6 +55,7 @@ export query overview(user: User, db: State, now: Now, pet_id: Text) -> Overview
     activity: life.doing.activity,
     until: start_of(life.hour + 1),
     hunger: life.hunger,
+    treats: life.jar.size,
     is_night: hours.is_night(hours.zone_named(zone), now),
   }
 }

@@ -6,6 +6,7 @@ import server/members
 import server/private_rows { Private }
 import server/saved_state
 import server/store
+import ../share/act { Act, Note }
 import ../share/profile { Profile }
 import ../share/standing { Standing }
 import ./hours { hour_at }
@@ -44,6 +45,9 @@ pub InvitationIndexes is store.Indexes<Text, Private<Invitation>> {
   fn add_keys(edit self, _id: Text, row: Private<Invitation>) { @pet.add(row.owner) }
 }
 
+// Something that a person did for a pet.
+pub data Deed { person_id: Text, act: Act, note: Note }
+
 // The owner of each Private row is its pet's id. access.stet says who may look inside.
 pub type State {
   // By user id. Show these to others, and not email addresses.
@@ -61,6 +65,9 @@ pub type State {
 
   // By pet id and hour.
   pub diary: store.Table<(Text, Int), Private<Entry>> = store.Table(),
+
+  // By pet id, hour and an id that puts them in order.
+  pub deeds: store.Table<(Text, Int, Text), Private<Deed>> = store.Table(),
 }
 
 // Returns none for a stranger.
@@ -95,7 +102,7 @@ pub State is saved_state.Stored {
   // This runs after every change, whichever mutation, job or sign-up made it. If a rule is broken,
   // nothing is saved. rules.stet spells each one out, and state.tests breaks each on purpose.
   fn rules(before: State, after: State, edit tx: saved_state.Tx) {
-    State { names, pets: _, household: _, invitations, diary } = after
+    State { names, pets: _, household: _, invitations, diary, deeds } = after
 
     only_own_name = names.all_changes(before.names, (member_id, _, _) => member_id == tx.user_id)
     tx.guard_rule(
@@ -120,7 +127,11 @@ pub State is saved_state.Stored {
       old_entry is none or (new_entry is none and not after.pets.has(key.0))
     })
 
-    tx.guard_rule("the diary is never rewritten", is_unedited)
+    deeds_stand = deeds.all_changes(before.deeds, (key, old_deed, new_deed) => {
+      old_deed is none or (new_deed is none and not after.pets.has(key.0))
+    })
+
+    tx.guard_rule("the diary is never rewritten", is_unedited and deeds_stand)
 
     is_past =
       diary.all_changes(before.diary, (key, _, entry) => entry is none or key.1 <= hour_at(tx.now))

@@ -11,6 +11,7 @@ fn sample() -> State {
   seat(edit db, "ann", :organizer)
   seat(edit db, "bo", :family)
   seat(edit db, "gus", :guest)
+  record(edit db, "first", "bo", :praise)
   invite(edit db, "open", 1_003)
   invite(edit db, "expired", 1_002)
   db
@@ -31,6 +32,10 @@ fn age(edit db: State, hour: Int, written: [Int]) {
 fn invite(edit db: State, id: Str, expiry_hour: Int) {
   invitation = Invitation { code: id, name: "Cy", standing: :guest, expires: start_of(expiry_hour) }
   db.invitations.put(id, Private("p", invitation))
+}
+
+fn record(edit db: State, id: Str, person_id: Str, act: Act) {
+  db.deeds.put(("p", 1_000, id), Private("p", Deed { person_id, act, note: "" }))
 }
 
 fn seat(edit db: State, person_id: Str, standing: Standing) {
@@ -102,4 +107,10 @@ test "the diary is never rewritten, and never runs ahead of the clock" {
   expect broken_by("ann", db => db.diary.remove(("p", 1_000))) == rule
   expect broken_by("ann", db => age(edit db, 1_003, [1_001, 1_002, 1_003]))
     == "the diary never runs ahead of the clock"
+}
+
+test "what someone did is never rewritten either" {
+  rule = "the diary is never rewritten"
+  expect broken_by("bo", db => record(edit db, "first", "bo", :scolding)) == rule
+  expect broken_by("ann", db => db.deeds.remove(("p", 1_000, "first"))) == rule
 }

@@ -5,7 +5,7 @@ import ../../src/pets { Overview }
 import ./kinds { KindBadge }
 import ./room { Room }
 
-pub view NowCard(pet: Overview) {
+pub view NowCard(pet: Overview, children: view()) {
   <div class="card now">
     <div><Room pet={pet}/></div>
     <div class="stack details">
@@ -18,8 +18,10 @@ pub view NowCard(pet: Overview) {
         <p class="row">
           <KindBadge kind={pet.activity.kind}/>
           <span class="muted">"until {locale.moment_time(pet.until)} your time"</span>
+          if pet.treats > 0 { <span class="badge end">"{pet.treats.with_noun("treat", "treats")} in the jar"</span> }
         </p>
         <HungerMeter hunger={pet.hunger}/>
+        children()
       }
     </div>
   </div>

@@ -16,6 +16,8 @@
 .fern { transform-origin: 78px 240px; transition: transform 0.6s }
 .toppled { transform: translate(22px, 6px) rotate(-82deg) }
 .morsel { fill: #8d5a34; stroke: #6d4225 }
+.glass { fill: #ffffff80; stroke: #fff; stroke-width: 2 }
+.treat { fill: #dfa04f; stroke: #b87a30 }
 .bowl { fill: #4f93b8 }
 .snore { fill: none; stroke: #a59ae0; stroke-width: 4; stroke-linecap: round; stroke-linejoin: round }
 .ball circle { fill: #3f9f8a }

@@ -19,6 +19,7 @@ pub view Room(pet: Overview) {
     <rect class="floor" x="-500" y="222" width="1520" height="80"/>
     <rect class="trim" x="-500" y="214" width="1520" height="9"/>
     <WindowView is_night={pet.is_night}/>
+    <Jar treats={pet.treats}/>
     <ellipse class="rug" cx="260" cy="266" rx="132" ry="23"/>
     <Fern is_toppled={pet.activity.kind is :mischief}/>
     <Bowl level={appetite(pet.hunger)}/>
@@ -39,6 +40,14 @@ view WindowView(is_night: Bool) {
     <path class="cloud" d="M54 124 a8 8 0 0 1 3 -15 a11 11 0 0 1 21 -1 a8 8 0 0 1 2 16Z"/>
   }
   <path class="frame" d="M40 36 H152 V140 H40Z M96 36 V140 M40 88 H152 M32 142 H160"/>
+}
+
+// The drawing has room for nine treats.
+view Jar(treats: Int) {
+  <rect class="glass" x="416" y="66" width="56" height="58" rx="12"/>
+  for i in 0..min(treats, 9) { <circle class="treat" cx={429 + i % 3 * 15} cy={114 - i / 3 * 15} r="7"/> }
+  <rect class="pot" x="421" y="58" width="46" height="11" rx="4"/>
+  <rect class="floor" x="392" y="124" width="104" height="8" rx="3"/>
 }
 
 view Fern(is_toppled: Bool) {

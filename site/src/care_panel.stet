@@ -1,0 +1,74 @@
+// The buttons for praising, scolding, feeding and leaving a treat.
+import icons { Icon }
+import widgets/toasts
+import ../../share/act { Act, Note }
+import ../../src/care { Option }
+import ../../src/pets { Overview }
+
+pub view CarePanel(pet: Overview, options: List<Option>) {
+  // What the pet was doing when a note was begun. If it moves on while someone is typing, their
+  // praise mustn't go to the new activity.
+  var noted_habit_id: Int? = none
+  live obstacles = Set.of(options.filter_map(option => option.obstacle))
+
+  fn give(act: Act, note: Note) {
+    seen_habit_id = @noted_habit_id.take() else pet.habit_id
+    await Server.care.give(pet.id, act, seen_habit_id, note)
+    toasts.show(response(pet, act), kind: :success)
+  }
+
+  <form
+    on.submit={
+      await give(form)
+      form.reset()
+    }
+  >
+    <div>
+      // Enter would press Praise, which may be the opposite of what's meant.
+      <input
+        name="note"
+        aria-label="Note"
+        placeholder="Add a few words for the diary, if you like"
+        autocomplete="off"
+        on.input={@noted_habit_id = if value.is_empty() { none } else { @noted_habit_id else pet.habit_id }}
+        on.keydown.enter.prevent={}
+      />
+    </div>
+    <div class="acts">
+      for option in options key option.act {
+        <button name="act" value={option.act.name} class.primary={option == options[0]} disabled={option.obstacle is not none}>
+          <ActIcon act={option.act}/>
+          {label(option.act)}
+        </button>
+      }
+    </div>
+    <p class="muted obstacles">
+      for obstacle in @obstacles { <small>"{obstacle} "</small> }
+    </p>
+  </form>
+}
+
+table label(act: Act) -> Str {
+  :praise => "Praise"
+  :scolding => "Scold"
+  :meal => "Feed"
+  :treat => "Leave a treat"
+}
+
+fn response(pet: Overview, act: Act) -> Text {
+  match act {
+    :praise => "{pet.profile.name} is now keener on {pet.activity.name}."
+    :scolding => "{pet.profile.name} looks sheepish."
+    :meal => "{pet.profile.name} has eaten, and is full."
+    :treat => "Your treat is in the jar, for when {pet.profile.name} gets peckish."
+  }
+}
+
+pub view ActIcon(act: Act) {
+  match act {
+    :praise => <Icon name={icons.heart}/>
+    :scolding => <Icon name={icons.hand}/>
+    :meal => <Icon name={icons.soup}/>
+    :treat => <Icon name={icons.cookie}/>
+  }
+}

@@ -1,0 +1,147 @@
+import tasks
+import test_tabs { css }
+import server/scenarios { anonymous, becomes_true, kill, start, TestClient, wait }
+import ./account { joined, signed_in }
+import ./helpers { adopt, care_for, chewing, household, look, napping }
+import ./main { play }
+import ./pets
+
+with scenarios
+
+test "a family member feeds and praises, and is told why they can't again" with test_tabs {
+  play(() => {
+    home = household([napping])
+    (tab, watcher) = (home.bo.open_tab("/pets/{home.id}"), home.ann.open_tab("/pets/{home.id}"))
+    expect tab.texts(css(".acts button")) == ["Praise", "Scold", "Feed", "Leave a treat"]
+    tab.click("Feed")
+    expect tab.is_visible("Hunger 0%") and tab.is_disabled("Feed")
+    wait(1s)
+    tab.type("Note", "z".repeat(141))
+    tab.click("Praise")
+    expect tab.is_visible("Keep the note to 140 characters.")
+    tab.type("Note", "Sleep well")
+    tab.press("enter")
+    expect not tab.is_disabled("Praise")
+    tab.click("Praise")
+    expect tab.is_visible("Biscuit is now keener on napping.") and tab.value("Note") == ""
+    expect tab.is_disabled("Praise") and tab.is_disabled("Scold")
+    expect tab.texts(css(".obstacles small"))
+      == ["You've had your say for this hour.", "Biscuit is too full for a meal."]
+    expect becomes_true(3s, () => watcher.is_disabled("Feed")) and not watcher.is_disabled("Praise")
+  })
+}
+
+test "a guest can only leave treats, which wait in the jar" with test_tabs {
+  play(() => {
+    home = household([napping])
+    for act in [Act.praise, Act.scolding, Act.meal] {
+      expect care_for(home.gus, home.id, act) fails e
+        and e.message == "Guests can only leave treats."
+    }
+
+    tab = home.gus.open_tab("/pets/{home.id}")
+    expect tab.texts(css(".acts button")) == ["Leave a treat"]
+    for _ in 0..3 {
+      tab.click("Leave a treat")
+      wait(1s)
+    }
+
+    expect tab.count(css(".room .treat")) == 3 and tab.is_visible("3 treats in the jar")
+    expect tab.is_visible("Hunger 30%") and tab.is_disabled("Leave a treat")
+    expect care_for(home.gus, home.id, :treat) fails e
+      and e.message == "You already have 3 treats waiting in the jar."
+  })
+}
+
+test "a stranger can do nothing for the pet" {
+  play(() => {
+    (id, mal) = (adopt(joined("ann"), [napping]), joined("mal"))
+    for act in Act.all {
+      expect mal.send(Server.care.give(id, act, 0, "")) fails e and e.kind is :not_found
+      expect anonymous().send(Server.care.give(id, act, 0, "")) fails e and e.kind is :signed_out
+    }
+  })
+}
+
+// Returns the name of the pet's next activity.
+fn wait_until_it_moves_on(person: TestClient, pet_id: Str) -> Text {
+  first = look(person, pet_id).habit_id
+  while look(person, pet_id).habit_id == first { wait(1h) }
+  look(person, pet_id).activity.name
+}
+
+test "praise or a scolding from a screen that's out of date is refused, but a meal isn't" {
+  play(() => {
+    ann = joined("ann")
+    id = adopt(ann, [napping, chewing])
+    seen = look(ann, id).habit_id
+    next = wait_until_it_moves_on(ann, id)
+    for act in [Act.praise, Act.scolding] {
+      expect ann.send(Server.care.give(id, act, seen, "")) fails e
+        and e.message == "Too late! Biscuit has moved on to {next}."
+    }
+
+    ann.send(Server.care.give(id, :meal, seen, ""))
+    care_for(ann, id, :praise)
+  })
+}
+
+test "praise that was being written when the pet moved on is stopped once" with test_tabs {
+  play(() => {
+    ann = joined("ann")
+    id = adopt(ann, [napping, chewing])
+    tab = ann.open_tab("/pets/{id}")
+    tab.type("Note", "Well done")
+    tab.hide()
+    next = wait_until_it_moves_on(ann, id)
+    tab.show()
+    wait(3s)
+    tab.click("Praise")
+    expect tab.is_visible("Too late! Biscuit has moved on to {next}.")
+      and tab.value("Note") == "Well done"
+    wait(1s)
+    tab.click("Praise")
+    expect tab.is_visible("Biscuit is now keener on {next}.")
+  })
+}
+
+test "a meal comes after the hours that nobody has looked at yet" {
+  play(() => {
+    ann = joined("ann")
+    id = adopt(ann, [napping])
+    wait(5h)
+    ann.send(Server.care.give(id, :meal, 0, ""))
+    expect look(ann, id).hunger == 0
+
+    kill()
+    wait(24h * 100)
+    start([])
+    expect signed_in("ann").send(Server.care.give(id, :meal, 0, "")) fails e
+      and e.message == "Biscuit's diary is still catching up. Try again in a moment."
+  })
+}
+
+test "of two people who feed it at once, the second is told that it's full" {
+  play(() => {
+    simulate(only: [], () => {
+      home = household([napping])
+      people = [home.ann, home.bo]
+      replies =
+        tasks.map_index(2, i => people[i].post_call(Server.care.give(home.id, :meal, 0, "")))
+      expect replies.count(reply => reply.status() == 200) == 1
+      expect replies.count(reply => reply.contains("too full for a meal")) == 1
+    })
+  })
+}
+
+test "a treat is left once, whatever the network does" with test_tabs {
+  play(() => {
+    ann = joined("ann")
+    id = adopt(ann, [napping])
+    tab = ann.open_tab("/pets/{id}")
+    tab.set_network(each(:lost_request(1), :lost_reply(1), :repeat(5s)))
+    tab.click("Leave a treat")
+    wait(45s)
+    expect look(ann, id).treats == 1
+  })
+}
