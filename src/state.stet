@@ -10,9 +10,10 @@ import ../share/act { Act, Note }
 import ../share/profile { Profile }
 import ../share/standing { Standing }
 import ./hours { hour_at }
+import ./household_rules
 import ./life { Entry, Life }
+import ./pet_rules
 import ./roles { Role }
-import ./rules
 
 // A form shows the message that follows each `where`.
 pub type UserName = Text
@@ -100,7 +101,7 @@ pub State is saved_state.Stored {
   staff_role = Role.staff.rank()  // The lowest rank for an export that takes `Staff`.
 
   // This runs after every change, whichever mutation, job or sign-up made it. If a rule is broken,
-  // nothing is saved. rules.stet spells each one out, and state.tests breaks each on purpose.
+  // nothing is saved. state.tests breaks each of them on purpose.
   fn rules(before: State, after: State, edit tx: saved_state.Tx) {
     State { names, pets: _, household: _, invitations, diary, deeds } = after
 
@@ -117,10 +118,10 @@ pub State is saved_state.Stored {
 
     tx.guard_rule("only the organizer invites people", is_by_organizer)
 
-    was_invited = rules.newcomers_were_invited(before, after, tx.user_id, tx.now)
+    was_invited = household_rules.newcomers_were_invited(before, after, tx.user_id, tx.now)
     tx.guard_rule("nobody joins without using up an invitation", was_invited)
 
-    keeps_standings = rules.only_organizer_changes_standings(before, after, tx.user_id)
+    keeps_standings = household_rules.only_organizer_changes_standings(before, after, tx.user_id)
     tx.guard_rule("only the organizer changes a role, or removes someone else", keeps_standings)
 
     is_unedited = diary.all_changes(before.diary, (key, old_entry, new_entry) => {
@@ -136,14 +137,35 @@ pub State is saved_state.Stored {
     is_past =
       diary.all_changes(before.diary, (key, _, entry) => entry is none or key.1 <= hour_at(tx.now))
     tx.guard_rule("the diary never runs ahead of the clock", is_past)
+
+    is_untouched = pet_rules.hours_pass_untouched(before, after, tx.now)
+    tx.guard_rule("a visit never changes how the pet spent its hours", is_untouched)
+
+    keeps_definition = pet_rules.only_organizer_defines_pet(before, after, tx.user_id)
+    tx.guard_rule(
+      "only the organizer names a pet, lists what it can do or deletes it",
+      keeps_definition,
+    )
+
+    is_timely = pet_rules.only_present_habit_grows(before, after)
+    tx.guard_rule("praise and scolding only shape what the pet is doing", is_timely)
+
+    is_within_rights = pet_rules.guests_only_leave_treats(before, after, tx.user_id)
+    tx.guard_rule("guests can only leave treats, and strangers can do nothing", is_within_rights)
+
+    is_truthful = pet_rules.deeds_are_truthful(before, after, tx.user_id)
+    tx.guard_rule("the diary says truly who did what, and when", is_truthful)
   }
 
   // These also run on all the stored rows when a new release starts.
   fn invariants(before: State, after: State, edit checks: saved_state.Checks) {
-    checks.guard_rule("a pet has exactly one organizer", rules.has_one_organizer(before, after))
+    checks.guard_rule(
+      "a pet has exactly one organizer",
+      household_rules.has_one_organizer(before, after),
+    )
     checks.guard_rule(
       "the diary covers every hour exactly once",
-      rules.covers_every_hour(before, after),
+      pet_rules.covers_every_hour(before, after),
     )
   }
 }

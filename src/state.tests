@@ -25,8 +25,12 @@ fn biscuit() -> Pet {
 fn age(edit db: State, hour: Int, written: [Int]) {
   var pet = biscuit()
   _ = pet.life.live_through(hour)
-  for at in written { db.diary.put(("p", at), Private("p", pet.life.doing)) }
   db.save_pet("p", pet)
+  for at in written {
+    var life = newborn()
+    _ = life.live_through(at)
+    db.diary.put(("p", at), Private("p", life.doing))
+  }
 }
 
 fn invite(edit db: State, id: Str, expiry_hour: Int) {
@@ -95,15 +99,28 @@ test "only the organizer changes a role, or removes someone else" {
 test "the diary covers every hour exactly once" {
   rule = "the diary covers every hour exactly once"
   expect broken_by("gus", db => age(edit db, 1_002, [1_001, 1_002])) == ""
-  expect broken_by("gus", db => age(edit db, 1_002, [1_002])) == rule
-  expect broken_by("gus", db => age(edit db, 1_002, [999, 1_002])) == rule
-  expect broken_by("gus", db => age(edit db, 1_001, [1_002])) == rule
-  expect broken_by("gus", db => age(edit db, 1_000, [1_001])) == rule
+  expect broken_by("gus", db => age(edit db, 1_000, [each(999, 1_001)])) == rule
+
+  // Another rule would stop a gap first, so these ask this one directly.
+  expect is_covered(1_002, [1_001, 1_002])
+  expect not is_covered(1_002, [1_002])
+  expect not is_covered(1_002, [999, 1_002])
+  expect not is_covered(1_001, [1_002])
+}
+
+fn is_covered(hour: Int, written: [Int]) -> Bool {
+  var db = sample()
+  age(edit db, hour, written)
+  pet_rules.covers_every_hour(sample(), db)
 }
 
 test "the diary is never rewritten, and never runs ahead of the clock" {
   rule = "the diary is never rewritten"
-  expect broken_by("ann", db => age(edit db, 1_001, [1_000, 1_001])) == rule
+  expect broken_by("ann", db => db.diary.put(("p", 1_000), Private("p", Entry {
+    ..newborn().doing,
+    hunger: 0,
+  }))) == rule
+
   expect broken_by("ann", db => db.diary.remove(("p", 1_000))) == rule
   expect broken_by("ann", db => age(edit db, 1_003, [1_001, 1_002, 1_003]))
     == "the diary never runs ahead of the clock"
@@ -113,4 +130,70 @@ test "what someone did is never rewritten either" {
   rule = "the diary is never rewritten"
   expect broken_by("bo", db => record(edit db, "first", "bo", :scolding)) == rule
   expect broken_by("ann", db => db.deeds.remove(("p", 1_000, "first"))) == rule
+}
+
+// Brings the pet up to `hour` as a visit would, and then edits it.
+fn tamper(edit db: State, hour: Int = 1_002, make_edit: fn(edit Pet)) {
+  var pet = biscuit()
+  for i, entry in pet.life.live_through(hour) {
+    db.diary.put(("p", 1_001 + i), Private("p", entry))
+  }
+
+  make_edit(edit pet)
+  db.save_pet("p", pet)
+}
+
+fn feed(edit pet: Pet) { pet.life.hunger = 0 }
+
+test "a visit never changes how the pet spent its hours" {
+  rule = "a visit never changes how the pet spent its hours"
+  expect broken_by("ann", db => tamper(edit db, feed)) == ""
+  expect broken_by("ann", db => tamper(edit db, 1_001, feed)) == rule
+  expect broken_by("ann", db => tamper(edit db, pet => { pet.life.seed += 1 })) == rule
+  expect broken_by("ann", db => {
+    tamper(edit db, _ => {})
+    db.diary.put(("p", 1_001), Private("p", newborn().doing))
+  }) == rule
+}
+
+test "only the organizer names a pet, lists what it can do or deletes it" {
+  rule = "only the organizer names a pet, lists what it can do or deletes it"
+  expect broken_by("ann", db => tamper(edit db, pet => { pet.profile.name = "Rex" })) == ""
+  expect broken_by("bo", db => tamper(edit db, pet => { pet.profile.name = "Rex" })) == rule
+  expect broken_by("bo", db => tamper(edit db, pet => { pet.zone = "Asia/Tokyo" })) == rule
+  expect broken_by("bo", db => tamper(edit db, pet => pet.life.habits.truncate(1))) == rule
+  expect broken_by("bo", db => db.pets.remove("p")) == rule
+}
+
+// Praises the habit that's `offset` places after the one that the pet is acting on.
+fn praise(edit pet: Pet, offset: Int) {
+  at = (pet.life.doing.habit_id + offset) % 4
+  pet.life.habits[at] = pet.life.habits[at].praised("bo")
+}
+
+test "praise and scolding only shape what the pet is doing" {
+  expect broken_by("bo", db => tamper(edit db, pet => praise(edit pet, 0))) == ""
+  expect broken_by("bo", db => tamper(edit db, pet => praise(edit pet, each(1, 2, 3))))
+    == "praise and scolding only shape what the pet is doing"
+}
+
+test "guests can only leave treats, and strangers can do nothing" {
+  rule = "guests can only leave treats, and strangers can do nothing"
+  expect broken_by("gus", db => tamper(edit db, pet => pet.life.jar.push("gus"))) == ""
+  expect broken_by("gus", db => tamper(edit db, pet => pet.life.jar.push("bo"))) == rule
+  expect broken_by("gus", db => tamper(edit db, feed)) == rule
+  expect broken_by("gus", db => tamper(edit db, pet => praise(edit pet, 0))) == rule
+  expect broken_by("mal", db => tamper(edit db, pet => pet.life.jar.push("mal"))) == rule
+}
+
+test "the diary says truly who did what, and when" {
+  rule = "the diary says truly who did what, and when"
+  expect broken_by("gus", db => record(edit db, "new", "gus", :treat)) == ""
+  expect broken_by("gus", db => record(edit db, "new", "gus", :meal)) == rule
+  expect broken_by("ann", db => record(edit db, "new", "bo", :praise)) == rule
+  expect broken_by("mal", db => record(edit db, "new", "mal", :treat)) == rule
+  expect broken_by("bo", db => {
+    tamper(edit db, _ => {})
+    record(edit db, "backdated", "bo", :praise)
+  }) == rule
 }

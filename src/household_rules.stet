@@ -1,8 +1,7 @@
-// The rules that State holds every change to. Each compares the rows before a change with those
-// after it.
+// The rules about who is in a household. Each compares the rows before a change with those after.
 import server/private_rows
 import ../share/standing { Standing }
-import ./state { Pet, State }
+import ./state { State }
 
 pub fn has_one_organizer(before: State, after: State) -> Bool {
   after.pets.all_changes(before.pets, (pet_id, _, _) => is_organized(after, pet_id))
@@ -47,27 +46,4 @@ pub fn only_organizer_changes_standings(before: State, after: State, user_id: St
       or is_leaving
       or before.standing(pet_id, user_id) == :organizer
   })
-}
-
-// No two entries can have the same key. So if each is for an hour of the pet's life, and there are
-// as many as it has lived, then every hour has exactly one.
-pub fn covers_every_hour(before: State, after: State) -> Bool {
-  after.pets.all_changes(before.pets, (pet_id, _, _) => has_whole_diary(after, pet_id))
-    and after.diary.all_new_values(before.diary, row => row.owner, id => has_whole_diary(after, id))
-    and after.diary.all_changes(before.diary, (key, _, entry) => match entry {
-      some(row) => row.owner == key.0
-      none => has_whole_diary(after, key.0)
-    })
-}
-
-fn has_whole_diary(db: State, pet_id: Str) -> Bool {
-  entries = db.diary.count_under(pet_id)
-  life = pet_in(db, pet_id)?.life else return entries == 0
-  in_lifetime = db.diary.all().from((pet_id, life.first_hour)).through((pet_id, life.hour)).count()
-  entries == in_lifetime and entries == life.hour - life.first_hour + 1
-}
-
-fn pet_in(db: State, pet_id: Str) -> Pet? {
-  row = try db.pets.get(pet_id)
-  row.read(private_rows.read_as(pet_id))
 }
