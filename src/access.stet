@@ -5,7 +5,8 @@ import server/backend { User }
 import server/private_rows { Private, Reader }
 import ../share/profile { Profile }
 import ../share/standing { Right, Standing }
-import ./state { Invitation, invitation_id, Pet, State }
+import ./life { Entry }
+import ./state { Deed, Invitation, invitation_id, Pet, State }
 
 // Someone who belongs to a pet's household. Only `visitor` makes one.
 pub check Visitor { reader: Reader, pub readonly id: Text, pub readonly standing: Standing }
@@ -35,6 +36,14 @@ pub fn Visitor.pet_id(self) -> Str { @reader.owner }
 
 pub fn Visitor.pet(self, db: State) -> Pet {
   open(db.pets.get(@pet_id()) else panic("a household has a pet"), @reader)
+}
+
+pub fn Visitor.entry(self, db: State, hour: Int) -> Entry {
+  open(db.diary.get((@pet_id(), hour)) else panic("the diary covers every hour"), @reader)
+}
+
+pub fn Visitor.deeds(self, db: State, hour: Int) -> List<Deed> {
+  db.deeds.all().under((@pet_id(), hour)).map(row => open(row.value(), @reader))
 }
 
 // A code would let someone in, so only the organizer sees these.

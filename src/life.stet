@@ -39,6 +39,8 @@ pub fn Life.new(seed: Int, hour: Int, habits: Habits) -> Life {
   Life { seed, first_hour: hour, hour, doing, hunger, habits }
 }
 
+pub fn Life.has_lived(self, hour: Int) -> Bool { @first_hour <= hour <= @hour }
+
 fn entry_for(habit: Habit, hunger: Hunger, treat_from: Text?) -> Entry {
   encouraged_by = habit.encouragers()
   Entry { habit_id: habit.id, activity: habit.activity, hunger, encouraged_by, treat_from }

@@ -4,6 +4,7 @@ import server/http
 import ./account
 import ./account_mail
 import ./care
+import ./diary
 import ./invitations
 import ./people
 import ./pets
@@ -22,6 +23,7 @@ pub fn config() -> http.Config {
 pub fn add(edit router: backend.Router) {
   account.add_routes(edit router)
   care.add_routes(edit router)
+  diary.add_routes(edit router)
   invitations.add_routes(edit router)
   people.add_routes(edit router)
   pets.add_routes(edit router)

@@ -1,0 +1,145 @@
+import tasks
+import test_tabs { css }
+import server/scenarios { kill, start, TestClient, wait }
+import ./account { joined }
+import ./care
+import ./helpers { adopt, care_for, chewing, household, look, napping, open_abroad }
+import ./main { play }
+import ./visits
+
+with scenarios
+
+// Visits the pet, and returns all of its diary, oldest first.
+pub fn whole_diary(person: TestClient, pet_id: Str) -> List<Line> {
+  _ = look(person, pet_id)
+  var read = person.send(Server.diary.page(pet_id, none)), lines = copy read.lines
+  while read.day > read.first_day {
+    read = person.send(Server.diary.page(pet_id, read.day.plus_days(-1)))
+    lines.extend(read.lines)
+  }
+
+  lines.reversed()
+}
+
+test "the diary shows each hour, who encouraged it, and what people did" with test_tabs {
+  play(() => {
+    home = household([chewing])
+    care_for(home.ann, home.id, :praise, "They were old anyway")
+    care_for(home.gus, home.id, :treat)
+    wait(1h)
+    care_for(home.bo, home.id, :praise)
+    wait(1h)
+    care_for(home.bo, home.id, :praise)
+    care_for(home.ann, home.id, :scolding)
+    care_for(home.ann, home.id, :meal)
+    wait(1h)
+
+    tab = home.gus.open_tab("/pets/{home.id}")
+    expect tab.is_visible("Diary for Monday")
+      and tab.is_visible("4 hours, 4 of mischief · UTC time")
+    expect tab.texts(css(".diary time")) == ["12:00 PM", "11:00 AM", "10:00 AM", "9:00 AM"]
+    expect tab.texts(css(".what small")) == ["Full", "Peckish", "Peckish", "Peckish"]
+    expect tab.texts(css(".diary .badge")) == ["Now"]
+      and tab.count(css(".diary li:first-child .badge")) == 1
+    expect tab.texts(css(".cause")) == [
+      "Encouraged by bo and ann",
+      "Encouraged by ann and bo",
+      "Encouraged by ann",
+      "All its own idea",
+    ]
+    expect tab.texts(css(".remark")) == [
+      "bo praised this",
+      "ann scolded this",
+      "ann served a meal",
+      "Ate a treat from gus",
+      "bo praised this",
+      "ann praised this: “They were old anyway”",
+      "gus left a treat",
+    ]
+  })
+}
+
+test "a reader abroad turns the same pages, and also sees their own times" with test_tabs {
+  play(() => {
+    id = adopt(joined("ann"), [napping], "America/New_York")  // It's 4:00 AM there.
+    wait(45h)
+    tab = open_abroad("ann", "Asia/Kolkata", "/pets/{id}")
+    expect tab.is_visible("Diary for Wednesday") and tab.is_disabled("Next day")
+    expect tab.texts(css(".diary time")) == ["1:00 AM", "12:00 AM"]
+    expect tab.texts(css(".when small")) == ["11:30 AM for you", "10:30 AM for you"]
+    tab.click("Previous day")
+    expect tab.is_visible("24 hours, 0 of mischief · New York time")
+      and tab.value("Day") == "2027-03-02"
+    tab.type("Day", "2027-03-01")
+    tab.press("enter")
+    expect tab.count(css(".diary li")) == 20 and tab.is_disabled("Previous day")
+    tab.click("Only mischief")
+    expect tab.is_visible("Not one bit of mischief. Suspicious.")
+
+    tab.visit("/pets/{id}?day=9999-12-31")
+    expect tab.is_visible("Diary for Wednesday")
+    tab.visit("/pets/{id}?day=0001-01-01")
+    expect tab.is_visible("Diary for Monday")
+  })
+}
+
+test "the switch leaves just the mischief" with test_tabs {
+  play(() => {
+    ann = joined("ann")
+    id = adopt(ann, [napping, chewing])
+    wait(14h)
+    names = whole_diary(ann, id).reversed().map(line => Text(line.activity.name))
+    mischief = names.filter(name => name == "chewing slippers")
+    tab = ann.open_tab("/pets/{id}")
+    expect tab.texts(css(".what strong")) == names and 0 < mischief.size < 15
+    tab.click("Only mischief")
+    expect tab.texts(css(".what strong")) == mischief
+    expect tab.is_visible("15 hours, {mischief.size} of mischief · UTC time")
+  })
+}
+
+fn is_hourly(lines: [Line]) -> Bool {
+  every i in 1..lines.size { lines[i].starts - lines[i - 1].starts == 1h }
+}
+
+test "people who visit at the same time all read one diary, with each hour once" {
+  play(() => {
+    simulate(only: [], () => {
+      home = household([napping, chewing])
+      people = [home.ann, home.bo, home.gus]
+      wait(20h)
+      diaries = tasks.map_index(3, i => whole_diary(people[i], home.id))
+      expect diaries[0].size == 21 and is_hourly(diaries[0])
+      expect diaries[1] == diaries[0] and diaries[2] == diaries[0]
+    })
+  })
+}
+
+test "a restart changes nothing that has been read" {
+  play(() => {
+    ann = joined("ann")
+    id = adopt(ann, [napping, chewing])
+    care_for(ann, id, :praise)
+    wait(5h)
+    earlier = whole_diary(ann, id)
+    kill()
+    wait(30h)
+    start([])
+    later = whole_diary(ann, id)
+    expect later[..6] == earlier and later.size == 36 and is_hourly(later)
+  })
+}
+
+test "a crash or a failing disk neither repeats an hour nor doubles a treat" {
+  play(() => {
+    ann = joined("ann")
+    id = adopt(ann, [napping, chewing])
+    wait(3h)
+    (same_call, treat) =
+      (ann.with_header("idempotency-key", "k1"), Server.care.give(id, :treat, 0, ""))
+    _ = simulate(() => same_call.post_call(treat))
+    same_call.send(treat)
+    lines = whole_diary(ann, id)
+    expect lines.map(line => Int(line.remarks.size)) == [0, 0, 0, 1] and is_hourly(lines)
+  })
+}
