@@ -1,4 +1,5 @@
 // The things that an organizer lists for a pet to do.
+import unicode
 
 // An activity's kind decides how hunger sways it, and how it's drawn.
 pub table Kind | label: Str {
@@ -13,5 +14,14 @@ pub type ActivityName = Text
 
 // The name finishes the sentence "Biscuit is …", as "chewing slippers" does.
 pub data Activity { name: ActivityName, kind: Kind = :play }
+
+// The name as it begins a line.
+pub fn Activity.title(self) -> Text {
+  var title = ""
+  for char in @name.chars { title.push_char(if title.is_empty() { unicode.title_char(char) } else { char }) }
+  title
+}
+
+expect Activity { name: "éclair tasting in Paris" }.title() == "Éclair tasting in Paris"
 
 pub const max_activities = 24

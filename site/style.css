@@ -19,9 +19,6 @@ h2 { font-family: var(--font-heading); font-size: 1.4rem }
 .kind-mischief { --kind: #d9503c }
 .kind-scrounging { --kind: #e8b33f }
 
-.capitalized { display: inline-block }
-.capitalized::first-letter { text-transform: uppercase }
-
 .tinted {
   background: color-mix(in srgb, var(--kind) 18%, var(--card));
   color: color-mix(in srgb, var(--kind) 50%, var(--foreground));

@@ -1,14 +1,48 @@
-// The list of things that a pet can do.
+// The list of things that a pet can do, and the habits that it has formed for them.
 import calls
 import unicode
+import server/backend { User }
 import ../share/activity { Activity, max_activities }
+import ./access
+import ./account { name_of }
+import ./choice { weight }
 import ./habit { Habit }
 import ./life { Habits }
+import ./state { State }
+
+pub data PraiseShare { key person_id: Text, name: Text, points: Int }
+
+// `percent_chance` is how likely the pet would be to pick this, as hungry as it is now.
+pub data HabitBar {
+  key id: Int,
+  activity: Activity,
+  strength: Int,
+  instinct: Int,
+  praise: List<PraiseShare>,
+  percent_chance: Int,
+}
+
+export query habits(user: User, db: State, pet_id: Text) -> List<HabitBar> {
+  life = access.visitor(db, user, pet_id, :look).pet(db).life
+  total = life.habits.sum(habit => weight(habit, life.hunger))
+  life.habits.map(habit => HabitBar {
+    id: habit.id,
+    activity: habit.activity,
+    strength: habit.strength(),
+    instinct: habit.instinct,
+    praise: habit.credits.map(credit => PraiseShare {
+      person_id: credit.person_id,
+      name: name_of(db, credit.person_id),
+      points: credit.points,
+    }),
+    percent_chance: (weight(habit, life.hunger) * 100 + total / 2) / total,
+  })
+}
 
 pub fn first_habits(activities: [Activity]) -> Habits {
-  var habits = List<Habit>()
-  for id, activity in activities { habits.push(new_habit(habits, id, activity)) }
-  Habits.of(habits) else fail calls.invalid("List at least one thing that it can do.")
+  var listed = List<Habit>()
+  for id, activity in activities { listed.push(new_habit(listed, id, activity)) }
+  Habits.of(listed) else fail calls.invalid("List at least one thing that it can do.")
 }
 
 fn new_habit(others: [Habit], id: Int, activity: Activity) -> Habit {

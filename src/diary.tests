@@ -88,8 +88,8 @@ test "the switch leaves just the mischief" with test_tabs {
     ann = joined("ann")
     id = adopt(ann, [napping, chewing])
     wait(14h)
-    names = whole_diary(ann, id).reversed().map(line => Text(line.activity.name))
-    mischief = names.filter(name => name == "chewing slippers")
+    names = whole_diary(ann, id).reversed().map(line => line.activity.title())
+    mischief = names.filter(name => name == "Chewing slippers")
     tab = ann.open_tab("/pets/{id}")
     expect tab.texts(css(".what strong")) == names and 0 < mischief.size < 15
     tab.click("Only mischief")

@@ -3,6 +3,7 @@ import server/backend
 import server/http
 import ./account
 import ./account_mail
+import ./activities
 import ./care
 import ./diary
 import ./invitations
@@ -22,6 +23,7 @@ pub fn config() -> http.Config {
 // A file's add_routes serves its queries and mutations.
 pub fn add(edit router: backend.Router) {
   account.add_routes(edit router)
+  activities.add_routes(edit router)
   care.add_routes(edit router)
   diary.add_routes(edit router)
   invitations.add_routes(edit router)

@@ -80,7 +80,7 @@ view DiaryLine(line: Line, is_now: Bool) {
     <span class="marker tinted" role="img" aria-label={line.activity.kind.label}><KindIcon kind={line.activity.kind}/></span>
     <div class="what">
       <p class="row">
-        <strong class="capitalized">{line.activity.name}</strong>
+        <strong>{line.activity.title()}</strong>
         if is_now { <span class="badge primary">"Now"</span> }
         <small class="muted end">{appetite(line.hunger).label}</small>
       </p>

@@ -1,0 +1,77 @@
+// A bar for each habit, split into the pet's own instinct and what each person's praise has added.
+import ../../src/activities { HabitBar }
+import ./kinds { KindIcon }
+
+// Young habits are drawn short, so that there's room to see them grow.
+const least_scale = 60
+
+data Teacher { key id: Text, name: Text }
+
+pub view HabitChart(bars: List<HabitBar>) {
+  live scale = max(least_scale, bars.map(bar => bar.strength).max() else 0)
+  live teachers = teachers_in(bars)
+
+  <div class="card stack habits">
+    <div class="row">
+      <h2>"Habits"</h2>
+      <small class="muted end">"Chance at its present hunger"</small>
+    </div>
+    <ol>
+      for bar in bars.sorted_by(bar => -bar.strength) { <Bar bar={bar} scale={@scale} teachers={@teachers}/> }
+    </ol>
+    <ul class="row legend" aria-label="Key">
+      <li><span class="swatch instinct"></span>"Instinct"</li>
+      for teacher in @teachers {
+        <li><span class="swatch series-{series(@teachers, teacher.id)}"></span>"{teacher.name}'s praise"</li>
+      }
+    </ul>
+    <small class="muted">
+      "Praise adds 10 to a habit, and a scolding takes away a quarter. A tenth of the praise is forgotten each day."
+    </small>
+  </div>
+}
+
+view Bar(bar: HabitBar, scale: Int, teachers: List<Teacher>) {
+  <li class="kind-{bar.activity.kind.name}">
+    <div class="label">
+      <KindIcon kind={bar.activity.kind}/>
+      <span class="name">{bar.activity.title()}</span>
+      <small class="muted chance">{chance_text(bar.percent_chance)}</small>
+    </div>
+    <div class="bar" role="img" aria-label={describe(bar)}>
+      <span class="part instinct" style.width="{width(bar.instinct, scale)}%" data-tip="Instinct: {bar.instinct}"></span>
+      for share in bar.praise {
+        <span
+          class="part series-{series(teachers, share.person_id)}"
+          style.width="{width(share.points, scale)}%"
+          data-tip="{share.name}'s praise: {share.points}"
+        ></span>
+      }
+      <strong>{bar.strength}</strong>
+    </div>
+  </li>
+}
+
+fn width(points: Int, scale: Int) -> F64 { F64(points) * 100.0 / F64(scale) }
+
+// No activity is ever impossible, so a tiny chance isn't shown as 0.
+fn chance_text(percent: Int) -> Text { if percent == 0 { "<1%" } else { "{percent}%" } }
+
+fn describe(bar: HabitBar) -> Text {
+  from_people = bar.praise.map(share => Text(", {share.points} from {share.name}")).join("")
+  "Strength {bar.strength}: {bar.instinct} from instinct{from_people}"
+}
+
+// They're in the order of their ids, so that colors don't swap when one habit overtakes another.
+fn teachers_in(bars: [HabitBar]) -> List<Teacher> {
+  var by_id = Map<Text, Teacher>()
+  for bar in bars {
+    for share in bar.praise { by_id[share.person_id] = Teacher { id: share.person_id, name: share.name } }
+  }
+
+  by_id.values().sorted_by(teacher => teacher.id[..])
+}
+
+fn series(teachers: [Teacher], id: Str) -> Int {
+  (teachers.find_where(teacher => teacher.id == id) else 0) % 8 + 1
+}
