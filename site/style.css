@@ -24,6 +24,9 @@ h2 { font-family: var(--font-heading); font-size: 1.4rem }
   color: color-mix(in srgb, var(--kind) 50%, var(--foreground));
 }
 
+.inline-form { display: flex; flex-flow: row wrap; gap: 0.75rem; align-items: end; max-width: none }
+.inline-form > div:first-child { flex: 1 1 12rem }
+
 .sign-in { width: 100%; max-width: 24rem; margin-inline: auto }
 .signed-out { visibility: hidden }
 .sign-in-again { width: 26rem; border: 0; background: none; box-shadow: none }

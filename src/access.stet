@@ -46,6 +46,15 @@ pub fn Visitor.deeds(self, db: State, hour: Int) -> List<Deed> {
   db.deeds.all().under((@pet_id(), hour)).map(row => open(row.value(), @reader))
 }
 
+pub fn Visitor.deeds_after(self, db: State, hour: Int) -> List<Deed> {
+  db.deeds.all().under(@pet_id()).after((@pet_id(), hour)).map(row => open(row.value(), @reader))
+}
+
+// Each person's id and standing.
+pub fn Visitor.housemates(self, db: State) -> List<(Text, Standing)> {
+  db.household.all().under(@pet_id()).map(row => (row.key().1, row.value().standing))
+}
+
 // A code would let someone in, so only the organizer sees these.
 pub fn Visitor.invitations(self, db: State) -> List<Invitation> {
   claim if @standing is not :organizer { result.is_empty() }

@@ -6,6 +6,7 @@ import ./account_mail
 import ./activities
 import ./care
 import ./diary
+import ./household
 import ./invitations
 import ./people
 import ./pets
@@ -26,6 +27,7 @@ pub fn add(edit router: backend.Router) {
   activities.add_routes(edit router)
   care.add_routes(edit router)
   diary.add_routes(edit router)
+  household.add_routes(edit router)
   invitations.add_routes(edit router)
   people.add_routes(edit router)
   pets.add_routes(edit router)

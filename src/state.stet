@@ -80,6 +80,10 @@ pub fn State.save_pet(edit self, pet_id: Str, take pet: Pet) {
   @pets.put(pet_id, Private(pet_id, pet))
 }
 
+pub fn State.withdraw_invitations(edit self, pet_id: Str) {
+  for id in @invitations.all_with_key(it => it.pet, pet_id).keys() { @invitations.remove(id) }
+}
+
 pub State is store.Tables
 
 pub const database = saved_state.Database<State>.new()

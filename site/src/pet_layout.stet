@@ -29,6 +29,7 @@ pub view PetLayout(pet_id: Text, children: view()) at "/pets/{pet_id}" in Layout
       <Brand/>
       <nav>
         <a href="/pets/{pet_id}" aria-current={if @section == "" { "page" }}><Icon name={icons.house}/>"Home"</a>
+        <a href="/pets/{pet_id}/household" aria-current={if @section == "household" { "page" }}><Icon name={icons.users}/>"Household"</a>
       </nav>
       <AccountMenu name={@name}/>
     </header>

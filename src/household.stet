@@ -1,0 +1,76 @@
+// The people who share a pet, and the organizer's changes to them.
+import calls
+import fields
+import server/backend { User }
+import ../share/standing { Standing }
+import ./access { Visitor }
+import ./account { name_of }
+import ./state { State }
+
+// The counts are for the last seven days.
+pub data Housemate {
+  key id: Text,
+  name: Text,
+  is_you: Bool,
+  standing: Standing,
+  praises: Int,
+  scoldings: Int,
+  meals: Int,
+  treats: Int,
+}
+
+pub Housemate is fields.Fields
+
+export query everyone(user: User, db: State, pet_id: Text) -> List<Housemate> {
+  visitor = access.visitor(db, user, pet_id, :look)
+  recent = visitor.deeds_after(db, visitor.pet(db).life.hour - 7 * 24)
+  visitor.housemates(db).map(((id, standing)) => {
+    acts = recent.filter(deed => deed.person_id == id).map(deed => deed.act)
+    Housemate {
+      id,
+      name: name_of(db, id),
+      is_you: id == visitor.id,
+      standing,
+      praises: acts.count(act => act is :praise),
+      scoldings: acts.count(act => act is :scolding),
+      meals: acts.count(act => act is :meal),
+      treats: acts.count(act => act is :treat),
+    }
+  })
+}
+
+// There's only one organizer, so making someone the organizer hands the job over.
+export mutation set_standing(
+  user: User,
+  edit db: State,
+  pet_id: Text,
+  id: Text,
+  standing: Standing,
+) {
+  organizer = access.visitor(db, user, pet_id, :organize)
+  if id == organizer.id { fail calls.invalid(hand_over_first) }
+  is_found = db.household.update((pet_id, id), member => { member.standing = standing })
+  if not is_found { fail calls.not_found("They're no longer in the household.") }
+  if standing is :organizer { step_down(edit db, organizer) }
+}
+
+// The old organizer knows the open invitations' links, so those are withdrawn.
+fn step_down(edit db: State, organizer: Visitor) {
+  pet_id = organizer.pet_id()
+  _ = db.household.update((pet_id, organizer.id), member => { member.standing = :family })
+  db.withdraw_invitations(pet_id)
+}
+
+export mutation remove(user: User, edit db: State, pet_id: Text, id: Text) {
+  organizer = access.visitor(db, user, pet_id, :organize)
+  if id == organizer.id { fail calls.invalid(hand_over_first) }
+  db.household.remove((pet_id, id))
+}
+
+export mutation leave(user: User, edit db: State, pet_id: Text) {
+  visitor = access.visitor(db, user, pet_id, :look)
+  if visitor.standing is :organizer { fail calls.invalid(hand_over_first) }
+  db.household.remove((pet_id, visitor.id))
+}
+
+const hand_over_first = "A pet needs an organizer. Make someone else the organizer first."

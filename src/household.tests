@@ -1,0 +1,127 @@
+import test_tabs { css }
+import server/scenarios { becomes_true, wait }
+import ./account { joined, signed_in }
+import ./diary { whole_diary }
+import ./helpers { care_for, Home, household, invitation_for, look, napping }
+import ./invitations
+import ./main { play }
+
+with scenarios
+
+pub fn id_in(home: Home, name: Str) -> Text {
+  people = home.ann.send(Server.household.everyone(home.id))
+  (people.first_where(person => person.name == name) else never).id
+}
+
+test "the table counts what each person has given in the last seven days" with test_tabs {
+  play(() => {
+    home = household([napping])
+    care_for(home.ann, home.id, :praise)
+    wait(1h)
+    care_for(home.ann, home.id, :scolding)
+    care_for(home.bo, home.id, :praise)
+    wait(167h)
+    (bo, gus) = (signed_in("bo"), signed_in("gus"))
+    care_for(bo, home.id, :praise)
+    care_for(bo, home.id, :meal)
+    for _ in 0..3 { care_for(gus, home.id, :treat) }
+
+    tab = gus.open_tab("/pets/{home.id}/household")
+    expect tab.texts(css("td strong")) == ["ann", "bo", "gus"]
+    expect tab.texts(css("td .badge")) == ["Organizer", "Family", "Guest"]
+    expect tab.texts(css("td:nth-child(n+3)")).join(" ") == "0 1 0 0 2 0 1 0 0 0 0 3"
+    expect not tab.is_visible("Change bo") and not tab.is_visible("Make a link")
+  })
+}
+
+test "the organizer makes a link, copies it, and withdraws another" with test_tabs {
+  play(() => {
+    home = household([napping])
+    tab = home.ann.open_tab("/pets/{home.id}")
+    tab.click("Household")
+    for name in ["Cy", "Di"] {
+      tab.type("Who is it for?", name)
+      tab.type("Their role", "Guest: only leaves treats")
+      tab.click("Make a link")
+    }
+
+    tab.click("Withdraw the link for Di")
+    expect tab.texts(css(".list small")) == ["Works until Mar 15, 2027, 9:00 AM"]
+    tab.click("Copy the link for Cy")
+    link = tab.value("Link for Cy")
+    expect tab.copied() == link and link.starts_with("http")
+    newcomer = joined("cy").open_tab("/{link.cut_last('/').1 else never}")
+    newcomer.click("Accept the invitation")
+    expect newcomer.texts(css(".acts button")) == ["Leave a treat"]
+    expect becomes_true(3s, () => tab.is_visible("Change cy") and not tab.is_visible("Link for Cy"))
+  })
+}
+
+test "a demotion and a removal take effect at once, and the diary keeps the past" with test_tabs {
+  play(() => {
+    home = household([napping])
+    care_for(home.bo, home.id, :praise)
+    (tab, bos) =
+      (home.ann.open_tab("/pets/{home.id}/household"), home.bo.open_tab("/pets/{home.id}"))
+    tab.click("Change bo")
+    tab.click("Make a guest")
+    expect care_for(home.bo, home.id, :meal) fails e and e.kind is :forbidden
+    expect becomes_true(3s, () => bos.texts(css(".acts button")) == ["Leave a treat"])
+
+    wait(1s)
+    tab.click("Change bo")
+    tab.click("Remove")
+    tab.click("Remove them")
+    expect becomes_true(
+      3s,
+      () => bos.is_visible("This pet isn't here, or you aren't in its household."),
+    )
+    expect whole_diary(home.gus, home.id)[0].remarks[0].name == "bo"
+  })
+}
+
+test "the organizer hands over, which withdraws their links, and then leaves" with test_tabs {
+  play(() => {
+    home = household([napping])
+    spare = invitation_for(home.ann, home.id, "Spare", :family)
+    tab = home.ann.open_tab("/pets/{home.id}/household")
+    tab.click("Change bo")
+    tab.click("Make the organizer")
+    tab.click("Hand over")
+    expect look(home.bo, home.id).standing is :organizer
+      and look(home.ann, home.id).standing is :family
+
+    wait(1s)
+    tab.click("Leave the household")
+    tab.click("Leave")
+    expect tab.address() == "/" and tab.count(css(".pet-card")) == 0
+    expect home.ann.send(Server.invitations.accept(spare.code)) fails e and e.kind is :not_found
+  })
+}
+
+test "only the organizer changes the household, and can't leave it without one" {
+  play(() => {
+    home = household([napping])
+    (ann_id, gus_id) = (id_in(home, "ann"), id_in(home, "gus"))
+    for member in [home.bo, home.gus] {
+      for call in [
+        Server.household.set_standing(home.id, gus_id, :family),
+        Server.household.remove(home.id, ann_id),
+      ] {
+        expect member.send(call) fails e and e.message == "Only the organizer can do that."
+      }
+    }
+
+    for call in [
+      Server.household.set_standing(home.id, ann_id, :family),
+      Server.household.remove(home.id, ann_id),
+      Server.household.leave(home.id),
+    ] {
+      expect home.ann.send(call) fails e and e.message == hand_over_first
+    }
+
+    home.gus.send(Server.household.leave(home.id))
+    expect home.ann.send(Server.household.set_standing(home.id, gus_id, :organizer)) fails e
+      and e.message == "They're no longer in the household."
+  })
+}
