@@ -1,7 +1,7 @@
 // The list of things that a pet can do, and the habits that it has formed for them.
 import calls
 import unicode
-import server/backend { User }
+import server/backend { Tx, User }
 import ../share/activity { Activity, max_activities }
 import ./access
 import ./account { name_of }
@@ -9,6 +9,7 @@ import ./choice { weight }
 import ./habit { Habit }
 import ./life { Habits }
 import ./state { State }
+import ./visits { present_pet }
 
 pub data PraiseShare { key person_id: Text, name: Text, points: Int }
 
@@ -37,6 +38,21 @@ export query habits(user: User, db: State, pet_id: Text) -> List<HabitBar> {
     }),
     percent_chance: (weight(habit, life.hunger) * 100 + total / 2) / total,
   })
+}
+
+export mutation add(user: User, edit db: State, edit tx: Tx, pet_id: Text, activity: Activity) {
+  var pet = present_pet(edit db, access.visitor(db, user, pet_id, :organize), tx.now)
+  pet.life.habits.push(new_habit(pet.life.habits, pet.life.next_habit_id, activity))
+  pet.life.next_habit_id += 1
+  db.save_pet(pet_id, pet)
+}
+
+// If the pet is doing it, it finishes the hour.
+export mutation remove(user: User, edit db: State, edit tx: Tx, pet_id: Text, id: Int) {
+  var pet = present_pet(edit db, access.visitor(db, user, pet_id, :organize), tx.now)
+  pet.life.habits = Habits.of(pet.life.habits.filter(habit => habit.id != id))
+    else fail calls.invalid("A pet needs at least one thing to do. Add another first.")
+  db.save_pet(pet_id, pet)
 }
 
 pub fn first_habits(activities: [Activity]) -> Habits {

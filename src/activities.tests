@@ -1,6 +1,7 @@
 import tasks
 import test_tabs { css }
-import server/scenarios { becomes_true }
+import server/scenarios { becomes_true, wait }
+import ./diary { whole_diary }
 import ./helpers { care_for, chewing, household, look, napping }
 import ./main { play }
 
@@ -44,5 +45,53 @@ test "two people who praise at once are both counted, each in a color of their o
     tab = home.gus.open_tab("/pets/{home.id}")
     expect tab.texts(css(".bar strong")) == ["40"]
     expect tab.count(css(".bar .series-1")) == 1 and tab.count(css(".bar .series-2")) == 1
+  })
+}
+
+test "the organizer changes the list, but can't empty it or repeat a name" with test_tabs {
+  play(() => {
+    home = household([napping])
+    tab = home.ann.open_tab("/pets/{home.id}")
+    tab.click("Settings")
+    tab.click("Remove napping")
+    tab.click("Take it off")
+    expect tab.has_text(css("body"), "A pet needs at least one thing to do.")
+    tab.type("Something new", "NAPPING")
+    tab.click("Add")
+    expect tab.is_visible("“NAPPING” is already on the list.")
+    tab.type("Something new", "raiding the bin")
+    tab.type("Kind", "Scrounging")
+    tab.click("Add")
+    tab.click("Remove napping")
+    tab.click("Take it off")
+    expect tab.texts(css(".list div, .list .badge")) == ["Raiding the bin", "Scrounging"]
+  })
+}
+
+test "a change to the list leaves alone the hours that nobody had looked at" {
+  play(() => {
+    home = household([napping])
+    wait(2h)
+    home.ann.send(Server.activities.add(home.id, chewing))
+    home.ann.send(Server.activities.remove(home.id, 0))
+    expect care_for(home.bo, home.id, :praise) fails e
+      and e.message == "That's no longer on Biscuit's list, so there's no habit to shape."
+    wait(1h)
+    expect whole_diary(home.gus, home.id).map(line => line.activity)
+      == [napping, napping, napping, chewing]
+  })
+}
+
+test "only the organizer changes the list" with test_tabs {
+  play(() => {
+    home = household([napping, chewing])
+    for member in [home.bo, home.gus] {
+      expect member.send(Server.activities.add(home.id, Activity { name: "sulking" })) fails e
+        and e.kind is :forbidden
+      expect member.send(Server.activities.remove(home.id, 0)) fails e and e.kind is :forbidden
+      tab = member.open_tab("/pets/{home.id}/settings")
+      expect tab.is_visible("Only the organizer can change these.")
+        and not tab.is_visible("Settings")
+    }
   })
 }

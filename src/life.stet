@@ -29,14 +29,16 @@ pub data Life {
   doing: Entry,
   hunger: Hunger,
   habits: Habits,
-  jar: List<Text> = [],        // who left each treat that's waiting, oldest first
+  next_habit_id: Int,  // An id is never used twice, so late praise can't reach a newer habit.
+  jar: List<Text> = [],  // who left each treat that's waiting, oldest first
   judged_by: List<Text> = [],  // who has praised or scolded it in this hour
 }
 
 pub fn Life.new(seed: Int, hour: Int, habits: Habits) -> Life {
   hunger: Hunger = hunger_at_adoption
   doing = entry_for(choice.pick(habits, hunger, seed, hour), hunger, none)
-  Life { seed, first_hour: hour, hour, doing, hunger, habits }
+  next_habit_id = (habits.map(habit => habit.id).max() else 0) + 1
+  Life { seed, first_hour: hour, hour, doing, hunger, habits, next_habit_id }
 }
 
 pub fn Life.has_lived(self, hour: Int) -> Bool { @first_hour <= hour <= @hour }

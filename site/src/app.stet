@@ -11,6 +11,7 @@ import ./layout { Layout }
 import ./people_screen
 import ./pets_screen
 import ./reset_screens
+import ./settings_screen
 import ./welcome { Welcome }
 
 // The page's settings, which an ordinary app leaves as they are.

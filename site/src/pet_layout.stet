@@ -28,11 +28,27 @@ pub view PetLayout(pet_id: Text, children: view()) at "/pets/{pet_id}" in Layout
     <header>
       <Brand/>
       <nav>
-        <a href="/pets/{pet_id}" aria-current={if @section == "" { "page" }}><Icon name={icons.house}/>"Home"</a>
-        <a href="/pets/{pet_id}/household" aria-current={if @section == "household" { "page" }}><Icon name={icons.users}/>"Household"</a>
+        <NavLink to="/pets/{pet_id}" is_current={@section == ""}>
+          <Icon name={icons.house}/>
+          "Home"
+        </NavLink>
+        <NavLink to="/pets/{pet_id}/household" is_current={@section == "household"}>
+          <Icon name={icons.users}/>
+          "Household"
+        </NavLink>
+        if @pet.standing.may(:organize) {
+          <NavLink to="/pets/{pet_id}/settings" is_current={@section == "settings"}>
+            <Icon name={icons.settings}/>
+            "Settings"
+          </NavLink>
+        }
       </nav>
       <AccountMenu name={@name}/>
     </header>
     <main class="flow">children()</main>
   </div>
+}
+
+view NavLink(to: Href, is_current: Bool, children: view()) {
+  <a href={to} aria-current={if is_current { "page" }}>children()</a>
 }
