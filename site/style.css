@@ -24,6 +24,13 @@ h2 { font-family: var(--font-heading); font-size: 1.4rem }
   color: color-mix(in srgb, var(--kind) 50%, var(--foreground));
 }
 
+/* A wide column beside a narrower one. On a phone they're one above the other. */
+.spread { display: grid; grid-template-columns: minmax(0, 1fr); gap: 1.25rem; align-items: start }
+
+@media (min-width: 56rem) {
+  .spread { grid-template-columns: minmax(0, 3fr) minmax(0, 2fr) }
+}
+
 .inline-form { display: flex; flex-flow: row wrap; gap: 0.75rem; align-items: end; max-width: none }
 .inline-form > div:first-child { flex: 1 1 12rem }
 

@@ -9,6 +9,7 @@ import ./diary
 import ./household
 import ./invitations
 import ./people
+import ./pet_settings
 import ./pets
 import ./reset
 import ./state { database }
@@ -30,6 +31,7 @@ pub fn add(edit router: backend.Router) {
   household.add_routes(edit router)
   invitations.add_routes(edit router)
   people.add_routes(edit router)
+  pet_settings.add_routes(edit router)
   pets.add_routes(edit router)
   reset.add_routes(edit router)
   visits.add_routes(edit router)

@@ -1,8 +1,16 @@
 // Where the organizer changes a pet.
+import editing { Draft }
+import router
+import text_search
+import widgets/combobox
+import widgets/dialog
+import widgets/toasts
 import ../../src/activities
-import ../../src/pets
+import ../../src/pet_settings
+import ../../src/pets { Overview }
 import ./activities_card { ActivitiesCard }
 import ./pet_layout { PetLayout }
+import ./profile_fields { ProfileFields }
 
 view SettingsScreen(pet_id: Text) at "/pets/{pet_id}/settings" in PetLayout {
   live pet = await Server.pets.overview(pet_id)
@@ -11,8 +19,77 @@ view SettingsScreen(pet_id: Text) at "/pets/{pet_id}/settings" in PetLayout {
   <title>"{@pet.profile.name}'s settings"</title>
   <h1>"{@pet.profile.name}'s settings"</h1>
   if @pet.standing.may(:organize) {
-    <ActivitiesCard pet_id={pet_id} habits={@habits}/>
+    <div class="spread">
+      <ActivitiesCard pet_id={pet_id} habits={@habits}/>
+      <div class="stack">
+        <ProfileForm pet={@pet}/>
+        <ZoneForm pet={@pet}/>
+        <DeleteCard pet={@pet}/>
+      </div>
+    </div>
   } else {
     <p>"Only the organizer can change these."</p>
   }
+}
+
+view ProfileForm(pet: Overview) {
+  var draft = Draft.of(pet.profile)
+
+  <form
+    class="card"
+    edits={edit @draft}
+    key={pet.id}
+    on.submit={
+      await Server.pet_settings.update(pet.id, form)
+      toasts.show("Saved.", kind: :success)
+    }
+  >
+    <h2>"Name and looks"</h2>
+    <ProfileFields profile={edit @draft}/>
+    <button>"Save"</button>
+  </form>
+}
+
+fn zone_option(name: Str) -> combobox.Option {
+  combobox.Option { value: name, label: name.replace("_", " ") }
+}
+
+view ZoneForm(pet: Overview) {
+  var search = ""
+  live zones = Server.pet_settings.zones()
+  live matches = @zones.map(names => names.map(name => zone_option(name)).filter(option => text_search.contains(option.label, @search)))
+
+  <form
+    class="card"
+    on.submit={
+      await Server.pet_settings.set_zone(pet.id, form)
+      toasts.show("The diary now follows that time zone.", kind: :success)
+    }
+  >
+    <h2>"Where it lives"</h2>
+    <div>
+      <label>
+        "Time zone"
+        <combobox.SearchableSelect name="zone" options={@matches} initial={zone_option(pet.zone)} on.search={@search = value} required/>
+      </label>
+    </div>
+    <small class="muted">"This decides where the diary's days begin. It doesn't change what the pet does."</small>
+    <button>"Move house"</button>
+  </form>
+}
+
+view DeleteCard(pet: Overview) {
+  fn delete() {
+    question = "Delete {pet.profile.name} for everyone?"
+    detail = "Its whole diary goes too, and can't be brought back."
+    if await dialog.confirm(question, detail: detail, accept: "Delete", is_destructive: true) {
+      await Server.pet_settings.delete(pet.id)
+      router.push("/")
+    }
+  }
+
+  <div class="card stack">
+    <h2>"Saying goodbye"</h2>
+    <button class="danger" on.click={await delete()}>"Delete this pet"</button>
+  </div>
 }
