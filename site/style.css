@@ -24,6 +24,10 @@ h2 { font-family: var(--font-heading); font-size: 1.4rem }
   color: color-mix(in srgb, var(--kind) 50%, var(--foreground));
 }
 
+.legend { gap: 0.25rem 1rem; margin: 0; padding: 0; font-size: 0.8125rem }
+.legend li { display: flex; gap: 0.375rem; align-items: center }
+.swatch { flex: none; width: 0.75rem; height: 0.75rem; border-radius: 3px }
+
 /* A wide column beside a narrower one. On a phone they're one above the other. */
 .spread { display: grid; grid-template-columns: minmax(0, 1fr); gap: 1.25rem; align-items: start }
 

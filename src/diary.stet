@@ -8,7 +8,7 @@ import ../share/activity { Activity }
 import ../share/hunger { Hunger }
 import ./access { Visitor }
 import ./account { name_of }
-import ./hours { day_of, hours_on, start_of, zone_named }
+import ./hours { clock_at, day_of, hours_on, start_of, zone_named }
 import ./state { State }
 
 pub data Remark { name: Text, act: Act, note: Text }
@@ -43,7 +43,7 @@ fn line(db: State, visitor: Visitor, home: Zone, hour: Int) -> Line {
   entry = visitor.entry(db, hour)
   Line {
     starts: start_of(hour),
-    clock: home.to_local(start_of(hour)).time,
+    clock: clock_at(home, hour),
     activity: entry.activity,
     hunger: entry.hunger,
     encouraged_by: entry.encouraged_by.map(id => name_of(db, id)),
@@ -51,4 +51,27 @@ fn line(db: State, visitor: Visitor, home: Zone, hour: Int) -> Line {
     remarks: visitor.deeds(db, hour)
       .map(deed => Remark { name: name_of(db, deed.person_id), act: deed.act, note: deed.note }),
   }
+}
+
+pub data HourGlance { clock: time.TimeOfDay, activity: Activity }
+pub data DayGlance { key day: time.Date, hours: List<HourGlance> }
+
+// The last seven days, or as many as the pet has lived, beginning with the latest.
+export query week(user: User, db: State, pet_id: Text) -> List<DayGlance> {
+  visitor = access.visitor(db, user, pet_id, :look)
+  pet = visitor.pet(db)
+  home = zone_named(pet.zone)
+  var days = List<DayGlance>()
+  for days_ago in 0..7 {
+    day = day_of(home, pet.life.hour).plus_days(-days_ago) else break
+    lived = hours_on(home, day).filter(hour => pet.life.has_lived(hour))
+    glances = lived.map(hour => HourGlance {
+      clock: clock_at(home, hour),
+      activity: visitor.entry(db, hour).activity,
+    })
+
+    if not lived.is_empty() { days.push(DayGlance { day, hours: glances }) }
+  }
+
+  days
 }

@@ -1,7 +1,8 @@
 import tasks
 import test_tabs { css }
 import server/scenarios { kill, start, TestClient, wait }
-import ./account { joined }
+import ./account { joined, signed_in }
+import ./activities
 import ./care
 import ./helpers { adopt, care_for, chewing, household, look, napping, open_abroad }
 import ./main { play }
@@ -141,5 +142,31 @@ test "a crash or a failing disk neither repeats an hour nor doubles a treat" {
     same_call.send(treat)
     lines = whole_diary(ann, id)
     expect lines.map(line => Int(line.remarks.size)) == [0, 0, 0, 1] and is_hourly(lines)
+  })
+}
+
+test "the week has a square for each hour, and opens a day of the diary" with test_tabs {
+  play(() => {
+    ann = joined("ann")
+    id = adopt(ann, [napping], "America/New_York")
+    kill()
+    wait(24h * 14)  // It's 5:00 AM on Monday there, and the clocks went forward on Sunday.
+    start([])
+    again = signed_in("ann")
+    again.send(Server.activities.add(id, chewing))
+    again.send(Server.activities.remove(id, 0))
+    wait(2h)
+
+    tab = again.open_tab("/pets/{id}")
+    expect tab.texts(css(".week button small")) == ["Mon", "Sun", "Sat", "Fri", "Thu", "Wed", "Tue"]
+    expect tab.texts(css(".week li")) == ["Rest 149h", "Play 0h", "Mischief 2h", "Scrounging 0h"]
+    expect tab.count(css(".slot .kind-rest")) == 5 * 24 + 23 + 6
+    expect tab.attribute(css(".slot:nth-of-type(8) .kind-mischief"), "data-tip")
+      == "7:00 AM: chewing slippers"
+    tab.click("Open the diary for Sunday")
+    expect tab.is_visible("23 hours, 0 of mischief · New York time")
+    expect tab.texts(css(".diary time"))[20..] == ["3:00 AM", "1:00 AM", "12:00 AM"]
+    lines = whole_diary(again, id)
+    expect lines.size == 14 * 24 + 3 and is_hourly(lines)
   })
 }

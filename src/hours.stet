@@ -16,6 +16,8 @@ pub fn zone_named(name: Str) -> Zone { tzdata.load(name) else panic("only known 
 
 pub fn is_night(home: Zone, now: Moment) -> Bool { home.to_local(now).time.hour is not 7..=19 }
 
+pub fn clock_at(home: Zone, hour: Int) -> time.TimeOfDay { home.to_local(start_of(hour)).time }
+
 // An hour belongs to the day on which it begins.
 pub fn day_of(home: Zone, hour: Int) -> time.Date { home.to_local(start_of(hour)).date }
 

@@ -8,23 +8,20 @@ import ../../src/diary { DiaryPage, Line }
 import ./care_panel { ActIcon }
 import ./kinds { KindIcon }
 
-// `on.turn` gives none for the latest page, so that it moves on by itself at midnight.
 pub view DiaryCard(page: DiaryPage, zone: Str, on.turn: time.Date?) {
   var only_mischief = false
   live mischief = page.lines.filter(line => line.activity.kind is :mischief)
   live shown = if @only_mischief { @mischief } else { page.lines }
 
-  fn turn_to(day: time.Date?) { on.turn(if day == page.last_day { none } else { day }) }
-
   <div class="card stack diary">
     <div class="row">
-      <h2>"Diary for {locale.date(page.day, :weekday)}"</h2>
+      <h2 id="diary-heading" tabindex="-1">"Diary for {locale.date(page.day, :weekday)}"</h2>
       <div class="row end pager">
-        <button class="ghost icon" aria-label="Previous day" disabled={page.day == page.first_day} on.click={turn_to(page.day.plus_days(-1))}>
+        <button class="ghost icon" aria-label="Previous day" disabled={page.day == page.first_day} on.click={on.turn(page.day.plus_days(-1))}>
           <Icon name={icons.chevron_left}/>
         </button>
-        <DayField page={page} on.pick={turn_to(value)}/>
-        <button class="ghost icon" aria-label="Next day" disabled={page.day == page.last_day} on.click={turn_to(page.day.plus_days(1))}>
+        <DayField page={page} on.pick={on.turn(value)}/>
+        <button class="ghost icon" aria-label="Next day" disabled={page.day == page.last_day} on.click={on.turn(page.day.plus_days(1))}>
           <Icon name={icons.chevron_right}/>
         </button>
       </div>

@@ -1,5 +1,4 @@
-ol, ul { margin: 0; padding: 0; list-style: none }
-ol { display: grid; gap: 0.75rem }
+ol { display: grid; gap: 0.75rem; margin: 0; padding: 0; list-style: none }
 .label { display: flex; gap: 0.5rem; align-items: center; overflow-wrap: anywhere }
 .label :global(svg) { flex: none; color: var(--kind) }
 .chance { flex: none; margin-inline-start: auto; font-variant-numeric: tabular-nums }
@@ -8,10 +7,6 @@ ol { display: grid; gap: 0.75rem }
 .bar { display: flex; align-items: center; padding-inline-end: 2.75rem }
 .bar strong { margin-inline-start: 0.375rem; font-size: 0.8125rem }
 .part { flex: none; height: 0.875rem; border-radius: 3px; box-shadow: inset -1px 0 var(--card) }
-
-.legend { gap: 0.25rem 1rem; font-size: 0.8125rem }
-.legend li { display: flex; gap: 0.375rem; align-items: center }
-.swatch { flex: none; width: 0.75rem; height: 0.75rem; border-radius: 3px }
 
 .instinct { background: light-dark(#d6cdc4, #5c544e) }
 .series-1 { background: var(--chart-1) }

@@ -1,0 +1,17 @@
+.strip {
+  display: grid;
+  grid-template-columns: 2.25rem repeat(24, minmax(0, 1fr));
+  gap: 2px;
+  align-items: center;
+  width: 100%;
+  padding: 0.25rem;
+  border-radius: 0.375rem;
+  text-align: start;
+}
+
+button.strip:hover, .strip[aria-current] { background: var(--secondary) }
+.strip[aria-current] small { font-weight: 700 }
+.axis small { grid-column: span 6; font-size: 0.75rem }
+.slot { display: flex; gap: 1px; height: 1.125rem; overflow: hidden; border-radius: 3px; background: var(--muted) }
+.slot .square { flex: 1 }
+.square { background: var(--kind) }
