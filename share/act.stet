@@ -2,10 +2,10 @@
 import ./standing { Right }
 
 pub table Act | right: Right {
-  praise | :raise
-  scolding | :raise
-  meal | :raise
-  treat | :leave_treats
+  praise      | :raise
+  scolding    | :raise
+  meal        | :raise
+  treat       | :leave_treats
 }
 
 // A few words that go in the diary along with an act. They may be empty.

@@ -3,10 +3,10 @@ import unicode
 
 // An activity's kind decides how hunger sways it, and how it's drawn.
 pub table Kind | label: Str {
-  rest | "Rest"
-  play | "Play"
-  mischief | "Mischief"
-  scrounging | "Scrounging"
+  rest         | "Rest"
+  play         | "Play"
+  mischief     | "Mischief"
+  scrounging   | "Scrounging"
 }
 
 pub type ActivityName = Text
@@ -18,7 +18,10 @@ pub data Activity { name: ActivityName, kind: Kind = :play }
 // The name as it begins a line.
 pub fn Activity.title(self) -> Text {
   var title = ""
-  for char in @name.chars { title.push_char(if title.is_empty() { unicode.title_char(char) } else { char }) }
+  for char in @name.chars {
+    title.push_char(if title.is_empty() { unicode.title_char(char) } else { char })
+  }
+
   title
 }
 

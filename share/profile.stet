@@ -1,18 +1,18 @@
 // What a pet is called, and how it's drawn. None of this affects what it does.
 pub table Species | label: Str {
-  cat | "Cat"
-  dog | "Dog"
-  rabbit | "Rabbit"
-  dragon | "Dragon"
+  cat             | "Cat"
+  dog             | "Dog"
+  rabbit          | "Rabbit"
+  dragon          | "Dragon"
 }
 
 pub table Coat | label: Str {
-  ginger | "Ginger"
-  cocoa | "Cocoa"
-  cream | "Cream"
-  slate | "Slate"
-  mint | "Mint"
-  lilac | "Lilac"
+  ginger       | "Ginger"
+  cocoa        | "Cocoa"
+  cream        | "Cream"
+  slate        | "Slate"
+  mint         | "Mint"
+  lilac        | "Lilac"
 }
 
 pub type PetName = Text

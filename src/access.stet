@@ -13,7 +13,8 @@ pub check Visitor { reader: Reader, pub readonly id: Text, pub readonly standing
 
 // A stranger gets the same answer as for a pet that doesn't exist.
 pub fn visitor(db: State, user: User, pet_id: Str, right: Right) -> Visitor {
-  claim succeeds == (db.household.row((pet_id, user.id)) is some(member) and member.standing.may(right))
+  claim succeeds
+    == (db.household.row((pet_id, user.id)) is some(member) and member.standing.may(right))
   claim if succeeds { result.reader.owner == pet_id and result.id == user.id }
 
   standing = db.standing(pet_id, user.id)
@@ -24,7 +25,7 @@ pub fn visitor(db: State, user: User, pet_id: Str, right: Right) -> Visitor {
 
 table refusal(right: Right) -> Str {
   :organize => "Only the organizer can do that."
-  else => "Guests can only leave treats."
+  else      => "Guests can only leave treats."
 }
 
 // The ids of the pets whose households the user is in, oldest first.
@@ -67,7 +68,9 @@ pub fn Visitor.invitations(self, db: State) -> List<Invitation> {
 pub data Offer { pet_id: Text, profile: Profile, organizer_id: Text, standing: Standing }
 
 pub fn offer(db: State, code: Str, now: Moment) -> Offer {
-  claim if succeeds { db.invitations.row(invitation_id(code))?.owner == result.pet_id }
+  claim if succeeds {
+    db.invitations.row(invitation_id(code))?.owner == result.pet_id
+  }
 
   row = db.invitations.get(invitation_id(code))
     else fail calls.not_found("It has been used or withdrawn, or part of its link is missing.")

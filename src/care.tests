@@ -4,7 +4,6 @@ import server/scenarios { anonymous, becomes_true, kill, start, TestClient, wait
 import ./account { joined, signed_in }
 import ./helpers { adopt, care_for, chewing, household, look, napping }
 import ./main { play }
-import ./pets
 
 with scenarios
 

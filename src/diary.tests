@@ -6,7 +6,6 @@ import ./activities
 import ./care
 import ./helpers { adopt, care_for, chewing, household, look, napping, open_abroad }
 import ./main { play }
-import ./visits
 
 with scenarios
 

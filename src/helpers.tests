@@ -22,7 +22,12 @@ pub fn adopt(organizer: TestClient, activities: [Activity], zone: Str = "UTC") -
   organizer.send(Server.pets.adopt(biscuit(activities, zone)))
 }
 
-pub fn invitation_for(organizer: TestClient, pet_id: Str, name: Str, standing: Standing) -> OpenInvitation {
+pub fn invitation_for(
+  organizer: TestClient,
+  pet_id: Str,
+  name: Str,
+  standing: Standing,
+) -> OpenInvitation {
   organizer.send(Server.invitations.invite(pet_id, name, standing))
   organizer.send(Server.invitations.list(pet_id)).first_where(it => it.name == name) else never
 }

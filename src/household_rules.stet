@@ -23,11 +23,18 @@ pub fn newcomers_were_invited(before: State, after: State, user_id: Str, now: Mo
     member = new_member else return true
     if old_member is not none { return true }
     person_id == user_id
-      and (not before.pets.has(pet_id) or uses_invitation(before, after, pet_id, member.standing, now))
+      and (not before.pets.has(pet_id)
+        or uses_invitation(before, after, pet_id, member.standing, now))
   })
 }
 
-fn uses_invitation(before: State, after: State, pet_id: Str, standing: Standing, now: Moment) -> Bool {
+fn uses_invitation(
+  before: State,
+  after: State,
+  pet_id: Str,
+  standing: Standing,
+  now: Moment,
+) -> Bool {
   uses_none = after.invitations.all_changes(before.invitations, (_, old_row, new_row) => {
     row = old_row else return true
     invitation = row.read(private_rows.read_as(pet_id)) else return true

@@ -18,7 +18,12 @@ import ./routes
 import ./state { database }
 
 // A pet's rows are only opened for a member of its household, for an invitation, or for a rule.
-claim never uses private_rows.read_as except [access.visitor, access.offer, state.State.rules, state.State.invariants]
+claim never uses private_rows.read_as except [
+  access.visitor,
+  access.offer,
+  state.State.rules,
+  state.State.invariants,
+]
 
 fn main() {
   system.private_file_modes()  // so that this machine's other users can't read what it saves

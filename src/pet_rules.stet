@@ -14,7 +14,9 @@ pub fn only_organizer_defines_pet(before: State, after: State, user_id: Str) -> 
   })
 }
 
-fn listed(life: Life) -> List<(Int, Activity)> { life.habits.map(habit => (habit.id, habit.activity)) }
+fn listed(life: Life) -> List<(Int, Activity)> {
+  life.habits.map(habit => (habit.id, habit.activity))
+}
 
 // Every new hour is the one that the pet would have had if this change had never come, and nothing
 // else happens to it until it has reached the present.
@@ -24,7 +26,9 @@ pub fn hours_pass_untouched(before: State, after: State, now: Moment) -> Bool {
     life = pet_in(after, pet_id)?.life else return true
     while alone.hour < life.hour {
       alone = alone.an_hour_later()
-      if after.diary.get((pet_id, alone.hour)) != private_rows.Private(pet_id, alone.doing) { return false }
+      if after.diary.get((pet_id, alone.hour)) != private_rows.Private(pet_id, copy alone.doing) {
+        return false
+      }
     }
 
     (life.seed, life.hour, life.doing) == (alone.seed, alone.hour, alone.doing)

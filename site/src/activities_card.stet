@@ -20,7 +20,14 @@ pub view ActivitiesCard(pet_id: Text, habits: List<HabitBar>) {
         form.reset()
       }
     >
-      <Field label="Something new" name="name" placeholder="stealing socks" required autocomplete="off" autocapitalize="none"/>
+      <Field
+        label="Something new"
+        name="name"
+        placeholder="stealing socks"
+        required
+        autocomplete="off"
+        autocapitalize="none"
+      />
       <label>"Kind" <select name="kind" value="mischief"><KindOptions/></select></label>
       <button>"Add"</button>
     </form>
@@ -39,6 +46,8 @@ view ActivityRow(pet_id: Text, habit: HabitBar) {
   <li>
     <div>{habit.activity.title()}</div>
     <KindBadge kind={habit.activity.kind}/>
-    <button class="ghost" aria-label="Remove {habit.activity.name}" on.click={await remove()}>"Remove"</button>
+    <button class="ghost" aria-label="Remove {habit.activity.name}" on.click={await remove()}>
+      "Remove"
+    </button>
   </li>
 }

@@ -64,9 +64,23 @@ view AdoptScreen() at "/adopt" in HomeLayout {
 
 view LineFields(number: Int, edit activity: Draft<Activity>, on.remove) {
   <div class="line">
-    <div><input aria-label="Activity {number}" value={edit @activity.name} autocapitalize="none" required/></div>
-    <select aria-label="Kind of activity {number}" value={edit @activity.kind}><KindOptions/></select>
-    <button type="button" class="ghost icon" aria-label="Remove activity {number}" on.click={on.remove()}>
+    <div>
+      <input
+        aria-label="Activity {number}"
+        value={edit @activity.name}
+        autocapitalize="none"
+        required
+      />
+    </div>
+    <select aria-label="Kind of activity {number}" value={edit @activity.kind}>
+      <KindOptions/>
+    </select>
+    <button
+      type="button"
+      class="ghost icon"
+      aria-label="Remove activity {number}"
+      on.click={on.remove()}
+    >
       <Icon name={icons.x}/>
     </button>
   </div>

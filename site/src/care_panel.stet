@@ -19,6 +19,7 @@ pub view CarePanel(pet: Overview, options: List<Option>) {
 
   <form
     on.submit={
+      // allow(unchecked-edit): This only adds to the diary, and replaces nothing.
       await give(form)
       form.reset()
     }
@@ -30,13 +31,20 @@ pub view CarePanel(pet: Overview, options: List<Option>) {
         aria-label="Note"
         placeholder="Add a few words for the diary, if you like"
         autocomplete="off"
-        on.input={@noted_habit_id = if value.is_empty() { none } else { @noted_habit_id else pet.habit_id }}
+        on.input={
+          @noted_habit_id = if value.is_empty() { none } else { @noted_habit_id else pet.habit_id }
+        }
         on.keydown.enter.prevent={}
       />
     </div>
     <div class="acts">
       for option in options key option.act {
-        <button name="act" value={option.act.name} class.primary={option == options[0]} disabled={option.obstacle is not none}>
+        <button
+          name="act"
+          value={option.act.name}
+          class.primary={option == options[0]}
+          disabled={option.obstacle is not none}
+        >
           <ActIcon act={option.act}/>
           {label(option.act)}
         </button>
@@ -49,10 +57,10 @@ pub view CarePanel(pet: Overview, options: List<Option>) {
 }
 
 table label(act: Act) -> Str {
-  :praise => "Praise"
+  :praise   => "Praise"
   :scolding => "Scold"
-  :meal => "Feed"
-  :treat => "Leave a treat"
+  :meal     => "Feed"
+  :treat    => "Leave a treat"
 }
 
 fn response(pet: Overview, act: Act) -> Text {

@@ -19,7 +19,10 @@ pub view Creature(species: Species, coat: Coat, pose: Kind? = none) {
           <path class="shade" d="M62 140 Q20 92 14 146 Q26 138 30 156 Q42 148 56 164Z"/>
           <path class="shade" d="M138 140 Q180 92 186 146 Q174 138 170 156 Q158 148 144 164Z"/>
         }
-        <path class="fur" d="M100 104 C140 104 152 150 148 170 Q144 190 100 190 Q56 190 52 170 C48 150 60 104 100 104Z"/>
+        <path
+          class="fur"
+          d="M100 104 C140 104 152 150 148 170 Q144 190 100 190 Q56 190 52 170 C48 150 60 104 100 104Z"
+        />
         <ellipse class="pale" cx="100" cy="160" rx="25" ry="27"/>
       </g>
       <g class="head">
@@ -39,7 +42,10 @@ view Tail(species: Species) {
     :cat => <path class="limb" d="M140 174 Q178 176 174 144 Q170 122 184 116"/>
     :dog => <path class="limb" d="M140 170 Q168 164 170 138"/>
     :rabbit => <circle class="pale" cx="154" cy="170" r="15"/>
-    :dragon => <path class="shade" d="M138 162 Q160 180 178 164 L172 158 L194 152 L190 176 L184 171 Q164 196 132 186Z"/>
+    :dragon => <path
+      class="shade"
+      d="M138 162 Q160 180 178 164 L172 158 L194 152 L190 176 L184 171 Q164 196 132 186Z"
+    />
   }
 }
 

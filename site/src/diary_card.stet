@@ -17,11 +17,21 @@ pub view DiaryCard(page: DiaryPage, zone: Str, on.turn: time.Date?) {
     <div class="row">
       <h2 id="diary-heading" tabindex="-1">"Diary for {locale.date(page.day, :weekday)}"</h2>
       <div class="row end pager">
-        <button class="ghost icon" aria-label="Previous day" disabled={page.day == page.first_day} on.click={on.turn(page.day.plus_days(-1))}>
+        <button
+          class="ghost icon"
+          aria-label="Previous day"
+          disabled={page.day == page.first_day}
+          on.click={on.turn(page.day.plus_days(-1))}
+        >
           <Icon name={icons.chevron_left}/>
         </button>
         <DayField page={page} on.pick={on.turn(value)}/>
-        <button class="ghost icon" aria-label="Next day" disabled={page.day == page.last_day} on.click={on.turn(page.day.plus_days(1))}>
+        <button
+          class="ghost icon"
+          aria-label="Next day"
+          disabled={page.day == page.last_day}
+          on.click={on.turn(page.day.plus_days(1))}
+        >
           <Icon name={icons.chevron_right}/>
         </button>
       </div>
@@ -30,7 +40,9 @@ pub view DiaryCard(page: DiaryPage, zone: Str, on.turn: time.Date?) {
       <p class="muted summary">
         "{page.lines.size.with_noun("hour", "hours")}, {@mischief.size} of mischief · {place(zone)} time"
       </p>
-      <label class="end"><input type="checkbox" role="switch" checked={edit @only_mischief}/>"Only mischief"</label>
+      <label class="end">
+        <input type="checkbox" role="switch" checked={edit @only_mischief}/>"Only mischief"
+      </label>
     </div>
     if @shown.is_empty() { <p class="empty">"Not one bit of mischief. Suspicious."</p> }
     <ol>
@@ -74,7 +86,9 @@ view DiaryLine(line: Line, is_now: Bool) {
       <time>{@home_time}</time>
       if @own_time != @home_time { <small class="muted">"{@own_time} for you"</small> }
     </div>
-    <span class="marker tinted" role="img" aria-label={line.activity.kind.label}><KindIcon kind={line.activity.kind}/></span>
+    <span class="marker tinted" role="img" aria-label={line.activity.kind.label}>
+      <KindIcon kind={line.activity.kind}/>
+    </span>
     <div class="what">
       <p class="row">
         <strong>{line.activity.title()}</strong>
@@ -82,7 +96,11 @@ view DiaryLine(line: Line, is_now: Bool) {
         <small class="muted end">{appetite(line.hunger).label}</small>
       </p>
       <p class="cause" class.muted={line.encouraged_by.is_empty()}>
-        if line.encouraged_by.is_empty() { "All its own idea" } else { "Encouraged by {locale.list(line.encouraged_by)}" }
+        if line.encouraged_by.is_empty() {
+          "All its own idea"
+        } else {
+          "Encouraged by {locale.list(line.encouraged_by)}"
+        }
       </p>
       if line.treat_from is some(giver) {
         <p class="remark"><ActIcon act={:treat}/><span>"Ate a treat from {giver}"</span></p>
@@ -101,8 +119,8 @@ view DiaryLine(line: Line, is_now: Bool) {
 }
 
 table past_tense(act: Act) -> Str {
-  :praise => "praised this"
+  :praise   => "praised this"
   :scolding => "scolded this"
-  :meal => "served a meal"
-  :treat => "left a treat"
+  :meal     => "served a meal"
+  :treat    => "left a treat"
 }

@@ -17,12 +17,17 @@ pub view HabitChart(bars: List<HabitBar>) {
       <small class="muted end">"Chance at its present hunger"</small>
     </div>
     <ol>
-      for bar in bars.sorted_by(bar => -bar.strength) { <Bar bar={bar} scale={@scale} teachers={@teachers}/> }
+      for bar in bars.sorted_by(bar => -bar.strength) {
+        <Bar bar={bar} scale={@scale} teachers={@teachers}/>
+      }
     </ol>
     <ul class="row legend" aria-label="Key">
       <li><span class="swatch instinct"></span>"Instinct"</li>
       for teacher in @teachers {
-        <li><span class="swatch series-{series(@teachers, teacher.id)}"></span>"{teacher.name}'s praise"</li>
+        <li>
+          <span class="swatch series-{series(@teachers, teacher.id)}"></span>
+          "{teacher.name}'s praise"
+        </li>
       }
     </ul>
     <small class="muted">
@@ -39,7 +44,11 @@ view Bar(bar: HabitBar, scale: Int, teachers: List<Teacher>) {
       <small class="muted chance">{chance_text(bar.percent_chance)}</small>
     </div>
     <div class="bar" role="img" aria-label={describe(bar)}>
-      <span class="part instinct" style.width="{width(bar.instinct, scale)}%" data-tip="Instinct: {bar.instinct}"></span>
+      <span
+        class="part instinct"
+        style.width="{width(bar.instinct, scale)}%"
+        data-tip="Instinct: {bar.instinct}"
+      ></span>
       for share in bar.praise {
         <span
           class="part series-{series(teachers, share.person_id)}"
@@ -55,7 +64,9 @@ view Bar(bar: HabitBar, scale: Int, teachers: List<Teacher>) {
 fn width(points: Int, scale: Int) -> F64 { F64(points) * 100.0 / F64(scale) }
 
 // No activity is ever impossible, so a tiny chance isn't shown as 0.
-fn chance_text(percent: Int) -> Text { if percent == 0 { "<1%" } else { "{percent}%" } }
+fn chance_text(percent: Int) -> Text {
+  if percent == 0 { "<1%" } else { "{percent}%" }
+}
 
 fn describe(bar: HabitBar) -> Text {
   from_people = bar.praise.map(share => Text(", {share.points} from {share.name}")).join("")
@@ -66,7 +77,9 @@ fn describe(bar: HabitBar) -> Text {
 fn teachers_in(bars: [HabitBar]) -> List<Teacher> {
   var by_id = Map<Text, Teacher>()
   for bar in bars {
-    for share in bar.praise { by_id[share.person_id] = Teacher { id: share.person_id, name: share.name } }
+    for share in bar.praise {
+      by_id[share.person_id] = Teacher { id: share.person_id, name: share.name }
+    }
   }
 
   by_id.values().sorted_by(teacher => teacher.id[..])

@@ -19,7 +19,9 @@ view HomeScreen(pet_id: Text, edit day: time.Date? = none) at "/pets/{pet_id}" i
   live week = await Server.diary.week(pet_id)
 
   // The latest page has no day in its address, so that it moves on by itself at midnight.
-  fn turn_to(wanted: time.Date?) { @day = if wanted == @page.last_day { none } else { wanted } }
+  fn turn_to(wanted: time.Date?) {
+    @day = if wanted == @page.last_day { none } else { wanted }
+  }
 
   <NowCard pet={@pet}><CarePanel pet={@pet} options={@options}/></NowCard>
   <div class="spread">

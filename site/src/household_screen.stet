@@ -26,7 +26,9 @@ view HouseholdScreen(pet_id: Text) at "/pets/{pet_id}/household" in PetLayout {
     </hgroup>
     if not @may_organize { <LeaveButton pet={@pet}/> }
   </header>
-  <div class="card"><PeopleTable pet_id={pet_id} people={@people} may_organize={@may_organize}/></div>
+  <div class="card">
+    <PeopleTable pet_id={pet_id} people={@people} may_organize={@may_organize}/>
+  </div>
   if @may_organize { <InvitationsCard pet_id={pet_id} open={@open}/> }
 }
 
@@ -45,7 +47,8 @@ fn columns_for(may_organize: Bool) -> List<data_table.Column> {
 
 view PeopleTable(pet_id: Text, people: List<Housemate>, may_organize: Bool) {
   live columns = columns_for(may_organize)
-  live table = data_table.table(people, person => person.id, @columns, default_sort: "standing,name")
+  live table =
+    data_table.table(people, person => person.id, @columns, default_sort: "standing,name")
 
   <data_table.Table table={@table} label="People">
     view cell(person, field) {
@@ -69,14 +72,23 @@ view PersonMenu(pet_id: Text, person: Housemate) {
 
   fn hand_over() {
     detail = "You'll become one of the family, and any open invitations will be withdrawn."
-    if await dialog.confirm("Make {person.name} the organizer?", detail: detail, accept: "Hand over") {
+    if await dialog.confirm(
+      "Make {person.name} the organizer?",
+      detail: detail,
+      accept: "Hand over",
+    ) {
       await Server.household.set_standing(pet_id, person.id, :organizer)
     }
   }
 
   fn remove() {
     detail = "What they've done stays in the diary, but they won't be able to read it."
-    if await dialog.confirm("Remove {person.name}?", detail: detail, accept: "Remove them", is_destructive: true) {
+    if await dialog.confirm(
+      "Remove {person.name}?",
+      detail: detail,
+      accept: "Remove them",
+      is_destructive: true,
+    ) {
       await Server.household.remove(pet_id, person.id)
     }
   }

@@ -48,14 +48,24 @@ view InvitationRow(pet_id: Text, invitation: OpenInvitation) {
     <div>
       "{invitation.name} ({invitation.standing.name})"
       <small>
-        if invitation.has_expired { "Expired" } else { "Works until {locale.date_time(invitation.expires)}" }
+        if invitation.has_expired {
+          "Expired"
+        } else {
+          "Works until {locale.date_time(invitation.expires)}"
+        }
       </small>
     </div>
     if not invitation.has_expired {
       <input readonly aria-label="Link for {invitation.name}" value={@link}/>
-      <button aria-label="Copy the link for {invitation.name}" on.click={await copy_link(@link)}>"Copy"</button>
+      <button aria-label="Copy the link for {invitation.name}" on.click={await copy_link(@link)}>
+        "Copy"
+      </button>
     }
-    <button class="ghost" aria-label="Withdraw the link for {invitation.name}" on.click={await Server.invitations.withdraw(pet_id, invitation.id)}>
+    <button
+      class="ghost"
+      aria-label="Withdraw the link for {invitation.name}"
+      on.click={await Server.invitations.withdraw(pet_id, invitation.id)}
+    >
       "Withdraw"
     </button>
   </li>
@@ -65,6 +75,9 @@ fn copy_link(link: Text) {
   if await Clipboard.write(link) {
     toasts.show("The link has been copied.", kind: :success)
   } else {
-    toasts.show("This browser wouldn't copy it. Select the link, and copy it yourself.", kind: :error)
+    toasts.show(
+      "This browser wouldn't copy it. Select the link, and copy it yourself.",
+      kind: :error,
+    )
   }
 }

@@ -22,7 +22,9 @@ view JoinScreen() at "/join" in NarrowLayout {
 
 view Doorstep(greeting: Greeting, code: Text) {
   <div class="doorstep">
-    <div class="host"><Portrait species={greeting.profile.species} coat={greeting.profile.coat}/></div>
+    <div class="host">
+      <Portrait species={greeting.profile.species} coat={greeting.profile.coat}/>
+    </div>
     <h1>"{greeting.organizer} invites you to meet {greeting.profile.name}"</h1>
     <p class="muted">
       if greeting.standing is :guest {

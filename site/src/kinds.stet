@@ -2,7 +2,8 @@
 import icons { Icon }
 import ../../share/activity { Kind }
 
-pub const kinds_hint = "A well-fed pet prefers rest and play. A hungry one turns to mischief and scrounging."
+pub const kinds_hint =
+  "A well-fed pet prefers rest and play. A hungry one turns to mischief and scrounging."
 
 pub view KindOptions() {
   for kind in Kind.all { <option value={kind.name}>{kind.label}</option> }

@@ -24,7 +24,7 @@ pub view Layout(children: view()) {
 }
 
 // For a short screen that needs no account.
-pub view NarrowLayout(children: view()) in Layout {<main class="flow narrow">children()</main>}
+pub view NarrowLayout(children: view()) in Layout { <main class="flow narrow">children()</main> }
 
 // For a signed-in screen that isn't about one pet.
 pub view HomeLayout(children: view()) in Layout {
@@ -39,7 +39,9 @@ pub view HomeLayout(children: view()) in Layout {
   </div>
 }
 
-pub view Brand() {<a class="brand" href="/"><Icon name={icons.paw_print}/>"The Household Pet"</a>}
+pub view Brand() {
+  <a class="brand" href="/"><Icon name={icons.paw_print}/>"The Household Pet"</a>
+}
 
 pub view AccountMenu(name: Str) {
   <div class="row end">

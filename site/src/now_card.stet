@@ -18,7 +18,9 @@ pub view NowCard(pet: Overview, children: view()) {
         <p class="row">
           <KindBadge kind={pet.activity.kind}/>
           <span class="muted">"until {locale.moment_time(pet.until)} your time"</span>
-          if pet.treats > 0 { <span class="badge end">"{pet.treats.with_noun("treat", "treats")} in the jar"</span> }
+          if pet.treats > 0 {
+            <span class="badge end">"{pet.treats.with_noun("treat", "treats")} in the jar"</span>
+          }
         </p>
         <HungerMeter hunger={pet.hunger}/>
         children()
@@ -30,7 +32,15 @@ pub view NowCard(pet: Overview, children: view()) {
 view HungerMeter(hunger: Hunger) {
   <div class="hunger">
     <strong>{appetite(hunger).label}</strong>
-    <meter aria-label="Hunger" min="0" max="100" low="49" high="79" optimum="0" value={hunger}></meter>
+    <meter
+      aria-label="Hunger"
+      min="0"
+      max="100"
+      low="49"
+      high="79"
+      optimum="0"
+      value={hunger}
+    ></meter>
     <span class="muted">"Hunger {hunger}%"</span>
   </div>
 }

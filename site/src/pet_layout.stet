@@ -50,5 +50,7 @@ pub view PetLayout(pet_id: Text, children: view()) at "/pets/{pet_id}" in Layout
 }
 
 view NavLink(to: Href, is_current: Bool, children: view()) {
-  <a href={to} aria-current={if is_current { "page" }}>children()</a>
+  <a href={to} aria-current={if is_current { "page" }}>
+    children()
+  </a>
 }

@@ -29,7 +29,9 @@ view PetsScreen() at "/" in HomeLayout {
 view Card(card: PetCard) {
   <li>
     <a class="card pet-card" href="/pets/{card.id}" aria-label="Visit {card.profile.name}">
-      <div class="backdrop"><Portrait species={card.profile.species} coat={card.profile.coat}/></div>
+      <div class="backdrop">
+        <Portrait species={card.profile.species} coat={card.profile.coat}/>
+      </div>
       <h2>{card.profile.name}</h2>
       <span class="badge">{card.standing.label}</span>
     </a>

@@ -7,7 +7,10 @@ import ./layout { Field }
 pub view ProfileFields(edit profile: Draft<Profile>) {
   <div class="profile">
     <div class="preview">
-      <Portrait species={@profile.species.value() else :cat} coat={@profile.coat.value() else :ginger}/>
+      <Portrait
+        species={@profile.species.value() else :cat}
+        coat={@profile.coat.value() else :ginger}
+      />
     </div>
     <div class="stack">
       <Field label="Name" value={edit @profile.name} required autocomplete="off"/>

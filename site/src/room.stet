@@ -45,34 +45,46 @@ view WindowView(is_night: Bool) {
 // The drawing has room for nine treats.
 view Jar(treats: Int) {
   <rect class="glass" x="416" y="66" width="56" height="58" rx="12"/>
-  for i in 0..min(treats, 9) { <circle class="treat" cx={429 + i % 3 * 15} cy={114 - i / 3 * 15} r="7"/> }
+  for i in 0..min(treats, 9) {
+    <circle class="treat" cx={429 + i % 3 * 15} cy={114 - i / 3 * 15} r="7"/>
+  }
   <rect class="pot" x="421" y="58" width="46" height="11" rx="4"/>
   <rect class="floor" x="392" y="124" width="104" height="8" rx="3"/>
 }
 
 view Fern(is_toppled: Bool) {
-  if is_toppled { <path class="soil" d="M44 262 Q64 240 92 262Z M104 270 q6 -8 12 0Z M30 270 q5 -7 10 0Z"/> }
+  if is_toppled {
+    <path class="soil" d="M44 262 Q64 240 92 262Z M104 270 q6 -8 12 0Z M30 270 q5 -7 10 0Z"/>
+  }
   <g class="fern" class.toppled={is_toppled}>
-    <path class="leaf" d="M78 224 Q40 212 44 178 Q72 190 78 224 Q60 186 80 160 Q96 188 78 224 Q86 190 114 182 Q114 214 78 224Z"/>
+    <path
+      class="leaf"
+      d="M78 224 Q40 212 44 178 Q72 190 78 224 Q60 186 80 160 Q96 188 78 224 Q86 190 114 182 Q114 214 78 224Z"
+    />
     <path class="pot" d="M58 220 H98 V229 H95 L91 254 H65 L61 229 H58Z"/>
   </g>
 }
 
 table morsels(level: Appetite) -> Int {
-  :full => 5
-  :peckish => 3
-  :hungry => 1
+  :full     => 5
+  :peckish  => 3
+  :hungry   => 1
   :ravenous => 0
 }
 
 view Bowl(level: Appetite) {
-  for i in 0..morsels(level) { <circle class="morsel" cx={426 + i * 10} cy={250 - i % 2 * 4} r="7"/> }
+  for i in 0..morsels(level) {
+    <circle class="morsel" cx={426 + i * 10} cy={250 - i % 2 * 4} r="7"/>
+  }
   <path class="bowl" d="M416 250 H476 L484 272 Q446 280 408 272Z"/>
 }
 
 view Prop(kind: Kind) {
   match kind {
-    :rest => <path class="snore" d="M306 160 h10 l-10 11 h10 M324 132 h14 l-14 15 h14 M312 96 h18 l-18 19 h18"/>
+    :rest => <path
+      class="snore"
+      d="M306 160 h10 l-10 11 h10 M324 132 h14 l-14 15 h14 M312 96 h18 l-18 19 h18"
+    />
     :play => <g class="ball">
       <circle cx="164" cy="254" r="18"/>
       <path d="M149 244 Q164 256 180 246 M148 260 Q164 270 179 263"/>

@@ -57,11 +57,16 @@ fn zone_option(name: Str) -> combobox.Option {
 view ZoneForm(pet: Overview) {
   var search = ""
   live zones = Server.pet_settings.zones()
-  live matches = @zones.map(names => names.map(name => zone_option(name)).filter(option => text_search.contains(option.label, @search)))
+  live matches = @zones.map(
+    names => names
+      .map(name => zone_option(name))
+      .filter(option => text_search.contains(option.label, @search))
+  )
 
   <form
     class="card"
     on.submit={
+      // allow(unchecked-edit): It saves just the one value that's shown, which only one person can set.
       await Server.pet_settings.set_zone(pet.id, form)
       toasts.show("The diary now follows that time zone.", kind: :success)
     }
@@ -70,10 +75,18 @@ view ZoneForm(pet: Overview) {
     <div>
       <label>
         "Time zone"
-        <combobox.SearchableSelect name="zone" options={@matches} initial={zone_option(pet.zone)} on.search={@search = value} required/>
+        <combobox.SearchableSelect
+          name="zone"
+          options={@matches}
+          initial={zone_option(pet.zone)}
+          on.search={@search = value}
+          required
+        />
       </label>
     </div>
-    <small class="muted">"This decides where the diary's days begin. It doesn't change what the pet does."</small>
+    <small class="muted">
+      "This decides where the diary's days begin. It doesn't change what the pet does."
+    </small>
     <button>"Move house"</button>
   </form>
 }

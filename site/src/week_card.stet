@@ -9,7 +9,11 @@ pub view WeekCard(days: List<DayGlance>, open_day: time.Date, on.open: time.Date
     <h2>"The week at a glance"</h2>
     <div>
       <div class="strip axis muted" aria-hidden="true">
-        <span></span><small>"Night"</small><small>"Morning"</small><small>"Afternoon"</small><small>"Evening"</small>
+        <span></span>
+        <small>"Night"</small>
+        <small>"Morning"</small>
+        <small>"Afternoon"</small>
+        <small>"Evening"</small>
       </div>
       for glance in days {
         <button
@@ -37,7 +41,10 @@ view Slots(glance: DayGlance) {
   for slot in 0..24 {
     <span class="slot">
       for i, hour in glance.hours.filter(hour => hour.clock.hour == slot) key i {
-        <span class="square kind-{hour.activity.kind.name}" data-tip="{locale.time(hour.clock)}: {hour.activity.name}"></span>
+        <span
+          class="square kind-{hour.activity.kind.name}"
+          data-tip="{locale.time(hour.clock)}: {hour.activity.name}"
+        ></span>
       }
     </span>
   }
