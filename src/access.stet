@@ -6,10 +6,15 @@ import server/private_rows { Private, Reader }
 import ../share/profile { Profile }
 import ../share/standing { Right, Standing }
 import ./life { Entry }
-import ./state { Deed, Invitation, invitation_id, Pet, State }
+import ./state { Deed, Invitation, invitation_id, Member, Pet, State }
 
 // Someone who belongs to a pet's household. Only `visitor` makes one.
-pub check Visitor { reader: Reader, pub readonly id: Text, pub readonly standing: Standing }
+pub check Visitor {
+  reader: Reader,
+  pub readonly id: Text,
+  pub readonly standing: Standing,
+  pub readonly last_visit: Int,
+}
 
 // A stranger gets the same answer as for a pet that doesn't exist.
 pub fn visitor(db: State, user: User, pet_id: Str, right: Right) -> Visitor {
@@ -17,10 +22,10 @@ pub fn visitor(db: State, user: User, pet_id: Str, right: Right) -> Visitor {
     == (db.household.row((pet_id, user.id)) is some(member) and member.standing.may(right))
   claim if succeeds { result.reader.owner == pet_id and result.id == user.id }
 
-  standing = db.standing(pet_id, user.id)
+  Member { standing, last_visit } = db.household.get((pet_id, user.id))
     else fail calls.not_found("This pet isn't here, or you aren't in its household.")
   if not standing.may(right) { fail calls.forbidden(refusal(right)) }
-  Visitor { reader: private_rows.read_as(pet_id), id: user.id, standing }
+  Visitor { reader: private_rows.read_as(pet_id), id: user.id, standing, last_visit }
 }
 
 table refusal(right: Right) -> Str {
@@ -41,6 +46,10 @@ pub fn Visitor.pet(self, db: State) -> Pet {
 
 pub fn Visitor.entry(self, db: State, hour: Int) -> Entry {
   open(db.diary.get((@pet_id(), hour)) else panic("the diary covers every hour"), @reader)
+}
+
+pub fn Visitor.entries_after(self, db: State, hour: Int) -> List<Entry> {
+  db.diary.all().under(@pet_id()).after((@pet_id(), hour)).map(row => open(row.value(), @reader))
 }
 
 pub fn Visitor.deeds(self, db: State, hour: Int) -> List<Deed> {

@@ -50,7 +50,7 @@ pub fn household(activities: [Activity]) -> Home {
 
 // Visits the pet, as opening its page would.
 pub fn look(person: TestClient, pet_id: Str) -> Overview {
-  person.send(Server.visits.visit(pet_id))
+  _ = person.send(Server.visits.visit(pet_id))
   person.send(Server.pets.overview(pet_id))
 }
 

@@ -7,6 +7,7 @@ import ../share/profile { Profile }
 import ../share/standing { Standing }
 import ./access
 import ./account { name_of, UserName }
+import ./hours { hour_at }
 import ./state { Invitation, invitation_id, Member, State }
 
 const lifetime = 24h * 14
@@ -80,7 +81,8 @@ export mutation accept(user: User, edit db: State, edit tx: Tx, code: Text) -> T
   offer = access.offer(db, code, tx.now)
   if db.standing(offer.pet_id, user.id) is none {
     db.invitations.remove(invitation_id(code))
-    db.household.insert((offer.pet_id, user.id), Member { standing: offer.standing })
+    member = Member { standing: offer.standing, last_visit: hour_at(tx.now) }
+    db.household.insert((offer.pet_id, user.id), member)
   }
 
   offer.pet_id

@@ -17,23 +17,28 @@ import ./state { Member, Pet, State }
 // Every pet's diary grows by itself, so one account can't adopt without limit.
 const max_pets = 10
 
-pub data PetCard { key id: Text, profile: Profile, standing: Standing }
+pub data PetCard { key id: Text, profile: Profile, standing: Standing, hours_unseen: Int }
 
-export query mine(user: User, db: State) -> List<PetCard> {
+export query mine(user: User, db: State, now: Now) -> List<PetCard> {
   access.pet_ids(db, user).map(id => {
     visitor = access.visitor(db, user, id, :look)
-    PetCard { id, profile: visitor.pet(db).profile, standing: visitor.standing }
+    PetCard {
+      id,
+      profile: visitor.pet(db).profile,
+      standing: visitor.standing,
+      hours_unseen: max(0, hour_at(now) - visitor.last_visit),
+    }
   })
 }
 
-// How a pet is in the latest hour that has been worked out. If that's `hours_behind` the clock, the
-// page pays a visit.
+// How a pet is in the latest hour that has been worked out, which may be `hours_behind` the clock.
 pub data Overview {
   key id: Text,
   profile: Profile,
   zone: Text,
   standing: Standing,
   hours_behind: Int,
+  is_visit_due: Bool,
   habit_id: Int,
   activity: Activity,
   until: Moment,
@@ -51,6 +56,7 @@ export query overview(user: User, db: State, now: Now, pet_id: Text) -> Overview
     zone,
     standing: visitor.standing,
     hours_behind: max(0, hour_at(now) - life.hour),
+    is_visit_due: min(life.hour, visitor.last_visit) < hour_at(now),
     habit_id: life.doing.habit_id,
     activity: life.doing.activity,
     until: start_of(life.hour + 1),
@@ -76,7 +82,7 @@ export mutation adopt(user: User, edit db: State, edit tx: Tx, adoption: Adoptio
   zone: Text = if tzdata.load(adoption.zone) is none { "UTC" } else { adoption.zone }
   db.diary.insert((id, life.hour), Private(id, life.doing))
   db.pets.insert(id, Private(id, Pet { profile: adoption.profile.trimmed(), zone, life }))
-  db.household.insert((id, user.id), Member { standing: :organizer })
+  db.household.insert((id, user.id), Member { standing: :organizer, last_visit: hour_at(tx.now) })
   id
 }
 

@@ -22,7 +22,8 @@ pub type UserName = Text
 // `zone` is the name of the time zone that its diary is kept in.
 pub data Pet { profile: Profile, zone: Text, life: Life }
 
-pub data Member { standing: Standing }
+// `last_visit` is the hour in which they last saw the pet, or else in which they joined.
+pub data Member { standing: Standing, last_visit: Int }
 
 pub data MemberIndexes { person: store.Index<Text>, organizer_of: store.Index<Text> }
 

@@ -43,7 +43,7 @@ fn record(edit db: State, id: Str, person_id: Str, act: Act) {
 }
 
 fn seat(edit db: State, person_id: Str, standing: Standing) {
-  db.household.put(("p", person_id), Member { standing })
+  db.household.put(("p", person_id), Member { standing, last_visit: 1_000 })
 }
 
 // Returns the name of the first rule that this edit breaks in hour 1,002, or "" if it breaks none.

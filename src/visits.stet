@@ -10,8 +10,21 @@ import ./state { Pet, State }
 // Other people's saves wait for this one, so a very long absence takes several calls.
 const max_hours_at_once = 90 * 24
 
-export mutation visit(user: User, edit db: State, edit tx: Tx, pet_id: Text) {
-  _ = catch_up(edit db, access.visitor(db, user, pet_id, :look), tx.now)
+// What someone has missed since their own last visit.
+pub data Absence { hours: Int, hours_of_mischief: Int }
+
+// Returns none if the pet hasn't reached the present yet.
+export mutation visit(user: User, edit db: State, edit tx: Tx, pet_id: Text) -> Absence? {
+  visitor = access.visitor(db, user, pet_id, :look)
+  hour = catch_up(edit db, visitor, tx.now).life.hour
+  if hour < hour_at(tx.now) { return none }
+  _ = db.household.update((pet_id, visitor.id), member => { member.last_visit = hour })
+
+  missed = visitor.entries_after(db, visitor.last_visit)
+  Absence {
+    hours: missed.size,
+    hours_of_mischief: missed.count(it => it.activity.kind is :mischief),
+  }
 }
 
 // Whatever changes a pet starts from this, so that it can't affect an hour that has already begun.

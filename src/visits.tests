@@ -1,7 +1,8 @@
-import test_tabs { css }
+import test_tabs { css, role }
 import server/scenarios { wait }
 import ./account { joined, signed_in }
-import ./helpers { adopt, chewing, look, napping }
+import ./activities
+import ./helpers { adopt, chewing, household, look, napping }
 import ./main { play }
 import ./pets
 
@@ -58,5 +59,41 @@ test "a stranger can't visit, and nor can the site's admin" with test_tabs {
       tab = stranger.open_tab("/pets/{id}")
       expect tab.texts(css("h1")) == ["This pet isn't here, or you aren't in its household."]
     }
+  })
+}
+
+test "each person is told what they've missed, even if someone else has visited since"
+    with test_tabs {
+  play(() => {
+    home = household([napping])
+    wait(3h)
+    expect home.gus.send(Server.visits.visit(home.id)) == Absence { hours: 3, hours_of_mischief: 0 }
+    home.ann.send(Server.activities.add(home.id, chewing))
+    home.ann.send(Server.activities.remove(home.id, 0))
+    wait(2h)
+    expect home.gus.send(Server.visits.visit(home.id)) == Absence { hours: 2, hours_of_mischief: 2 }
+
+    tab = home.bo.open_tab("/")
+    expect tab.is_visible("5 hours to catch up on")
+    tab.click("Visit Biscuit")
+    expect tab.is_visible("You were away for 5 hours, and Biscuit spent 2 of them on mischief.")
+    tab.click("The Household Pet")
+    expect tab.is_visible("You're up to date")
+  })
+}
+
+test "the page works through a whole year's absence by itself" with test_tabs {
+  set_time_limit(2m)
+  play(() => {
+    id = adopt(joined("ann"), [napping])
+    scenarios.kill()
+    wait(24h * 365)
+    scenarios.start([])
+    tab = signed_in("ann").open_tab("/pets/{id}")
+    expect tab.is_visible("What has Biscuit been up to?")
+      and not tab.is_visible(role(:button, "Praise"))
+    wait(5s)
+    expect tab.is_visible("You were away for 8,760 hours, and Biscuit was as good as gold.")
+    expect tab.is_visible("Hunger 100%") and tab.is_visible(role(:button, "Praise"))
   })
 }

@@ -1,9 +1,10 @@
 // Goes around each of a pet's screens, and keeps the pet up to date while one is open.
 import icons { Icon }
 import router
+import widgets/toasts
 import ../../src/account
 import ../../src/pets
-import ../../src/visits
+import ../../src/visits { Absence }
 import ./layout { AccountMenu, Brand, Layout }
 
 pub view PetLayout(pet_id: Text, children: view()) at "/pets/{pet_id}" in Layout {
@@ -13,13 +14,27 @@ pub view PetLayout(pet_id: Text, children: view()) at "/pets/{pet_id}" in Layout
 
   task live { await Server.follow_changes() }
 
-  task catch_up {
-    run while @pet.hours_behind > 0
+  task keep_visiting {
+    run while @pet.is_visit_due
 
     loop {
-      // The page already says when the server is out of reach, so this just tries again.
-      await Server.visits.visit(pet_id) catch _ { await sleep(10s) }
-      await sleep(200ms)
+      visit()
+      await sleep(500ms)
+    }
+  }
+
+  // This is an action, so that it can finish after its own success has stopped the task.
+  action visit() {
+    skip if running
+
+    missed = await Server.visits.visit(pet_id) catch _ {
+      // The page already says when the server is out of reach, so this only delays the next try.
+      await sleep(10s)
+      return
+    }
+
+    if missed is some(absence) and absence.hours > 1 {
+      toasts.show(welcome_back(@pet.profile.name, absence), duration: 12s)
     }
   }
 
@@ -53,4 +68,10 @@ view NavLink(to: Href, is_current: Bool, children: view()) {
   <a href={to} aria-current={if is_current { "page" }}>
     children()
   </a>
+}
+
+fn welcome_back(pet_name: Str, absence: Absence) -> Text {
+  away = "You were away for {absence.hours.with_commas()} hours"
+  if absence.hours_of_mischief == 0 { return "{away}, and {pet_name} was as good as gold." }
+  "{away}, and {pet_name} spent {absence.hours_of_mischief.with_commas()} of them on mischief."
 }

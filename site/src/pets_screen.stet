@@ -34,6 +34,13 @@ view Card(card: PetCard) {
       </div>
       <h2>{card.profile.name}</h2>
       <span class="badge">{card.standing.label}</span>
+      <small class="muted">
+        if card.hours_unseen == 0 {
+          "You're up to date"
+        } else {
+          "{card.hours_unseen.with_noun("hour", "hours")} to catch up on"
+        }
+      </small>
     </a>
   </li>
 }
