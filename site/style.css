@@ -10,7 +10,7 @@
   --background: light-dark(#fdf9f3, #171412);
 }
 
-h1, h2 { overflow-wrap: anywhere }
+h1, h2, p, .legend { overflow-wrap: anywhere }
 h2 { font-family: var(--font-heading); font-size: 1.4rem }
 
 /* Each kind of activity has the same color wherever it appears. */
@@ -24,6 +24,9 @@ h2 { font-family: var(--font-heading); font-size: 1.4rem }
   color: color-mix(in srgb, var(--kind) 50%, var(--foreground));
 }
 
+/* Unlike `end`, this leaves an item at the start of its line if the row wraps. */
+.apart { justify-content: space-between }
+
 .legend { gap: 0.25rem 1rem; margin: 0; padding: 0; font-size: 0.8125rem }
 .legend li { display: flex; gap: 0.375rem; align-items: center }
 .swatch { flex: none; width: 0.75rem; height: 0.75rem; border-radius: 3px }
@@ -36,6 +39,7 @@ h2 { font-family: var(--font-heading); font-size: 1.4rem }
 }
 
 .inline-form { display: flex; flex-flow: row wrap; gap: 0.75rem; align-items: end; max-width: none }
+.inline-form > button { align-self: end }
 .inline-form > div:first-child { flex: 1 1 12rem }
 
 .sign-in { width: 100%; max-width: 24rem; margin-inline: auto }

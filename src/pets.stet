@@ -37,6 +37,7 @@ pub data Overview {
   profile: Profile,
   zone: Text,
   standing: Standing,
+  household_size: Int,
   hours_behind: Int,
   is_visit_due: Bool,
   habit_id: Int,
@@ -55,6 +56,7 @@ export query overview(user: User, db: State, now: Now, pet_id: Text) -> Overview
     profile,
     zone,
     standing: visitor.standing,
+    household_size: visitor.housemates(db).size,
     hours_behind: max(0, hour_at(now) - life.hour),
     is_visit_due: min(life.hour, visitor.last_visit) < hour_at(now),
     habit_id: life.doing.habit_id,

@@ -1,7 +1,7 @@
 import test_tabs { css, open_tab }
 import server/scenarios
 import ./account { join_by_form, joined }
-import ./helpers { adopt, biscuit, look, napping, open_abroad }
+import ./helpers { adopt, biscuit, care_for, let_in, look, napping, open_abroad }
 import ./main { play }
 
 with scenarios
@@ -86,5 +86,42 @@ test "someone adopts a pet with the form, and is told of a mistake first" with t
     expect pet.activity == Activity { name: "singeing curtains", kind: :mischief }
     tab.visit("/")
     expect tab.count(css(".pet-card .coat-mint[data-species=dragon]")) == 1
+  })
+}
+
+test "a new organizer is prompted to invite people, until someone joins" with test_tabs {
+  play(() => {
+    ann = joined("ann")
+    id = adopt(ann, [napping])
+    expect ann.open_tab("/pets/{id}").is_visible("Invite your family")
+    _ = let_in(ann, id, "bo", :family)
+    expect not ann.open_tab("/pets/{id}").is_visible("Invite your family")
+  })
+}
+
+test "each screen fits a phone, even with the longest names" with test_tabs {
+  set_time_limit(3m)
+  play(() => {
+    ann = joined("w".repeat(50))
+    profile = Profile { name: "W".repeat(30) }
+    id = ann.send(Server.pets.adopt(Adoption {
+      ..biscuit([Activity { name: "w".repeat(50) }]),
+      profile,
+    }))
+
+    care_for(ann, id, :praise, "w".repeat(140))
+    tab = ann.open_tab("/")
+    tab.resize(360, 740)
+    addresses: List<Text> = [
+      "/",
+      "/adopt",
+      "/pets/{id}",
+      "/pets/{id}/household",
+      "/pets/{id}/settings",
+    ]
+    for address in addresses {
+      tab.visit(address)
+      expect not tab.overflows_horizontally(css("html"))
+    }
   })
 }

@@ -15,7 +15,7 @@ data Papers { profile: Profile, lines: List<Line> = suggestions }
 
 const suggestions: List<Line> = [
   Line { id: 1, activity: Activity { name: "napping", kind: :rest } },
-  Line { id: 2, activity: Activity { name: "gazing out of the window", kind: :rest } },
+  Line { id: 2, activity: Activity { name: "dozing in the sun", kind: :rest } },
   Line { id: 3, activity: Activity { name: "chasing a ball", kind: :play } },
   Line { id: 4, activity: Activity { name: "chewing slippers", kind: :mischief } },
   Line { id: 5, activity: Activity { name: "digging up the fern", kind: :mischief } },

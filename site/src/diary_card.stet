@@ -14,9 +14,9 @@ pub view DiaryCard(page: DiaryPage, zone: Str, on.turn: time.Date?) {
   live shown = if @only_mischief { @mischief } else { page.lines }
 
   <div class="card stack diary">
-    <div class="row">
+    <div class="row apart">
       <h2 id="diary-heading" tabindex="-1">"Diary for {locale.date(page.day, :weekday)}"</h2>
-      <div class="row end pager">
+      <div class="row pager">
         <button
           class="ghost icon"
           aria-label="Previous day"
@@ -36,11 +36,11 @@ pub view DiaryCard(page: DiaryPage, zone: Str, on.turn: time.Date?) {
         </button>
       </div>
     </div>
-    <div class="row">
+    <div class="row apart">
       <p class="muted summary">
         "{page.lines.size.with_noun("hour", "hours")}, {@mischief.size} of mischief · {place(zone)} time"
       </p>
-      <label class="end">
+      <label>
         <input type="checkbox" role="switch" checked={edit @only_mischief}/>"Only mischief"
       </label>
     </div>

@@ -24,6 +24,14 @@ view HomeScreen(pet_id: Text, edit day: time.Date? = none) at "/pets/{pet_id}" i
   }
 
   <NowCard pet={@pet}><CarePanel pet={@pet} options={@options}/></NowCard>
+  if @pet.household_size == 1 {
+    <p class="alert">
+      <span>
+        "{@pet.profile.name} hasn't met anyone else yet. "
+        <a href="/pets/{pet_id}/household">"Invite your family"</a>
+      </span>
+    </p>
+  }
   <div class="spread">
     <DiaryCard page={@page} zone={@pet.zone} on.turn={turn_to(value)}/>
     <div class="stack">

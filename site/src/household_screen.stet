@@ -47,8 +47,7 @@ fn columns_for(may_organize: Bool) -> List<data_table.Column> {
 
 view PeopleTable(pet_id: Text, people: List<Housemate>, may_organize: Bool) {
   live columns = columns_for(may_organize)
-  live table =
-    data_table.table(people, person => person.id, @columns, default_sort: "standing,name")
+  live table = data_table.table(people, person => person.id, @columns, default_sort: "standing")
 
   <data_table.Table table={@table} label="People">
     view cell(person, field) {

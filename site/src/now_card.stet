@@ -17,9 +17,9 @@ pub view NowCard(pet: Overview, children: view()) {
         <h1>"{pet.profile.name} is {pet.activity.name}"</h1>
         <p class="row">
           <KindBadge kind={pet.activity.kind}/>
-          <span class="muted">"until {locale.moment_time(pet.until)} your time"</span>
+          <span class="muted until">"until {locale.moment_time(pet.until)} your time"</span>
           if pet.treats > 0 {
-            <span class="badge end">"{pet.treats.with_noun("treat", "treats")} in the jar"</span>
+            <span class="badge">"{pet.treats.with_noun("treat", "treats")} in the jar"</span>
           }
         </p>
         <HungerMeter hunger={pet.hunger}/>

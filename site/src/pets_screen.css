@@ -10,3 +10,5 @@
 .pet-card:hover { border-color: var(--primary) }
 .backdrop { width: 100%; padding: 8% 16%; border-radius: var(--radius); background: var(--selected) }
 .waiting { width: 9rem }
+h2 { margin: 0.25rem 0 0 }
+.empty { gap: 0.75rem }
