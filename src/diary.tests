@@ -169,3 +169,14 @@ test "the week has a square for each hour, and opens a day of the diary" with te
     expect lines.size == 14 * 24 + 3 and is_hourly(lines)
   })
 }
+
+test "someone who changes their name is given the new one throughout" with test_tabs {
+  play(() => {
+    home = household([napping])
+    care_for(home.bo, home.id, :praise)
+    tab = home.bo.open_tab("/account")
+    tab.type("Your name in the diary", "Grandpa")
+    tab.click("Change name")
+    expect whole_diary(home.ann, home.id)[0].remarks[0].name == "Grandpa"
+  })
+}

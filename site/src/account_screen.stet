@@ -1,9 +1,12 @@
 // A user's own account.
+import editing { Draft }
+import widgets/toasts
 import ../../src/account
 import ./layout { Field, HomeLayout }
 
 view AccountScreen() at "/account" in HomeLayout {
   live is_staff = await Server.account.is_staff()
+  live name = await Server.account.my_name()
   var is_changed = false
 
   <title>"Your account"</title>
@@ -12,6 +15,7 @@ view AccountScreen() at "/account" in HomeLayout {
     if @is_staff { <a href="/people">"People"</a> }
   </nav>
   <h1>"Your account"</h1>
+  <NameForm name={@name}/>
   <form
     class="card"
     on.submit={
@@ -39,5 +43,22 @@ view AccountScreen() at "/account" in HomeLayout {
     <p role="status">
       if @is_changed { "Your password has been changed." }
     </p>
+  </form>
+}
+
+view NameForm(name: account.UserName) {
+  var draft = Draft.of(name)
+
+  <form
+    class="card"
+    edits={edit @draft}
+    key={1}
+    on.submit={
+      await Server.account.rename(form)
+      toasts.show("Your name has been changed.", kind: :success)
+    }
+  >
+    <Field label="Your name in the diary" value={edit @draft} required/>
+    <button>"Change name"</button>
   </form>
 }
