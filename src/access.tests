@@ -1,17 +1,25 @@
 import server/access_test { Customer }
 import server/scenarios { anonymous }
 import server/two_worlds
+import ../share/activity { Activity }
 import ./account { joined, signed_in }
+import ./helpers { adopt, biscuit, care_for, chewing, invitation_for, let_in, napping }
+import ./household
 import ./main { play }
 import ./people { invited }
+import ./pets { Adoption }
+import ./care
 
 // This fails if a user can see or change what's another's, or use what's only for staff. It finds
 // each export by itself. What the app is meant to share is listed here.
 test "each route keeps users apart" with scenarios {
-  set_time_limit(5m)
+  set_time_limit(15m)
   access_test.run(play, set_up_users, [
     :shared("/_calls/account/join"),
     :shared("/_calls/reset/*"),
+    :shared_input("/_calls/invitations/greeting /_calls/invitations/accept", "code"),
+    :shared_input("/_calls/care/give", "seen_habit_id"),  // Every pet numbers its habits from 0.
+    :shared_reply("/_calls/pet_settings/zones"),
   ])
 }
 
@@ -30,6 +38,27 @@ test "only staff can tell what a member's email address is" with scenarios {
   })
 }
 
+test "nobody outside a household can tell what goes on in it" with scenarios {
+  set_time_limit(10m)
+  two_worlds.run(play, worlds => {
+    (ann, mal) = (joined("ann"), joined("mal"))
+    (id, _) = (adopt(ann, [napping]), adopt(mal, [chewing]))
+    _ = worlds.secretly_either(
+      owner: ann,
+      outsiders: [mal, signed_in("admin"), anonymous()],
+      () => ann.post_call(Server.care.give(id, :praise, 0, "We're away in May")),
+      () => ann.post_call(Server.care.give(id, :meal, 0, "We're home in May")),
+    )
+  })
+}
+
+const only_for_organizers = """
+  /_calls/* except /_calls/session /_calls/sign_out /_calls/account/* /_calls/reset/* /_calls/pets/*
+  /_calls/visits/visit /_calls/diary/* /_calls/care/* /_calls/activities/habits
+  /_calls/household/everyone /_calls/household/leave /_calls/pet_settings/zones
+  /_calls/invitations/list /_calls/invitations/greeting /_calls/invitations/accept
+  """
+
 // List what a lower role may use after `except`, so that a route that's added later is refused too.
 const only_for_admins = """
   /_calls/people/* except /_calls/people/list /_calls/people/invite /_calls/people/withdraw
@@ -43,11 +72,32 @@ fn set_up_users(name: Str) -> Customer {
   expect signed_out.post("/_calls/sign_out", "").status() == 204
   ((clerk, _), (leaver, leaver_id)) =
     (invited("clerk-{name}", :staff), invited("left-{name}", :staff))
+  adoption = biscuit([Activity { name: "chasing {name}" }, Activity { name: "dreaming of {name}" }])
+  id = user.send(Server.pets.adopt(Adoption {
+    ..adoption,
+    profile: Profile { name: "{name}'s pet" },
+  }))
+
+  relative = let_in(user, id, "aunt-{name}", :family)
+  (guest, former) =
+    (let_in(user, id, "guest-{name}", :guest), let_in(user, id, "ex-{name}", :family))
+  former_id =
+    copy (former.send(Server.household.everyone(id)).first_where(it => it.is_you) else never).id
+  care_for(former, id, :praise, "Good work, says {name}")
+  _ = invitation_for(user, id, "friend of {name}", :guest)
   Customer {
-    people: [user],
-    staff: [copy admin, copy clerk],  // They may see every user's data.
+    people: [copy user, copy relative, copy guest],
+    staff: [copy admin, copy clerk],  // They may see every account.
     staff_only: ["/_calls/people/*"],
-    refused: [(signed_out, "/_calls/account/my_name"), (clerk, only_for_admins)],
-    leavers: [(leaver, admin.new_call(Server.people.set_disabled(leaver_id, true)))],
+    refused: [
+      (signed_out, "/_calls/account/my_name"),
+      (clerk, only_for_admins),
+      (relative, only_for_organizers),
+      (guest, only_for_organizers),
+    ],
+    leavers: [
+      (leaver, admin.new_call(Server.people.set_disabled(leaver_id, true))),
+      (former, user.new_call(Server.household.remove(id, former_id))),
+    ],
   }
 }
