@@ -22,6 +22,10 @@ pub fn visitor(db: State, user: User, pet_id: Str, right: Right) -> Visitor {
     == (db.household.row((pet_id, user.id)) is some(member) and member.standing.may(right))
   claim if succeeds { result.reader.owner == pet_id and result.id == user.id }
 
+  // These don't rely on the table of rights, so they'd catch a slip in it.
+  claim if succeeds and right is :raise { db.standing(pet_id, user.id) != :guest }
+  claim if succeeds and right is :organize { db.standing(pet_id, user.id) == :organizer }
+
   Member { standing, last_visit } = db.household.get((pet_id, user.id))
     else fail calls.not_found("This pet isn't here, or you aren't in its household.")
   if not standing.may(right) { fail calls.forbidden(refusal(right)) }

@@ -16,6 +16,13 @@ fn is_organized(db: State, pet_id: Str) -> Bool {
   }
 }
 
+pub fn only_organizer_invites(before: State, after: State, user_id: Str) -> Bool {
+  after.invitations.all_changes(before.invitations, (_, _, new_row) => {
+    row = new_row else return true
+    before.standing(row.owner, user_id) == :organizer
+  })
+}
+
 // Whoever adopts a pet needs no invitation.
 pub fn newcomers_were_invited(before: State, after: State, user_id: Str, now: Moment) -> Bool {
   after.household.all_changes(before.household, (key, old_member, new_member) => {

@@ -32,7 +32,7 @@ pub data Life {
   next_habit_id: Int,  // An id is never used twice, so late praise can't reach a newer habit.
   jar: List<Text> = [],  // who left each treat that's waiting, oldest first
   judged_by: List<Text> = [],  // who has praised or scolded it in this hour
-}
+} where first_hour <= hour
 
 pub fn Life.new(seed: Int, hour: Int, habits: Habits) -> Life {
   hunger: Hunger = hunger_at_adoption
@@ -71,6 +71,7 @@ fn Life.raid_jar(edit self) -> Text? {
 // Works out the hours up to and including `hour`, and returns their entries in order.
 pub fn Life.live_through(edit self, hour: Int) -> List<Entry> {
   claim result.size == max(0, hour - old @hour) and @hour == old @hour + result.size
+  claim @first_hour == old @first_hour
   claim identical(self, watched_hourly(old self, result.size))
   claim every i in 0..result.size { result[i] == watched_hourly(old self, i + 1).doing }
 

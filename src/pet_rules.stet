@@ -75,22 +75,46 @@ fn all_interventions(before: State, after: State, rule: fn(Str, Life, Life) -> B
   })
 }
 
-// No two entries can have the same key. So if each is for an hour of the pet's life, and there are
-// as many as it has lived, then every hour has exactly one.
-pub fn covers_every_hour(before: State, after: State) -> Bool {
-  after.pets.all_changes(before.pets, (pet_id, _, _) => has_whole_diary(after, pet_id))
-    and after.diary.all_new_values(before.diary, row => row.owner, id => has_whole_diary(after, id))
-    and after.diary.all_changes(before.diary, (key, _, entry) => match entry {
-      some(row) => row.owner == key.0
-      none => has_whole_diary(after, key.0)
-    })
+pub fn diary_only_grows(before: State, after: State) -> Bool {
+  entries_stand = after.diary.all_changes(before.diary, (key, old_entry, new_entry) => {
+    old_entry is none or (new_entry is none and not after.pets.has(key.0))
+  })
+
+  deeds_stand = after.deeds.all_changes(before.deeds, (key, old_deed, new_deed) => {
+    old_deed is none or (new_deed is none and not after.pets.has(key.0))
+  })
+
+  entries_stand and deeds_stand
 }
 
-fn has_whole_diary(db: State, pet_id: Str) -> Bool {
-  entries = db.diary.count_under(pet_id)
-  life = pet_in(db, pet_id)?.life else return entries == 0
-  in_lifetime = db.diary.all().from((pet_id, life.first_hour)).through((pet_id, life.hour)).count()
-  entries == in_lifetime and entries == life.hour - life.first_hour + 1
+pub fn new_hours_have_begun(before: State, after: State, now: Moment) -> Bool {
+  after.diary.all_changes(before.diary, (key, _, entry) => entry is none or key.1 <= hour_at(now))
+}
+
+// An entry's key is its hour, so no hour can have two. The next two rules leave each with one.
+pub fn entries_match_lifetime(before: State, after: State) -> Bool {
+  after.diary.all_changes(before.diary, (key, _, entry) => {
+    (pet_id, hour) = key
+    pet = pet_in(after, pet_id) else return entry is none
+    entry is not none and pet.life.first_hour <= hour <= pet.life.hour
+  })
+}
+
+pub fn covers_every_hour(before: State, after: State) -> Bool {
+  after.pets.all_changes(before.pets, (pet_id, _, _) => has_new_hours(before, after, pet_id))
+}
+
+fn has_new_hours(before: State, after: State, pet_id: Str) -> Bool {
+  life = pet_in(after, pet_id)?.life else return after.diary.count_under(pet_id) == 0
+  was = pet_in(before, pet_id)?.life
+    else return has_hours(after, pet_id, life.first_hour, life.hour)
+  life.first_hour == was.first_hour
+    and (life.hour == was.hour
+      or (life.hour > was.hour and has_hours(after, pet_id, was.hour + 1, life.hour)))
+}
+
+fn has_hours(db: State, pet_id: Str, first: Int, last: Int) -> Bool {
+  every hour in first..=last { db.diary.has((pet_id, hour)) }
 }
 
 fn pet_in(db: State, pet_id: Str) -> Pet? {

@@ -9,7 +9,6 @@ import server/store
 import ../share/act { Act, Note }
 import ../share/profile { Profile }
 import ../share/standing { Standing }
-import ./hours { hour_at }
 import ./household_rules
 import ./life { Entry, Life }
 import ./pet_rules
@@ -106,9 +105,10 @@ pub State is saved_state.Stored {
   staff_role = Role.staff.rank()  // The lowest rank for an export that takes `Staff`.
 
   // This runs after every change, whichever mutation, job or sign-up made it. If a rule is broken,
-  // nothing is saved. state.tests breaks each of them on purpose.
+  // nothing is saved. Those that have a `proved require` are also proved for every mutation.
   fn rules(before: State, after: State, edit tx: saved_state.Tx) {
-    State { names, pets: _, household: _, invitations, diary, deeds } = after
+    // A new table won't compile until it's listed here, as a reminder to give it a rule.
+    State { names, pets: _, household: _, invitations: _, diary: _, deeds: _ } = after
 
     only_own_name = names.all_changes(before.names, (member_id, _, _) => member_id == tx.user_id)
     tx.guard_rule(
@@ -116,50 +116,56 @@ pub State is saved_state.Stored {
       only_own_name or tx.role >= Role.staff.rank(),
     )
 
-    is_by_organizer = invitations.all_changes(before.invitations, (_, _, invitation) => {
-      row = invitation else return true
-      before.standing(row.owner, tx.user_id) == :organizer
-    })
+    kept_inviting = tx.keeps_rule(
+      "only the organizer invites people",
+      household_rules.only_organizer_invites(before, after, tx.user_id),
+    )
+    proved require kept_inviting
 
-    tx.guard_rule("only the organizer invites people", is_by_organizer)
+    kept_joining = tx.keeps_rule(
+      "nobody joins without using up an invitation",
+      household_rules.newcomers_were_invited(before, after, tx.user_id, tx.now),
+    )
+    proved require kept_joining
 
-    was_invited = household_rules.newcomers_were_invited(before, after, tx.user_id, tx.now)
-    tx.guard_rule("nobody joins without using up an invitation", was_invited)
+    kept_standings = tx.keeps_rule(
+      "only the organizer changes a role, or removes someone else",
+      household_rules.only_organizer_changes_standings(before, after, tx.user_id),
+    )
+    proved require kept_standings
 
-    keeps_standings = household_rules.only_organizer_changes_standings(before, after, tx.user_id)
-    tx.guard_rule("only the organizer changes a role, or removes someone else", keeps_standings)
+    kept_history =
+      tx.keeps_rule("the diary is never rewritten", pet_rules.diary_only_grows(before, after))
+    proved require kept_history
 
-    is_unedited = diary.all_changes(before.diary, (key, old_entry, new_entry) => {
-      old_entry is none or (new_entry is none and not after.pets.has(key.0))
-    })
+    kept_time = tx.keeps_rule(
+      "the diary never runs ahead of the clock",
+      pet_rules.new_hours_have_begun(before, after, tx.now),
+    )
+    proved require kept_time
 
-    deeds_stand = deeds.all_changes(before.deeds, (key, old_deed, new_deed) => {
-      old_deed is none or (new_deed is none and not after.pets.has(key.0))
-    })
+    kept_deeds = tx.keeps_rule(
+      "the diary says truly who did what, and when",
+      pet_rules.deeds_are_truthful(before, after, tx.user_id),
+    )
+    proved require kept_deeds
 
-    tx.guard_rule("the diary is never rewritten", is_unedited and deeds_stand)
-
-    is_past =
-      diary.all_changes(before.diary, (key, _, entry) => entry is none or key.1 <= hour_at(tx.now))
-    tx.guard_rule("the diary never runs ahead of the clock", is_past)
-
-    is_untouched = pet_rules.hours_pass_untouched(before, after, tx.now)
-    tx.guard_rule("a visit never changes how the pet spent its hours", is_untouched)
-
-    keeps_definition = pet_rules.only_organizer_defines_pet(before, after, tx.user_id)
+    tx.guard_rule(
+      "a visit never changes how the pet spent its hours",
+      pet_rules.hours_pass_untouched(before, after, tx.now),
+    )
     tx.guard_rule(
       "only the organizer names a pet, lists what it can do or deletes it",
-      keeps_definition,
+      pet_rules.only_organizer_defines_pet(before, after, tx.user_id),
     )
-
-    is_timely = pet_rules.only_present_habit_grows(before, after)
-    tx.guard_rule("praise and scolding only shape what the pet is doing", is_timely)
-
-    is_within_rights = pet_rules.guests_only_leave_treats(before, after, tx.user_id)
-    tx.guard_rule("guests can only leave treats, and strangers can do nothing", is_within_rights)
-
-    is_truthful = pet_rules.deeds_are_truthful(before, after, tx.user_id)
-    tx.guard_rule("the diary says truly who did what, and when", is_truthful)
+    tx.guard_rule(
+      "praise and scolding only shape what the pet is doing",
+      pet_rules.only_present_habit_grows(before, after),
+    )
+    tx.guard_rule(
+      "guests can only leave treats, and strangers can do nothing",
+      pet_rules.guests_only_leave_treats(before, after, tx.user_id),
+    )
   }
 
   // These also run on all the stored rows when a new release starts.
@@ -168,9 +174,16 @@ pub State is saved_state.Stored {
       "a pet has exactly one organizer",
       household_rules.has_one_organizer(before, after),
     )
+
     checks.guard_rule(
+      "the diary's hours are those that the pet has lived",
+      pet_rules.entries_match_lifetime(before, after),
+    )
+
+    kept_coverage = checks.keeps_rule(
       "the diary covers every hour exactly once",
       pet_rules.covers_every_hour(before, after),
     )
+    proved require kept_coverage
   }
 }

@@ -97,9 +97,9 @@ test "only the organizer changes a role, or removes someone else" {
 }
 
 test "the diary covers every hour exactly once" {
-  rule = "the diary covers every hour exactly once"
   expect broken_by("gus", db => age(edit db, 1_002, [1_001, 1_002])) == ""
-  expect broken_by("gus", db => age(edit db, 1_000, [each(999, 1_001)])) == rule
+  expect broken_by("gus", db => age(edit db, 1_000, [each(999, 1_001)]))
+    == "the diary's hours are those that the pet has lived"
 
   // Another rule would stop a gap first, so these ask this one directly.
   expect is_covered(1_002, [1_001, 1_002])

@@ -19,7 +19,10 @@ export mutation visit(user: User, edit db: State, edit tx: Tx, pet_id: Text) -> 
   hour = catch_up(edit db, visitor, tx.now).life.hour
   if hour < hour_at(tx.now) { return none }
   _ = db.household.update((pet_id, visitor.id), member => { member.last_visit = hour })
+  absence_of(db, visitor)
+}
 
+fn absence_of(db: State, visitor: Visitor) -> Absence {
   missed = visitor.entries_after(db, visitor.last_visit)
   Absence {
     hours: missed.size,
@@ -47,6 +50,14 @@ fn catch_up(edit db: State, visitor: Visitor, now: Moment) -> Pet {
 
   entries = pet.life.live_through(min(hour_at(now), last_saved + max_hours_at_once))
   for i, entry in entries {
+    invariant every key: (Text, Int) {
+      if key.0 == pet_id and last_saved < key.1 <= last_saved + i {
+        db.diary.row(key) is not none
+      } else {
+        identical(db.diary.row(key), (old db).diary.row(key))
+      }
+    }
+
     db.diary.insert((pet_id, last_saved + 1 + i), Private(pet_id, entry))
   }
 
