@@ -79,6 +79,10 @@ export query greeting(user: User?, db: State, now: Now, code: Text) -> Greeting 
 // an organizer can try a link before sending it.
 export mutation accept(user: User, edit db: State, edit tx: Tx, code: Text) -> Text {
   offer = access.offer(db, code, tx.now)
+  if tx.members.get(offer.organizer_id)?.disabled == true {
+    fail calls.forbidden("The organizer's account has been disabled, so this link doesn't work.")
+  }
+
   if db.standing(offer.pet_id, user.id) is none {
     db.invitations.remove(invitation_id(code))
     member = Member { standing: offer.standing, last_visit: hour_at(tx.now) }

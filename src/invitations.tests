@@ -4,6 +4,7 @@ import server/scenarios { wait }
 import ./account { join_by_form, joined, signed_in }
 import ./helpers { adopt, household, invitation_for, look, napping }
 import ./main { play }
+import ./people { invited }
 import ./pets
 
 with scenarios
@@ -86,5 +87,14 @@ test "nobody is invited as a second organizer, or as a 41st member" {
     for n in 4..=40 { _ = invitation_for(home.ann, home.id, "Guest {n}", :guest) }
     expect invitation_for(home.ann, home.id, "Cy", :guest) fails e
       and e.message.contains("room for 40")
+  })
+}
+
+test "a link doesn't work while its organizer's account is disabled" {
+  play(() => {
+    (ann, ann_id) = invited("ann")
+    code = invitation_for(ann, adopt(ann, [napping]), "Bo", :family).code
+    signed_in("admin").send(Server.people.set_disabled(ann_id, true))
+    expect joined("bo").send(Server.invitations.accept(code)) fails e and e.kind is :forbidden
   })
 }
