@@ -32,3 +32,16 @@ The brief leaves these open. Each says what the app does for now.
 - What's in the diary is never rewritten, and is only removed along with the pet.
 - Looking more often never changes what the pet does.
 - Nothing that anyone does now changes an hour that has already begun.
+
+## Other rules
+- Each person may praise or scold once in an hour, and have three treats waiting. Any act can have a note of up to 140 characters.
+- A pet whose hunger is under 20 is full, and refuses a meal. It eats at most one treat an hour, the oldest first. It never falls ill or dies.
+- An hour is "encouraged by" everyone whose earlier praise of that activity hadn't yet been forgotten or scolded away, with the strongest first. A single praise lasts about ten days.
+- No scolding rules an activity out altogether.
+- Hours begin on UTC's hours, so at half past in India. The diary's days follow the pet's time zone, which starts as that of the organizer's device. A reader elsewhere also sees their own time.
+- If the server's clock is set back, the pet stays in its latest hour until the clock passes it.
+- A pet has from 1 to 24 activities, with different names. One can be removed but not renamed, since that would move its praise to something else. If the pet is doing it then, it finishes the hour, and can't be praised or scolded for it.
+- An invitation lasts 14 days, and works for whoever has its link. A member who opens one doesn't use it up. It doesn't work while the organizer's account is disabled.
+- The organizer can't leave until they've handed the job to someone else, which also withdraws the open invitations.
+- When someone leaves, their praise, their treats and their part in the diary stay. The diary always shows a person's present name.
+- A household has up to 40 people, counting invitations. Someone who organizes ten pets can't adopt another.
