@@ -95,3 +95,31 @@ test "only the organizer changes the list" with test_tabs {
     }
   })
 }
+
+test "a habit that outgrows the chart's scale just fills its width" with test_tabs {
+  play(() => {
+    home = household([napping])
+    for _ in 0..6 {
+      wait(1h)
+      care_for(home.bo, home.id, :praise)
+    }
+
+    tab = home.gus.open_tab("/pets/{home.id}")
+    expect tab.texts(css(".bar strong")) == ["80"]
+    expect (tab.attribute(css(".bar .instinct"), "style") else "").contains(" 25%")
+    expect (tab.attribute(css(".bar .series-1"), "style") else "").contains(" 75%")
+  })
+}
+
+test "a new activity never takes the id of another, even one that has been removed" {
+  play(() => {
+    home = household([napping])
+    home.ann.send(Server.activities.add(home.id, chewing))
+    home.ann.send(Server.activities.remove(home.id, 1))
+    for name in ["sulking", "yodeling"] {
+      home.ann.send(Server.activities.add(home.id, Activity { name }))
+    }
+
+    expect home.ann.send(Server.activities.habits(home.id)).map(bar => bar.id) == [0, 2, 3]
+  })
+}

@@ -67,7 +67,9 @@ test "a reader abroad turns the same pages, and also sees their own times" with 
     expect tab.is_visible("Diary for Wednesday") and tab.is_disabled("Next day")
     expect tab.texts(css(".diary time")) == ["1:00 AM", "12:00 AM"]
     expect tab.texts(css(".when small")) == ["11:30 AM for you", "10:30 AM for you"]
+    expect tab.texts(css(".diary .badge")) == ["Now"]
     tab.click("Previous day")
+    expect tab.count(css(".diary .badge")) == 0
     expect tab.is_visible("24 hours, 0 of mischief · New York time")
       and tab.value("Day") == "2027-03-02"
     tab.type("Day", "2027-03-01")

@@ -16,6 +16,7 @@ test "a newcomer follows a link, creates an account and meets the pet" with test
     link = "/join#{invitation_for(ann, id, "Gus", :guest).code}"
     tab = open_tab(link)
     expect tab.texts(css("h1")) == ["ann invites you to meet Biscuit"]
+    expect tab.has_text(css(".doorstep"), "As a guest")
     join_by_form(tab, "gus")
     tab.click("Accept the invitation")
     expect tab.address() == "/pets/{id}" and tab.is_visible("Biscuit is napping")
@@ -37,7 +38,7 @@ test "of three people who use one link at once, just one gets in" {
   })
 }
 
-test "a link stops working when it's withdrawn, or after 14 days" {
+test "a link stops working when it's withdrawn, or after 14 days" with test_tabs {
   play(() => {
     (ann, bo) = (joined("ann"), joined("bo"))
     id = adopt(ann, [napping])
@@ -51,6 +52,8 @@ test "a link stops working when it's withdrawn, or after 14 days" {
     wait(1m)
     expect signed_in("bo").send(Server.invitations.accept(second.code)) fails e
       and e.message == "It has expired. Ask the organizer for a new one."
+    expect signed_in("ann").open_tab("/pets/{id}/household").texts(css(".list small"))
+      == ["Expired"]
   })
 }
 

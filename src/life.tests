@@ -46,3 +46,19 @@ test "an entry names those who praised its own activity, and no other" {
     expect entry.encouraged_by.join(",") == (if entry.habit_id == 2 { "bo" } else { "" })
   }
 }
+
+fn hours_scrounging(is_fed: Bool) -> Int {
+  var life = newborn(), hours = 0
+  for _ in 0..1_000 {
+    if is_fed { life.hunger = 0 }
+    life = life.an_hour_later()
+    if life.doing.activity.kind is :scrounging { hours += 1 }
+  }
+
+  hours
+}
+
+test "a pet that goes unfed scrounges far more than one that's kept full" {
+  expect 50 < hours_scrounging(is_fed: true) < 105    // Its odds are 1 in 13.
+  expect 420 < hours_scrounging(is_fed: false) < 520  // They soon reach 8 in 17.
+}

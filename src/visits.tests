@@ -44,7 +44,9 @@ test "the page catches up when it opens, and again as each hour begins" with tes
     expect tab.count(css(".room [data-pose=mischief]")) == 1
     expect tab.count(css(".morsel")) == 3 and tab.count(css(".room.night")) == 0
 
-    wait(70s)
+    expect tab.has_text(css("body"), "You were away for 6 hours")
+    wait(65s)
+    expect not tab.has_text(css("body"), "You were away")
     expect tab.is_visible("until 5:00 PM your time")
     expect tab.is_visible("Hungry") and tab.is_visible("Hunger 51%")
     expect tab.count(css(".morsel")) == 1 and tab.count(css(".room.night")) == 1
