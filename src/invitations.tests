@@ -101,3 +101,9 @@ test "a link doesn't work while its organizer's account is disabled" {
     expect joined("bo").send(Server.invitations.accept(code)) fails e and e.kind is :forbidden
   })
 }
+
+test "the screen doesn't refuse an invitation before it has seen the code" with test_tabs {
+  play(() => {
+    expect open_tab("/join").texts(css("h1")) == ["Looking for your invitation…"]
+  })
+}

@@ -11,7 +11,11 @@ view JoinScreen() at "/join" in NarrowLayout {
   live greeting = Server.invitations.greeting(@code)
 
   <title>"You're invited"</title>
-  if @greeting.failure is some(refusal) {
+  if @code.is_empty() {
+    // The server's first draw never has the code, so this mustn't read as a refusal.
+    <h1>"Looking for your invitation…"</h1>
+    <p class="muted">"If it doesn't appear, check that you've opened the whole link."</p>
+  } else if @greeting.failure is some(refusal) {
     <h1>"This invitation can't be opened"</h1>
     <p>{refusal.message}</p>
     <a href="/">"Go to your pets"</a>
