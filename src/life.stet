@@ -18,6 +18,16 @@ pub data Entry {
   treat_from: Text?,
 }
 
+// The entry is for this habit, and names just those whose praise of it still counts.
+pub spec fn Entry.describes(self, habit: Habit) -> Bool {
+  @habit_id == habit.id
+    and @activity == habit.activity
+    and @encouraged_by == habit.encouragers()
+    and every person: Text {
+      @encouraged_by.has(person) == (habit.praise_from(person) > 0)
+    }
+}
+
 pub type Habits = List<Habit> where not it.is_empty()
 
 // Hours are counted from 1970. `hour` is the latest that has been worked out, and `doing`
@@ -35,6 +45,8 @@ pub data Life {
 } where first_hour <= hour
 
 pub fn Life.new(seed: Int, hour: Int, habits: Habits) -> Life {
+  claim any habit in result.habits { result.doing.describes(habit) }
+
   hunger: Hunger = hunger_at_adoption
   doing = entry_for(choice.pick(habits, hunger, seed, hour), hunger, none)
   next_habit_id = (habits.map(habit => habit.id).max() else 0) + 1
@@ -44,12 +56,25 @@ pub fn Life.new(seed: Int, hour: Int, habits: Habits) -> Life {
 pub fn Life.has_lived(self, hour: Int) -> Bool { @first_hour <= hour <= @hour }
 
 fn entry_for(habit: Habit, hunger: Hunger, treat_from: Text?) -> Entry {
+  claim result.describes(habit)
+
   encouraged_by = habit.encouragers()
   Entry { habit_id: habit.id, activity: habit.activity, hunger, encouraged_by, treat_from }
 }
 
 pub fn Life.an_hour_later(take self) -> Life {
   claim result.hour == @hour + 1 and result.first_hour == @first_hour and result.seed == @seed
+  claim any habit in result.habits { result.doing.describes(habit) }
+
+  // Time leaves the list of activities alone, and never adds to anyone's praise.
+  claim result.habits.size == @habits.size
+  claim every i, habit in @habits {
+    result.habits[i].id == habit.id
+      and result.habits[i].activity == habit.activity
+      and every person: Text {
+        result.habits[i].praise_from(person) <= habit.praise_from(person)
+      }
+  }
 
   var next = Life { ..self, hour: @hour + 1, hunger: min(100, @hunger + hunger_each_hour) }
   next.judged_by.clear()

@@ -29,11 +29,21 @@ pub fn apply(edit life: Life, person_id: Str, act: Act) {
   claim if fails { identical(life, old life) }
   claim life.hour == old life.hour and life.doing == old life.doing
 
-  // Praise strengthens what the pet is doing.
+  // Praise strengthens what the pet is doing, and is credited to the person who gave it.
   claim if succeeds and act is :praise {
     any i, habit in old life.habits {
       habit.id == life.doing.habit_id
         and life.habits[i].exact_strength() == habit.exact_strength() + 10
+        and life.habits[i].praise_from(person_id) == habit.praise_from(person_id) + 10
+    }
+  }
+
+  // Nobody is credited with praise that they didn't give.
+  claim every i, habit in old life.habits {
+    every person: Text {
+      if person != person_id or act is not :praise {
+        life.habits[i].praise_from(person) <= habit.praise_from(person)
+      }
     }
   }
 
@@ -48,8 +58,12 @@ pub fn apply(edit life: Life, person_id: Str, act: Act) {
     every i, habit in old life.habits { life.habits[i].exact_strength() <= habit.exact_strength() }
   }
 
-  // All that a treat does is wait in the jar.
+  // All that a treat does is wait in the jar, in its giver's name.
   claim if act is :treat { identical(life, Life { ..old life, jar: life.jar }) }
+  claim if succeeds and act is :treat { life.jar == old life.jar + [Text(person_id)] }
+
+  // All that a meal does is end its hunger.
+  claim if succeeds and act is :meal { identical(life, Life { ..old life, hunger: 0 }) }
 
   if obstacle(life, person_id, act) is some(reason) { fail reason }
   match act {
