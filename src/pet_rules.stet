@@ -3,6 +3,7 @@ import server/private_rows
 import ../share/activity { Activity }
 import ./hours { hour_at }
 import ./life { Life }
+import ./life_rules { follows_from_act, is_list_edit, is_newborn }
 import ./state { Pet, State }
 
 pub fn only_organizer_defines_pet(before: State, after: State, user_id: Str) -> Bool {
@@ -62,6 +63,42 @@ pub fn deeds_are_truthful(before: State, after: State, user_id: Str) -> Bool {
     deed.person_id == user_id
       and (standing is not :guest or deed.act is :treat)
       and pet_in(after, pet_id)?.life.hour == hour
+  })
+}
+
+// Apart from the organizer's edits to its list, a pet only changes by time or by an act.
+pub fn changes_are_in_diary(before: State, after: State, user_id: Str) -> Bool {
+  all_interventions(before, after, (pet_id, alone, life) => {
+    life == alone
+      or has_new_deed(before, after, pet_id, life.hour)
+      or (before.standing(pet_id, user_id) == :organizer and is_list_edit(alone, life))
+  })
+}
+
+// A change has only one act for a pet, so that one treat can't be written down as two.
+fn has_new_deed(before: State, after: State, pet_id: Str, hour: Int) -> Bool {
+  after.deeds.count_under((pet_id, hour)) - 1 == before.deeds.count_under((pet_id, hour))
+}
+
+pub fn deeds_take_effect(before: State, after: State) -> Bool {
+  after.deeds.all_changes(before.deeds, (key, _, new_row) => {
+    (pet_id, hour, _) = key
+    row = new_row else return true
+    deed = row.read(private_rows.read_as(pet_id)) else return false
+    var alone = pet_in(before, pet_id)?.life else return false
+    life = pet_in(after, pet_id)?.life else return false
+    _ = alone.live_through(hour)
+    has_new_deed(before, after, pet_id, hour)
+      and follows_from_act(alone, life, deed.person_id, deed.act)
+  })
+}
+
+pub fn new_pets_start_afresh(before: State, after: State, now: Moment) -> Bool {
+  after.pets.all_changes(before.pets, (pet_id, old_row, _) => {
+    if old_row is not none { return true }
+    life = pet_in(after, pet_id)?.life else return false
+    is_newborn(life, hour_at(now))
+      and after.diary.get((pet_id, life.hour)) == private_rows.Private(pet_id, copy life.doing)
   })
 }
 

@@ -166,6 +166,18 @@ pub State is saved_state.Stored {
       "guests can only leave treats, and strangers can do nothing",
       pet_rules.guests_only_leave_treats(before, after, tx.user_id),
     )
+    tx.guard_rule(
+      "whatever is done to a pet is in its diary",
+      pet_rules.changes_are_in_diary(before, after, tx.user_id),
+    )
+    tx.guard_rule(
+      "an act does just what the diary says",
+      pet_rules.deeds_take_effect(before, after),
+    )
+    tx.guard_rule(
+      "a new pet has no past, and its diary begins with what it's doing",
+      pet_rules.new_pets_start_afresh(before, after, tx.now),
+    )
   }
 
   // These also run on all the stored rows when a new release starts.

@@ -1,5 +1,7 @@
 // These tests break each rule in `State.rules` on purpose. The mutations never do, so nothing else
 // would notice if a rule were weakened or removed.
+import ../share/activity { Activity }
+import ./habit { Habit, Instinct }
 import ./hours { start_of }
 import ./life { newborn }
 
@@ -38,8 +40,8 @@ fn invite(edit db: State, id: Str, expiry_hour: Int) {
   db.invitations.put(id, Private("p", invitation))
 }
 
-fn record(edit db: State, id: Str, person_id: Str, act: Act) {
-  db.deeds.put(("p", 1_000, id), Private("p", Deed { person_id, act, note: "" }))
+fn record(edit db: State, id: Str, person_id: Str, act: Act, hour: Int = 1_000) {
+  db.deeds.put(("p", hour, id), Private("p", Deed { person_id, act, note: "" }))
 }
 
 fn seat(edit db: State, person_id: Str, standing: Standing) {
@@ -143,11 +145,17 @@ fn tamper(edit db: State, hour: Int = 1_002, make_edit: fn(edit Pet)) {
   db.save_pet("p", pet)
 }
 
+// Edits the pet in hour 1,002, and writes that down as this person's act.
+fn act_out(edit db: State, person_id: Str, act: Act, make_edit: fn(edit Pet)) {
+  tamper(edit db, make_edit)
+  record(edit db, "new", person_id, act, 1_002)
+}
+
 fn feed(edit pet: Pet) { pet.life.hunger = 0 }
 
 test "a visit never changes how the pet spent its hours" {
   rule = "a visit never changes how the pet spent its hours"
-  expect broken_by("ann", db => tamper(edit db, feed)) == ""
+  expect broken_by("ann", db => act_out(edit db, "ann", :meal, feed)) == ""
   expect broken_by("ann", db => tamper(edit db, 1_001, feed)) == rule
   expect broken_by("ann", db => tamper(edit db, pet => { pet.life.seed += 1 })) == rule
   expect broken_by("ann", db => {
@@ -166,20 +174,25 @@ test "only the organizer names a pet, lists what it can do or deletes it" {
 }
 
 // Praises the habit that's `offset` places after the one that the pet is acting on.
-fn praise(edit pet: Pet, offset: Int) {
+fn praise(edit pet: Pet, offset: Int, credited: Str = "bo") {
   at = (pet.life.doing.habit_id + offset) % 4
-  pet.life.habits[at] = pet.life.habits[at].praised("bo")
+  pet.life.habits[at] = pet.life.habits[at].praised(credited)
+  pet.life.judged_by = ["bo"]
 }
 
 test "praise and scolding only shape what the pet is doing" {
-  expect broken_by("bo", db => tamper(edit db, pet => praise(edit pet, 0))) == ""
+  expect broken_by("bo", db => act_out(edit db, "bo", :praise, pet => praise(edit pet, 0))) == ""
   expect broken_by("bo", db => tamper(edit db, pet => praise(edit pet, each(1, 2, 3))))
     == "praise and scolding only shape what the pet is doing"
 }
 
+fn leave_treat(edit db: State, person_id: Str) {
+  act_out(edit db, person_id, :treat, pet => pet.life.jar.push(person_id))
+}
+
 test "guests can only leave treats, and strangers can do nothing" {
   rule = "guests can only leave treats, and strangers can do nothing"
-  expect broken_by("gus", db => tamper(edit db, pet => pet.life.jar.push("gus"))) == ""
+  expect broken_by("gus", db => leave_treat(edit db, "gus")) == ""
   expect broken_by("gus", db => tamper(edit db, pet => pet.life.jar.push("bo"))) == rule
   expect broken_by("gus", db => tamper(edit db, feed)) == rule
   expect broken_by("gus", db => tamper(edit db, pet => praise(edit pet, 0))) == rule
@@ -188,7 +201,7 @@ test "guests can only leave treats, and strangers can do nothing" {
 
 test "the diary says truly who did what, and when" {
   rule = "the diary says truly who did what, and when"
-  expect broken_by("gus", db => record(edit db, "new", "gus", :treat)) == ""
+  expect broken_by("gus", db => leave_treat(edit db, "gus")) == ""
   expect broken_by("gus", db => record(edit db, "new", "gus", :meal)) == rule
   expect broken_by("ann", db => record(edit db, "new", "bo", :praise)) == rule
   expect broken_by("mal", db => record(edit db, "new", "mal", :treat)) == rule
@@ -196,4 +209,112 @@ test "the diary says truly who did what, and when" {
     tamper(edit db, _ => {})
     record(edit db, "backdated", "bo", :praise)
   }) == rule
+}
+
+// What Bo might do to the pet. The first four are what the acts of the same names do.
+type Meddling =
+  | praise
+  | scolding
+  | meal
+  | treat
+  | praise_for_ann
+  | double_praise
+  | uncounted_praise
+  | treat_for_ann
+  | snack
+  | feast
+
+fn meddle(edit pet: Pet, meddling: Meddling) {
+  match meddling {
+    :praise => praise(edit pet, 0)
+    :scolding => {
+      at = pet.life.doing.habit_id
+      pet.life.habits[at] = pet.life.habits[at].scolded()
+      pet.life.judged_by = ["bo"]
+    }
+    :meal => feed(edit pet)
+    :treat => pet.life.jar.push("bo")
+    :praise_for_ann => praise(edit pet, 0, credited: "ann")
+    :double_praise => for _ in 0..2 { praise(edit pet, 0) }
+    :uncounted_praise => {
+      praise(edit pet, 0)
+      pet.life.judged_by.clear()
+    }
+    :treat_for_ann => pet.life.jar.push("ann")
+    :snack => pet.life.hunger -= 1
+    :feast => {
+      feed(edit pet)
+      pet.life.jar.push("bo")
+    }
+  }
+}
+
+test "whatever is done to a pet is in its diary" {
+  person_id = each("ann", "bo")
+  for meddling in Meddling.all {
+    expect broken_by(person_id, db => tamper(edit db, pet => meddle(edit pet, meddling)))
+      == "whatever is done to a pet is in its diary"
+  }
+}
+
+fn add_habit(edit pet: Pet, id: Int, instinct: Instinct = 20) {
+  pet.life.habits.push(Habit { id, activity: Activity { name: "digging" }, instinct })
+  pet.life.next_habit_id += 1
+}
+
+test "an edit to the list needs no act, but can't shape a habit or bring back an id" {
+  rule = "whatever is done to a pet is in its diary"
+  expect broken_by("ann", db => tamper(edit db, pet => pet.life.habits.truncate(1))) == ""
+  expect broken_by("ann", db => tamper(edit db, pet => add_habit(edit pet, 4))) == ""
+  expect broken_by("ann", db => tamper(edit db, pet => add_habit(edit pet, -1))) == rule
+  expect broken_by("ann", db => tamper(edit db, pet => add_habit(edit pet, 4, instinct: 5))) == rule
+  expect broken_by("ann", db => tamper(edit db, pet => {
+    pet.life.habits.truncate(1)
+    pet.life.next_habit_id = 1
+  })) == rule
+}
+
+test "an act does just what the diary says" {
+  rule = "an act does just what the diary says"
+  for act in Act.all {
+    for meddling in Meddling.all {
+      expect broken_by("bo", db => act_out(edit db, "bo", act, pet => meddle(edit pet, meddling)))
+        == (if meddling.name == act.name { "" } else { rule })
+    }
+
+    expect broken_by("bo", db => record(edit db, "new", "bo", act)) == rule
+  }
+}
+
+test "one act isn't written down twice" {
+  expect broken_by("bo", db => {
+    leave_treat(edit db, "bo")
+    record(edit db, "again", "bo", :treat, 1_002)
+  }) == "whatever is done to a pet is in its diary"
+}
+
+// Mal adopts the pet "q", whose diary begins with `entry`.
+fn adopt_another(edit db: State, life: Life, entry: Entry) {
+  db.save_pet("q", Pet { ..biscuit(), life })
+  db.diary.put(("q", life.hour), Private("q", copy entry))
+  db.household.put(("q", "mal"), Member { standing: :organizer, last_visit: life.hour })
+}
+
+test "a new pet has no past, and its diary begins with what it's doing" {
+  rule = "a new pet has no past, and its diary begins with what it's doing"
+  habits = newborn().habits
+  life = Life(7, 1_002, habits)
+  expect broken_by("mal", db => adopt_another(edit db, life, life.doing)) == ""
+
+  digging = Entry { ..life.doing, activity: Activity { name: "digging" } }
+  expect broken_by("mal", db => adopt_another(edit db, life, digging)) == rule
+  for odd in [
+    Life { ..life, doing: digging },
+    Life { ..life, doing: Entry { ..life.doing, encouraged_by: ["bo"] } },
+    Life { ..life, habits: habits.map(habit => habit.praised("bo")) },
+    Life { ..life, jar: ["gus"] },
+    Life(7, 1_001, habits),
+  ] {
+    expect broken_by("mal", db => adopt_another(edit db, odd, odd.doing)) == rule
+  }
 }

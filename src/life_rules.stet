@@ -1,0 +1,54 @@
+// What a change may do to a pet's life. `alone` is what time alone would have made of the pet, and
+// `life` is what's being saved. pet_rules.stet asks these of every pet that changes.
+import ../share/act { Act }
+import ./habit { Habit }
+import ./life { Entry, Life }
+
+// Nobody has done anything for it yet, and its first hour is spent on something from its list.
+pub fn is_newborn(life: Life, hour: Int) -> Bool {
+  life.first_hour == hour
+    and life.hour == hour
+    and life.jar.is_empty()
+    and life.judged_by.is_empty()
+    and life.habits.all(is_untaught)
+    and life.habits.any(habit => life.doing == Entry {
+      habit_id: habit.id,
+      activity: habit.activity,
+      hunger: life.hunger,
+      encouraged_by: [],
+      treat_from: none,
+    })
+}
+
+pub fn is_untaught(habit: Habit) -> Bool {
+  habit == Habit { id: habit.id, activity: habit.activity }
+}
+
+// The act has had its whole effect, in this person's name, and nothing else has changed.
+pub fn follows_from_act(alone: Life, life: Life, person_id: Str, act: Act) -> Bool {
+  match act {
+    :meal => life == Life { ..alone, hunger: 0 }
+    :treat => life == Life { ..alone, jar: alone.jar + [Text(person_id)] }
+    :praise | :scolding => not alone.judged_by.has(person_id)
+      and life == Life { ..alone, habits: life.habits, judged_by: alone.judged_by + [Text(person_id)] }
+      and shapes_present_habit(alone, life, person_id, act)
+  }
+}
+
+// `praised` and `scolded` are the commands' own helpers, so each has claims that say what it does.
+fn shapes_present_habit(alone: Life, life: Life, person_id: Str, act: Act) -> Bool {
+  at = alone.habits.find_where(habit => habit.id == alone.doing.habit_id) else return false
+  was = alone.habits[at]
+  life.habits.size == alone.habits.size
+    and life.habits[at] == (if act is :praise { was.praised(person_id) } else { was.scolded() })
+    and every i, habit in alone.habits { i == at or life.habits[i] == habit }
+}
+
+// Activities may have been removed, or added under ids that have never been used.
+pub fn is_list_edit(alone: Life, life: Life) -> Bool {
+  life == Life { ..alone, habits: life.habits, next_habit_id: life.next_habit_id }
+    and life.next_habit_id >= alone.next_habit_id
+    and life.habits.all(habit => {
+      alone.habits.has(habit) or (is_untaught(habit) and habit.id >= alone.next_habit_id)
+    })
+}
