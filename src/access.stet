@@ -78,7 +78,13 @@ pub fn Visitor.invitations(self, db: State) -> List<Invitation> {
 }
 
 // What an invitation's code shows of a household to someone who isn't in it yet.
-pub data Offer { pet_id: Text, profile: Profile, organizer_id: Text, standing: Standing }
+pub data Offer {
+  pet_id: Text,
+  profile: Profile,
+  organizer_id: Text,
+  standing: Standing,
+  latest_hour: Int,
+}
 
 pub fn offer(db: State, code: Str, now: Moment) -> Offer {
   claim if succeeds {
@@ -95,7 +101,13 @@ pub fn offer(db: State, code: Str, now: Moment) -> Offer {
 
   pet = open(db.pets.get(row.owner) else panic("an invitation has a pet"), reader)
   (_, organizer_id) = db.household.all_with_key(it => it.organizer_of, row.owner).keys()[0]
-  Offer { pet_id: row.owner, profile: pet.profile, organizer_id, standing: invitation.standing }
+  Offer {
+    pet_id: row.owner,
+    profile: pet.profile,
+    organizer_id,
+    standing: invitation.standing,
+    latest_hour: pet.life.hour,
+  }
 }
 
 fn open<T: Copy + Owned>(row: Private<T>, reader: Reader) -> T {

@@ -100,7 +100,7 @@ test "the switch leaves just the mischief" with test_tabs {
   })
 }
 
-fn is_hourly(lines: [Line]) -> Bool {
+pub fn is_hourly(lines: [Line]) -> Bool {
   every i in 1..lines.size { lines[i].starts - lines[i - 1].starts == 1h }
 }
 

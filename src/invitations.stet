@@ -85,7 +85,10 @@ export mutation accept(user: User, edit db: State, edit tx: Tx, code: Text) -> T
 
   if db.standing(offer.pet_id, user.id) is none {
     db.invitations.remove(invitation_id(code))
-    member = Member { standing: offer.standing, last_visit: hour_at(tx.now) }
+
+    // The pet is ahead of the clock if that has been set back.
+    last_visit = max(hour_at(tx.now), offer.latest_hour)
+    member = Member { standing: offer.standing, last_visit }
     db.household.insert((offer.pet_id, user.id), member)
   }
 

@@ -11,13 +11,15 @@ pub fn is_newborn(life: Life, hour: Int) -> Bool {
     and life.jar.is_empty()
     and life.judged_by.is_empty()
     and life.habits.all(is_untaught)
-    and life.habits.any(habit => life.doing == Entry {
-      habit_id: habit.id,
-      activity: habit.activity,
-      hunger: life.hunger,
-      encouraged_by: [],
-      treat_from: none,
-    })
+    and life.habits.any(
+      habit => life.doing == Entry {
+        habit_id: habit.id,
+        activity: habit.activity,
+        hunger: life.hunger,
+        encouraged_by: [],
+        treat_from: none,
+      }
+    )
 }
 
 pub fn is_untaught(habit: Habit) -> Bool {
@@ -30,7 +32,8 @@ pub fn follows_from_act(alone: Life, life: Life, person_id: Str, act: Act) -> Bo
     :meal => life == Life { ..alone, hunger: 0 }
     :treat => life == Life { ..alone, jar: alone.jar + [Text(person_id)] }
     :praise | :scolding => not alone.judged_by.has(person_id)
-      and life == Life { ..alone, habits: life.habits, judged_by: alone.judged_by + [Text(person_id)] }
+      and life
+        == Life { ..alone, habits: life.habits, judged_by: alone.judged_by + [Text(person_id)] }
       and shapes_present_habit(alone, life, person_id, act)
   }
 }

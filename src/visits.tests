@@ -1,10 +1,11 @@
 import test_tabs { css, role }
-import server/scenarios { wait }
+import server/scenarios { move_clock, wait }
 import ./account { joined, signed_in }
 import ./activities
-import ./helpers { adopt, chewing, household, look, napping }
+import ./diary { is_hourly, whole_diary }
+import ./helpers { adopt, care_for, chewing, household, let_in, look, napping }
 import ./main { play }
-import ./pets
+import ./pets { Overview }
 
 with scenarios
 
@@ -97,5 +98,64 @@ test "the page works through a whole year's absence by itself" with test_tabs {
     wait(5s)
     expect tab.is_visible("You were away for 8,760 hours, and Biscuit was as good as gold.")
     expect tab.is_visible("Hunger 100%") and tab.is_visible(role(:button, "Praise"))
+  })
+}
+
+// The steps go back by an hour, to before the adoption, and to the day before that.
+test "if the clock is set back, the pet stays in its latest hour until the clock passes it" {
+  (step, restarts) = (each(1h, 7h, 30h), each(false, true))
+  play(() => {
+    ann = joined("ann")
+    id = adopt(ann, [napping, chewing])
+    wait(5h)
+    (pet, earlier) = (look(ann, id), whole_diary(ann, id))
+    move_clock(-step)
+    if restarts {
+      scenarios.kill()
+      scenarios.start([])
+    }
+
+    for forward in [0s, step + 58m] {
+      move_clock(forward)
+      expect Overview { ..look(ann, id), is_night: false } == pet
+      expect whole_diary(ann, id) == earlier
+      expect ann.send(Server.visits.visit(id)) == Absence { hours: 0, hours_of_mischief: 0 }
+      expect ann.send(Server.pets.mine())[0].hours_unseen == 0
+    }
+
+    wait(2m)
+    later = whole_diary(ann, id)
+    expect later.size == 7 and later[..6] == earlier and is_hourly(later)
+  })
+}
+
+test "while the clock is behind, acts count for the pet's latest hour, and nobody gets a second say" {
+  play(() => {
+    home = household([napping])
+    wait(3h)
+    care_for(home.ann, home.id, :praise)
+    move_clock(-2h)
+    expect care_for(home.ann, home.id, :praise) fails e
+      and e.message == "You've had your say for this hour."
+    care_for(home.bo, home.id, :praise)
+    care_for(home.bo, home.id, :meal)
+
+    wait(3h)
+    lines = whole_diary(home.gus, home.id)
+    expect lines.map(line => Int(line.remarks.size)) == [0, 0, 0, 3, 0]
+    expect lines.map(line => Int(line.hunger)) == [30, 33, 36, 39, 3]
+    expect lines.map(line => line.encouraged_by.join(",")) == ["", "", "", "", "ann,bo"]
+  })
+}
+
+test "someone who joins while the clock is behind hasn't missed anything" {
+  play(() => {
+    ann = joined("ann")
+    id = adopt(ann, [napping])
+    wait(5h)
+    _ = look(ann, id)
+    move_clock(-3h)
+    bo = let_in(ann, id, "bo", :family)
+    expect bo.send(Server.visits.visit(id)) == Absence { hours: 0, hours_of_mischief: 0 }
   })
 }
