@@ -1,8 +1,8 @@
-import tasks
 import test_tabs { css }
-import server/scenarios { anonymous, becomes_true, kill, start, TestClient, wait }
+import server/scenarios { anonymous, becomes_true, kill, move_clock, start, TestClient, wait }
 import ./account { joined, signed_in }
-import ./helpers { adopt, care_for, chewing, household, look, napping }
+import ./activities
+import ./helpers { adopt, care_for, chewing, household, look, napping, race }
 import ./main { play }
 
 with scenarios
@@ -121,15 +121,26 @@ test "a meal comes after the hours that nobody has looked at yet" {
 }
 
 test "of two people who feed it at once, the second is told that it's full" {
+  gap_ms = each(-8..=8)
   play(() => {
-    simulate(only: [], () => {
-      home = household([napping])
-      people = [home.ann, home.bo]
-      replies =
-        tasks.map_index(2, i => people[i].post_call(Server.care.give(home.id, :meal, 0, "")))
-      expect replies.count(reply => reply.status() == 200) == 1
-      expect replies.count(reply => reply.contains("too full for a meal")) == 1
-    })
+    home = household([napping])
+    people = [home.ann, home.bo]
+    replies = race(2, gap_ms, i => people[i].post_call(Server.care.give(home.id, :meal, 0, "")))
+    expect replies.count(reply => reply.status() == 200) == 1
+    expect replies.count(reply => reply.contains("too full for a meal")) == 1
+  })
+}
+
+test "praise that's sent from two devices at once counts once" {
+  gap_ms = each(0..=8)
+  play(() => {
+    ann = joined("ann")
+    id = adopt(ann, [napping])
+    move_clock(2h)
+    replies = race(2, gap_ms, _ => ann.post_call(Server.care.give(id, :praise, 0, "")))
+    expect replies.count(reply => reply.status() == 200) == 1
+    expect replies.count(reply => reply.contains("had your say")) == 1
+    expect ann.send(Server.activities.habits(id))[0].strength == 30
   })
 }
 

@@ -1,10 +1,9 @@
-import tasks
 import test_tabs { css }
-import server/scenarios { kill, start, TestClient, wait }
+import server/scenarios { kill, move_clock, start, TestClient, wait }
 import ./account { joined, signed_in }
 import ./activities
 import ./care
-import ./helpers { adopt, care_for, chewing, household, look, napping, open_abroad }
+import ./helpers { adopt, care_for, chewing, household, look, napping, open_abroad, race }
 import ./main { play }
 
 with scenarios
@@ -105,15 +104,14 @@ pub fn is_hourly(lines: [Line]) -> Bool {
 }
 
 test "people who visit at the same time all read one diary, with each hour once" {
+  gap_ms = each(-8..=8)
   play(() => {
-    simulate(only: [], () => {
-      home = household([napping, chewing])
-      people = [home.ann, home.bo, home.gus]
-      wait(20h)
-      diaries = tasks.map_index(3, i => whole_diary(people[i], home.id))
-      expect diaries[0].size == 21 and is_hourly(diaries[0])
-      expect diaries[1] == diaries[0] and diaries[2] == diaries[0]
-    })
+    home = household([napping, chewing])
+    people = [home.ann, home.bo, home.gus]
+    move_clock(20h)
+    diaries = race(3, gap_ms, i => whole_diary(people[i], home.id))
+    expect diaries[0].size == 21 and is_hourly(diaries[0])
+    expect diaries[1] == diaries[0] and diaries[2] == diaries[0]
   })
 }
 

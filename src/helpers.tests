@@ -1,6 +1,7 @@
 // What the scenes share. Each scene starts on Monday, March 1, 2027, just after 09:00 UTC.
+import tasks
 import test_tabs { BrowserTab, open_blank_tab }
-import server/scenarios { TestClient }
+import server/scenarios { TestClient, wait }
 import ../share/act { Act }
 import ../share/activity { Activity }
 import ../share/profile { Profile }
@@ -65,4 +66,14 @@ pub fn open_abroad(name: Str, zone: Str, address: Str) -> BrowserTab {
   tab.visit(address)
   sign_in_by_form(tab, name, "a-password")
   tab
+}
+
+// Makes calls that start `gap_ms` apart, or in reverse if that's negative. One simulation only
+// tries a scene in about ten orders, so each test runs with many gaps, and every gap gets its own
+// orders.
+pub fn race<T: Owned>(callers: Size, gap_ms: Int, call: concurrent fn(Int) -> T) -> List<T> {
+  simulate(only: [], () => tasks.map_index(callers, i => {
+    wait(1ms * (gap_ms.abs() * if gap_ms < 0 { callers - 1 - i } else { i }))
+    call(i)
+  }))
 }

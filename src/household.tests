@@ -2,7 +2,7 @@ import test_tabs { css }
 import server/scenarios { becomes_true, wait }
 import ./account { joined, signed_in }
 import ./diary { whole_diary }
-import ./helpers { care_for, Home, household, invitation_for, look, napping }
+import ./helpers { care_for, Home, household, invitation_for, look, napping, race }
 import ./invitations
 import ./main { play }
 
@@ -123,5 +123,27 @@ test "only the organizer changes the household, and can't leave it without one" 
     home.gus.send(Server.household.leave(home.id))
     expect home.ann.send(Server.household.set_standing(home.id, gus_id, :organizer)) fails e
       and e.message == "They're no longer in the household."
+  })
+}
+
+test "if someone leaves just as they're made the organizer, one of the two is refused" {
+  gap_ms = each(-8..=8)
+  play(() => {
+    home = household([napping])
+    attempts = [
+      home.ann.new_call(Server.household.set_standing(home.id, id_in(home, "bo"), :organizer)),
+      home.bo.new_call(Server.household.leave(home.id)),
+    ]
+
+    [handing_over, leaving] = race(2, gap_ms, i => attempts[i].send()) else never
+    people = home.gus.send(Server.household.everyone(home.id))
+    standings = people.map(person => "{person.name} {person.standing.name}").sorted()
+    if handing_over.status() == 200 {
+      expect leaving.contains(hand_over_first)
+      expect standings == ["ann family", "bo organizer", "gus guest"]
+    } else {
+      expect handing_over.contains("no longer in the household") and leaving.status() == 200
+      expect standings == ["ann organizer", "gus guest"]
+    }
   })
 }

@@ -1,8 +1,7 @@
-import tasks
 import test_tabs { css, open_tab }
 import server/scenarios { wait }
 import ./account { join_by_form, joined, signed_in }
-import ./helpers { adopt, household, invitation_for, look, napping }
+import ./helpers { adopt, household, invitation_for, look, napping, race }
 import ./main { play }
 import ./people { invited }
 import ./pets
@@ -27,14 +26,14 @@ test "a newcomer follows a link, creates an account and meets the pet" with test
 }
 
 test "of three people who use one link at once, just one gets in" {
+  gap_ms = each(-8..=8)
   play(() => {
-    simulate(only: [], () => {
-      ann = joined("ann")
-      code = invitation_for(ann, adopt(ann, [napping]), "Bo", :family).code
-      people = ["bo", "cy", "di"].map(name => joined(name))
-      _ = tasks.map_index(3, i => people[i].post_call(Server.invitations.accept(code)))
-      expect people.map(person => person.send(Server.pets.mine()).size).sorted() == [0, 0, 1]
-    })
+    ann = joined("ann")
+    code = invitation_for(ann, adopt(ann, [napping]), "Bo", :family).code
+    people = ["bo", "cy", "di"].map(name => joined(name))
+    replies = race(3, gap_ms, i => people[i].post_call(Server.invitations.accept(code)))
+    expect replies.count(reply => reply.contains("It has been used or withdrawn")) == 2
+    expect people.map(person => person.send(Server.pets.mine()).size).sorted() == [0, 0, 1]
   })
 }
 
