@@ -1,5 +1,5 @@
 import server/access_test { Customer }
-import server/scenarios { anonymous }
+import server/scenarios { anonymous, TestClient }
 import server/two_worlds
 import ../share/activity { Activity }
 import ./account { joined, signed_in }
@@ -9,6 +9,7 @@ import ./main { play }
 import ./people { invited }
 import ./pets { Adoption }
 import ./care
+import ./invitations
 
 // This fails if a user can see or change what's another's, or use what's only for staff. It finds
 // each export by itself. What the app is meant to share is listed here.
@@ -28,28 +29,66 @@ test "each route keeps users apart" with scenarios {
 test "only staff can tell what a member's email address is" with scenarios {
   set_time_limit(5m)
   two_worlds.run(play, worlds => {
-    (admin, (bo, _)) = (signed_in("admin"), invited("bo"))
+    (admin, (bo, bo_id)) = (signed_in("admin"), invited("bo"))
+    id = adopt(admin, [napping])
+    _ = bo.send(Server.invitations.accept(invitation_for(admin, id, "Bo", :family).code))
     _ = worlds.secretly_either(
       owner: admin,
       outsiders: [bo, anonymous()],
       () => admin.post_call(Server.people.invite("Ann", "ann@example.com", :member)),
       () => admin.post_call(Server.people.invite("Ann", "amy@example.com", :member)),
     )
+
+    for outsider in [bo, anonymous()] { try_household_changes(outsider, id, bo_id) }
   })
 }
 
 test "nobody outside a household can tell what goes on in it" with scenarios {
   set_time_limit(10m)
   two_worlds.run(play, worlds => {
-    (ann, mal) = (joined("ann"), joined("mal"))
+    (ann, (mal, _)) = (joined("ann"), invited("mal"))
     (id, _) = (adopt(ann, [napping]), adopt(mal, [chewing]))
+    bo_id = own_id(let_in(ann, id, "bo", :family), id)
+    outsiders = [mal, signed_in("admin"), anonymous()]
     _ = worlds.secretly_either(
       owner: ann,
-      outsiders: [mal, signed_in("admin"), anonymous()],
+      outsiders: outsiders,
       () => ann.post_call(Server.care.give(id, :praise, 0, "We're away in May")),
       () => ann.post_call(Server.care.give(id, :meal, 0, "We're home in May")),
     )
+
+    for outsider in outsiders { try_household_changes(outsider, id, bo_id) }
   })
+}
+
+test "only the organizer can tell whom they've invited" with scenarios {
+  set_time_limit(10m)
+  two_worlds.run(play, worlds => {
+    (ann, (bo, bo_id)) = (joined("ann"), invited("bo"))
+    id = adopt(ann, [napping])
+    _ = bo.send(Server.invitations.accept(invitation_for(ann, id, "Bo", :family).code))
+    gus = let_in(ann, id, "gus", :guest)
+    _ = worlds.secretly_either(
+      owner: ann,
+      outsiders: [bo, gus],
+      () => ann.post_call(Server.invitations.invite(id, "Uncle Cy", :family)),
+      () => ann.post_call(Server.invitations.invite(id, "Aunty Di", :family)),
+    )
+
+    for member in [bo, gus] {
+      _ = member.post_call(Server.household.set_standing(id, bo_id, :organizer))
+    }
+  })
+}
+
+// two_worlds can't make up the arguments for these by itself.
+fn try_household_changes(outsider: TestClient, pet_id: Str, member_id: Str) {
+  _ = outsider.post_call(Server.household.set_standing(pet_id, member_id, :guest))
+  _ = outsider.post_call(Server.household.leave(pet_id))
+}
+
+fn own_id(member: TestClient, pet_id: Str) -> Text {
+  (member.send(Server.household.everyone(pet_id)).first_where(it => it.is_you) else never).id
 }
 
 const only_for_organizers = """
@@ -72,7 +111,12 @@ pub fn set_up_users(name: Str) -> Customer {
   expect signed_out.post("/_calls/sign_out", "").status() == 204
   ((clerk, _), (leaver, leaver_id)) =
     (invited("clerk-{name}", :staff), invited("left-{name}", :staff))
-  adoption = biscuit([Activity { name: "chasing {name}" }, Activity { name: "dreaming of {name}" }])
+  admin.send(Server.people.invite("late-{name}", "late-{name}@example.com", :member))
+  adoption = biscuit([
+    Activity { name: "chasing {name}", kind: :mischief },
+    Activity { name: "begging from {name}", kind: :scrounging },
+    Activity { name: "dreaming of {name}" },
+  ])
   id = user.send(Server.pets.adopt(Adoption {
     ..adoption,
     profile: Profile { name: "{name}'s pet" },
@@ -81,8 +125,14 @@ pub fn set_up_users(name: Str) -> Customer {
   relative = let_in(user, id, "aunt-{name}", :family)
   (guest, former) =
     (let_in(user, id, "guest-{name}", :guest), let_in(user, id, "ex-{name}", :family))
-  former_id =
-    copy (former.send(Server.household.everyone(id)).first_where(it => it.is_you) else never).id
+  former_id = own_id(former, id)
+
+  // The job is handed over and back, and someone leaves, so that the search can start from those.
+  user.send(Server.household.set_standing(id, former_id, :guest))
+  user.send(Server.household.set_standing(id, former_id, :organizer))
+  former.send(Server.household.set_standing(id, own_id(user, id), :organizer))
+  guest.send(Server.household.leave(id))
+  _ = guest.send(Server.invitations.accept(invitation_for(user, id, "guest-{name}", :guest).code))
   care_for(former, id, :praise, "Good work, says {name}")
   _ = invitation_for(user, id, "friend of {name}", :guest)
   Customer {
