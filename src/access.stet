@@ -45,10 +45,14 @@ pub fn pet_ids(db: State, user: User) -> List<Text> {
 pub fn Visitor.pet_id(self) -> Str { @reader.owner }
 
 pub fn Visitor.pet(self, db: State) -> Pet {
+  claim db.saved_pet(@pet_id()) is some(pet) and identical(result, pet)
+
   open(db.pets.get(@pet_id()) else panic("a household has a pet"), @reader)
 }
 
 pub fn Visitor.entry(self, db: State, hour: Int) -> Entry {
+  claim db.saved_entry(@pet_id(), hour) is some(entry) and identical(result, entry)
+
   open(db.diary.get((@pet_id(), hour)) else panic("the diary covers every hour"), @reader)
 }
 

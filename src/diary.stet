@@ -8,7 +8,8 @@ import ../share/activity { Activity }
 import ../share/hunger { Hunger }
 import ./access { Visitor }
 import ./account { name_of }
-import ./hours { clock_at, day_of, hours_on, start_of, zone_named }
+import ./hours { clock_at, day_of, hour_at, hours_on, is_near_utc, start_of, zone_named }
+import ./life { Life }
 import ./state { State }
 
 pub data Remark { name: Text, act: Act, note: Text }
@@ -29,17 +30,78 @@ pub data DiaryPage { day: time.Date, first_day: time.Date, last_day: time.Date, 
 
 // With no day this gives the latest page, and for a day outside the pet's life, the nearest.
 export query page(user: User, db: State, pet_id: Text, day: time.Date?) -> DiaryPage {
+  claim succeeds == (db.standing(pet_id, user.id) is not none)
+
+  // It has a page for each day from the pet's first to its latest.
+  claim if succeeds {
+    db.saved_pet(pet_id) is some(pet)
+      and result.first_day == day_of(zone_named(pet.zone), pet.life.first_hour)
+      and result.last_day == day_of(zone_named(pet.zone), pet.life.hour)
+  }
+
+  claim if succeeds and day is some(asked) and result.first_day <= asked <= result.last_day {
+    result.day == asked
+  }
+
+  // The lines are in order, so no hour has two.
+  claim if succeeds {
+    every i, later in result.lines {
+      every j in 0..i { result.lines[j].starts > later.starts }
+    }
+  }
+
+  // Each is what was saved for an hour that the pet lived on that day, so it's on no other page.
+  claim if succeeds and db.saved_pet(pet_id) is some(pet) {
+    every it in result.lines {
+      pet.life.has_lived(hour_at(it.starts))
+        and day_of(zone_named(pet.zone), hour_at(it.starts)) == result.day
+        and it.tells(db, pet_id, hour_at(it.starts))
+    }
+  }
+
+  // No such hour is left out.
+  claim if succeeds and db.saved_pet(pet_id) is some(pet) {
+    every hour in pet.life.first_hour..=pet.life.hour {
+      if is_near_utc(zone_named(pet.zone), hour)
+          and day_of(zone_named(pet.zone), hour) == result.day {
+        any it in result.lines { hour_at(it.starts) == hour }
+      }
+    }
+  }
+
   visitor = access.visitor(db, user, pet_id, :look)
   pet = visitor.pet(db)
   home = zone_named(pet.zone)
   (first_day, last_day) = (day_of(home, pet.life.first_hour), day_of(home, pet.life.hour))
   shown = max(first_day, min(last_day, day else last_day))
-  lived = hours_on(home, shown).filter(hour => pet.life.has_lived(hour))
-  lines = lived.reversed().map(hour => line(db, visitor, home, hour))
+  lines = lived_on(pet.life, home, shown).reversed().map(hour => line(db, visitor, home, hour))
   DiaryPage { day: shown, first_day, last_day, lines }
 }
 
+fn lived_on(life: Life, home: Zone, day: time.Date) -> List<Int> {
+  claim every i, hour in result {
+    life.has_lived(hour) and day_of(home, hour) == day and every j in 0..i { result[j] < hour }
+  }
+
+  claim every hour in life.first_hour..=life.hour {
+    if is_near_utc(home, hour) and day_of(home, hour) == day { result.has(hour) }
+  }
+
+  hours_on(home, day).filter(hour => life.has_lived(hour))
+}
+
+spec fn Line.tells(self, db: State, pet_id: Str, hour: Int) -> Bool {
+  db.saved_entry(pet_id, hour) is some(entry)
+    and @activity == entry.activity
+    and @hunger == entry.hunger
+    and @encouraged_by == entry.encouraged_by.map(id => name_of(db, id))
+    and @treat_from == entry.treat_from.map(id => name_of(db, id))
+}
+
 fn line(db: State, visitor: Visitor, home: Zone, hour: Int) -> Line {
+  claim result.starts == start_of(hour) and hour_at(result.starts) == hour
+  claim result.tells(db, visitor.pet_id(), hour)
+
   entry = visitor.entry(db, hour)
   Line {
     starts: start_of(hour),
@@ -61,17 +123,52 @@ export query week(user: User, db: State, pet_id: Text) -> List<DayGlance> {
   visitor = access.visitor(db, user, pet_id, :look)
   pet = visitor.pet(db)
   home = zone_named(pet.zone)
-  var days = List<DayGlance>()
-  for days_ago in 0..7 {
-    day = day_of(home, pet.life.hour).plus_days(-days_ago) else break
-    lived = hours_on(home, day).filter(hour => pet.life.has_lived(hour))
-    glances = lived.map(hour => HourGlance {
-      clock: clock_at(home, hour),
-      activity: visitor.entry(db, hour).activity,
-    })
+  last_seven_days(pet.life, home).map(day => glance(db, visitor, pet.life, home, day))
+}
 
-    if not lived.is_empty() { days.push(DayGlance { day, hours: glances }) }
+fn glance(db: State, visitor: Visitor, life: Life, home: Zone, day: time.Date) -> DayGlance {
+  // It has the same hours as that day's page, each with the activity that was saved for it.
+  spec lived = lived_on(life, home, day)
+  claim result.day == day and result.hours.size == lived.size
+  claim every i, it in result.hours {
+    it.clock == clock_at(home, lived[i])
+      and db.saved_entry(visitor.pet_id(), lived[i])?.activity == it.activity
+  }
+
+  glances = lived_on(life, home, day).map(hour => HourGlance {
+    clock: clock_at(home, hour),
+    activity: visitor.entry(db, hour).activity,
+  })
+
+  DayGlance { day, hours: glances }
+}
+
+fn last_seven_days(life: Life, home: Zone) -> List<time.Date> {
+  (first_day, last_day) = (day_of(home, life.first_hour), day_of(home, life.hour))
+  var days = List<time.Date>()
+  for days_ago in 0..7 {
+    if last_day.plus_days(-days_ago) is some(day) and day >= first_day { days.push(day) }
   }
 
   days
+}
+
+// Any two people in a household are sent the same page. Nothing calls these two, which are only
+// proved.
+pub fn everyone_reads_the_same(
+  db: State,
+  one: User,
+  other: User,
+  pet_id: Text,
+  day: time.Date?,
+) -> Bool {
+  claim if succeeds { result }
+
+  page(one, db, pet_id, day) == page(other, db, pet_id, day)
+}
+
+pub fn everyone_sees_the_same_week(db: State, one: User, other: User, pet_id: Text) -> Bool {
+  claim if succeeds { result }
+
+  week(one, db, pet_id) == week(other, db, pet_id)
 }

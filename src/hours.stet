@@ -21,8 +21,35 @@ pub fn clock_at(home: Zone, hour: Int) -> time.TimeOfDay { home.to_local(start_o
 // An hour belongs to the day on which it begins.
 pub fn day_of(home: Zone, hour: Int) -> time.Date { home.to_local(start_of(hour)).date }
 
+// The hour is between 1970 and about 9950, and the zone is then less than a day away from UTC.
+pub fn is_near_utc(home: Zone, hour: Int) -> Bool {
+  0 <= hour <= 70_000_000 and home.offset_at(start_of(hour)).seconds.abs() < 86_400
+}
+
 // No zone is a whole day away from UTC, so only the days on either side need to be searched.
 pub fn hours_on(home: Zone, day: time.Date) -> List<Int> {
+  claim every i, hour in result {
+    day_of(home, hour) == day and every j in 0..i { result[j] < hour }
+  }
+
+  claim every hour: Int {
+    if is_near_utc(home, hour) and day_of(home, hour) == day { result.has(hour) }
+  }
+
   earliest = hour_at(day.start_of_day()) - 24
-  List.filled_by(72, i => earliest + i).filter(hour => day_of(home, hour) == day)
+  nearby = List.filled_by(72, i => earliest + i)
+  prove every hour: Int {
+    if is_near_utc(home, hour) and day_of(home, hour) == day {
+      earliest <= hour < earliest + 72 and nearby[hour - earliest] == hour
+    }
+  } by {
+    is_near_its_day(home, hour)
+  }
+
+  nearby.filter(hour => day_of(home, hour) == day)
+}
+
+proof fn is_near_its_day(home: Zone, hour: Int) {
+  require is_near_utc(home, hour)
+  claim -24 <= hour - hour_at(day_of(home, hour).start_of_day()) < 48
 }

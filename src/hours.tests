@@ -20,3 +20,24 @@ test "a year's days have each of its hours exactly once" {
 
   expect hours == List.filled_by(365 * 24, i => hours[0] + i)
 }
+
+// The proof that no page leaves out an hour supposes `is_near_utc`. And the pages only run from a
+// pet's first day to its latest, so an hour would be lost if a zone ever went back to the day
+// before.
+test "until 2100, every zone is within a day of UTC, and its days follow one another" {
+  set_time_limit(2m)
+  (first, last) = (499_656, 1_139_568)  // the first hours of 2027 and 2100
+  expect tzdata.names().size > 400
+  for name in tzdata.names() {
+    home = zone_named(name)
+    var moment = start_of(first)
+    while hour_at(moment) < last {
+      for hour in hour_at(moment) - 1..=hour_at(moment) + 1 {
+        (day, next) = (day_of(home, hour), day_of(home, hour + 1))
+        expect is_near_utc(home, hour) and (next == day or next == day.plus_days(1))
+      }
+
+      moment = home.next_change(moment) else break
+    }
+  }
+}

@@ -76,6 +76,15 @@ pub fn State.standing(self, pet_id: Str, person_id: Str) -> Standing? {
   @household.get((pet_id, person_id))?.standing
 }
 
+// Claims read the private rows through these two, which code can't call.
+pub spec fn State.saved_pet(self, pet_id: Str) -> Pet? {
+  (try @pets.row(pet_id)).read(private_rows.read_as(pet_id))
+}
+
+pub spec fn State.saved_entry(self, pet_id: Str, hour: Int) -> Entry? {
+  (try @diary.row((pet_id, hour))).read(private_rows.read_as(pet_id))
+}
+
 pub fn State.save_pet(edit self, pet_id: Str, take pet: Pet) {
   @pets.put(pet_id, Private(pet_id, pet))
 }
