@@ -1,7 +1,7 @@
 // The rules about who is in a household. Each compares the rows before a change with those after.
-import server/private_rows
+import server/private_rows { Private }
 import ../share/standing { Standing }
-import ./state { State }
+import ./state { Invitation, State }
 
 pub fn has_one_organizer(before: State, after: State) -> Bool {
   after.pets.all_changes(before.pets, (pet_id, _, _) => is_organized(after, pet_id))
@@ -16,10 +16,52 @@ fn is_organized(db: State, pet_id: Str) -> Bool {
   }
 }
 
+// What `has_one_organizer` and `nobody_is_invited_to_organize` guard, said of all the rows.
+pub spec fn all_are_organized(db: State) -> Bool {
+  (every pet_id: Text {
+    if db.pets.row(pet_id) is not none { any id: Text { organizes(db, (pet_id, id)) } }
+  })
+    and (every one: (Text, Text) {
+      every other: (Text, Text) {
+        if one.0 == other.0 and organizes(db, one) and organizes(db, other) { one.1 == other.1 }
+      }
+    })
+    and (every key: (Text, Text) {
+      if db.household.row(key) is not none { db.pets.row(key.0) is not none }
+    })
+    and (every id: Text { if db.invitations.row(id) is some(row) { not is_to_organize(row) } })
+}
+
+spec fn organizes(db: State, key: (Text, Text)) -> Bool {
+  db.household.row(key)?.standing == :organizer
+}
+
+pub proof fn a_new_store_is_organized() { claim all_are_organized(State {}) }
+
+pub fn nobody_is_invited_to_organize(before: State, after: State) -> Bool {
+  after.invitations.all_changes(before.invitations, (_, _, new_row) => {
+    not is_to_organize(new_row else return true)
+  })
+}
+
+fn is_to_organize(row: Private<Invitation>) -> Bool {
+  row.read(private_rows.read_as(row.owner))?.standing == :organizer
+}
+
 pub fn only_organizer_invites(before: State, after: State, user_id: Str) -> Bool {
   after.invitations.all_changes(before.invitations, (_, _, new_row) => {
     row = new_row else return true
     before.standing(row.owner, user_id) == :organizer
+  })
+}
+
+// Anyone else can only use one up, by joining.
+pub fn only_organizer_withdraws(before: State, after: State, user_id: Str) -> Bool {
+  after.invitations.all_old_rows(before.invitations, row => {
+    match before.standing(row.owner, user_id) {
+      some(standing) => standing is :organizer
+      none => after.standing(row.owner, user_id) is not none
+    }
   })
 }
 

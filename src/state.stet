@@ -9,7 +9,7 @@ import server/store
 import ../share/act { Act, Note }
 import ../share/profile { Profile }
 import ../share/standing { Standing }
-import ./household_rules
+import ./household_rules { all_are_organized }
 import ./life { Entry, Life }
 import ./pet_rules
 import ./roles { Role }
@@ -137,6 +137,17 @@ pub State is saved_state.Stored {
     )
     proved require kept_joining
 
+    kept_withdrawing = tx.keeps_rule(
+      "only the organizer withdraws an invitation",
+      household_rules.only_organizer_withdraws(before, after, tx.user_id),
+    )
+    proved require kept_withdrawing
+
+    // `invariants` guards this, and tests it on the rows that a release starts with.
+    if not tx.skips_proof {
+      proved require if all_are_organized(before) { all_are_organized(after) }
+    }
+
     kept_standings = tx.keeps_rule(
       "only the organizer changes a role, or removes someone else",
       household_rules.only_organizer_changes_standings(before, after, tx.user_id),
@@ -195,6 +206,12 @@ pub State is saved_state.Stored {
       "a pet has exactly one organizer",
       household_rules.has_one_organizer(before, after),
     )
+
+    kept_invitations = checks.keeps_rule(
+      "nobody is invited to be a second organizer",
+      household_rules.nobody_is_invited_to_organize(before, after),
+    )
+    proved require kept_invitations
 
     checks.guard_rule(
       "the diary's hours are those that the pet has lived",

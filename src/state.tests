@@ -35,8 +35,8 @@ fn age(edit db: State, hour: Int, written: [Int]) {
   }
 }
 
-fn invite(edit db: State, id: Str, expiry_hour: Int) {
-  invitation = Invitation { code: id, name: "Cy", standing: :guest, expires: start_of(expiry_hour) }
+fn invite(edit db: State, id: Str, expiry_hour: Int, standing: Standing = :guest) {
+  invitation = Invitation { code: id, name: "Cy", standing, expires: start_of(expiry_hour) }
   db.invitations.put(id, Private("p", invitation))
 }
 
@@ -75,6 +75,17 @@ test "only the organizer invites people" {
   expect broken_by("ann", db => invite(edit db, "new", 2_000)) == ""
   expect broken_by(each("bo", "gus", "mal"), db => invite(edit db, each("new", "expired"), 2_000))
     == "only the organizer invites people"
+}
+
+test "nobody is invited to be a second organizer" {
+  expect broken_by("ann", db => invite(edit db, "new", 2_000, :organizer))
+    == "nobody is invited to be a second organizer"
+}
+
+test "only the organizer withdraws an invitation" {
+  expect broken_by("ann", db => db.invitations.remove("open")) == ""
+  expect broken_by(each("bo", "gus", "mal"), db => db.invitations.remove("open"))
+    == "only the organizer withdraws an invitation"
 }
 
 fn let_cy_in(edit db: State, invitation: Str, standing: Standing) {
