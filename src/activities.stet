@@ -7,7 +7,8 @@ import ./access
 import ./account { name_of }
 import ./choice { weight }
 import ./habit { Habit }
-import ./life { Habits }
+import ./life { Habits, Life }
+import ./life_rules { has_different_ids, is_fair_edit, is_list_edit, is_untaught }
 import ./state { State }
 import ./visits { present_pet }
 
@@ -42,26 +43,52 @@ export query habits(user: User, db: State, pet_id: Text) -> List<HabitBar> {
 
 export mutation add(user: User, edit db: State, edit tx: Tx, pet_id: Text, activity: Activity) {
   var pet = present_pet(edit db, access.visitor(db, user, pet_id, :organize), tx.now)
-  pet.life.habits.push(new_habit(pet.life.habits, pet.life.next_habit_id, activity))
-  pet.life.next_habit_id += 1
+  learn(edit pet.life, activity)
   db.save_pet(pet_id, pet)
+}
+
+fn learn(edit life: Life, activity: Activity) {
+  claim if succeeds {
+    is_list_edit(old life, life) and is_fair_edit(old life, life)
+  }
+
+  life.habits.push(new_habit(life.habits, life.next_habit_id, activity))
+  life.next_habit_id += 1
 }
 
 // If the pet is doing it, it finishes the hour.
 export mutation remove(user: User, edit db: State, edit tx: Tx, pet_id: Text, id: Int) {
   var pet = present_pet(edit db, access.visitor(db, user, pet_id, :organize), tx.now)
-  pet.life.habits = Habits.of(pet.life.habits.filter(habit => habit.id != id))
-    else fail calls.invalid("A pet needs at least one thing to do. Add another first.")
+  forget(edit pet.life, id)
   db.save_pet(pet_id, pet)
 }
 
+fn forget(edit life: Life, id: Int) {
+  claim if succeeds {
+    is_list_edit(old life, life) and is_fair_edit(old life, life)
+  }
+
+  life.habits = Habits.of(life.habits.filter(habit => habit.id != id))
+    else fail calls.invalid("A pet needs at least one thing to do. Add another first.")
+}
+
 pub fn first_habits(activities: [Activity]) -> Habits {
+  claim if succeeds { result.all(is_untaught) and has_different_ids(result) }
+
   var listed = List<Habit>()
-  for id, activity in activities { listed.push(new_habit(listed, id, activity)) }
+  for id, activity in activities {
+    invariant listed.size == id
+      and every i, habit in listed { habit.id == i and is_untaught(habit) }
+
+    listed.push(new_habit(listed, id, activity))
+  }
+
   Habits.of(listed) else fail calls.invalid("List at least one thing that it can do.")
 }
 
 fn new_habit(others: [Habit], id: Int, activity: Activity) -> Habit {
+  claim if succeeds { result.id == id and is_untaught(result) }
+
   name = activity.name.trim()
   if others.any(other => unicode.name_key(other.activity.name) == unicode.name_key(name)) {
     fail calls.invalid("“{name}” is already on the list.")

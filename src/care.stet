@@ -4,6 +4,7 @@ import server/backend { Tx, User }
 import server/private_rows { Private }
 import ../share/act { Act, Note }
 import ./access
+import ./life_rules { follows_from_act, is_fair_edit }
 import ./state { Deed, Pet, State }
 import ./upbringing { max_treats_each, Obstacle }
 import ./visits { present_pet }
@@ -20,19 +21,33 @@ export mutation give(
   note: Note,
 ) {
   var pet = present_pet(edit db, access.visitor(db, user, pet_id, act.right), tx.now)
+  tend(edit pet, tx.user_id, act, seen_habit_id)
+  deed = Deed { person_id: tx.user_id, act, note }
+  db.deeds.insert((pet_id, pet.life.hour, tx.new_id()), Private(pet_id, deed))
+  db.save_pet(pet_id, pet)
+}
+
+fn tend(edit pet: Pet, person_id: Str, act: Act, seen_habit_id: Int) {
+  // It's refused just when something is in the way, or the pet has moved on from what's judged.
+  spec was = old pet.life
+  claim fails
+    == (upbringing.obstacle(was, person_id, act) is not none
+      or (act is :praise | :scolding and seen_habit_id != was.doing.habit_id))
+
+  // The rest is what the store's rules ask of an act.
+  claim identical(pet, Pet { ..old pet, life: pet.life })
+  claim if succeeds { follows_from_act(was, pet.life, person_id, act) }
+  claim pet.life.has_same_list(was) and is_fair_edit(was, pet.life)
+
   if act is :praise | :scolding and seen_habit_id != pet.life.doing.habit_id {
     fail calls.invalid(
       "Too late! {pet.profile.name} has moved on to {pet.life.doing.activity.name}."
     )
   }
 
-  upbringing.apply(edit pet.life, tx.user_id, act) catch obstacle {
+  upbringing.apply(edit pet.life, person_id, act) catch obstacle {
     fail calls.invalid(explain(pet, obstacle))
   }
-
-  deed = Deed { person_id: tx.user_id, act, note }
-  db.deeds.insert((pet_id, pet.life.hour, tx.new_id()), Private(pet_id, deed))
-  db.save_pet(pet_id, pet)
 }
 
 // An act that someone's standing allows, and why they can't do it just now, if they can't.

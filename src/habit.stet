@@ -19,7 +19,7 @@ pub data Habit {
   credits: List<Credit> = [],
 }
 
-fn has_one_each(credits: [Credit]) -> Bool {
+pub fn has_one_each(credits: [Credit]) -> Bool {
   every i, credit in credits {
     every j in 0..i { credits[j].person_id != credit.person_id }
   }

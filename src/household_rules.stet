@@ -19,7 +19,9 @@ fn is_organized(db: State, pet_id: Str) -> Bool {
 // What `has_one_organizer` and `nobody_is_invited_to_organize` guard, said of all the rows.
 pub spec fn all_are_organized(db: State) -> Bool {
   (every pet_id: Text {
-    if db.pets.row(pet_id) is not none { any id: Text { organizes(db, (pet_id, id)) } }
+    if db.pets.row(pet_id) is not none {
+      any id: Text { organizes(db, (pet_id, id)) }
+    }
   })
     and (every one: (Text, Text) {
       every other: (Text, Text) {
@@ -29,7 +31,9 @@ pub spec fn all_are_organized(db: State) -> Bool {
     and (every key: (Text, Text) {
       if db.household.row(key) is not none { db.pets.row(key.0) is not none }
     })
-    and (every id: Text { if db.invitations.row(id) is some(row) { not is_to_organize(row) } })
+    and (every id: Text {
+      if db.invitations.row(id) is some(row) { not is_to_organize(row) }
+    })
 }
 
 spec fn organizes(db: State, key: (Text, Text)) -> Bool {

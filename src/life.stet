@@ -4,6 +4,7 @@ import ../share/activity { Activity }
 import ../share/hunger { appetite, Hunger }
 import ./choice
 import ./habit { Habit }
+import ./life_rules { has_different_ids, has_no_repeats, is_newborn, is_untaught }
 
 const hunger_at_adoption = 30
 const hunger_each_hour = 3
@@ -20,6 +21,8 @@ pub data Entry {
 
 // The entry is for this habit, and names just those whose praise of it still counts.
 pub spec fn Entry.describes(self, habit: Habit) -> Bool {
+  opaque
+
   @habit_id == habit.id
     and @activity == habit.activity
     and @encouraged_by == habit.encouragers()
@@ -46,6 +49,8 @@ pub data Life {
 
 pub fn Life.new(seed: Int, hour: Int, habits: Habits) -> Life {
   claim any habit in result.habits { result.doing.describes(habit) }
+  claim if habits.all(is_untaught) { is_newborn(result, hour) }
+  claim if habits.all(is_untaught) and has_different_ids(habits) { has_no_repeats(result) }
 
   hunger: Hunger = hunger_at_adoption
   doing = entry_for(choice.pick(habits, hunger, seed, hour), hunger, none)
@@ -54,6 +59,14 @@ pub fn Life.new(seed: Int, hour: Int, habits: Habits) -> Life {
 }
 
 pub fn Life.has_lived(self, hour: Int) -> Bool { @first_hour <= hour <= @hour }
+
+pub spec fn Life.has_same_list(self, other: Life) -> Bool {
+  @habits.size == other.habits.size
+    and @next_habit_id == other.next_habit_id
+    and every i, habit in other.habits {
+      @habits[i].id == habit.id and @habits[i].activity == habit.activity
+    }
+}
 
 fn entry_for(habit: Habit, hunger: Hunger, treat_from: Text?) -> Entry {
   claim result.describes(habit)
@@ -67,13 +80,12 @@ pub fn Life.an_hour_later(take self) -> Life {
   claim any habit in result.habits { result.doing.describes(habit) }
 
   // Time leaves the list of activities alone, and never adds to anyone's praise.
-  claim result.habits.size == @habits.size
+  claim result.has_same_list(self)
+  claim if has_no_repeats(self) { has_no_repeats(result) }
   claim every i, habit in @habits {
-    result.habits[i].id == habit.id
-      and result.habits[i].activity == habit.activity
-      and every person: Text {
-        result.habits[i].praise_from(person) <= habit.praise_from(person)
-      }
+    every person: Text {
+      result.habits[i].praise_from(person) <= habit.praise_from(person)
+    }
   }
 
   var next = Life { ..self, hour: @hour + 1, hunger: min(100, @hunger + hunger_each_hour) }
@@ -96,7 +108,9 @@ fn Life.raid_jar(edit self) -> Text? {
 // Works out the hours up to and including `hour`, and returns their entries in order.
 pub fn Life.live_through(edit self, hour: Int) -> List<Entry> {
   claim result.size == max(0, hour - old @hour) and @hour == old @hour + result.size
-  claim @first_hour == old @first_hour
+  claim @first_hour == old @first_hour and @has_same_list(old self)
+  claim if has_no_repeats(old self) { has_no_repeats(self) }
+  claim if hour <= old @hour { identical(self, old self) }
   claim identical(self, watched_hourly(old self, result.size))
   claim every i in 0..result.size { result[i] == watched_hourly(old self, i + 1).doing }
 
@@ -111,6 +125,8 @@ pub fn Life.live_through(edit self, hour: Int) -> List<Entry> {
 
 // What becomes of a pet that's looked at every single hour.
 pub spec fn watched_hourly(life: Life, hours: Int) -> Life {
+  opaque
+
   if hours <= 0 { life } else { watched_hourly(life, hours - 1).an_hour_later() }
 }
 

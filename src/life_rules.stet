@@ -1,7 +1,7 @@
 // What a change may do to a pet's life. `alone` is what time alone would have made of the pet, and
 // `life` is what's being saved. pet_rules.stet asks these of every pet that changes.
 import ../share/act { Act }
-import ./habit { Habit }
+import ./habit { Habit, has_one_each }
 import ./life { Entry, Life }
 
 // Nobody has done anything for it yet, and its first hour is spent on something from its list.
@@ -47,6 +47,30 @@ fn shapes_present_habit(alone: Life, life: Life, person_id: Str, act: Act) -> Bo
     and every i, habit in alone.habits { i == at or life.habits[i] == habit }
 }
 
+// Each habit is as it was, or is the one that the pet is acting on, or is new and has no praise.
+pub fn spares_other_habits(alone: Life, life: Life) -> Bool {
+  claim if identical(life, alone) { result }
+
+  life.habits.all(habit => {
+    alone.habits.has(habit)
+      or (habit.id == alone.doing.habit_id and alone.habits.any(was => was.id == habit.id))
+      or (habit.id >= alone.next_habit_id and habit.credits.is_empty())
+  })
+}
+
+// An id stands for just one habit, now and later, and a habit has one credit for each person.
+pub fn has_no_repeats(life: Life) -> Bool {
+  life.doing.habit_id < life.next_habit_id
+    and life.habits.all(habit => habit.id < life.next_habit_id and has_one_each(habit.credits))
+    and has_different_ids(life.habits)
+}
+
+pub fn has_different_ids(habits: [Habit]) -> Bool {
+  every i, habit in habits {
+    every j in 0..i { habits[j].id != habit.id }
+  }
+}
+
 // Activities may have been removed, or added under ids that have never been used.
 pub fn is_list_edit(alone: Life, life: Life) -> Bool {
   life == Life { ..alone, habits: life.habits, next_habit_id: life.next_habit_id }
@@ -54,4 +78,14 @@ pub fn is_list_edit(alone: Life, life: Life) -> Bool {
     and life.habits.all(habit => {
       alone.habits.has(habit) or (is_untaught(habit) and habit.id >= alone.next_habit_id)
     })
+}
+
+// What the store's rules ask of any edit, whether it's an act or a change to the list.
+pub spec fn is_fair_edit(alone: Life, life: Life) -> Bool {
+  life.seed == alone.seed
+    and life.first_hour == alone.first_hour
+    and life.hour == alone.hour
+    and identical(life.doing, alone.doing)
+    and spares_other_habits(alone, life)
+    and (has_no_repeats(life) or not has_no_repeats(alone))
 }

@@ -2,8 +2,10 @@
 import server/private_rows
 import ../share/activity { Activity }
 import ./hours { hour_at }
-import ./life { Life }
-import ./life_rules { follows_from_act, is_list_edit, is_newborn }
+import ./life { Life, watched_hourly }
+import ./life_rules {
+  follows_from_act, has_no_repeats, is_list_edit, is_newborn, spares_other_habits,
+}
 import ./state { Pet, State }
 
 pub fn only_organizer_defines_pet(before: State, after: State, user_id: Str) -> Bool {
@@ -19,37 +21,51 @@ fn listed(life: Life) -> List<(Int, Activity)> {
   life.habits.map(habit => (habit.id, habit.activity))
 }
 
-// Every new hour is the one that the pet would have had if this change had never come, and nothing
-// else happens to it until it has reached the present.
-pub fn hours_pass_untouched(before: State, after: State, now: Moment) -> Bool {
+// Every new hour is the one that the pet would have had if this change had never come.
+pub fn hours_pass_untouched(before: State, after: State) -> Bool {
   after.pets.all_changes(before.pets, (pet_id, _, _) => {
-    var alone = pet_in(before, pet_id)?.life else return true
+    was = pet_in(before, pet_id)?.life else return true
     life = pet_in(after, pet_id)?.life else return true
-    while alone.hour < life.hour {
-      alone = alone.an_hour_later()
-      if after.diary.get((pet_id, alone.hour)) != private_rows.Private(pet_id, copy alone.doing) {
-        return false
-      }
-    }
+    has_untouched_entries(after, pet_id, was, life.hour)
+  })
+}
 
-    (life.seed, life.hour, life.doing) == (alone.seed, alone.hour, alone.doing)
-      and (life == alone or life.hour >= hour_at(now))
+fn has_untouched_entries(db: State, pet_id: Str, was: Life, hour: Int) -> Bool {
+  claim result == db.has_hourly_entries(pet_id, was, hour)
+
+  var alone = was
+  while alone.hour < hour {
+    invariant was.hour <= alone.hour <= max(hour, was.hour)
+    invariant identical(alone, watched_hourly(was, alone.hour - was.hour))
+    invariant db.has_hourly_entries(pet_id, was, alone.hour)
+
+    alone = alone.an_hour_later()
+    if db.diary.get((pet_id, alone.hour)) != private_rows.Private(pet_id, copy alone.doing) {
+      return false
+    }
+  }
+
+  true
+}
+
+// Nothing is done to a pet until it has reached the present, and that leaves its hour as it began.
+pub fn hour_under_way_is_untouched(before: State, after: State, now: Moment) -> Bool {
+  all_interventions(before, after, (_, alone, life) => {
+    life.seed == alone.seed
+      and life.hour == alone.hour
+      and life.doing == alone.doing
+      and (life.hour >= hour_at(now) or life == alone)
   })
 }
 
 pub fn only_present_habit_grows(before: State, after: State) -> Bool {
-  all_interventions(before, after, (_, alone, life) => {
-    life.habits.all(habit => match alone.habits.first_where(it => it.id == habit.id) {
-      some(was) => habit == was or habit.id == alone.doing.habit_id
-      none => habit.credits.is_empty()
-    })
-  })
+  all_interventions(before, after, (_, alone, life) => spares_other_habits(alone, life))
 }
 
 pub fn guests_only_leave_treats(before: State, after: State, user_id: Str) -> Bool {
   all_interventions(before, after, (pet_id, alone, life) => match before.standing(pet_id, user_id) {
     some(:organizer) | some(:family) => true
-    some(:guest) => life == alone or life == Life { ..alone, jar: alone.jar + [Text(user_id)] }
+    some(:guest) => follows_from_act(alone, life, user_id, :treat) or life == alone
     none => false
   })
 }
@@ -69,9 +85,9 @@ pub fn deeds_are_truthful(before: State, after: State, user_id: Str) -> Bool {
 // Apart from the organizer's edits to its list, a pet only changes by time or by an act.
 pub fn changes_are_in_diary(before: State, after: State, user_id: Str) -> Bool {
   all_interventions(before, after, (pet_id, alone, life) => {
-    life == alone
-      or has_new_deed(before, after, pet_id, life.hour)
+    has_new_deed(before, after, pet_id, life.hour)
       or (before.standing(pet_id, user_id) == :organizer and is_list_edit(alone, life))
+      or life == alone
   })
 }
 
@@ -85,11 +101,10 @@ pub fn deeds_take_effect(before: State, after: State) -> Bool {
     (pet_id, hour, _) = key
     row = new_row else return true
     deed = row.read(private_rows.read_as(pet_id)) else return false
-    var alone = pet_in(before, pet_id)?.life else return false
+    was = pet_in(before, pet_id)?.life else return false
     life = pet_in(after, pet_id)?.life else return false
-    _ = alone.live_through(hour)
     has_new_deed(before, after, pet_id, hour)
-      and follows_from_act(alone, life, deed.person_id, deed.act)
+      and follows_from_act(left_alone(was, hour), life, deed.person_id, deed.act)
   })
 }
 
@@ -105,11 +120,19 @@ pub fn new_pets_start_afresh(before: State, after: State, now: Moment) -> Bool {
 // Gives `rule` each edited pet's id, what time alone would have made of it, and what was saved.
 fn all_interventions(before: State, after: State, rule: fn(Str, Life, Life) -> Bool) -> Bool {
   after.pets.all_changes(before.pets, (pet_id, _, _) => {
-    var alone = pet_in(before, pet_id)?.life else return true
+    was = pet_in(before, pet_id)?.life else return true
     life = pet_in(after, pet_id)?.life else return true
-    _ = alone.live_through(life.hour)
-    rule(pet_id, alone, life)
+    rule(pet_id, left_alone(was, life.hour), life)
   })
+}
+
+fn left_alone(life: Life, hour: Int) -> Life {
+  claim identical(result, watched_hourly(life, hour - life.hour))
+  claim if hour <= life.hour { identical(result, life) }
+
+  var alone = life
+  while alone.hour < hour { alone = alone.an_hour_later() }
+  alone
 }
 
 pub fn diary_only_grows(before: State, after: State) -> Bool {
@@ -126,6 +149,14 @@ pub fn diary_only_grows(before: State, after: State) -> Bool {
 
 pub fn new_hours_have_begun(before: State, after: State, now: Moment) -> Bool {
   after.diary.all_changes(before.diary, (key, _, entry) => entry is none or key.1 <= hour_at(now))
+}
+
+// A start tests every row as a new one, so only a proof ever meets an old row that has repeats.
+pub fn habits_are_told_apart(before: State, after: State) -> Bool {
+  after.pets.all_changes(before.pets, (pet_id, _, _) => {
+    life = pet_in(after, pet_id)?.life else return true
+    has_no_repeats(life) or (pet_in(before, pet_id) is some(was) and not has_no_repeats(was.life))
+  })
 }
 
 // An entry's key is its hour, so no hour can have two. The next two rules leave each with one.
@@ -145,9 +176,13 @@ fn has_new_hours(before: State, after: State, pet_id: Str) -> Bool {
   life = pet_in(after, pet_id)?.life else return after.diary.count_under(pet_id) == 0
   was = pet_in(before, pet_id)?.life
     else return has_hours(after, pet_id, life.first_hour, life.hour)
-  life.first_hour == was.first_hour
-    and (life.hour == was.hour
-      or (life.hour > was.hour and has_hours(after, pet_id, was.hour + 1, life.hour)))
+  life.first_hour == was.first_hour and has_hours_since(after, pet_id, was, life.hour)
+}
+
+fn has_hours_since(db: State, pet_id: Str, was: Life, last: Int) -> Bool {
+  claim if last >= was.hour and db.has_hourly_entries(pet_id, was, last) { result }
+
+  last == was.hour or (last > was.hour and has_hours(db, pet_id, was.hour + 1, last))
 }
 
 fn has_hours(db: State, pet_id: Str, first: Int, last: Int) -> Bool {
@@ -155,6 +190,8 @@ fn has_hours(db: State, pet_id: Str, first: Int, last: Int) -> Bool {
 }
 
 fn pet_in(db: State, pet_id: Str) -> Pet? {
+  claim identical(result, db.saved_pet(pet_id))
+
   row = try db.pets.get(pet_id)
   row.read(private_rows.read_as(pet_id))
 }

@@ -10,7 +10,7 @@ import ../share/act { Act, Note }
 import ../share/profile { Profile }
 import ../share/standing { Standing }
 import ./household_rules { all_are_organized }
-import ./life { Entry, Life }
+import ./life { Entry, Life, watched_hourly }
 import ./pet_rules
 import ./roles { Role }
 
@@ -83,6 +83,15 @@ pub spec fn State.saved_pet(self, pet_id: Str) -> Pet? {
 
 pub spec fn State.saved_entry(self, pet_id: Str, hour: Int) -> Entry? {
   (try @diary.row((pet_id, hour))).read(private_rows.read_as(pet_id))
+}
+
+// From `was` up to `last`, the diary is that of a pet which was looked at every hour.
+pub spec fn State.has_hourly_entries(self, pet_id: Str, was: Life, last: Int) -> Bool {
+  every hour: Int {
+    if was.hour < hour <= last {
+      @diary.row((pet_id, hour)) == Private(pet_id, watched_hourly(was, hour - was.hour).doing)
+    }
+  }
 }
 
 pub fn State.save_pet(edit self, pet_id: Str, take pet: Pet) {
@@ -170,34 +179,53 @@ pub State is saved_state.Stored {
     )
     proved require kept_deeds
 
-    tx.guard_rule(
+    kept_hours = tx.keeps_rule(
       "a visit never changes how the pet spent its hours",
-      pet_rules.hours_pass_untouched(before, after, tx.now),
+      pet_rules.hours_pass_untouched(before, after),
     )
-    tx.guard_rule(
+    proved require kept_hours
+
+    kept_present = tx.keeps_rule(
+      "nothing changes an hour that has begun",
+      pet_rules.hour_under_way_is_untouched(before, after, tx.now),
+    )
+    proved require kept_present
+
+    kept_definition = tx.keeps_rule(
       "only the organizer names a pet, lists what it can do or deletes it",
       pet_rules.only_organizer_defines_pet(before, after, tx.user_id),
     )
-    tx.guard_rule(
+    proved require kept_definition
+
+    kept_habits = tx.keeps_rule(
       "praise and scolding only shape what the pet is doing",
       pet_rules.only_present_habit_grows(before, after),
     )
-    tx.guard_rule(
+    proved require kept_habits
+
+    kept_guests = tx.keeps_rule(
       "guests can only leave treats, and strangers can do nothing",
       pet_rules.guests_only_leave_treats(before, after, tx.user_id),
     )
-    tx.guard_rule(
+    proved require kept_guests
+
+    kept_record = tx.keeps_rule(
       "whatever is done to a pet is in its diary",
       pet_rules.changes_are_in_diary(before, after, tx.user_id),
     )
-    tx.guard_rule(
+    proved require kept_record
+
+    kept_effects = tx.keeps_rule(
       "an act does just what the diary says",
       pet_rules.deeds_take_effect(before, after),
     )
-    tx.guard_rule(
+    proved require kept_effects
+
+    kept_start = tx.keeps_rule(
       "a new pet has no past, and its diary begins with what it's doing",
       pet_rules.new_pets_start_afresh(before, after, tx.now),
     )
+    proved require kept_start
   }
 
   // These also run on all the stored rows when a new release starts.
@@ -213,10 +241,17 @@ pub State is saved_state.Stored {
     )
     proved require kept_invitations
 
-    checks.guard_rule(
+    kept_lifetime = checks.keeps_rule(
       "the diary's hours are those that the pet has lived",
       pet_rules.entries_match_lifetime(before, after),
     )
+    proved require kept_lifetime
+
+    kept_ids = checks.keeps_rule(
+      "no two habits share an id, and no habit credits a person twice",
+      pet_rules.habits_are_told_apart(before, after),
+    )
+    proved require kept_ids
 
     kept_coverage = checks.keeps_rule(
       "the diary covers every hour exactly once",

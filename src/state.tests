@@ -1,7 +1,7 @@
 // These tests break each rule in `State.rules` on purpose. The mutations never do, so nothing else
 // would notice if a rule were weakened or removed.
 import ../share/activity { Activity }
-import ./habit { Habit, Instinct }
+import ./habit { Credit, Habit, Instinct }
 import ./hours { start_of }
 import ./life { newborn }
 
@@ -165,14 +165,19 @@ fn act_out(edit db: State, person_id: Str, act: Act, make_edit: fn(edit Pet)) {
 fn feed(edit pet: Pet) { pet.life.hunger = 0 }
 
 test "a visit never changes how the pet spent its hours" {
-  rule = "a visit never changes how the pet spent its hours"
+  expect broken_by("ann", db => tamper(edit db, _ => {})) == ""
+  expect broken_by("ann", db => {
+    tamper(edit db, _ => {})
+    db.diary.put(("p", each(1_001, 1_002)), Private("p", newborn().doing))
+  }) == "a visit never changes how the pet spent its hours"
+}
+
+test "nothing changes an hour that has begun" {
+  rule = "nothing changes an hour that has begun"
   expect broken_by("ann", db => act_out(edit db, "ann", :meal, feed)) == ""
   expect broken_by("ann", db => tamper(edit db, 1_001, feed)) == rule
   expect broken_by("ann", db => tamper(edit db, pet => { pet.life.seed += 1 })) == rule
-  expect broken_by("ann", db => {
-    tamper(edit db, _ => {})
-    db.diary.put(("p", 1_001), Private("p", newborn().doing))
-  }) == rule
+  expect broken_by("ann", db => tamper(edit db, pet => { pet.life.doing.hunger = 0 })) == rule
 }
 
 test "only the organizer names a pet, lists what it can do or deletes it" {
@@ -277,12 +282,30 @@ test "an edit to the list needs no act, but can't shape a habit or bring back an
   rule = "whatever is done to a pet is in its diary"
   expect broken_by("ann", db => tamper(edit db, pet => pet.life.habits.truncate(1))) == ""
   expect broken_by("ann", db => tamper(edit db, pet => add_habit(edit pet, 4))) == ""
-  expect broken_by("ann", db => tamper(edit db, pet => add_habit(edit pet, -1))) == rule
+  expect broken_by("ann", db => tamper(edit db, pet => add_habit(edit pet, -1)))
+    == "praise and scolding only shape what the pet is doing"
   expect broken_by("ann", db => tamper(edit db, pet => add_habit(edit pet, 4, instinct: 5))) == rule
   expect broken_by("ann", db => tamper(edit db, pet => {
     pet.life.habits.truncate(1)
     pet.life.next_habit_id = 1
   })) == rule
+}
+
+test "no two habits share an id, and no habit credits a person twice" {
+  rule = "no two habits share an id, and no habit credits a person twice"
+  expect broken_by("ann", db => tamper(edit db, pet => add_habit(edit pet, 5))) == rule
+  expect broken_by("ann", db => tamper(edit db, pet => {
+    add_habit(edit pet, 4)
+    add_habit(edit pet, 4)
+  })) == rule
+
+  // Another rule would stop this first, so it asks this one directly.
+  var db = sample()
+  tamper(edit db, pet => {
+    pet.life.habits[0].credits = List.filled(2, Credit { person_id: "bo", points: 10 })
+  })
+
+  expect not pet_rules.habits_are_told_apart(sample(), db)
 }
 
 test "an act does just what the diary says" {

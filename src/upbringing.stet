@@ -2,6 +2,7 @@
 import ../share/act { Act }
 import ../share/hunger { appetite }
 import ./life { Life }
+import ./life_rules { follows_from_act, is_fair_edit }
 
 pub const max_treats_each = 3
 
@@ -64,6 +65,10 @@ pub fn apply(edit life: Life, person_id: Str, act: Act) {
 
   // All that a meal does is end its hunger.
   claim if succeeds and act is :meal { identical(life, Life { ..old life, hunger: 0 }) }
+
+  // This is what the store's rules ask of an act.
+  claim life.has_same_list(old life) and is_fair_edit(old life, life)
+  claim if succeeds { follows_from_act(old life, life, person_id, act) }
 
   if obstacle(life, person_id, act) is some(reason) { fail reason }
   match act {

@@ -5,6 +5,8 @@ import server/backend { Tx, User }
 import server/private_rows { Private }
 import ./access { Visitor }
 import ./hours { hour_at }
+import ./life { watched_hourly }
+import ./life_rules { has_no_repeats }
 import ./state { Pet, State }
 
 // Other people's saves wait for this one, so a very long absence takes several calls.
@@ -33,6 +35,7 @@ fn absence_of(db: State, visitor: Visitor) -> Absence {
 // Whatever changes a pet starts from this, so that it can't affect an hour that has already begun.
 pub fn present_pet(edit db: State, visitor: Visitor, now: Moment) -> Pet {
   claim if succeeds { result.life.hour >= hour_at(now) }
+  claim if succeeds { has_caught_up(old db, db, visitor.pet_id(), now, result) }
 
   pet = catch_up(edit db, visitor, now)
   if pet.life.hour < hour_at(now) {
@@ -43,6 +46,8 @@ pub fn present_pet(edit db: State, visitor: Visitor, now: Moment) -> Pet {
 }
 
 fn catch_up(edit db: State, visitor: Visitor, now: Moment) -> Pet {
+  claim has_caught_up(old db, db, visitor.pet_id(), now, result)
+
   pet_id = visitor.pet_id()
   var pet = visitor.pet(db)
   last_saved = pet.life.hour
@@ -52,7 +57,8 @@ fn catch_up(edit db: State, visitor: Visitor, now: Moment) -> Pet {
   for i, entry in entries {
     invariant every key: (Text, Int) {
       if key.0 == pet_id and last_saved < key.1 <= last_saved + i {
-        db.diary.row(key) is not none
+        (old db).diary.row(key) is none
+          and db.diary.row(key) == Private(pet_id, entries[key.1 - last_saved - 1])
       } else {
         identical(db.diary.row(key), (old db).diary.row(key))
       }
@@ -63,4 +69,32 @@ fn catch_up(edit db: State, visitor: Visitor, now: Moment) -> Pet {
 
   db.save_pet(pet_id, pet)
   pet
+}
+
+// All that catching up does. The proofs of the store's rules rest on this.
+spec fn has_caught_up(before: State, after: State, pet_id: Str, now: Moment, pet: Pet) -> Bool {
+  was = before.saved_pet(pet_id) else return false
+  identical(after, State { ..before, pets: after.pets, diary: after.diary })
+    and (every id: Text {
+      id == pet_id or identical(after.pets.row(id), before.pets.row(id))
+    })
+    and identical(after.saved_pet(pet_id), some(pet))
+    and pet.life.hour == max(was.life.hour, min(hour_at(now), was.life.hour + 90 * 24))
+    and pet.life.first_hour == was.life.first_hour
+    and pet.life.has_same_list(was.life)
+    and (has_no_repeats(pet.life) or not has_no_repeats(was.life))
+    and only_time_passed(before, after, pet_id, was, pet)
+}
+
+// The pet and the diary are as if it had been watched every hour, and no other entry has changed.
+spec fn only_time_passed(before: State, after: State, pet_id: Str, was: Pet, pet: Pet) -> Bool {
+  identical(pet, Pet { ..was, life: watched_hourly(was.life, pet.life.hour - was.life.hour) })
+    and after.has_hourly_entries(pet_id, was.life, pet.life.hour)
+    and every key: (Text, Int) {
+      if key.0 == pet_id and was.life.hour < key.1 <= pet.life.hour {
+        before.diary.row(key) is none and after.diary.row(key) is not none
+      } else {
+        identical(after.diary.row(key), before.diary.row(key))
+      }
+    }
 }
