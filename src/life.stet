@@ -130,7 +130,7 @@ pub spec fn watched_hourly(life: Life, hours: Int) -> Life {
   if hours <= 0 { life } else { watched_hourly(life, hours - 1).an_hour_later() }
 }
 
-proof fn watching_adds_up(life: Life, first: Int, more: Int) {
+pub proof fn watching_adds_up(life: Life, first: Int, more: Int) {
   require first >= 0 and more >= 0
   claim identical(
     watched_hourly(watched_hourly(life, first), more),

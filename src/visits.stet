@@ -5,7 +5,7 @@ import server/backend { Tx, User }
 import server/private_rows { Private }
 import ./access { Visitor }
 import ./hours { hour_at }
-import ./life { watched_hourly }
+import ./life { watched_hourly, watching_adds_up }
 import ./life_rules { has_no_repeats }
 import ./state { Pet, State }
 
@@ -17,6 +17,15 @@ pub data Absence { hours: Int, hours_of_mischief: Int }
 
 // Returns none if the pet hasn't reached the present yet.
 export mutation visit(user: User, edit db: State, edit tx: Tx, pet_id: Text) -> Absence? {
+  claim succeeds == ((old db).standing(pet_id, user.id) is not none)
+  claim if succeeds {
+    (old db).saved_pet(pet_id) is some(was)
+      and db.saved_pet(pet_id) is some(pet)
+      and pet.life.hour == max(was.life.hour, min(hour_at(old tx.now), was.life.hour + 90 * 24))
+      and (result is none) == (pet.life.hour < hour_at(old tx.now))
+      and only_time_passed(old db, db, pet_id, was, pet)
+  }
+
   visitor = access.visitor(db, user, pet_id, :look)
   hour = catch_up(edit db, visitor, tx.now).life.hour
   if hour < hour_at(tx.now) { return none }
@@ -97,4 +106,66 @@ spec fn only_time_passed(before: State, after: State, pet_id: Str, was: Pet, pet
         identical(after.diary.row(key), before.diary.row(key))
       }
     }
+}
+
+// Looking more often never changes what's saved. One server gets a visit that brings the pet up to
+// date, and its twin first gets another, from anyone. They end up with the same pet and diary.
+// Nothing calls this, which is only proved.
+pub fn an_extra_visit_changes_nothing(
+  edit alone: State,
+  edit watched: State,
+  pet_id: Text,
+  looker: User,
+  edit early: Tx,
+  visitor: User,
+  edit late: Tx,
+) -> ProofOnly<Bool> {
+  require hour_at(early.now) <= hour_at(late.now)
+  claim if succeeds { result }
+
+  watched = copy alone
+  spec start = alone
+  if visit(visitor, edit alone, edit late, pet_id) is none { return proof_only(true) }
+  _ = visit(looker, edit watched, edit early, pet_id)
+  spec midway = watched
+  _ = visit(visitor, edit watched, edit late, pet_id)
+  proof {
+    if start.saved_pet(pet_id) is some(first)
+        and midway.saved_pet(pet_id) is some(second)
+        and watched.saved_pet(pet_id) is some(third) {
+      time_adds_up(start, midway, watched, pet_id, first, second, third)
+    }
+  }
+
+  proof_only(
+    watched.saved_pet(pet_id) == alone.saved_pet(pet_id)
+      and every key: (Text, Int) { watched.diary.row(key) == alone.diary.row(key) }
+  )
+}
+
+proof fn time_adds_up(
+  start: State,
+  midway: State,
+  end: State,
+  pet_id: Str,
+  first: Pet,
+  second: Pet,
+  third: Pet,
+) {
+  require first.life.hour <= second.life.hour <= third.life.hour
+  require only_time_passed(start, midway, pet_id, first, second)
+  require only_time_passed(midway, end, pet_id, second, third)
+  claim only_time_passed(start, end, pet_id, first, third)
+
+  gap = second.life.hour - first.life.hour
+  prove every hour: Int {
+    if hour >= second.life.hour {
+      identical(
+        watched_hourly(second.life, hour - second.life.hour),
+        watched_hourly(first.life, hour - first.life.hour),
+      )
+    }
+  } by {
+    watching_adds_up(first.life, gap, hour - second.life.hour)
+  }
 }
