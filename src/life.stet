@@ -88,6 +88,17 @@ pub fn Life.an_hour_later(take self) -> Life {
     }
   }
 
+  // It gets hungrier, and then eats the oldest treat unless it's full.
+  spec hungrier = min(100, old @hunger + 3)
+  claim result.doing.hunger == result.hunger
+  claim if hungrier >= 20 and not @jar.is_empty() {
+    result.hunger == hungrier - 10
+      and result.doing.treat_from == @jar[0]
+      and result.jar == @jar[1..]
+  } else {
+    result.hunger == hungrier and result.doing.treat_from is none and result.jar == @jar
+  }
+
   var next = Life { ..self, hour: @hour + 1, hunger: min(100, @hunger + hunger_each_hour) }
   next.judged_by.clear()
   is_new_day = (next.hour - next.first_hour) % 24 == 0
