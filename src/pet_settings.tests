@@ -1,5 +1,5 @@
 import test_tabs { css }
-import server/scenarios { wait }
+import server/scenarios { stored_rows, wait }
 import ./diary { whole_diary }
 import ./helpers { adopt, care_for, household, invitation_for, look, napping }
 import ./invitations
@@ -64,5 +64,9 @@ test "deleting a pet removes it for everyone, and leaves other pets alone" with 
     expect home.bo.send(Server.pets.mine()).is_empty()
     expect home.bo.send(Server.invitations.accept(spare.code)) fails e and e.kind is :not_found
     expect whole_diary(home.ann, other) == kept
+
+    // Only the other pet's rows are left, so the family's notes have gone too.
+    tables = ["pets", "household", "invitations", "diary", "deeds"]
+    expect tables.map(name => Int(stored_rows(name).size)) == [1, 1, 0, 4, 1]
   })
 }
