@@ -17,7 +17,7 @@ The brief leaves these open. Each says what the app does for now.
 | Leave a treat | yes | yes | yes | no |
 | Feed, praise and scold | yes | yes | no | no |
 | Name the pet, and list what it can do | yes | no | no | no |
-| Invite people, change their roles and remove them | yes | no | no | no |
+| Invite people, withdraw invitations, change roles and remove people | yes | no | no | no |
 | Delete the pet | yes | no | no | no |
 
 - A pet always has exactly one organizer.
@@ -26,7 +26,8 @@ The brief leaves these open. Each says what the app does for now.
 - The site's staff and admins look after accounts. To a household they count as anyone else.
 
 ### The pet
-- Praise strengthens only what the pet was doing just beforehand.
+- Praise strengthens only what the pet was doing just beforehand, and is credited to the person who gave it.
+- Whatever anyone does for the pet is in the diary, and does just what the diary says.
 - Everyone reads the same diary.
 - The diary covers every hour since the pet was adopted exactly once, and never runs ahead of the clock.
 - What's in the diary is never rewritten, and is only removed along with the pet.
@@ -39,7 +40,7 @@ The brief leaves these open. Each says what the app does for now.
 - An hour is "encouraged by" everyone whose earlier praise of that activity hadn't yet been forgotten or scolded away, with the strongest first. A single praise lasts about ten days.
 - No scolding rules an activity out altogether.
 - Hours begin on UTC's hours, so at half past in India. The diary's days follow the pet's time zone, which starts as that of the organizer's device. A reader elsewhere also sees their own time.
-- If the server's clock is set back, the pet stays in its latest hour until the clock passes it.
+- If the server's clock is set back, the pet stays in its latest hour until the clock passes it. Acts count for that hour meanwhile, and someone who joins then has missed nothing.
 - A pet has from 1 to 24 activities, with different names. One can be removed but not renamed, since that would move its praise to something else. If the pet is doing it then, it finishes the hour, and can't be praised or scolded for it.
 - An invitation lasts 14 days, and works for whoever has its link. A member who opens one doesn't use it up. It doesn't work while the organizer's account is disabled.
 - The organizer can't leave until they've handed the job to someone else, which also withdraws the open invitations.

@@ -14,27 +14,36 @@ Create an account with the code that's printed, adopt a pet, and invite people f
 - **Hunger** rises by 3 an hour, up to 100, and a meal ends it. A treat waits in a jar until the pet isn't full, and then takes away 10.
 - **Choosing.** An activity's chance follows its strength, times an urge that depends on its kind and on hunger (share/hunger.stet). The dice come from the pet's secret seed and the hour's number, so an hour turns out the same whenever it's worked out.
 
-Start reading at src/life.stet and src/upbringing.stet, which are the pet itself. src/state.stet has the data and its rules, src/access.stet says who sees what, and the screens are in site/src/.
+Start reading at src/life.stet and src/upbringing.stet, which are the pet itself. src/state.stet has the data and lists its rules, src/access.stet says who sees what, and the screens are in site/src/.
 
 ## What's proved, and what's only tested
-**Proved for the functions that decide these,** whenever they return:
-- An extra look on the way changes neither the pet nor its diary.
-- Praise that's accepted adds 10 to the habit that the pet is acting on, and changes no other. A scolding strengthens nothing, and giving a meal or a treat changes no habit.
-- The check of a visitor lets in just the household's members. It never grants a guest the right to feed, praise or scold, or anyone but the organizer the right to organize. That each call asks for the proper right is tested.
+Every proof is about calls that return, and takes Stet's store and sign-in on trust.
 
-**Proved for every mutation,** taking Stet's store on trust:
-- Each hour that a pet lives gets a diary entry, and no entry is for an hour that hasn't begun. No hour can have two, since the hour is the entry's key.
+**Proved for every mutation,** including any that's added later. Each is also checked at every save.
+- A pet only changes by time passing, by the one act that the same change writes in the diary, or by the organizer's edits to its name, looks, time zone or list.
+- An act goes in the diary under the caller's own name and the pet's latest hour, and a guest's can only be a treat. It does just what it says. Praise or a scolding shapes only the habit that the pet is acting on, once an hour for each person, and praise and treats are credited to the caller.
+- The hours that are saved are the ones that the pet would have had if left alone. No act or edit to its list reaches it until it has caught up with the clock, or changes the hour that's under way.
+- Each hour that a pet lives gets a diary entry, and no entry is for an hour outside its life or one that hasn't begun. No hour can have two, since the hour is the entry's key. A new pet has no praise or treats, and its first entry is what it's doing.
 - Nothing saved in the diary is edited, or removed without its pet.
-- An act goes in the diary under the caller's own name and the pet's latest hour, and a guest's can only be a treat.
-- Only the organizer invites people, changes roles or removes someone else. Apart from whoever adopts the pet, nobody joins without using up an unexpired invitation.
+- Only the organizer deletes the pet, invites people, withdraws invitations, changes roles or removes someone else. Apart from whoever adopts the pet, nobody joins without using up an unexpired invitation.
+- Starting from an empty store, each pet has exactly one organizer, and no two of its habits share an id. Rows that another release saved are checked for that when the server starts.
 
-**Checked at every save, and tested, but not proved.** A change that breaks one of these saves nothing.
-- The hours that are saved are the ones that the pet would have had if left alone, and nothing is done to it until it has caught up with the clock.
-- Only the habit that it's acting on is shaped, and a guest changes nothing about it but the jar.
-- Only the organizer renames it, edits its list or deletes it, and there's exactly one organizer.
-- The diary has no hour from outside the pet's life.
+**Proved for the calls that the page makes:**
+- An extra visit, by anyone, makes no difference to the pet and the diary that a later visit saves. A member's visit is never refused, and brings the pet up to date or 90 days nearer.
+- Everyone in a household can read any day of the diary, and any two of them are sent the same page and the same week.
+- A page has just the hours that the pet lived on that day, each once and in order, with the activity, hunger, encouragers and treat that were saved. That no hour is missing from the pages also needs the time zone to stay within a day of UTC, and never to go back to the day before. Those two are only tested, for every zone until 2100.
+- A stranger gets one and the same refusal from every call that takes a pet's id, whatever is stored. This covers the calls that are listed in src/privacy.stet, and says nothing of timing.
 
-The compiler checks that a pet, its diary and its invitations are only opened through the check of a visitor, an invitation's code or a rule. **Everything else is only tested.** That includes the odds, hunger and fading, who is named as having encouraged an hour, refusing praise from a screen that's behind, splitting the diary into days, that everyone is sent the same diary and outsiders none of it, and all that the page shows.
+**Proved for the functions that decide these:**
+- Praise adds 10 to a habit, all of it to its giver's share. Neither a scolding nor time adds to anyone's share. A scolding takes a quarter of each, and a day's fading takes a tenth.
+- An hour names exactly those whose praise of its activity still counted when it began, each once, with the strongest first.
+- Each hour adds 3 to hunger, up to 100, and a pet that isn't full then eats the oldest treat.
+- Praise or a scolding is refused if the pet has moved on from what the person saw.
+- The check of a visitor lets in just the household's members, and only the organizer is given its invitations.
+
+**Checked at every save, and tested, but not proved:** only staff can set someone else's name.
+
+The compiler checks that a pet, its diary and its invitations are only opened through the check of a visitor, an invitation's code or a rule. **Everything else is only tested.** That includes the odds, when fading happens, the limits on meals and treats, that a fair act is accepted and is the one that was asked for, the acts, names and clock times on a diary's page, which days are in the week, the habit chart, what outsiders can learn from calls that take no pet's id, and all that the browser draws. src/model.tests compares the whole server with a plain model, through restarts and with the clock set back.
 
 ## Stet's parts
 The page uses the starter's look, data_table, dialog, toasts, menus, tooltips, combobox, avatar and icons. It leaves widgets/tabs, since each of a pet's screens has its own address, and so is a link. The diary is a timeline in a fixed order, so it isn't a data_table. Stet has no part for charts, so those are drawn by hand.
