@@ -21,6 +21,7 @@ pub fn visitor(db: State, user: User, pet_id: Str, right: Right) -> Visitor {
   claim succeeds
     == (db.household.row((pet_id, user.id)) is some(member) and member.standing.may(right))
   claim if succeeds { result.reader.owner == pet_id and result.id == user.id }
+  claim if succeeds { db.standing(pet_id, user.id) == result.standing }
 
   // These don't rely on the table of rights, so they'd catch a slip in it.
   claim if succeeds and right is :raise { db.standing(pet_id, user.id) != :guest }
