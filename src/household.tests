@@ -147,3 +147,13 @@ test "if someone leaves just as they're made the organizer, one of the two is re
     }
   })
 }
+
+test "someone who has been removed can't write in the diary by changing their name" {
+  play(() => {
+    home = household([napping])
+    care_for(home.bo, home.id, :praise)
+    home.ann.send(Server.household.remove(home.id, id_in(home, "bo")))
+    _ = home.bo.send(Server.account.rename(calls.Edit.of("bo", "Ann is a liar, and nobody")))
+    expect whole_diary(home.ann, home.id)[0].remarks[0].name == "bo"
+  })
+}
