@@ -1,10 +1,15 @@
 import test_tabs { css }
-import server/scenarios { becomes_true, wait }
-import ./account { joined, signed_in }
+import server/scenarios { becomes_true, kill, start, wait }
+import ../share/act { Act }
+import ./account { joined, signed_in, UserName }
+import ./activities
+import ./care
 import ./diary { whole_diary }
-import ./helpers { care_for, Home, household, invitation_for, look, napping, race }
+import ./helpers { adopt, care_for, Home, household, invitation_for, look, napping, race }
 import ./invitations
 import ./main { play }
+import ./pets
+import ./visits
 
 with scenarios
 
@@ -155,5 +160,68 @@ test "someone who has been removed can't write in the diary by changing their na
     home.ann.send(Server.household.remove(home.id, id_in(home, "bo")))
     _ = home.bo.send(Server.account.rename(calls.Edit.of("bo", "Ann is a liar, and nobody")))
     expect whole_diary(home.ann, home.id)[0].remarks[0].name == "bo"
+  })
+}
+
+type Departure = removed | left | handed_over_and_left
+type Afterward = rename(UserName) | care(Act) | visit | leave | adopt | restart
+type Afterwards = List<Afterward> where it.size <= 6
+
+fn see_bo_off(home: Home, departure: Departure) {
+  if departure is :handed_over_and_left {
+    home.ann.send(Server.household.set_standing(home.id, id_in(home, "bo"), :organizer))
+    home.bo.send(Server.household.set_standing(home.id, id_in(home, "ann"), :organizer))
+  }
+
+  if departure is :removed {
+    home.ann.send(Server.household.remove(home.id, id_in(home, "bo")))
+  } else {
+    home.bo.send(Server.household.leave(home.id))
+  }
+}
+
+// The replies that all of the pet's screens are drawn from.
+fn all_that_is_shown(home: Home) -> List<Text> {
+  [
+    home.ann.post_call(Server.pets.overview(home.id)).body,
+    home.ann.post_call(Server.care.options(home.id)).body,
+    home.ann.post_call(Server.diary.page(home.id, none)).body,
+    home.ann.post_call(Server.diary.week(home.id)).body,
+    home.ann.post_call(Server.activities.habits(home.id)).body,
+    home.ann.post_call(Server.household.everyone(home.id)).body,
+    home.ann.post_call(Server.invitations.list(home.id)).body,
+  ]
+}
+
+test "nothing that someone does once they've gone changes what the household is shown" (
+  departure: Departure,
+  steps: Afterwards,
+) {
+  set_time_limit(2m)
+  play(() => {
+    home = household([napping])
+    for act in [Act.praise, Act.treat] { care_for(home.bo, home.id, act) }
+    wait(1h)
+    care_for(home.bo, home.id, :meal)
+    see_bo_off(home, departure)
+    shown = all_that_is_shown(home)
+    for step in steps {
+      match step {
+        :rename(name) => {
+          change = calls.Edit.of(home.bo.send(Server.account.my_name()), name)
+          _ = home.bo.send(Server.account.rename(change))
+        }
+        :care(act) => _ = home.bo.post_call(Server.care.give(home.id, act, 0, "I'm still here"))
+        :visit => _ = home.bo.post_call(Server.visits.visit(home.id))
+        :leave => _ = home.bo.post_call(Server.household.leave(home.id))
+        :adopt => _ = adopt(home.bo, [napping])
+        :restart => {
+          kill()
+          start([])
+        }
+      }
+
+      expect all_that_is_shown(home) == shown
+    }
   })
 }
