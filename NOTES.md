@@ -23,6 +23,7 @@ The brief leaves these open. Each says what the app does for now.
 - A pet always has exactly one organizer.
 - Nobody joins a household without an invitation, and an invitation lets in one person, once.
 - Nobody does anything in another person's name.
+- Nothing that someone does after they've left changes what the household is shown.
 - The site's staff and admins look after accounts. To a household they count as anyone else.
 
 ### The pet
@@ -44,5 +45,5 @@ The brief leaves these open. Each says what the app does for now.
 - A pet has from 1 to 24 activities, with different names. One can be removed but not renamed, since that would move its praise to something else. If the pet is doing it then, it finishes the hour, and can't be praised or scolded for it.
 - An invitation lasts 14 days, and works for whoever has its link. A member who opens one doesn't use it up. It doesn't work while the organizer's account is disabled.
 - The organizer can't leave until they've handed the job to someone else, which also withdraws the open invitations.
-- When someone leaves, their praise, their treats and their part in the diary stay. The diary always shows a person's present name.
+- When someone leaves, their praise, their treats and their part in the diary stay. The diary shows a member's present name, and the name that a former member had when they left. Anyone who left before the server began saving those still shows under their present name.
 - A household has up to 40 people, counting invitations. Someone who organizes ten pets can't adopt another.

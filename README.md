@@ -25,6 +25,7 @@ Every proof is about calls that return, and takes Stet's store and sign-in on tr
 - The hours that are saved are the ones that the pet would have had if left alone. No act or edit to its list reaches it until it has caught up with the clock, or changes the hour that's under way.
 - Each hour that a pet lives gets a diary entry, and no entry is for an hour outside its life or one that hasn't begun. No hour can have two, since the hour is the entry's key. A new pet has no praise or treats, and its first entry is what it's doing.
 - Nothing saved in the diary is edited, or removed without its pet.
+- Whoever leaves a household has their name saved as it was then, and that can't change while they're away. That the screens show it is only tested.
 - Only the organizer deletes the pet, invites people, withdraws invitations, changes roles or removes someone else. Apart from whoever adopts the pet, nobody joins without using up an unexpired invitation.
 - Starting from an empty store, each pet has exactly one organizer, and no two of its habits share an id. Rows that another release saved are checked for that when the server starts.
 

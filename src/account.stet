@@ -10,9 +10,7 @@ pub type UserName = state.UserName
 
 pub fn name_of(db: State, user_id: Str) -> Text { db.names.get(user_id) else "" }
 
-export query my_name(user: User, db: State) -> UserName {
-  db.names.get(user.id) else panic("every account has a name")
-}
+export query my_name(user: User, db: State) -> UserName { db.present_name(user.id) }
 
 export mutation rename(user: User, edit db: State, name: calls.Edit<UserName>) -> UserName {
   chosen = name.over(my_name(user, db))

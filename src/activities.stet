@@ -4,7 +4,6 @@ import unicode
 import server/backend { Tx, User }
 import ../share/activity { Activity, max_activities }
 import ./access
-import ./account { name_of }
 import ./choice { weight }
 import ./habit { Habit }
 import ./life { Habits, Life }
@@ -34,7 +33,7 @@ export query habits(user: User, db: State, pet_id: Text) -> List<HabitBar> {
     instinct: habit.instinct,
     praise: habit.credits.map(credit => PraiseShare {
       person_id: credit.person_id,
-      name: name_of(db, credit.person_id),
+      name: db.name_in(pet_id, credit.person_id),
       points: credit.points,
     }),
     percent_chance: (weight(habit, life.hunger) * 100 + total / 2) / total,

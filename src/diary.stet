@@ -7,7 +7,6 @@ import ../share/act { Act }
 import ../share/activity { Activity }
 import ../share/hunger { Hunger }
 import ./access { Visitor }
-import ./account { name_of }
 import ./hours { clock_at, day_of, hour_at, hours_on, is_near_utc, start_of, zone_named }
 import ./life { Life }
 import ./state { State }
@@ -94,24 +93,27 @@ spec fn Line.tells(self, db: State, pet_id: Str, hour: Int) -> Bool {
   db.saved_entry(pet_id, hour) is some(entry)
     and @activity == entry.activity
     and @hunger == entry.hunger
-    and @encouraged_by == entry.encouraged_by.map(id => name_of(db, id))
-    and @treat_from == entry.treat_from.map(id => name_of(db, id))
+    and @encouraged_by == entry.encouraged_by.map(id => db.name_in(pet_id, id))
+    and @treat_from == entry.treat_from.map(id => db.name_in(pet_id, id))
 }
 
 fn line(db: State, visitor: Visitor, home: Zone, hour: Int) -> Line {
   claim result.starts == start_of(hour) and hour_at(result.starts) == hour
   claim result.tells(db, visitor.pet_id(), hour)
 
-  entry = visitor.entry(db, hour)
+  (pet_id, entry) = (visitor.pet_id(), visitor.entry(db, hour))
   Line {
     starts: start_of(hour),
     clock: clock_at(home, hour),
     activity: entry.activity,
     hunger: entry.hunger,
-    encouraged_by: entry.encouraged_by.map(id => name_of(db, id)),
-    treat_from: entry.treat_from.map(id => name_of(db, id)),
-    remarks: visitor.deeds(db, hour)
-      .map(deed => Remark { name: name_of(db, deed.person_id), act: deed.act, note: deed.note }),
+    encouraged_by: entry.encouraged_by.map(id => db.name_in(pet_id, id)),
+    treat_from: entry.treat_from.map(id => db.name_in(pet_id, id)),
+    remarks: visitor.deeds(db, hour).map(deed => Remark {
+      name: db.name_in(pet_id, deed.person_id),
+      act: deed.act,
+      note: deed.note,
+    }),
   }
 }
 

@@ -4,7 +4,6 @@ import fields
 import server/backend { User }
 import ../share/standing { Standing }
 import ./access { Visitor }
-import ./account { name_of }
 import ./state { State }
 
 // The counts are for the last seven days.
@@ -28,7 +27,7 @@ export query everyone(user: User, db: State, pet_id: Text) -> List<Housemate> {
     acts = recent.filter(deed => deed.person_id == id).map(deed => deed.act)
     Housemate {
       id,
-      name: name_of(db, id),
+      name: db.name_in(pet_id, id),
       is_you: id == visitor.id,
       standing,
       praises: acts.count(act => act is :praise),
@@ -64,13 +63,13 @@ fn step_down(edit db: State, organizer: Visitor) {
 export mutation remove(user: User, edit db: State, pet_id: Text, id: Text) {
   organizer = access.visitor(db, user, pet_id, :organize)
   if id == organizer.id { fail calls.invalid(hand_over_first) }
-  db.household.remove((pet_id, id))
+  db.remove_member(pet_id, id)
 }
 
 export mutation leave(user: User, edit db: State, pet_id: Text) {
   visitor = access.visitor(db, user, pet_id, :look)
   if visitor.standing is :organizer { fail calls.invalid(hand_over_first) }
-  db.household.remove((pet_id, visitor.id))
+  db.remove_member(pet_id, visitor.id)
 }
 
 const hand_over_first = "A pet needs an organizer. Make someone else the organizer first."

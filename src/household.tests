@@ -1,5 +1,5 @@
 import test_tabs { css }
-import server/scenarios { becomes_true, kill, start, wait }
+import server/scenarios { becomes_true, kill, start, stored_rows, wait }
 import ../share/act { Act }
 import ./account { joined, signed_in, UserName }
 import ./activities
@@ -8,6 +8,7 @@ import ./diary { whole_diary }
 import ./helpers { adopt, care_for, Home, household, invitation_for, look, napping, race }
 import ./invitations
 import ./main { play }
+import ./pet_settings
 import ./pets
 import ./visits
 
@@ -160,6 +161,32 @@ test "someone who has been removed can't write in the diary by changing their na
     home.ann.send(Server.household.remove(home.id, id_in(home, "bo")))
     _ = home.bo.send(Server.account.rename(calls.Edit.of("bo", "Ann is a liar, and nobody")))
     expect whole_diary(home.ann, home.id)[0].remarks[0].name == "bo"
+  })
+}
+
+test "a former member's new name only shows once they've been invited back" {
+  play(() => {
+    home = household([napping])
+    care_for(home.bo, home.id, :praise)
+    removal = Server.household.remove(home.id, id_in(home, "bo"))
+    home.ann.send(removal)
+    _ = home.bo.send(Server.account.rename(calls.Edit.of("bo", "Grandpa")))
+    home.ann.send(removal)  // as from a screen that's out of date
+    expect whole_diary(home.ann, home.id)[0].remarks[0].name == "bo"
+
+    code = invitation_for(home.ann, home.id, "Bo", :family).code
+    _ = home.bo.send(Server.invitations.accept(code))
+    expect whole_diary(home.ann, home.id)[0].remarks[0].name == "Grandpa"
+  })
+}
+
+test "a former member's name is deleted along with the pet" {
+  play(() => {
+    home = household([napping])
+    home.gus.send(Server.household.leave(home.id))
+    expect stored_rows("parting_names").size == 1
+    home.ann.send(Server.pet_settings.delete(home.id))
+    expect stored_rows("parting_names").is_empty()
   })
 }
 

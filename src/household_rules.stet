@@ -107,3 +107,19 @@ pub fn only_organizer_changes_standings(before: State, after: State, user_id: St
       or before.standing(pet_id, user_id) == :organizer
   })
 }
+
+// A parting name is saved just when its owner leaves, and is only removed along with the pet.
+pub fn leavers_keep_their_names(before: State, after: State) -> Bool {
+  are_saved = after.household.all_changes(before.household, (key, _, new_member) => {
+    new_member is not none
+      or not after.pets.has(key.0)
+      or after.parting_names.get(key) == before.names.get(key.1)
+  })
+
+  stand = after.parting_names.all_changes(before.parting_names, (key, _, new_name) => {
+    if new_name is none { return not after.pets.has(key.0) }
+    before.household.has(key) and not after.household.has(key)
+  })
+
+  are_saved and stand
+}

@@ -6,7 +6,7 @@ import server/private_rows { Private }
 import ../share/profile { Profile }
 import ../share/standing { Standing }
 import ./access
-import ./account { name_of, UserName }
+import ./account { UserName }
 import ./hours { hour_at }
 import ./state { Invitation, invitation_id, Member, State }
 
@@ -69,7 +69,7 @@ export query greeting(user: User?, db: State, now: Now, code: Text) -> Greeting 
   offer = access.offer(db, code, now)
   Greeting {
     profile: offer.profile,
-    organizer: name_of(db, offer.organizer_id),
+    organizer: db.name_in(offer.pet_id, offer.organizer_id),
     standing: offer.standing,
     is_signed_in: user is not none,
   }

@@ -27,6 +27,7 @@ export mutation delete(user: User, edit db: State, pet_id: Text) {
   db.pets.remove(pet_id)
   db.withdraw_invitations(pet_id)
   _ = db.household.remove_range(:under(pet_id))
+  _ = db.parting_names.remove_range(:under(pet_id))
   _ = db.diary.remove_range(:under(pet_id))
   _ = db.deeds.remove_range(:under(pet_id))
 }

@@ -60,6 +60,9 @@ pub type State {
   // By pet id and user id.
   pub household: store.Table<(Text, Text), Member, store.InMemory, MemberIndexes> = store.Table(),
 
+  // By pet id and user id: what someone was called when they last left that household.
+  pub parting_names: store.Table<(Text, Text), UserName> = store.Table(),
+
   // By `invitation_id`.
   pub invitations: store.Table<Text, Private<Invitation>, store.InMemory, InvitationIndexes> =
     store.Table(),
@@ -74,6 +77,17 @@ pub type State {
 // Returns none for a stranger.
 pub fn State.standing(self, pet_id: Str, person_id: Str) -> Standing? {
   @household.get((pet_id, person_id))?.standing
+}
+
+// What a household calls someone. Once they've left, a change of name no longer reaches its diary.
+pub fn State.name_in(self, pet_id: Str, person_id: Str) -> Text {
+  has_left = not @household.has((pet_id, person_id))
+  if has_left and @parting_names.get((pet_id, person_id)) is some(name) { return name }
+  @present_name(person_id)
+}
+
+pub fn State.present_name(self, person_id: Str) -> UserName {
+  @names.get(person_id) else panic("every account has a name")
 }
 
 // Claims read the private rows through these two, which code can't call.
@@ -96,6 +110,12 @@ pub spec fn State.has_hourly_entries(self, pet_id: Str, was: Life, last: Int) ->
 
 pub fn State.save_pet(edit self, pet_id: Str, take pet: Pet) {
   @pets.put(pet_id, Private(pet_id, pet))
+}
+
+pub fn State.remove_member(edit self, pet_id: Str, person_id: Str) {
+  if not @household.has((pet_id, person_id)) { return }
+  @household.remove((pet_id, person_id))
+  @parting_names.put((pet_id, person_id), @present_name(person_id))
 }
 
 pub fn State.withdraw_invitations(edit self, pet_id: Str) {
@@ -126,7 +146,8 @@ pub State is saved_state.Stored {
   // nothing is saved. Those that have a `proved require` are also proved for every mutation.
   fn rules(before: State, after: State, edit tx: saved_state.Tx) {
     // A new table won't compile until it's listed here, as a reminder to give it a rule.
-    State { names, pets: _, household: _, invitations: _, diary: _, deeds: _ } = after
+    State { names, pets: _, household: _, parting_names: _, invitations: _, diary: _, deeds: _ } =
+      after
 
     only_own_name = names.all_changes(before.names, (member_id, _, _) => member_id == tx.user_id)
     tx.guard_rule(
@@ -162,6 +183,12 @@ pub State is saved_state.Stored {
       household_rules.only_organizer_changes_standings(before, after, tx.user_id),
     )
     proved require kept_standings
+
+    kept_names = tx.keeps_rule(
+      "someone who has left keeps the name that they left with",
+      household_rules.leavers_keep_their_names(before, after),
+    )
+    proved require kept_names
 
     kept_history =
       tx.keeps_rule("the diary is never rewritten", pet_rules.diary_only_grows(before, after))

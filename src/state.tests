@@ -5,7 +5,8 @@ import ./habit { Credit, Habit, Instinct }
 import ./hours { start_of }
 import ./life { newborn }
 
-// Ann organizes the pet "p", which was adopted in hour 1,000. Bo is family, and Gus is a guest.
+// Ann organizes the pet "p", which was adopted in hour 1,000. Bo is family, Gus is a guest, and
+// Di has left.
 fn sample() -> State {
   var db = State {}
   db.pets.insert("p", Private("p", biscuit()))
@@ -13,6 +14,8 @@ fn sample() -> State {
   seat(edit db, "ann", :organizer)
   seat(edit db, "bo", :family)
   seat(edit db, "gus", :guest)
+  db.names.insert("bo", "Bo")
+  db.parting_names.insert(("p", "di"), "Di")
   record(edit db, "first", "bo", :praise)
   invite(edit db, "open", 1_003)
   invite(edit db, "expired", 1_002)
@@ -107,6 +110,14 @@ test "only the organizer changes a role, or removes someone else" {
   expect broken_by(each("bo", "gus"), db => seat(edit db, "gus", :family)) == rule
   expect broken_by(each("ann", "gus"), db => db.household.remove(("p", "gus"))) == ""
   expect broken_by("bo", db => db.household.remove(("p", "gus"))) == rule
+}
+
+test "someone who has left keeps the name that they left with" {
+  rule = "someone who has left keeps the name that they left with"
+  expect broken_by(each("ann", "bo"), db => db.remove_member("p", "bo")) == ""
+  expect broken_by("ann", db => db.household.remove(("p", "bo"))) == rule
+  expect broken_by("di", db => db.parting_names.put(("p", "di"), "Someone else")) == rule
+  expect broken_by("ann", db => db.parting_names.remove(("p", "di"))) == rule
 }
 
 test "the diary covers every hour exactly once" {
