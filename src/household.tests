@@ -105,6 +105,19 @@ test "the organizer hands over, which withdraws their links, and then leaves" wi
   })
 }
 
+test "nobody is handed an eleventh pet" {
+  play(() => {
+    home = household([napping])
+    own = List.filled_by(10, _ => adopt(home.bo, [napping]))
+    handing_over = Server.household.set_standing(home.id, id_in(home, "bo"), :organizer)
+    expect home.ann.send(handing_over) fails e and e.message == "bo can't take on a pet just now."
+
+    home.bo.send(Server.pet_settings.delete(own[0]))
+    home.ann.send(handing_over)
+    expect home.bo.send(Server.pets.mine()).count(pet => pet.standing is :organizer) == 10
+  })
+}
+
 test "only the organizer changes the household, and can't leave it without one" {
   play(() => {
     home = household([napping])
