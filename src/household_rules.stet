@@ -1,7 +1,7 @@
 // The rules about who is in a household. Each compares the rows before a change with those after.
 import server/private_rows { Private }
 import ../share/standing { Standing }
-import ./state { Invitation, State }
+import ./state { Invitation, max_pets, State }
 
 pub fn has_one_organizer(before: State, after: State) -> Bool {
   after.pets.all_changes(before.pets, (pet_id, _, _) => is_organized(after, pet_id))
@@ -41,6 +41,14 @@ spec fn organizes(db: State, key: (Text, Text)) -> Bool {
 }
 
 pub proof fn a_new_store_is_organized() { claim all_are_organized(State {}) }
+
+pub fn new_organizers_have_room(before: State, after: State) -> Bool {
+  after.household.all_changes(before.household, (key, old_member, new_member) => {
+    new_member?.standing != :organizer
+      or old_member?.standing == :organizer
+      or after.pets_organized_by(key.1) <= max_pets
+  })
+}
 
 pub fn nobody_is_invited_to_organize(before: State, after: State) -> Bool {
   after.invitations.all_changes(before.invitations, (_, _, new_row) => {

@@ -12,10 +12,7 @@ import ./access
 import ./activities { first_habits }
 import ./hours { hour_at, start_of }
 import ./life { Life }
-import ./state { Member, Pet, State }
-
-// Every pet's diary grows by itself, so one account can't adopt without limit.
-const max_pets = 10
+import ./state { max_pets, Member, Pet, State }
 
 pub data PetCard { key id: Text, profile: Profile, standing: Standing, hours_unseen: Int }
 
@@ -72,7 +69,7 @@ pub data Adoption { profile: Profile, activities: List<Activity>, zone: Text }
 
 // Returns the new pet's id. Whoever adopts it is its organizer.
 export mutation adopt(user: User, edit db: State, edit tx: Tx, adoption: Adoption) -> Text {
-  organized = access.pet_ids(db, user).count(id => db.standing(id, user.id) == :organizer)
+  organized = db.pets_organized_by(user.id)
   if organized >= max_pets {
     fail calls.invalid("You already organize {organized} pets, so you can't adopt another.")
   }

@@ -24,13 +24,20 @@ pub data Pet { profile: Profile, zone: Text, life: Life }
 // `last_visit` is the hour in which they last saw the pet, or else in which they joined.
 pub data Member { standing: Standing, last_visit: Int }
 
-pub data MemberIndexes { person: store.Index<Text>, organizer_of: store.Index<Text> }
+pub data MemberIndexes {
+  person: store.Index<Text>,
+  organizer_of: store.Index<Text>,
+  organized_by: store.Index<Text>,
+}
 
 pub MemberIndexes is store.Indexes<(Text, Text), Member> {
   fn add_keys(edit self, key: (Text, Text), member: Member) {
     (pet_id, person_id) = key
     @person.add(person_id)
-    if member.standing is :organizer { @organizer_of.add(pet_id) }
+    if member.standing is :organizer {
+      @organizer_of.add(pet_id)
+      @organized_by.add(person_id)
+    }
   }
 }
 
@@ -77,6 +84,13 @@ pub type State {
 // Returns none for a stranger.
 pub fn State.standing(self, pet_id: Str, person_id: Str) -> Standing? {
   @household.get((pet_id, person_id))?.standing
+}
+
+// Every pet's diary grows by itself, so one account can't have pets without limit.
+pub const max_pets = 10
+
+pub fn State.pets_organized_by(self, person_id: Str) -> Int {
+  @household.count_by(it => it.organized_by, person_id)
 }
 
 // What a household calls someone. Once they've left, a change of name no longer reaches its diary.
@@ -183,6 +197,13 @@ pub State is saved_state.Stored {
       household_rules.only_organizer_changes_standings(before, after, tx.user_id),
     )
     proved require kept_standings
+
+    // The proof needs to know that no saved invitation is to be an organizer.
+    have_room = household_rules.new_organizers_have_room(before, after)
+    tx.guard_rule("nobody takes on more than ten pets", have_room)
+    if not tx.skips_proof {
+      proved require if all_are_organized(before) { have_room }
+    }
 
     kept_names = tx.keeps_rule(
       "someone who has left keeps the name that they left with",

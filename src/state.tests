@@ -74,6 +74,14 @@ test "a pet has exactly one organizer" {
   expect broken_by("ann", db => db.household.remove(("p", "ann"))) == rule
 }
 
+test "nobody takes on more than ten pets" {
+  (pets, rule) = each((10, ""), (11, "nobody takes on more than ten pets"))
+  life = Life(7, 1_002, newborn().habits)
+  expect broken_by("mal", db => {
+    for n in 0..pets { adopt_another(edit db, life, life.doing, id: "q{n}") }
+  }) == rule
+}
+
 test "only the organizer invites people" {
   expect broken_by("ann", db => invite(edit db, "new", 2_000)) == ""
   expect broken_by(each("bo", "gus", "mal"), db => invite(edit db, each("new", "expired"), 2_000))
@@ -338,11 +346,11 @@ test "one act isn't written down twice" {
   }) == "whatever is done to a pet is in its diary"
 }
 
-// Mal adopts the pet "q", whose diary begins with `entry`.
-fn adopt_another(edit db: State, life: Life, entry: Entry) {
-  db.save_pet("q", Pet { ..biscuit(), life })
-  db.diary.put(("q", life.hour), Private("q", copy entry))
-  db.household.put(("q", "mal"), Member { standing: :organizer, last_visit: life.hour })
+// Mal adopts a pet whose diary begins with `entry`.
+fn adopt_another(edit db: State, life: Life, entry: Entry, id: Str = "q") {
+  db.save_pet(id, Pet { ..biscuit(), life })
+  db.diary.put((id, life.hour), Private(id, copy entry))
+  db.household.put((id, "mal"), Member { standing: :organizer, last_visit: life.hour })
 }
 
 test "a new pet has no past, and its diary begins with what it's doing" {
