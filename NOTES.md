@@ -46,4 +46,4 @@ The brief leaves these open. Each says what the app does for now.
 - An invitation lasts 14 days, and works for whoever has its link. A member who opens one doesn't use it up. It doesn't work while the organizer's account is disabled.
 - The organizer can't leave until they've handed the job to someone else, which also withdraws the open invitations.
 - When someone leaves, their praise, their treats and their part in the diary stay. The diary shows a member's present name, and the name that a former member had when they left. Anyone who left before the server began saving those still shows under their present name.
-- A household has up to 40 people, counting invitations. Someone who organizes ten pets can't adopt another.
+- A household has up to 40 people, counting invitations. Someone who organizes ten pets can't adopt another, or be handed one.

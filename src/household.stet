@@ -4,7 +4,7 @@ import fields
 import server/backend { User }
 import ../share/standing { Standing }
 import ./access { Visitor }
-import ./state { State }
+import ./state { max_pets, State }
 
 // The counts are for the last seven days.
 pub data Housemate {
@@ -50,7 +50,13 @@ export mutation set_standing(
   if id == organizer.id { fail calls.invalid(hand_over_first) }
   is_found = db.household.update((pet_id, id), member => { member.standing = standing })
   if not is_found { fail calls.not_found("They're no longer in the household.") }
-  if standing is :organizer { step_down(edit db, organizer) }
+  if standing is :organizer {
+    if db.pets_organized_by(id) > max_pets {
+      fail calls.invalid("{db.name_in(pet_id, id)} can't take on a pet just now.")
+    }
+
+    step_down(edit db, organizer)
+  }
 }
 
 // The old organizer knows the open invitations' links, so those are withdrawn.
