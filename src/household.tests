@@ -8,6 +8,7 @@ import ./diary { whole_diary }
 import ./helpers { adopt, care_for, Home, household, invitation_for, look, napping, race }
 import ./invitations
 import ./main { play }
+import ./people
 import ./pet_settings
 import ./pets
 import ./visits
@@ -115,6 +116,20 @@ test "nobody is handed an eleventh pet" {
     home.bo.send(Server.pet_settings.delete(own[0]))
     home.ann.send(handing_over)
     expect home.bo.send(Server.pets.mine()).count(pet => pet.standing is :organizer) == 10
+  })
+}
+
+test "a pet isn't handed to someone whose account is disabled" {
+  play(() => {
+    home = household([napping])
+    (admin, bo_id) = (signed_in("admin"), id_in(home, "bo"))
+    handing_over = Server.household.set_standing(home.id, bo_id, :organizer)
+    admin.send(Server.people.set_disabled(bo_id, true))
+    expect home.ann.send(handing_over) fails e and e.message == "bo can't take on a pet just now."
+
+    admin.send(Server.people.set_disabled(bo_id, false))
+    home.ann.send(handing_over)
+    expect look(signed_in("bo"), home.id).standing is :organizer
   })
 }
 
