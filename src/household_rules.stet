@@ -43,10 +43,15 @@ spec fn organizes(db: State, key: (Text, Text)) -> Bool {
 pub proof fn a_new_store_is_organized() { claim all_are_organized(State {}) }
 
 pub fn new_organizers_have_room(before: State, after: State) -> Bool {
+  all_new_organizers(before, after, id => after.pets_organized_by(id) <= max_pets)
+}
+
+// Gives `rule` the id of each person who has become a pet's organizer.
+pub fn all_new_organizers(before: State, after: State, rule: fn(Str) -> Bool) -> Bool {
   after.household.all_changes(before.household, (key, old_member, new_member) => {
     new_member?.standing != :organizer
       or old_member?.standing == :organizer
-      or after.pets_organized_by(key.1) <= max_pets
+      or rule(key.1)
   })
 }
 

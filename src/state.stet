@@ -205,6 +205,11 @@ pub State is saved_state.Stored {
       proved require if all_are_organized(before) { have_room }
     }
 
+    tx.guard_rule(
+      "nobody whose account is disabled becomes an organizer",
+      household_rules.all_new_organizers(before, after, id => tx.members.get(id)?.disabled != true),
+    )
+
     kept_names = tx.keeps_rule(
       "someone who has left keeps the name that they left with",
       household_rules.leavers_keep_their_names(before, after),

@@ -82,6 +82,14 @@ test "nobody takes on more than ten pets" {
   }) == rule
 }
 
+// A fake change has no accounts, so this says for itself that Bo's is disabled.
+test "nobody whose account is disabled becomes an organizer" {
+  (heir, is_allowed) = each(("bo", false), ("gus", true))
+  var db = sample()
+  seat(edit db, heir, :organizer)
+  expect household_rules.all_new_organizers(sample(), db, id => id != "bo") == is_allowed
+}
+
 test "only the organizer invites people" {
   expect broken_by("ann", db => invite(edit db, "new", 2_000)) == ""
   expect broken_by(each("bo", "gus", "mal"), db => invite(edit db, each("new", "expired"), 2_000))
