@@ -44,6 +44,6 @@ The brief leaves these open. Each says what the app does for now.
 - If the server's clock is set back, the pet stays in its latest hour until the clock passes it. Acts count for that hour meanwhile, and someone who joins then has missed nothing.
 - A pet has from 1 to 24 activities, with different names. One can be removed but not renamed, since that would move its praise to something else. If the pet is doing it then, it finishes the hour, and can't be praised or scolded for it.
 - An invitation lasts 14 days, and works for whoever has its link. A member who opens one doesn't use it up. It doesn't work while the organizer's account is disabled.
-- The organizer can't leave until they've handed the job to someone else, which also withdraws the open invitations.
+- The organizer can't leave until they've handed the job to someone else, which also withdraws the open invitations. It can't be handed to someone whose account is disabled.
 - When someone leaves, their praise, their treats and their part in the diary stay. The diary shows a member's present name, and the name that a former member had when they left. Anyone who left before the server began saving those still shows under their present name.
 - A household has up to 40 people, counting invitations. Someone who organizes ten pets can't adopt another, or be handed one.

@@ -43,7 +43,7 @@ Every proof is about calls that return, and takes Stet's store and sign-in on tr
 - Praise or a scolding is refused if the pet has moved on from what the person saw.
 - The check of a visitor lets in just the household's members, and only the organizer is given its invitations.
 
-**Checked at every save, and tested, but not proved:** only staff can set someone else's name.
+**Checked at every save, and tested, but not proved:** only staff can set someone else's name, and nobody whose account is disabled becomes an organizer.
 
 The compiler checks that a pet, its diary and its invitations are only opened through the check of a visitor, an invitation's code or a rule. **Everything else is only tested.** That includes the odds, when fading happens, the limits on meals and treats, that a fair act is accepted and is the one that was asked for, the acts, names and clock times on a diary's page, which days are in the week, the habit chart, what outsiders can learn from calls that take no pet's id, and all that the browser draws. src/model.tests compares the whole server with a plain model, through restarts and with the clock set back.
 

@@ -1,7 +1,7 @@
 // The people who share a pet, and the organizer's changes to them.
 import calls
 import fields
-import server/backend { User }
+import server/backend { Tx, User }
 import ../share/standing { Standing }
 import ./access { Visitor }
 import ./state { max_pets, State }
@@ -42,6 +42,7 @@ export query everyone(user: User, db: State, pet_id: Text) -> List<Housemate> {
 export mutation set_standing(
   user: User,
   edit db: State,
+  edit tx: Tx,
   pet_id: Text,
   id: Text,
   standing: Standing,
@@ -51,7 +52,8 @@ export mutation set_standing(
   is_found = db.household.update((pet_id, id), member => { member.standing = standing })
   if not is_found { fail calls.not_found("They're no longer in the household.") }
   if standing is :organizer {
-    if db.pets_organized_by(id) > max_pets {
+    // The reason is the other person's business, so the message doesn't give it.
+    if db.pets_organized_by(id) > max_pets or tx.members.get(id)?.disabled == true {
       fail calls.invalid("{db.name_in(pet_id, id)} can't take on a pet just now.")
     }
 

@@ -49,9 +49,7 @@ pub fn new_organizers_have_room(before: State, after: State) -> Bool {
 // Gives `rule` the id of each person who has become a pet's organizer.
 pub fn all_new_organizers(before: State, after: State, rule: fn(Str) -> Bool) -> Bool {
   after.household.all_changes(before.household, (key, old_member, new_member) => {
-    new_member?.standing != :organizer
-      or old_member?.standing == :organizer
-      or rule(key.1)
+    new_member?.standing != :organizer or old_member?.standing == :organizer or rule(key.1)
   })
 }
 

@@ -74,7 +74,8 @@ fn send(user: User, edit db: State, edit tx: Tx, pet_id: Text, request: Request)
     :update(change) => _ = pet_settings.update(user, edit db, pet_id, change)
     :set_zone(zone) => pet_settings.set_zone(user, edit db, pet_id, zone)
     :delete => pet_settings.delete(user, edit db, pet_id)
-    :set_standing(id, standing) => household.set_standing(user, edit db, pet_id, id, standing)
+    :set_standing(id, standing) =>
+      household.set_standing(user, edit db, edit tx, pet_id, id, standing)
     :remove_member(id) => household.remove(user, edit db, pet_id, id)
     :leave => household.leave(user, edit db, pet_id)
     :invite(name, standing) => invitations.invite(user, edit db, edit tx, pet_id, name, standing)
