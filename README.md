@@ -21,7 +21,7 @@ Every proof is about calls that return, and takes Stet's store and sign-in on tr
 
 **Proved for every mutation,** including any that's added later. Each is also checked at every save.
 - A pet only changes by time passing, by the one act that the same change writes in the diary, or by the organizer's edits to its name, looks, time zone or list.
-- An act goes in the diary under the caller's own name and the pet's latest hour, and a guest's can only be a treat. It does just what it says. Praise or a scolding shapes only the habit that the pet is acting on, once an hour for each person, and praise and treats are credited to the caller.
+- An act goes in the diary under the caller's own name and the pet's latest hour, which can't be one that's over. A guest's can only be a treat. It does just what it says. Praise or a scolding shapes only the habit that the pet is acting on, once an hour for each person, and praise and treats are credited to the caller.
 - The hours that are saved are the ones that the pet would have had if left alone. No act or edit to its list reaches it until it has caught up with the clock, or changes the hour that's under way.
 - Each hour that a pet lives gets a diary entry, and no entry is for an hour outside its life or one that hasn't begun. No hour can have two, since the hour is the entry's key. A new pet has no praise or treats, and its first entry is what it's doing.
 - Nothing saved in the diary is edited, or removed without its pet.

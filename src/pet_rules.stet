@@ -151,6 +151,10 @@ pub fn new_hours_have_begun(before: State, after: State, now: Moment) -> Bool {
   after.diary.all_changes(before.diary, (key, _, entry) => entry is none or key.1 <= hour_at(now))
 }
 
+pub fn new_deeds_are_timely(before: State, after: State, now: Moment) -> Bool {
+  after.deeds.all_changes(before.deeds, (key, _, deed) => deed is none or key.1 >= hour_at(now))
+}
+
 // A start tests every row as a new one, so only a proof ever meets an old row that has repeats.
 pub fn habits_are_told_apart(before: State, after: State) -> Bool {
   after.pets.all_changes(before.pets, (pet_id, _, _) => {

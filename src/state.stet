@@ -274,6 +274,12 @@ pub State is saved_state.Stored {
     )
     proved require kept_effects
 
+    kept_past = tx.keeps_rule(
+      "no act is added to an hour that's over",
+      pet_rules.new_deeds_are_timely(before, after, tx.now),
+    )
+    proved require kept_past
+
     kept_start = tx.keeps_rule(
       "a new pet has no past, and its diary begins with what it's doing",
       pet_rules.new_pets_start_afresh(before, after, tx.now),

@@ -53,7 +53,10 @@ fn seat(edit db: State, person_id: Str, standing: Standing) {
 
 // Returns the name of the first rule that this edit breaks in hour 1,002, or "" if it breaks none.
 fn broken_by(user_id: Str, role: Int = 0, make_edit: fn(edit State)) -> Text {
-  before = sample()
+  broken_from(sample(), user_id, role, make_edit)
+}
+
+fn broken_from(before: State, user_id: Str, role: Int = 0, make_edit: fn(edit State)) -> Text {
   var after = copy before, tx = saved_state.fake_tx(user_id, start_of(1_002), role)
   make_edit(edit after)
   saved_state.run_rules(before, after, edit tx)
@@ -252,6 +255,14 @@ test "the diary says truly who did what, and when" {
     tamper(edit db, _ => {})
     record(edit db, "backdated", "bo", :praise)
   }) == rule
+}
+
+// This meal would leave the pet as it is, so the rules about the pet would let it through.
+test "a second meal isn't added to an hour that's over" {
+  var fed = sample()
+  tamper(edit fed, 1_000, feed)
+  expect broken_from(fed, "bo", db => record(edit db, "backdated", "bo", :meal))
+    == "no act is added to an hour that's over"
 }
 
 // What Bo might do to the pet. The first four are what the acts of the same names do.
