@@ -76,9 +76,12 @@ pub fn only_organizer_withdraws(before: State, after: State, user_id: Str) -> Bo
     match before.standing(row.owner, user_id) {
       some(standing) => standing is :organizer
       none => after.standing(row.owner, user_id) is not none
+        and invitations_to(after, row.owner) >= invitations_to(before, row.owner) - 1
     }
   })
 }
+
+fn invitations_to(db: State, pet_id: Str) -> Int { db.invitations.count_by(it => it.pet, pet_id) }
 
 // Whoever adopts a pet needs no invitation.
 pub fn newcomers_were_invited(before: State, after: State, user_id: Str, now: Moment) -> Bool {

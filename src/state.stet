@@ -133,7 +133,14 @@ pub fn State.remove_member(edit self, pet_id: Str, person_id: Str) {
 }
 
 pub fn State.withdraw_invitations(edit self, pet_id: Str) {
-  for id in @invitations.all_with_key(it => it.pet, pet_id).keys() { @invitations.remove(id) }
+  for id in @invitations.all_with_key(it => it.pet, pet_id).keys() {
+    invariant every other: Text {
+      identical(@invitations.row(other), (old @invitations).row(other))
+        or (@invitations.row(other) is none and (old @invitations).row(other)?.owner == pet_id)
+    }
+
+    @invitations.remove(id)
+  }
 }
 
 pub State is store.Tables

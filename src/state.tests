@@ -115,6 +115,13 @@ fn let_cy_in(edit db: State, invitation: Str, standing: Standing) {
   seat(edit db, "cy", standing)
 }
 
+test "someone who joins doesn't take other people's invitations with them" {
+  expect broken_by("cy", db => {
+    let_cy_in(edit db, "open", :guest)
+    db.withdraw_invitations("p")
+  }) == "only the organizer withdraws an invitation"
+}
+
 test "nobody joins without using up an invitation" {
   rule = "nobody joins without using up an invitation"
   expect broken_by("cy", db => let_cy_in(edit db, "open", :guest)) == ""
