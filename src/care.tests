@@ -2,7 +2,7 @@ import test_tabs { css }
 import server/scenarios { anonymous, becomes_true, kill, move_clock, start, TestClient, wait }
 import ./account { joined, signed_in }
 import ./activities
-import ./helpers { adopt, care_for, chewing, household, look, napping, race }
+import ./helpers { adopt, care_for, chewing, Home, household, look, napping, race }
 import ./main { play }
 
 with scenarios
@@ -102,6 +102,31 @@ test "praise that was being written when the pet moved on is stopped once" with 
     tab.click("Praise")
     expect tab.is_visible("Biscuit is now keener on {next}.")
   })
+}
+
+test "praise that couldn't be sent doesn't go to what the pet does next" with test_tabs {
+  play(() => {
+    home = household([napping])
+    tab = home.bo.open_tab("/pets/{home.id}")
+    tab.type("Note", "Sleep well")
+    tab.set_network(:offline)
+    tab.click("Praise")
+    wait(1m)
+    tab.set_network(:ok)
+    turn_to_chewing(home)
+    tab.click("Praise")
+    expect tab.is_visible("Too late! Biscuit has moved on to chewing slippers.")
+    expect home.ann.send(Server.activities.habits(home.id))[0].strength == 20
+  })
+}
+
+// Lets an hour pass, in which a pet that could only nap starts on the slippers.
+fn turn_to_chewing(home: Home) {
+  home.ann.send(Server.activities.add(home.id, chewing))
+  home.ann.send(Server.activities.remove(home.id, 0))
+  move_clock(1h)
+  _ = look(home.ann, home.id)
+  wait(1m)
 }
 
 test "a meal comes after the hours that nobody has looked at yet" {
