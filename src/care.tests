@@ -1,4 +1,4 @@
-import test_tabs { css }
+import test_tabs { BrowserTab, css }
 import server/scenarios { anonymous, becomes_true, kill, move_clock, start, TestClient, wait }
 import ./account { joined, signed_in }
 import ./activities
@@ -117,6 +117,45 @@ test "praise that couldn't be sent doesn't go to what the pet does next" with te
     tab.click("Praise")
     expect tab.is_visible("Too late! Biscuit has moved on to chewing slippers.")
     expect home.ann.send(Server.activities.habits(home.id))[0].strength == 20
+  })
+}
+
+type Setback = long_note | offline | server_down | meal_refused | praise_refused
+
+// Presses a button in Bo's tab, in a way that saves nothing.
+fn press_in_vain(home: Home, tab: BrowserTab, setback: Setback) {
+  match setback {
+    :long_note => tab.type("Note", "z".repeat(141))
+    :offline => tab.set_network(:offline)
+    :server_down => kill()
+    :meal_refused | :praise_refused => tab.set_network(:late_request(5s))
+  }
+
+  tab.click(if setback is :meal_refused { "Feed" } else { "Praise" })
+  if setback is :meal_refused { care_for(home.ann, home.id, :meal) }
+  if setback is :praise_refused { care_for(home.bo, home.id, :praise) }
+  wait(1m)
+  tab.set_network(:ok)
+  if setback is :server_down { start([]) }
+  if setback is :long_note { tab.type("Note", "Sleep well") }
+}
+
+test "a note stays with its activity through any setback, until its writer is told" with test_tabs {
+  set_time_limit(2m)
+  setback = Setback.all[each(0..Setback.all.size)]
+  (button, strength) = each(("Praise", 30), ("Scold", 15))
+  play(() => {
+    home = household([napping])
+    tab = home.bo.open_tab("/pets/{home.id}")
+    tab.type("Note", "Sleep well")
+    press_in_vain(home, tab, setback)
+    turn_to_chewing(home)
+    expect tab.value("Note") == "Sleep well"
+    tab.click(button)
+    expect tab.is_visible("Too late! Biscuit has moved on to chewing slippers.")
+    wait(1s)
+    tab.click(button)
+    expect home.ann.send(Server.activities.habits(home.id))[0].strength == strength
   })
 }
 
