@@ -2,7 +2,7 @@
 import calls
 import server/backend { Tx, User }
 import server/private_rows { Private }
-import ../share/act { Act, Note }
+import ../share/act { Act, moved_on, Note }
 import ./access
 import ./life_rules { follows_from_act, is_fair_edit }
 import ./state { Deed, Pet, State }
@@ -42,7 +42,7 @@ fn tend(edit pet: Pet, person_id: Str, act: Act, seen_habit_id: Int) {
   if act is :praise | :scolding and seen_habit_id != pet.life.doing.habit_id {
     fail calls.invalid(
       "Too late! {pet.profile.name} has moved on to {pet.life.doing.activity.name}."
-    )
+    ).with_code(moved_on)
   }
 
   upbringing.apply(edit pet.life, person_id, act) catch obstacle {

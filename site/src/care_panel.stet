@@ -1,7 +1,7 @@
 // The buttons for praising, scolding, feeding and leaving a treat.
 import icons { Icon }
 import widgets/toasts
-import ../../share/act { Act, Note }
+import ../../share/act { Act, moved_on, Note }
 import ../../src/care { Option }
 import ../../src/pets { Overview }
 
@@ -12,8 +12,13 @@ pub view CarePanel(pet: Overview, options: List<Option>) {
   live obstacles = Set.of(options.filter_map(option => option.obstacle))
 
   fn give(act: Act, note: Note) {
-    seen_habit_id = @noted_habit_id.take() else pet.habit_id
-    await Server.care.give(pet.id, act, seen_habit_id, note)
+    await Server.care.give(pet.id, act, @noted_habit_id else pet.habit_id, note) catch refusal {
+      // They've now been told what it's doing, so another press is meant for that.
+      if refusal.code == moved_on { @noted_habit_id = none }
+      fail refusal
+    }
+
+    @noted_habit_id = none
     toasts.show(response(pet, act), kind: :success)
   }
 
