@@ -67,6 +67,15 @@ test "a member who opens a link keeps their standing, and doesn't use it up" {
   })
 }
 
+test "a guest who opens a link for family isn't told that they can praise" with test_tabs {
+  play(() => {
+    home = household([napping])
+    tab = home.gus.open_tab("/join#{invitation_for(home.ann, home.id, "Gus", :family).code}")
+    expect not tab.has_text(css(".doorstep"), "you can feed, praise and scold")
+    expect tab.has_text(css(".doorstep"), "this link won't change your role")
+  })
+}
+
 test "only the organizer makes, sees or withdraws invitations" {
   play(() => {
     home = household([napping])
