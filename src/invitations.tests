@@ -76,6 +76,23 @@ test "a guest who opens a link for family isn't told that they can praise" with 
   })
 }
 
+test "whoever opens a link is told what it will do for them" with test_tabs {
+  (opener, offered) = (each(0..4), each(Standing.family, Standing.guest))
+  play(() => {
+    home = household([napping])
+    person = [home.ann, home.bo, home.gus, joined("cy")][opener]
+    earlier = person.send(Server.pets.mine()).first()?.standing
+    tab = person.open_tab("/join#{invitation_for(home.ann, home.id, "Cy", offered).code}")
+    words = tab.texts(css(".doorstep p"))[0]
+    tab.click(css(".doorstep button"))
+    standing = look(person, home.id).standing
+    expect tab.address() == "/pets/{home.id}"
+    expect words.contains("won't change your role") == (earlier == standing)
+    expect words.contains("As one of the family") == (earlier is none and standing is :family)
+    expect words.contains("As a guest") == (earlier is none and standing is :guest)
+  })
+}
+
 test "only the organizer makes, sees or withdraws invitations" {
   play(() => {
     home = household([napping])
