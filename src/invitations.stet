@@ -63,7 +63,13 @@ export mutation withdraw(user: User, edit db: State, pet_id: Text, id: Text) {
 }
 
 // All that the holder of a link may see before they accept it.
-pub data Greeting { profile: Profile, organizer: Text, standing: Standing, is_signed_in: Bool }
+pub data Greeting {
+  profile: Profile,
+  organizer: Text,
+  standing: Standing,
+  is_signed_in: Bool,
+  is_member: Bool,
+}
 
 export query greeting(user: User?, db: State, now: Now, code: Text) -> Greeting by anyone {
   offer = access.offer(db, code, now)
@@ -72,6 +78,7 @@ export query greeting(user: User?, db: State, now: Now, code: Text) -> Greeting 
     organizer: db.name_in(offer.pet_id, offer.organizer_id),
     standing: offer.standing,
     is_signed_in: user is not none,
+    is_member: user is some(holder) and db.standing(offer.pet_id, holder.id) is not none,
   }
 }
 

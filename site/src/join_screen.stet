@@ -31,7 +31,9 @@ view Doorstep(greeting: Greeting, code: Text) {
     </div>
     <h1>"{greeting.organizer} invites you to meet {greeting.profile.name}"</h1>
     <p class="muted">
-      if greeting.standing is :guest {
+      if greeting.is_member {
+        "You're already in this household, so this link won't change your role. The organizer can do that on the Household screen."
+      } else if greeting.standing is :guest {
         "As a guest, you can read this imaginary pet's diary, and leave it treats."
       } else {
         "As one of the family, you can feed, praise and scold this imaginary pet, and read its diary."
@@ -45,7 +47,7 @@ view Doorstep(greeting: Greeting, code: Text) {
           router.replace("/pets/{pet_id}")
         }
       >
-        "Accept the invitation"
+        if greeting.is_member { "Visit {greeting.profile.name}" } else { "Accept the invitation" }
       </button>
     }
   </div>
