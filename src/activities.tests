@@ -48,6 +48,18 @@ test "two people who praise at once are both counted, each in a color of their o
   })
 }
 
+test "the keyboard can bring up each person's share of a habit" with test_tabs {
+  play(() => {
+    home = household([napping])
+    care_for(home.bo, home.id, :praise)
+    tab = home.gus.open_tab("/pets/{home.id}")
+    tab.focus("Only mischief")
+    tab.press("tab")
+    wait(1s)
+    expect tab.texts(css("[role=tooltip]")) == ["Strength 30: 20 from instinct, 10 from bo"]
+  })
+}
+
 test "the organizer changes the list, but can't empty it or repeat a name" with test_tabs {
   play(() => {
     home = household([napping])
