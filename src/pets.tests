@@ -99,6 +99,25 @@ test "a new organizer is prompted to invite people, until someone joins" with te
   })
 }
 
+test "on each screen, whatever has a tooltip is in a button or a tab stop that has one"
+    with test_tabs {
+  play(() => {
+    ann = joined("ann")
+    id = adopt(ann, [napping])
+    care_for(let_in(ann, id, "bo", :family), id, :praise)
+    tab = ann.open_tab("/")
+    for address in screens_for(id) {
+      tab.visit(address)
+      reached = `button[data-tip], button [data-tip], [tabindex="0"][data-tip], [tabindex="0"][data-tip] [data-tip]`
+      expect tab.count(css("[data-tip]")) == tab.count(css(reached))
+    }
+  })
+}
+
+fn screens_for(id: Str) -> List<Text> {
+  ["/", "/adopt", "/pets/{id}", "/pets/{id}/household", "/pets/{id}/settings"]
+}
+
 test "each screen fits a phone, even with the longest names" with test_tabs {
   set_time_limit(3m)
   play(() => {
@@ -112,14 +131,7 @@ test "each screen fits a phone, even with the longest names" with test_tabs {
     care_for(ann, id, :praise, "w".repeat(140))
     tab = ann.open_tab("/")
     tab.resize(360, 740)
-    addresses: List<Text> = [
-      "/",
-      "/adopt",
-      "/pets/{id}",
-      "/pets/{id}/household",
-      "/pets/{id}/settings",
-    ]
-    for address in addresses {
+    for address in screens_for(id) {
       tab.visit(address)
       expect not tab.overflows_horizontally(css("html"))
     }
