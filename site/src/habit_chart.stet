@@ -43,7 +43,7 @@ view Bar(bar: HabitBar, scale: Int, teachers: List<Teacher>) {
       <span class="name">{bar.activity.title()}</span>
       <small class="muted chance">{chance_text(bar.percent_chance)}</small>
     </div>
-    <div class="bar" role="img" aria-label={describe(bar)}>
+    <div class="bar" role="img" tabindex="0" aria-label={describe(bar)} data-tip={describe(bar)}>
       <span
         class="part instinct"
         style.width="{width(bar.instinct, scale)}%"
