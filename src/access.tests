@@ -2,11 +2,13 @@ import server/access_test { Customer }
 import server/scenarios { anonymous, TestClient }
 import server/two_worlds
 import ../share/activity { Activity }
+import ../share/profile { Coat }
 import ./account { joined, signed_in }
 import ./helpers { adopt, biscuit, care_for, chewing, invitation_for, let_in, napping }
 import ./household
 import ./main { play }
 import ./people { invited }
+import ./pet_settings
 import ./pets { Adoption }
 import ./care
 import ./invitations
@@ -121,6 +123,12 @@ pub fn set_up_users(name: Str) -> Customer {
     ..adoption,
     profile: Profile { name: "{name}'s pet" },
   }))
+
+  // The search reaches the limit of ten pets before it has tried every coat.
+  for coat in Coat.all {
+    stray = Adoption { ..adoption, profile: Profile { name: "{name}'s stray", coat } }
+    user.send(Server.pet_settings.delete(user.send(Server.pets.adopt(stray))))
+  }
 
   relative = let_in(user, id, "aunt-{name}", :family)
   (guest, former) =
