@@ -3,10 +3,15 @@
 ## Open questions
 The brief leaves these open. Each says what the app does for now.
 
-- **How long ago is "just beforehand"?** The pet does one thing each hour, and praise counts for the thing that it's doing when the praise arrives. If it has moved on to something other than what the person saw, the praise is refused and they're told why.
+- **How long ago is "just beforehand"?** The pet does one thing each hour, and praise counts for the thing that it's doing when the praise arrives. If it has moved on to something other than what the person saw, the praise is refused and they're told why. If it has come back to that activity since, the praise counts.
 - **May guests read the diary?** Yes, since "everyone reads the same diary". That includes the family's notes in it.
 - **Is there one family to a server?** No. Anyone with an account can adopt a pet, and becomes the organizer of its household.
 - **Do habits last for ever?** No. Praise fades over days, so that a pet can always be taught something new.
+- **May two people in a household have the same name?** Yes, and anyone can change theirs. So a guest can take the organizer's name, and their notes then read as the organizer's. The alternative is for the organizer to choose each person's name in the household.
+- **Should removing someone keep them out?** Not if they hold another unused link, which lets them back in with its role. The organizer has to withdraw that too. The alternative is to refuse them any link that was made before their removal.
+- **Who takes over if the organizer's account is disabled or lost?** Nobody, so the household can't invite or remove anyone, or edit the pet. The alternative is to let one of the family claim the job.
+- **What if the server's clock jumps ahead by mistake?** A visit saves those hours for good. Once the clock is put right, the pet stands still until it catches up, however long that takes, and only a backup undoes it. The alternative is a way for the operator to remove hours from a diary.
+- **Should diaries be kept for ever?** They are, in the server's memory, at up to about 3 MB a year for each pet that's visited. Anyone can create more accounts, so a public server has no overall limit. The alternatives are to close sign-up, or to keep diaries on disk.
 
 ## Rules that must always hold
 

@@ -37,15 +37,15 @@ Every proof is about calls that return, and takes Stet's store and sign-in on tr
 - A stranger gets one and the same refusal from every call that takes a pet's id, whatever is stored. This covers the calls that are listed in src/privacy.stet, and says nothing of timing.
 
 **Proved for the functions that decide these:**
-- Praise adds 10 to a habit, all of it to its giver's share. Neither a scolding nor time adds to anyone's share. A scolding takes a quarter of each, and a day's fading takes a tenth.
+- Praise adds 10 to a habit, all of it to its giver's share. Neither a scolding nor time adds to anyone's share. A scolding takes a quarter of each, and a day's fading takes a tenth, both rounded up.
 - An hour names exactly those whose praise of its activity still counted when it began, each once, with the strongest first.
 - Each hour adds 3 to hunger, up to 100, and a pet that isn't full then eats the oldest treat.
-- Praise or a scolding is refused if the pet has moved on from what the person saw.
+- Praise or a scolding is refused unless the pet is doing the activity that the page says the person saw. What the page says is only tested.
 - The check of a visitor lets in just the household's members, and only the organizer is given its invitations.
 
 **Checked at every save, and tested, but not proved:** only staff can set someone else's name, and nobody whose account is disabled becomes an organizer.
 
-The compiler checks that a pet, its diary and its invitations are only opened through the check of a visitor, an invitation's code or a rule. **Everything else is only tested.** That includes the odds, when fading happens, the limits on meals and treats, that a fair act is accepted and is the one that was asked for, the acts, names and clock times on a diary's page, which days are in the week, the habit chart, what outsiders can learn from calls that take no pet's id, and all that the browser draws. src/model.tests compares the whole server with a plain model, through restarts and with the clock set back.
+The compiler checks that a pet, its diary and its invitations are only opened through the check of a visitor, an invitation's code or a rule. **Everything else is only tested.** That includes whether the pet's choices follow its habits and hunger at all, when fading happens, the limits on meals and treats, that a fair act is accepted and is the one that was asked for, the acts, names and clock times on a diary's page, which days are in the week, the habit chart, what outsiders can learn from calls that take no pet's id, and all that the browser draws. src/model.tests compares the whole server with a plain model, through restarts and with the clock set back.
 
 ## Stet's parts
 The page uses the starter's look, data_table, dialog, toasts, menus, tooltips, combobox, avatar and icons. It leaves widgets/tabs, since each of a pet's screens has its own address, and so is a link. The diary is a timeline in a fixed order, so it isn't a data_table. Stet has no part for charts, so those are drawn by hand.

@@ -85,5 +85,6 @@ export mutation adopt(user: User, edit db: State, edit tx: Tx, adoption: Adoptio
   id
 }
 
-// Nobody is ever shown the seed, so nobody can work out what the pet will do next.
+// Nobody is shown the seed, so the pet's next hour is a surprise. It guards nothing, and is short
+// enough that a member could search for the one that fits the diary.
 fn secret_seed(edit tx: Tx) -> Int { sha256.sha256(tx.new_id()).load_le32(0) }
