@@ -28,7 +28,7 @@ Every proof is about calls that return, and takes Stet's store and sign-in on tr
 - Whoever leaves a household has their name saved as it was then, and that can't change while they're away. That the screens show it is only tested.
 - Only the organizer deletes the pet, invites people, withdraws invitations, changes roles or removes someone else. Apart from whoever adopts the pet, nobody joins without using up an unexpired invitation.
 - Starting from an empty store, each pet has exactly one organizer, and no two of its habits share an id. Rows that another release saved are checked for that when the server starts.
-- Nobody becomes the organizer of an eleventh pet, by adopting it or by being handed it.
+- Nobody goes over the limit on pets, by adopting one or by being handed one. That the limit is ten, and that their pets are counted correctly, is only tested.
 
 **Proved for the calls that the page makes:**
 - An extra visit, by anyone, makes no difference to the pet and the diary that a later visit saves. A member's visit is never refused, and brings the pet up to date or 90 days nearer.
