@@ -1,7 +1,8 @@
 // The rules about who is in a household. Each compares the rows before a change with those after.
 import server/private_rows { Private }
 import ../share/standing { Standing }
-import ./state { Invitation, max_pets, State }
+import ./names
+import ./state { Invitation, max_pets, State, UserName }
 
 pub fn has_one_organizer(before: State, after: State) -> Bool {
   after.pets.all_changes(before.pets, (pet_id, _, _) => is_organized(after, pet_id))
@@ -136,4 +137,40 @@ pub fn leavers_keep_their_names(before: State, after: State) -> Bool {
   })
 
   are_saved and stand
+}
+
+// Two people who shared a name before this was a rule may go on sharing it.
+pub fn names_stay_apart(before: State, after: State) -> Bool {
+  on_joining = after.household.all_changes(before.household, (key, old_member, new_member) => {
+    is_joining = old_member is none and new_member is not none and before.pets.has(key.0)
+    not is_joining or has_no_new_namesake(before, after, key.0, key.1)
+  })
+
+  on_renaming = after.names.all_changes(before.names, (person_id, old_name, new_name) => {
+    if old_name is none or new_name is none { return true }
+    places = after.household.all_with_key(it => it.person, person_id).keys()
+    places.all(key => has_no_new_namesake(before, after, key.0, person_id))
+  })
+
+  on_joining and on_renaming
+}
+
+fn has_no_new_namesake(before: State, after: State, pet_id: Str, person_id: Str) -> Bool {
+  everyone = after.household.keys_in(:under(pet_id)) + after.parting_names.keys_in(:under(pet_id))
+  everyone.all(key => {
+    not are_namesakes(after, pet_id, person_id, key.1)
+      or are_namesakes(before, pet_id, person_id, key.1)
+  })
+}
+
+fn are_namesakes(db: State, pet_id: Str, one: Str, other: Str) -> Bool {
+  one != other
+    and known_as(db, (pet_id, one)) is some(name)
+    and known_as(db, (pet_id, other)) is some(other_name)
+    and names.are_same(name, other_name)
+}
+
+// Returns none for someone who has never been in the household.
+fn known_as(db: State, key: (Text, Text)) -> UserName? {
+  if db.household.has(key) { db.names.get(key.1) } else { db.parting_names.get(key) }
 }

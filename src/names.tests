@@ -20,6 +20,18 @@ fn newcomer_called(name: Str) -> TestClient {
   newcomer
 }
 
+test are_same {
+  "ann", " ANN "                        => true
+  "Grandpa Bo", "grandpa  bo"           => true
+  "Grandpa Bo", "Grandpa\u{a0}Bo\u{a0}" => true
+  "Zoë", "ZOË"                          => true
+  "Zoë", "Zoe\u{308}"                   => true
+  "Strauß", "STRAUSS"                   => true
+  "Zoë", "Zoe"                          => false
+  "Ann", "Ann."                         => false
+  "Jo Ann", "Joann"                     => false
+}
+
 const taken_at_biscuits =
   "Someone else in Biscuit's household has that name, or had it when they left."
 

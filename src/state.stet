@@ -223,6 +223,12 @@ pub State is saved_state.Stored {
     )
     proved require kept_names
 
+    kept_apart = tx.keeps_rule(
+      "no two people in a household come to share a name",
+      household_rules.names_stay_apart(before, after),
+    )
+    proved require kept_apart
+
     kept_history =
       tx.keeps_rule("the diary is never rewritten", pet_rules.diary_only_grows(before, after))
     proved require kept_history

@@ -146,6 +146,16 @@ test "someone who has left keeps the name that they left with" {
   expect broken_by("ann", db => db.parting_names.remove(("p", "di"))) == rule
 }
 
+test "no two people in a household come to share a name" {
+  rule = "no two people in a household come to share a name"
+  (name, broken) = each(("Sam", ""), ("bo ", rule), ("DI", rule))
+  var db = sample()
+  db.names.put("gus", "Gus")
+  db.names.put("cy", name)
+  expect broken_from(db, "gus", after => after.names.put("gus", name)) == broken
+  expect broken_from(db, "cy", after => let_cy_in(edit after, "open", :guest)) == broken
+}
+
 test "the diary covers every hour exactly once" {
   expect broken_by("gus", db => age(edit db, 1_002, [1_001, 1_002])) == ""
   expect broken_by("gus", db => age(edit db, 1_000, [each(999, 1_001)]))
