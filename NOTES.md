@@ -7,7 +7,6 @@ The brief leaves these open. Each says what the app does for now.
 - **May guests read the diary?** Yes, since "everyone reads the same diary". That includes the family's notes in it.
 - **Is there one family to a server?** No. Anyone with an account can adopt a pet, and becomes the organizer of its household.
 - **Do habits last for ever?** No. Praise fades over days, so that a pet can always be taught something new.
-- **May two people in a household have the same name?** Yes, and anyone can change theirs. So a guest can take the organizer's name, and their notes then read as the organizer's. The alternative is for the organizer to choose each person's name in the household.
 - **Should removing someone keep them out?** Not if they hold another unused link, which lets them back in with its role. The organizer has to withdraw that too. The alternative is to refuse them any link that was made before their removal.
 - **Who takes over if the organizer's account is disabled or lost?** Nobody, so the household can't invite or remove anyone, or edit the pet. The alternative is to let one of the family claim the job.
 - **What if the server's clock jumps ahead by mistake?** A visit saves those hours for good. Once the clock is put right, the pet stands still until it catches up, however long that takes, and only a backup undoes it. The alternative is a way for the operator to remove hours from a diary.
@@ -28,6 +27,7 @@ The brief leaves these open. Each says what the app does for now.
 - A pet always has exactly one organizer.
 - Nobody joins a household without an invitation, and an invitation lets in one person, once.
 - Nobody does anything in another person's name.
+- No change of name, and nobody's joining, makes two people in a household share a name, even when two of them act at the same moment. Former members count, by the name that they left with.
 - Nothing that someone does after they've left changes what the household is shown.
 - The site's staff and admins look after accounts. To a household they count as anyone else.
 
@@ -51,4 +51,7 @@ The brief leaves these open. Each says what the app does for now.
 - An invitation lasts 14 days, and works for whoever has its link. A member who opens one doesn't use it up. It doesn't work while the organizer's account is disabled.
 - The organizer can't leave until they've handed the job to someone else, which also withdraws the open invitations. It can't be handed to someone whose account is disabled.
 - When someone leaves, their praise, their treats and their part in the diary stay. The diary shows a member's present name, and the name that a former member had when they left. Anyone who left before the server began saving those still shows under their present name.
+- Names are the same if they differ only in capitals, in spaces at either end, or in how many spaces are between words.
+- A change of name is refused if someone else has the new one in any household that you're now in, and the message names the pet. Accepting an invitation is refused if someone else in that household has your name, and the link isn't used up.
+- The name that a household knows you by never stands in your way, even if you left with it. So people who already share a name keep it until one of them changes it. Someone who comes back under a new name frees the old one.
 - A household has up to 40 people, counting invitations. Someone who organizes ten pets can't adopt another, or be handed one.

@@ -9,6 +9,8 @@ An imaginary pet that a scattered family shares. It picks something to do each h
 
 Create an account with the code that's printed, adopt a pet, and invite people from its Household screen. NOTES.md says who may do what.
 
+Two people in a household can't take the same name, whatever its capitals or spacing. Names that only look alike are allowed, such as "Ann" and "Ann.", or one with an invisible character or a letter from another alphabet. Capitals follow Unicode's default rules, so the Turkish "Işık" and "IŞIK" count as different.
+
 ## How a pet works
 - **Habits.** Each activity starts with a strength of 20. Praise adds 10 to what the pet is doing, and a scolding takes away a quarter. Each day a tenth of the praise is forgotten, and a scolded habit recovers by 1.
 - **Hunger** rises by 3 an hour, up to 100, and a meal ends it. A treat waits in a jar until the pet isn't full, and then takes away 10.
@@ -26,6 +28,7 @@ Every proof is about calls that return, and takes Stet's store and sign-in on tr
 - Each hour that a pet lives gets a diary entry, and no entry is for an hour outside its life or one that hasn't begun. No hour can have two, since the hour is the entry's key. A new pet has no praise or treats, and its first entry is what it's doing.
 - Nothing saved in the diary is edited, or removed without its pet.
 - Whoever leaves a household has their name saved as it was then, and that can't change while they're away. That the screens show it is only tested.
+- Nobody comes to share a name with another member or a former one, by joining or by a change of name. Which spellings count as the same, and that a free name is accepted, are only tested.
 - Only the organizer deletes the pet, invites people, withdraws invitations, changes roles or removes someone else. Apart from whoever adopts the pet, nobody joins without using up an unexpired invitation.
 - Starting from an empty store, each pet has exactly one organizer, and no two of its habits share an id. Rows that another release saved are checked for that when the server starts.
 - Nobody goes over the limit on pets, by adopting one or by being handed one. That the limit is ten, and that their pets are counted correctly, is only tested.

@@ -2,7 +2,9 @@
 import calls
 import server/backend { Password, Session, User }
 import ../share/joining { anyone_may_join }
+import ./access
 import ./account_mail
+import ./names
 import ./roles { Role }
 import ./state { database, State }
 
@@ -14,6 +16,14 @@ export query my_name(user: User, db: State) -> UserName { db.present_name(user.i
 
 export mutation rename(user: User, edit db: State, name: calls.Edit<UserName>) -> UserName {
   chosen = name.over(my_name(user, db))
+  pet_ids = access.pet_ids(db, user)
+  if pet_ids.first_where(id => names.is_taken(db, id, user.id, chosen)) is some(pet_id) {
+    pet = access.visitor(db, user, pet_id, :look).pet(db)
+    fail calls.invalid(
+      "Someone else in {pet.profile.name}'s household has that name, or had it when they left."
+    )
+  }
+
   db.names.put(user.id, chosen)
   chosen
 }

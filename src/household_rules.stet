@@ -2,7 +2,7 @@
 import server/private_rows { Private }
 import ../share/standing { Standing }
 import ./names
-import ./state { Invitation, max_pets, State, UserName }
+import ./state { Invitation, max_pets, State }
 
 pub fn has_one_organizer(before: State, after: State) -> Bool {
   after.pets.all_changes(before.pets, (pet_id, _, _) => is_organized(after, pet_id))
@@ -156,6 +156,12 @@ pub fn names_stay_apart(before: State, after: State) -> Bool {
 }
 
 fn has_no_new_namesake(before: State, after: State, pet_id: Str, person_id: Str) -> Bool {
+  claim result == every other: Text {
+    if are_namesakes(after, pet_id, person_id, other) {
+      are_namesakes(before, pet_id, person_id, other)
+    }
+  }
+
   everyone = after.household.keys_in(:under(pet_id)) + after.parting_names.keys_in(:under(pet_id))
   everyone.all(key => {
     not are_namesakes(after, pet_id, person_id, key.1)
@@ -165,12 +171,7 @@ fn has_no_new_namesake(before: State, after: State, pet_id: Str, person_id: Str)
 
 fn are_namesakes(db: State, pet_id: Str, one: Str, other: Str) -> Bool {
   one != other
-    and known_as(db, (pet_id, one)) is some(name)
-    and known_as(db, (pet_id, other)) is some(other_name)
+    and db.known_as(pet_id, one) is some(name)
+    and db.known_as(pet_id, other) is some(other_name)
     and names.are_same(name, other_name)
-}
-
-// Returns none for someone who has never been in the household.
-fn known_as(db: State, key: (Text, Text)) -> UserName? {
-  if db.household.has(key) { db.names.get(key.1) } else { db.parting_names.get(key) }
 }

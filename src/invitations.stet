@@ -8,6 +8,7 @@ import ../share/standing { Standing }
 import ./access
 import ./account { UserName }
 import ./hours { hour_at }
+import ./names
 import ./state { Invitation, invitation_id, Member, State }
 
 const lifetime = 24h * 14
@@ -91,6 +92,12 @@ export mutation accept(user: User, edit db: State, edit tx: Tx, code: Text) -> T
   }
 
   if db.standing(offer.pet_id, user.id) is none {
+    if names.is_taken(db, offer.pet_id, user.id, db.present_name(user.id)) {
+      fail calls.invalid(
+        "Someone else in {offer.profile.name}'s household has your name, or had it when they left."
+      )
+    }
+
     db.invitations.remove(invitation_id(code))
 
     // The pet is ahead of the clock if that has been set back.

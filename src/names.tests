@@ -1,11 +1,13 @@
 import calls { Edit }
 import server/scenarios { TestClient }
+import ../share/profile { Profile }
 import ./account { joined }
 import ./diary { whole_diary }
-import ./helpers { care_for, household, invitation_for, napping }
+import ./helpers { biscuit, care_for, Home, invitation_for, napping, race }
+import ./household
 import ./invitations
 import ./main { play }
-import ./pets
+import ./pets { Adoption }
 
 with scenarios
 
@@ -35,9 +37,12 @@ test are_same {
 const taken_at_biscuits =
   "Someone else in Biscuit's household has that name, or had it when they left."
 
+const yours_is_taken =
+  "Someone else in Biscuit's household has your name, or had it when they left."
+
 test "a guest can't take the organizer's name, however they type it" {
   play(() => {
-    home = household([napping])
+    home = helpers.household([napping])
     care_for(home.gus, home.id, :treat, "Nobody feed Biscuit this week")
     for name in ["ann", " ANN "] {
       expect rename(home.gus, name) fails e and e.message == taken_at_biscuits
@@ -56,10 +61,96 @@ test "a guest can't take the organizer's name, however they type it" {
 
 test "a second Bo can't join, and doesn't use the link up" {
   play(() => {
-    home = household([napping])
+    home = helpers.household([napping])
     (other_bo, link) = (newcomer_called("Bo"), invitation_for(home.ann, home.id, "Bo", :family))
-    expect other_bo.send(Server.invitations.accept(link.code)) fails e and e.kind is :invalid
+    expect other_bo.send(Server.invitations.accept(link.code)) fails e
+      and e.message == yours_is_taken
     expect other_bo.send(Server.pets.mine()).is_empty()
     expect home.ann.send(Server.invitations.list(home.id)) == [link]
+  })
+}
+
+test "a former member's name is kept for them, and their new one is their own business" {
+  play(() => {
+    home = helpers.household([napping])
+    care_for(home.bo, home.id, :praise)
+    home.bo.send(Server.household.leave(home.id))
+    accepting = Server.invitations.accept(invitation_for(home.ann, home.id, "Bo", :family).code)
+    expect rename(home.gus, "bo") fails e and e.message == taken_at_biscuits
+    expect newcomer_called("bo").send(accepting) fails e and e.message == yours_is_taken
+
+    rename(home.bo, "ann")
+    expect whole_diary(home.ann, home.id)[0].remarks[0].name == "bo"
+    expect home.bo.send(accepting) fails e and e.message == yours_is_taken
+    rename(home.bo, "bo")
+    expect home.bo.send(accepting) == home.id
+  })
+}
+
+test "someone who comes back under a new name frees the one that they left with" {
+  play(() => {
+    home = helpers.household([napping])
+    home.bo.send(Server.household.leave(home.id))
+    rename(home.bo, "Grandpa")
+    _ = home.bo.send(
+      Server.invitations.accept(invitation_for(home.ann, home.id, "Bo", :family).code)
+    )
+    rename(home.gus, "bo")
+    expect rename(home.bo, "bo") fails e and e.message == taken_at_biscuits
+  })
+}
+
+test "a new name has to be free in each of your households, and in no other" {
+  play(() => {
+    (home, di) = (helpers.household([napping]), joined("di"))
+    adoption = Adoption { ..biscuit([napping]), profile: Profile { name: "Pickle" } }
+    pickle = di.send(Server.pets.adopt(adoption))
+    _ = home.gus.send(Server.invitations.accept(invitation_for(di, pickle, "Gus", :guest).code))
+    expect rename(home.gus, "Di") fails e and e.message.starts_with("Someone else in Pickle's")
+    expect rename(home.gus, "Bo") fails e and e.message == taken_at_biscuits
+    rename(home.bo, "Di")
+  })
+}
+
+fn names_in(home: Home) -> List<Text> {
+  home.ann.send(Server.household.everyone(home.id)).map(person => person.name).sorted()
+}
+
+test "of two people who ask for one name at once, just one gets it" {
+  gap_ms = each(-8..=8)
+  play(() => {
+    home = helpers.household([napping])
+    attempts = [
+      home.bo.new_call(Server.account.rename(Edit.of("bo", "Sam"))),
+      home.gus.new_call(Server.account.rename(Edit.of("gus", "Sam"))),
+    ]
+
+    [bos, guss] = race(2, gap_ms, i => attempts[i].send()) else never
+    if bos.status() == 200 {
+      expect guss.contains(taken_at_biscuits) and names_in(home) == ["Sam", "ann", "gus"]
+    } else {
+      expect bos.contains(taken_at_biscuits) and guss.status() == 200
+      expect names_in(home) == ["Sam", "ann", "bo"]
+    }
+  })
+}
+
+test "if someone asks for a newcomer's name just as they join, one of the two is refused" {
+  gap_ms = each(-8..=8)
+  play(() => {
+    home = helpers.household([napping])
+    code = invitation_for(home.ann, home.id, "Cy", :family).code
+    attempts = [
+      home.gus.new_call(Server.account.rename(Edit.of("gus", "cy"))),
+      joined("cy").new_call(Server.invitations.accept(code)),
+    ]
+
+    [renaming, joining] = race(2, gap_ms, i => attempts[i].send()) else never
+    if renaming.status() == 200 {
+      expect joining.contains(yours_is_taken) and names_in(home) == ["ann", "bo", "cy"]
+    } else {
+      expect renaming.contains(taken_at_biscuits) and joining.status() == 200
+      expect names_in(home) == ["ann", "bo", "cy", "gus"]
+    }
   })
 }

@@ -95,9 +95,13 @@ pub fn State.pets_organized_by(self, person_id: Str) -> Int {
 
 // What a household calls someone. Once they've left, a change of name no longer reaches its diary.
 pub fn State.name_in(self, pet_id: Str, person_id: Str) -> Text {
-  has_left = not @household.has((pet_id, person_id))
-  if has_left and @parting_names.get((pet_id, person_id)) is some(name) { return name }
-  @present_name(person_id)
+  @known_as(pet_id, person_id) else @present_name(person_id)
+}
+
+// Returns none for someone who isn't in the household, and has left no name there.
+pub fn State.known_as(self, pet_id: Str, person_id: Str) -> UserName? {
+  key = (pet_id, person_id)
+  if @household.has(key) { @names.get(person_id) } else { @parting_names.get(key) }
 }
 
 pub fn State.present_name(self, person_id: Str) -> UserName {
