@@ -93,9 +93,9 @@ export mutation accept(user: User, edit db: State, edit tx: Tx, code: Text) -> T
 
   if db.standing(offer.pet_id, user.id) is none {
     if names.is_taken(db, offer.pet_id, user.id, db.present_name(user.id)) {
-      fail calls.invalid(
+      reason =
         "Someone else in {offer.profile.name}'s household has your name, or had it when they left."
-      )
+      fail calls.invalid(reason).with_code("name_taken")
     }
 
     db.invitations.remove(invitation_id(code))

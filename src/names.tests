@@ -1,12 +1,14 @@
 import calls { Edit }
+import test_tabs { css }
 import server/scenarios { TestClient }
 import ../share/profile { Profile }
-import ./account { joined }
+import ./account { joined, signed_in }
 import ./diary { whole_diary }
-import ./helpers { biscuit, care_for, Home, invitation_for, napping, race }
+import ./helpers { adopt, biscuit, care_for, Home, invitation_for, look, napping, race }
 import ./household
 import ./invitations
 import ./main { play }
+import ./people { invited }
 import ./pets { Adoption }
 
 with scenarios
@@ -67,6 +69,50 @@ test "a second Bo can't join, and doesn't use the link up" {
       and e.message == yours_is_taken
     expect other_bo.send(Server.pets.mine()).is_empty()
     expect home.ann.send(Server.invitations.list(home.id)) == [link]
+  })
+}
+
+test "the link's page says why, and lets them change their name and accept again" with test_tabs {
+  play(() => {
+    home = helpers.household([napping])
+    (other_bo, link) = (newcomer_called("Bo"), invitation_for(home.ann, home.id, "Bo", :family))
+    tab = other_bo.open_tab("/join#{link.code}")
+    for name in ["Gus", "Bo junior"] {
+      expect not tab.has_text(css("main"), yours_is_taken)
+      tab.click("Accept the invitation")
+      expect tab.has_text(css("main"), yours_is_taken)
+      expect home.ann.send(Server.invitations.list(home.id)) == [link]
+      tab.type("Your name in the diary", name)
+      tab.click("Change name")
+      expect tab.is_focused("Accept the invitation")
+    }
+
+    tab.click("Accept the invitation")
+    expect tab.address() == "/pets/{home.id}" and look(other_bo, home.id).standing is :family
+    expect names_in(home) == ["Bo junior", "ann", "bo", "gus"]
+    expect home.ann.send(Server.invitations.list(home.id)).is_empty()
+  })
+}
+
+test "the link's page still shows any other refusal, without asking for a new name" with test_tabs {
+  play(() => {
+    (ann, ann_id) = invited("ann")
+    code = invitation_for(ann, adopt(ann, [napping]), "Bo", :family).code
+    tab = joined("bo").open_tab("/join#{code}")
+    signed_in("admin").send(Server.people.set_disabled(ann_id, true))
+    tab.click("Accept the invitation")
+    expect tab.has_text(css("body"), "The organizer's account has been disabled")
+    expect not tab.is_visible("Change name")
+  })
+}
+
+test "the account screen says whose household has the name" with test_tabs {
+  play(() => {
+    home = helpers.household([napping])
+    tab = home.gus.open_tab("/account")
+    tab.type("Your name in the diary", "ann")
+    tab.click("Change name")
+    expect tab.is_visible(taken_at_biscuits) and not tab.is_visible("Your name has been changed.")
   })
 }
 

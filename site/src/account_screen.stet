@@ -1,8 +1,7 @@
 // A user's own account.
-import editing { Draft }
-import widgets/toasts
 import ../../src/account
 import ./layout { Field, HomeLayout }
+import ./name_form { NameForm }
 
 view AccountScreen() at "/account" in HomeLayout {
   live is_staff = await Server.account.is_staff()
@@ -43,22 +42,5 @@ view AccountScreen() at "/account" in HomeLayout {
     <p role="status">
       if @is_changed { "Your password has been changed." }
     </p>
-  </form>
-}
-
-view NameForm(name: account.UserName) {
-  var draft = Draft.of(name)
-
-  <form
-    class="card"
-    edits={edit @draft}
-    key={1}
-    on.submit={
-      await Server.account.rename(form)
-      toasts.show("Your name has been changed.", kind: :success)
-    }
-  >
-    <Field label="Your name in the diary" value={edit @draft} required/>
-    <button>"Change name"</button>
   </form>
 }

@@ -1,9 +1,11 @@
 // The screen that an invitation opens. Its link is /join#CODE, since a browser doesn't send what
 // follows the # to any server's log.
 import router
+import ../../src/account
 import ../../src/invitations { Greeting }
 import ./creature { Portrait }
 import ./layout { NarrowLayout }
+import ./name_form { NameForm }
 import ./sign_in { SignInForm }
 
 view JoinScreen() at "/join" in NarrowLayout {
@@ -25,6 +27,18 @@ view JoinScreen() at "/join" in NarrowLayout {
 }
 
 view Doorstep(greeting: Greeting, code: Text) {
+  var name_refusal: Text? = none
+
+  fn accept() {
+    pet_id = await Server.invitations.accept(code) catch error {
+      if error.code != "name_taken" { fail error }
+      @name_refusal = error.message
+      return
+    }
+
+    router.replace("/pets/{pet_id}")
+  }
+
   <div class="doorstep">
     <div class="host">
       <Portrait species={greeting.profile.species} coat={greeting.profile.coat}/>
@@ -40,16 +54,28 @@ view Doorstep(greeting: Greeting, code: Text) {
       }
     </p>
     if greeting.is_signed_in {
-      <button
-        class="primary"
-        on.click={
-          pet_id = await Server.invitations.accept(code)
-          router.replace("/pets/{pet_id}")
-        }
-      >
+      <button id="accept" class="primary" on.click={await accept()}>
         if greeting.is_member { "Visit {greeting.profile.name}" } else { "Accept the invitation" }
       </button>
     }
   </div>
   if not greeting.is_signed_in { <SignInForm/> }
+  if @name_refusal is some(reason) {
+    <NameClash
+      reason={reason}
+      on.rename={
+        @name_refusal = none
+        Window.focus("accept")
+      }
+    />
+  }
+}
+
+view NameClash(reason: Text, on.rename) {
+  live name = Server.account.my_name()
+
+  <p class="alert warning" role="alert">
+    "{reason} Change your name, and then accept again. Any other households that you're in will see the new one too."
+  </p>
+  if @name is some(name) { <NameForm name={name} on.rename={on.rename()}/> }
 }
