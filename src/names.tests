@@ -1,10 +1,10 @@
 import calls { Edit }
 import test_tabs { css }
-import server/scenarios { TestClient }
+import server/scenarios { TestClient, wait }
 import ../share/profile { Profile }
 import ./account { joined, signed_in }
 import ./diary { whole_diary }
-import ./helpers { adopt, biscuit, care_for, Home, invitation_for, look, napping, race }
+import ./helpers { adopt, biscuit, care_for, Home, invitation_for, let_in, look, napping, race }
 import ./household
 import ./invitations
 import ./main { play }
@@ -198,5 +198,46 @@ test "if someone asks for a newcomer's name just as they join, one of the two is
       expect renaming.contains(taken_at_biscuits) and joining.status() == 200
       expect names_in(home) == ["ann", "bo", "cy", "gus"]
     }
+  })
+}
+
+// The disk that a scene left behind, on two earlier releases. On commit 4b448d1, which didn't save
+// parting names, Ann, Bo and Gus set up their usual household, and "di" joined, praised and left.
+// Two days later, on commit d250423, bob@example.com joined as a second "bo", also family.
+const old_disk = embed "old_data/"
+
+fn play_on_old_data(scene: fn(Home)) {
+  play(files: old_disk, () => {
+    wait(96h)  // until the store has forgotten that scene's calls, whose keys this one repeats
+    ann = signed_in("ann")
+    id = ann.send(Server.pets.mine())[0].id
+    scene(Home { id, ann, bo: signed_in("bo"), gus: signed_in("gus") })
+  })
+}
+
+test "two people who already share a name carry on as before, until one of them changes it" {
+  play_on_old_data(home => {
+    for bo in [home.bo, signed_in("bob")] { care_for(bo, home.id, :praise) }
+    for person in home.ann.send(Server.household.everyone(home.id)).filter(it => it.name == "bo") {
+      home.ann.send(Server.household.set_standing(home.id, person.id, :guest))
+    }
+
+    for bo in [home.bo, signed_in("bob")] { expect look(bo, home.id).standing is :guest }
+    _ = let_in(home.ann, home.id, "cy", :family)
+    expect names_in(home) == ["ann", "bo", "bo", "cy", "gus"]
+
+    rename(home.bo, "Bo senior")
+    expect rename(home.bo, "bo") fails e and e.message == taken_at_biscuits
+  })
+}
+
+test "someone who already shares a name can respell it, or leave and come back with it" {
+  play_on_old_data(home => {
+    for name in ["bo", "Bo"] { rename(home.bo, name) }
+    home.bo.send(Server.household.leave(home.id))
+    accepting = Server.invitations.accept(invitation_for(home.ann, home.id, "Bo", :family).code)
+    expect newcomer_called("bo").send(accepting) fails e and e.message == yours_is_taken
+    _ = home.bo.send(accepting)
+    expect names_in(home) == ["Bo", "ann", "bo", "gus"]
   })
 }

@@ -1,0 +1,2 @@
+
+1799560749 13524 13 4 9419
