@@ -1,6 +1,6 @@
 import calls { Edit }
 import test_tabs { css }
-import server/scenarios { TestClient, wait }
+import server/scenarios { kill, start, TestClient, wait }
 import ../share/profile { Profile }
 import ./account { joined, signed_in }
 import ./diary { whole_diary }
@@ -239,5 +239,17 @@ test "someone who already shares a name can respell it, or leave and come back w
     expect newcomer_called("bo").send(accepting) fails e and e.message == yours_is_taken
     _ = home.bo.send(accepting)
     expect names_in(home) == ["Bo", "ann", "bo", "gus"]
+  })
+}
+
+test "someone who left before parting names were saved is kept apart from the others too" {
+  play_on_old_data(home => {
+    rename(signed_in("di"), "ann")
+    for _ in 0..2 {
+      expect whole_diary(home.ann, home.id)[0].remarks[0].name == "di"
+      expect rename(home.gus, "Di") fails e and e.message == taken_at_biscuits
+      kill()
+      start([])
+    }
   })
 }
