@@ -50,7 +50,7 @@ The brief leaves these open. Each says what the app does for now.
 - A pet has from 1 to 24 activities, with different names. One can be removed but not renamed, since that would move its praise to something else. If the pet is doing it then, it finishes the hour, and can't be praised or scolded for it.
 - An invitation lasts 14 days, and works for whoever has its link. A member who opens one doesn't use it up. It doesn't work while the organizer's account is disabled.
 - The organizer can't leave until they've handed the job to someone else, which also withdraws the open invitations. It can't be handed to someone whose account is disabled.
-- When someone leaves, their praise, their treats and their part in the diary stay. The diary shows a member's present name, and the name that a former member had when they left. Anyone who left before the server began saving those still shows under their present name.
+- When someone leaves, their praise, their treats and their part in the diary stay. The diary shows a member's present name, and the name that a former member had when they left. If an early release didn't save that name, the one that they have when the server next starts is kept in its place.
 - Names are the same if they differ only in capitals, in spaces at either end, or in how many spaces are between words.
 - A change of name is refused if someone else has the new one in any household that you're now in, and the message names the pet. Accepting an invitation is refused if someone else in that household has your name, and the link isn't used up. Its page says why, and lets you change your name there.
 - The name that a household knows you by never stands in your way, even if you left with it. So people who already share a name keep it until one of them changes it. Someone who comes back under a new name frees the old one.

@@ -48,7 +48,7 @@ Every proof is about calls that return, and takes Stet's store and sign-in on tr
 
 **Checked at every save, and tested, but not proved:** only staff can set someone else's name, and nobody whose account is disabled becomes an organizer.
 
-The compiler checks that a pet, its diary and its invitations are only opened through the check of a visitor, an invitation's code or a rule. **Everything else is only tested.** That includes whether the pet's choices follow its habits and hunger at all, when fading happens, the limits on meals and treats, that a fair act is accepted and is the one that was asked for, the acts, names and clock times on a diary's page, which days are in the week, the habit chart, what outsiders can learn from calls that take no pet's id, and all that the browser draws. src/model.tests compares the whole server with a plain model, through restarts and with the clock set back.
+The compiler checks that a pet, its diary and its invitations are only opened through the check of a visitor, an invitation's code or a rule, or by the search at each start for former members whose names an early release didn't save. **Everything else is only tested.** That includes whether the pet's choices follow its habits and hunger at all, when fading happens, the limits on meals and treats, that a fair act is accepted and is the one that was asked for, the acts, names and clock times on a diary's page, which days are in the week, the habit chart, what outsiders can learn from calls that take no pet's id, and all that the browser draws. src/model.tests compares the whole server with a plain model, through restarts and with the clock set back.
 
 ## Stet's parts
 The page uses the starter's look, data_table, dialog, toasts, menus, tooltips, combobox, avatar and icons. It leaves widgets/tabs, since each of a pet's screens has its own address, and so is a link. The diary is a timeline in a fixed order, so it isn't a data_table. Stet has no part for charts, so those are drawn by hand.

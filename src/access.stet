@@ -115,6 +115,20 @@ pub fn offer(db: State, code: Str, now: Moment) -> Offer {
   }
 }
 
+// The pet's id and the person's, for everyone who is in a diary but has no name in that household.
+pub fn unknown_diarists(db: State) -> Set<(Text, Text)> {
+  claim every key in result { db.known_as(key.0, key.1) is none }
+
+  var unknown = Set<(Text, Text)>()
+  for row in db.deeds.all() {
+    pet_id = row.key().0
+    person_id = open(row.value(), private_rows.read_as(pet_id)).person_id
+    if db.known_as(pet_id, person_id) is none { unknown.add((pet_id, person_id)) }
+  }
+
+  unknown
+}
+
 fn open<T: Copy + Owned>(row: Private<T>, reader: Reader) -> T {
   row.read(reader) else panic("a pet's rows belong to it")
 }

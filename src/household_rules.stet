@@ -124,16 +124,18 @@ pub fn only_organizer_changes_standings(before: State, after: State, user_id: St
 }
 
 // A parting name is saved just when its owner leaves, and is only removed along with the pet.
-pub fn leavers_keep_their_names(before: State, after: State) -> Bool {
+// The server itself may also fill in one that's missing, with the name that's already shown.
+pub fn leavers_keep_their_names(before: State, after: State, user_id: Str) -> Bool {
   are_saved = after.household.all_changes(before.household, (key, _, new_member) => {
     new_member is not none
       or not after.pets.has(key.0)
       or after.parting_names.get(key) == before.names.get(key.1)
   })
 
-  stand = after.parting_names.all_changes(before.parting_names, (key, _, new_name) => {
+  stand = after.parting_names.all_changes(before.parting_names, (key, old_name, new_name) => {
     if new_name is none { return not after.pets.has(key.0) }
-    before.household.has(key) and not after.household.has(key)
+    is_filled_in = user_id == "" and old_name is none and new_name == before.names.get(key.1)
+    (before.household.has(key) or is_filled_in) and not after.household.has(key)
   })
 
   are_saved and stand

@@ -13,15 +13,18 @@ import server/http
 import server/private_rows
 import server/saved_state
 import ./access
+import ./names
 import ./people
 import ./privacy  // so that its claim is proved
 import ./routes
 import ./state { database }
 
-// A pet's rows are only opened for a member of its household, for an invitation, or for a rule.
+// A pet's rows are only opened for a member of its household, for an invitation, for a rule, or
+// to find the ids of former members as the server starts.
 claim never uses private_rows.read_as except [
   access.visitor,
   access.offer,
+  access.unknown_diarists,
   state.State.rules,
   state.State.invariants,
 ]
@@ -36,6 +39,7 @@ fn main() {
     // After a deploy, a returning visitor then downloads only what has changed in the scripts.
     earlier_pages.remember(edit page, database.upload_folder().path)
     people.add_first_admin()
+    names.save_missing_parting_names()
 
     // Up to four cores serve requests. They share what's provided above, and each has its own
     // copy of anything that's created inside this call (stet doc SERVICE.cores).

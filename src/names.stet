@@ -1,6 +1,8 @@
 // Telling apart the people in a household, who only know each other by name.
 import unicode
-import ./state { State }
+import server/rules
+import ./access
+import ./state { database, State }
 
 // Capitals don't count, and nor do spaces at either end, or how many are between words.
 pub fn are_same(one: Str, other: Str) -> Bool { plain(one) == plain(other) }
@@ -19,4 +21,11 @@ pub fn is_taken(db: State, pet_id: Str, person_id: Str, name: Str) -> Bool {
 
 fn goes_by(db: State, pet_id: Str, person_id: Str, name: Str) -> Bool {
   db.known_as(pet_id, person_id) is some(known) and are_same(known, name)
+}
+
+// The first releases didn't save the name that someone left with, so their present one stands in.
+pub fn save_missing_parting_names() {
+  database.change(rules.no_caller(), (db, _) => {
+    for key in access.unknown_diarists(db) { db.parting_names.put(key, db.present_name(key.1)) }
+  })
 }

@@ -223,7 +223,7 @@ pub State is saved_state.Stored {
 
     kept_names = tx.keeps_rule(
       "someone who has left keeps the name that they left with",
-      household_rules.leavers_keep_their_names(before, after),
+      household_rules.leavers_keep_their_names(before, after, tx.user_id),
     )
     proved require kept_names
 

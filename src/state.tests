@@ -146,6 +146,16 @@ test "someone who has left keeps the name that they left with" {
   expect broken_by("ann", db => db.parting_names.remove(("p", "di"))) == rule
 }
 
+test "only the server fills in a parting name, and only a missing one, with the name that's shown" {
+  rule = "someone who has left keeps the name that they left with"
+  var db = sample()
+  for id in ["di", "ed"] { db.names.put(id, "Ed") }
+  expect broken_from(db, "", after => after.parting_names.put(("p", "ed"), "Ed")) == ""
+  expect broken_from(db, "ed", after => after.parting_names.put(("p", "ed"), "Ed")) == rule
+  expect broken_from(db, "", after => after.parting_names.put(("p", "ed"), "Ann")) == rule
+  expect broken_from(db, "", after => after.parting_names.put(("p", "di"), "Ed")) == rule
+}
+
 test "no two people in a household come to share a name" {
   rule = "no two people in a household come to share a name"
   (name, broken) = each(("Sam", ""), ("bo ", rule), ("DI", rule))
