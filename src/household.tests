@@ -106,6 +106,29 @@ test "the organizer hands over, which withdraws their links, and then leaves" wi
   })
 }
 
+test "a removal withdraws that pet's links, and a link that's made afterward works" {
+  play(() => {
+    home = household([napping])
+    other_pet = adopt(home.ann, [napping])
+    earlier = ["Cy", "Di"].map(name => invitation_for(home.ann, home.id, name, :family))
+    elsewhere = invitation_for(home.ann, other_pet, "Cy", :family)
+    (cy, removal) = (joined("cy"), Server.household.remove(home.id, id_in(home, "gus")))
+    home.ann.send(removal)
+    for link in earlier {
+      for person in [home.gus, cy] {
+        expect person.send(Server.invitations.accept(link.code)) fails e and e.kind is :not_found
+      }
+    }
+
+    expect cy.send(Server.invitations.accept(elsewhere.code)) == other_pet
+
+    later = invitation_for(home.ann, home.id, "Gus", :guest)
+    home.ann.send(removal)  // as from a screen that's out of date
+    home.bo.send(Server.household.leave(home.id))
+    expect home.gus.send(Server.invitations.accept(later.code)) == home.id
+  })
+}
+
 test "nobody is handed an eleventh pet" {
   play(() => {
     home = household([napping])
