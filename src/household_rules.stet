@@ -82,6 +82,14 @@ pub fn only_organizer_withdraws(before: State, after: State, user_id: Str) -> Bo
   })
 }
 
+// Whoever is removed may have seen any of the links, and could use one from another account.
+pub fn removals_leave_no_links(before: State, after: State, user_id: Str) -> Bool {
+  after.household.all_changes(before.household, (key, _, new_member) => {
+    (pet_id, person_id) = key
+    new_member is not none or person_id == user_id or invitations_to(after, pet_id) == 0
+  })
+}
+
 fn invitations_to(db: State, pet_id: Str) -> Int { db.invitations.count_by(it => it.pet, pet_id) }
 
 // Whoever adopts a pet needs no invitation.

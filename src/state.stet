@@ -209,6 +209,12 @@ pub State is saved_state.Stored {
     )
     proved require kept_standings
 
+    kept_out = tx.keeps_rule(
+      "no invitation outlasts someone's removal",
+      household_rules.removals_leave_no_links(before, after, tx.user_id),
+    )
+    proved require kept_out
+
     // The proof needs to know that no saved invitation is to be an organizer.
     have_room = household_rules.new_organizers_have_room(before, after)
     tx.guard_rule("nobody takes on more than ten pets", have_room)

@@ -134,14 +134,33 @@ test "only the organizer changes a role, or removes someone else" {
   rule = "only the organizer changes a role, or removes someone else"
   expect broken_by("ann", db => seat(edit db, "gus", :family)) == ""
   expect broken_by(each("bo", "gus"), db => seat(edit db, "gus", :family)) == rule
-  expect broken_by(each("ann", "gus"), db => db.household.remove(("p", "gus"))) == ""
+  expect broken_by("gus", db => db.household.remove(("p", "gus"))) == ""
+  expect broken_by("ann", db => put_out(edit db, "gus")) == ""
   expect broken_by("bo", db => db.household.remove(("p", "gus"))) == rule
+}
+
+// Takes away their seat and every invitation, but doesn't save their name.
+fn put_out(edit db: State, person_id: Str) {
+  db.household.remove(("p", person_id))
+  db.withdraw_invitations("p")
+}
+
+test "no invitation outlasts someone's removal" {
+  expect broken_by("ann", db => {
+    db.remove_member("p", "bo")
+    db.invitations.remove(each("open", "expired", "made up"))
+  }) == "no invitation outlasts someone's removal"
 }
 
 test "someone who has left keeps the name that they left with" {
   rule = "someone who has left keeps the name that they left with"
-  expect broken_by(each("ann", "bo"), db => db.remove_member("p", "bo")) == ""
-  expect broken_by("ann", db => db.household.remove(("p", "bo"))) == rule
+  expect broken_by("bo", db => db.remove_member("p", "bo")) == ""
+  expect broken_by("ann", db => {
+    db.remove_member("p", "bo")
+    db.withdraw_invitations("p")
+  }) == ""
+
+  expect broken_by("ann", db => put_out(edit db, "bo")) == rule
   expect broken_by("di", db => db.parting_names.put(("p", "di"), "Someone else")) == rule
   expect broken_by("ann", db => db.parting_names.remove(("p", "di"))) == rule
 }
