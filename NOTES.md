@@ -7,7 +7,6 @@ The brief leaves these open. Each says what the app does for now.
 - **May guests read the diary?** Yes, since "everyone reads the same diary". That includes the family's notes in it.
 - **Is there one family to a server?** No. Anyone with an account can adopt a pet, and becomes the organizer of its household.
 - **Do habits last for ever?** No. Praise fades over days, so that a pet can always be taught something new.
-- **Should removing someone keep them out?** Not if they hold another unused link, which lets them back in with its role. The organizer has to withdraw that too. The alternative is to refuse them any link that was made before their removal.
 - **Who takes over if the organizer's account is disabled or lost?** Nobody, so the household can't invite or remove anyone, or edit the pet. The alternative is to let one of the family claim the job.
 - **What if the server's clock jumps ahead by mistake?** A visit saves those hours for good. Once the clock is put right, the pet stands still until it catches up, however long that takes, and only a backup undoes it. The alternative is a way for the operator to remove hours from a diary.
 - **Should diaries be kept for ever?** They are, in the server's memory, at up to about 3 MB a year for each pet that's visited. Anyone can create more accounts, so a public server has no overall limit. The alternatives are to close sign-up, or to keep diaries on disk.
@@ -26,6 +25,7 @@ The brief leaves these open. Each says what the app does for now.
 
 - A pet always has exactly one organizer.
 - Nobody joins a household without an invitation, and an invitation lets in one person, once.
+- Once someone is removed, no link to that household that was made before lets anyone in.
 - Nobody does anything in another person's name.
 - No change of name, and nobody's joining, makes two people in a household share a name, even when two of them act at the same moment. Former members count, by the name that they left with.
 - Nothing that someone does after they've left changes what the household is shown.
@@ -49,6 +49,7 @@ The brief leaves these open. Each says what the app does for now.
 - If the server's clock is set back, the pet stays in its latest hour until the clock passes it. Acts count for that hour meanwhile, and someone who joins then has missed nothing.
 - A pet has from 1 to 24 activities, with different names. One can be removed but not renamed, since that would move its praise to something else. If the pet is doing it then, it finishes the hour, and can't be praised or scolded for it.
 - An invitation lasts 14 days, and works for whoever has its link. A member who opens one doesn't use it up. It doesn't work while the organizer's account is disabled.
+- Removing someone withdraws all of that pet's open invitations. A link that's made afterward works for anyone, the removed person included. Nothing is withdrawn when someone leaves by choice, when a role changes between family and guest, or when a removal is refused or the person had already gone.
 - The organizer can't leave until they've handed the job to someone else, which also withdraws the open invitations. It can't be handed to someone whose account is disabled.
 - When someone leaves, their praise, their treats and their part in the diary stay. The diary shows a member's present name, and the name that a former member had when they left. If an early release didn't save that name, the one that they have when the server next starts is kept in its place.
 - Names are the same if they differ only in capitals, in spaces at either end, or in how many spaces are between words.

@@ -30,6 +30,7 @@ Every proof is about calls that return, and takes Stet's store and sign-in on tr
 - Whoever leaves a household has their name saved as it was then, and that can't change while they're away. That the screens show it is only tested.
 - Nobody comes to share a name with another member or a former one, by joining or by a change of name. Which spellings count as the same, and that a free name is accepted, are only tested.
 - Only the organizer deletes the pet, invites people, withdraws invitations, changes roles or removes someone else. Apart from whoever adopts the pet, nobody joins without using up an unexpired invitation.
+- Removing someone leaves that pet with no invitations, so no earlier link works. That nothing is withdrawn by a change of role, or by removing someone who has already gone, is only tested.
 - Starting from an empty store, each pet has exactly one organizer, and no two of its habits share an id. Rows that another release saved are checked for that when the server starts.
 - Nobody goes over the limit on pets, by adopting one or by being handed one. That the limit is ten, and that their pets are counted correctly, is only tested.
 

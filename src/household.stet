@@ -71,7 +71,11 @@ fn step_down(edit db: State, organizer: Visitor) {
 export mutation remove(user: User, edit db: State, pet_id: Text, id: Text) {
   organizer = access.visitor(db, user, pet_id, :organize)
   if id == organizer.id { fail calls.invalid(hand_over_first) }
+
+  // A repeat from a screen that's out of date mustn't withdraw the links that were made since.
+  if db.standing(pet_id, id) is none { return }
   db.remove_member(pet_id, id)
+  db.withdraw_invitations(pet_id)
 }
 
 export mutation leave(user: User, edit db: State, pet_id: Text) {

@@ -129,6 +129,41 @@ test "a removal withdraws that pet's links, and a link that's made afterward wor
   })
 }
 
+test "a change of role, a refused removal and a departure withdraw nothing" {
+  play(() => {
+    home = household([napping])
+    (link, gus_id) = (invitation_for(home.ann, home.id, "Cy", :family), id_in(home, "gus"))
+    for standing in [Standing.family, :guest] {
+      home.ann.send(Server.household.set_standing(home.id, gus_id, standing))
+    }
+
+    expect home.bo.send(Server.household.remove(home.id, gus_id)) fails e and e.kind is :forbidden
+    expect home.ann.send(Server.household.remove(home.id, id_in(home, "ann"))) fails e
+      and e.message == hand_over_first
+    home.gus.send(Server.household.leave(home.id))
+    home.ann.send(Server.household.remove(home.id, gus_id))
+    expect home.ann.send(Server.invitations.list(home.id)) == [link]
+  })
+}
+
+test "someone who opens a link just as they're removed ends up outside" {
+  gap_ms = each(-8..=8)
+  play(() => {
+    home = household([napping])
+    code = invitation_for(home.ann, home.id, "Cy", :family).code
+    attempts = [
+      home.ann.new_call(Server.household.remove(home.id, id_in(home, "gus"))),
+      home.gus.new_call(Server.invitations.accept(code)),
+    ]
+
+    [removing, accepting] = race(2, gap_ms, i => attempts[i].send()) else never
+    expect removing.status() == 200
+    expect accepting.status() == 200 or accepting.contains("It has been used or withdrawn")
+    expect home.gus.send(Server.pets.mine()).is_empty()
+    expect home.ann.send(Server.invitations.list(home.id)).is_empty()
+  })
+}
+
 test "nobody is handed an eleventh pet" {
   play(() => {
     home = household([napping])

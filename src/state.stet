@@ -131,13 +131,14 @@ pub fn State.save_pet(edit self, pet_id: Str, take pet: Pet) {
 }
 
 pub fn State.remove_member(edit self, pet_id: Str, person_id: Str) {
-  if not @household.has((pet_id, person_id)) { return }
   @household.remove((pet_id, person_id))
   @parting_names.put((pet_id, person_id), @present_name(person_id))
 }
 
 pub fn State.withdraw_invitations(edit self, pet_id: Str) {
-  for id in @invitations.all_with_key(it => it.pet, pet_id).keys() {
+  ids = @invitations.all_with_key(it => it.pet, pet_id).keys()
+  for done, id in ids {
+    invariant every i in 0..done { @invitations.row(ids[i]) is none }
     invariant every other: Text {
       identical(@invitations.row(other), (old @invitations).row(other))
         or (@invitations.row(other) is none and (old @invitations).row(other)?.owner == pet_id)
