@@ -49,7 +49,7 @@ The brief leaves these open. Each says what the app does for now.
 - If the server's clock is set back, the pet stays in its latest hour until the clock passes it. Acts count for that hour meanwhile, and someone who joins then has missed nothing.
 - A pet has from 1 to 24 activities, with different names. One can be removed but not renamed, since that would move its praise to something else. If the pet is doing it then, it finishes the hour, and can't be praised or scolded for it.
 - An invitation lasts 14 days, and works for whoever has its link. A member who opens one doesn't use it up. It doesn't work while the organizer's account is disabled.
-- Removing someone withdraws all of that pet's open invitations. A link that's made afterward works for anyone, the removed person included. Nothing is withdrawn when someone leaves by choice, when a role changes between family and guest, or when a removal is refused or the person had already gone.
+- Removing someone withdraws all of that pet's open invitations, and the question before it says how many of them still work. A link that's made afterward works for anyone, the removed person included. Nothing is withdrawn when someone leaves by choice, when a role changes between family and guest, or when a removal is refused or the person had already gone.
 - The organizer can't leave until they've handed the job to someone else, which also withdraws the open invitations. It can't be handed to someone whose account is disabled.
 - When someone leaves, their praise, their treats and their part in the diary stay. The diary shows a member's present name, and the name that a former member had when they left. If an early release didn't save that name, the one that they have when the server next starts is kept in its place.
 - Names are the same if they differ only in capitals, in spaces at either end, or in how many spaces are between words.

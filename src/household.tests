@@ -129,6 +129,35 @@ test "a removal withdraws that pet's links, and a link that's made afterward wor
   })
 }
 
+test "the question before a removal counts that pet's links that still work" with test_tabs {
+  (working, warning) = each(
+    (0, ""),
+    (1, " To keep them out, 1 invitation will be withdrawn."),
+    (2, " To keep them out, 2 invitations will be withdrawn."),
+  )
+
+  play(() => {
+    home = household([napping])
+    _ = invitation_for(home.ann, home.id, "Late", :guest)
+    wait(24h * 14 - 5m)
+    ann = signed_in("ann")
+    _ = invitation_for(ann, adopt(ann, [napping]), "Elsewhere", :guest)
+    for n in 0..working { _ = invitation_for(ann, home.id, "Guest {n}", :guest) }
+    tab = ann.open_tab("/pets/{home.id}/household")
+
+    // The first link expires while the screen is open, which asks again every two seconds.
+    wait(5m + 3s)
+    tab.click("Change gus")
+    tab.click("Remove")
+    expect tab.is_visible(
+      "What they've done stays in the diary, but they won't be able to read it.{warning}"
+    )
+
+    tab.click("Remove them")
+    expect not tab.is_visible("Change gus") and tab.count(css(".list li")) == 0
+  })
+}
+
 test "a change of role, a refused removal and a departure withdraw nothing" {
   play(() => {
     home = household([napping])

@@ -27,7 +27,7 @@ view HouseholdScreen(pet_id: Text) at "/pets/{pet_id}/household" in PetLayout {
     if not @may_organize { <LeaveButton pet={@pet}/> }
   </header>
   <div class="card">
-    <PeopleTable pet_id={pet_id} people={@people} may_organize={@may_organize}/>
+    <PeopleTable pet_id={pet_id} people={@people} may_organize={@may_organize} working_links={@open.count(it => not it.has_expired)}/>
   </div>
   if @may_organize { <InvitationsCard pet_id={pet_id} open={@open}/> }
 }
@@ -45,7 +45,7 @@ fn columns_for(may_organize: Bool) -> List<data_table.Column> {
   columns
 }
 
-view PeopleTable(pet_id: Text, people: List<Housemate>, may_organize: Bool) {
+view PeopleTable(pet_id: Text, people: List<Housemate>, may_organize: Bool, working_links: Int) {
   live columns = columns_for(may_organize)
   live table = data_table.table(people, person => person.id, @columns, default_sort: "standing")
 
@@ -58,7 +58,7 @@ view PeopleTable(pet_id: Text, people: List<Housemate>, may_organize: Bool) {
           if person.is_you { <small class="muted">"you"</small> }
         </span>
         "standing" => <span class="badge">{person.standing.label}</span>
-        "actions" => if not person.is_you { <PersonMenu pet_id={pet_id} person={person}/> }
+        "actions" => if not person.is_you { <PersonMenu pet_id={pet_id} person={person} working_links={working_links}/> }
         else => "{@table.cell_text(person, field)}"
       }
     }
@@ -66,7 +66,7 @@ view PeopleTable(pet_id: Text, people: List<Housemate>, may_organize: Bool) {
   if @table.page_count > 1 { <data_table.Footer table={@table}/> }
 }
 
-view PersonMenu(pet_id: Text, person: Housemate) {
+view PersonMenu(pet_id: Text, person: Housemate, working_links: Int) {
   live other: Standing = if person.standing is :guest { :family } else { :guest }
 
   fn hand_over() {
@@ -81,7 +81,12 @@ view PersonMenu(pet_id: Text, person: Housemate) {
   }
 
   fn remove() {
-    detail = "What they've done stays in the diary, but they won't be able to read it."
+    var detail = "What they've done stays in the diary, but they won't be able to read it."
+    if working_links > 0 {
+      links = working_links.with_noun("invitation", "invitations")
+      detail.add(" To keep them out, {links} will be withdrawn.")
+    }
+
     if await dialog.confirm(
       "Remove {person.name}?",
       detail: detail,
