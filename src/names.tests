@@ -7,7 +7,7 @@ import ./diary { whole_diary }
 import ./helpers { adopt, biscuit, care_for, Home, invitation_for, let_in, look, napping, race }
 import ./household
 import ./invitations
-import ./main { play }
+import ./main { play, play_on_disk }
 import ./people { invited }
 import ./pets { Adoption }
 
@@ -207,7 +207,7 @@ test "if someone asks for a newcomer's name just as they join, one of the two is
 const old_disk = embed "old_data/"
 
 fn play_on_old_data(scene: fn(Home)) {
-  play(files: old_disk, () => {
+  play_on_disk(old_disk, () => {
     wait(96h)  // until the store has forgotten that scene's calls, whose keys this one repeats
     ann = signed_in("ann")
     id = ann.send(Server.pets.mine())[0].id
