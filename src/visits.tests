@@ -54,6 +54,23 @@ test "the page catches up when it opens, and again as each hour begins" with tes
   })
 }
 
+test "on a phone, Home and Household can be pressed while the welcome shows" with test_tabs {
+  play(() => {
+    home = household([napping])
+    wait(15h)
+    tab = home.bo.open_tab("/")
+    tab.resize(390, 800)
+    tab.visit("/pets/{home.id}")
+    for (link, path) in [("Household", "/household"), ("Home", "")] {
+      expect tab.has_text(css(".toast"), "You were away for 15 hours")
+      box = tab.bounding_box(role(:link, link))
+      expect box.y + box.height <= 800.0 and not box.overlaps(tab.bounding_box(css(".toast")))
+      tab.click(link)
+      expect tab.address() == "/pets/{home.id}{path}"
+    }
+  })
+}
+
 test "a stranger can't visit, and nor can the site's admin" with test_tabs {
   play(() => {
     id = adopt(joined("ann"), [napping])
