@@ -1,5 +1,5 @@
 import test_tabs { css, open_tab }
-import server/scenarios
+import server/scenarios { wait }
 import ./account { join_by_form, joined }
 import ./helpers { adopt, biscuit, care_for, let_in, look, napping, open_abroad }
 import ./main { play }
@@ -134,6 +134,30 @@ test "each screen fits a phone, even with the longest names" with test_tabs {
     for address in screens_for(id) {
       tab.visit(address)
       expect not tab.overflows_horizontally(css("html"))
+    }
+  })
+}
+
+// The navigation is at the foot of a window that's up to 768 wide, and at the top of a wider one.
+test "no toast or notice covers the navigation, whatever the window's size" with test_tabs {
+  set_time_limit(3m)
+  message = each(".toast", "#notices")
+  play(() => {
+    ann = joined("ann")
+    tab = ann.open_tab("/pets/{adopt(ann, [napping])}")
+    if message == "#notices" {
+      tab.set_network(:offline)
+      wait(40s)
+    } else {
+      for act in ["Praise", "Feed", "Leave a treat"] { tab.click(act) }
+    }
+
+    for (width, height) in [
+      (320, 568), (390, 800), (740, 360), (768, 1024), (769, 1024), (1280, 800),
+    ] {
+      tab.resize(width, height)
+      (navigation, boxes) = (tab.bounding_box(css("nav")), tab.bounding_boxes(css(message)))
+      expect not boxes.is_empty() and not boxes.any(box => box.overlaps(navigation))
     }
   })
 }
