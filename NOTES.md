@@ -55,4 +55,5 @@ The brief leaves these open. Each says what the app does for now.
 - Names are the same if they differ only in capitals, in spaces at either end, or in how many spaces are between words.
 - A change of name is refused if someone else has the new one in any household that you're now in, and the message names the pet. Accepting an invitation is refused if someone else in that household has your name, and the link isn't used up. Its page says why, and lets you change your name there.
 - The name that a household knows you by never stands in your way, even if you left with it. So people who already share a name keep it until one of them changes it. Someone who comes back under a new name frees the old one.
+- No message that appears at the foot of the window covers the navigation, on a phone or anywhere else.
 - A household has up to 40 people, counting invitations. Someone who organizes ten pets can't adopt another, or be handed one.
