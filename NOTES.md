@@ -1,15 +1,7 @@
 # Notes
 
 ## Open questions
-The brief leaves these open. Each says what the app does for now.
-
-- **How long ago is "just beforehand"?** The pet does one thing each hour, and praise counts for the thing that it's doing when the praise arrives. If it has moved on to something other than what the person saw, the praise is refused and they're told why. If it has come back to that activity since, the praise counts.
-- **May guests read the diary?** Yes, since "everyone reads the same diary". That includes the family's notes in it.
-- **Is there one family to a server?** No. Anyone with an account can adopt a pet, and becomes the organizer of its household.
-- **Do habits last for ever?** No. Praise fades over days, so that a pet can always be taught something new.
-- **Who takes over if the organizer's account is disabled or lost?** Nobody, so the household can't invite or remove anyone, or edit the pet. The alternative is to let one of the family claim the job.
-- **What if the server's clock jumps ahead by mistake?** A visit saves those hours for good. Once the clock is put right, the pet stands still until it catches up, however long that takes, and only a backup undoes it. The alternative is a way for the operator to remove hours from a diary.
-- **Should diaries be kept for ever?** They are, in the server's memory, at up to about 3 MB a year for each pet that's visited. Anyone can create more accounts, so a public server has no overall limit. The alternatives are to close sign-up, or to keep diaries on disk.
+- **May someone who already shares a name leave, and come back with it?** An invitation is refused if someone else there has your name, but people who already share one "can do all that they could before". The app lets them back in, since former members count, and so the two shared it all along. The alternative is to make them change it first.
 
 ## Rules that must always hold
 
@@ -34,23 +26,29 @@ The brief leaves these open. Each says what the app does for now.
 ### The pet
 - Praise strengthens only what the pet was doing just beforehand, and is credited to the person who gave it.
 - Whatever anyone does for the pet is in the diary, and does just what the diary says.
-- Everyone reads the same diary.
+- Everyone reads the same diary. Guests read all of it, including the family's notes.
 - The diary covers every hour since the pet was adopted exactly once, and never runs ahead of the clock.
 - What's in the diary is never rewritten, and is only removed along with the pet.
 - Looking more often never changes what the pet does.
 - Nothing that anyone does now changes an hour that has already begun.
 
 ## Other rules
+- A server has many families. Anyone with an account can adopt a pet, and becomes the organizer of its household.
+- "Just beforehand" is what the pet is doing when the praise arrives. If it has moved on to something other than what the person saw, the praise is refused and they're told why. If it has come back to that activity since, the praise counts.
+- Praise fades over days, so that a pet can always be taught something new.
 - Each person may praise or scold once in an hour, and have three treats waiting. Any act can have a note of up to 140 characters.
 - A pet whose hunger is under 20 is full, and refuses a meal. It eats at most one treat an hour, the oldest first. It never falls ill or dies.
 - An hour is "encouraged by" everyone whose earlier praise of that activity hadn't yet been forgotten or scolded away, with the strongest first. A single praise lasts about ten days.
 - No scolding rules an activity out altogether.
 - Hours begin on UTC's hours, so at half past in India. The diary's days follow the pet's time zone, which starts as that of the organizer's device. A reader elsewhere also sees their own time.
 - If the server's clock is set back, the pet stays in its latest hour until the clock passes it. Acts count for that hour meanwhile, and someone who joins then has missed nothing.
+- Hours that were saved under a wrong clock stay, however far ahead it was.
+- Diaries are kept for ever, unless the organizer deletes the pet.
 - A pet has from 1 to 24 activities, with different names. One can be removed but not renamed, since that would move its praise to something else. If the pet is doing it then, it finishes the hour, and can't be praised or scolded for it.
 - An invitation lasts 14 days, and works for whoever has its link. A member who opens one doesn't use it up. It doesn't work while the organizer's account is disabled.
 - Removing someone withdraws all of that pet's open invitations, and the question before it says how many of them still work. A link that's made afterward works for anyone, the removed person included. Nothing is withdrawn when someone leaves by choice, when a role changes between family and guest, or when a removal is refused or the person had already gone.
 - The organizer can't leave until they've handed the job to someone else, which also withdraws the open invitations. It can't be handed to someone whose account is disabled.
+- Nobody takes over from an organizer whose account is disabled or lost.
 - When someone leaves, their praise, their treats and their part in the diary stay. The diary shows a member's present name, and the name that a former member had when they left. If an early release didn't save that name, the one that they have when the server next starts is kept in its place.
 - Names are the same if they differ only in capitals, in spaces at either end, or in how many spaces are between words.
 - A change of name is refused if someone else has the new one in any household that you're now in, and the message names the pet. Accepting an invitation is refused if someone else in that household has your name, and the link isn't used up. Its page says why, and lets you change your name there.

@@ -64,4 +64,9 @@ For a hosting service, run `stet release --verify --target x86_64-linux-gnu` and
 - ADMIN_EMAIL and ADMIN_PASSWORD add an admin. Use an address that's yours, since its mail can reset the password. If no admin can sign in, a new address adds another.
 - SMTP is the mail relay's HOST:PORT, and SMTP_LOGIN is user:password@HOST if it needs a login. MAIL_FROM is the sender's address, and SITE_URL is where a mail's links lead.
 
-Anyone can create an account, unless share/joining.stet says otherwise. At /people, staff can invite and disable accounts. Admins give those roles, and can demote or disable each other.
+At /people, staff can invite and disable accounts. Admins give those roles, and can demote or disable each other.
+
+**Before you open it to others, be warned of three things.**
+- **Nobody takes over from an organizer whose account is disabled or lost.** Their household then can't invite or remove anyone, or edit or delete the pet. So have them hand over their pets before you disable them.
+- **Hours that were saved under a wrong clock stay.** If the server's clock jumps ahead and someone visits a pet, those hours are in its diary for good. Once the clock is put right, the pet stands still until the clock catches up, and only restoring a backup undoes that. So keep the clock in sync.
+- **Diaries are kept for ever, in the server's memory.** A pet that's visited takes up to about 3 MB a year, and all the data has to fit in half of the memory. Anyone can create an account and adopt ten pets, so there's no overall limit while sign-up is open. To close it, set `anyone_may_join` to false in share/joining.stet, and release again. Existing accounts go on working, and staff have to invite each new person at /people before a household's link can let them in.
