@@ -27,7 +27,12 @@ view HouseholdScreen(pet_id: Text) at "/pets/{pet_id}/household" in PetLayout {
     if not @may_organize { <LeaveButton pet={@pet}/> }
   </header>
   <div class="card">
-    <PeopleTable pet_id={pet_id} people={@people} may_organize={@may_organize} working_links={@open.count(it => not it.has_expired)}/>
+    <PeopleTable
+      pet_id={pet_id}
+      people={@people}
+      may_organize={@may_organize}
+      working_links={@open.count(it => not it.has_expired)}
+    />
   </div>
   if @may_organize { <InvitationsCard pet_id={pet_id} open={@open}/> }
 }
@@ -58,7 +63,9 @@ view PeopleTable(pet_id: Text, people: List<Housemate>, may_organize: Bool, work
           if person.is_you { <small class="muted">"you"</small> }
         </span>
         "standing" => <span class="badge">{person.standing.label}</span>
-        "actions" => if not person.is_you { <PersonMenu pet_id={pet_id} person={person} working_links={working_links}/> }
+        "actions" => if not person.is_you {
+          <PersonMenu pet_id={pet_id} person={person} working_links={working_links}/>
+        }
         else => "{@table.cell_text(person, field)}"
       }
     }
