@@ -38,10 +38,10 @@ h2 { font-family: var(--font-heading); font-size: 1.4rem }
   .spread { grid-template-columns: minmax(0, 3fr) minmax(0, 2fr) }
 }
 
-/* The look puts the navigation at the foot of a window this narrow, so messages go above it. */
+/* The look puts a pet's navigation at the foot of a window this narrow, so messages go above it. */
 @media (max-width: 48rem) {
-  :root:has(.shell > header > nav) .toasts { --toasts-inset: auto 1rem 4.5rem auto }
-  :root:has(.shell > header > nav) #notices { bottom: 4.5rem }
+  .toasts { --toasts-inset: auto 1rem 4.5rem auto }
+  #notices { bottom: 4.5rem }
 }
 
 .inline-form { display: flex; flex-flow: row wrap; gap: 0.75rem; align-items: end; max-width: none }
