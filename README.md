@@ -28,7 +28,7 @@ Every proof is about calls that return, and takes Stet's store and sign-in on tr
 - Each hour that a pet lives gets a diary entry, and no entry is for an hour outside its life or one that hasn't begun. No hour can have two, since the hour is the entry's key. A new pet has no praise or treats, and its first entry is what it's doing.
 - Nothing saved in the diary is edited, or removed without its pet.
 - Whoever leaves a household has their name saved as it was then, and that can't change while they're away. That the screens show it is only tested.
-- Nobody comes to share a name with another member or a former one, by joining or by a change of name. Which spellings count as the same, and that a free name is accepted, are only tested.
+- Nobody comes to share a name with another member or a former one, by joining or by a change of name. Those who already share one may keep it. Which spellings count as the same, that a free name is accepted, and finding the former members whose names an early release didn't save, are only tested.
 - Only the organizer deletes the pet, invites people, withdraws invitations, changes roles or removes someone else. Apart from whoever adopts the pet, nobody joins without using up an unexpired invitation.
 - Removing someone leaves that pet with no invitations, so no earlier link works. That nothing is withdrawn by a change of role, or by removing someone who has already gone, is only tested.
 - Starting from an empty store, each pet has exactly one organizer, and no two of its habits share an id. Rows that another release saved are checked for that when the server starts.
