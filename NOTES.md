@@ -1,7 +1,7 @@
 # Notes
 
 ## Open questions
-- **May someone who already shares a name leave, and come back with it?** An invitation is refused if someone else there has your name, but people who already share one "can do all that they could before". The app lets them back in, since former members count, and so the two shared it all along. The alternative is to make them change it first.
+None.
 
 ## Rules that must always hold
 
@@ -11,7 +11,7 @@
 | See the pet, its diary, its habits and its household | yes | yes | yes | no |
 | Leave a treat | yes | yes | yes | no |
 | Feed, praise and scold | yes | yes | no | no |
-| Name the pet, and list what it can do | yes | no | no | no |
+| Name the pet, list what it can do and when, and set its time zone and whether it sleeps at night | yes | no | no | no |
 | Invite people, withdraw invitations, change roles and remove people | yes | no | no | no |
 | Delete the pet | yes | no | no | no |
 
@@ -30,7 +30,10 @@
 - The diary covers every hour since the pet was adopted exactly once, and never runs ahead of the clock.
 - What's in the diary is never rewritten, and is only removed along with the pet.
 - Looking more often never changes what the pet does.
-- Nothing that anyone does now changes an hour that has already begun.
+- Nothing that anyone does now changes an hour that has already begun, or the part of the day that it belongs to. That includes a change to the ticks, the switch or the time zone, however long it is since anyone visited.
+- Each activity is allowed in some part of the day, and each part has an activity. So the pet always has something to do.
+- The pet never begins an hour with an activity that isn't allowed in that part of the day.
+- It picks by exactly the chances that its habits, its hunger, its ticks and its sleep give, and those are the chances that the chart shows.
 
 ## Other rules
 - A server has many families. Anyone with an account can adopt a pet, and becomes the organizer of its household.
@@ -38,9 +41,16 @@
 - Praise fades over days, so that a pet can always be taught something new.
 - Each person may praise or scold once in an hour, and have three treats waiting. Any act can have a note of up to 140 characters.
 - A pet whose hunger is under 20 is full, and refuses a meal. It eats at most one treat an hour, the oldest first. It never falls ill or dies.
-- An hour is "encouraged by" everyone whose earlier praise of that activity hadn't yet been forgotten or scolded away, with the strongest first. A single praise lasts about ten days.
+- An hour is "encouraged by" everyone whose earlier praise of that activity hadn't yet been forgotten or scolded away, each once, beginning with the one whose praise counts most in that hour. Of two who tie, the first is the one who has had some praise there for longer without a break, in any part of the day. A single praise lasts about ten days.
 - No scolding rules an activity out altogether.
 - Hours begin on UTC's hours, so at half past in India. The diary's days follow the pet's time zone, which starts as that of the organizer's device. A reader elsewhere also sees their own time.
+- Home says the part of the day in which the pet's present hour began, and the chart opens on that part. So in India it's night until 7:30. The window in its room goes by the clock, and shows the moon from 20:00 to 7:00.
+- A new activity starts with all four parts ticked. Of those that adoption suggests, only napping and chewing slippers are ticked for the night, and dozing in the sun isn't ticked for the evening either.
+- An adoption, an edit or a removal that would leave an activity with no part, or a part with no activity, is refused whole, and the message names each of them.
+- In Settings, each tick and the switch are saved as they're pressed. Changing the ticks keeps the activity's praise, which goes on fading. If the pet is doing it, it finishes the hour, and can still be praised or scolded.
+- After more than 90 days without a visit, an act or a change to the list, the ticks, the switch or the time zone is refused until the diary has caught up. Opening any of the pet's screens does that.
+- Anyone in the household can choose a part on the chart, which changes nothing for anyone else. An activity that isn't allowed then is marked so, comes last, and has no chance.
+- A pet from before there were parts of the day has every part ticked and the switch off. Its earlier praise stays a share of its own, which counts once in every part. Until someone praises it or changes those settings, it lives exactly as it would have.
 - If the server's clock is set back, the pet stays in its latest hour until the clock passes it. Acts count for that hour meanwhile, and someone who joins then has missed nothing.
 - Hours that were saved under a wrong clock stay, however far ahead it was.
 - Diaries are kept for ever, unless the organizer deletes the pet.
@@ -52,6 +62,6 @@
 - When someone leaves, their praise, their treats and their part in the diary stay. The diary shows a member's present name, and the name that a former member had when they left. If an early release didn't save that name, the one that they have when the server next starts is kept in its place.
 - Names are the same if they differ only in capitals, in spaces at either end, or in how many spaces are between words.
 - A change of name is refused if someone else has the new one in any household that you're now in, and the message names the pet. Accepting an invitation is refused if someone else in that household has your name, and the link isn't used up. Its page says why, and lets you change your name there.
-- The name that a household knows you by never stands in your way, even if you left with it. So people who already share a name keep it until one of them changes it. Someone who comes back under a new name frees the old one.
+- The name that a household knows you by never stands in your way, even if you left with it. So people who already share a name keep it until one of them changes it, and may leave and come back with it. Someone who comes back under a new name frees the old one.
 - No message that appears at the foot of the window covers the navigation, on a phone or anywhere else.
 - A household has up to 40 people, counting invitations. Someone who organizes ten pets can't adopt another, or be handed one.
