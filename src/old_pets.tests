@@ -1,0 +1,51 @@
+import codec
+import sha256
+import server/scenarios { move_clock }
+import ./account { signed_in }
+import ./activities
+import ./diary { is_hourly, Line, whole_diary }
+import ./helpers { Home, look }
+import ./main { play_on_disk }
+import ./pets
+
+with scenarios
+
+// The disk that a scene left behind on commit 60c3889, before pets had a routine. Ann adopted
+// Biscuit in New York, with one activity of each kind. For seven hours she and Bo praised whatever
+// it did, with one scolding, and the last visit was at 10:00 there on Monday, March 1.
+const old_disk = embed "data_before_routines/"
+
+fn play_after(gap: Duration, scene: fn(Home)) {
+  play_on_disk(old_disk, () => {
+    move_clock(6h + gap)
+    ann = signed_in("ann")
+    id = ann.send(Server.pets.mine())[0].id
+    scene(Home { id, ann, bo: signed_in("bo"), gus: signed_in("gus") })
+  })
+}
+
+fn fingerprint(lines: [Line]) -> Text {
+  told = lines.map(
+    line => Text(
+      "{line.starts} {line.activity.name} {line.hunger} {line.encouraged_by.join(",")} {line.treat_from else ""}"
+    )
+  )
+
+  codec.hex(sha256.sha256(told.join("\n")))
+}
+
+// The expected values are what commit 60c3889 gave for this same scene.
+test "an old pet that's only visited lives hour for hour as it would have" {
+  play_after(24h * 7, home => {
+    expect home.gus.send(Server.activities.habits(home.id)).map(bar => bar.strength)
+      == [59, 40, 50, 20]
+    for _ in 0..4 {
+      _ = look(home.gus, home.id)
+      move_clock(24h * 7)
+    }
+
+    lines = whole_diary(signed_in("bo"), home.id)
+    expect lines.size == 7 + 35 * 24 and is_hourly(lines)
+    expect fingerprint(lines) == "dee8ab06fef72d9e64554af7e9690a6fb76826da060771fb96e23ac4654a5aaf"
+  })
+}
