@@ -7,7 +7,7 @@ import ./access
 import ./choice { weight }
 import ./habit { Habit }
 import ./life { Habits, Life }
-import ./life_rules { has_different_ids, is_fair_edit, is_list_edit, is_untaught }
+import ./life_rules { has_different_ids, is_fair_edit, is_routine_edit, is_untaught }
 import ./state { State }
 import ./visits { present_pet }
 
@@ -48,7 +48,7 @@ export mutation add(user: User, edit db: State, edit tx: Tx, pet_id: Text, activ
 
 fn learn(edit life: Life, activity: Activity) {
   claim if succeeds {
-    is_list_edit(old life, life) and is_fair_edit(old life, life)
+    is_routine_edit(old life, life) and is_fair_edit(old life, life)
   }
 
   life.habits.push(new_habit(life.habits, life.next_habit_id, activity))
@@ -64,7 +64,7 @@ export mutation remove(user: User, edit db: State, edit tx: Tx, pet_id: Text, id
 
 fn forget(edit life: Life, id: Int) {
   claim if succeeds {
-    is_list_edit(old life, life) and is_fair_edit(old life, life)
+    is_routine_edit(old life, life) and is_fair_edit(old life, life)
   }
 
   life.habits = Habits.of(life.habits.filter(habit => habit.id != id))

@@ -37,7 +37,7 @@ fn tend(edit pet: Pet, person_id: Str, act: Act, seen_habit_id: Int) {
   // The rest is what the store's rules ask of an act.
   claim identical(pet, Pet { ..old pet, life: pet.life })
   claim if succeeds { follows_from_act(was, pet.life, person_id, act) }
-  claim pet.life.has_same_list(was) and is_fair_edit(was, pet.life)
+  claim pet.life.has_same_routine(was) and is_fair_edit(was, pet.life)
 
   if act is :praise | :scolding and seen_habit_id != pet.life.doing.habit_id {
     fail calls.invalid(

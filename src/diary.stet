@@ -7,7 +7,7 @@ import ../share/act { Act }
 import ../share/activity { Activity }
 import ../share/hunger { Hunger }
 import ./access { Visitor }
-import ./hours { clock_at, day_of, hour_at, hours_on, is_near_utc, start_of, zone_named }
+import ./hours { clock_at, day_of, hour_at, hours_on, is_near_utc, start_of }
 import ./life { Life }
 import ./state { State }
 
@@ -34,8 +34,8 @@ export query page(user: User, db: State, pet_id: Text, day: time.Date?) -> Diary
   // It has a page for each day from the pet's first to its latest.
   claim if succeeds {
     db.saved_pet(pet_id) is some(pet)
-      and result.first_day == day_of(zone_named(pet.zone), pet.life.first_hour)
-      and result.last_day == day_of(zone_named(pet.zone), pet.life.hour)
+      and result.first_day == day_of(pet.life.home(), pet.life.first_hour)
+      and result.last_day == day_of(pet.life.home(), pet.life.hour)
   }
 
   claim if succeeds and day is some(asked) and result.first_day <= asked <= result.last_day {
@@ -53,7 +53,7 @@ export query page(user: User, db: State, pet_id: Text, day: time.Date?) -> Diary
   claim if succeeds and db.saved_pet(pet_id) is some(pet) {
     every it in result.lines {
       pet.life.has_lived(hour_at(it.starts))
-        and day_of(zone_named(pet.zone), hour_at(it.starts)) == result.day
+        and day_of(pet.life.home(), hour_at(it.starts)) == result.day
         and it.tells(db, pet_id, hour_at(it.starts))
     }
   }
@@ -61,8 +61,7 @@ export query page(user: User, db: State, pet_id: Text, day: time.Date?) -> Diary
   // No such hour is left out.
   claim if succeeds and db.saved_pet(pet_id) is some(pet) {
     every hour in pet.life.first_hour..=pet.life.hour {
-      if is_near_utc(zone_named(pet.zone), hour)
-          and day_of(zone_named(pet.zone), hour) == result.day {
+      if is_near_utc(pet.life.home(), hour) and day_of(pet.life.home(), hour) == result.day {
         any it in result.lines { hour_at(it.starts) == hour }
       }
     }
@@ -70,7 +69,7 @@ export query page(user: User, db: State, pet_id: Text, day: time.Date?) -> Diary
 
   visitor = access.visitor(db, user, pet_id, :look)
   pet = visitor.pet(db)
-  home = zone_named(pet.zone)
+  home = pet.life.home()
   (first_day, last_day) = (day_of(home, pet.life.first_hour), day_of(home, pet.life.hour))
   shown = max(first_day, min(last_day, day else last_day))
   lines = lived_on(pet.life, home, shown).reversed().map(hour => line(db, visitor, home, hour))
@@ -124,7 +123,7 @@ pub data DayGlance { key day: time.Date, hours: List<HourGlance> }
 export query week(user: User, db: State, pet_id: Text) -> List<DayGlance> {
   visitor = access.visitor(db, user, pet_id, :look)
   pet = visitor.pet(db)
-  home = zone_named(pet.zone)
+  home = pet.life.home()
   last_seven_days(pet.life, home).map(day => glance(db, visitor, pet.life, home, day))
 }
 

@@ -1,8 +1,9 @@
 // Hours are numbered from the start of 1970 in UTC, so no change of clocks skips or repeats one.
-// The pet's time zone only decides which day's page an hour is on.
+// The pet's time zone only decides which day's page an hour is on, and its part of the day.
 import time
 import tzdata
 import zone { Zone }
+import ../share/day { Part, part_by_clock }
 
 pub fn hour_at(moment: Moment) -> Int {
   claim result * 3_600 <= moment.seconds() < (result + 1) * 3_600
@@ -14,9 +15,13 @@ pub fn start_of(hour: Int) -> Moment { Moment.from_seconds(hour * 3_600) }
 
 pub fn zone_named(name: Str) -> Zone { tzdata.load(name) else panic("only known zones are saved") }
 
-pub fn is_night(home: Zone, now: Moment) -> Bool { home.to_local(now).time.hour is not 7..=19 }
+// The pet's window shows the moon from late in the evening.
+pub fn is_dark(home: Zone, now: Moment) -> Bool { home.to_local(now).time.hour is not 7..=19 }
 
 pub fn clock_at(home: Zone, hour: Int) -> time.TimeOfDay { home.to_local(start_of(hour)).time }
+
+// An hour belongs to the part of the day in which it begins.
+pub fn part_of(home: Zone, hour: Int) -> Part { part_by_clock(clock_at(home, hour).hour) }
 
 // An hour belongs to the day on which it begins.
 pub fn day_of(home: Zone, hour: Int) -> time.Date { home.to_local(start_of(hour)).date }

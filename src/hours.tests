@@ -8,6 +8,22 @@ test "a day has 23 or 25 hours when the clocks change" {
   expect hours_in("America/New_York", "2027-11-07").size == 25
 }
 
+// The parts of the 24 hours that begin with this one, by their first letters.
+fn parts_from(zone_name: Str, first: Str) -> Text {
+  hour = hour_at(time.parse(first) else never)
+  List.filled_by(24, i => Text(part_of(zone_named(zone_name), hour + i).name[..1])).join("")
+}
+
+test "an hour belongs to the part of the day in which it begins" {
+  expect parts_from("UTC", "2027-03-01T00:00:00Z") == "nnnnnnnmmmmmaaaaaeeeeenn"
+  expect parts_from("Asia/Kolkata", "2027-03-01T06:30:00+05:30") == "nmmmmmaaaaaeeeeennnnnnnn"
+}
+
+test "a night has eight or ten hours when the clocks change" {
+  expect parts_from("Europe/London", "2027-03-27T21:00:00Z") == "ennnnnnnnmmmmmaaaaaeeeee"
+  expect parts_from("Europe/London", "2027-10-30T21:00:00+01:00") == "ennnnnnnnnnmmmmmaaaaaeee"
+}
+
 test "a year's days have each of its hours exactly once" {
   name =
     each("UTC", "Asia/Kolkata", "Australia/Lord_Howe", "America/Santiago", "Pacific/Kiritimati")

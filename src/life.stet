@@ -1,9 +1,12 @@
 // A pet's life, an hour at a time. Nothing here reads the clock or the store, so what a pet does
-// depends only on its seed and on how it has been treated.
+// depends only on its seed, its routine and how it has been treated.
+import zone { Zone }
 import ../share/activity { Activity }
+import ../share/day { Part }
 import ../share/hunger { appetite, Hunger }
 import ./choice
 import ./habit { Habit }
+import ./hours { part_of, zone_named }
 import ./life_rules { has_different_ids, has_no_repeats, is_newborn, is_untaught }
 
 const hunger_at_adoption = 30
@@ -37,8 +40,10 @@ pub type Habits = List<Habit> where not it.is_empty()
 // is its entry.
 pub data Life {
   seed: Int,
+  zone: Text,  // the name of its time zone
   first_hour: Int,
   hour: Int,
+  part: Part,  // the one in which `hour` began, even if the pet has moved since
   doing: Entry,
   hunger: Hunger,
   habits: Habits,
@@ -47,21 +52,26 @@ pub data Life {
   judged_by: List<Text> = [],  // who has praised or scolded it in this hour
 } where first_hour <= hour
 
-pub fn Life.new(seed: Int, hour: Int, habits: Habits) -> Life {
+pub fn Life.new(seed: Int, zone: Str, hour: Int, habits: Habits) -> Life {
   claim any habit in result.habits { result.doing.describes(habit) }
   claim if habits.all(is_untaught) { is_newborn(result, hour) }
   claim if habits.all(is_untaught) and has_different_ids(habits) { has_no_repeats(result) }
 
   hunger: Hunger = hunger_at_adoption
+  part = part_of(zone_named(zone), hour)
   doing = entry_for(choice.pick(habits, hunger, seed, hour), hunger, none)
   next_habit_id = (habits.map(habit => habit.id).max() else 0) + 1
-  Life { seed, first_hour: hour, hour, doing, hunger, habits, next_habit_id }
+  Life { seed, zone, first_hour: hour, hour, part, doing, hunger, habits, next_habit_id }
 }
+
+pub fn Life.home(self) -> Zone { zone_named(@zone) }
 
 pub fn Life.has_lived(self, hour: Int) -> Bool { @first_hour <= hour <= @hour }
 
-pub spec fn Life.has_same_list(self, other: Life) -> Bool {
-  @habits.size == other.habits.size
+// They agree on all that the organizer decides.
+pub spec fn Life.has_same_routine(self, other: Life) -> Bool {
+  @zone == other.zone
+    and @habits.size == other.habits.size
     and @next_habit_id == other.next_habit_id
     and every i, habit in other.habits {
       @habits[i].id == habit.id and @habits[i].activity == habit.activity
@@ -75,12 +85,14 @@ fn entry_for(habit: Habit, hunger: Hunger, treat_from: Text?) -> Entry {
   Entry { habit_id: habit.id, activity: habit.activity, hunger, encouraged_by, treat_from }
 }
 
-pub fn Life.an_hour_later(take self) -> Life {
+// `home` is its time zone, which takes too long to look up for each hour.
+pub fn Life.an_hour_later(take self, home: Zone) -> Life {
   claim result.hour == @hour + 1 and result.first_hour == @first_hour and result.seed == @seed
+  claim result.part == part_of(home, result.hour)
   claim any habit in result.habits { result.doing.describes(habit) }
 
-  // Time leaves the list of activities alone, and never adds to anyone's praise.
-  claim result.has_same_list(self)
+  // Time leaves its routine alone, and never adds to anyone's praise.
+  claim result.has_same_routine(self)
   claim if has_no_repeats(self) { has_no_repeats(result) }
   claim every i, habit in @habits {
     every person: Text {
@@ -100,6 +112,7 @@ pub fn Life.an_hour_later(take self) -> Life {
   }
 
   var next = Life { ..self, hour: @hour + 1, hunger: min(100, @hunger + hunger_each_hour) }
+  next.part = part_of(home, next.hour)
   next.judged_by.clear()
   is_new_day = (next.hour - next.first_hour) % 24 == 0
   if is_new_day { next.habits = next.habits.map(habit => habit.a_day_later()) }
@@ -119,15 +132,16 @@ fn Life.raid_jar(edit self) -> Text? {
 // Works out the hours up to and including `hour`, and returns their entries in order.
 pub fn Life.live_through(edit self, hour: Int) -> List<Entry> {
   claim result.size == max(0, hour - old @hour) and @hour == old @hour + result.size
-  claim @first_hour == old @first_hour and @has_same_list(old self)
+  claim @first_hour == old @first_hour and @has_same_routine(old self)
   claim if has_no_repeats(old self) { has_no_repeats(self) }
   claim if hour <= old @hour { identical(self, old self) }
   claim identical(self, watched_hourly(old self, result.size))
   claim every i in 0..result.size { result[i] == watched_hourly(old self, i + 1).doing }
 
+  home = @home()
   var entries = List<Entry>()
   while @hour < hour {
-    self = @an_hour_later()
+    self = @an_hour_later(home)
     entries.push(@doing)
   }
 
@@ -138,7 +152,9 @@ pub fn Life.live_through(edit self, hour: Int) -> List<Entry> {
 pub spec fn watched_hourly(life: Life, hours: Int) -> Life {
   opaque
 
-  if hours <= 0 { life } else { watched_hourly(life, hours - 1).an_hour_later() }
+  if hours <= 0 { return life }
+  earlier = watched_hourly(life, hours - 1)
+  earlier.an_hour_later(earlier.home())
 }
 
 pub proof fn watching_adds_up(life: Life, first: Int, more: Int) {

@@ -1,6 +1,6 @@
 import ./choice { one_of_each }
 
-pub fn newborn(seed: Int = 7) -> Life { Life(seed, 1_000, one_of_each()) }
+pub fn newborn(seed: Int = 7) -> Life { Life(seed, "UTC", 1_000, one_of_each()) }
 
 test "any pattern of visits gives the same pet and the same diary" (seed: Int, looks: List<u8>) {
   var alone = newborn(seed), watched = newborn(seed), diary = List<Entry>()
@@ -51,7 +51,7 @@ fn hours_scrounging(is_fed: Bool) -> Int {
   var life = newborn(), hours = 0
   for _ in 0..1_000 {
     if is_fed { life.hunger = 0 }
-    life = life.an_hour_later()
+    life = life.an_hour_later(life.home())
     if life.doing.activity.kind is :scrounging { hours += 1 }
   }
 

@@ -2,12 +2,14 @@
 // `life` is what's being saved. pet_rules.stet asks these of every pet that changes.
 import ../share/act { Act }
 import ./habit { Habit, has_one_each }
+import ./hours { part_of }
 import ./life { Entry, Life }
 
 // Nobody has done anything for it yet, and its first hour is spent on something from its list.
 pub fn is_newborn(life: Life, hour: Int) -> Bool {
   life.first_hour == hour
     and life.hour == hour
+    and life.part == part_of(life.home(), hour)
     and life.jar.is_empty()
     and life.judged_by.is_empty()
     and life.habits.all(is_untaught)
@@ -71,20 +73,22 @@ pub fn has_different_ids(habits: [Habit]) -> Bool {
   }
 }
 
-// Activities may have been removed, or added under ids that have never been used.
-pub fn is_list_edit(alone: Life, life: Life) -> Bool {
-  life == Life { ..alone, habits: life.habits, next_habit_id: life.next_habit_id }
+// It may have moved. Activities may have been removed, or added under ids that have never been
+// used.
+pub fn is_routine_edit(alone: Life, life: Life) -> Bool {
+  life == Life { ..alone, zone: life.zone, habits: life.habits, next_habit_id: life.next_habit_id }
     and life.next_habit_id >= alone.next_habit_id
     and life.habits.all(habit => {
       alone.habits.has(habit) or (is_untaught(habit) and habit.id >= alone.next_habit_id)
     })
 }
 
-// What the store's rules ask of any edit, whether it's an act or a change to the list.
+// What the store's rules ask of any edit, whether it's an act or a change to the routine.
 pub spec fn is_fair_edit(alone: Life, life: Life) -> Bool {
   life.seed == alone.seed
     and life.first_hour == alone.first_hour
     and life.hour == alone.hour
+    and life.part == alone.part
     and identical(life.doing, alone.doing)
     and spares_other_habits(alone, life)
     and (has_no_repeats(life) or not has_no_repeats(alone))

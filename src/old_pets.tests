@@ -6,6 +6,7 @@ import ./activities
 import ./diary { is_hourly, Line, whole_diary }
 import ./helpers { Home, look }
 import ./main { play_on_disk }
+import ./pet_settings
 import ./pets
 
 with scenarios
@@ -47,5 +48,15 @@ test "an old pet that's only visited lives hour for hour as it would have" {
     lines = whole_diary(signed_in("bo"), home.id)
     expect lines.size == 7 + 35 * 24 and is_hourly(lines)
     expect fingerprint(lines) == "dee8ab06fef72d9e64554af7e9690a6fb76826da060771fb96e23ac4654a5aaf"
+  })
+}
+
+test "the hour that's under way at the upgrade keeps the part in which it began" {
+  play_after(10m, home => {
+    // The store still remembers the old scene's calls, whose keys this one would repeat.
+    ann = home.ann.with_header("idempotency-key", "a-new-key")
+    ann.send(Server.pet_settings.set_zone(home.id, "UTC"))  // It's 15:10 there.
+    pet = home.bo.send(Server.pets.overview(home.id))
+    expect pet.zone == "UTC" and pet.hours_behind == 0 and pet.part is :morning
   })
 }

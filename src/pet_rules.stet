@@ -4,7 +4,7 @@ import ../share/activity { Activity }
 import ./hours { hour_at }
 import ./life { Life, watched_hourly }
 import ./life_rules {
-  follows_from_act, has_no_repeats, is_list_edit, is_newborn, spares_other_habits,
+  follows_from_act, has_no_repeats, is_routine_edit, is_newborn, spares_other_habits,
 }
 import ./state { Pet, State }
 
@@ -13,7 +13,9 @@ pub fn only_organizer_defines_pet(before: State, after: State, user_id: Str) -> 
     was = pet_in(before, pet_id) else return true
     if before.standing(pet_id, user_id) == :organizer { return true }
     pet = pet_in(after, pet_id) else return false
-    pet.profile == was.profile and pet.zone == was.zone and listed(pet.life) == listed(was.life)
+    pet.profile == was.profile
+      and pet.life.zone == was.life.zone
+      and listed(pet.life) == listed(was.life)
   })
 }
 
@@ -33,13 +35,15 @@ pub fn hours_pass_untouched(before: State, after: State) -> Bool {
 fn has_untouched_entries(db: State, pet_id: Str, was: Life, hour: Int) -> Bool {
   claim result == db.has_hourly_entries(pet_id, was, hour)
 
+  home = was.home()
   var alone = was
   while alone.hour < hour {
     invariant was.hour <= alone.hour <= max(hour, was.hour)
     invariant identical(alone, watched_hourly(was, alone.hour - was.hour))
+    invariant alone.zone == was.zone
     invariant db.has_hourly_entries(pet_id, was, alone.hour)
 
-    alone = alone.an_hour_later()
+    alone = alone.an_hour_later(home)
     if db.diary.get((pet_id, alone.hour)) != private_rows.Private(pet_id, copy alone.doing) {
       return false
     }
@@ -53,6 +57,7 @@ pub fn hour_under_way_is_untouched(before: State, after: State, now: Moment) -> 
   all_interventions(before, after, (_, alone, life) => {
     life.seed == alone.seed
       and life.hour == alone.hour
+      and life.part == alone.part
       and life.doing == alone.doing
       and (life.hour >= hour_at(now) or life == alone)
   })
@@ -82,11 +87,11 @@ pub fn deeds_are_truthful(before: State, after: State, user_id: Str) -> Bool {
   })
 }
 
-// Apart from the organizer's edits to its list, a pet only changes by time or by an act.
+// Apart from the organizer's edits to its routine, a pet only changes by time or by an act.
 pub fn changes_are_in_diary(before: State, after: State, user_id: Str) -> Bool {
   all_interventions(before, after, (pet_id, alone, life) => {
     has_new_deed(before, after, pet_id, life.hour)
-      or (before.standing(pet_id, user_id) == :organizer and is_list_edit(alone, life))
+      or (before.standing(pet_id, user_id) == :organizer and is_routine_edit(alone, life))
       or life == alone
   })
 }
@@ -130,8 +135,9 @@ fn left_alone(life: Life, hour: Int) -> Life {
   claim identical(result, watched_hourly(life, hour - life.hour))
   claim if hour <= life.hour { identical(result, life) }
 
+  home = life.home()
   var alone = life
-  while alone.hour < hour { alone = alone.an_hour_later() }
+  while alone.hour < hour { alone = alone.an_hour_later(home) }
   alone
 }
 

@@ -1,10 +1,13 @@
 // The organizer's changes to a pet's name, looks and time zone, and deleting it.
 import calls { Edit }
 import tzdata
-import server/backend { User }
+import server/backend { Tx, User }
 import ../share/profile { Profile }
 import ./access
+import ./life { Life }
+import ./life_rules { is_fair_edit, is_routine_edit }
 import ./state { State }
+import ./visits { present_pet }
 
 export mutation update(user: User, edit db: State, pet_id: Text, change: Edit<Profile>) -> Profile {
   var pet = access.visitor(db, user, pet_id, :organize).pet(db)
@@ -15,11 +18,19 @@ export mutation update(user: User, edit db: State, pet_id: Text, change: Edit<Pr
 
 export query zones(_: User) -> List<Text> { tzdata.names() }
 
-export mutation set_zone(user: User, edit db: State, pet_id: Text, zone: Text) {
-  var pet = access.visitor(db, user, pet_id, :organize).pet(db)
-  if tzdata.load(zone) is none { fail calls.invalid("That isn't a time zone.", field: "zone") }
-  pet.zone = zone
+export mutation set_zone(user: User, edit db: State, edit tx: Tx, pet_id: Text, zone: Text) {
+  var pet = present_pet(edit db, access.visitor(db, user, pet_id, :organize), tx.now)
+  move_house(edit pet.life, zone)
   db.save_pet(pet_id, pet)
+}
+
+fn move_house(edit life: Life, zone: Str) {
+  claim if succeeds {
+    is_routine_edit(old life, life) and is_fair_edit(old life, life)
+  }
+
+  if tzdata.load(zone) is none { fail calls.invalid("That isn't a time zone.", field: "zone") }
+  life.zone = zone
 }
 
 export mutation delete(user: User, edit db: State, pet_id: Text) {

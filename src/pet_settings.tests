@@ -25,6 +25,21 @@ test "the organizer renames the pet, and moves it to another time zone" with tes
   })
 }
 
+test "Home says the pet's part of the day, which a move only changes from the next hour"
+    with test_tabs {
+  play(() => {
+    home = household([napping])
+    tab = home.gus.open_tab("/pets/{home.id}")
+    expect tab.is_visible("It's morning for Biscuit")
+    wait(3h)
+    home.ann.send(Server.pet_settings.set_zone(home.id, "Asia/Tokyo"))  // It's 21:00 there.
+    wait(1m)
+    expect tab.is_visible("It's afternoon for Biscuit")
+    wait(1h)
+    expect tab.is_visible("It's night for Biscuit")
+  })
+}
+
 test "a rename from a screen that's out of date doesn't undo a newer one" {
   play(() => {
     home = household([napping])

@@ -5,6 +5,7 @@ import tzdata
 import server/backend { Now, Tx, User }
 import server/private_rows { Private }
 import ../share/activity { Activity }
+import ../share/day { Part }
 import ../share/hunger { Hunger }
 import ../share/profile { Profile }
 import ../share/standing { Standing }
@@ -39,29 +40,31 @@ pub data Overview {
   is_visit_due: Bool,
   habit_id: Int,
   activity: Activity,
+  part: Part,
   until: Moment,
   hunger: Hunger,
   treats: Int,
-  is_night: Bool,
+  is_dark: Bool,
 }
 
 export query overview(user: User, db: State, now: Now, pet_id: Text) -> Overview {
   visitor = access.visitor(db, user, pet_id, :look)
-  Pet { profile, zone, life } = visitor.pet(db)
+  Pet { profile, life } = visitor.pet(db)
   Overview {
     id: pet_id,
     profile,
-    zone,
+    zone: life.zone,
     standing: visitor.standing,
     household_size: visitor.housemates(db).size,
     hours_behind: max(0, hour_at(now) - life.hour),
     is_visit_due: min(life.hour, visitor.last_visit) < hour_at(now),
     habit_id: life.doing.habit_id,
     activity: life.doing.activity,
+    part: life.part,
     until: start_of(life.hour + 1),
     hunger: life.hunger,
     treats: life.jar.size,
-    is_night: hours.is_night(hours.zone_named(zone), now),
+    is_dark: hours.is_dark(life.home(), now),
   }
 }
 
@@ -74,13 +77,12 @@ export mutation adopt(user: User, edit db: State, edit tx: Tx, adoption: Adoptio
     fail calls.invalid("You already organize {organized} pets, so you can't adopt another.")
   }
 
-  id = tx.new_id()
-  life = Life(secret_seed(edit tx), hour_at(tx.now), first_habits(adoption.activities))
-
   // The zone is the device's, which may be one that the server doesn't know.
   zone: Text = if tzdata.load(adoption.zone) is none { "UTC" } else { adoption.zone }
+  id = tx.new_id()
+  life = Life(secret_seed(edit tx), zone, hour_at(tx.now), first_habits(adoption.activities))
   db.diary.insert((id, life.hour), Private(id, life.doing))
-  db.pets.insert(id, Private(id, Pet { profile: adoption.profile.trimmed(), zone, life }))
+  db.pets.insert(id, Private(id, Pet { profile: adoption.profile.trimmed(), life }))
   db.household.insert((id, user.id), Member { standing: :organizer, last_visit: hour_at(tx.now) })
   id
 }

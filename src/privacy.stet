@@ -72,7 +72,7 @@ fn send(user: User, edit db: State, edit tx: Tx, pet_id: Text, request: Request)
     :add_activity(activity) => activities.add(user, edit db, edit tx, pet_id, activity)
     :remove_activity(id) => activities.remove(user, edit db, edit tx, pet_id, id)
     :update(change) => _ = pet_settings.update(user, edit db, pet_id, change)
-    :set_zone(zone) => pet_settings.set_zone(user, edit db, pet_id, zone)
+    :set_zone(zone) => pet_settings.set_zone(user, edit db, edit tx, pet_id, zone)
     :delete => pet_settings.delete(user, edit db, pet_id)
     :set_standing(id, standing) =>
       household.set_standing(user, edit db, edit tx, pet_id, id, standing)

@@ -11,6 +11,7 @@ import ../share/profile { Profile }
 import ../share/standing { Standing }
 import ./household_rules { all_are_organized }
 import ./life { Entry, Life, watched_hourly }
+import ./old_pets { PetV1 }
 import ./pet_rules
 import ./roles { Role }
 
@@ -18,8 +19,12 @@ import ./roles { Role }
 pub type UserName = Text
   where not it.is_blank() and it.char_count() <= 100, "Enter a name of up to 100 characters."
 
-// `zone` is the name of the time zone that its diary is kept in.
-pub data Pet { profile: Profile, zone: Text, life: Life }
+pub data Pet { profile: Profile, life: Life }
+
+pub Pet is store.Row {
+  version = 2
+  fn upgrade(take old: PetV1) -> Pet { old.upgraded() }
+}
 
 // `last_visit` is the hour in which they last saw the pet, or else in which they joined.
 pub data Member { standing: Standing, last_visit: Int }

@@ -23,7 +23,7 @@ fn sample() -> State {
 }
 
 fn biscuit() -> Pet {
-  Pet { profile: Profile { name: "Biscuit" }, zone: "UTC", life: newborn() }
+  Pet { profile: Profile { name: "Biscuit" }, life: newborn() }
 }
 
 // Saves the pet as it is in `hour`, and writes entries for the hours that are listed.
@@ -79,7 +79,7 @@ test "a pet has exactly one organizer" {
 
 test "nobody takes on more than ten pets" {
   (pets, rule) = each((10, ""), (11, "nobody takes on more than ten pets"))
-  life = Life(7, 1_002, newborn().habits)
+  life = Life(7, "UTC", 1_002, newborn().habits)
   expect broken_by("mal", db => {
     for n in 0..pets { adopt_another(edit db, life, life.doing, id: "q{n}") }
   }) == rule
@@ -252,6 +252,9 @@ test "nothing changes an hour that has begun" {
   rule = "nothing changes an hour that has begun"
   expect broken_by("ann", db => act_out(edit db, "ann", :meal, feed)) == ""
   expect broken_by("ann", db => tamper(edit db, 1_001, feed)) == rule
+  expect broken_by("ann", db => tamper(edit db, 1_001, pet => { pet.life.zone = "Asia/Tokyo" }))
+    == rule
+  expect broken_by("ann", db => tamper(edit db, pet => { pet.life.part = :night })) == rule
   expect broken_by("ann", db => tamper(edit db, pet => { pet.life.seed += 1 })) == rule
   expect broken_by("ann", db => tamper(edit db, pet => { pet.life.doing.hunger = 0 })) == rule
 }
@@ -260,7 +263,7 @@ test "only the organizer names a pet, lists what it can do or deletes it" {
   rule = "only the organizer names a pet, lists what it can do or deletes it"
   expect broken_by("ann", db => tamper(edit db, pet => { pet.profile.name = "Rex" })) == ""
   expect broken_by("bo", db => tamper(edit db, pet => { pet.profile.name = "Rex" })) == rule
-  expect broken_by("bo", db => tamper(edit db, pet => { pet.zone = "Asia/Tokyo" })) == rule
+  expect broken_by("bo", db => tamper(edit db, pet => { pet.life.zone = "Asia/Tokyo" })) == rule
   expect broken_by("bo", db => tamper(edit db, pet => pet.life.habits.truncate(1))) == rule
   expect broken_by("bo", db => db.pets.remove("p")) == rule
 }
@@ -421,7 +424,7 @@ fn adopt_another(edit db: State, life: Life, entry: Entry, id: Str = "q") {
 test "a new pet has no past, and its diary begins with what it's doing" {
   rule = "a new pet has no past, and its diary begins with what it's doing"
   habits = newborn().habits
-  life = Life(7, 1_002, habits)
+  life = Life(7, "UTC", 1_002, habits)
   expect broken_by("mal", db => adopt_another(edit db, life, life.doing)) == ""
 
   digging = Entry { ..life.doing, activity: Activity { name: "digging" } }
@@ -431,7 +434,8 @@ test "a new pet has no past, and its diary begins with what it's doing" {
     Life { ..life, doing: Entry { ..life.doing, encouraged_by: ["bo"] } },
     Life { ..life, habits: habits.map(habit => habit.praised("bo")) },
     Life { ..life, jar: ["gus"] },
-    Life(7, 1_001, habits),
+    Life { ..life, part: :night },
+    Life(7, "UTC", 1_001, habits),
   ] {
     expect broken_by("mal", db => adopt_another(edit db, odd, odd.doing)) == rule
   }

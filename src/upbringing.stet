@@ -67,7 +67,7 @@ pub fn apply(edit life: Life, person_id: Str, act: Act) {
   claim if succeeds and act is :meal { identical(life, Life { ..old life, hunger: 0 }) }
 
   // This is what the store's rules ask of an act.
-  claim life.has_same_list(old life) and is_fair_edit(old life, life)
+  claim life.has_same_routine(old life) and is_fair_edit(old life, life)
   claim if succeeds { follows_from_act(old life, life, person_id, act) }
 
   if obstacle(life, person_id, act) is some(reason) { fail reason }

@@ -90,7 +90,7 @@ spec fn has_caught_up(before: State, after: State, pet_id: Str, now: Moment, pet
     and identical(after.saved_pet(pet_id), some(pet))
     and pet.life.hour == max(was.life.hour, min(hour_at(now), was.life.hour + 90 * 24))
     and pet.life.first_hour == was.life.first_hour
-    and pet.life.has_same_list(was.life)
+    and pet.life.has_same_routine(was.life)
     and (has_no_repeats(pet.life) or not has_no_repeats(was.life))
     and only_time_passed(before, after, pet_id, was, pet)
 }

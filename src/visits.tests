@@ -134,7 +134,7 @@ test "if the clock is set back, the pet stays in its latest hour until the clock
 
     for forward in [0s, step + 58m] {
       move_clock(forward)
-      expect Overview { ..look(ann, id), is_night: false } == pet
+      expect Overview { ..look(ann, id), is_dark: false } == pet
       expect whole_diary(ann, id) == earlier
       expect ann.send(Server.visits.visit(id)) == Absence { hours: 0, hours_of_mischief: 0 }
       expect ann.send(Server.pets.mine())[0].hours_unseen == 0

@@ -3,6 +3,7 @@ import locale
 import ../../share/hunger { appetite, Hunger }
 import ../../src/pets { Overview }
 import ./kinds { KindBadge }
+import ./parts { PartIcon }
 import ./room { Room }
 
 pub view NowCard(pet: Overview, children: view()) {
@@ -14,6 +15,10 @@ pub view NowCard(pet: Overview, children: view()) {
         <h1>"What has {pet.profile.name} been up to?"</h1>
         <p role="status">"Working out the last {pet.hours_behind.with_commas()} hours…"</p>
       } else {
+        <p class="row muted time-of-day">
+          <PartIcon part={pet.part}/>
+          "It's {pet.part.name} for {pet.profile.name}"
+        </p>
         <h1>"{pet.profile.name} is {pet.activity.name}"</h1>
         <p class="row">
           <KindBadge kind={pet.activity.kind}/>

@@ -1,5 +1,5 @@
 // The drawing of a pet at home. Its pose shows what it's doing, the bowl how well fed it is, and
-// the window whether it's night where it lives.
+// the window whether it's dark where it lives.
 import ../../share/activity { Kind }
 import ../../share/hunger { appetite, Appetite }
 import ../../src/pets { Overview }
@@ -8,7 +8,7 @@ import ./creature { Creature }
 pub view Room(pet: Overview) {
   <svg
     class="room"
-    class.night={pet.is_night}
+    class.night={pet.is_dark}
     viewBox="0 0 520 300"
     preserveAspectRatio="xMidYMax meet"
     role="img"
@@ -18,7 +18,7 @@ pub view Room(pet: Overview) {
     <rect class="wall" x="-500" y="-500" width="1520" height="800"/>
     <rect class="floor" x="-500" y="222" width="1520" height="80"/>
     <rect class="trim" x="-500" y="214" width="1520" height="9"/>
-    <WindowView is_night={pet.is_night}/>
+    <WindowView is_dark={pet.is_dark}/>
     <Jar treats={pet.treats}/>
     <ellipse class="rug" cx="260" cy="266" rx="132" ry="23"/>
     <Fern is_toppled={pet.activity.kind is :mischief}/>
@@ -30,9 +30,9 @@ pub view Room(pet: Overview) {
   </svg>
 }
 
-view WindowView(is_night: Bool) {
+view WindowView(is_dark: Bool) {
   <rect class="sky" x="40" y="36" width="112" height="104" rx="6"/>
-  if is_night {
+  if is_dark {
     <path class="sun" d="M128 48 A15 15 0 1 0 140 70 A13 13 0 0 1 128 48Z"/>
     <path class="stars" d="M58 54 h.1 M80 72 h.1 M64 112 h.1 M112 104 h.1 M136 122 h.1"/>
   } else {

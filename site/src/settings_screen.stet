@@ -68,7 +68,7 @@ view ZoneForm(pet: Overview) {
     on.submit={
       // allow(unchecked-edit): It saves just the one value that's shown, which only one person can set.
       await Server.pet_settings.set_zone(pet.id, form)
-      toasts.show("The diary now follows that time zone.", kind: :success)
+      toasts.show("{pet.profile.name} now lives in that time zone.", kind: :success)
     }
   >
     <h2>"Where it lives"</h2>
@@ -85,7 +85,7 @@ view ZoneForm(pet: Overview) {
       </label>
     </div>
     <small class="muted">
-      "This decides where the diary's days begin. It doesn't change what the pet does."
+      "This decides where the diary's days begin, and from the next hour, the pet's time of day."
     </small>
     <button>"Move house"</button>
   </form>

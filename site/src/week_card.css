@@ -11,7 +11,11 @@
 
 button.strip:hover, .strip[aria-current] { background: var(--secondary) }
 .strip[aria-current] small { font-weight: 700 }
-.axis small { grid-column: span 6; font-size: 0.75rem }
+
+/* Each label begins where its part of the day does: at 0:00, 7:00, 12:00 and 17:00. */
+.axis small { grid-column: span 5; font-size: 0.6875rem }
+.axis .night { grid-column: span 7 }
+
 .slot { display: flex; gap: 1px; height: 1.125rem; overflow: hidden; border-radius: 3px; background: var(--muted) }
 .slot .square { flex: 1 }
 .square { background: var(--kind) }

@@ -2,6 +2,7 @@
 import locale
 import time
 import ../../share/activity { Kind }
+import ../../share/day { Part }
 import ../../src/diary { DayGlance }
 
 pub view WeekCard(days: List<DayGlance>, open_day: time.Date, on.open: time.Date) {
@@ -10,10 +11,9 @@ pub view WeekCard(days: List<DayGlance>, open_day: time.Date, on.open: time.Date
     <div>
       <div class="strip axis muted" aria-hidden="true">
         <span></span>
-        <small>"Night"</small>
-        <small>"Morning"</small>
-        <small>"Afternoon"</small>
-        <small>"Evening"</small>
+        for part in [Part.night, Part.morning, Part.afternoon, Part.evening] {
+          <small class.night={part is :night}>{part.label}</small>
+        }
       </div>
       for glance in days {
         <button
