@@ -13,3 +13,24 @@ pub table part_by_clock(hour: Int) -> Part {
   17..=21 => :evening
   else    => :night
 }
+
+// One value for each part of the day.
+pub data ByPart<T> { morning: T, afternoon: T, evening: T, night: T }
+
+pub fn by_part<T>(value_for: fn(Part) -> T) -> ByPart<T> {
+  ByPart {
+    morning: value_for(:morning),
+    afternoon: value_for(:afternoon),
+    evening: value_for(:evening),
+    night: value_for(:night),
+  }
+}
+
+pub fn ByPart.at(self, part: Part) -> edit T {
+  match part {
+    :morning => @morning
+    :afternoon => @afternoon
+    :evening => @evening
+    :night => @night
+  }
+}

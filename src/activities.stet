@@ -3,6 +3,7 @@ import calls
 import unicode
 import server/backend { Tx, User }
 import ../share/activity { Activity, max_activities }
+import ../share/day { by_part, ByPart, Part }
 import ./access
 import ./choice { weight }
 import ./habit { Habit }
@@ -11,34 +12,37 @@ import ./life_rules { has_different_ids, is_fair_edit, is_routine_edit, is_untau
 import ./state { State }
 import ./visits { present_pet }
 
-pub data PraiseShare { key person_id: Text, name: Text, points: Int }
+// How much one person's praise counts in each part of the day.
+pub data PraiseShare { key person_id: Text, name: Text, points: ByPart<Int> }
 
 // `percent_chance` is how likely the pet would be to pick this, as hungry as it is now.
 pub data HabitBar {
   key id: Int,
   activity: Activity,
-  strength: Int,
+  strength: ByPart<Int>,
   instinct: Int,
   praise: List<PraiseShare>,
-  percent_chance: Int,
+  percent_chance: ByPart<Int>,
 }
 
 export query habits(user: User, db: State, pet_id: Text) -> List<HabitBar> {
   life = access.visitor(db, user, pet_id, :look).pet(db).life
-  total = life.habits.sum(habit => weight(habit, life.hunger))
+  totals = by_part(part => life.habits.sum(habit => weight(habit, life.mood(part))))
   life.habits.map(habit => HabitBar {
     id: habit.id,
     activity: habit.activity,
-    strength: habit.strength(),
+    strength: by_part(part => habit.strength(part)),
     instinct: habit.instinct,
     praise: habit.credits.map(credit => PraiseShare {
       person_id: credit.person_id,
       name: db.name_in(pet_id, credit.person_id),
-      points: credit.points,
+      points: by_part(part => credit.worth(part)),
     }),
-    percent_chance: (weight(habit, life.hunger) * 100 + total / 2) / total,
+    percent_chance: by_part(part => percent(weight(habit, life.mood(part)), totals.at(part))),
   })
 }
+
+fn percent(share: Int, total: Int) -> Int { (share * 100 + total / 2) / total }
 
 export mutation add(user: User, edit db: State, edit tx: Tx, pet_id: Text, activity: Activity) {
   var pet = present_pet(edit db, access.visitor(db, user, pet_id, :organize), tx.now)

@@ -1,6 +1,6 @@
 import tasks
 import test_tabs { css }
-import server/scenarios { becomes_true, wait }
+import server/scenarios { becomes_true, move_clock, wait }
 import ./diary { whole_diary }
 import ./helpers { care_for, chewing, household, look, napping }
 import ./main { play }
@@ -26,6 +26,7 @@ test "the chart shows whose praise built a habit, and that no other has changed"
     care_for(home.bo, home.id, :praise)
 
     tab = home.gus.open_tab("/pets/{home.id}")
+    tab.click("Afternoon")
     expect tab.texts(css(".habits .name"))[0] == doing
     expect tab.texts(css(".bar strong")) == ["25", "20"]
       and tab.texts(css(".chance")) == ["56%", "44%"]
@@ -43,7 +44,7 @@ test "two people who praise at once are both counted, each in a color of their o
     people = [home.ann, home.bo]
     _ = tasks.map_index(2, i => care_for(people[i], home.id, :praise))
     tab = home.gus.open_tab("/pets/{home.id}")
-    expect tab.texts(css(".bar strong")) == ["40"]
+    expect tab.texts(css(".bar strong")) == ["100"]
     expect tab.count(css(".bar .series-1")) == 1 and tab.count(css(".bar .series-2")) == 1
   })
 }
@@ -54,9 +55,44 @@ test "the keyboard can bring up each person's share of a habit" with test_tabs {
     care_for(home.bo, home.id, :praise)
     tab = home.gus.open_tab("/pets/{home.id}")
     tab.focus("Only mischief")
-    tab.press("tab")
+    for key in ["tab", "arrowright", "tab", "tab"] { tab.press(key) }  // by way of the afternoon
     wait(1s)
     expect tab.texts(css("[role=tooltip]")) == ["Strength 30: 20 from instinct, 10 from bo"]
+  })
+}
+
+test "the chart follows the pet's day until someone chooses a part, and only for them"
+    with test_tabs {
+  play(() => {
+    home = household([napping])
+    care_for(home.bo, home.id, :praise)
+    (tab, other) = (home.gus.open_tab("/pets/{home.id}"), home.bo.open_tab("/pets/{home.id}"))
+    (chosen, bar) = (css("[role=tab][aria-selected=true]"), css(".bar"))
+    tab.click("Night")
+    expect tab.attribute(bar, "aria-label") == "Strength 30: 20 from instinct, 10 from bo"
+    expect other.texts(chosen) == ["Morning"]
+    expect other.attribute(bar, "aria-label") == "Strength 60: 20 from instinct, 40 from bo"
+    move_clock(3h)
+    _ = look(home.ann, home.id)
+    wait(1m)
+    expect tab.texts(chosen) == ["Night"] and other.texts(chosen) == ["Afternoon"]
+  })
+}
+
+test "whose praise counts most depends on the part of the day, and each share fades" {
+  play(() => {
+    home = household([napping])
+    for (gap, person) in [(10m, home.ann), (1h, home.ann), (2h, home.bo)] {
+      wait(gap)
+      care_for(person, home.id, :praise)
+    }
+
+    wait(21h)
+    lines = whole_diary(home.gus, home.id)
+    expect lines[4].clock.hour == 13 and lines[4].encouraged_by == ["bo", "ann"]
+    expect lines[8].clock.hour == 17 and lines[8].encouraged_by == ["ann", "bo"]
+    expect home.gus.send(Server.activities.habits(home.id))[0].strength
+      == ByPart { morning: 101, afternoon: 74, evening: 47, night: 47 }
   })
 }
 
@@ -117,9 +153,9 @@ test "a habit that outgrows the chart's scale just fills its width" with test_ta
     }
 
     tab = home.gus.open_tab("/pets/{home.id}")
-    expect tab.texts(css(".bar strong")) == ["80"]
-    expect (tab.attribute(css(".bar .instinct"), "style") else "").contains(" 25%")
-    expect (tab.attribute(css(".bar .series-1"), "style") else "").contains(" 75%")
+    expect tab.texts(css(".bar strong")) == ["200"]  // Two were in the morning, and four since.
+    expect (tab.attribute(css(".bar .instinct"), "style") else "").contains(" 10%")
+    expect (tab.attribute(css(".bar .series-1"), "style") else "").contains(" 90%")
   })
 }
 

@@ -116,7 +116,7 @@ test "praise that couldn't be sent doesn't go to what the pet does next" with te
     turn_to_chewing(home)
     tab.click("Praise")
     expect tab.is_visible("Too late! Biscuit has moved on to chewing slippers.")
-    expect home.ann.send(Server.activities.habits(home.id))[0].strength == 20
+    expect home.ann.send(Server.activities.habits(home.id))[0].strength.night == 20
   })
 }
 
@@ -155,7 +155,7 @@ test "a note stays with its activity through any setback, until its writer is to
     expect tab.is_visible("Too late! Biscuit has moved on to chewing slippers.")
     wait(1s)
     tab.click(button)
-    expect home.ann.send(Server.activities.habits(home.id))[0].strength == strength
+    expect home.ann.send(Server.activities.habits(home.id))[0].strength.night == strength
   })
 }
 
@@ -204,7 +204,7 @@ test "praise that's sent from two devices at once counts once" {
     replies = race(2, gap_ms, _ => ann.post_call(Server.care.give(id, :praise, 0, "")))
     expect replies.count(reply => reply.status() == 200) == 1
     expect replies.count(reply => reply.contains("had your say")) == 1
-    expect ann.send(Server.activities.habits(id))[0].strength == 30
+    expect ann.send(Server.activities.habits(id))[0].strength.night == 30
   })
 }
 

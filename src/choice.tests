@@ -6,7 +6,8 @@ pub fn one_of_each() -> List<Habit> {
 }
 
 fn tickets_held(habits: [Habit], hunger: Hunger, tickets: Size) -> List<Int> {
-  winners = List.filled_by(tickets, ticket => winner(habits, hunger, ticket).id)
+  mood = Mood { hunger, part: :morning }
+  winners = List.filled_by(tickets, ticket => winner(habits, mood, ticket).id)
   habits.map(habit => Int(winners.count(id => id == habit.id)))
 }
 
@@ -17,13 +18,16 @@ test "hunger turns a pet from rest and play to mischief and scrounging" {
   expect tickets_held(one_of_each(), each(80, 100), 340) == [40, 40, 100, 160]
 }
 
-fn hours_of_mischief(habits: [Habit]) -> Int {
-  List.filled_by(1_000, hour => pick(habits, 0, 7, hour).id).count(id => id == 2)
+fn hours_of_mischief(habits: [Habit], part: Part) -> Int {
+  List
+    .filled_by(1_000, hour => pick(habits, Mood { hunger: 0, part }, 7, hour).id)
+    .count(id => id == 2)
 }
 
 test "a praised activity is picked more often" {
   var habits = one_of_each()
-  expect 120 < hours_of_mischief(habits) < 190  // It has 40 tickets in 260.
-  for _ in 0..9 { habits[2] = habits[2].praised("bo") }
-  expect 450 < hours_of_mischief(habits) < 550  // It has 220 in 440.
+  expect 120 < hours_of_mischief(habits, :evening) < 190  // It has 40 tickets in 260.
+  for _ in 0..9 { habits[2] = habits[2].praised("bo", :morning) }
+  expect 450 < hours_of_mischief(habits, :evening) < 550  // It has 220 in 440.
+  expect 735 < hours_of_mischief(habits, :morning) < 815  // It has 760 in 980.
 }

@@ -4,7 +4,7 @@ import zone { Zone }
 import ../share/activity { Activity }
 import ../share/day { Part }
 import ../share/hunger { appetite, Hunger }
-import ./choice
+import ./choice { Mood }
 import ./habit { Habit }
 import ./hours { part_of, zone_named }
 import ./life_rules { has_different_ids, has_no_repeats, is_newborn, is_untaught }
@@ -23,14 +23,14 @@ pub data Entry {
 }
 
 // The entry is for this habit, and names just those whose praise of it still counts.
-pub spec fn Entry.describes(self, habit: Habit) -> Bool {
+pub spec fn Entry.describes(self, habit: Habit, part: Part) -> Bool {
   opaque
 
   @habit_id == habit.id
     and @activity == habit.activity
-    and @encouraged_by == habit.encouragers()
+    and @encouraged_by == habit.encouragers(part)
     and every person: Text {
-      @encouraged_by.has(person) == (habit.praise_from(person) > 0)
+      @encouraged_by.has(person) == (habit.praise_from(person, part) > 0)
     }
 }
 
@@ -53,18 +53,22 @@ pub data Life {
 } where first_hour <= hour
 
 pub fn Life.new(seed: Int, zone: Str, hour: Int, habits: Habits) -> Life {
-  claim any habit in result.habits { result.doing.describes(habit) }
+  claim any habit in result.habits { result.doing.describes(habit, result.part) }
   claim if habits.all(is_untaught) { is_newborn(result, hour) }
   claim if habits.all(is_untaught) and has_different_ids(habits) { has_no_repeats(result) }
 
   hunger: Hunger = hunger_at_adoption
   part = part_of(zone_named(zone), hour)
-  doing = entry_for(choice.pick(habits, hunger, seed, hour), hunger, none)
+  mood = Mood { hunger, part }
+  doing = entry_for(choice.pick(habits, mood, seed, hour), mood, none)
   next_habit_id = (habits.map(habit => habit.id).max() else 0) + 1
   Life { seed, zone, first_hour: hour, hour, part, doing, hunger, habits, next_habit_id }
 }
 
 pub fn Life.home(self) -> Zone { zone_named(@zone) }
+
+// How it would feel in this part of the day, as hungry as it is now.
+pub fn Life.mood(self, part: Part) -> Mood { Mood { hunger: @hunger, part } }
 
 pub fn Life.has_lived(self, hour: Int) -> Bool { @first_hour <= hour <= @hour }
 
@@ -78,10 +82,10 @@ pub spec fn Life.has_same_routine(self, other: Life) -> Bool {
     }
 }
 
-fn entry_for(habit: Habit, hunger: Hunger, treat_from: Text?) -> Entry {
-  claim result.describes(habit)
+fn entry_for(habit: Habit, mood: Mood, treat_from: Text?) -> Entry {
+  claim result.describes(habit, mood.part)
 
-  encouraged_by = habit.encouragers()
+  (hunger, encouraged_by) = (mood.hunger, habit.encouragers(mood.part))
   Entry { habit_id: habit.id, activity: habit.activity, hunger, encouraged_by, treat_from }
 }
 
@@ -89,16 +93,12 @@ fn entry_for(habit: Habit, hunger: Hunger, treat_from: Text?) -> Entry {
 pub fn Life.an_hour_later(take self, home: Zone) -> Life {
   claim result.hour == @hour + 1 and result.first_hour == @first_hour and result.seed == @seed
   claim result.part == part_of(home, result.hour)
-  claim any habit in result.habits { result.doing.describes(habit) }
+  claim any habit in result.habits { result.doing.describes(habit, result.part) }
 
   // Time leaves its routine alone, and never adds to anyone's praise.
   claim result.has_same_routine(self)
   claim if has_no_repeats(self) { has_no_repeats(result) }
-  claim every i, habit in @habits {
-    every person: Text {
-      result.habits[i].praise_from(person) <= habit.praise_from(person)
-    }
-  }
+  claim every i, habit in @habits { result.habits[i].has_no_more_praise(habit) }
 
   // It gets hungrier, and then eats the oldest treat unless it's full.
   spec hungrier = min(100, old @hunger + 3)
@@ -117,8 +117,8 @@ pub fn Life.an_hour_later(take self, home: Zone) -> Life {
   is_new_day = (next.hour - next.first_hour) % 24 == 0
   if is_new_day { next.habits = next.habits.map(habit => habit.a_day_later()) }
   treat_from = next.raid_jar()
-  picked = choice.pick(next.habits, next.hunger, next.seed, next.hour)
-  next.doing = entry_for(picked, next.hunger, treat_from)
+  mood = next.mood(next.part)
+  next.doing = entry_for(choice.pick(next.habits, mood, next.seed, next.hour), mood, treat_from)
   next
 }
 

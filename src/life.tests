@@ -31,15 +31,15 @@ test "treats are eaten in order, one an hour, and never by a full pet" {
 
 test "habits fade once in every 24 hours of the pet's life" {
   var life = newborn()
-  life.habits[0] = life.habits[0].praised("bo")
+  life.habits[0] = life.habits[0].praised("bo", :morning)
   (hour, strength) = each((1_023, 30), (1_024, 29), (1_047, 29), (1_048, 28))
   _ = life.live_through(hour)
-  expect life.habits[0].strength() == strength
+  expect life.habits[0].strength(:night) == strength
 }
 
 test "an entry names those who praised its own activity, and no other" {
   var life = newborn()
-  life.habits[2] = life.habits[2].praised("bo")
+  life.habits[2] = life.habits[2].praised("bo", :morning)
   entries = life.live_through(1_100)
   expect entries.any(entry => entry.habit_id == 2)
   for entry in entries {

@@ -45,7 +45,8 @@ fn shapes_present_habit(alone: Life, life: Life, person_id: Str, act: Act) -> Bo
   at = alone.habits.find_where(habit => habit.id == alone.doing.habit_id) else return false
   was = alone.habits[at]
   life.habits.size == alone.habits.size
-    and life.habits[at] == (if act is :praise { was.praised(person_id) } else { was.scolded() })
+    and life.habits[at]
+      == (if act is :praise { was.praised(person_id, alone.part) } else { was.scolded() })
     and every i, habit in alone.habits { i == at or life.habits[i] == habit }
 }
 

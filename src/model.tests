@@ -2,6 +2,7 @@
 // no code with it. Only the server knows the dice, so the model is told each hour's activity.
 import server/scenarios { kill, move_clock, start }
 import ../share/act { Act }
+import ../share/day { Part }
 import ./activities
 import ./care
 import ./diary { is_hourly, Line, whole_diary }
@@ -13,12 +14,26 @@ type Gap = Int where 1 <= it <= 26
 type Step = care(Person, Act) | pass(Gap) | set_back(Gap) | restart
 type Steps = List<Step> where it.size <= 24
 
-data PlainHabit { instinct: Int = 20, points: List<Int> = [0, 0, 0] }  // by Person
+// `shares` has four for each Person in turn, from morning to night.
+data PlainHabit { instinct: Int = 20, shares: List<Int> = List.filled(12, 0) }
+
+// How much each Person's praise counts in this part of the day.
+fn PlainHabit.points(self, part: Int) -> List<Int> {
+  List.filled_by(
+    3,
+    person => @shares[person * 4..person * 4 + 4].sum() + 3 * @shares[person * 4 + part],
+  )
+}
+
+fn part_at(clock: Int) -> Int {
+  if clock < 7 or clock >= 22 { 3 } else if clock < 12 { 0 } else if clock < 17 { 1 } else { 2 }
+}
 
 data PlainHour { hunger: Int, points: List<Int>, treat_from: Text?, remarks: List<Text> = [] }
 
 data PlainPet {
   doing: Int,
+  part: Int = 0,
   hunger: Int = 30,
   habits: List<PlainHabit> = [PlainHabit {}, PlainHabit {}],
   jar: List<Person> = [],
@@ -30,11 +45,12 @@ fn PlainPet.begin_hour(edit self, doing: Int) {
   if @hours.size % 24 == 0 {
     for edit habit in @habits {
       habit.instinct = min(20, habit.instinct + 1)
-      habit.points = habit.points.map(points => points * 9 / 10)
+      habit.shares = habit.shares.map(points => points * 9 / 10)
     }
   }
 
   @doing = doing
+  @part = part_at((9 + @hours.size) % 24)
   @judges.clear()
   @hunger = min(100, @hunger + 3)
   var treat_from: Text? = none
@@ -43,7 +59,7 @@ fn PlainPet.begin_hour(edit self, doing: Int) {
     @hunger -= 10
   }
 
-  @hours.push(PlainHour { hunger: @hunger, points: @habits[doing].points, treat_from })
+  @hours.push(PlainHour { hunger: @hunger, points: @habits[doing].points(@part), treat_from })
 }
 
 // Returns false if the act is refused.
@@ -52,11 +68,11 @@ fn PlainPet.receive(edit self, person: Person, act: Act) -> Bool {
   match act {
     :meal if @hunger >= 20 => @hunger = 0
     :treat if @jar.count(giver => giver == person) < 3 => @jar.push(person)
-    :praise if not @judges.has(person) => @habits[@doing].points[Int(person)] += 10
+    :praise if not @judges.has(person) => @habits[@doing].shares[Int(person) * 4 + @part] += 10
     :scolding if not @judges.has(person) => {
       edit habit = @habits[@doing]
       habit.instinct = max(1, habit.instinct * 3 / 4)
-      habit.points = habit.points.map(points => points * 3 / 4)
+      habit.shares = habit.shares.map(points => points * 3 / 4)
     }
     else => return false
   }
@@ -115,10 +131,12 @@ fn compare(steps: [Step]) {
   expect lines.size == model.hours.size and is_hourly(lines)
   for i, line in lines { expect_agreement(line, model.hours[i]) }
   for i, bar in home.ann.send(Server.activities.habits(home.id)) {
-    PlainHabit { instinct, points } = model.habits[i]
-    expect bar.instinct == instinct and bar.strength == instinct + points.sum()
-    expect bar.praise.map(share => share.name).sorted() == praisers(points)
-    expect bar.praise.all(share => share.points == points_for(share.name, points))
+    for part in Part.all {
+      (instinct, points) = (model.habits[i].instinct, model.habits[i].points(Int(part)))
+      expect bar.instinct == instinct and bar.strength.at(part) == instinct + points.sum()
+      expect bar.praise.map(share => share.name).sorted() == praisers(points)
+      expect bar.praise.all(share => share.points.at(part) == points_for(share.name, points))
+    }
   }
 }
 

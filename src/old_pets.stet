@@ -1,10 +1,12 @@
 // A pet as it was saved before it had a daily routine, and what it becomes when it's read.
 import tzdata
 import server/store
+import ../share/activity { Activity }
 import ../share/hunger { Hunger }
 import ../share/profile { Profile }
+import ./habit { Credit, Habit, Instinct }
 import ./hours { part_of, zone_named }
-import ./life { Entry, Habits, Life }
+import ./life { Entry, Life }
 import ./state { Pet }
 
 // No release saved an unknown zone, or an hour that a clock can't show.
@@ -19,11 +21,23 @@ pub data LifeV1 {
   hour: Int,
   doing: Entry,
   hunger: Hunger,
-  habits: Habits,
+  habits: HabitsV1,
   next_habit_id: Int,
   jar: List<Text> = [],
   judged_by: List<Text> = [],
 } where first_hour <= hour
+
+pub type HabitsV1 = List<HabitV1> where not it.is_empty()
+
+pub data HabitV1 {
+  id: Int,
+  activity: Activity,
+  instinct: Instinct = 20,
+  credits: List<CreditV1> = [],
+}
+
+pub data CreditV1 { person_id: Text, points: PointsV1 }
+pub type PointsV1 = Int where it >= 1
 
 pub fn PetV1.upgraded(take self) -> Pet {
   LifeV1 { seed, first_hour, hour, doing, hunger, habits, next_habit_id, jar, judged_by } = @life
@@ -38,10 +52,15 @@ pub fn PetV1.upgraded(take self) -> Pet {
       part,
       doing,
       hunger,
-      habits,
+      habits: habits.map(habit => habit.upgraded()),
       next_habit_id,
       jar,
       judged_by,
     },
   }
+}
+
+fn HabitV1.upgraded(self) -> Habit {
+  credits = @credits.map(credit => Credit { person_id: credit.person_id, untimed: credit.points })
+  Habit { id: @id, activity: @activity, instinct: @instinct, credits }
 }

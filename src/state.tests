@@ -271,7 +271,7 @@ test "only the organizer names a pet, lists what it can do or deletes it" {
 // Praises the habit that's `offset` places after the one that the pet is acting on.
 fn praise(edit pet: Pet, offset: Int, credited: Str = "bo") {
   at = (pet.life.doing.habit_id + offset) % 4
-  pet.life.habits[at] = pet.life.habits[at].praised(credited)
+  pet.life.habits[at] = pet.life.habits[at].praised(credited, pet.life.part)
   pet.life.judged_by = ["bo"]
 }
 
@@ -321,6 +321,7 @@ type Meddling =
   | meal
   | treat
   | praise_for_ann
+  | praise_for_morning
   | double_praise
   | uncounted_praise
   | treat_for_ann
@@ -338,6 +339,11 @@ fn meddle(edit pet: Pet, meddling: Meddling) {
     :meal => feed(edit pet)
     :treat => pet.life.jar.push("bo")
     :praise_for_ann => praise(edit pet, 0, credited: "ann")
+    :praise_for_morning => {
+      at = pet.life.doing.habit_id
+      pet.life.habits[at] = pet.life.habits[at].praised("bo", :morning)  // It's 18:00.
+      pet.life.judged_by = ["bo"]
+    }
     :double_praise => for _ in 0..2 { praise(edit pet, 0) }
     :uncounted_praise => {
       praise(edit pet, 0)
@@ -389,7 +395,7 @@ test "no two habits share an id, and no habit credits a person twice" {
   // Another rule would stop this first, so it asks this one directly.
   var db = sample()
   tamper(edit db, pet => {
-    pet.life.habits[0].credits = List.filled(2, Credit { person_id: "bo", points: 10 })
+    pet.life.habits[0].credits = List.filled(2, Credit { person_id: "bo", untimed: 10 })
   })
 
   expect not pet_rules.habits_are_told_apart(sample(), db)
@@ -432,7 +438,7 @@ test "a new pet has no past, and its diary begins with what it's doing" {
   for odd in [
     Life { ..life, doing: digging },
     Life { ..life, doing: Entry { ..life.doing, encouraged_by: ["bo"] } },
-    Life { ..life, habits: habits.map(habit => habit.praised("bo")) },
+    Life { ..life, habits: habits.map(habit => habit.praised("bo", :morning)) },
     Life { ..life, jar: ["gus"] },
     Life { ..life, part: :night },
     Life(7, "UTC", 1_001, habits),

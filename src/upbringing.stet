@@ -1,5 +1,6 @@
 // What each act does to a pet, and when it's refused.
 import ../share/act { Act }
+import ../share/day { Part }
 import ../share/hunger { appetite }
 import ./life { Life }
 import ./life_rules { follows_from_act, is_fair_edit }
@@ -30,20 +31,25 @@ pub fn apply(edit life: Life, person_id: Str, act: Act) {
   claim if fails { identical(life, old life) }
   claim life.hour == old life.hour and life.doing == old life.doing
 
-  // Praise strengthens what the pet is doing, and is credited to the person who gave it.
+  // Praise strengthens what the pet is doing, and is credited to the person who gave it, for the
+  // part of the day in which the hour began.
   claim if succeeds and act is :praise {
     any i, habit in old life.habits {
       habit.id == life.doing.habit_id
-        and life.habits[i].exact_strength() == habit.exact_strength() + 10
-        and life.habits[i].praise_from(person_id) == habit.praise_from(person_id) + 10
+        and life.habits[i].share_of(person_id, life.part)
+          == habit.share_of(person_id, life.part) + 10
+        and every part: Part {
+          life.habits[i].exact_strength(part)
+            == habit.exact_strength(part) + (if part == life.part { 40 } else { 10 })
+        }
     }
   }
 
-  // Nobody is credited with praise that they didn't give.
+  // Nobody is credited with praise that they didn't give, or for another part of the day.
   claim every i, habit in old life.habits {
-    every person: Text {
-      if person != person_id or act is not :praise {
-        life.habits[i].praise_from(person) <= habit.praise_from(person)
+    every person: Text, given: Part? {
+      if person != person_id or given != life.part or act is not :praise {
+        life.habits[i].share_of(person, given) <= habit.share_of(person, given)
       }
     }
   }
@@ -56,7 +62,11 @@ pub fn apply(edit life: Life, person_id: Str, act: Act) {
 
   // A scolding never encourages anything.
   claim if act is :scolding {
-    every i, habit in old life.habits { life.habits[i].exact_strength() <= habit.exact_strength() }
+    every i, habit in old life.habits {
+      every part: Part {
+        life.habits[i].exact_strength(part) <= habit.exact_strength(part)
+      }
+    }
   }
 
   // All that a treat does is wait in the jar, in its giver's name.
@@ -77,7 +87,12 @@ pub fn apply(edit life: Life, person_id: Str, act: Act) {
     :praise | :scolding => {
       at = present_habit(life) else panic("that would be an obstacle")
       habit = life.habits[at]
-      life.habits[at] = if act is :praise { habit.praised(person_id) } else { habit.scolded() }
+      life.habits[at] = if act is :praise {
+        habit.praised(person_id, life.part)
+      } else {
+        habit.scolded()
+      }
+
       life.judged_by.push(person_id)
     }
   }

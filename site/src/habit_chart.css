@@ -17,3 +17,6 @@ ol { display: grid; gap: 0.75rem; margin: 0; padding: 0; list-style: none }
 .series-6 { background: var(--chart-6) }
 .series-7 { background: var(--chart-7) }
 .series-8 { background: var(--chart-8) }
+
+/* The four parts share the card's width, each with its icon above its name. */
+.habits :global([role=tab]) { flex: 1; flex-direction: column; gap: 0.125rem; height: auto; padding: 0.375rem 0 }

@@ -1,14 +1,23 @@
-// A bar for each habit, split into the pet's own instinct and what each person's praise has added.
+// A bar for each habit, split into the pet's own instinct and what each person's praise has added,
+// as those count in one part of the day.
+import widgets/tabs
+import ../../share/day { Part }
 import ../../src/activities { HabitBar }
 import ./kinds { KindIcon }
+import ./parts { PartIcon }
 
 // Young habits are drawn short, so that there's room to see them grow.
 const least_scale = 60
 
 data Teacher { key id: Text, name: Text }
 
-pub view HabitChart(bars: List<HabitBar>) {
-  live scale = max(least_scale, bars.map(bar => bar.strength).max() else 0)
+pub view HabitChart(bars: List<HabitBar>, present: Part) {
+  var chosen: Part? = none  // Until the reader chooses, it follows the pet's day.
+  live part = @chosen else present
+
+  // All four parts have one scale, so that they can be compared.
+  live strengths = bars.flat_map(bar => Part.all.map(it => bar.strength.at(it)))
+  live scale = max(least_scale, @strengths.max() else 0)
   live teachers = teachers_in(bars)
 
   <div class="card stack habits">
@@ -16,11 +25,22 @@ pub view HabitChart(bars: List<HabitBar>) {
       <h2>"Habits"</h2>
       <small class="muted end">"Chance at its present hunger"</small>
     </div>
-    <ol>
-      for bar in bars.sorted_by(bar => -bar.strength) {
-        <Bar bar={bar} scale={@scale} teachers={@teachers}/>
-      }
-    </ol>
+    <tabs.Tabs
+      id="parts"
+      aria-label="Part of the day"
+      items={Part.all}
+      selected={@part}
+      on.select={@chosen = value}
+    >
+      view label(it) { <PartIcon part={it}/> {it.label} }
+    </tabs.Tabs>
+    <tabs.Panel id="parts">
+      <ol>
+        for bar in bars.sorted_by(bar => -bar.strength.at(@part)) {
+          <Bar bar={bar} part={@part} scale={@scale} teachers={@teachers}/>
+        }
+      </ol>
+    </tabs.Panel>
     <ul class="row legend" aria-label="Key">
       <li><span class="swatch instinct"></span>"Instinct"</li>
       for teacher in @teachers {
@@ -31,19 +51,25 @@ pub view HabitChart(bars: List<HabitBar>) {
       }
     </ul>
     <small class="muted">
-      "Praise adds 10 to a habit, and a scolding takes away a quarter. A tenth of the praise is forgotten each day."
+      "Praise adds 10 to a habit, which counts four times over in the part of the day when it was given. A scolding takes away a quarter, and a tenth of the praise is forgotten each day."
     </small>
   </div>
 }
 
-view Bar(bar: HabitBar, scale: Int, teachers: List<Teacher>) {
+view Bar(bar: HabitBar, part: Part, scale: Int, teachers: List<Teacher>) {
   <li class="kind-{bar.activity.kind.name}">
     <div class="label">
       <KindIcon kind={bar.activity.kind}/>
       <span class="name">{bar.activity.title()}</span>
-      <small class="muted chance">{chance_text(bar.percent_chance)}</small>
+      <small class="muted chance">{chance_text(bar.percent_chance.at(part))}</small>
     </div>
-    <div class="bar" role="img" tabindex="0" aria-label={describe(bar)} data-tip={describe(bar)}>
+    <div
+      class="bar"
+      role="img"
+      tabindex="0"
+      aria-label={describe(bar, part)}
+      data-tip={describe(bar, part)}
+    >
       <span
         class="part instinct"
         style.width="{width(bar.instinct, scale)}%"
@@ -52,11 +78,11 @@ view Bar(bar: HabitBar, scale: Int, teachers: List<Teacher>) {
       for share in bar.praise {
         <span
           class="part series-{series(teachers, share.person_id)}"
-          style.width="{width(share.points, scale)}%"
-          data-tip="{share.name}'s praise: {share.points}"
+          style.width="{width(share.points.at(part), scale)}%"
+          data-tip="{share.name}'s praise: {share.points.at(part)}"
         ></span>
       }
-      <strong>{bar.strength}</strong>
+      <strong>{bar.strength.at(part)}</strong>
     </div>
   </li>
 }
@@ -68,9 +94,10 @@ fn chance_text(percent: Int) -> Text {
   if percent == 0 { "<1%" } else { "{percent}%" }
 }
 
-fn describe(bar: HabitBar) -> Text {
-  from_people = bar.praise.map(share => Text(", {share.points} from {share.name}")).join("")
-  "Strength {bar.strength}: {bar.instinct} from instinct{from_people}"
+fn describe(bar: HabitBar, part: Part) -> Text {
+  from_people =
+    bar.praise.map(share => Text(", {share.points.at(part)} from {share.name}")).join("")
+  "Strength {bar.strength.at(part)}: {bar.instinct} from instinct{from_people}"
 }
 
 // They're in the order of their ids, so that colors don't swap when one habit overtakes another.

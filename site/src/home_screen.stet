@@ -35,7 +35,7 @@ view HomeScreen(pet_id: Text, edit day: time.Date? = none) at "/pets/{pet_id}" i
   <div class="spread">
     <DiaryCard page={@page} zone={@pet.zone} on.turn={turn_to(value)}/>
     <div class="stack">
-      <HabitChart bars={@bars}/>
+      <HabitChart bars={@bars} present={@pet.part}/>
       <WeekCard
         days={@week}
         open_day={@page.day}
