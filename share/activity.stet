@@ -1,5 +1,6 @@
 // The things that an organizer lists for a pet to do.
 import unicode
+import ./day { all_day, Ticks }
 
 // An activity's kind decides how hunger sways it, and how it's drawn.
 pub table Kind | label: Str {
@@ -26,5 +27,8 @@ pub fn Activity.title(self) -> Text {
 }
 
 expect Activity { name: "éclair tasting in Paris" }.title() == "Éclair tasting in Paris"
+
+// An activity as the organizer lists it.
+pub data Listing { activity: Activity, ticks: Ticks = all_day }
 
 pub const max_activities = 24

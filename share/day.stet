@@ -1,9 +1,9 @@
 // The four parts of a pet's day.
-pub table Part | label: Str {
-  morning      | "Morning"
-  afternoon    | "Afternoon"
-  evening      | "Evening"
-  night        | "Night"
+pub table Part | label: Str | during: Str {
+  morning      | "Morning" | "in the morning"
+  afternoon    | "Afternoon" | "in the afternoon"
+  evening      | "Evening" | "in the evening"
+  night        | "Night" | "at night"
 }
 
 // The part that's under way when a clock shows this hour.
@@ -34,3 +34,8 @@ pub fn ByPart.at(self, part: Part) -> edit T {
     :night => @night
   }
 }
+
+// Whether an activity is allowed in each part of the day.
+pub type Ticks = ByPart<Bool>
+
+pub const all_day: Ticks = ByPart { morning: true, afternoon: true, evening: true, night: true }

@@ -1,13 +1,13 @@
-// The list of things that a pet can do, and the habits that it has formed for them.
+// The list of things that a pet can do and when, and the habits that it has formed for them.
 import calls
 import unicode
 import server/backend { Tx, User }
-import ../share/activity { Activity, max_activities }
-import ../share/day { by_part, ByPart, Part }
+import ../share/activity { Activity, Listing, max_activities }
+import ../share/day { by_part, ByPart, Part, Ticks }
 import ./access
 import ./choice { weight }
 import ./habit { Habit }
-import ./life { Habits, Life }
+import ./life { Habits, has_no_gaps, Life }
 import ./life_rules { has_different_ids, is_fair_edit, is_routine_edit, is_untaught }
 import ./state { State }
 import ./visits { present_pet }
@@ -19,6 +19,7 @@ pub data PraiseShare { key person_id: Text, name: Text, points: ByPart<Int> }
 pub data HabitBar {
   key id: Int,
   activity: Activity,
+  ticks: Ticks,
   strength: ByPart<Int>,
   instinct: Int,
   praise: List<PraiseShare>,
@@ -31,6 +32,7 @@ export query habits(user: User, db: State, pet_id: Text) -> List<HabitBar> {
   life.habits.map(habit => HabitBar {
     id: habit.id,
     activity: habit.activity,
+    ticks: habit.ticks,
     strength: by_part(part => habit.strength(part)),
     instinct: habit.instinct,
     praise: habit.credits.map(credit => PraiseShare {
@@ -44,19 +46,55 @@ export query habits(user: User, db: State, pet_id: Text) -> List<HabitBar> {
 
 fn percent(share: Int, total: Int) -> Int { (share * 100 + total / 2) / total }
 
-export mutation add(user: User, edit db: State, edit tx: Tx, pet_id: Text, activity: Activity) {
+export mutation add(
+  user: User,
+  edit db: State,
+  edit tx: Tx,
+  pet_id: Text,
+  activity: Activity,
+  ticks: Ticks,
+) {
   var pet = present_pet(edit db, access.visitor(db, user, pet_id, :organize), tx.now)
-  learn(edit pet.life, activity)
+  learn(edit pet.life, Listing { activity, ticks })
   db.save_pet(pet_id, pet)
 }
 
-fn learn(edit life: Life, activity: Activity) {
+fn learn(edit life: Life, listing: Listing) {
   claim if succeeds {
     is_routine_edit(old life, life) and is_fair_edit(old life, life)
   }
 
-  life.habits.push(new_habit(life.habits, life.next_habit_id, activity))
+  var habits: List<Habit> = copy life.habits
+  habits.push(new_habit(habits, life.next_habit_id, listing))
+  life.habits = without_gaps(habits)
   life.next_habit_id += 1
+}
+
+// This changes just one tick, so that a screen that's out of date can't undo another.
+export mutation set_tick(
+  user: User,
+  edit db: State,
+  edit tx: Tx,
+  pet_id: Text,
+  id: Int,
+  part: Part,
+  is_allowed: Bool,
+) {
+  var pet = present_pet(edit db, access.visitor(db, user, pet_id, :organize), tx.now)
+  reschedule(edit pet.life, id, part, is_allowed)
+  db.save_pet(pet_id, pet)
+}
+
+fn reschedule(edit life: Life, id: Int, part: Part, is_allowed: Bool) {
+  claim if succeeds {
+    is_routine_edit(old life, life) and is_fair_edit(old life, life)
+  }
+
+  var habits: List<Habit> = copy life.habits
+  at = habits.find_where(habit => habit.id == id)
+    else fail calls.invalid("That's no longer on the list.")
+  habits[at].ticks.at(part) = is_allowed
+  life.habits = without_gaps(habits)
 }
 
 // If the pet is doing it, it finishes the hour.
@@ -71,27 +109,57 @@ fn forget(edit life: Life, id: Int) {
     is_routine_edit(old life, life) and is_fair_edit(old life, life)
   }
 
-  life.habits = Habits.of(life.habits.filter(habit => habit.id != id))
-    else fail calls.invalid("A pet needs at least one thing to do. Add another first.")
+  kept = life.habits.filter(habit => habit.id != id)
+  if kept.is_empty() {
+    fail calls.invalid("A pet needs at least one thing to do. {explain_gaps(kept)}")
+  }
+
+  life.habits = without_gaps(kept)
 }
 
-pub fn first_habits(activities: [Activity]) -> Habits {
+fn without_gaps(habits: [Habit]) -> Habits {
+  claim succeeds == has_no_gaps(habits)
+  claim if succeeds { identical(result[..], habits) }
+
+  Habits.of(habits) else fail calls.invalid(explain_gaps(habits))
+}
+
+// Names each part of the day that has no activity, and each activity that has no part.
+fn explain_gaps(habits: [Habit]) -> Text {
+  idle = Part.all
+    .filter(part => not habits.any(habit => habit.ticks.at(part)))
+    .map(part => Text(part.during))
+  unused = habits
+    .filter(habit => not Part.all.any(part => habit.ticks.at(part)))
+    .map(habit => Text("“{habit.activity.name}”"))
+  var gaps = List<Text>()
+  if not idle.is_empty() { gaps.push("nothing to do {idle.join(" or ")}") }
+  if not unused.is_empty() { gaps.push("no part of the day for {unused.join(" or ")}") }
+  "That would leave {gaps.join(", and ")}."
+}
+
+pub fn first_habits(listings: [Listing]) -> Habits {
   claim if succeeds { result.all(is_untaught) and has_different_ids(result) }
 
   var listed = List<Habit>()
-  for id, activity in activities {
+  for id, listing in listings {
     invariant listed.size == id
       and every i, habit in listed { habit.id == i and is_untaught(habit) }
 
-    listed.push(new_habit(listed, id, activity))
+    listed.push(new_habit(listed, id, listing))
   }
 
-  Habits.of(listed) else fail calls.invalid("List at least one thing that it can do.")
+  if listed.is_empty() {
+    fail calls.invalid("List at least one thing that it can do.")
+  }
+
+  without_gaps(listed)
 }
 
-fn new_habit(others: [Habit], id: Int, activity: Activity) -> Habit {
+fn new_habit(others: [Habit], id: Int, listing: Listing) -> Habit {
   claim if succeeds { result.id == id and is_untaught(result) }
 
+  Listing { activity, ticks } = listing
   name = activity.name.trim()
   if others.any(other => unicode.name_key(other.activity.name) == unicode.name_key(name)) {
     fail calls.invalid("“{name}” is already on the list.")
@@ -101,5 +169,5 @@ fn new_habit(others: [Habit], id: Int, activity: Activity) -> Habit {
     fail calls.invalid("A pet can only remember {max_activities} things to do.")
   }
 
-  Habit { id, activity: Activity { name, kind: activity.kind } }
+  Habit { id, activity: Activity { name, kind: activity.kind }, ticks }
 }

@@ -1,6 +1,7 @@
 import tasks
 import test_tabs { css }
 import server/scenarios { becomes_true, move_clock, wait }
+import ../share/day { all_day }
 import ./diary { whole_diary }
 import ./helpers { care_for, chewing, household, look, napping }
 import ./main { play }
@@ -120,7 +121,7 @@ test "a change to the list leaves alone the hours that nobody had looked at" {
   play(() => {
     home = household([napping])
     wait(2h)
-    home.ann.send(Server.activities.add(home.id, chewing))
+    home.ann.send(Server.activities.add(home.id, chewing, all_day))
     home.ann.send(Server.activities.remove(home.id, 0))
     expect care_for(home.bo, home.id, :praise) fails e
       and e.message == "That's no longer on Biscuit's list, so there's no habit to shape."
@@ -134,8 +135,9 @@ test "only the organizer changes the list" with test_tabs {
   play(() => {
     home = household([napping, chewing])
     for member in [home.bo, home.gus] {
-      expect member.send(Server.activities.add(home.id, Activity { name: "sulking" })) fails e
-        and e.kind is :forbidden
+      expect member.send(
+        Server.activities.add(home.id, Activity { name: "sulking" }, all_day)
+      ) fails e and e.kind is :forbidden
       expect member.send(Server.activities.remove(home.id, 0)) fails e and e.kind is :forbidden
       tab = member.open_tab("/pets/{home.id}/settings")
       expect tab.is_visible("Only the organizer can change these.")
@@ -162,10 +164,10 @@ test "a habit that outgrows the chart's scale just fills its width" with test_ta
 test "a new activity never takes the id of another, even one that has been removed" {
   play(() => {
     home = household([napping])
-    home.ann.send(Server.activities.add(home.id, chewing))
+    home.ann.send(Server.activities.add(home.id, chewing, all_day))
     home.ann.send(Server.activities.remove(home.id, 1))
     for name in ["sulking", "yodeling"] {
-      home.ann.send(Server.activities.add(home.id, Activity { name }))
+      home.ann.send(Server.activities.add(home.id, Activity { name }, all_day))
     }
 
     expect home.ann.send(Server.activities.habits(home.id)).map(bar => bar.id) == [0, 2, 3]

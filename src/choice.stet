@@ -9,13 +9,14 @@ pub data Mood { hunger: Hunger, part: Part }
 
 // An activity's chance of being picked is its share of all the weights.
 pub fn weight(habit: Habit, mood: Mood) -> Int {
+  if not habit.ticks.at(mood.part) { return 0 }
   habit.strength(mood.part) * urge(habit.activity.kind, appetite(mood.hunger))
 }
 
 // The dice for each hour come from the pet's seed and the hour's number. So it makes no difference
 // when an hour is worked out, or who is visiting then.
 pub fn pick(habits: [Habit], mood: Mood, seed: Int, hour: Int) -> Habit {
-  claim habits.has(result)
+  claim habits.has(result) and result.ticks.at(mood.part)
 
   var dice = random.stream(seed, hour)
   winner(habits, mood, dice.below(habits.sum(habit => weight(habit, mood))))
@@ -23,7 +24,8 @@ pub fn pick(habits: [Habit], mood: Mood, seed: Int, hour: Int) -> Habit {
 
 // Each habit holds as many tickets as its weight.
 fn winner(habits: [Habit], mood: Mood, ticket: Int) -> Habit {
-  claim habits.has(result)
+  require ticket >= 0
+  claim habits.has(result) and result.ticks.at(mood.part)
 
   var passed = 0
   for habit in habits {

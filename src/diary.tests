@@ -1,5 +1,6 @@
 import test_tabs { css }
 import server/scenarios { kill, move_clock, start, TestClient, wait }
+import ../share/day { all_day }
 import ./account { joined, signed_in }
 import ./activities
 import ./care
@@ -152,7 +153,7 @@ test "the week has a square for each hour, and opens a day of the diary" with te
     wait(24h * 14)  // It's 5:00 AM on Monday there, and the clocks went forward on Sunday.
     start([])
     again = signed_in("ann")
-    again.send(Server.activities.add(id, chewing))
+    again.send(Server.activities.add(id, chewing, all_day))
     again.send(Server.activities.remove(id, 0))
     wait(2h)
 

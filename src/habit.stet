@@ -1,6 +1,6 @@
 // How strongly a pet is drawn to one activity, and how praise, scolding and time change that.
 import ../share/activity { Activity }
-import ../share/day { by_part, ByPart, Part }
+import ../share/day { all_day, by_part, ByPart, Part, Ticks }
 
 const full_instinct = 20
 const points_for_praise = 10
@@ -40,6 +40,7 @@ spec fn Credit.exact_worth(self, part: Part) -> Int {
 pub data Habit {
   id: Int,
   activity: Activity,
+  ticks: Ticks = all_day,
   instinct: Instinct = full_instinct,
   credits: List<Credit> = [],
 }
@@ -102,7 +103,7 @@ pub fn Habit.praised(self, person_id: Str, part: Part) -> Habit {
     result.exact_strength(then) == @exact_strength(then) + (if then == part { 40 } else { 10 })
   }
 
-  claim result.id == @id and result.activity == @activity and result.instinct == @instinct
+  claim result.id == @id and result.activity == @activity and result.ticks == @ticks and result.instinct == @instinct
   claim if has_one_each(@credits) { has_one_each(result.credits) }
 
   // All of it goes to its giver's share for this part of the day.
@@ -135,7 +136,7 @@ pub fn Habit.scolded(self) -> Habit {
   }
 
   claim result.has_no_more_praise(self)
-  claim result.id == @id and result.activity == @activity
+  claim result.id == @id and result.activity == @activity and result.ticks == @ticks
   claim if has_one_each(@credits) {
     has_one_each(result.credits) and every person: Text, given: Part? {
       result.share_of(person, given) == @share_of(person, given) * 3 / 4
@@ -148,7 +149,7 @@ pub fn Habit.scolded(self) -> Habit {
 // Each day a tenth of each share is forgotten, and a scolded instinct recovers a little.
 pub fn Habit.a_day_later(self) -> Habit {
   claim result.has_no_more_praise(self)
-  claim result.id == @id and result.activity == @activity
+  claim result.id == @id and result.activity == @activity and result.ticks == @ticks
   claim if has_one_each(@credits) {
     has_one_each(result.credits) and every person: Text, given: Part? {
       result.share_of(person, given) == @share_of(person, given) * 9 / 10

@@ -3,7 +3,8 @@ import tasks
 import test_tabs { BrowserTab, open_blank_tab }
 import server/scenarios { TestClient, wait }
 import ../share/act { Act }
-import ../share/activity { Activity }
+import ../share/activity { Activity, Listing }
+import ../share/day { by_part, Part }
 import ../share/profile { Profile }
 import ../share/standing { Standing }
 import ./account { joined, sign_in_by_form }
@@ -14,9 +15,28 @@ import ./visits
 
 pub const napping = Activity { name: "napping", kind: :rest }
 pub const chewing = Activity { name: "chewing slippers", kind: :mischief }
+pub const chasing = Activity { name: "chasing a ball", kind: :play }
 
+pub fn only_in(activity: Activity, parts: [Part]) -> Listing {
+  Listing { activity, ticks: by_part(part => parts.has(part)) }
+}
+
+// Each activity is allowed all day.
 pub fn biscuit(activities: [Activity], zone: Str = "UTC") -> Adoption {
-  Adoption { profile: Profile { name: "Biscuit" }, activities, zone }
+  listings = activities.map(activity => Listing { activity })
+  Adoption { profile: Profile { name: "Biscuit" }, activities: listings, zone }
+}
+
+// Its activities have the ids 0, 1 and 2.
+pub fn biscuit_with_routine(zone: Str = "UTC") -> Adoption {
+  Adoption {
+    ..biscuit([], zone),
+    activities: [
+      only_in(napping, [:afternoon, :evening, :night]),
+      only_in(chasing, [:morning, :afternoon]),
+      only_in(chewing, [:evening, :night]),
+    ],
+  }
 }
 
 pub fn adopt(organizer: TestClient, activities: [Activity], zone: Str = "UTC") -> Text {
@@ -43,9 +63,11 @@ pub fn let_in(organizer: TestClient, pet_id: Str, name: Str, standing: Standing)
 // Ann organizes the pet that has this id. Bo is family, and Gus is a guest.
 pub data Home { id: Text, ann: TestClient, bo: TestClient, gus: TestClient }
 
-pub fn household(activities: [Activity]) -> Home {
+pub fn household(activities: [Activity]) -> Home { household_of(biscuit(activities)) }
+
+pub fn household_of(adoption: Adoption) -> Home {
   ann = joined("ann")
-  id = adopt(ann, activities)
+  id = ann.send(Server.pets.adopt(adoption))
   Home { id, ann, bo: let_in(ann, id, "bo", :family), gus: let_in(ann, id, "gus", :guest) }
 }
 

@@ -22,19 +22,27 @@ pub data Entry {
   treat_from: Text?,
 }
 
-// The entry is for this habit, and names just those whose praise of it still counts.
+// The entry is for this habit, which is allowed in this part of the day, and names just those whose
+// praise of it still counts.
 pub spec fn Entry.describes(self, habit: Habit, part: Part) -> Bool {
   opaque
 
   @habit_id == habit.id
     and @activity == habit.activity
+    and habit.ticks.at(part)
     and @encouraged_by == habit.encouragers(part)
     and every person: Text {
       @encouraged_by.has(person) == (habit.praise_from(person, part) > 0)
     }
 }
 
-pub type Habits = List<Habit> where not it.is_empty()
+// Each part of the day has an activity, and each activity has a part.
+pub type Habits = List<Habit> where has_no_gaps(it)
+
+pub fn has_no_gaps(habits: [Habit]) -> Bool {
+  Part.all.all(part => habits.any(habit => habit.ticks.at(part)))
+    and habits.all(habit => Part.all.any(part => habit.ticks.at(part)))
+}
 
 // Hours are counted from 1970. `hour` is the latest that has been worked out, and `doing`
 // is its entry.
@@ -78,7 +86,7 @@ pub spec fn Life.has_same_routine(self, other: Life) -> Bool {
     and @habits.size == other.habits.size
     and @next_habit_id == other.next_habit_id
     and every i, habit in other.habits {
-      @habits[i].id == habit.id and @habits[i].activity == habit.activity
+      @habits[i].id == habit.id and @habits[i].activity == habit.activity and @habits[i].ticks == habit.ticks
     }
 }
 

@@ -5,7 +5,7 @@ import ./habit { Habit, has_one_each }
 import ./hours { part_of }
 import ./life { Entry, Life }
 
-// Nobody has done anything for it yet, and its first hour is spent on something from its list.
+// Nobody has done anything for it yet, and its first hour is spent on something that's allowed then.
 pub fn is_newborn(life: Life, hour: Int) -> Bool {
   life.first_hour == hour
     and life.hour == hour
@@ -14,7 +14,7 @@ pub fn is_newborn(life: Life, hour: Int) -> Bool {
     and life.judged_by.is_empty()
     and life.habits.all(is_untaught)
     and life.habits.any(
-      habit => life.doing == Entry {
+      habit => habit.ticks.at(life.part) and life.doing == Entry {
         habit_id: habit.id,
         activity: habit.activity,
         hunger: life.hunger,
@@ -25,7 +25,7 @@ pub fn is_newborn(life: Life, hour: Int) -> Bool {
 }
 
 pub fn is_untaught(habit: Habit) -> Bool {
-  habit == Habit { id: habit.id, activity: habit.activity }
+  habit == Habit { id: habit.id, activity: habit.activity, ticks: habit.ticks }
 }
 
 // The act has had its whole effect, in this person's name, and nothing else has changed.
@@ -50,12 +50,18 @@ fn shapes_present_habit(alone: Life, life: Life, person_id: Str, act: Act) -> Bo
     and every i, habit in alone.habits { i == at or life.habits[i] == habit }
 }
 
-// Each habit is as it was, or is the one that the pet is acting on, or is new and has no praise.
+// One of `habits` is this one, apart from its ticks.
+fn was_among(habits: [Habit], habit: Habit) -> Bool {
+  habits.any(was => habit == Habit { ..was, ticks: habit.ticks })
+}
+
+// Each habit is as strong as it was, or is the one that the pet is acting on, or is new and has no
+// praise.
 pub fn spares_other_habits(alone: Life, life: Life) -> Bool {
   claim if identical(life, alone) { result }
 
   life.habits.all(habit => {
-    alone.habits.has(habit)
+    was_among(alone.habits, habit)
       or (habit.id == alone.doing.habit_id and alone.habits.any(was => was.id == habit.id))
       or (habit.id >= alone.next_habit_id and habit.credits.is_empty())
   })
@@ -74,13 +80,13 @@ pub fn has_different_ids(habits: [Habit]) -> Bool {
   }
 }
 
-// It may have moved. Activities may have been removed, or added under ids that have never been
-// used.
+// It may have moved. Activities may have been given other ticks, or removed, or added under ids
+// that have never been used.
 pub fn is_routine_edit(alone: Life, life: Life) -> Bool {
   life == Life { ..alone, zone: life.zone, habits: life.habits, next_habit_id: life.next_habit_id }
     and life.next_habit_id >= alone.next_habit_id
     and life.habits.all(habit => {
-      alone.habits.has(habit) or (is_untaught(habit) and habit.id >= alone.next_habit_id)
+      was_among(alone.habits, habit) or (is_untaught(habit) and habit.id >= alone.next_habit_id)
     })
 }
 

@@ -1,7 +1,7 @@
 import codec
 import sha256
 import server/scenarios { move_clock }
-import ../share/day { by_part, Part }
+import ../share/day { all_day, by_part, Part }
 import ./account { signed_in }
 import ./activities
 import ./diary { is_hourly, Line, whole_diary }
@@ -40,6 +40,7 @@ fn fingerprint(lines: [Line]) -> Text {
 test "an old pet that's only visited lives hour for hour as it would have" {
   play_after(24h * 7, home => {
     bars = home.gus.send(Server.activities.habits(home.id))
+    expect bars.all(bar => bar.ticks == all_day)
     for part in Part.all {
       expect bars.map(bar => bar.strength.at(part)) == [59, 40, 50, 20]
       expect bars.all(bar => bar.percent_chance.at(part) == bar.percent_chance.morning)

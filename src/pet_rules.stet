@@ -1,6 +1,7 @@
 // The rules about a pet and its diary. Each compares the rows before a change with those after.
 import server/private_rows
 import ../share/activity { Activity }
+import ../share/day { Ticks }
 import ./hours { hour_at }
 import ./life { Life, watched_hourly }
 import ./life_rules {
@@ -19,8 +20,8 @@ pub fn only_organizer_defines_pet(before: State, after: State, user_id: Str) -> 
   })
 }
 
-fn listed(life: Life) -> List<(Int, Activity)> {
-  life.habits.map(habit => (habit.id, habit.activity))
+fn listed(life: Life) -> List<(Int, Activity, Ticks)> {
+  life.habits.map(habit => (habit.id, habit.activity, habit.ticks))
 }
 
 // Every new hour is the one that the pet would have had if this change had never come.

@@ -4,7 +4,7 @@ import sha256
 import tzdata
 import server/backend { Now, Tx, User }
 import server/private_rows { Private }
-import ../share/activity { Activity }
+import ../share/activity { Activity, Listing }
 import ../share/day { Part }
 import ../share/hunger { Hunger }
 import ../share/profile { Profile }
@@ -68,7 +68,7 @@ export query overview(user: User, db: State, now: Now, pet_id: Text) -> Overview
   }
 }
 
-pub data Adoption { profile: Profile, activities: List<Activity>, zone: Text }
+pub data Adoption { profile: Profile, activities: List<Listing>, zone: Text }
 
 // Returns the new pet's id. Whoever adopts it is its organizer.
 export mutation adopt(user: User, edit db: State, edit tx: Tx, adoption: Adoption) -> Text {

@@ -5,6 +5,7 @@ import time
 import server/backend { Now, Tx, User }
 import ../share/act { Act, Note }
 import ../share/activity { Activity }
+import ../share/day { Part, Ticks }
 import ../share/profile { Profile }
 import ../share/standing { Standing }
 import ./activities
@@ -28,7 +29,8 @@ pub type Request =
   | list_invitations(now: Now)
   | visit
   | give(act: Act, seen_habit_id: Int, note: Note)
-  | add_activity(activity: Activity)
+  | add_activity(activity: Activity, ticks: Ticks)
+  | set_tick(id: Int, part: Part, is_allowed: Bool)
   | remove_activity(id: Int)
   | update(change: Edit<Profile>)
   | set_zone(zone: Text)
@@ -69,7 +71,8 @@ fn send(user: User, edit db: State, edit tx: Tx, pet_id: Text, request: Request)
     :list_invitations(now) => _ = invitations.list(user, db, now, pet_id)
     :visit => _ = visits.visit(user, edit db, edit tx, pet_id)
     :give(act, seen, note) => care.give(user, edit db, edit tx, pet_id, act, seen, note)
-    :add_activity(activity) => activities.add(user, edit db, edit tx, pet_id, activity)
+    :add_activity(activity, ticks) => activities.add(user, edit db, edit tx, pet_id, activity, ticks)
+    :set_tick(id, part, is_allowed) => activities.set_tick(user, edit db, edit tx, pet_id, id, part, is_allowed)
     :remove_activity(id) => activities.remove(user, edit db, edit tx, pet_id, id)
     :update(change) => _ = pet_settings.update(user, edit db, pet_id, change)
     :set_zone(zone) => pet_settings.set_zone(user, edit db, edit tx, pet_id, zone)

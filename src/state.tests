@@ -1,6 +1,7 @@
 // These tests break each rule in `State.rules` on purpose. The mutations never do, so nothing else
 // would notice if a rule were weakened or removed.
 import ../share/activity { Activity }
+import ../share/day { ByPart }
 import ./habit { Credit, Habit, Instinct }
 import ./hours { start_of }
 import ./life { newborn }
@@ -240,6 +241,8 @@ fn act_out(edit db: State, person_id: Str, act: Act, make_edit: fn(edit Pet)) {
 
 fn feed(edit pet: Pet) { pet.life.hunger = 0 }
 
+fn untick(edit pet: Pet) { pet.life.habits[0].ticks.night = false }
+
 test "a visit never changes how the pet spent its hours" {
   expect broken_by("ann", db => tamper(edit db, _ => {})) == ""
   expect broken_by("ann", db => {
@@ -252,6 +255,7 @@ test "nothing changes an hour that has begun" {
   rule = "nothing changes an hour that has begun"
   expect broken_by("ann", db => act_out(edit db, "ann", :meal, feed)) == ""
   expect broken_by("ann", db => tamper(edit db, 1_001, feed)) == rule
+  expect broken_by("ann", db => tamper(edit db, 1_001, untick)) == rule
   expect broken_by("ann", db => tamper(edit db, 1_001, pet => { pet.life.zone = "Asia/Tokyo" }))
     == rule
   expect broken_by("ann", db => tamper(edit db, pet => { pet.life.part = :night })) == rule
@@ -265,6 +269,7 @@ test "only the organizer names a pet, lists what it can do or deletes it" {
   expect broken_by("bo", db => tamper(edit db, pet => { pet.profile.name = "Rex" })) == rule
   expect broken_by("bo", db => tamper(edit db, pet => { pet.life.zone = "Asia/Tokyo" })) == rule
   expect broken_by("bo", db => tamper(edit db, pet => pet.life.habits.truncate(1))) == rule
+  expect broken_by("bo", db => tamper(edit db, untick)) == rule
   expect broken_by("bo", db => db.pets.remove("p")) == rule
 }
 
@@ -374,6 +379,7 @@ fn add_habit(edit pet: Pet, id: Int, instinct: Instinct = 20) {
 test "an edit to the list needs no act, but can't shape a habit or bring back an id" {
   rule = "whatever is done to a pet is in its diary"
   expect broken_by("ann", db => tamper(edit db, pet => pet.life.habits.truncate(1))) == ""
+  expect broken_by("ann", db => tamper(edit db, untick)) == ""
   expect broken_by("ann", db => tamper(edit db, pet => add_habit(edit pet, 4))) == ""
   expect broken_by("ann", db => tamper(edit db, pet => add_habit(edit pet, -1)))
     == "praise and scolding only shape what the pet is doing"
@@ -427,6 +433,11 @@ fn adopt_another(edit db: State, life: Life, entry: Entry, id: Str = "q") {
   db.household.put((id, "mal"), Member { standing: :organizer, last_visit: life.hour })
 }
 
+// Unticks the evening for what the pet is doing.
+fn not_now(habit: Habit, life: Life) -> Habit {
+  Habit { ..habit, ticks: ByPart { ..habit.ticks, evening: habit.id != life.doing.habit_id } }
+}
+
 test "a new pet has no past, and its diary begins with what it's doing" {
   rule = "a new pet has no past, and its diary begins with what it's doing"
   habits = newborn().habits
@@ -441,6 +452,7 @@ test "a new pet has no past, and its diary begins with what it's doing" {
     Life { ..life, habits: habits.map(habit => habit.praised("bo", :morning)) },
     Life { ..life, jar: ["gus"] },
     Life { ..life, part: :night },
+    Life { ..life, habits: habits.map(habit => not_now(habit, life)) },
     Life(7, "UTC", 1_001, habits),
   ] {
     expect broken_by("mal", db => adopt_another(edit db, odd, odd.doing)) == rule

@@ -1,5 +1,6 @@
 import test_tabs { css, role }
 import server/scenarios { move_clock, wait }
+import ../share/day { all_day }
 import ./account { joined, signed_in }
 import ./activities
 import ./diary { is_hourly, whole_diary }
@@ -88,7 +89,7 @@ test "each person is told what they've missed, even if someone else has visited 
     home = household([napping])
     wait(3h)
     expect home.gus.send(Server.visits.visit(home.id)) == Absence { hours: 3, hours_of_mischief: 0 }
-    home.ann.send(Server.activities.add(home.id, chewing))
+    home.ann.send(Server.activities.add(home.id, chewing, all_day))
     home.ann.send(Server.activities.remove(home.id, 0))
     wait(2h)
     expect home.gus.send(Server.visits.visit(home.id)) == Absence { hours: 2, hours_of_mischief: 2 }

@@ -1,10 +1,14 @@
 // The organizer's list of what a pet can do.
 import widgets/dialog
+import ../../share/activity { Activity }
+import ../../share/day { all_day }
 import ../../src/activities { HabitBar }
 import ./kinds { KindBadge, KindOptions, kinds_hint }
 import ./layout { Field }
 
 pub view ActivitiesCard(pet_id: Text, habits: List<HabitBar>) {
+  fn add(activity: Activity) { await Server.activities.add(pet_id, activity, all_day) }
+
   <div class="card stack">
     <hgroup>
       <h2>"Things it can do"</h2>
@@ -16,7 +20,7 @@ pub view ActivitiesCard(pet_id: Text, habits: List<HabitBar>) {
     <form
       class="inline-form"
       on.submit={
-        await Server.activities.add(pet_id, form)
+        await add(form)
         form.reset()
       }
     >

@@ -3,7 +3,7 @@ import editing { Draft }
 import icons { Icon }
 import locale
 import router
-import ../../share/activity { Activity, max_activities }
+import ../../share/activity { Activity, Listing, max_activities }
 import ../../share/profile { Profile }
 import ../../src/pets { Adoption }
 import ./kinds { KindOptions, kinds_hint }
@@ -26,7 +26,7 @@ view AdoptScreen() at "/adopt" in HomeLayout {
   var draft = Draft<Papers>.blank()
 
   fn adopt(papers: Papers) {
-    activities = papers.lines.map(line => line.activity)
+    activities = papers.lines.map(line => Listing { activity: line.activity })
     zone = locale.zone_name() else "UTC"
     id = await Server.pets.adopt(Adoption { profile: papers.profile, activities, zone })
     router.push("/pets/{id}")

@@ -7,6 +7,8 @@ ol { display: grid; gap: 0.75rem; margin: 0; padding: 0; list-style: none }
 .bar { display: flex; align-items: center; padding-inline-end: 2.75rem }
 .bar strong { margin-inline-start: 0.375rem; font-size: 0.8125rem }
 .part { flex: none; height: 0.875rem; border-radius: 3px; box-shadow: inset -1px 0 var(--card) }
+.not-allowed .name { color: var(--muted-foreground) }
+.not-allowed .part { opacity: 0.4 }
 
 .instinct { background: light-dark(#d6cdc4, #5c544e) }
 .series-1 { background: var(--chart-1) }

@@ -36,7 +36,7 @@ pub view HabitChart(bars: List<HabitBar>, present: Part) {
     </tabs.Tabs>
     <tabs.Panel id="parts">
       <ol>
-        for bar in bars.sorted_by(bar => -bar.strength.at(@part)) {
+        for bar in bars.sorted_by(bar => (not bar.ticks.at(@part), -bar.strength.at(@part))) {
           <Bar bar={bar} part={@part} scale={@scale} teachers={@teachers}/>
         }
       </ol>
@@ -57,11 +57,11 @@ pub view HabitChart(bars: List<HabitBar>, present: Part) {
 }
 
 view Bar(bar: HabitBar, part: Part, scale: Int, teachers: List<Teacher>) {
-  <li class="kind-{bar.activity.kind.name}">
+  <li class="kind-{bar.activity.kind.name}" class.not-allowed={not bar.ticks.at(part)}>
     <div class="label">
       <KindIcon kind={bar.activity.kind}/>
       <span class="name">{bar.activity.title()}</span>
-      <small class="muted chance">{chance_text(bar.percent_chance.at(part))}</small>
+      <small class="muted chance">{chance_text(bar, part)}</small>
     </div>
     <div
       class="bar"
@@ -89,8 +89,10 @@ view Bar(bar: HabitBar, part: Part, scale: Int, teachers: List<Teacher>) {
 
 fn width(points: Int, scale: Int) -> F64 { F64(points) * 100.0 / F64(scale) }
 
-// No activity is ever impossible, so a tiny chance isn't shown as 0.
-fn chance_text(percent: Int) -> Text {
+// An activity that's allowed is never impossible, so a tiny chance isn't shown as 0.
+fn chance_text(bar: HabitBar, part: Part) -> Text {
+  if not bar.ticks.at(part) { return "Not allowed" }
+  percent = bar.percent_chance.at(part)
   if percent == 0 { "<1%" } else { "{percent}%" }
 }
 

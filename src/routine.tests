@@ -1,0 +1,150 @@
+// When a pet can do things. Biscuit naps from noon and through the night, chases a ball until
+// 17:00, and chews slippers from then until 7:00.
+import calls { CallError }
+import test_tabs { BrowserTab, css }
+import server/scenarios { move_clock }
+import ../share/activity { Activity }
+import ../share/day { Part }
+import ./account { joined }
+import ./activities { HabitBar }
+import ./diary { is_hourly, whole_diary }
+import ./helpers {
+  biscuit_with_routine, care_for, chasing, chewing, Home, household_of, look, napping, only_in,
+  race,
+}
+import ./main { play }
+import ./pets { Adoption }
+
+with scenarios
+
+const nap_id = 0
+const ball_id = 1
+const slippers_id = 2
+
+fn set_tick(home: Home, id: Int, part: Part, is_allowed: Bool) fails CallError {
+  home.ann.send(Server.activities.set_tick(home.id, id, part, is_allowed))
+}
+
+fn bars(home: Home) -> List<HabitBar> { home.gus.send(Server.activities.habits(home.id)) }
+
+// Each row of the chart, as its name, strength and chance.
+fn chart(tab: BrowserTab) -> List<Text> {
+  (strengths, chances) = (tab.texts(css(".bar strong")), tab.texts(css(".chance")))
+  names = tab.texts(css(".habits .name"))
+  List.filled_by(names.size, i => Text("{names[i]} {strengths[i]} {chances[i]}"))
+}
+
+fn chart_for(tab: BrowserTab, part: Part) -> List<Text> {
+  tab.click(test_tabs.role(:tab, part.label))
+  chart(tab)
+}
+
+test "the chart opens on the present part, and marks what isn't allowed" with test_tabs {
+  play(() => {
+    home = household_of(biscuit_with_routine())
+    tab = home.gus.open_tab("/pets/{home.id}")
+    expect tab.is_visible("Biscuit is chasing a ball")
+      and tab.is_visible("It's morning for Biscuit")
+    expect chart(tab)
+      == ["Chasing a ball 20 100%", "Napping 20 Not allowed", "Chewing slippers 20 Not allowed"]
+    expect chart_for(tab, :afternoon)
+      == ["Napping 20 50%", "Chasing a ball 20 50%", "Chewing slippers 20 Not allowed"]
+    expect chart_for(tab, :evening)
+      == ["Napping 20 57%", "Chewing slippers 20 43%", "Chasing a ball 20 Not allowed"]
+  })
+}
+
+test "praise and a scolding move the chances in each part" with test_tabs {
+  play(() => {
+    home = household_of(biscuit_with_routine())
+    care_for(home.bo, home.id, :praise)
+    set_tick(home, nap_id, :morning, true)
+    tab = home.gus.open_tab("/pets/{home.id}")
+    expect chart(tab)[0] == "Chasing a ball 60 75%"
+    expect tab.attribute(css("li:first-child > .bar"), "aria-label")
+      == "Strength 60: 20 from instinct, 40 from bo"
+    expect chart_for(tab, :afternoon)[0] == "Chasing a ball 30 60%"
+    care_for(home.ann, home.id, :scolding)
+    tab.reload()
+    expect chart(tab)[0] == "Chasing a ball 43 68%"
+    expect chart_for(tab, :afternoon)[0] == "Chasing a ball 22 52%"
+  })
+}
+
+test "whatever would leave a part or an activity without is refused, and changes nothing" {
+  play(() => {
+    home = household_of(biscuit_with_routine())
+    set_tick(home, slippers_id, :evening, false)
+    was = bars(home)
+    no_morning = "That would leave nothing to do in the morning."
+    expect set_tick(home, ball_id, :morning, false) fails e and e.message == no_morning
+    expect home.ann.send(Server.activities.remove(home.id, ball_id)) fails e
+      and e.message == no_morning
+    expect home.ann.send(Server.activities.remove(home.id, nap_id)) fails e
+      and e.message == "That would leave nothing to do in the evening."
+    expect set_tick(home, slippers_id, :night, false) fails e
+      and e.message == "That would leave no part of the day for “chewing slippers”."
+    sulking = only_in(Activity { name: "sulking" }, [])
+    expect home.ann.send(Server.activities.add(home.id, sulking.activity, sulking.ticks)) fails e
+      and e.message == "That would leave no part of the day for “sulking”."
+    expect set_tick(home, 3, :night, true) fails e and e.message == "That's no longer on the list."
+    expect bars(home) == was
+  })
+}
+
+test "an adoption with a gap is refused, and each gap is named" {
+  (activities, gaps) = each(
+    ([only_in(napping, [:morning, :afternoon, :evening])].list(), "nothing to do at night"),
+    (
+      [only_in(napping, []), only_in(chasing, [:morning, :afternoon]), only_in(chewing, [])].list(),
+      "nothing to do in the evening or at night, and no part of the day for “napping” or “chewing slippers”",
+    ),
+  )
+
+  play(() => {
+    ann = joined("ann")
+    expect ann.send(Server.pets.adopt(Adoption { ..biscuit_with_routine(), activities })) fails e
+      and e.message == "That would leave {gaps}."
+    expect ann.send(Server.pets.mine()).is_empty()
+  })
+}
+
+test "only the organizer changes the ticks" {
+  play(() => {
+    home = household_of(biscuit_with_routine())
+    for member in [home.bo, home.gus] {
+      expect member.send(Server.activities.set_tick(home.id, nap_id, :morning, true)) fails e
+        and e.kind is :forbidden
+    }
+  })
+}
+
+test "of two unticks at once that would empty the afternoon, exactly one succeeds" {
+  gap_ms = each(-8..=8)
+  play(() => {
+    home = household_of(biscuit_with_routine())
+    replies = race(
+      2,
+      gap_ms,
+      id => home.ann.post_call(Server.activities.set_tick(home.id, id, :afternoon, false)),
+    )
+    expect replies.count(reply => reply.status() == 200) == 1
+    expect replies.count(reply => reply.contains("nothing to do in the afternoon")) == 1
+    expect bars(home).count(bar => bar.ticks.afternoon) == 1
+  })
+}
+
+test "a pet finishes an hour that's unticked, can be praised for it, and keeps its praise" {
+  play(() => {
+    home = household_of(biscuit_with_routine())
+    care_for(home.ann, home.id, :praise)
+    set_tick(home, nap_id, :morning, true)
+    set_tick(home, ball_id, :morning, false)
+    care_for(home.bo, home.id, :praise)
+    expect bars(home)[ball_id].strength.morning == 100
+    move_clock(24h)
+    lines = whole_diary(home.gus, home.id)
+    expect lines[..3].map(line => line.activity) == [chasing, napping, napping]
+    expect bars(home)[ball_id].strength.morning == 92
+  })
+}
