@@ -113,7 +113,7 @@ test "the organizer changes the list, but can't empty it or repeat a name" with 
     tab.click("Add")
     tab.click("Remove napping")
     tab.click("Take it off")
-    expect tab.texts(css(".list div, .list .badge")) == ["Raiding the bin", "Scrounging"]
+    expect tab.texts(css(".list .name, .list .badge")) == ["Raiding the bin", "Scrounging"]
   })
 }
 

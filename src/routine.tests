@@ -2,9 +2,9 @@
 // 17:00, and chews slippers from then until 7:00.
 import calls { CallError }
 import test_tabs { BrowserTab, css }
-import server/scenarios { move_clock }
+import server/scenarios { move_clock, wait }
 import ../share/activity { Activity }
-import ../share/day { Part }
+import ../share/day { all_day, ByPart, Part }
 import ./account { joined }
 import ./activities { HabitBar }
 import ./diary { is_hourly, whole_diary }
@@ -146,5 +146,128 @@ test "a pet finishes an hour that's unticked, can be praised for it, and keeps i
     lines = whole_diary(home.gus, home.id)
     expect lines[..3].map(line => line.activity) == [chasing, napping, napping]
     expect bars(home)[ball_id].strength.morning == 92
+  })
+}
+
+test "in Settings a tick is saved at once, or goes back with the reason" with test_tabs {
+  play(() => {
+    home = household_of(biscuit_with_routine())
+    tab = home.ann.open_tab("/pets/{home.id}/settings")
+    (ball, nap) = ("Allow chasing a ball in the morning", "Allow napping in the morning")
+    expect tab.is_checked(ball) and not tab.is_checked(nap)
+    tab.click(ball)
+    expect tab.has_text(css("body"), "That would leave nothing to do in the morning.")
+    expect tab.is_checked(ball)
+
+    tab.set_network(:late_request(5s))
+    for tick in [nap, ball] { tab.click(tick) }
+    expect tab.is_checked(nap) and not tab.is_checked(ball)
+    wait(20s)
+    expect bars(home).map(bar => bar.ticks.morning) == [true, false, false]
+  })
+}
+
+test "a new activity starts with all four ticks, and is added with those that are left"
+    with test_tabs {
+  play(() => {
+    home = household_of(biscuit_with_routine())
+    tab = home.ann.open_tab("/pets/{home.id}/settings")
+    tab.type("Something new", "howling")
+    for part in Part.all { tab.click("Allow the new activity {part.during}") }
+    tab.click("Add")
+    expect tab.is_visible("That would leave no part of the day for “howling”.")
+    tab.click("Allow the new activity at night")
+    tab.click("Add")
+    wait(1s)
+    tab.type("Something new", "sulking")
+    tab.click("Add")
+    expect bars(home)[3..].map(bar => bar.ticks)
+      == [ByPart { morning: false, afternoon: false, evening: false, night: true }, all_day]
+  })
+}
+
+test "the adoption form sends its ticks, and says what would be left without" with test_tabs {
+  play(() => {
+    ann = joined("ann")
+    tab = ann.open_tab("/adopt")
+    tab.type("Name", "Biscuit")
+    for name in ["napping", "chewing slippers"] { tab.click("Allow {name} at night") }
+    tab.click("Bring it home")
+    expect tab.is_visible("That would leave nothing to do at night.")
+    tab.click("Add another")
+    expect Part.all.all(part => tab.is_checked("Allow activity 7 {part.during}"))
+    tab.type("Activity 7", "howling")
+    tab.click("Allow howling in the morning")
+    tab.click("Bring it home")
+    listed = ann.send(Server.activities.habits(ann.send(Server.pets.mine())[0].id))
+    expect listed.map(
+      bar => Part.all.filter(part => bar.ticks.at(part)).map(part => part.name[..1]).join("")
+    ) == ["mae", "ma", "mae", "mae", "mae", "mae", "aen"]
+  })
+}
+
+test "the suggested pet never dozes in the dark, and by night only naps or chews" with test_tabs {
+  play(() => {
+    ann = joined("ann")
+    tab = ann.open_tab("/adopt")
+    tab.resize(390, 800)
+    tab.type("Name", "Biscuit")
+    tab.click("Bring it home")
+    tab.close()
+    move_clock(24h * 28)
+    lines = whole_diary(ann, ann.send(Server.pets.mine())[0].id)
+    dozing = lines.filter(line => line.activity.name == "dozing in the sun")
+    expect not dozing.is_empty() and dozing.all(line => 7 <= line.clock.hour < 17)
+    nights = lines.filter(line => line.clock.hour is not 7..=21)
+    expect nights.size == 28 * 9
+    expect Set.of(nights.map(line => line.activity.name)).keys().sorted()
+      == ["chewing slippers", "napping"]
+  })
+}
+
+// Each tick has room for a thumb. This tabs through them all, and presses the last.
+fn expect_ticks_in_reach(tab: BrowserTab, names: [Text]) {
+  expect tab.bounding_boxes(css(".tick"))
+    .all(box => box.width >= 64.0 and 40.0 <= box.height <= 64.0)
+  tab.focus("Allow {names[0]} in the morning")
+  for name in names {
+    for part in Part.all {
+      var presses = 0
+      while not tab.is_focused("Allow {name} {part.during}") {
+        presses += 1
+        expect presses <= 4  // An activity has up to three other controls.
+        tab.press("tab")
+      }
+    }
+  }
+
+  tab.press("space")
+  expect not tab.is_checked("Allow {names[names.size - 1]} at night")
+}
+
+test "24 activities fit a phone, and the keyboard reaches each tick" with test_tabs {
+  set_time_limit(10m)
+  play(() => {
+    tab = joined("ann").open_tab("/adopt")
+    tab.resize(390, 800)
+    tab.type("Name", "Biscuit")
+    names = List.filled_by(24, n => Text("{n}".pad_start(50, 'w')))
+    for i, name in names {
+      if i >= 6 { tab.click("Add another") }
+      tab.type("Activity {i + 1}", name)
+    }
+
+    expect_ticks_in_reach(tab, names)
+    expect not tab.overflows_horizontally(css("html"))
+    tab.click("Bring it home")
+    for part in Part.all {
+      expect chart_for(tab, part).size == 24
+      expect not tab.overflows_horizontally(css("html"))
+        and not tab.overflows_horizontally(css("[role=tablist]"))
+    }
+
+    tab.click("Settings")
+    expect_ticks_in_reach(tab, names[..23])
+    expect not tab.overflows_horizontally(css("html"))
   })
 }

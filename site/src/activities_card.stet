@@ -1,18 +1,16 @@
-// The organizer's list of what a pet can do.
+// The organizer's list of what a pet can do, and when.
 import widgets/dialog
-import ../../share/activity { Activity }
-import ../../share/day { all_day }
+import ../../share/day { Part }
 import ../../src/activities { HabitBar }
 import ./kinds { KindBadge, KindOptions, kinds_hint }
 import ./layout { Field }
+import ./parts { Tick, TickRow, ticks_hint }
 
 pub view ActivitiesCard(pet_id: Text, habits: List<HabitBar>) {
-  fn add(activity: Activity) { await Server.activities.add(pet_id, activity, all_day) }
-
   <div class="card stack">
     <hgroup>
       <h2>"Things it can do"</h2>
-      <p>{kinds_hint}</p>
+      <p>"{ticks_hint} {kinds_hint}"</p>
     </hgroup>
     <ul class="list">
       for habit in habits { <ActivityRow pet_id={pet_id} habit={habit}/> }
@@ -20,7 +18,7 @@ pub view ActivitiesCard(pet_id: Text, habits: List<HabitBar>) {
     <form
       class="inline-form"
       on.submit={
-        await add(form)
+        await Server.activities.add(pet_id, form)
         form.reset()
       }
     >
@@ -33,6 +31,9 @@ pub view ActivitiesCard(pet_id: Text, habits: List<HabitBar>) {
         autocapitalize="none"
       />
       <label>"Kind" <select name="kind" value="mischief"><KindOptions/></select></label>
+      <TickRow activity="the new activity">
+        for part in Part.all { <Tick activity="the new activity" part={part} name={part.name} checked/> }
+      </TickRow>
       <button>"Add"</button>
     </form>
   </div>
@@ -47,11 +48,28 @@ view ActivityRow(pet_id: Text, habit: HabitBar) {
     }
   }
 
-  <li>
-    <div>{habit.activity.title()}</div>
+  <li class="listing">
+    <div class="name">{habit.activity.title()}</div>
     <KindBadge kind={habit.activity.kind}/>
     <button class="ghost" aria-label="Remove {habit.activity.name}" on.click={await remove()}>
       "Remove"
     </button>
+    <TickRow activity={habit.activity.name}>
+      for part in Part.all { <SavedTick pet_id={pet_id} habit={habit} part={part}/> }
+    </TickRow>
   </li>
+}
+
+// It shows a press at once, and goes back if that's refused.
+view SavedTick(pet_id: Text, habit: HabitBar, part: Part) {
+  live unsaved = Server.activities.set_tick.pending.last_where(
+    call => call.args.pet_id == pet_id and call.args.id == habit.id and call.args.part == part
+  )
+
+  <Tick
+    activity={habit.activity.name}
+    part={part}
+    checked={@unsaved?.args.is_allowed else habit.ticks.at(part)}
+    on.change={Server.activities.set_tick(pet_id, habit.id, part, checked)}
+  />
 }

@@ -1,32 +1,37 @@
-// Naming a new pet, and listing what it can do.
+// Naming a new pet, and listing what it can do and when.
 import editing { Draft }
 import icons { Icon }
 import locale
 import router
 import ../../share/activity { Activity, Listing, max_activities }
+import ../../share/day { all_day, ByPart, Ticks }
 import ../../share/profile { Profile }
 import ../../src/pets { Adoption }
 import ./kinds { KindOptions, kinds_hint }
 import ./layout { HomeLayout }
+import ./parts { Tick, TickRow, ticks_hint }
 import ./profile_fields { ProfileFields }
 
-data Line { key id: Int, activity: Activity }
+data Line { key id: Int, activity: Activity, ticks: Ticks = all_day }
 data Papers { profile: Profile, lines: List<Line> = suggestions }
+
+const awake: Ticks = ByPart { ..all_day, night: false }
+const in_daylight: Ticks = ByPart { ..awake, evening: false }
 
 const suggestions: List<Line> = [
   Line { id: 1, activity: Activity { name: "napping", kind: :rest } },
-  Line { id: 2, activity: Activity { name: "dozing in the sun", kind: :rest } },
-  Line { id: 3, activity: Activity { name: "chasing a ball", kind: :play } },
+  Line { id: 2, activity: Activity { name: "dozing in the sun", kind: :rest }, ticks: in_daylight },
+  Line { id: 3, activity: Activity { name: "chasing a ball", kind: :play }, ticks: awake },
   Line { id: 4, activity: Activity { name: "chewing slippers", kind: :mischief } },
-  Line { id: 5, activity: Activity { name: "digging up the fern", kind: :mischief } },
-  Line { id: 6, activity: Activity { name: "begging for scraps", kind: :scrounging } },
+  Line { id: 5, activity: Activity { name: "digging up the fern", kind: :mischief }, ticks: awake },
+  Line { id: 6, activity: Activity { name: "begging for scraps", kind: :scrounging }, ticks: awake },
 ]
 
 view AdoptScreen() at "/adopt" in HomeLayout {
   var draft = Draft<Papers>.blank()
 
   fn adopt(papers: Papers) {
-    activities = papers.lines.map(line => Listing { activity: line.activity })
+    activities = papers.lines.map(line => Listing { activity: line.activity, ticks: line.ticks })
     zone = locale.zone_name() else "UTC"
     id = await Server.pets.adopt(Adoption { profile: papers.profile, activities, zone })
     router.push("/pets/{id}")
@@ -42,14 +47,17 @@ view AdoptScreen() at "/adopt" in HomeLayout {
     <div class="card stack">
       <hgroup>
         <h2>"What can it spend an hour doing?"</h2>
-        <p>{kinds_hint}</p>
+        <p>"{ticks_hint} {kinds_hint}"</p>
       </hgroup>
-      for i, _line in @draft.lines {
-        <LineFields
-          number={i + 1}
-          activity={edit @draft.lines[i].activity}
-          on.remove={_ = @draft.lines.remove(i)}
-        />
+      for i, line in @draft.lines {
+        <div class="stack listing">
+          <LineFields
+            number={i + 1}
+            activity={edit @draft.lines[i].activity}
+            on.remove={_ = @draft.lines.remove(i)}
+          />
+          <TickFields activity={line.activity.name.value() else "activity {i + 1}"} ticks={edit @draft.lines[i].ticks}/>
+        </div>
       }
       if @draft.lines.size < max_activities {
         <button type="button" on.click={@draft.lines.add().id.set(Random.below(1 << 50))}>
@@ -84,4 +92,13 @@ view LineFields(number: Int, edit activity: Draft<Activity>, on.remove) {
       <Icon name={icons.x}/>
     </button>
   </div>
+}
+
+view TickFields(activity: Str, edit ticks: Draft<Ticks>) {
+  <TickRow activity={activity}>
+    <Tick activity={activity} part={:morning} checked={edit @ticks.morning}/>
+    <Tick activity={activity} part={:afternoon} checked={edit @ticks.afternoon}/>
+    <Tick activity={activity} part={:evening} checked={edit @ticks.evening}/>
+    <Tick activity={activity} part={:night} checked={edit @ticks.night}/>
+  </TickRow>
 }

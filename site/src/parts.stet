@@ -1,6 +1,8 @@
-// How the parts of the day are marked.
+// How the parts of the day are marked and ticked.
 import icons { Icon }
 import ../../share/day { Part }
+
+pub const ticks_hint = "Tick the parts of the day in which each is allowed."
 
 pub view PartIcon(part: Part) {
   match part {
@@ -9,4 +11,17 @@ pub view PartIcon(part: Part) {
     :evening => <Icon name={icons.sunset}/>
     :night => <Icon name={icons.moon_star}/>
   }
+}
+
+// Holds an activity's four ticks.
+pub view TickRow(activity: Str, children: view()) {
+  <div class="ticks" role="group" aria-label="When {activity} is allowed">children()</div>
+}
+
+pub view Tick(activity: Str, part: Part, ...input) {
+  <label class="tick">
+    <input type="checkbox" aria-label="Allow {activity} {part.during}" .../>
+    <PartIcon part={part}/>
+    <span>{part.label}</span>
+  </label>
 }
