@@ -4,13 +4,18 @@ import ../share/day { Part }
 import ../share/hunger { appetite, Hunger, urge }
 import ./habit { Habit }
 
+const times_sleepier_at_night = 5
+
 // All that sways a pet's choice, besides its habits.
-pub data Mood { hunger: Hunger, part: Part }
+pub data Mood { hunger: Hunger, part: Part, sleeps_at_night: Bool }
 
 // An activity's chance of being picked is its share of all the weights.
 pub fn weight(habit: Habit, mood: Mood) -> Int {
   if not habit.ticks.at(mood.part) { return 0 }
-  habit.strength(mood.part) * urge(habit.activity.kind, appetite(mood.hunger))
+  kind = habit.activity.kind
+  is_sleepy = mood.sleeps_at_night and mood.part is :night and kind is :rest
+  habit.strength(mood.part) * urge(kind, appetite(mood.hunger))
+    * if is_sleepy { times_sleepier_at_night } else { 1 }
 }
 
 // The dice for each hour come from the pet's seed and the hour's number. So it makes no difference

@@ -5,8 +5,14 @@ pub fn one_of_each() -> List<Habit> {
   Kind.all.map(kind => Habit { id: Int(kind), activity: Activity { name: kind.name, kind } })
 }
 
-fn tickets_held(habits: [Habit], hunger: Hunger, tickets: Size) -> List<Int> {
-  mood = Mood { hunger, part: :morning }
+fn tickets_held(
+  habits: [Habit],
+  hunger: Hunger,
+  tickets: Size,
+  part: Part = :morning,
+  sleeps_at_night: Bool = true,
+) -> List<Int> {
+  mood = Mood { hunger, part, sleeps_at_night }
   winners = List.filled_by(tickets, ticket => winner(habits, mood, ticket).id)
   habits.map(habit => Int(winners.count(id => id == habit.id)))
 }
@@ -18,9 +24,19 @@ test "hunger turns a pet from rest and play to mischief and scrounging" {
   expect tickets_held(one_of_each(), each(80, 100), 340) == [40, 40, 100, 160]
 }
 
+test "sleep makes rest five times as tempting at night, and changes nothing else" {
+  expect tickets_held(one_of_each(), 30, 580, part: :night) == [400, 80, 60, 40]
+  expect tickets_held(one_of_each(), 30, 260, part: :evening) == [80, 80, 60, 40]
+  expect tickets_held(one_of_each(), 30, 260, part: :night, sleeps_at_night: false)
+    == [80, 80, 60, 40]
+}
+
 fn hours_of_mischief(habits: [Habit], part: Part) -> Int {
   List
-    .filled_by(1_000, hour => pick(habits, Mood { hunger: 0, part }, 7, hour).id)
+    .filled_by(
+      1_000,
+      hour => pick(habits, Mood { hunger: 0, part, sleeps_at_night: true }, 7, hour).id,
+    )
     .count(id => id == 2)
 }
 

@@ -49,6 +49,7 @@ pub fn has_no_gaps(habits: [Habit]) -> Bool {
 pub data Life {
   seed: Int,
   zone: Text,  // the name of its time zone
+  sleeps_at_night: Bool,
   first_hour: Int,
   hour: Int,
   part: Part,  // the one in which `hour` began, even if the pet has moved since
@@ -67,26 +68,43 @@ pub fn Life.new(seed: Int, zone: Str, hour: Int, habits: Habits) -> Life {
 
   hunger: Hunger = hunger_at_adoption
   part = part_of(zone_named(zone), hour)
-  mood = Mood { hunger, part }
+  sleeps_at_night = true
+  mood = Mood { hunger, part, sleeps_at_night }
   doing = entry_for(choice.pick(habits, mood, seed, hour), mood, none)
   next_habit_id = (habits.map(habit => habit.id).max() else 0) + 1
-  Life { seed, zone, first_hour: hour, hour, part, doing, hunger, habits, next_habit_id }
+  Life {
+    seed,
+    zone,
+    sleeps_at_night,
+    first_hour: hour,
+    hour,
+    part,
+    doing,
+    hunger,
+    habits,
+    next_habit_id,
+  }
 }
 
 pub fn Life.home(self) -> Zone { zone_named(@zone) }
 
 // How it would feel in this part of the day, as hungry as it is now.
-pub fn Life.mood(self, part: Part) -> Mood { Mood { hunger: @hunger, part } }
+pub fn Life.mood(self, part: Part) -> Mood {
+  Mood { hunger: @hunger, part, sleeps_at_night: @sleeps_at_night }
+}
 
 pub fn Life.has_lived(self, hour: Int) -> Bool { @first_hour <= hour <= @hour }
 
 // They agree on all that the organizer decides.
 pub spec fn Life.has_same_routine(self, other: Life) -> Bool {
   @zone == other.zone
+    and @sleeps_at_night == other.sleeps_at_night
     and @habits.size == other.habits.size
     and @next_habit_id == other.next_habit_id
     and every i, habit in other.habits {
-      @habits[i].id == habit.id and @habits[i].activity == habit.activity and @habits[i].ticks == habit.ticks
+      @habits[i].id == habit.id
+        and @habits[i].activity == habit.activity
+        and @habits[i].ticks == habit.ticks
     }
 }
 

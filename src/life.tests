@@ -48,7 +48,7 @@ test "an entry names those who praised its own activity, and no other" {
 }
 
 fn hours_scrounging(is_fed: Bool) -> Int {
-  var life = newborn(), hours = 0
+  var life = Life { ..newborn(), sleeps_at_night: false }, hours = 0
   for _ in 0..1_000 {
     if is_fed { life.hunger = 0 }
     life = life.an_hour_later(life.home())

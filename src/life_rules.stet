@@ -10,6 +10,7 @@ pub fn is_newborn(life: Life, hour: Int) -> Bool {
   life.first_hour == hour
     and life.hour == hour
     and life.part == part_of(life.home(), hour)
+    and life.sleeps_at_night
     and life.jar.is_empty()
     and life.judged_by.is_empty()
     and life.habits.all(is_untaught)
@@ -80,10 +81,10 @@ pub fn has_different_ids(habits: [Habit]) -> Bool {
   }
 }
 
-// It may have moved. Activities may have been given other ticks, or removed, or added under ids
-// that have never been used.
+// Its time zone or its sleep may have changed. Activities may have been given other ticks, or
+// removed, or added under ids that have never been used.
 pub fn is_routine_edit(alone: Life, life: Life) -> Bool {
-  life == Life { ..alone, zone: life.zone, habits: life.habits, next_habit_id: life.next_habit_id }
+  life == Life { ..alone, zone: life.zone, sleeps_at_night: life.sleeps_at_night, habits: life.habits, next_habit_id: life.next_habit_id }
     and life.next_habit_id >= alone.next_habit_id
     and life.habits.all(habit => {
       was_among(alone.habits, habit) or (is_untaught(habit) and habit.id >= alone.next_habit_id)

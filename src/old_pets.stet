@@ -47,6 +47,7 @@ pub fn PetV1.upgraded(take self) -> Pet {
     life: Life {
       seed,
       zone: @zone,
+      sleeps_at_night: false,
       first_hour,
       hour,
       part,

@@ -41,6 +41,7 @@ test "an old pet that's only visited lives hour for hour as it would have" {
   play_after(24h * 7, home => {
     bars = home.gus.send(Server.activities.habits(home.id))
     expect bars.all(bar => bar.ticks == all_day)
+    expect not home.gus.send(Server.pets.overview(home.id)).sleeps_at_night
     for part in Part.all {
       expect bars.map(bar => bar.strength.at(part)) == [59, 40, 50, 20]
       expect bars.all(bar => bar.percent_chance.at(part) == bar.percent_chance.morning)

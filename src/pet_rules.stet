@@ -16,6 +16,7 @@ pub fn only_organizer_defines_pet(before: State, after: State, user_id: Str) -> 
     pet = pet_in(after, pet_id) else return false
     pet.profile == was.profile
       and pet.life.zone == was.life.zone
+      and pet.life.sleeps_at_night == was.life.sleeps_at_night
       and listed(pet.life) == listed(was.life)
   })
 }

@@ -1,4 +1,4 @@
-// The organizer's changes to a pet's name, looks and time zone, and deleting it.
+// The organizer's changes to a pet's name, looks, time zone and sleep, and deleting it.
 import calls { Edit }
 import tzdata
 import server/backend { Tx, User }
@@ -31,6 +31,24 @@ fn move_house(edit life: Life, zone: Str) {
 
   if tzdata.load(zone) is none { fail calls.invalid("That isn't a time zone.", field: "zone") }
   life.zone = zone
+}
+
+export mutation set_sleep(
+  user: User,
+  edit db: State,
+  edit tx: Tx,
+  pet_id: Text,
+  sleeps_at_night: Bool,
+) {
+  var pet = present_pet(edit db, access.visitor(db, user, pet_id, :organize), tx.now)
+  switch_sleep(edit pet.life, sleeps_at_night)
+  db.save_pet(pet_id, pet)
+}
+
+fn switch_sleep(edit life: Life, is_on: Bool) {
+  claim is_routine_edit(old life, life) and is_fair_edit(old life, life)
+
+  life.sleeps_at_night = is_on
 }
 
 export mutation delete(user: User, edit db: State, pet_id: Text) {

@@ -34,6 +34,7 @@ pub data Overview {
   key id: Text,
   profile: Profile,
   zone: Text,
+  sleeps_at_night: Bool,
   standing: Standing,
   household_size: Int,
   hours_behind: Int,
@@ -54,6 +55,7 @@ export query overview(user: User, db: State, now: Now, pet_id: Text) -> Overview
     id: pet_id,
     profile,
     zone: life.zone,
+    sleeps_at_night: life.sleeps_at_night,
     standing: visitor.standing,
     household_size: visitor.housemates(db).size,
     hours_behind: max(0, hour_at(now) - life.hour),

@@ -34,6 +34,7 @@ pub type Request =
   | remove_activity(id: Int)
   | update(change: Edit<Profile>)
   | set_zone(zone: Text)
+  | set_sleep(sleeps_at_night: Bool)
   | delete
   | set_standing(id: Text, standing: Standing)
   | remove_member(id: Text)
@@ -76,6 +77,7 @@ fn send(user: User, edit db: State, edit tx: Tx, pet_id: Text, request: Request)
     :remove_activity(id) => activities.remove(user, edit db, edit tx, pet_id, id)
     :update(change) => _ = pet_settings.update(user, edit db, pet_id, change)
     :set_zone(zone) => pet_settings.set_zone(user, edit db, edit tx, pet_id, zone)
+    :set_sleep(is_on) => pet_settings.set_sleep(user, edit db, edit tx, pet_id, is_on)
     :delete => pet_settings.delete(user, edit db, pet_id)
     :set_standing(id, standing) =>
       household.set_standing(user, edit db, edit tx, pet_id, id, standing)

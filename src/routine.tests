@@ -7,12 +7,13 @@ import ../share/activity { Activity }
 import ../share/day { all_day, ByPart, Part }
 import ./account { joined }
 import ./activities { HabitBar }
-import ./diary { is_hourly, whole_diary }
+import ./diary { is_hourly, Line, whole_diary }
 import ./helpers {
   biscuit_with_routine, care_for, chasing, chewing, Home, household_of, look, napping, only_in,
   race,
 }
 import ./main { play }
+import ./pet_settings
 import ./pets { Adoption }
 
 with scenarios
@@ -51,6 +52,20 @@ test "the chart opens on the present part, and marks what isn't allowed" with te
       == ["Napping 20 50%", "Chasing a ball 20 50%", "Chewing slippers 20 Not allowed"]
     expect chart_for(tab, :evening)
       == ["Napping 20 57%", "Chewing slippers 20 43%", "Chasing a ball 20 Not allowed"]
+  })
+}
+
+test "a new pet sleeps at night, until the organizer turns that off" with test_tabs {
+  play(() => {
+    home = household_of(biscuit_with_routine())
+    (tab, settings) =
+      (home.gus.open_tab("/pets/{home.id}"), home.ann.open_tab("/pets/{home.id}/settings"))
+    expect chart_for(tab, :night)[..2] == ["Napping 20 87%", "Chewing slippers 20 13%"]
+    expect settings.is_checked("Sleeps at night")
+    settings.click("Sleeps at night")
+    wait(3s)
+    expect chart(tab)[..2] == ["Napping 20 57%", "Chewing slippers 20 43%"]
+    expect not settings.is_checked("Sleeps at night")
   })
 }
 
@@ -109,11 +124,13 @@ test "an adoption with a gap is refused, and each gap is named" {
   })
 }
 
-test "only the organizer changes the ticks" {
+test "only the organizer changes the ticks or the switch" {
   play(() => {
     home = household_of(biscuit_with_routine())
     for member in [home.bo, home.gus] {
       expect member.send(Server.activities.set_tick(home.id, nap_id, :morning, true)) fails e
+        and e.kind is :forbidden
+      expect member.send(Server.pet_settings.set_sleep(home.id, false)) fails e
         and e.kind is :forbidden
     }
   })

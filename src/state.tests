@@ -241,6 +241,8 @@ fn act_out(edit db: State, person_id: Str, act: Act, make_edit: fn(edit Pet)) {
 
 fn feed(edit pet: Pet) { pet.life.hunger = 0 }
 
+fn keep_awake(edit pet: Pet) { pet.life.sleeps_at_night = false }
+
 fn untick(edit pet: Pet) { pet.life.habits[0].ticks.night = false }
 
 test "a visit never changes how the pet spent its hours" {
@@ -256,6 +258,7 @@ test "nothing changes an hour that has begun" {
   expect broken_by("ann", db => act_out(edit db, "ann", :meal, feed)) == ""
   expect broken_by("ann", db => tamper(edit db, 1_001, feed)) == rule
   expect broken_by("ann", db => tamper(edit db, 1_001, untick)) == rule
+  expect broken_by("ann", db => tamper(edit db, 1_001, keep_awake)) == rule
   expect broken_by("ann", db => tamper(edit db, 1_001, pet => { pet.life.zone = "Asia/Tokyo" }))
     == rule
   expect broken_by("ann", db => tamper(edit db, pet => { pet.life.part = :night })) == rule
@@ -270,6 +273,7 @@ test "only the organizer names a pet, lists what it can do or deletes it" {
   expect broken_by("bo", db => tamper(edit db, pet => { pet.life.zone = "Asia/Tokyo" })) == rule
   expect broken_by("bo", db => tamper(edit db, pet => pet.life.habits.truncate(1))) == rule
   expect broken_by("bo", db => tamper(edit db, untick)) == rule
+  expect broken_by("bo", db => tamper(edit db, keep_awake)) == rule
   expect broken_by("bo", db => db.pets.remove("p")) == rule
 }
 
@@ -452,6 +456,7 @@ test "a new pet has no past, and its diary begins with what it's doing" {
     Life { ..life, habits: habits.map(habit => habit.praised("bo", :morning)) },
     Life { ..life, jar: ["gus"] },
     Life { ..life, part: :night },
+    Life { ..life, sleeps_at_night: false },
     Life { ..life, habits: habits.map(habit => not_now(habit, life)) },
     Life(7, "UTC", 1_001, habits),
   ] {

@@ -22,6 +22,7 @@ view SettingsScreen(pet_id: Text) at "/pets/{pet_id}/settings" in PetLayout {
     <div class="spread">
       <ActivitiesCard pet_id={pet_id} habits={@habits}/>
       <div class="stack">
+        <SleepCard pet={@pet}/>
         <ProfileForm pet={@pet}/>
         <ZoneForm pet={@pet}/>
         <DeleteCard pet={@pet}/>
@@ -30,6 +31,24 @@ view SettingsScreen(pet_id: Text) at "/pets/{pet_id}/settings" in PetLayout {
   } else {
     <p>"Only the organizer can change these."</p>
   }
+}
+
+view SleepCard(pet: Overview) {
+  live unsaved = Server.pet_settings.set_sleep.pending_for(pet.id)
+
+  <div class="card stack">
+    <h2>"Sleep"</h2>
+    <label>
+      <input
+        type="checkbox"
+        role="switch"
+        checked={@unsaved?.sleeps_at_night else pet.sleeps_at_night}
+        on.change={Server.pet_settings.set_sleep(pet.id, checked)}
+      />
+      "Sleeps at night"
+    </label>
+    <small class="muted">"While this is on, its urge to rest is five times as strong from 22:00 to 7:00."</small>
+  </div>
 }
 
 view ProfileForm(pet: Overview) {
