@@ -8,14 +8,36 @@ import ./care
 import ./diary { is_hourly, Line, whole_diary }
 import ./helpers { chewing, household, look, napping }
 import ./main { play }
+import ./pet_settings
 
 type Person = ann | bo | gus
 type Gap = Int where 1 <= it <= 26
-type Step = care(Person, Act) | pass(Gap) | set_back(Gap) | restart
+type HabitId = Int where 0 <= it <= 1
+
+// In India, an hour begins at half past.
+table Place | zone: Str      | hours_ahead: Int {
+  greenwich | "UTC"          | 0
+  india     | "Asia/Kolkata" | 5
+  japan     | "Asia/Tokyo"   | 9
+}
+
+type Step =
+  | care(Person, Act)
+  | pass(Gap)
+  | set_back(Gap)
+  | restart
+  | tick(HabitId, Part, Bool)
+  | sleep(Bool)
+  | move(Place)
+
 type Steps = List<Step> where it.size <= 24
 
 // `shares` has four for each Person in turn, from morning to night.
-data PlainHabit { instinct: Int = 20, shares: List<Int> = List.filled(12, 0) }
+data PlainHabit {
+  instinct: Int = 20,
+  shares: List<Int> = List.filled(12, 0),
+  allowed: List<Bool> = List.filled(4, true),
+}
 
 // How much each Person's praise counts in this part of the day.
 fn PlainHabit.points(self, part: Int) -> List<Int> {
@@ -34,6 +56,8 @@ data PlainHour { hunger: Int, points: List<Int>, treat_from: Text?, remarks: Lis
 data PlainPet {
   doing: Int,
   part: Int = 0,
+  place: Place = :greenwich,
+  sleeps: Bool = true,
   hunger: Int = 30,
   habits: List<PlainHabit> = [PlainHabit {}, PlainHabit {}],
   jar: List<Person> = [],
@@ -50,7 +74,8 @@ fn PlainPet.begin_hour(edit self, doing: Int) {
   }
 
   @doing = doing
-  @part = part_at((9 + @hours.size) % 24)
+  @part = part_at((9 + @hours.size + @place.hours_ahead) % 24)
+  expect @habits[doing].allowed[@part]
   @judges.clear()
   @hunger = min(100, @hunger + 3)
   var treat_from: Text? = none
@@ -80,6 +105,26 @@ fn PlainPet.receive(edit self, person: Person, act: Act) -> Bool {
   if act is :praise | :scolding { @judges.push(person) }
   @hours[@hours.size - 1].remarks.push("{person.name} {act.name}")
   true
+}
+
+// Returns false if the change is refused. There are only two activities.
+fn PlainPet.tick(edit self, id: Int, part: Int, is_allowed: Bool) -> Bool {
+  has_another_part = any other in 0..4 { other != part and @habits[id].allowed[other] }
+  if not is_allowed and not (has_another_part and @habits[1 - id].allowed[part]) { return false }
+  @habits[id].allowed[part] = is_allowed
+  true
+}
+
+// The first activity is rest, and the second is mischief.
+fn PlainPet.percent_chance(self, id: Int, part: Int) -> Int? {
+  level = [20, 50, 80].count(limit => @hunger >= limit)
+  urges = [(5 - level) * (if @sleeps and part == 3 { 5 } else { 1 }), 2 + level]
+  weights = List.filled_by(2, i => {
+    habit = @habits[i]
+    if habit.allowed[part] { (habit.instinct + habit.points(part).sum()) * urges[i] } else { 0 }
+  })
+
+  (F64(weights[id] * 100) / F64(weights.sum()) + 0.5).floor().to_int()
 }
 
 fn points_for(name: Str, points: [Int]) -> Int { points[Int(Person.from_name(name) else never)] }
@@ -120,6 +165,19 @@ fn compare(steps: [Step]) {
         move_clock(-1h * gap)
         clock -= gap
       }
+      :tick(id, part, is_allowed) => {
+        reply = home.ann.post_call(Server.activities.set_tick(home.id, id, part, is_allowed))
+        is_accepted = model.tick(id, Int(part), is_allowed)
+        expect if is_accepted { reply.status() == 200 } else { 400 <= reply.status() < 500 }
+      }
+      :sleep(is_on) => {
+        home.ann.send(Server.pet_settings.set_sleep(home.id, is_on))
+        model.sleeps = is_on
+      }
+      :move(place) => {
+        home.ann.send(Server.pet_settings.set_zone(home.id, place.zone))
+        model.place = place
+      }
       :restart => {
         kill()
         start([])
@@ -129,11 +187,14 @@ fn compare(steps: [Step]) {
 
   lines = whole_diary(home.bo, home.id)
   expect lines.size == model.hours.size and is_hourly(lines)
+  expect Int(look(home.bo, home.id).part) == model.part
   for i, line in lines { expect_agreement(line, model.hours[i]) }
   for i, bar in home.ann.send(Server.activities.habits(home.id)) {
     for part in Part.all {
       (instinct, points) = (model.habits[i].instinct, model.habits[i].points(Int(part)))
       expect bar.instinct == instinct and bar.strength.at(part) == instinct + points.sum()
+      expect bar.ticks.at(part) == model.habits[i].allowed[Int(part)]
+      expect bar.percent_chance.at(part) == model.percent_chance(i, Int(part))
       expect bar.praise.map(share => share.name).sorted() == praisers(points)
       expect bar.praise.all(share => share.points.at(part) == points_for(share.name, points))
     }
@@ -154,6 +215,8 @@ test "the server agrees with the model through five busy days" with scenarios {
       for act in Act.all { steps.push(:care(person, act)) }
     }
 
+    steps.push(:tick(round % 2, Part.all[round / 2 % 4], round >= 8))
+    steps.extend([:sleep(round % 3 == 0), :move(Place.all[round % 3])])
     steps.push(:pass(if round % 2 == 0 { 1 } else { 26 }))
     if round == 4 { steps.extend([:set_back(3), :restart]) }
   }

@@ -2,17 +2,18 @@
 // 17:00, and chews slippers from then until 7:00.
 import calls { CallError }
 import test_tabs { BrowserTab, css }
-import server/scenarios { move_clock, wait }
+import time
+import server/scenarios { move_clock, read_file_bytes, send_sigterm, wait }
 import ../share/activity { Activity }
 import ../share/day { all_day, ByPart, Part }
-import ./account { joined }
+import ./account { joined, signed_in }
 import ./activities { HabitBar }
 import ./diary { is_hourly, Line, whole_diary }
 import ./helpers {
   biscuit_with_routine, care_for, chasing, chewing, Home, household_of, look, napping, only_in,
   race,
 }
-import ./main { play }
+import ./main { play, play_on_disk }
 import ./pet_settings
 import ./pets { Adoption }
 
@@ -163,6 +164,104 @@ test "a pet finishes an hour that's unticked, can be praised for it, and keeps i
     lines = whole_diary(home.gus, home.id)
     expect lines[..3].map(line => line.activity) == [chasing, napping, napping]
     expect bars(home)[ball_id].strength.morning == 92
+  })
+}
+
+type Change = nothing | move | tick | stay_awake
+
+// Nobody visits until 9:10 on Wednesday, and then this change is the first thing to arrive.
+fn after_two_days(home: Home, change: Change) {
+  move_clock(48h + 10m)
+  match change {
+    :nothing => {}
+    :move => home.ann.send(Server.pet_settings.set_zone(home.id, "Asia/Tokyo"))
+    :tick => set_tick(home, nap_id, :morning, true)
+    :stay_awake => home.ann.send(Server.pet_settings.set_sleep(home.id, false))
+  }
+}
+
+// Each scene starts from a copy of one disk, so that its pet has the same seed.
+test "a change after a gap leaves every earlier hour as it would have been" {
+  var homes = List<Home>(), files = List<(Text, List<u8>)>(), diaries = List<List<Activity>>()
+  play(() => {
+    homes.push(household_of(biscuit_with_routine()))
+    send_sigterm()
+    for name in ["0", "1", "end", "repeats"] {
+      files.push(("data/state.{name}", read_file_bytes("data/state.{name}") else never))
+    }
+  })
+
+  home = homes[0]
+  for change in Change.all {
+    play_on_disk(files.map(file => (file.0[..], file.1[..])), () => {
+      after_two_days(home, change)
+      diaries.push(whole_diary(home.gus, home.id).map(line => line.activity))
+    })
+  }
+
+  expect diaries[0].size == 49 and diaries.all(diary => diary == diaries[0])
+}
+
+test "after a move, praise goes to the part in which the hour began" {
+  play(() => {
+    home = household_of(biscuit_with_routine())
+    after_two_days(home, :move)
+    expect look(home.bo, home.id).activity == chasing
+    move_clock(10m)
+    care_for(home.bo, home.id, :praise)
+    expect bars(home)[ball_id].strength
+      == ByPart { morning: 60, afternoon: 30, evening: 30, night: 30 }
+    move_clock(40m)
+    next = look(home.bo, home.id)
+    expect next.part is :evening and [napping, chewing].has(next.activity)
+  })
+}
+
+test "after 100 days, a change waits until the diary has caught up" {
+  play(() => {
+    home = household_of(biscuit_with_routine())
+    move_clock(24h * 100)
+    (ann, moving) = (signed_in("ann"), Server.pet_settings.set_zone(home.id, "Asia/Tokyo"))
+    expect ann.send(moving) fails e and e.message.contains("still catching up")
+    _ = look(ann, home.id)
+    ann.send(moving)
+    pet = look(ann, home.id)
+    expect pet.hours_behind == 0 and pet.part is :morning and pet.activity == chasing
+  })
+}
+
+// Biscuit chews all evening, naps all night and chases its ball all day.
+fn diary_of_clockwork_pet(zone: Str, days: Int) -> List<Line> {
+  activities = [
+    only_in(napping, [:night]),
+    only_in(chasing, [:morning, :afternoon]),
+    only_in(chewing, [:evening]),
+  ]
+  home = household_of(Adoption { ..biscuit_with_routine(zone), activities })
+  move_clock(24h * days)
+  ann = signed_in("ann")
+  for _ in 0..days / 90 { _ = look(ann, home.id) }
+  whole_diary(ann, home.id)
+}
+
+test "in Kolkata it's night at 6:30, and morning at 7:30" {
+  play(() => {
+    lines = diary_of_clockwork_pet("Asia/Kolkata", 1)[16..18]
+    expect lines.map(line => "{line.clock} {line.activity.name}")
+      == ["06:30:00 napping", "07:30:00 chasing a ball"]
+  })
+}
+
+test "London's nights have eight and ten hours when its clocks change" {
+  set_time_limit(2m)
+  play(() => {
+    lines = diary_of_clockwork_pet("Europe/London", 245)
+    expect lines.size == 245 * 24 + 1 and is_hourly(lines)
+    for (noon, naps) in [("03-26", 9), ("03-27", 8), ("10-29", 9), ("10-30", 10)] {
+      from = time.parse("2027-{noon}T12:00:00Z") else never
+      expect lines.count(line => from <= line.starts < from + 24h and line.activity == napping)
+        == naps
+    }
   })
 }
 
