@@ -1,9 +1,9 @@
 // The four parts of a pet's day.
-pub table Part | label: Str | during: Str {
-  morning      | "Morning" | "in the morning"
+pub table Part | label: Str  | during: Str {
+  morning      | "Morning"   | "in the morning"
   afternoon    | "Afternoon" | "in the afternoon"
-  evening      | "Evening" | "in the evening"
-  night        | "Night" | "at night"
+  evening      | "Evening"   | "in the evening"
+  night        | "Night"     | "at night"
 }
 
 // The part that's under way when a clock shows this hour.

@@ -5,7 +5,7 @@ import server/backend { Tx, User }
 import ../share/activity { Activity, Listing, max_activities }
 import ../share/day { by_part, ByPart, Part, Ticks }
 import ./access
-import ./choice { weight }
+import ./choice { all_tickets, Mood, tickets, total_weight, weight }
 import ./habit { Habit }
 import ./life { Habits, has_no_gaps, Life }
 import ./life_rules { has_different_ids, is_fair_edit, is_routine_edit, is_untaught }
@@ -27,8 +27,14 @@ pub data HabitBar {
 }
 
 export query habits(user: User, db: State, pet_id: Text) -> List<HabitBar> {
+  claim if succeeds {
+    db.saved_pet(pet_id) is some(pet)
+      and result.size == pet.life.habits.size
+      and every i, bar in result { bar.shows(pet.life.habits[i], pet.life) }
+  }
+
   life = access.visitor(db, user, pet_id, :look).pet(db).life
-  totals = by_part(part => life.habits.sum(habit => weight(habit, life.mood(part))))
+  totals = by_part(part => total_weight(life.habits, life.mood(part)))
   life.habits.map(habit => HabitBar {
     id: habit.id,
     activity: habit.activity,
@@ -44,7 +50,30 @@ export query habits(user: User, db: State, pet_id: Text) -> List<HabitBar> {
   })
 }
 
-fn percent(share: Int, total: Int) -> Int { (share * 100 + total / 2) / total }
+// For each part of the day, it has the habit's strength, and its share of the tickets that the pet
+// would draw from then.
+spec fn HabitBar.shows(self, habit: Habit, life: Life) -> Bool {
+  @id == habit.id and @activity == habit.activity and @ticks == habit.ticks and every part: Part {
+    mood = Mood { hunger: life.hunger, part, sleeps_at_night: life.sleeps_at_night }
+    @strength.at(part) == habit.exact_strength(part)
+      and is_nearest_percent(
+        @percent_chance.at(part),
+        tickets(habit, mood),
+        all_tickets(life.habits, mood),
+      )
+  }
+}
+
+spec fn is_nearest_percent(shown: Int, share: Int, total: Int) -> Bool {
+  total > 0 and -total <= 2 * (shown * total - 100 * share) <= total
+}
+
+fn percent(share: Int, total: Int) -> Int {
+  require share >= 0 and total > 0
+  claim is_nearest_percent(result, share, total)
+
+  (share * 100 + total / 2) / total
+}
 
 export mutation add(
   user: User,

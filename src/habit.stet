@@ -103,7 +103,10 @@ pub fn Habit.praised(self, person_id: Str, part: Part) -> Habit {
     result.exact_strength(then) == @exact_strength(then) + (if then == part { 40 } else { 10 })
   }
 
-  claim result.id == @id and result.activity == @activity and result.ticks == @ticks and result.instinct == @instinct
+  claim result.id == @id
+    and result.activity == @activity
+    and result.ticks == @ticks
+    and result.instinct == @instinct
   claim if has_one_each(@credits) { has_one_each(result.credits) }
 
   // All of it goes to its giver's share for this part of the day.
@@ -188,12 +191,27 @@ fn shrunk(credits: [Credit], percent_kept: Int) -> List<Credit> {
       any earlier in credits[..at] { earlier.person_id == one.person_id }
     }
 
-    shares: ByPart<Points> = by_part(part => credit.shares.at(part) * percent_kept / 100)
-    untimed = credit.untimed * percent_kept / 100
-    if untimed > 0 or shares != no_shares {
-      kept.push(Credit { person_id: credit.person_id, shares, untimed })
-    }
+    if credit.shrunk(percent_kept) is some(rest) { kept.push(rest) }
   }
 
   kept
+}
+
+// Returns none if nothing is left.
+fn Credit.shrunk(self, percent_kept: Int) -> Credit? {
+  require 0 <= percent_kept < 100
+  claim if result is some(rest) {
+    rest.person_id == @person_id
+      and every part: Part { rest.exact_worth(part) < @exact_worth(part) }
+  }
+
+  claim every given: Part? {
+    left = result?.points(given) else 0
+    left == @points(given) * percent_kept / 100 and left <= @points(given)
+  }
+
+  shares: ByPart<Points> = by_part(part => @shares.at(part) * percent_kept / 100)
+  untimed = @untimed * percent_kept / 100
+  if untimed == 0 and shares == no_shares { return none }
+  Credit { person_id: @person_id, shares, untimed }
 }

@@ -21,7 +21,17 @@ pub fn is_dark(home: Zone, now: Moment) -> Bool { home.to_local(now).time.hour i
 pub fn clock_at(home: Zone, hour: Int) -> time.TimeOfDay { home.to_local(start_of(hour)).time }
 
 // An hour belongs to the part of the day in which it begins.
-pub fn part_of(home: Zone, hour: Int) -> Part { part_by_clock(clock_at(home, hour).hour) }
+pub fn part_of(home: Zone, hour: Int) -> Part {
+  spec clock = clock_at(home, hour).hour
+  claim match result {
+    :morning => 7 <= clock < 12
+    :afternoon => 12 <= clock < 17
+    :evening => 17 <= clock < 22
+    :night => clock >= 22 or clock < 7
+  }
+
+  part_by_clock(clock_at(home, hour).hour)
+}
 
 // An hour belongs to the day on which it begins.
 pub fn day_of(home: Zone, hour: Int) -> time.Date { home.to_local(start_of(hour)).date }

@@ -1,5 +1,6 @@
 // A pet's life, an hour at a time. Nothing here reads the clock or the store, so what a pet does
 // depends only on its seed, its routine and how it has been treated.
+import tzdata
 import zone { Zone }
 import ../share/activity { Activity }
 import ../share/day { Part }
@@ -61,8 +62,9 @@ pub data Life {
   judged_by: List<Text> = [],  // who has praised or scolded it in this hour
 } where first_hour <= hour
 
-pub fn Life.new(seed: Int, zone: Str, hour: Int, habits: Habits) -> Life {
+pub fn Life.new(seed: Int, zone: Text, hour: Int, habits: Habits) -> Life {
   claim any habit in result.habits { result.doing.describes(habit, result.part) }
+  claim result.has_picked_fairly()
   claim if habits.all(is_untaught) { is_newborn(result, hour) }
   claim if habits.all(is_untaught) and has_different_ids(habits) { has_no_repeats(result) }
 
@@ -70,7 +72,9 @@ pub fn Life.new(seed: Int, zone: Str, hour: Int, habits: Habits) -> Life {
   part = part_of(zone_named(zone), hour)
   sleeps_at_night = true
   mood = Mood { hunger, part, sleeps_at_night }
-  doing = entry_for(choice.pick(habits, mood, seed, hour), mood, none)
+  picked = choice.pick(habits, mood, seed, hour)
+  doing = entry_for(picked, mood, none)
+  prove if habits.all(is_untaught) { picked.credits.is_empty() and doing.encouraged_by == [] }
   next_habit_id = (habits.map(habit => habit.id).max() else 0) + 1
   Life {
     seed,
@@ -93,6 +97,12 @@ pub fn Life.mood(self, part: Part) -> Mood {
   Mood { hunger: @hunger, part, sleeps_at_night: @sleeps_at_night }
 }
 
+// It's doing what its dice pick from its habits, by its hunger and its routine.
+spec fn Life.has_picked_fairly(self) -> Bool {
+  mood = Mood { hunger: @hunger, part: @part, sleeps_at_night: @sleeps_at_night }
+  @doing.describes(choice.pick(@habits, mood, @seed, @hour), @part)
+}
+
 pub fn Life.has_lived(self, hour: Int) -> Bool { @first_hour <= hour <= @hour }
 
 // They agree on all that the organizer decides.
@@ -109,7 +119,9 @@ pub spec fn Life.has_same_routine(self, other: Life) -> Bool {
 }
 
 fn entry_for(habit: Habit, mood: Mood, treat_from: Text?) -> Entry {
+  proved require habit.ticks.at(mood.part)
   claim result.describes(habit, mood.part)
+  claim if habit.credits.is_empty() { result.encouraged_by.is_empty() }
 
   (hunger, encouraged_by) = (mood.hunger, habit.encouragers(mood.part))
   Entry { habit_id: habit.id, activity: habit.activity, hunger, encouraged_by, treat_from }
@@ -120,6 +132,7 @@ pub fn Life.an_hour_later(take self, home: Zone) -> Life {
   claim result.hour == @hour + 1 and result.first_hour == @first_hour and result.seed == @seed
   claim result.part == part_of(home, result.hour)
   claim any habit in result.habits { result.doing.describes(habit, result.part) }
+  claim result.has_picked_fairly()
 
   // Time leaves its routine alone, and never adds to anyone's praise.
   claim result.has_same_routine(self)
@@ -180,7 +193,8 @@ pub spec fn watched_hourly(life: Life, hours: Int) -> Life {
 
   if hours <= 0 { return life }
   earlier = watched_hourly(life, hours - 1)
-  earlier.an_hour_later(earlier.home())
+  home = tzdata.load(earlier.zone) else return earlier  // Only known zones are saved.
+  earlier.an_hour_later(home)
 }
 
 pub proof fn watching_adds_up(life: Life, first: Int, more: Int) {

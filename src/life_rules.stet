@@ -5,7 +5,8 @@ import ./habit { Habit, has_one_each }
 import ./hours { part_of }
 import ./life { Entry, Life }
 
-// Nobody has done anything for it yet, and its first hour is spent on something that's allowed then.
+// Nobody has done anything for it yet, and its first hour is spent on something that's allowed
+// then.
 pub fn is_newborn(life: Life, hour: Int) -> Bool {
   life.first_hour == hour
     and life.hour == hour
@@ -15,13 +16,14 @@ pub fn is_newborn(life: Life, hour: Int) -> Bool {
     and life.judged_by.is_empty()
     and life.habits.all(is_untaught)
     and life.habits.any(
-      habit => habit.ticks.at(life.part) and life.doing == Entry {
-        habit_id: habit.id,
-        activity: habit.activity,
-        hunger: life.hunger,
-        encouraged_by: [],
-        treat_from: none,
-      }
+      habit => habit.ticks.at(life.part)
+        and life.doing == Entry {
+          habit_id: habit.id,
+          activity: habit.activity,
+          hunger: life.hunger,
+          encouraged_by: [],
+          treat_from: none,
+        }
     )
 }
 
@@ -84,7 +86,13 @@ pub fn has_different_ids(habits: [Habit]) -> Bool {
 // Its time zone or its sleep may have changed. Activities may have been given other ticks, or
 // removed, or added under ids that have never been used.
 pub fn is_routine_edit(alone: Life, life: Life) -> Bool {
-  life == Life { ..alone, zone: life.zone, sleeps_at_night: life.sleeps_at_night, habits: life.habits, next_habit_id: life.next_habit_id }
+  life == Life {
+    ..alone,
+    zone: life.zone,
+    sleeps_at_night: life.sleeps_at_night,
+    habits: life.habits,
+    next_habit_id: life.next_habit_id,
+  }
     and life.next_habit_id >= alone.next_habit_id
     and life.habits.all(habit => {
       was_among(alone.habits, habit) or (is_untaught(habit) and habit.id >= alone.next_habit_id)

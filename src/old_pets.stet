@@ -2,11 +2,12 @@
 import tzdata
 import server/store
 import ../share/activity { Activity }
+import ../share/day { all_day, Part }
 import ../share/hunger { Hunger }
 import ../share/profile { Profile }
 import ./habit { Credit, Habit, Instinct }
 import ./hours { part_of, zone_named }
-import ./life { Entry, Life }
+import ./life { Entry, has_no_gaps, Life }
 import ./state { Pet }
 
 // No release saved an unknown zone, or an hour that a clock can't show.
@@ -40,8 +41,12 @@ pub data CreditV1 { person_id: Text, points: PointsV1 }
 pub type PointsV1 = Int where it >= 1
 
 pub fn PetV1.upgraded(take self) -> Pet {
+  claim never panics
+
   LifeV1 { seed, first_hour, hour, doing, hunger, habits, next_habit_id, jar, judged_by } = @life
   part = part_of(zone_named(@zone), hour)
+  all_day_habits = habits.map(habit => habit.upgraded())
+  prove all_day_habits[0].ticks == all_day and has_no_gaps(all_day_habits)
   Pet {
     profile: @profile,
     life: Life {
@@ -53,7 +58,7 @@ pub fn PetV1.upgraded(take self) -> Pet {
       part,
       doing,
       hunger,
-      habits: habits.map(habit => habit.upgraded()),
+      habits: all_day_habits,
       next_habit_id,
       jar,
       judged_by,
@@ -62,6 +67,12 @@ pub fn PetV1.upgraded(take self) -> Pet {
 }
 
 fn HabitV1.upgraded(self) -> Habit {
+  // It's allowed all day, and is as strong in each part as it was before.
+  claim result.ticks == all_day
+  claim every part: Part {
+    result.exact_strength(part) == @instinct + @credits.sum(credit => credit.points)
+  }
+
   credits = @credits.map(credit => Credit { person_id: credit.person_id, untimed: credit.points })
   Habit { id: @id, activity: @activity, instinct: @instinct, credits }
 }

@@ -13,6 +13,7 @@ import ./access
 import ./activities { first_habits }
 import ./hours { hour_at, start_of }
 import ./life { Life }
+import ./life_rules { has_no_repeats, is_newborn }
 import ./state { max_pets, Member, Pet, State }
 
 pub data PetCard { key id: Text, profile: Profile, standing: Standing, hours_unseen: Int }
@@ -79,14 +80,22 @@ export mutation adopt(user: User, edit db: State, edit tx: Tx, adoption: Adoptio
     fail calls.invalid("You already organize {organized} pets, so you can't adopt another.")
   }
 
-  // The zone is the device's, which may be one that the server doesn't know.
-  zone: Text = if tzdata.load(adoption.zone) is none { "UTC" } else { adoption.zone }
   id = tx.new_id()
-  life = Life(secret_seed(edit tx), zone, hour_at(tx.now), first_habits(adoption.activities))
+  life = new_life(adoption, secret_seed(edit tx), hour_at(tx.now))
   db.diary.insert((id, life.hour), Private(id, life.doing))
   db.pets.insert(id, Private(id, Pet { profile: adoption.profile.trimmed(), life }))
   db.household.insert((id, user.id), Member { standing: :organizer, last_visit: hour_at(tx.now) })
   id
+}
+
+fn new_life(adoption: Adoption, seed: Int, hour: Int) -> Life {
+  // This is what the store's rules ask of a new pet.
+  claim if succeeds { result.first_hour == hour and result.hour == hour }
+  claim if succeeds { is_newborn(result, hour) and has_no_repeats(result) }
+
+  // The zone is the device's, which may be one that the server doesn't know.
+  zone: Text = if tzdata.load(adoption.zone) is none { "UTC" } else { adoption.zone }
+  Life(seed, zone, hour, first_habits(adoption.activities))
 }
 
 // Nobody is shown the seed, so the pet's next hour is a surprise. It guards nothing, and is short

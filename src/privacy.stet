@@ -72,8 +72,10 @@ fn send(user: User, edit db: State, edit tx: Tx, pet_id: Text, request: Request)
     :list_invitations(now) => _ = invitations.list(user, db, now, pet_id)
     :visit => _ = visits.visit(user, edit db, edit tx, pet_id)
     :give(act, seen, note) => care.give(user, edit db, edit tx, pet_id, act, seen, note)
-    :add_activity(activity, ticks) => activities.add(user, edit db, edit tx, pet_id, activity, ticks)
-    :set_tick(id, part, is_allowed) => activities.set_tick(user, edit db, edit tx, pet_id, id, part, is_allowed)
+    :add_activity(activity, ticks) =>
+      activities.add(user, edit db, edit tx, pet_id, activity, ticks)
+    :set_tick(id, part, is_allowed) =>
+      activities.set_tick(user, edit db, edit tx, pet_id, id, part, is_allowed)
     :remove_activity(id) => activities.remove(user, edit db, edit tx, pet_id, id)
     :update(change) => _ = pet_settings.update(user, edit db, pet_id, change)
     :set_zone(zone) => pet_settings.set_zone(user, edit db, edit tx, pet_id, zone)

@@ -18,6 +18,7 @@ pub view ActivitiesCard(pet_id: Text, habits: List<HabitBar>) {
     <form
       class="inline-form"
       on.submit={
+        // allow(unchecked-edit): This only adds, and its ticks start from no saved value.
         await Server.activities.add(pet_id, form)
         form.reset()
       }
@@ -32,7 +33,9 @@ pub view ActivitiesCard(pet_id: Text, habits: List<HabitBar>) {
       />
       <label>"Kind" <select name="kind" value="mischief"><KindOptions/></select></label>
       <TickRow activity="the new activity">
-        for part in Part.all { <Tick activity="the new activity" part={part} name={part.name} checked/> }
+        for part in Part.all {
+          <Tick activity="the new activity" part={part} name={part.name} checked/>
+        }
       </TickRow>
       <button>"Add"</button>
     </form>

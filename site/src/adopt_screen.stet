@@ -24,7 +24,11 @@ const suggestions: List<Line> = [
   Line { id: 3, activity: Activity { name: "chasing a ball", kind: :play }, ticks: awake },
   Line { id: 4, activity: Activity { name: "chewing slippers", kind: :mischief } },
   Line { id: 5, activity: Activity { name: "digging up the fern", kind: :mischief }, ticks: awake },
-  Line { id: 6, activity: Activity { name: "begging for scraps", kind: :scrounging }, ticks: awake },
+  Line {
+    id: 6,
+    activity: Activity { name: "begging for scraps", kind: :scrounging },
+    ticks: awake,
+  },
 ]
 
 view AdoptScreen() at "/adopt" in HomeLayout {
@@ -56,7 +60,10 @@ view AdoptScreen() at "/adopt" in HomeLayout {
             activity={edit @draft.lines[i].activity}
             on.remove={_ = @draft.lines.remove(i)}
           />
-          <TickFields activity={line.activity.name.value() else "activity {i + 1}"} ticks={edit @draft.lines[i].ticks}/>
+          <TickFields
+            activity={line.activity.name.value() else "activity {i + 1}"}
+            ticks={edit @draft.lines[i].ticks}
+          />
         </div>
       }
       if @draft.lines.size < max_activities {

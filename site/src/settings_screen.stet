@@ -47,7 +47,9 @@ view SleepCard(pet: Overview) {
       />
       "Sleeps at night"
     </label>
-    <small class="muted">"While this is on, its urge to rest is five times as strong from 22:00 to 7:00."</small>
+    <small class="muted">
+      "While this is on, its urge to rest is five times as strong from 22:00 to 7:00."
+    </small>
   </div>
 }
 
