@@ -162,9 +162,15 @@ fn explain_gaps(habits: [Habit]) -> Text {
     .filter(habit => not Part.all.any(part => habit.ticks.at(part)))
     .map(habit => Text("“{habit.activity.name}”"))
   var gaps = List<Text>()
-  if not idle.is_empty() { gaps.push("nothing to do {idle.join(" or ")}") }
-  if not unused.is_empty() { gaps.push("no part of the day for {unused.join(" or ")}") }
+  if not idle.is_empty() { gaps.push("nothing to do {either(idle)}") }
+  if not unused.is_empty() { gaps.push("no part of the day for {either(unused)}") }
   "That would leave {gaps.join(", and ")}."
+}
+
+// Gives "a, b or c".
+fn either(items: [Text]) -> Text {
+  last = items.size - 1
+  if last == 0 { items[0] } else { "{items[..last].join(", ")} or {items[last]}" }
 }
 
 pub fn first_habits(listings: [Listing]) -> Habits {

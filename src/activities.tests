@@ -105,6 +105,10 @@ test "the organizer changes the list, but can't empty it or repeat a name" with 
     tab.click("Remove napping")
     tab.click("Take it off")
     expect tab.has_text(css("body"), "A pet needs at least one thing to do.")
+    expect tab.has_text(
+      css("body"),
+      "in the morning, in the afternoon, in the evening or at night.",
+    )
     tab.type("Something new", "NAPPING")
     tab.click("Add")
     expect tab.is_visible("“NAPPING” is already on the list.")
