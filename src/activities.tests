@@ -177,3 +177,12 @@ test "a new activity never takes the id of another, even one that has been remov
     expect home.ann.send(Server.activities.habits(home.id)).map(bar => bar.id) == [0, 2, 3]
   })
 }
+
+test "the chart's four parts fit the narrowest phone" with test_tabs {
+  play(() => {
+    home = household([napping])
+    tab = home.gus.open_tab("/pets/{home.id}")
+    tab.resize(320, 568)
+    expect not tab.overflows_horizontally(css("[role=tablist]"))
+  })
+}

@@ -22,3 +22,4 @@ ol { display: grid; gap: 0.75rem; margin: 0; padding: 0; list-style: none }
 
 /* The four parts share the card's width, each with its icon above its name. */
 .habits :global([role=tab]) { flex: 1; flex-direction: column; gap: 0.125rem; height: auto; padding: 0.375rem 0 }
+.habits :global([role=tablist]) { gap: 0 }
