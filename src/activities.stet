@@ -8,7 +8,7 @@ import ./access
 import ./choice { all_tickets, Mood, tickets, total_weight, weight }
 import ./habit { Habit }
 import ./life { Habits, has_no_gaps, Life }
-import ./life_rules { has_different_ids, is_fair_edit, is_routine_edit, is_untaught }
+import ./life_rules { has_different_ids, is_fair_edit, got_new_routine, is_untaught }
 import ./state { State }
 import ./visits { present_pet }
 
@@ -90,7 +90,7 @@ export mutation add(
 
 fn learn(edit life: Life, listing: Listing) {
   claim if succeeds {
-    is_routine_edit(old life, life) and is_fair_edit(old life, life)
+    got_new_routine(old life, life) and is_fair_edit(old life, life)
   }
 
   var habits: List<Habit> = copy life.habits
@@ -116,7 +116,7 @@ export mutation set_tick(
 
 fn reschedule(edit life: Life, id: Int, part: Part, is_allowed: Bool) {
   claim if succeeds {
-    is_routine_edit(old life, life) and is_fair_edit(old life, life)
+    got_new_routine(old life, life) and is_fair_edit(old life, life)
   }
 
   var habits: List<Habit> = copy life.habits
@@ -135,7 +135,7 @@ export mutation remove(user: User, edit db: State, edit tx: Tx, pet_id: Text, id
 
 fn forget(edit life: Life, id: Int) {
   claim if succeeds {
-    is_routine_edit(old life, life) and is_fair_edit(old life, life)
+    got_new_routine(old life, life) and is_fair_edit(old life, life)
   }
 
   kept = life.habits.filter(habit => habit.id != id)

@@ -109,3 +109,16 @@ pub spec fn is_fair_edit(alone: Life, life: Life) -> Bool {
     and spares_other_habits(alone, life)
     and (has_no_repeats(life) or not has_no_repeats(alone))
 }
+
+// These two hide the details, so that a rule's proof can take a mutation's claim as a whole.
+pub spec fn got_act(alone: Life, life: Life, person_id: Str, act: Act) -> Bool {
+  opaque
+
+  follows_from_act(alone, life, person_id, act)
+}
+
+pub spec fn got_new_routine(alone: Life, life: Life) -> Bool {
+  opaque
+
+  is_routine_edit(alone, life)
+}

@@ -5,7 +5,7 @@ import server/backend { Tx, User }
 import ../share/profile { Profile }
 import ./access
 import ./life { Life }
-import ./life_rules { is_fair_edit, is_routine_edit }
+import ./life_rules { is_fair_edit, got_new_routine }
 import ./state { State }
 import ./visits { present_pet }
 
@@ -26,7 +26,7 @@ export mutation set_zone(user: User, edit db: State, edit tx: Tx, pet_id: Text, 
 
 fn move_house(edit life: Life, zone: Str) {
   claim if succeeds {
-    is_routine_edit(old life, life) and is_fair_edit(old life, life)
+    got_new_routine(old life, life) and is_fair_edit(old life, life)
   }
 
   if tzdata.load(zone) is none { fail calls.invalid("That isn't a time zone.", field: "zone") }
@@ -46,7 +46,7 @@ export mutation set_sleep(
 }
 
 fn switch_sleep(edit life: Life, is_on: Bool) {
-  claim is_routine_edit(old life, life) and is_fair_edit(old life, life)
+  claim got_new_routine(old life, life) and is_fair_edit(old life, life)
 
   life.sleeps_at_night = is_on
 }
