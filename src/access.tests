@@ -2,8 +2,10 @@ import server/access_test { Customer }
 import server/scenarios { anonymous, TestClient }
 import server/two_worlds
 import ../share/activity { Activity }
-import ../share/profile { Coat }
+import ../share/day { Part }
+import ../share/profile { Coat, Species }
 import ./account { joined, signed_in }
+import ./activities
 import ./helpers { adopt, biscuit, care_for, chewing, invitation_for, let_in, napping }
 import ./household
 import ./main { play }
@@ -128,6 +130,19 @@ pub fn set_up_users(name: Str) -> Customer {
   for coat in Coat.all {
     stray = Adoption { ..adoption, profile: Profile { name: "{name}'s stray", coat } }
     user.send(Server.pet_settings.delete(user.send(Server.pets.adopt(stray))))
+  }
+
+  // Each species and each missing tick too. The first activity covers the whole day.
+  for i, species in Species.all {
+    var stray = Adoption { ..adoption, profile: Profile { name: "{name}'s stray", species } }
+    stray.activities[1].ticks.at(Part.all[i]) = false
+    user.send(Server.pet_settings.delete(user.send(Server.pets.adopt(stray))))
+  }
+
+  for part in Part.all {
+    for is_allowed in [false, true] {
+      user.send(Server.activities.set_tick(id, 1, part, is_allowed))
+    }
   }
 
   relative = let_in(user, id, "aunt-{name}", :family)
