@@ -1,7 +1,7 @@
 # Notes
 
 ## Open questions
-None.
+- **Should the window wait for the pet's night to show the moon?** The night starts at 22:00, but nothing asks for the window to change, so it still shows the moon from 20:00, while Home says that it's evening. The alternative is to have it follow the part of the day.
 
 ## Rules that must always hold
 
