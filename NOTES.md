@@ -1,7 +1,7 @@
 # Notes
 
 ## Open questions
-- **Should the window wait for the pet's night to show the moon?** The night starts at 22:00, but nothing asks for the window to change, so it still shows the moon from 20:00, while Home says that it's evening. The alternative is to have it follow the part of the day.
+- **Should a corrected name also show in the diary's earlier hours?** The ticket asks for it "wherever the app shows that activity", but it doesn't lift the rule that the diary is never rewritten. So an hour that had begun keeps its wording there, and in the week at a glance. The app can't tell a spelling fix from a new meaning, and otherwise the organizer could make the diary say that Bo praised "biting the postman". The alternative is to exempt names from that rule. Each hour is saved with its activity's id, so that could still be done later.
 
 ## Rules that must always hold
 
@@ -11,7 +11,7 @@
 | See the pet, its diary, its habits and its household | yes | yes | yes | no |
 | Leave a treat | yes | yes | yes | no |
 | Feed, praise and scold | yes | yes | no | no |
-| Name the pet, list what it can do and when, and set its time zone and whether it sleeps at night | yes | no | no | no |
+| Name the pet, list what it can do and when, rename those activities, and set its time zone and whether it sleeps at night | yes | no | no | no |
 | Invite people, withdraw invitations, change roles and remove people | yes | no | no | no |
 | Delete the pet | yes | no | no | no |
 
@@ -30,8 +30,10 @@
 - The diary covers every hour since the pet was adopted exactly once, and never runs ahead of the clock.
 - What's in the diary is never rewritten, and is only removed along with the pet.
 - Looking more often never changes what the pet does.
-- Nothing that anyone does now changes an hour that has already begun, or the part of the day that it belongs to. That includes a change to the ticks, the switch or the time zone, however long it is since anyone visited.
+- Nothing that anyone does now changes an hour that has already begun, or the part of the day that it belongs to. That includes a change to an activity's name, the ticks, the switch or the time zone, however long it is since anyone visited.
 - Each activity is allowed in some part of the day, and each part has an activity. So the pet always has something to do.
+- No two activities on a pet's list come to share a name, even when two changes arrive at the same moment.
+- Renaming an activity changes only its wording. The pet keeps all that it has learned, and picks just as it would have.
 - The pet never begins an hour with an activity that isn't allowed in that part of the day.
 - It picks by exactly the chances that its habits, its hunger, its ticks and its sleep give, and those are the chances that the chart shows.
 
@@ -54,7 +56,10 @@
 - If the server's clock is set back, the pet stays in its latest hour until the clock passes it. Acts count for that hour meanwhile, and someone who joins then has missed nothing.
 - Hours that were saved under a wrong clock stay, however far ahead it was.
 - Diaries are kept for ever, unless the organizer deletes the pet.
-- A pet has from 1 to 24 activities, with different names. One can be removed but not renamed, since that would move its praise to something else. If the pet is doing it then, it finishes the hour, and can't be praised or scolded for it.
+- A pet has from 1 to 24 activities, with different names. If the pet is doing one when it's removed, it finishes the hour, and can't be praised or scolded for it.
+- An activity's new name loses the spaces at either end, and then has to have 1 to 50 characters, and differ from the others on the list by more than capitals. It may be its own name, in any capitals. The old name is then free.
+- A new name shows at once in Settings, on the chart and in what Home says that the pet is doing. The diary and the week use it from the next hour. If the activity is removed before then, Home goes back to the diary's wording.
+- Saving a name is refused if the activity has been removed, or no longer has exactly the name that the control opened with. What was typed stays. If it was renamed, the refusal gives its present name, and a separate button then replaces that.
 - An invitation lasts 14 days, and works for whoever has its link. A member who opens one doesn't use it up. It doesn't work while the organizer's account is disabled.
 - Removing someone withdraws all of that pet's open invitations, and the question before it says how many of them still work. A link that's made afterward works for anyone, the removed person included. Nothing is withdrawn when someone leaves by choice, when a role changes between family and guest, or when a removal is refused or the person had already gone.
 - The organizer can't leave until they've handed the job to someone else, which also withdraws the open invitations. It can't be handed to someone whose account is disabled.
