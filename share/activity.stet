@@ -32,3 +32,6 @@ expect Activity { name: "éclair tasting in Paris" }.title() == "Éclair tasting
 pub data Listing { activity: Activity, ticks: Ticks = all_day }
 
 pub const max_activities = 24
+
+// The code of the refusal that's given when an activity no longer has the name that someone saw.
+pub const renamed_elsewhere = "renamed_elsewhere"

@@ -81,6 +81,7 @@ test "only the organizer can tell whom they've invited" with scenarios {
 
     for member in [bo, gus] {
       _ = member.post_call(Server.household.set_standing(id, bo_id, :organizer))
+      _ = member.post_call(Server.activities.rename(id, 0, "napping", "dozing"))
     }
   })
 }
@@ -89,6 +90,7 @@ test "only the organizer can tell whom they've invited" with scenarios {
 fn try_household_changes(outsider: TestClient, pet_id: Str, member_id: Str) {
   _ = outsider.post_call(Server.household.set_standing(pet_id, member_id, :guest))
   _ = outsider.post_call(Server.household.leave(pet_id))
+  _ = outsider.post_call(Server.activities.rename(pet_id, 0, "napping", "dozing"))
 }
 
 fn own_id(member: TestClient, pet_id: Str) -> Text {
@@ -158,6 +160,7 @@ pub fn set_up_users(name: Str) -> Customer {
   _ = guest.send(Server.invitations.accept(invitation_for(user, id, "guest-{name}", :guest).code))
   care_for(former, id, :praise, "Good work, says {name}")
   _ = invitation_for(user, id, "friend of {name}", :guest)
+  user.send(Server.activities.rename(id, 2, "dreaming of {name}", "pining for {name}"))
   Customer {
     people: [copy user, copy relative, copy guest],
     staff: [copy admin, copy clerk],  // They may see every account.

@@ -1,8 +1,7 @@
 // The list of things that a pet can do and when, and the habits that it has formed for them.
 import calls
-import unicode
 import server/backend { Tx, User }
-import ../share/activity { Activity, Listing, max_activities }
+import ../share/activity { Activity, ActivityName, Listing, max_activities, renamed_elsewhere }
 import ../share/day { by_part, ByPart, Part, Ticks }
 import ./access
 import ./choice { all_tickets, Mood, tickets, total_weight, weight }
@@ -120,11 +119,57 @@ fn reschedule(edit life: Life, id: Int, part: Part, is_allowed: Bool) {
   }
 
   var habits: List<Habit> = copy life.habits
-  at = habits.find_where(habit => habit.id == id)
-    else fail calls.invalid("That's no longer on the list.")
+  at = position_of(habits, id)
   habits[at].ticks.at(part) = is_allowed
   life.habits = without_gaps(habits)
 }
+
+// `seen_name` is what it was called when the control was opened. The pet catches up first, so that
+// the hours that have begun keep the old name, whether or not anyone had looked at them.
+export mutation rename(
+  user: User,
+  edit db: State,
+  edit tx: Tx,
+  pet_id: Text,
+  id: Int,
+  seen_name: Text,
+  name: Text,
+) {
+  var pet = present_pet(edit db, access.visitor(db, user, pet_id, :organize), tx.now)
+  reword(edit pet.life, id, seen_name, name)
+  db.save_pet(pet_id, pet)
+}
+
+fn reword(edit life: Life, id: Int, seen_name: Str, typed: Str) {
+  claim if succeeds {
+    got_new_routine(old life, life) and is_fair_edit(old life, life)
+  }
+
+  at = position_of(life.habits, id)
+  present_name = life.habits[at].activity.name
+  if present_name != seen_name {
+    fail calls.invalid("Another screen has renamed it “{present_name}”.")
+      .with_code(renamed_elsewhere)
+  }
+
+  name = ActivityName.of(typed.trim()) else {
+    reason = if typed.is_blank() { "Enter a name." } else { "Keep the name to 50 characters." }
+    fail calls.invalid(reason, field: "name")
+  }
+
+  if life.habits.any(other => other.id != id and other.is_called(name)) {
+    fail calls.invalid(already_listed(name), field: "name")
+  }
+
+  life.habits[at].activity.name = name
+}
+
+fn position_of(habits: [Habit], id: Int) -> Size {
+  habits.find_where(habit => habit.id == id)
+    else fail calls.invalid("That's no longer on the list.")
+}
+
+fn already_listed(name: Str) -> Text { "“{name}” is already on the list." }
 
 // If the pet is doing it, it finishes the hour.
 export mutation remove(user: User, edit db: State, edit tx: Tx, pet_id: Text, id: Int) {
@@ -196,9 +241,7 @@ fn new_habit(others: [Habit], id: Int, listing: Listing) -> Habit {
 
   Listing { activity, ticks } = listing
   name = activity.name.trim()
-  if others.any(other => unicode.name_key(other.activity.name) == unicode.name_key(name)) {
-    fail calls.invalid("“{name}” is already on the list.")
-  }
+  if others.any(other => other.is_called(name)) { fail calls.invalid(already_listed(name)) }
 
   if others.size >= max_activities {
     fail calls.invalid("A pet can only remember {max_activities} things to do.")

@@ -1,4 +1,5 @@
 // How strongly a pet is drawn to one activity, and how praise, scolding and time change that.
+import unicode
 import ../share/activity { Activity }
 import ../share/day { all_day, by_part, ByPart, Part, Ticks }
 
@@ -43,6 +44,11 @@ pub data Habit {
   ticks: Ticks = all_day,
   instinct: Instinct = full_instinct,
   credits: List<Credit> = [],
+}
+
+// Capitals don't count.
+pub fn Habit.is_called(self, name: Str) -> Bool {
+  unicode.name_key(@activity.name) == unicode.name_key(name)
 }
 
 pub fn has_one_each(credits: [Credit]) -> Bool {

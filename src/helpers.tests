@@ -1,7 +1,7 @@
 // What the scenes share. Each scene starts on Monday, March 1, 2027, just after 09:00 UTC.
 import tasks
 import test_tabs { BrowserTab, open_blank_tab }
-import server/scenarios { TestClient, wait }
+import server/scenarios { read_file_bytes, send_sigterm, TestClient, wait }
 import ../share/act { Act }
 import ../share/activity { Activity, Listing }
 import ../share/day { by_part, Part }
@@ -69,6 +69,15 @@ pub fn household_of(adoption: Adoption) -> Home {
   ann = joined("ann")
   id = ann.send(Server.pets.adopt(adoption))
   Home { id, ann, bo: let_in(ann, id, "bo", :family), gus: let_in(ann, id, "gus", :guest) }
+}
+
+// Scenes that start from a copy of one disk have a pet with the same seed.
+pub fn stop_and_copy_disk() -> List<(Text, List<u8>)> {
+  send_sigterm()
+  ["0", "1", "end", "repeats"].map(name => {
+    path: Text = "data/state.{name}"
+    (path, read_file_bytes(path) else never)
+  })
 }
 
 // Visits the pet, as opening its page would.

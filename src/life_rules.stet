@@ -1,6 +1,7 @@
 // What a change may do to a pet's life. `alone` is what time alone would have made of the pet, and
 // `life` is what's being saved. pet_rules.stet asks these of every pet that changes.
 import ../share/act { Act }
+import ../share/activity { Activity }
 import ./habit { Habit, has_one_each }
 import ./hours { part_of }
 import ./life { Entry, Life }
@@ -53,9 +54,12 @@ fn shapes_present_habit(alone: Life, life: Life, person_id: Str, act: Act) -> Bo
     and every i, habit in alone.habits { i == at or life.habits[i] == habit }
 }
 
-// One of `habits` is this one, apart from its ticks.
+// One of `habits` is this one, apart from its name and its ticks.
 fn was_among(habits: [Habit], habit: Habit) -> Bool {
-  habits.any(was => habit == Habit { ..was, ticks: habit.ticks })
+  habits.any(was => {
+    activity = Activity { ..was.activity, name: habit.activity.name }
+    habit == Habit { ..was, activity, ticks: habit.ticks }
+  })
 }
 
 // Each habit is as strong as it was, or is the one that the pet is acting on, or is new and has no
@@ -83,8 +87,8 @@ pub fn has_different_ids(habits: [Habit]) -> Bool {
   }
 }
 
-// Its time zone or its sleep may have changed. Activities may have been given other ticks, or
-// removed, or added under ids that have never been used.
+// Its time zone or its sleep may have changed. Activities may have been given other names or ticks,
+// or removed, or added under ids that have never been used.
 pub fn is_routine_edit(alone: Life, life: Life) -> Bool {
   life == Life {
     ..alone,

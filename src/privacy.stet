@@ -31,6 +31,7 @@ pub type Request =
   | give(act: Act, seen_habit_id: Int, note: Note)
   | add_activity(activity: Activity, ticks: Ticks)
   | set_tick(id: Int, part: Part, is_allowed: Bool)
+  | rename_activity(id: Int, seen_name: Text, name: Text)
   | remove_activity(id: Int)
   | update(change: Edit<Profile>)
   | set_zone(zone: Text)
@@ -76,6 +77,8 @@ fn send(user: User, edit db: State, edit tx: Tx, pet_id: Text, request: Request)
       activities.add(user, edit db, edit tx, pet_id, activity, ticks)
     :set_tick(id, part, is_allowed) =>
       activities.set_tick(user, edit db, edit tx, pet_id, id, part, is_allowed)
+    :rename_activity(id, seen_name, name) =>
+      activities.rename(user, edit db, edit tx, pet_id, id, seen_name, name)
     :remove_activity(id) => activities.remove(user, edit db, edit tx, pet_id, id)
     :update(change) => _ = pet_settings.update(user, edit db, pet_id, change)
     :set_zone(zone) => pet_settings.set_zone(user, edit db, edit tx, pet_id, zone)

@@ -3,7 +3,7 @@
 import calls { CallError }
 import test_tabs { BrowserTab, css }
 import time
-import server/scenarios { move_clock, read_file_bytes, send_sigterm, wait }
+import server/scenarios { move_clock, wait }
 import ../share/activity { Activity }
 import ../share/day { all_day, ByPart, Part }
 import ./account { joined, signed_in }
@@ -11,7 +11,7 @@ import ./activities { HabitBar }
 import ./diary { is_hourly, Line, whole_diary }
 import ./helpers {
   biscuit_with_routine, care_for, chasing, chewing, Home, household_of, look, napping, only_in,
-  race,
+  race, stop_and_copy_disk,
 }
 import ./main { play, play_on_disk }
 import ./pet_settings
@@ -180,15 +180,11 @@ fn after_two_days(home: Home, change: Change) {
   }
 }
 
-// Each scene starts from a copy of one disk, so that its pet has the same seed.
 test "a change after a gap leaves every earlier hour as it would have been" {
   var homes = List<Home>(), files = List<(Text, List<u8>)>(), diaries = List<List<Activity>>()
   play(() => {
     homes.push(household_of(biscuit_with_routine()))
-    send_sigterm()
-    for name in ["0", "1", "end", "repeats"] {
-      files.push(("data/state.{name}", read_file_bytes("data/state.{name}") else never))
-    }
+    files = stop_and_copy_disk()
   })
 
   home = homes[0]

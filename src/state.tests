@@ -1,6 +1,6 @@
 // These tests break each rule in `State.rules` on purpose. The mutations never do, so nothing else
 // would notice if a rule were weakened or removed.
-import ../share/activity { Activity }
+import ../share/activity { Activity, Kind }
 import ../share/day { ByPart }
 import ./habit { Credit, Habit, Instinct }
 import ./hours { start_of }
@@ -245,6 +245,8 @@ fn keep_awake(edit pet: Pet) { pet.life.sleeps_at_night = false }
 
 fn untick(edit pet: Pet) { pet.life.habits[0].ticks.night = false }
 
+fn rename(edit pet: Pet) { pet.life.habits[0].activity.name = "snoozing" }
+
 test "a visit never changes how the pet spent its hours" {
   expect broken_by("ann", db => tamper(edit db, _ => {})) == ""
   expect broken_by("ann", db => {
@@ -258,6 +260,7 @@ test "nothing changes an hour that has begun" {
   expect broken_by("ann", db => act_out(edit db, "ann", :meal, feed)) == ""
   expect broken_by("ann", db => tamper(edit db, 1_001, feed)) == rule
   expect broken_by("ann", db => tamper(edit db, 1_001, untick)) == rule
+  expect broken_by("ann", db => tamper(edit db, 1_001, rename)) == rule
   expect broken_by("ann", db => tamper(edit db, 1_001, keep_awake)) == rule
   expect broken_by("ann", db => tamper(edit db, 1_001, pet => { pet.life.zone = "Asia/Tokyo" }))
     == rule
@@ -273,6 +276,7 @@ test "only the organizer names a pet, lists what it can do or deletes it" {
   expect broken_by("bo", db => tamper(edit db, pet => { pet.life.zone = "Asia/Tokyo" })) == rule
   expect broken_by("bo", db => tamper(edit db, pet => pet.life.habits.truncate(1))) == rule
   expect broken_by("bo", db => tamper(edit db, untick)) == rule
+  expect broken_by("bo", db => tamper(edit db, rename)) == rule
   expect broken_by("bo", db => tamper(edit db, keep_awake)) == rule
   expect broken_by("bo", db => db.pets.remove("p")) == rule
 }
@@ -392,6 +396,28 @@ test "an edit to the list needs no act, but can't shape a habit or bring back an
     pet.life.habits.truncate(1)
     pet.life.next_habit_id = 1
   })) == rule
+}
+
+test "a new name can't bring another kind or strength with it" {
+  expect broken_by("ann", db => tamper(edit db, rename)) == ""
+  var life = newborn()
+  _ = life.live_through(1_002)
+  for at in 0..4 {
+    expect broken_by("ann", db => tamper(edit db, pet => {
+      edit habit = pet.life.habits[at]
+      habit.activity.name = "snoozing"
+      if each(true, false) {
+        habit.instinct = 5
+      } else {
+        habit.activity.kind = Kind.all[(at + 1) % 4]
+      }
+    }))
+      == if at == life.doing.habit_id {
+        "whatever is done to a pet is in its diary"
+      } else {
+        "praise and scolding only shape what the pet is doing"
+      }
+  }
 }
 
 test "no two habits share an id, and no habit credits a person twice" {
