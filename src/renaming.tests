@@ -1,14 +1,15 @@
 // Correcting an activity's name. Biscuit naps from noon and through the night, chases a ball until
 // 17:00, and is "chewing slipers" from then until 7:00.
 import calls { CallError }
-import server/scenarios { move_clock, TestClient }
+import test_tabs { BrowserTab, css }
+import server/scenarios { becomes_true, move_clock, TestClient, wait }
 import ../share/activity { Activity }
-import ../share/day { all_day }
+import ../share/day { all_day, Part }
 import ./account { joined }
 import ./activities { HabitBar }
 import ./diary { Line, whole_diary }
 import ./helpers {
-  biscuit_with_routine, care_for, Home, household_of, look, race, stop_and_copy_disk,
+  adopt, biscuit_with_routine, care_for, Home, household_of, look, race, stop_and_copy_disk,
 }
 import ./main { play, play_on_disk }
 
@@ -16,6 +17,7 @@ with scenarios
 
 const ball_id = 1
 const slippers_id = 2
+const save_button = css("dialog button", text: "Save")
 const slip = "chewing slipers"
 
 fn household_with_slip() -> Home {
@@ -91,16 +93,21 @@ test "the hours that had begun keep their wording, whether or not anyone had loo
   })
 }
 
+// Each comes with the reason that it's refused.
+fn bad_names() -> List<(Text, Text)> {
+  [
+    ("   ", "Enter a name."),
+    ("w".repeat(51), "Keep the name to 50 characters."),
+    ("", "Enter a name."),
+    (" NAPPING ", "“NAPPING” is already on the list."),
+  ]
+}
+
 test "a new name has 1 to 50 characters, and isn't another activity's" {
   play(() => {
     home = household_with_slip()
     was = bars(home)
-    for (name, reason) in [
-      (Text("   "), "Enter a name."),
-      (Text(""), "Enter a name."),
-      ("w".repeat(51), "Keep the name to 50 characters."),
-      (Text(" NAPPING "), "“NAPPING” is already on the list."),
-    ] {
+    for (name, reason) in bad_names() {
       expect rename(home, slippers_id, name) fails e and e.message == reason
       expect bars(home) == was
     }
@@ -185,5 +192,169 @@ test "the old name is free for another activity, which a late save doesn't reach
     home.ann.send(Server.activities.remove(home.id, slippers_id))
     expect refusal(home.ann, home.id).message == "That's no longer on the list."
     expect names(home) == ["napping", "chasing a ball", slip]
+  })
+}
+
+fn settings(home: Home) -> BrowserTab { home.ann.open_tab("/pets/{home.id}/settings") }
+
+fn save(tab: BrowserTab, name: Str) {
+  tab.type("New name", name)
+  tab.click(save_button)
+}
+
+test "a correction reaches the list and a guest's chart without a reload" with test_tabs {
+  play(() => {
+    home = household_with_slip()
+    (tab, chart) = (settings(home), home.gus.open_tab("/pets/{home.id}"))
+    chart.click("Evening")
+    tab.click("Rename {slip}")
+    expect tab.value("New name") == slip
+    save(tab, " chewing slippers ")
+    expect not tab.is_visible("New name")
+    expect tab.texts(css(".list .name")) == ["Napping", "Chasing a ball", "Chewing slippers"]
+    expect tab.texts(css(".list .badge"))[2] == "Mischief"
+    expect Part.all.filter(part => tab.is_checked("Allow chewing slippers {part.during}"))
+      == [Part.evening, Part.night]
+
+    expect becomes_true(3s, () => chart.texts(css(".habits .name"))[1] == "Chewing slippers")
+    expect chart.texts(css(".bar strong"))[1] == "20" and chart.texts(css(".chance"))[1] == "43%"
+    chart.click("Night")
+    expect chart.texts(css(".chance"))[1] == "13%"
+  })
+}
+
+test "a refusal says why, and what was typed stays to be corrected" with test_tabs {
+  play(() => {
+    home = household_with_slip()
+    tab = settings(home)
+    tab.click("Rename {slip}")
+    for (name, reason) in bad_names() {
+      save(tab, name)
+      expect tab.is_visible(reason) and tab.value("New name") == name
+      expect names(home)[slippers_id] == slip
+    }
+
+    save(tab, slip)
+    expect not tab.is_visible("New name")
+  })
+}
+
+test "family and guests have no control for renaming" with test_tabs {
+  play(() => {
+    home = household_with_slip()
+    for member in [home.bo, home.gus] {
+      tab = member.open_tab("/pets/{home.id}/settings")
+      expect tab.is_visible("Biscuit's settings") and not tab.screen().contains("Rename")
+    }
+  })
+}
+
+test "a screen can't save over a name that another has given since it was opened" with test_tabs {
+  play(() => {
+    home = household_with_slip()
+    (first, second) = (settings(home), settings(home))
+    for tab in [first, second] { tab.click("Rename {slip}") }
+    save(first, "chewing shoes")
+    wait(each(0s, 5s))  // The second screen may have heard of that by now.
+    second.type("New name", "chewing slippers")
+    for _ in 0..2 {
+      second.click(save_button)
+      expect second.is_visible("Not saved. Another screen has renamed it “chewing shoes”.")
+      expect second.value("New name") == "chewing slippers"
+      expect names(home)[slippers_id] == "chewing shoes"
+    }
+
+    second.click("Rename that instead")
+    expect second.is_visible("Rename “chewing shoes”") and second.is_focused("New name")
+    expect names(home)[slippers_id] == "chewing shoes"
+    second.press("enter")
+    expect names(home)[slippers_id] == "chewing slippers"
+  })
+}
+
+test "saving a name doesn't bring back an activity that another screen has removed" with test_tabs {
+  play(() => {
+    home = household_with_slip()
+    (first, second) = (settings(home), settings(home))
+    second.click("Rename {slip}")
+    first.click("Remove {slip}")
+    first.click("Take it off")
+    wait(each(0s, 5s))
+    for name in ["chewing slippers", slip] {
+      save(second, name)
+      expect second.is_visible("That's no longer on the list.")
+    }
+
+    second.click("Cancel")
+    expect names(home) == ["napping", "chasing a ball"]
+    expect second.texts(css(".list .name")) == ["Napping", "Chasing a ball"]
+  })
+}
+
+test "a save whose reply is lost isn't taken for another screen's" with test_tabs {
+  play(() => {
+    home = household_with_slip()
+    tab = settings(home)
+    tab.click("Rename {slip}")
+    tab.set_network(:lost_reply(1))
+    save(tab, "chewing slippers")
+    wait(20s)
+    expect not tab.is_visible("New name") and names(home)[slippers_id] == "chewing slippers"
+  })
+}
+
+test "a slow save doesn't close the control that has been opened since" with test_tabs {
+  play(() => {
+    home = household_with_slip()
+    tab = settings(home)
+    tab.click("Rename {slip}")
+    tab.set_network(:late_request(5s))
+    save(tab, "chewing slippers")
+    tab.press("escape")
+    tab.click("Rename napping")
+    wait(20s)
+    expect tab.value("New name") == "napping"
+  })
+}
+
+fn fits(tab: BrowserTab) -> Bool {
+  not tab.overflows_horizontally(css("html"))
+    and not tab.overflows_horizontally(css("dialog[open]"))
+}
+
+test "with 24 long names, renaming fits a phone and works by keyboard" with test_tabs {
+  set_time_limit(5m)
+  play(() => {
+    ann = joined("ann")
+    long = List.filled_by(24, n => Text("{n}".pad_start(50, 'w')))
+    id = adopt(ann, long.map(name => Activity { name }))
+    tab = ann.open_tab("/pets/{id}/settings")
+    tab.resize(390, 800)
+    expect not tab.overflows_horizontally(css("html"))
+    expect long.all(name => tab.count("Rename {name}") == 1)
+    expect tab.bounding_boxes(css(".listing > button")).all(box => box.height >= 40.0)
+
+    // Cancelling, by Escape and then by the button, drops what was typed.
+    tab.focus("Allow {long[22]} at night")
+    tab.press("tab")
+    for keys in ["escape", "tab enter"] {
+      tab.press("enter")
+      expect tab.is_focused("New name") and tab.value("New name") == long[23] and fits(tab)
+      tab.type("New name", "sulking")
+      for key in keys.words() { tab.press(key) }
+      expect tab.is_focused("Rename {long[23]}")
+    }
+
+    expect ann.send(Server.activities.habits(id)).map(bar => Text(bar.activity.name)) == long
+    tab.press("enter")
+    tab.type("New name", long[0])
+    tab.press("enter")
+    expect tab.is_visible("“{long[0]}” is already on the list.") and fits(tab)
+    ann.send(Server.activities.rename(id, 23, long[23], "m".repeat(50)))
+    tab.type("New name", "sulking")
+    tab.press("enter")
+    expect tab.is_visible("Rename that instead") and fits(tab)
+    for key in ["tab", "enter", "enter"] { tab.press(key) }
+    expect tab.is_focused("Rename sulking")
   })
 }

@@ -5,15 +5,21 @@ import ../../src/activities { HabitBar }
 import ./kinds { KindBadge, KindOptions, kinds_hint }
 import ./layout { Field }
 import ./parts { Tick, TickRow, ticks_hint }
+import ./rename_dialog { RenameDialog }
 
 pub view ActivitiesCard(pet_id: Text, habits: List<HabitBar>) {
+  // This is a copy from when the control was opened, so it doesn't follow another screen's changes.
+  var renaming: HabitBar? = none
+
   <div class="card stack">
     <hgroup>
       <h2>"Things it can do"</h2>
       <p>"{ticks_hint} {kinds_hint}"</p>
     </hgroup>
     <ul class="list">
-      for habit in habits { <ActivityRow pet_id={pet_id} habit={habit}/> }
+      for habit in habits {
+        <ActivityRow pet_id={pet_id} habit={habit} on.rename={@renaming = habit}/>
+      }
     </ul>
     <form
       class="inline-form"
@@ -40,9 +46,18 @@ pub view ActivitiesCard(pet_id: Text, habits: List<HabitBar>) {
       <button>"Add"</button>
     </form>
   </div>
+  if @renaming is some(opened) {
+    <RenameDialog
+      key={opened.id}
+      pet_id={pet_id}
+      opened={opened}
+      habits={habits}
+      on.close={@renaming = none}
+    />
+  }
 }
 
-view ActivityRow(pet_id: Text, habit: HabitBar) {
+view ActivityRow(pet_id: Text, habit: HabitBar, on.rename) {
   fn remove() {
     question = "Take “{habit.activity.name}” off the list?"
     detail = "The habit will be forgotten. The diary keeps the hours that were spent on it."
@@ -54,6 +69,9 @@ view ActivityRow(pet_id: Text, habit: HabitBar) {
   <li class="listing">
     <div class="name">{habit.activity.title()}</div>
     <KindBadge kind={habit.activity.kind}/>
+    <button class="ghost" aria-label="Rename {habit.activity.name}" on.click={on.rename()}>
+      "Rename"
+    </button>
     <button class="ghost" aria-label="Remove {habit.activity.name}" on.click={await remove()}>
       "Remove"
     </button>
