@@ -41,7 +41,7 @@ fn tend(edit pet: Pet, person_id: Str, act: Act, seen_habit_id: Int) {
 
   if act is :praise | :scolding and seen_habit_id != pet.life.doing.habit_id {
     fail calls.invalid(
-      "Too late! {pet.profile.name} has moved on to {pet.life.doing.activity.name}."
+      "Too late! {pet.profile.name} has moved on to {pet.life.present_activity().name}."
     ).with_code(moved_on)
   }
 

@@ -92,6 +92,11 @@ pub fn Life.new(seed: Int, zone: Text, hour: Int, habits: Habits) -> Life {
 
 pub fn Life.home(self) -> Zone { zone_named(@zone) }
 
+// What it's doing, as the list now words it. `doing` keeps the name that the hour began with.
+pub fn Life.present_activity(self) -> Activity {
+  @habits.first_where(habit => habit.id == @doing.habit_id)?.activity else @doing.activity
+}
+
 // How it would feel in this part of the day, as hungry as it is now.
 pub fn Life.mood(self, part: Part) -> Mood {
   Mood { hunger: @hunger, part, sleeps_at_night: @sleeps_at_night }

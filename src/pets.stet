@@ -62,7 +62,7 @@ export query overview(user: User, db: State, now: Now, pet_id: Text) -> Overview
     hours_behind: max(0, hour_at(now) - life.hour),
     is_visit_due: min(life.hour, visitor.last_visit) < hour_at(now),
     habit_id: life.doing.habit_id,
-    activity: life.doing.activity,
+    activity: life.present_activity(),
     part: life.part,
     until: start_of(life.hour + 1),
     hunger: life.hunger,

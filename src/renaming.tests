@@ -7,6 +7,7 @@ import ../share/activity { Activity }
 import ../share/day { all_day, Part }
 import ./account { joined }
 import ./activities { HabitBar }
+import ./care
 import ./diary { Line, whole_diary }
 import ./helpers {
   adopt, biscuit_with_routine, care_for, Home, household_of, look, race, stop_and_copy_disk,
@@ -220,6 +221,26 @@ test "a correction reaches the list and a guest's chart without a reload" with t
     expect chart.texts(css(".bar strong"))[1] == "20" and chart.texts(css(".chance"))[1] == "43%"
     chart.click("Night")
     expect chart.texts(css(".chance"))[1] == "13%"
+  })
+}
+
+test "Home says the new name at once, while the diary's hour keeps the old" with test_tabs {
+  play(() => {
+    home = household_with_slip()
+    tab = home.bo.open_tab("/pets/{home.id}")
+    rename(home, ball_id, "fetching")
+    rename(home, slippers_id, "chasing a ball")
+    expect becomes_true(3s, () => tab.is_visible("Biscuit is fetching"))
+    expect tab.texts(css(".diary .what strong")) == ["Chasing a ball"]
+    expect home.bo.send(Server.care.give(home.id, :praise, slippers_id, "")) fails e
+      and e.message == "Too late! Biscuit has moved on to fetching."
+    tab.click("Praise")
+    expect tab.is_visible("Biscuit is now keener on fetching.")
+    expect bars(home).map(bar => bar.strength.morning) == [20, 60, 20]
+
+    home.ann.send(Server.activities.set_tick(home.id, slippers_id, :morning, true))
+    home.ann.send(Server.activities.remove(home.id, ball_id))
+    expect becomes_true(3s, () => tab.is_visible("Biscuit is chasing a ball"))
   })
 }
 
