@@ -21,12 +21,22 @@ table Place | zone: Str      | hours_ahead: Int {
   japan     | "Asia/Tokyo"   | 9
 }
 
+// What Ann might type as an activity's name. `saved` is empty if that's never allowed.
+table Wording | typed: Str         | saved: Str {
+  nap         | "napping"          | "napping"
+  loud_nap    | " NAPPING "        | "NAPPING"
+  chew        | "chewing slippers" | "chewing slippers"
+  sulk        | "sulking "         | "sulking"
+  blank       | "  "               | ""
+}
+
 type Step =
   | care(Person, Act)
   | pass(Gap)
   | set_back(Gap)
   | restart
   | tick(HabitId, Part, Bool)
+  | rename(HabitId, seen: Wording?, Wording)  // With no `seen`, her screen is up to date.
   | sleep(Bool)
   | move(Place)
 
@@ -34,6 +44,7 @@ type Steps = List<Step> where it.size <= 24
 
 // `shares` has four for each Person in turn, from morning to night.
 data PlainHabit {
+  name: Text,
   instinct: Int = 20,
   shares: List<Int> = List.filled(12, 0),
   allowed: List<Bool> = List.filled(4, true),
@@ -51,7 +62,13 @@ fn part_at(clock: Int) -> Int {
   if clock < 7 or clock >= 22 { 3 } else if clock < 12 { 0 } else if clock < 17 { 1 } else { 2 }
 }
 
-data PlainHour { hunger: Int, points: List<Int>, treat_from: Text?, remarks: List<Text> = [] }
+data PlainHour {
+  name: Text,
+  hunger: Int,
+  points: List<Int>,
+  treat_from: Text?,
+  remarks: List<Text> = [],
+}
 
 data PlainPet {
   doing: Int,
@@ -59,10 +76,17 @@ data PlainPet {
   place: Place = :greenwich,
   sleeps: Bool = true,
   hunger: Int = 30,
-  habits: List<PlainHabit> = [PlainHabit {}, PlainHabit {}],
+  habits: List<PlainHabit> = [PlainHabit { name: napping.name }, PlainHabit { name: chewing.name }],
   jar: List<Person> = [],
   judges: List<Person> = [],
-  hours: List<PlainHour> = [PlainHour { hunger: 30, points: [0, 0, 0], treat_from: none }],
+  hours: List<PlainHour> = [],
+}
+
+fn PlainPet.new(doing: Int) -> PlainPet {
+  var pet = PlainPet { doing }
+  name = pet.habits[doing].name
+  pet.hours.push(PlainHour { name, hunger: 30, points: [0, 0, 0], treat_from: none })
+  pet
 }
 
 fn PlainPet.begin_hour(edit self, doing: Int) {
@@ -84,7 +108,8 @@ fn PlainPet.begin_hour(edit self, doing: Int) {
     @hunger -= 10
   }
 
-  @hours.push(PlainHour { hunger: @hunger, points: @habits[doing].points(@part), treat_from })
+  (name, points) = (@habits[doing].name, @habits[doing].points(@part))
+  @hours.push(PlainHour { name, hunger: @hunger, points, treat_from })
 }
 
 // Returns false if the act is refused.
@@ -115,6 +140,14 @@ fn PlainPet.tick(edit self, id: Int, part: Int, is_allowed: Bool) -> Bool {
   true
 }
 
+// Returns false if the name is refused.
+fn PlainPet.rename(edit self, id: Int, seen: Str, name: Str) -> Bool {
+  is_taken = name.lower_ascii() == @habits[1 - id].name.lower_ascii()
+  if name == "" or is_taken or seen != @habits[id].name { return false }
+  @habits[id].name = name
+  true
+}
+
 // The first activity is rest, and the second is mischief.
 fn PlainPet.percent_chance(self, id: Int, part: Int) -> Int? {
   level = [20, 50, 80].count(limit => @hunger >= limit)
@@ -134,6 +167,7 @@ fn praisers(points: [Int]) -> List<Text> {
 }
 
 fn expect_agreement(line: Line, hour: PlainHour) {
+  expect line.activity.name == hour.name
   expect line.hunger == hour.hunger and line.treat_from == hour.treat_from
   expect line.remarks.map(remark => "{remark.name} {remark.act.name}") == hour.remarks
   expect line.encouraged_by.sorted() == praisers(hour.points)
@@ -144,7 +178,7 @@ fn expect_agreement(line: Line, hour: PlainHour) {
 fn compare(steps: [Step]) {
   home = household([napping, chewing])
   people = [home.ann, home.bo, home.gus]
-  var model = PlainPet { doing: look(home.ann, home.id).habit_id }, clock = 0
+  var model = PlainPet(look(home.ann, home.id).habit_id), clock = 0
   for step in steps {
     match step {
       :care(person, act) => {
@@ -158,7 +192,7 @@ fn compare(steps: [Step]) {
         lines = whole_diary(home.gus, home.id)
         expect lines.size == max(model.hours.size, clock + 1)
         for line in lines[model.hours.size..] {
-          model.begin_hour(if line.activity == napping { 0 } else { 1 })
+          model.begin_hour(if line.activity.kind is :rest { 0 } else { 1 })
         }
       }
       :set_back(gap) => {
@@ -168,6 +202,12 @@ fn compare(steps: [Step]) {
       :tick(id, part, is_allowed) => {
         reply = home.ann.post_call(Server.activities.set_tick(home.id, id, part, is_allowed))
         is_accepted = model.tick(id, Int(part), is_allowed)
+        expect if is_accepted { reply.status() == 200 } else { 400 <= reply.status() < 500 }
+      }
+      :rename(id, seen, wording) => {
+        seen_name = Text(seen?.saved else model.habits[id].name)
+        reply = home.ann.post_call(Server.activities.rename(home.id, id, seen_name, wording.typed))
+        is_accepted = model.rename(id, seen_name, wording.saved)
         expect if is_accepted { reply.status() == 200 } else { 400 <= reply.status() < 500 }
       }
       :sleep(is_on) => {
@@ -188,8 +228,10 @@ fn compare(steps: [Step]) {
   lines = whole_diary(home.bo, home.id)
   expect lines.size == model.hours.size and is_hourly(lines)
   expect Int(look(home.bo, home.id).part) == model.part
+  expect look(home.bo, home.id).activity.name == model.habits[model.doing].name
   for i, line in lines { expect_agreement(line, model.hours[i]) }
   for i, bar in home.ann.send(Server.activities.habits(home.id)) {
+    expect bar.activity.name == model.habits[i].name
     for part in Part.all {
       (instinct, points) = (model.habits[i].instinct, model.habits[i].points(Int(part)))
       expect bar.instinct == instinct and bar.strength.at(part) == instinct + points.sum()
@@ -216,6 +258,7 @@ test "the server agrees with the model through five busy days" with scenarios {
     }
 
     steps.push(:tick(round % 2, Part.all[round / 2 % 4], round >= 8))
+    steps.push(:rename(round % 2, if round == 8 { :nap } else { none }, Wording.all[round % 5]))
     steps.extend([:sleep(round % 3 == 0), :move(Place.all[round % 3])])
     steps.push(:pass(if round % 2 == 0 { 1 } else { 26 }))
     if round == 4 { steps.extend([:set_back(3), :restart]) }
