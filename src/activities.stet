@@ -7,7 +7,9 @@ import ./access
 import ./choice { all_tickets, Mood, tickets, total_weight, weight }
 import ./habit { Habit }
 import ./life { Habits, has_no_gaps, Life }
-import ./life_rules { has_different_ids, is_fair_edit, got_new_routine, is_untaught }
+import ./life_rules {
+  has_different_ids, has_different_names, is_fair_edit, got_new_routine, is_untaught,
+}
 import ./state { State }
 import ./visits { present_pet }
 
@@ -141,6 +143,20 @@ export mutation rename(
 }
 
 fn reword(edit life: Life, id: Int, seen_name: Str, typed: Str) {
+  // That one habit gets the name that was typed, and nothing else changes.
+  claim identical(life, Life { ..old life, habits: life.habits })
+  claim life.habits.size == old life.habits.size
+  claim if succeeds {
+    any at, was in old life.habits {
+      was.id == id
+        and was.activity.name == seen_name
+        and life.habits[at].activity.name == typed.trim()
+        and life.habits[at].differs_only_in_name(was)
+        and every i, other in old life.habits { i == at or life.habits[i] == other }
+    }
+  }
+
+  // This is what the store's rules ask of an edit.
   claim if succeeds {
     got_new_routine(old life, life) and is_fair_edit(old life, life)
   }
@@ -157,9 +173,8 @@ fn reword(edit life: Life, id: Int, seen_name: Str, typed: Str) {
     fail calls.invalid(reason, field: "name")
   }
 
-  if life.habits.any(other => other.id != id and other.is_called(name)) {
-    fail calls.invalid(already_listed(name), field: "name")
-  }
+  is_taken = any i, other in life.habits { i != at and other.is_called(name) }
+  if is_taken { fail calls.invalid(already_listed(name), field: "name") }
 
   life.habits[at].activity.name = name
 }
@@ -219,12 +234,15 @@ fn either(items: [Text]) -> Text {
 }
 
 pub fn first_habits(listings: [Listing]) -> Habits {
-  claim if succeeds { result.all(is_untaught) and has_different_ids(result) }
+  claim if succeeds {
+    result.all(is_untaught) and has_different_ids(result) and has_different_names(result)
+  }
 
   var listed = List<Habit>()
   for id, listing in listings {
     invariant listed.size == id
       and every i, habit in listed { habit.id == i and is_untaught(habit) }
+    invariant has_different_names(listed)
 
     listed.push(new_habit(listed, id, listing))
   }
@@ -238,6 +256,9 @@ pub fn first_habits(listings: [Listing]) -> Habits {
 
 fn new_habit(others: [Habit], id: Int, listing: Listing) -> Habit {
   claim if succeeds { result.id == id and is_untaught(result) }
+  claim if succeeds {
+    not others.any(other => other.is_called(result.activity.name))
+  }
 
   Listing { activity, ticks } = listing
   name = activity.name.trim()

@@ -51,6 +51,10 @@ pub fn Habit.is_called(self, name: Str) -> Bool {
   unicode.name_key(@activity.name) == unicode.name_key(name)
 }
 
+pub spec fn Habit.differs_only_in_name(self, other: Habit) -> Bool {
+  self == Habit { ..other, activity: Activity { ..other.activity, name: @activity.name } }
+}
+
 pub fn has_one_each(credits: [Credit]) -> Bool {
   every i, credit in credits {
     every j in 0..i { credits[j].person_id != credit.person_id }

@@ -87,6 +87,14 @@ pub fn has_different_ids(habits: [Habit]) -> Bool {
   }
 }
 
+pub spec fn has_different_names(habits: [Habit]) -> Bool {
+  opaque
+
+  every i, habit in habits {
+    every j in 0..i { not habits[j].is_called(habit.activity.name) }
+  }
+}
+
 // Its time zone or its sleep may have changed. Activities may have been given other names or ticks,
 // or removed, or added under ids that have never been used.
 pub fn is_routine_edit(alone: Life, life: Life) -> Bool {
@@ -105,6 +113,8 @@ pub fn is_routine_edit(alone: Life, life: Life) -> Bool {
 
 // What the store's rules ask of any edit, whether it's an act or a change to the routine.
 pub spec fn is_fair_edit(alone: Life, life: Life) -> Bool {
+  opaque
+
   life.seed == alone.seed
     and life.first_hour == alone.first_hour
     and life.hour == alone.hour
@@ -112,6 +122,7 @@ pub spec fn is_fair_edit(alone: Life, life: Life) -> Bool {
     and identical(life.doing, alone.doing)
     and spares_other_habits(alone, life)
     and (has_no_repeats(life) or not has_no_repeats(alone))
+    and (has_different_names(life.habits) or not has_different_names(alone.habits))
 }
 
 // These two hide the details, so that a rule's proof can take a mutation's claim as a whole.

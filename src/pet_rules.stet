@@ -1,4 +1,5 @@
 // The rules about a pet and its diary. Each compares the rows before a change with those after.
+import unicode
 import server/private_rows
 import ../share/act { Act }
 import ../share/activity { Activity }
@@ -6,8 +7,8 @@ import ../share/day { Ticks }
 import ./hours { hour_at }
 import ./life { Life, watched_hourly }
 import ./life_rules {
-  follows_from_act, got_act, got_new_routine, has_no_repeats, is_routine_edit, is_newborn,
-  spares_other_habits,
+  follows_from_act, got_act, got_new_routine, has_different_names, has_no_repeats, is_routine_edit,
+  is_newborn, spares_other_habits,
 }
 import ./state { Pet, State }
 
@@ -117,16 +118,22 @@ fn has_new_deed(before: State, after: State, pet_id: Str, hour: Int) -> Bool {
   after.deeds.count_under((pet_id, hour)) - 1 == before.deeds.count_under((pet_id, hour))
 }
 
+// This makes two passes, since the prover loses its way if it has to show both in one.
 pub fn deeds_take_effect(before: State, after: State) -> Bool {
-  after.deeds.all_changes(before.deeds, (key, _, new_row) => {
+  are_single = after.deeds.all_changes(before.deeds, (key, _, new_row) => {
+    new_row is none or has_new_deed(before, after, key.0, key.1)
+  })
+
+  are_done = after.deeds.all_changes(before.deeds, (key, _, new_row) => {
     (pet_id, hour, _) = key
     row = new_row else return true
     deed = row.read(private_rows.read_as(pet_id)) else return false
     was = pet_in(before, pet_id)?.life else return false
     life = pet_in(after, pet_id)?.life else return false
-    has_new_deed(before, after, pet_id, hour)
-      and is_after_act(left_alone(was, hour), life, deed.person_id, deed.act)
+    is_after_act(left_alone(was, hour), life, deed.person_id, deed.act)
   })
+
+  are_single and are_done
 }
 
 pub fn new_pets_start_afresh(before: State, after: State, now: Moment) -> Bool {
@@ -183,6 +190,24 @@ pub fn habits_are_told_apart(before: State, after: State) -> Bool {
     life = pet_in(after, pet_id)?.life else return true
     has_no_repeats(life) or (pet_in(before, pet_id) is some(was) and not has_no_repeats(was.life))
   })
+}
+
+pub fn activity_names_stay_apart(before: State, after: State) -> Bool {
+  after.pets.all_changes(before.pets, (pet_id, _, _) => {
+    life = pet_in(after, pet_id)?.life else return true
+    has_no_namesakes(life)
+      or (pet_in(before, pet_id) is some(was) and not has_no_namesakes(was.life))
+  })
+}
+
+// This runs at every save, so it works out each name's key just once.
+fn has_no_namesakes(life: Life) -> Bool {
+  claim result == has_different_names(life.habits)
+
+  keys = life.habits.map(habit => unicode.name_key(habit.activity.name))
+  every i, key in keys {
+    every j in 0..i { keys[j] != key }
+  }
 }
 
 // An entry's key is its hour, so no hour can have two. The next two rules leave each with one.

@@ -314,6 +314,12 @@ pub State is saved_state.Stored {
       pet_rules.new_pets_start_afresh(before, after, tx.now),
     )
     proved require kept_start
+
+    kept_wording = tx.keeps_rule(
+      "no two of a pet's activities come to share a name",
+      pet_rules.activity_names_stay_apart(before, after),
+    )
+    proved require kept_wording
   }
 
   // These also run on all the stored rows when a new release starts.

@@ -380,7 +380,8 @@ test "whatever is done to a pet is in its diary" {
 }
 
 fn add_habit(edit pet: Pet, id: Int, instinct: Instinct = 20) {
-  pet.life.habits.push(Habit { id, activity: Activity { name: "digging" }, instinct })
+  activity = Activity { name: "digging hole {pet.life.habits.size}" }
+  pet.life.habits.push(Habit { id, activity, instinct })
   pet.life.next_habit_id += 1
 }
 
@@ -418,6 +419,18 @@ test "a new name can't bring another kind or strength with it" {
         "praise and scolding only shape what the pet is doing"
       }
   }
+}
+
+test "no two of a pet's activities come to share a name" {
+  rule = "no two of a pet's activities come to share a name"
+  (name, broken) = each(("snoozing", ""), ("Rest", ""), ("play", rule), ("SCROUNGING", rule))
+  expect broken_by("ann", db => tamper(edit db, pet => { pet.life.habits[0].activity.name = name }))
+    == broken
+
+  var habits = newborn().habits
+  habits[0].activity.name = name
+  life = Life(7, "UTC", 1_002, habits)
+  expect broken_by("mal", db => adopt_another(edit db, life, life.doing)) == broken
 }
 
 test "no two habits share an id, and no habit credits a person twice" {
