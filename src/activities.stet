@@ -10,6 +10,7 @@ import ./life { Habits, has_no_gaps, Life }
 import ./life_rules {
   has_different_ids, has_different_names, is_fair_edit, got_new_routine, is_untaught,
 }
+import ./rewording { are_twins }
 import ./state { State }
 import ./visits { present_pet }
 
@@ -144,14 +145,12 @@ export mutation rename(
 
 fn reword(edit life: Life, id: Int, seen_name: Str, typed: Str) {
   // That one habit gets the name that was typed, and nothing else changes.
-  claim identical(life, Life { ..old life, habits: life.habits })
-  claim life.habits.size == old life.habits.size
+  claim life.doing == old life.doing and are_twins(life, old life)
   claim if succeeds {
     any at, was in old life.habits {
       was.id == id
         and was.activity.name == seen_name
         and life.habits[at].activity.name == typed.trim()
-        and life.habits[at].differs_only_in_name(was)
         and every i, other in old life.habits { i == at or life.habits[i] == other }
     }
   }
