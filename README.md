@@ -21,46 +21,57 @@ Two people in a household can't take the same name, whatever its capitals or spa
 Start reading at src/life.stet and src/upbringing.stet, which are the pet itself. src/state.stet has the data and lists its rules, src/access.stet says who sees what, and the screens are in site/src/.
 
 ## What's proved, and what's only tested
-Every proof is about calls that return, and takes Stet's store and sign-in on trust.
+The proofs are about the server. They cover calls that finish, and take Stet's store and sign-in on trust. Three gaps are shared by many of the rules below:
+- **All that the page does is only tested.** That's what it sends, what it draws, and whether it's right to say that something worked.
+- **Most rules say what can't happen.** That a fair request is accepted and changes the thing that was asked for, and what a refusal says, are only tested, unless a rule says otherwise.
+- **Which spellings count as the same name is only tested.** Capitals and spaces at either end don't count. Extra spaces between words don't count in a person's name, but they do in an activity's, so two activities can look exactly alike.
 
-**Proved for every mutation,** including any that's added later. Each is also checked at every save.
-- A pet only changes by time passing, by the one act that the same change writes in the diary, or by the organizer's edits to its name, looks, time zone, sleep, list or ticks. Changing an activity's name or ticks leaves its kind, its instinct and its praise as they are.
-- An act goes in the diary under the caller's own name and the pet's latest hour, which can't be one that's over. A guest's can only be a treat. It does just what it says. Praise or a scolding shapes only the habit that the pet is acting on, once an hour for each person, and praise and treats are credited to the caller. Praise is for the part of the day in which the hour began.
-- The hours that are saved are the ones that the pet would have had if left alone. No act, and no edit to its list, ticks, sleep or time zone, reaches it until it has caught up with the clock, or changes the hour that's under way or that hour's part of the day.
-- Each hour that a pet lives gets a diary entry, and no entry is for an hour outside its life or one that hasn't begun. No hour can have two, since the hour is the entry's key. A new pet has no praise or treats and sleeps at night, and its first entry is what it's doing, which is allowed then.
-- No two activities on a pet's list come to share a name. The rule and the code both compare names with Stet's `name_key`, and which spellings that counts as the same is only tested.
-- Nothing saved in the diary is edited, or removed without its pet.
-- Whoever leaves a household has their name saved as it was then, and that can't change while they're away. That the screens show it is only tested.
-- Nobody comes to share a name with another member or a former one, by joining or by a change of name. Those who already share one may keep it. Which spellings count as the same, that a free name is accepted, and finding the former members whose names an early release didn't save, are only tested.
-- Only the organizer deletes the pet, invites people, withdraws invitations, changes roles or removes someone else. Apart from whoever adopts the pet, nobody joins without using up an unexpired invitation.
-- Removing someone leaves that pet with no invitations, so no earlier link works. That nothing is withdrawn by a change of role, or by removing someone who has already gone, is only tested.
-- Starting from an empty store, each pet has exactly one organizer, and no two of its habits share an id. Rows that another release saved are checked for that when the server starts.
+**Proved for every call that changes data** (a mutation), including any that's added later. Each is also checked at every save. An *act* is praise, a scolding, a meal or a treat.
+- A pet only changes by time passing, by an act that goes in the diary, or by the organizer's edits to its name, looks, time zone, sleep, list or ticks.
+- Changing an activity's name or ticks leaves its kind, its instinct and its praise as they are.
+- An act goes in the diary once, under the name of whoever did it, and does just what the diary says. It's never added to an hour that's over. A guest's can only be a treat.
+- Praise or a scolding shapes only the habit that the pet is acting on, once an hour for each person. Praise and treats are credited to their giver, and praise is for the part of the day in which the hour began.
+- The pet spends the hours since the last visit as it would have if left alone. No act, and no edit to its list, ticks, sleep or time zone, changes an hour that has begun, or that hour's part of the day.
+- Each hour that a pet lives has exactly one diary entry. No entry is for an hour outside its life, or one that hasn't begun by the server's clock.
+- Nothing saved in the diary is edited, or removed without its pet. But its days and clock times are shown in the pet's present time zone, so a move shifts them all, and members are shown by their present names.
+- A new pet has no praise or treats, sleeps at night, and starts with an activity that's allowed then.
+- No two activities on a pet's list come to share a name.
+- Nobody comes to share a name with another member or a former one, by joining or by a change of name. Those who already share one may keep it.
+- Whoever leaves a household has their name saved as it was then, and that can't change while they're away. An early release didn't save those names, and filling them in is only tested.
+- Only the organizer deletes the pet, invites people, withdraws invitations, changes roles or removes someone else.
+- Apart from whoever adopts the pet, nobody joins without using up an unexpired invitation. That they need its link, and that it lasts 14 days, are only tested.
+- Removing someone withdraws all of that pet's invitations, so no earlier link works. That a change of role or a repeated removal withdraws none is only tested.
+- Each pet has exactly one organizer, and no two of its habits share an id. Data from an earlier release is checked for both when the server starts.
 - Nobody goes over the limit on pets, by adopting one or by being handed one. That the limit is ten, and that their pets are counted correctly, is only tested.
 
 **Proved for the calls that the page makes:**
-- An extra visit, by anyone, makes no difference to the pet and the diary that a later visit saves. A member's visit is never refused, and brings the pet up to date or 90 days nearer.
-- Everyone in a household can read any day of the diary, and any two of them are sent the same page and the same week.
-- A page has just the hours that the pet lived on that day, each once and in order, with the activity, hunger, encouragers and treat that were saved. That no hour is missing from the pages also needs the time zone to stay within a day of UTC, and never to go back to the day before. Those two are only tested, for every zone until 2100.
-- For each part of the day, the chart is sent each activity's ticks, its strength, and the chance that the pet would pick by at its present hunger, to the nearest percent. Each person's praise on it, and what the page draws, are only tested.
-- A stranger gets one and the same refusal from every call that takes a pet's id, whatever is stored. This covers the calls that are listed in src/privacy.stet, and says nothing of timing.
+- An extra visit, by anyone, makes no difference to the pet or its diary. A member's visit is never refused, and brings the pet up to date, or 90 days nearer.
+- Everyone in a household can read any day of the diary, and they're all sent the same page and the same week.
+- A day's page has the hours that the pet lived on that day, each once and in order, with the activity, hunger, encouragers and treat that were saved. This assumes that a time zone stays within a day of UTC, and that its date never goes backward, which is tested for every zone until 2100.
+- For each part of the day, the chart is sent each activity's ticks, its strength, and its chance at the pet's present hunger, to the nearest percent. Each person's share of a bar is only tested.
+- A stranger who asks about a pet always gets the same refusal, whether or not it exists. This covers the calls that are listed in src/privacy.stet, and says nothing of how long they take.
 
 **Proved for the functions that decide these:**
 - An hour's part of the day follows from the clock time at which it begins, in the pet's time zone. Finding that clock time is only tested.
 - The pet never begins an hour with an activity that isn't allowed in that part of the day.
-- It draws one ticket for each hour, and does the activity that holds it. An allowed activity has as many tickets as its strength in that part times its urge, and five times that for rest at night if the pet sleeps. Any other has none. The table of urges, and that the dice are fair, are only tested.
-- If each part of the day has an activity, the pet always has a ticket to draw. That each part has an activity, and each activity a part, is checked whenever a pet's list is made, changed or read from the disk. What a refusal says is only tested.
-- Praise adds 10 to its giver's share for that part of the day, and to no other. That makes the habit 40 stronger in that part, and 10 in the others. Neither a scolding nor time adds to any share. A scolding takes a quarter of each, and a day's fading takes a tenth, both rounded up.
-- A rename that's accepted gives that one activity the name that was typed, without the spaces at its ends, and changes nothing else in the pet's life. It's only accepted if the activity is on the list, under the name that the page says the person saw. That a good name is accepted, what a refusal says, what the page sends and the name on Home are only tested.
-- Two pets that differ only in their activities' names pick the same activity for the next hour, and still differ only in those names. That they also take praise and scolding alike is only tested.
-- A habit from before there were parts of the day is allowed in all four, and is as strong in each as it was. That such a pet then lives as it would have is only tested, against five weeks of the last release's own hours.
+- It picks each hour's activity as in a raffle. An allowed activity has as many tickets as its strength in that part times its urge, and five times that for rest at night if the pet sleeps. Any other has none. The table of urges, and that the draw is fair, are only tested.
+- The pet always has something to do, as long as each part of the day has an activity. That, and that each activity has a part, is checked whenever a list is made, changed or read from the disk.
+- Praise adds 10 to its giver's share for that part of the day, and to no other. That makes the habit 40 stronger in that part, and 10 in the others.
+- A scolding takes a quarter of each share, and a day's fading takes a tenth, both rounded up. Neither adds to any share. When fading happens, and how much the instinct drops and recovers, are only tested.
 - An hour names exactly those whose praise of its activity still counted when it began, each once, beginning with the one whose praise counts most in that part of the day. The order of ties is only tested.
 - Each hour adds 3 to hunger, up to 100, and a pet that isn't full then eats the oldest treat.
-- Praise or a scolding is refused unless the pet is doing the activity that the page says the person saw. What the page says is only tested.
-- The check of a visitor lets in just the household's members, and only the organizer is given its invitations.
+- Praise or a scolding is refused if the pet isn't doing the activity that the person's screen showed.
+- A rename is refused if the activity has gone, or no longer has the name that the organizer's screen showed. Removing an activity has no such check on its name.
+- A rename gives that one activity the name that was typed, and changes nothing else about the pet. Ordinary spaces at its ends are dropped, but others stay, such as a no-break space.
+- An activity's name never sways what the pet picks. That it takes praise and scolding as before is only tested.
+- A habit from before there were parts of the day is allowed in all four, and is as strong in each as it was. That such a pet then lives as it would have is only tested, against five weeks of hours from the release before.
+- Only a household's members pass the check of a visitor, and only its organizer is given its invitations.
 
 **Checked at every save, and tested, but not proved:** only staff can set someone else's name, and nobody whose account is disabled becomes an organizer.
 
-The compiler checks that a pet, its diary and its invitations are only opened through the check of a visitor, an invitation's code or a rule, or by the search at each start for former members whose names an early release didn't save. **Everything else is only tested.** That includes when fading happens, the limits on meals and treats, that a fair act or edit is accepted and is the one that was asked for, the acts, names and clock times on a diary's page, which days are in the week, what outsiders can learn from calls that take no pet's id, and all that the browser draws. src/model.tests compares the whole server with a plain model, through restarts and with the clock set back.
+The compiler checks that code can only read a pet, its diary and its invitations in four ways: for a visitor who has passed that check, by an invitation's link, to check the rules above, and to fill in former members' names as the server starts.
+
+**Everything else is only tested.** That includes the limits on meals and treats, the acts, names and clock times on a diary's page, which days are in the week, the activity's name on Home, and what outsiders can learn from calls that aren't about one pet. src/model.tests compares the whole server with a plain model, through restarts and with the clock set back.
 
 ## Stet's parts
 The page uses the starter's look, data_table, dialog, toasts, menus, tooltips, combobox, tabs, avatar and icons. The tabs choose the chart's part of the day. A pet's screens each have their own address, so those are links. The ticks are plain checkboxes and not a MultiSelect, so that all four show at once and each takes one press. Renaming uses the dialog, with a plain field and not a Draft, which would quietly follow a name that another screen has saved. The diary is a timeline in a fixed order, so it isn't a data_table. Stet has no part for charts, so those are drawn by hand.
