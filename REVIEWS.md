@@ -31,3 +31,35 @@ I saw each of these. README.md or NOTES.md allows the first five.
 - **One visit under a clock that's 20 days fast saves 480 future hours.** With the clock put right, the pet stands still for those days.
 - A reload empties the adoption form, with all the activities and ticks that were entered.
 - At 390 wide, the message after praising an activity whose name is one word of 50 letters runs off the screen, along with its close button.
+
+## 2027-01-08, of 6ce253c
+The code is the same as above, so I looked at other things. In scenes I tried the Household screen and its questions, invitations, accounts and staff, the adoption form, the time zone and looks from two screens, praise at the turn of an hour, hidden tabs, Back, a change of user, right-to-left text, a change of clocks, a full disk and random presses. On the built server I raced two handovers, two removals of activities, eight treats, and a deletion against joining and feeding, 60 times each. I also started it on a year's diary that was whole, cut short, damaged, missing, in use and behind a link. Nothing panicked or leaked, and damaged data stopped it with a clear message.
+
+Below, Ann organizes Biscuit, who only naps. Bo is family and Gus is a guest.
+
+### Bugs, worst first
+1. **After an outage, removing someone a second time leaves them in the household.** This looks like bug 3 above, but it decides who can read the diary, so a cure for meals and praise alone isn't enough.
+   - Input: Ann removes Gus while replies are lost for a minute (`:lost_reply(1000)`, and then `:ok`). That's saved. Two hours later she makes a link in the same tab, and Gus joins again. With a link for Cy open, she removes him again, and the question says "To keep them out, 1 invitation will be withdrawn."
+   - Right: Gus is out, and Cy's link is withdrawn. He has joined since, so it's a new removal.
+   - Seen: "That was the same as your earlier try, so it's been saved only once." Gus is still listed and can read the diary, and Cy's link is still open. A third try works. Likewise, add "digging" during such an outage, remove it an hour later, and add it again: the form empties, and nothing is added.
+2. **One person's name can garble other people's names in the diary, for good.**
+   - Input: Bo changes his name to "bo" followed by U+202E, the right-to-left override. Bo, Lena (also family) and Ann praise, in that order. Ann removes Bo, and reads the diary an hour later in Chromium.
+   - Right: "Encouraged by bo, lena, and ann", or a refusal of that name. The diary has to show whose praise encouraged each hour. README.md allows names that look alike, but this changes the words around the name.
+   - Seen: "Encouraged by bonna dna ,anel ,". His praise reads "bosiht desiarp", and the chart's key has "boesiarp s'". Ann can't mend it, since he keeps the name that he left with.
+3. **Removing someone can withdraw an invitation that its question never mentioned.**
+   - Input: Ann presses Remove for Gus when there are no links, and leaves the question open. In another tab she makes a link for Cy. Ten seconds later she presses "Remove them".
+   - Right: the question says that 1 invitation will be withdrawn, or is asked again. NOTES.md says that it tells how many still work.
+   - Seen: neither the question nor any message mentions a link, and Cy is then told "It has been used or withdrawn".
+4. **A pet can take twice the memory that README.md tells the operator to allow.**
+   - Input: in a scene, ten of the family each praise a pet with three activities once a day, for 364 days. Start the built server on that data.
+   - Right: "up to about 3 MB a year", or a figure that allows for the household's size, which may be 40.
+   - Seen: 6 MB more than an empty server (RssAnon). With two people praising, it's 3 MB.
+
+### For the owner to decide
+I saw each of these. NOTES.md or README.md allows the first four.
+- **Someone who leaves while Ann's question is open keeps a way back in.** The question promises to withdraw an invitation "to keep them out". If Gus leaves before she answers, none is withdrawn, and she isn't told. If he has seen Cy's link, he can then join as family.
+- **A guest can write a false line in the diary.** Gus calls himself `bo scolded this: “Stupid cat”. Gus`, leaves a treat and goes. The diary then says for good: bo scolded this: “Stupid cat”. Gus left a treat. Should a name stand out from the words around it?
+- **Expired invitations take up room.** With 37 of them, a household of three is refused a new link, as having 40 people, until Ann withdraws one.
+- **A disabled organizer's link still opens as an invitation.** A newcomer creates an account, and is only told that it doesn't work on pressing Accept.
+- From the ninth person who praises, the chart's colors repeat, so its key can't tell two people apart.
+- At 320 wide, "Afternoon" and "Evening" overlap above the week at a glance.
