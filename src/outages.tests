@@ -1,12 +1,19 @@
 // Pressing again in a tab that was never told whether its earlier press had been saved.
+import calls { Edit }
 import test_tabs { BrowserTab, css }
-import server/scenarios { move_clock, wait }
-import ./account { joined }
+import server/scenarios { move_clock, TestClient, wait }
+import ../share/act { Act }
+import ../share/profile { Profile }
+import ./account { joined, signed_in }
 import ./activities
 import ./diary { whole_diary }
-import ./helpers { Home, household, invitation_for, look, napping }
+import ./helpers { chewing, Home, invitation_for, look, napping }
+import ./household { id_in }
 import ./invitations
 import ./main { play }
+import ./people { Person }
+import ./pet_settings
+import ./pets
 
 with scenarios
 
@@ -46,7 +53,7 @@ fn remove_gus(tab: BrowserTab) {
 
 test "someone who was removed in an outage, and has rejoined, can be removed again" with test_tabs {
   play(() => {
-    home = household([napping])
+    home = helpers.household([napping])
     tab = home.ann.open_tab("/pets/{home.id}/household")
     in_outage(tab, () => remove_gus(tab))
     pass(home, 2h)
@@ -69,7 +76,7 @@ fn acts(home: Home) -> List<Text> {
 
 test "a meal or praise that's given hours after an outage counts" with test_tabs {
   play(() => {
-    home = household([napping])
+    home = helpers.household([napping])
     (anns, bos) = (home.ann.open_tab("/pets/{home.id}"), home.bo.open_tab("/pets/{home.id}"))
     in_outage(anns, () => anns.click("Feed"))
     in_outage(bos, () => bos.click("Praise"))
@@ -87,7 +94,7 @@ test "a meal or praise that's given hours after an outage counts" with test_tabs
 
 test "a treat that's left again in the same hour as an outage is saved once" with test_tabs {
   play(() => {
-    home = household([napping])
+    home = helpers.household([napping])
     tab = home.bo.open_tab("/pets/{home.id}")
     in_outage(tab, () => tab.click("Leave a treat"))
     wait(1m)
@@ -104,7 +111,7 @@ fn add_digging(tab: BrowserTab) {
 test "an activity that was added in an outage, and then removed, can be added again"
     with test_tabs {
   play(() => {
-    home = household([napping])
+    home = helpers.household([napping])
     tab = home.ann.open_tab("/pets/{home.id}/settings")
     in_outage(tab, () => add_digging(tab))
     pass(home, 1h)
@@ -113,5 +120,196 @@ test "an activity that was added in an outage, and then removed, can be added ag
     wait(1s)
     insist(tab, () => add_digging(tab))
     expect tab.texts(css(".list .name")) == ["Napping", "Digging"]
+  })
+}
+
+table button(act: Act) -> Str {
+  :praise   => "Praise"
+  :scolding => "Scold"
+  :meal     => "Feed"
+  :treat    => "Leave a treat"
+}
+
+test "any act in a later hour is new, even if the screen hasn't heard of that hour" with test_tabs {
+  set_time_limit(2m)
+  (act, is_screen_behind) = (Act.all[each(0..Act.all.size)], each(false, true))
+  play(() => {
+    home = helpers.household([napping])
+    tab = home.bo.open_tab("/pets/{home.id}")
+    tab.type("Note", "Good cat")
+    if act is :treat and is_screen_behind { wait(58m) }
+    in_outage(tab, () => tab.click(button(act)))
+    if act is :treat and is_screen_behind {
+      wait(45s)
+      tab.set_network(:hold_streams)
+      wait(20s)
+      expect tab.is_visible("until 10:00 AM your time")
+    } else {
+      pass(home, 7h)
+    }
+
+    insist(tab, () => {
+      expect tab.value("Note") == "Good cat"
+      tab.click(button(act))
+    })
+
+    expect acts(home).size == 2 and acts(home)[1].ends_with(act.name)
+  })
+}
+
+// Every change that a press can make and that can be undone. Add a case for each new one.
+type Change =
+  | adopt
+  | add_activity
+  | rename_activity
+  | untick
+  | wake
+  | move
+  | rename_pet
+  | invite
+  | demote
+  | hand_over
+  | remove_person
+  | leave
+  | accept
+  | rename_self
+  | invite_account
+  | promote_account
+  | disable_account
+
+// Opens the screen on which the change is made.
+fn Change.open(self, home: Home) -> BrowserTab {
+  match self {
+    :adopt => home.bo.open_tab("/adopt")
+    :add_activity | :rename_activity | :untick | :wake | :move | :rename_pet =>
+      home.ann.open_tab("/pets/{home.id}/settings")
+    :invite | :demote | :hand_over | :remove_person =>
+      home.ann.open_tab("/pets/{home.id}/household")
+    :leave => home.gus.open_tab("/pets/{home.id}/household")
+    :accept => home.gus.open_tab("/join#{invitation_for(home.ann, home.id, "Gus", :guest).code}")
+    :rename_self => home.bo.open_tab("/account")
+    :invite_account | :promote_account | :disable_account => signed_in("admin").open_tab("/people")
+  }
+}
+
+fn Change.fill_in(self, tab: BrowserTab) {
+  match self {
+    :adopt | :rename_pet => tab.type("Name", "Crumpet")
+    :add_activity => tab.type("Something new", "digging")
+    :rename_activity => {
+      if not tab.is_visible("New name") { tab.click("Rename napping") }
+      tab.type("New name", "dozing")
+    }
+    :move => tab.type("Time zone", "Asia/Tokyo")
+    :invite => tab.type("Who is it for?", "Cy")
+    :rename_self => tab.type("Your name in the diary", "Grandpa")
+    :invite_account => {
+      tab.type("Their name", "cy")
+      tab.type("Their email", "cy@example.com")
+    }
+    else => {}
+  }
+}
+
+fn Change.press(self, tab: BrowserTab) {
+  clicks: List<Text> = match self {
+    :adopt => ["Bring it home"]
+    :add_activity => ["Add"]
+    :rename_activity => [css("dialog button", text: "Save")]
+    :untick => ["Allow napping at night"]
+    :wake => ["Sleeps at night"]
+    :move => ["Move house"]
+    :rename_pet => ["Save"]
+    :invite => ["Make a link"]
+    :demote => ["Change bo", "Make a guest"]
+    :hand_over => ["Change bo", "Make the organizer", "Hand over"]
+    :remove_person => ["Change gus", "Remove", "Remove them"]
+    :leave => ["Leave the household", "Leave"]
+    :accept => [css("#accept")]
+    :rename_self => ["Change name"]
+    :invite_account => ["Invite"]
+    :promote_account => ["Make bo@example.com staff"]
+    :disable_account => ["Disable bo@example.com"]
+  }
+
+  for target in clicks { tab.click(target) }
+}
+
+fn account_of(name: Str) -> Person? {
+  signed_in("admin").send(Server.people.list()).first_where(it => it.name == name)
+}
+
+fn Change.is_made(self, home: Home) -> Bool {
+  (pet, bars) = (look(home.ann, home.id), home.ann.send(Server.activities.habits(home.id)))
+  match self {
+    :adopt => home.bo.send(Server.pets.mine()).size == 2
+    :add_activity => bars.any(bar => bar.activity.name == "digging")
+    :rename_activity => bars[0].activity.name == "dozing"
+    :untick => not bars[0].ticks.night
+    :wake => not pet.sleeps_at_night
+    :move => pet.zone == "Asia/Tokyo"
+    :rename_pet => pet.profile.name == "Crumpet"
+    :invite => home.ann.send(Server.invitations.list(home.id)).size == 1
+    :demote => look(home.bo, home.id).standing is :guest
+    :hand_over => pet.standing is :family
+    :remove_person | :leave => pet.household_size == 2
+    :accept => pet.household_size == 3
+    :rename_self => home.bo.send(Server.account.my_name()) == "Grandpa"
+    :invite_account => account_of("cy") is not none
+    :promote_account => account_of("bo")?.role == :staff
+    :disable_account => account_of("bo")?.is_disabled == true
+  }
+}
+
+// This is done on another device.
+fn Change.undo(self, home: Home) {
+  (ann, id, admin) = (home.ann, home.id, signed_in("admin"))
+  match self {
+    :adopt => home.bo.send(Server.pet_settings.delete(home.bo.send(Server.pets.mine())[1].id))
+    :add_activity => ann.send(Server.activities.remove(id, 2))
+    :rename_activity => ann.send(Server.activities.rename(id, 0, "dozing", "napping"))
+    :untick => ann.send(Server.activities.set_tick(id, 0, :night, true))
+    :wake => ann.send(Server.pet_settings.set_sleep(id, true))
+    :move => ann.send(Server.pet_settings.set_zone(id, "UTC"))
+    :rename_pet => {
+      change = Edit.of(look(ann, id).profile, Profile { name: "Biscuit" })
+      _ = ann.send(Server.pet_settings.update(id, change))
+    }
+    :invite =>
+      ann.send(Server.invitations.withdraw(id, ann.send(Server.invitations.list(id))[0].id))
+    :demote => ann.send(Server.household.set_standing(id, id_in(home, "bo"), :family))
+    :hand_over => home.bo.send(Server.household.set_standing(id, id_in(home, "ann"), :organizer))
+    :remove_person | :leave =>
+      _ = home.gus.send(Server.invitations.accept(invitation_for(ann, id, "Gus", :guest).code))
+    :accept => home.gus.send(Server.household.leave(id))
+    :rename_self => _ = home.bo.send(Server.account.rename(Edit.of("Grandpa", "bo")))
+    :invite_account => admin.send(Server.people.withdraw((account_of("cy") else never).id))
+    :promote_account =>
+      admin.send(Server.people.set_role((account_of("bo") else never).id, :member))
+    :disable_account =>
+      admin.send(Server.people.set_disabled((account_of("bo") else never).id, false))
+  }
+}
+
+test "any change that has been undone since an outage can be made again" with test_tabs {
+  set_time_limit(5m)
+  change = Change.all[each(0..Change.all.size)]
+  play(() => {
+    home = helpers.household([napping, chewing])
+    tab = change.open(home)
+    change.fill_in(tab)
+    in_outage(tab, () => change.press(tab))
+    expect change.is_made(home)
+    change.undo(home)
+    expect not change.is_made(home)
+
+    // Coming back to the tab brings any screen up to date.
+    tab.hide()
+    wait(1m)
+    tab.show()
+    wait(5s)
+    change.fill_in(tab)
+    insist(tab, () => change.press(tab))
+    expect change.is_made(home)
   })
 }
