@@ -23,6 +23,9 @@
 - Nothing that someone does after they've left changes what the household is shown.
 - The site's staff and admins look after accounts. To a household they count as anyone else.
 
+### Presses and questions
+- The page never says that a press worked when it did nothing, and a true repeat is never saved twice. An act in a later hour is never a repeat, and nor is a change that has been undone since.
+
 ### The pet
 - Praise strengthens only what the pet was doing just beforehand, and is credited to the person who gave it.
 - Whatever anyone does for the pet is in the diary, and does just what the diary says.

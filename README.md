@@ -11,6 +11,12 @@ Create an account with the code that's printed, adopt a pet, and invite people f
 
 Two people in a household can't take the same name, whatever its capitals or spacing. Names that only look alike are allowed, such as "Ann" and "Ann.", or one with an invisible character or a letter from another alphabet. Capitals follow Unicode's default rules, so the Turkish "Işık" and "IŞIK" count as different.
 
+## Pressing again after an outage
+The page resends a lost save by itself, and that's never saved twice. If it still hasn't heard after about 40 seconds, it says that the change may or may not have been saved. Pressing again in that tab then goes like this:
+- **It's a repeat** if it's the same act with the same note, in the same hour of both the pet's day and the device's clock. So is the same invitation or adoption, while the link or the pet from the first press is still there. A repeat is saved once, and the page says so.
+- **Anything else is new,** such as an act in a later hour, or a change that has been undone since. If the earlier press was saved, the new one may be stopped once, with a message that it wasn't sent. What was typed stays, and the next press carries it out. Other changes, such as adding an activity or removing someone, always count as new, since making one twice changes nothing more.
+- Once the page has said what became of the first press, or after leaving the screen, a reload or 23 hours, every press is new. So is one in another tab.
+
 ## How a pet works
 - **Parts of the day.** Morning starts at 7:00, afternoon at 12:00, evening at 17:00 and night at 22:00, in the pet's time zone. An hour belongs for good to the part in which it began. The organizer ticks the parts in which each activity is allowed.
 - **Habits.** Each activity starts with a strength of 20. Praise adds 10 to what the pet is doing, in its giver's share for that part of the day. A share counts four times over in its own part, and once in the others. A scolding takes a quarter from the instinct and from every share. Each day a tenth of each share is forgotten, and a scolded habit recovers by 1.

@@ -2,6 +2,7 @@
 import calls
 import server/backend { Password, Session, User }
 import ../share/joining { anyone_may_join }
+import ../share/press { Press }
 import ./access
 import ./account_mail
 import ./names
@@ -14,7 +15,12 @@ pub fn name_of(db: State, user_id: Str) -> Text { db.names.get(user_id) else "" 
 
 export query my_name(user: User, db: State) -> UserName { db.present_name(user.id) }
 
-export mutation rename(user: User, edit db: State, name: calls.Edit<UserName>) -> UserName {
+export mutation rename(
+  user: User,
+  edit db: State,
+  name: calls.Edit<UserName>,
+  _press: Press = "",
+) -> UserName {
   chosen = name.over(my_name(user, db))
   pet_ids = access.pet_ids(db, user)
   if pet_ids.first_where(id => names.is_taken(db, id, user.id, chosen)) is some(pet_id) {

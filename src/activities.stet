@@ -3,6 +3,7 @@ import calls
 import server/backend { Tx, User }
 import ../share/activity { Activity, ActivityName, Listing, max_activities, renamed_elsewhere }
 import ../share/day { by_part, ByPart, Part, Ticks }
+import ../share/press { Press }
 import ./access
 import ./choice { all_tickets, Mood, tickets, total_weight, weight }
 import ./habit { Habit }
@@ -84,6 +85,7 @@ export mutation add(
   pet_id: Text,
   activity: Activity,
   ticks: Ticks,
+  _press: Press = "",
 ) {
   var pet = present_pet(edit db, access.visitor(db, user, pet_id, :organize), tx.now)
   learn(edit pet.life, Listing { activity, ticks })
@@ -137,6 +139,7 @@ export mutation rename(
   id: Int,
   seen_name: Text,
   name: Text,
+  _press: Press = "",
 ) {
   var pet = present_pet(edit db, access.visitor(db, user, pet_id, :organize), tx.now)
   reword(edit pet.life, id, seen_name, name)

@@ -3,6 +3,7 @@ import calls
 import server/backend { Tx, User }
 import server/private_rows { Private }
 import ../share/act { Act, moved_on, Note }
+import ../share/press { Press }
 import ./access
 import ./life_rules { got_act, is_fair_edit }
 import ./state { Deed, Pet, State }
@@ -19,6 +20,7 @@ export mutation give(
   act: Act,
   seen_habit_id: Int,
   note: Note,
+  _press: Press = "",
 ) {
   var pet = present_pet(edit db, access.visitor(db, user, pet_id, act.right), tx.now)
   tend(edit pet, tx.user_id, act, seen_habit_id)

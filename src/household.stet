@@ -2,6 +2,7 @@
 import calls
 import fields
 import server/backend { Tx, User }
+import ../share/press { Press }
 import ../share/standing { Standing }
 import ./access { Visitor }
 import ./state { max_pets, State }
@@ -46,6 +47,7 @@ export mutation set_standing(
   pet_id: Text,
   id: Text,
   standing: Standing,
+  _press: Press = "",
 ) {
   organizer = access.visitor(db, user, pet_id, :organize)
   if id == organizer.id { fail calls.invalid(hand_over_first) }
@@ -68,7 +70,7 @@ fn step_down(edit db: State, organizer: Visitor) {
   db.withdraw_invitations(pet_id)
 }
 
-export mutation remove(user: User, edit db: State, pet_id: Text, id: Text) {
+export mutation remove(user: User, edit db: State, pet_id: Text, id: Text, _press: Press = "") {
   organizer = access.visitor(db, user, pet_id, :organize)
   if id == organizer.id { fail calls.invalid(hand_over_first) }
 
@@ -78,7 +80,7 @@ export mutation remove(user: User, edit db: State, pet_id: Text, id: Text) {
   db.withdraw_invitations(pet_id)
 }
 
-export mutation leave(user: User, edit db: State, pet_id: Text) {
+export mutation leave(user: User, edit db: State, pet_id: Text, _press: Press = "") {
   visitor = access.visitor(db, user, pet_id, :look)
   if visitor.standing is :organizer { fail calls.invalid(hand_over_first) }
   db.remove_member(pet_id, visitor.id)

@@ -3,6 +3,7 @@
 import calls
 import server/backend { Now, Tx, User }
 import server/private_rows { Private }
+import ../share/press { Press }
 import ../share/profile { Profile }
 import ../share/standing { Standing }
 import ./access
@@ -42,6 +43,7 @@ export mutation invite(
   pet_id: Text,
   name: UserName,
   standing: Standing,
+  _press: Press = "",
 ) {
   visitor = access.visitor(db, user, pet_id, :organize)
   if standing is :organizer { fail calls.invalid("Invite them as family or as a guest.") }
@@ -85,7 +87,13 @@ export query greeting(user: User?, db: State, now: Now, code: Text) -> Greeting 
 
 // Returns the pet's id. Someone who is already in the household doesn't use the invitation up, so
 // an organizer can try a link before sending it.
-export mutation accept(user: User, edit db: State, edit tx: Tx, code: Text) -> Text {
+export mutation accept(
+  user: User,
+  edit db: State,
+  edit tx: Tx,
+  code: Text,
+  _press: Press = "",
+) -> Text {
   offer = access.offer(db, code, tx.now)
   if tx.members.get(offer.organizer_id)?.disabled == true {
     fail calls.forbidden("The organizer's account has been disabled, so this link doesn't work.")

@@ -17,7 +17,7 @@ import ./pets
 
 with scenarios
 
-const stopped = "Your earlier try was saved, so this one wasn't sent. Please check."
+const stopped = "so this one wasn't sent"
 const saved_once = "That was the same as your earlier try, so it's been saved only once."
 
 // For a minute, the server gets this tab's saves, but every reply to them is lost.
@@ -130,30 +130,38 @@ table button(act: Act) -> Str {
   :treat    => "Leave a treat"
 }
 
-test "any act in a later hour is new, even if the screen hasn't heard of that hour" with test_tabs {
+test "any act in a later hour is new, and its note stays if it's stopped" with test_tabs {
   set_time_limit(2m)
-  (act, is_screen_behind) = (Act.all[each(0..Act.all.size)], each(false, true))
+  act = Act.all[each(0..Act.all.size)]
   play(() => {
     home = helpers.household([napping])
     tab = home.bo.open_tab("/pets/{home.id}")
     tab.type("Note", "Good cat")
-    if act is :treat and is_screen_behind { wait(58m) }
     in_outage(tab, () => tab.click(button(act)))
-    if act is :treat and is_screen_behind {
-      wait(45s)
-      tab.set_network(:hold_streams)
-      wait(20s)
-      expect tab.is_visible("until 10:00 AM your time")
-    } else {
-      pass(home, 7h)
-    }
-
+    pass(home, 7h)
     insist(tab, () => {
       expect tab.value("Note") == "Good cat"
       tab.click(button(act))
     })
 
-    expect acts(home).size == 2 and acts(home)[1].ends_with(act.name)
+    expect acts(home) == ["9 bo {act.name}", "16 bo {act.name}"]
+  })
+}
+
+test "an act in a later hour is new even if the screen hasn't heard of that hour" with test_tabs {
+  play(() => {
+    home = helpers.household([napping])
+    wait(58m)
+    tab = home.bo.open_tab("/pets/{home.id}")
+    in_outage(tab, () => tab.click("Leave a treat"))
+    tab.set_network(:offline)
+    wait(2m)
+    tab.set_network(:lost_request(1_000), only: "/_calls/visits/visit")
+    expect tab.is_visible("until 10:00 AM your time")
+    tab.click("Leave a treat")
+    tab.set_network(:ok)
+    wait(1m)
+    expect tab.screen().contains(stopped) and not tab.screen().contains(saved_once)
   })
 }
 
@@ -311,5 +319,57 @@ test "any change that has been undone since an outage can be made again" with te
     change.fill_in(tab)
     insist(tab, () => change.press(tab))
     expect change.is_made(home)
+  })
+}
+
+type Meanwhile = nothing | press_in_outage | press_offline
+
+test "a true repeat of a change is saved once, even if the outage goes on" with test_tabs {
+  set_time_limit(2m)
+  change = each(Change.adopt, Change.add_activity, Change.invite)
+  meanwhile = Meanwhile.all[each(0..Meanwhile.all.size)]
+  play(() => {
+    home = helpers.household([napping, chewing])
+    tab = change.open(home)
+    change.fill_in(tab)
+    in_outage(tab, () => change.press(tab))
+    if meanwhile is :press_in_outage { in_outage(tab, () => change.press(tab)) }
+    if meanwhile is :press_offline {
+      tab.set_network(:offline)
+      change.press(tab)
+      wait(1m)
+      tab.set_network(:ok)
+    }
+
+    change.press(tab)
+    expect change.is_made(home) and home.ann.send(Server.activities.habits(home.id)).size <= 3
+    expect change is :add_activity or tab.is_visible(saved_once)
+  })
+}
+
+test "a link that was withdrawn is made again, even beside an older one like it" with test_tabs {
+  play(() => {
+    home = helpers.household([napping])
+    _ = invitation_for(home.ann, home.id, "Cy", :family)
+    tab = Change.invite.open(home)
+    Change.invite.fill_in(tab)
+    in_outage(tab, () => tab.click("Make a link"))
+    newer = home.ann.send(Server.invitations.list(home.id))[1]
+    home.ann.send(Server.invitations.withdraw(home.id, newer.id))
+    insist(tab, () => tab.click("Make a link"))
+    expect home.ann.send(Server.invitations.list(home.id)).size == 2
+  })
+}
+
+test "a press whose earlier try never arrived is carried out at once" with test_tabs {
+  play(() => {
+    home = helpers.household([napping])
+    tab = home.ann.open_tab("/pets/{home.id}/settings")
+    tab.set_network(:lost_request(1_000))
+    add_digging(tab)
+    wait(1m)
+    tab.set_network(:ok)
+    tab.click("Add")
+    expect tab.texts(css(".list .name")) == ["Napping", "Digging"]
   })
 }

@@ -2,6 +2,7 @@
 import calls { Edit }
 import tzdata
 import server/backend { Tx, User }
+import ../share/press { Press }
 import ../share/profile { Profile }
 import ./access
 import ./life { Life }
@@ -9,7 +10,13 @@ import ./life_rules { is_fair_edit, got_new_routine }
 import ./state { State }
 import ./visits { present_pet }
 
-export mutation update(user: User, edit db: State, pet_id: Text, change: Edit<Profile>) -> Profile {
+export mutation update(
+  user: User,
+  edit db: State,
+  pet_id: Text,
+  change: Edit<Profile>,
+  _press: Press = "",
+) -> Profile {
   var pet = access.visitor(db, user, pet_id, :organize).pet(db)
   pet.profile = change.over(pet.profile).trimmed()
   db.save_pet(pet_id, pet)
@@ -18,7 +25,14 @@ export mutation update(user: User, edit db: State, pet_id: Text, change: Edit<Pr
 
 export query zones(_: User) -> List<Text> { tzdata.names() }
 
-export mutation set_zone(user: User, edit db: State, edit tx: Tx, pet_id: Text, zone: Text) {
+export mutation set_zone(
+  user: User,
+  edit db: State,
+  edit tx: Tx,
+  pet_id: Text,
+  zone: Text,
+  _press: Press = "",
+) {
   var pet = present_pet(edit db, access.visitor(db, user, pet_id, :organize), tx.now)
   move_house(edit pet.life, zone)
   db.save_pet(pet_id, pet)

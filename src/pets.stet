@@ -7,6 +7,7 @@ import server/private_rows { Private }
 import ../share/activity { Activity, Listing }
 import ../share/day { Part }
 import ../share/hunger { Hunger }
+import ../share/press { Press }
 import ../share/profile { Profile }
 import ../share/standing { Standing }
 import ./access
@@ -74,7 +75,13 @@ export query overview(user: User, db: State, now: Now, pet_id: Text) -> Overview
 pub data Adoption { profile: Profile, activities: List<Listing>, zone: Text }
 
 // Returns the new pet's id. Whoever adopts it is its organizer.
-export mutation adopt(user: User, edit db: State, edit tx: Tx, adoption: Adoption) -> Text {
+export mutation adopt(
+  user: User,
+  edit db: State,
+  edit tx: Tx,
+  adoption: Adoption,
+  _press: Press = "",
+) -> Text {
   organized = db.pets_organized_by(user.id)
   if organized >= max_pets {
     fail calls.invalid("You already organize {organized} pets, so you can't adopt another.")

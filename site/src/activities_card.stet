@@ -5,6 +5,7 @@ import ../../src/activities { HabitBar }
 import ./kinds { KindBadge, KindOptions, kinds_hint }
 import ./layout { Field }
 import ./parts { Tick, TickRow, ticks_hint }
+import ./presses { new_press }
 import ./rename_dialog { RenameDialog }
 
 pub view ActivitiesCard(pet_id: Text, habits: List<HabitBar>) {
@@ -25,7 +26,7 @@ pub view ActivitiesCard(pet_id: Text, habits: List<HabitBar>) {
       class="inline-form"
       on.submit={
         // allow(unchecked-edit): This only adds, and its ticks start from no saved value.
-        await Server.activities.add(pet_id, form)
+        await Server.activities.add(pet_id, form, _press: new_press())
         form.reset()
       }
     >

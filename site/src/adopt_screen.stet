@@ -10,6 +10,7 @@ import ../../src/pets { Adoption }
 import ./kinds { KindOptions, kinds_hint }
 import ./layout { HomeLayout }
 import ./parts { Tick, TickRow, ticks_hint }
+import ./presses { row_adder }
 import ./profile_fields { ProfileFields }
 
 data Line { key id: Int, activity: Activity, ticks: Ticks = all_day }
@@ -32,12 +33,18 @@ const suggestions: List<Line> = [
 ]
 
 view AdoptScreen() at "/adopt" in HomeLayout {
+  live cards = await Server.pets.mine()
+  live adder = row_adder()
   var draft = Draft<Papers>.blank()
 
   fn adopt(papers: Papers) {
     activities = papers.lines.map(line => Listing { activity: line.activity, ticks: line.ticks })
     zone = locale.zone_name() else "UTC"
-    id = await Server.pets.adopt(Adoption { profile: papers.profile, activities, zone })
+    adoption = Adoption { profile: papers.profile, activities, zone }
+    mine = if @adder.has_failed { await Server.pets.mine() } else { @cards }
+    alike = mine.filter(it => it.profile == papers.profile.trimmed()).map(it => it.id)
+    id = await Server.pets.adopt(adoption, @adder.press(alike))
+    @adder.finish()
     router.push("/pets/{id}")
   }
 

@@ -4,6 +4,7 @@ import widgets/toasts
 import ../../share/act { Act, moved_on, Note }
 import ../../src/care { Option }
 import ../../src/pets { Overview }
+import ./presses { press_in_hour }
 
 pub view CarePanel(pet: Overview, options: List<Option>) {
   // What the pet was doing when a note was begun. If it moves on while someone is typing, their
@@ -12,7 +13,8 @@ pub view CarePanel(pet: Overview, options: List<Option>) {
   live obstacles = Set.of(options.filter_map(option => option.obstacle))
 
   fn give(act: Act, note: Note) {
-    await Server.care.give(pet.id, act, @noted_habit_id else pet.habit_id, note) catch refusal {
+    (seen_habit_id, press) = (@noted_habit_id else pet.habit_id, press_in_hour(pet.until))
+    await Server.care.give(pet.id, act, seen_habit_id, note, press) catch refusal {
       // They've now been told what it's doing, so another press is meant for that.
       if refusal.code == moved_on { @noted_habit_id = none }
       fail refusal

@@ -11,6 +11,7 @@ import ../../src/invitations
 import ../../src/pets { Overview }
 import ./invitations_card { InvitationsCard }
 import ./pet_layout { PetLayout }
+import ./presses { new_press }
 
 view HouseholdScreen(pet_id: Text) at "/pets/{pet_id}/household" in PetLayout {
   live pet = await Server.pets.overview(pet_id)
@@ -83,7 +84,7 @@ view PersonMenu(pet_id: Text, person: Housemate, working_links: Int) {
       detail: detail,
       accept: "Hand over",
     ) {
-      await Server.household.set_standing(pet_id, person.id, :organizer)
+      await Server.household.set_standing(pet_id, person.id, :organizer, new_press())
     }
   }
 
@@ -100,13 +101,15 @@ view PersonMenu(pet_id: Text, person: Housemate, working_links: Int) {
       accept: "Remove them",
       is_destructive: true,
     ) {
-      await Server.household.remove(pet_id, person.id)
+      await Server.household.remove(pet_id, person.id, new_press())
     }
   }
 
   <menus.Menu class="ghost icon" aria-label="Change {person.name}">
     view label() { <Icon name={icons.ellipsis}/> }
-    <menus.MenuItem on.click={await Server.household.set_standing(pet_id, person.id, @other)}>
+    <menus.MenuItem
+      on.click={await Server.household.set_standing(pet_id, person.id, @other, new_press())}
+    >
       if @other is :guest { "Make a guest" } else { "Make one of the family" }
     </menus.MenuItem>
     <menus.MenuItem on.click={await hand_over()}>"Make the organizer"</menus.MenuItem>
@@ -119,7 +122,7 @@ view LeaveButton(pet: Overview) {
     question = "Leave {pet.profile.name}'s household?"
     detail = "You'll need a new invitation to come back."
     if await dialog.confirm(question, detail: detail, accept: "Leave", is_destructive: true) {
-      await Server.household.leave(pet.id)
+      await Server.household.leave(pet.id, new_press())
       router.push("/")
     }
   }

@@ -2,8 +2,11 @@
 import browser
 import locale
 import widgets/toasts
+import ../../share/standing { Standing }
+import ../../src/account { UserName }
 import ../../src/invitations { OpenInvitation }
 import ./layout { Field }
+import ./presses { row_adder }
 
 // The server draws the first screen and has no window, so a task reads this.
 var origin = ""
@@ -11,6 +14,15 @@ var origin = ""
 task read_origin { @origin = window.origin }
 
 pub view InvitationsCard(pet_id: Text, open: List<OpenInvitation>) {
+  live adder = row_adder()
+
+  fn invite(name: UserName, standing: Standing) {
+    links = if @adder.has_failed { await Server.invitations.list(pet_id) } else { open }
+    alike = links.filter(it => it.name == name and it.standing == standing).map(it => it.id)
+    await Server.invitations.invite(pet_id, name, standing, @adder.press(alike))
+    @adder.finish()
+  }
+
   <div class="card stack">
     <hgroup>
       <h2>"Invite someone"</h2>
@@ -19,7 +31,7 @@ pub view InvitationsCard(pet_id: Text, open: List<OpenInvitation>) {
     <form
       class="inline-form"
       on.submit={
-        await Server.invitations.invite(pet_id, form)
+        await invite(form)
         form.reset()
       }
     >

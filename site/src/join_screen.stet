@@ -6,6 +6,7 @@ import ../../src/invitations { Greeting }
 import ./creature { Portrait }
 import ./layout { NarrowLayout }
 import ./name_form { NameForm }
+import ./presses { new_press }
 import ./sign_in { SignInForm }
 
 view JoinScreen() at "/join" in NarrowLayout {
@@ -30,7 +31,7 @@ view Doorstep(greeting: Greeting, code: Text) {
   var name_refusal: Text? = none
 
   fn accept() {
-    pet_id = await Server.invitations.accept(code) catch error {
+    pet_id = await Server.invitations.accept(code, new_press()) catch error {
       if error.code != "name_taken" { fail error }
       @name_refusal = error.message
       return

@@ -3,6 +3,7 @@ import editing { Draft }
 import widgets/toasts
 import ../../src/account
 import ./layout { Field }
+import ./presses { new_press }
 
 pub view NameForm(name: account.UserName, on.rename) {
   var draft = Draft.of(name)
@@ -12,7 +13,7 @@ pub view NameForm(name: account.UserName, on.rename) {
     edits={edit @draft}
     key={1}
     on.submit={
-      await Server.account.rename(form)
+      await Server.account.rename(form, _press: new_press())
       toasts.show("Your name has been changed.", kind: :success)
       await on.rename()
     }

@@ -3,6 +3,7 @@ import ../../src/account
 import ../../src/people { Person }
 import ../../src/roles { Role }
 import ./layout { Field, HomeLayout }
+import ./presses { new_press }
 
 view PeopleScreen() at "/people" in HomeLayout {
   live everyone = await Server.people.list()
@@ -18,7 +19,7 @@ view PeopleScreen() at "/people" in HomeLayout {
   <form
     class="card"
     on.submit={
-      await Server.people.invite(form)
+      await Server.people.invite(form, _press: new_press())
       form.reset()
     }
   >
@@ -52,7 +53,7 @@ view PersonRow(person: Person, is_admin: Bool) {
       for role in Role.all.filter(it => is_admin and it != person.role) key role {
         <button
           aria-label="Make {person.email} {role.name}"
-          on.click={await Server.people.set_role(person.id, role)}
+          on.click={await Server.people.set_role(person.id, role, new_press())}
         >
           "Make {role.name}"
         </button>
@@ -60,7 +61,7 @@ view PersonRow(person: Person, is_admin: Bool) {
       verb = if person.is_disabled { "Enable" } else { "Disable" }
       <button
         aria-label="{verb} {person.email}"
-        on.click={await Server.people.set_disabled(person.id, not person.is_disabled)}
+        on.click={await Server.people.set_disabled(person.id, not person.is_disabled, new_press())}
       >
         {verb}
       </button>

@@ -3,6 +3,7 @@ import widgets/dialog
 import ../../share/activity { renamed_elsewhere }
 import ../../src/activities { HabitBar }
 import ./layout { Field }
+import ./presses { new_press }
 
 // `opened` is the activity as it was when this was opened, and `habits` is the list as it is now.
 pub view RenameDialog(pet_id: Text, opened: HabitBar, habits: List<HabitBar>, on.close) {
@@ -11,7 +12,7 @@ pub view RenameDialog(pet_id: Text, opened: HabitBar, habits: List<HabitBar>, on
 
   fn save(name: Text) {
     @conflict = none
-    await Server.activities.rename(pet_id, opened.id, @seen_name, name) catch refusal {
+    await Server.activities.rename(pet_id, opened.id, @seen_name, name, new_press()) catch refusal {
       if refusal.code != renamed_elsewhere { fail refusal }
       @conflict = refusal.message
       return

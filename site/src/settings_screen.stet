@@ -10,6 +10,7 @@ import ../../src/pet_settings
 import ../../src/pets { Overview }
 import ./activities_card { ActivitiesCard }
 import ./pet_layout { PetLayout }
+import ./presses { new_press }
 import ./profile_fields { ProfileFields }
 
 view SettingsScreen(pet_id: Text) at "/pets/{pet_id}/settings" in PetLayout {
@@ -61,7 +62,7 @@ view ProfileForm(pet: Overview) {
     edits={edit @draft}
     key={pet.id}
     on.submit={
-      await Server.pet_settings.update(pet.id, form)
+      await Server.pet_settings.update(pet.id, form, _press: new_press())
       toasts.show("Saved.", kind: :success)
     }
   >
@@ -88,7 +89,7 @@ view ZoneForm(pet: Overview) {
     class="card"
     on.submit={
       // allow(unchecked-edit): It saves just the one value that's shown, which only one person can set.
-      await Server.pet_settings.set_zone(pet.id, form)
+      await Server.pet_settings.set_zone(pet.id, form, _press: new_press())
       toasts.show("{pet.profile.name} now lives in that time zone.", kind: :success)
     }
   >
