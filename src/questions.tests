@@ -1,11 +1,17 @@
 // Agreeing to a question that has been left open while things changed elsewhere.
+import calls { Edit }
 import test_tabs { BrowserTab }
 import server/scenarios { wait }
 import ../share/activity { Activity }
 import ../share/day { all_day }
+import ../share/profile { Profile }
 import ./activities { HabitBar }
-import ./helpers { biscuit_with_routine, care_for, Home, household_of }
+import ./helpers {
+  biscuit, biscuit_with_routine, care_for, chasing, Home, household_of, look, napping,
+}
 import ./main { play }
+import ./pet_settings
+import ./pets
 
 with scenarios
 
@@ -35,5 +41,83 @@ test "an activity that has been renamed since the question isn't removed" with t
     tab.click("Remove fetching sticks")
     tab.click("Take it off")
     expect names(home) == ["napping", "chewing slippers", "chasing a ball"]
+  })
+}
+
+table Wording | text: Str {
+  ball        | "chasing a ball"
+  loud_ball   | "Chasing a ball"
+  sticks      | "fetching sticks"
+}
+
+// What Ann might do elsewhere. Each is about the activity in the question, unless it adds one.
+type ListChange = rename(Wording) | add(Wording) | untick | remove
+type ListChanges = List<ListChange> where it.size <= 4
+
+fn ball_bar(home: Home) -> HabitBar? { bars(home).first_where(bar => bar.id == ball_id) }
+
+// It may be refused.
+fn ListChange.make(self, home: Home) {
+  name = Text(ball_bar(home)?.activity.name else "")
+  _ = home.ann.post_call(match self {
+    :rename(wording) => Server.activities.rename(home.id, ball_id, name, wording.text)
+    :add(wording) => Server.activities.add(home.id, Activity { name: wording.text }, all_day)
+    :untick => Server.activities.set_tick(home.id, ball_id, :night, false)
+    :remove => Server.activities.remove(home.id, ball_id)
+  })
+}
+
+// The screen hears of the changes before she answers, unless it's offline until then.
+fn meanwhile(tab: BrowserTab, is_heard: Bool, make_changes: fn()) {
+  if not is_heard { tab.set_network(:offline) }
+  make_changes()
+  wait(5s)
+}
+
+// Returns false if the page has already taken the question back.
+fn agree(tab: BrowserTab, button: Str) -> Bool {
+  is_asking = tab.is_visible(button)
+  if is_asking { tab.click(button) }
+  tab.set_network(:ok)
+  wait(10s)
+  is_asking
+}
+
+test "whatever happens meanwhile, only the activity that was named goes, or else she's told why" (
+  changes: ListChanges,
+  is_heard: Bool,
+) with test_tabs {
+  set_time_limit(5m)
+  play(() => {
+    home = household_of(biscuit([napping, chasing]))
+    tab = home.ann.open_tab("/pets/{home.id}/settings")
+    tab.click("Remove chasing a ball")
+    meanwhile(tab, is_heard, () => for change in changes { change.make(home) })
+    (was, name) = (names(home), ball_bar(home)?.activity.name)
+    is_asked = agree(tab, "Take it off")
+    if name == "chasing a ball" {
+      expect names(home) == was.filter(it => it != "chasing a ball")
+    } else {
+      expect names(home) == was
+      expect if name is some(present) {
+        says(tab, "renamed it “{present}”.")
+      } else {
+        says(tab, if is_asked { "no longer on the list" } else { "before you could answer" })
+      }
+    }
+  })
+}
+
+test "a pet is only deleted under the name that the question gave" with test_tabs {
+  (name, is_heard) = (each("Biscuit", "Rex"), each(true, false))
+  play(() => {
+    home = household_of(biscuit([napping]))
+    tab = home.ann.open_tab("/pets/{home.id}/settings")
+    tab.click("Delete this pet")
+    change = Edit.of(look(home.ann, home.id).profile, Profile { name, coat: :mint })
+    meanwhile(tab, is_heard, () => _ = home.ann.send(Server.pet_settings.update(home.id, change)))
+    expect agree(tab, "Delete")
+    expect home.ann.send(Server.pets.mine()).is_empty() == (name == "Biscuit")
+    expect says(tab, "Nothing was deleted. Another screen has renamed it “Rex”.") == (name == "Rex")
   })
 }
