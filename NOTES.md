@@ -25,6 +25,7 @@
 
 ### Presses and questions
 - The page never says that a press worked when it did nothing, and a true repeat is never saved twice. An act in a later hour is never a repeat, and nor is a change that has been undone since.
+- A removal takes away only what its question described.
 
 ### The pet
 - Praise strengthens only what the pet was doing just beforehand, and is credited to the person who gave it.
@@ -63,6 +64,7 @@
 - An activity's new name loses the spaces at either end, and then has to have 1 to 50 characters, and differ from the others on the list by more than capitals. It may be its own name, in any capitals. The old name is then free.
 - A new name shows at once in Settings, on the chart and in what Home says that the pet is doing. The diary and the week use it from the next hour. If the activity is removed before then, Home goes back to the diary's wording.
 - Saving a name is refused if the activity has been removed, or no longer has exactly the name that the control opened with. A name that was changed and changed back counts as unchanged. What was typed stays. If it was renamed, the refusal gives its present name, and a button then lets the organizer rename that instead.
+- Removing an activity, or deleting a pet, is refused if it no longer has exactly the name that the question gave, and the refusal gives its present name. If the activity has gone, the organizer is told that.
 - An invitation lasts 14 days, and works for whoever has its link. A member who opens one doesn't use it up. It doesn't work while the organizer's account is disabled.
 - Removing someone withdraws all of that pet's open invitations, and the question before it says how many of them still work. A link that's made afterward works for anyone, the removed person included. Nothing is withdrawn when someone leaves by choice, when a role changes between family and guest, or when a removal is refused or the person had already gone.
 - The organizer can't leave until they've handed the job to someone else, which also withdraws the open invitations. It can't be handed to someone whose account is disabled.

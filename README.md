@@ -67,7 +67,7 @@ The proofs are about the server. They cover calls that finish, and take Stet's s
 - An hour names exactly those whose praise of its activity still counted when it began, each once, beginning with the one whose praise counts most in that part of the day. The order of ties is only tested.
 - Each hour adds 3 to hunger, up to 100, and a pet that isn't full then eats the oldest treat.
 - Praise or a scolding is refused if the pet isn't doing the activity that the person's screen showed.
-- A rename is refused if the activity has gone, or no longer has the name that the organizer's screen showed. Removing an activity has no such check on its name.
+- A rename or a removal is refused if the activity has gone, or no longer has the name that the organizer's screen showed. A removal leaves the other activities as they are. A pet isn't deleted under a name that it no longer has.
 - A rename gives that one activity the name that was typed, and changes nothing else about the pet. Ordinary spaces at its ends are dropped, but others stay, such as a no-break space.
 - An activity's name never sways what the pet picks. That it takes praise and scolding as before is only tested.
 - A habit from before there were parts of the day is allowed in all four, and is as strong in each as it was. That such a pet then lives as it would have is only tested, against five weeks of hours from the release before.

@@ -2,7 +2,7 @@ import server/access_test { Customer }
 import server/scenarios { anonymous, TestClient }
 import server/two_worlds
 import ../share/activity { Activity }
-import ../share/day { Part }
+import ../share/day { all_day, Part }
 import ../share/profile { Coat, Species }
 import ./account { joined, signed_in }
 import ./activities
@@ -82,6 +82,7 @@ test "only the organizer can tell whom they've invited" with scenarios {
     for member in [bo, gus] {
       _ = member.post_call(Server.household.set_standing(id, bo_id, :organizer))
       _ = member.post_call(Server.activities.rename(id, 0, "napping", "dozing"))
+      _ = member.post_call(Server.activities.remove(id, 0, "napping"))
     }
   })
 }
@@ -91,6 +92,7 @@ fn try_household_changes(outsider: TestClient, pet_id: Str, member_id: Str) {
   _ = outsider.post_call(Server.household.set_standing(pet_id, member_id, :guest))
   _ = outsider.post_call(Server.household.leave(pet_id))
   _ = outsider.post_call(Server.activities.rename(pet_id, 0, "napping", "dozing"))
+  _ = outsider.post_call(Server.activities.remove(pet_id, 0, "napping"))
 }
 
 fn own_id(member: TestClient, pet_id: Str) -> Text {
@@ -131,14 +133,14 @@ pub fn set_up_users(name: Str) -> Customer {
   // The search reaches the limit of ten pets before it has tried every coat.
   for coat in Coat.all {
     stray = Adoption { ..adoption, profile: Profile { name: "{name}'s stray", coat } }
-    user.send(Server.pet_settings.delete(user.send(Server.pets.adopt(stray))))
+    user.send(Server.pet_settings.delete(user.send(Server.pets.adopt(stray)), stray.profile.name))
   }
 
   // Each species and each missing tick too. The first activity covers the whole day.
   for i, species in Species.all {
     var stray = Adoption { ..adoption, profile: Profile { name: "{name}'s stray", species } }
     stray.activities[1].ticks.at(Part.all[i]) = false
-    user.send(Server.pet_settings.delete(user.send(Server.pets.adopt(stray))))
+    user.send(Server.pet_settings.delete(user.send(Server.pets.adopt(stray)), stray.profile.name))
   }
 
   for part in Part.all {
@@ -161,6 +163,8 @@ pub fn set_up_users(name: Str) -> Customer {
   care_for(former, id, :praise, "Good work, says {name}")
   _ = invitation_for(user, id, "friend of {name}", :guest)
   user.send(Server.activities.rename(id, 2, "dreaming of {name}", "pining for {name}"))
+  user.send(Server.activities.add(id, Activity { name: "hiding from {name}" }, all_day))
+  user.send(Server.activities.remove(id, 3, "hiding from {name}"))
   Customer {
     people: [copy user, copy relative, copy guest],
     staff: [copy admin, copy clerk],  // They may see every account.

@@ -188,16 +188,35 @@ fn position_of(habits: [Habit], id: Int) -> Size {
 
 fn already_listed(name: Str) -> Text { "“{name}” is already on the list." }
 
-// If the pet is doing it, it finishes the hour.
-export mutation remove(user: User, edit db: State, edit tx: Tx, pet_id: Text, id: Int) {
+// `seen_name` is what the question called it. If the pet is doing it, it finishes the hour.
+export mutation remove(
+  user: User,
+  edit db: State,
+  edit tx: Tx,
+  pet_id: Text,
+  id: Int,
+  seen_name: Text,
+) {
   var pet = present_pet(edit db, access.visitor(db, user, pet_id, :organize), tx.now)
-  forget(edit pet.life, id)
+  forget(edit pet.life, id, seen_name)
   db.save_pet(pet_id, pet)
 }
 
-fn forget(edit life: Life, id: Int) {
+fn forget(edit life: Life, id: Int, seen_name: Str) {
+  // The habit that goes has the name that she saw, and the others stay as they are.
+  claim if succeeds {
+    (old life.habits).any(habit => habit.id == id and habit.activity.name == seen_name)
+      and life.habits == (old life.habits).filter(habit => habit.id != id)
+  }
+
+  // This is what the store's rules ask of an edit.
   claim if succeeds {
     got_new_routine(old life, life) and is_fair_edit(old life, life)
+  }
+
+  present_name = life.habits[position_of(life.habits, id)].activity.name
+  if present_name != seen_name {
+    fail calls.invalid("Nothing was removed. Another screen has renamed it “{present_name}”.")
   }
 
   kept = life.habits.filter(habit => habit.id != id)

@@ -126,7 +126,7 @@ test "a change to the list leaves alone the hours that nobody had looked at" {
     home = household([napping])
     wait(2h)
     home.ann.send(Server.activities.add(home.id, chewing, all_day))
-    home.ann.send(Server.activities.remove(home.id, 0))
+    home.ann.send(Server.activities.remove(home.id, 0, "napping"))
     expect care_for(home.bo, home.id, :praise) fails e
       and e.message == "That's no longer on Biscuit's list, so there's no habit to shape."
     wait(1h)
@@ -142,7 +142,8 @@ test "only the organizer changes the list" with test_tabs {
       expect member.send(
         Server.activities.add(home.id, Activity { name: "sulking" }, all_day)
       ) fails e and e.kind is :forbidden
-      expect member.send(Server.activities.remove(home.id, 0)) fails e and e.kind is :forbidden
+      expect member.send(Server.activities.remove(home.id, 0, "napping")) fails e
+        and e.kind is :forbidden
       tab = member.open_tab("/pets/{home.id}/settings")
       expect tab.is_visible("Only the organizer can change these.")
         and not tab.is_visible("Settings")
@@ -169,7 +170,7 @@ test "a new activity never takes the id of another, even one that has been remov
   play(() => {
     home = household([napping])
     home.ann.send(Server.activities.add(home.id, chewing, all_day))
-    home.ann.send(Server.activities.remove(home.id, 1))
+    home.ann.send(Server.activities.remove(home.id, 1, chewing.name))
     for name in ["sulking", "yodeling"] {
       home.ann.send(Server.activities.add(home.id, Activity { name }, all_day))
     }

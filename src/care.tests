@@ -163,7 +163,7 @@ test "a note stays with its activity through any setback, until its writer is to
 // Lets an hour pass, in which a pet that could only nap starts on the slippers.
 fn turn_to_chewing(home: Home) {
   home.ann.send(Server.activities.add(home.id, chewing, all_day))
-  home.ann.send(Server.activities.remove(home.id, 0))
+  home.ann.send(Server.activities.remove(home.id, 0, "napping"))
   move_clock(1h)
   _ = look(home.ann, home.id)
   wait(1m)

@@ -154,7 +154,7 @@ test "the week has a square for each hour, and opens a day of the diary" with te
     start([])
     again = signed_in("ann")
     again.send(Server.activities.add(id, chewing, all_day))
-    again.send(Server.activities.remove(id, 0))
+    again.send(Server.activities.remove(id, 0, "napping"))
     wait(2h)
 
     tab = again.open_tab("/pets/{id}")

@@ -200,7 +200,7 @@ test "nobody is handed an eleventh pet" {
     handing_over = Server.household.set_standing(home.id, id_in(home, "bo"), :organizer)
     expect home.ann.send(handing_over) fails e and e.message == "bo can't take on a pet just now."
 
-    home.bo.send(Server.pet_settings.delete(own[0]))
+    home.bo.send(Server.pet_settings.delete(own[0], "Biscuit"))
     home.ann.send(handing_over)
     expect home.bo.send(Server.pets.mine()).count(pet => pet.standing is :organizer) == 10
   })
@@ -300,7 +300,7 @@ test "a former member's name is deleted along with the pet" {
     home = household([napping])
     home.gus.send(Server.household.leave(home.id))
     expect stored_rows("parting_names").size == 1
-    home.ann.send(Server.pet_settings.delete(home.id))
+    home.ann.send(Server.pet_settings.delete(home.id, "Biscuit"))
     expect stored_rows("parting_names").is_empty()
   })
 }

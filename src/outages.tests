@@ -273,8 +273,11 @@ fn Change.is_made(self, home: Home) -> Bool {
 fn Change.undo(self, home: Home) {
   (ann, id, admin) = (home.ann, home.id, signed_in("admin"))
   match self {
-    :adopt => home.bo.send(Server.pet_settings.delete(home.bo.send(Server.pets.mine())[1].id))
-    :add_activity => ann.send(Server.activities.remove(id, 2))
+    :adopt => {
+      crumpet = home.bo.send(Server.pets.mine())[1]
+      home.bo.send(Server.pet_settings.delete(crumpet.id, "Crumpet"))
+    }
+    :add_activity => ann.send(Server.activities.remove(id, 2, "digging"))
     :rename_activity => ann.send(Server.activities.rename(id, 0, "dozing", "napping"))
     :untick => ann.send(Server.activities.set_tick(id, 0, :night, true))
     :wake => ann.send(Server.pet_settings.set_sleep(id, true))

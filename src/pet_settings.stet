@@ -65,8 +65,15 @@ fn switch_sleep(edit life: Life, is_on: Bool) {
   life.sleeps_at_night = is_on
 }
 
-export mutation delete(user: User, edit db: State, pet_id: Text) {
-  _ = access.visitor(db, user, pet_id, :organize)
+// `seen_name` is what the question called it.
+export mutation delete(user: User, edit db: State, pet_id: Text, seen_name: Text) {
+  claim if succeeds { (old db).saved_pet(pet_id)?.profile.name == seen_name }
+
+  name = access.visitor(db, user, pet_id, :organize).pet(db).profile.name
+  if name != seen_name {
+    fail calls.invalid("Nothing was deleted. Another screen has renamed it “{name}”.")
+  }
+
   db.pets.remove(pet_id)
   db.withdraw_invitations(pet_id)
   _ = db.household.remove_range(:under(pet_id))

@@ -59,7 +59,8 @@ test "only the organizer renames, moves or deletes the pet" {
         and e.kind is :forbidden
       expect member.send(Server.pet_settings.set_zone(home.id, "UTC")) fails e
         and e.kind is :forbidden
-      expect member.send(Server.pet_settings.delete(home.id)) fails e and e.kind is :forbidden
+      expect member.send(Server.pet_settings.delete(home.id, "Biscuit")) fails e
+        and e.kind is :forbidden
     }
   })
 }

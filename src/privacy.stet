@@ -32,11 +32,11 @@ pub type Request =
   | add_activity(activity: Activity, ticks: Ticks)
   | set_tick(id: Int, part: Part, is_allowed: Bool)
   | rename_activity(id: Int, seen_name: Text, name: Text)
-  | remove_activity(id: Int)
+  | remove_activity(id: Int, seen_name: Text)
   | update(change: Edit<Profile>)
   | set_zone(zone: Text)
   | set_sleep(sleeps_at_night: Bool)
-  | delete
+  | delete(seen_name: Text)
   | set_standing(id: Text, standing: Standing)
   | remove_member(id: Text)
   | leave
@@ -79,11 +79,11 @@ fn send(user: User, edit db: State, edit tx: Tx, pet_id: Text, request: Request)
       activities.set_tick(user, edit db, edit tx, pet_id, id, part, is_allowed)
     :rename_activity(id, seen_name, name) =>
       activities.rename(user, edit db, edit tx, pet_id, id, seen_name, name)
-    :remove_activity(id) => activities.remove(user, edit db, edit tx, pet_id, id)
+    :remove_activity(id, seen_name) => activities.remove(user, edit db, edit tx, pet_id, id, seen_name)
     :update(change) => _ = pet_settings.update(user, edit db, pet_id, change)
     :set_zone(zone) => pet_settings.set_zone(user, edit db, edit tx, pet_id, zone)
     :set_sleep(is_on) => pet_settings.set_sleep(user, edit db, edit tx, pet_id, is_on)
-    :delete => pet_settings.delete(user, edit db, pet_id)
+    :delete(seen_name) => pet_settings.delete(user, edit db, pet_id, seen_name)
     :set_standing(id, standing) =>
       household.set_standing(user, edit db, edit tx, pet_id, id, standing)
     :remove_member(id) => household.remove(user, edit db, pet_id, id)

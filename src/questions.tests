@@ -63,7 +63,7 @@ fn ListChange.make(self, home: Home) {
     :rename(wording) => Server.activities.rename(home.id, ball_id, name, wording.text)
     :add(wording) => Server.activities.add(home.id, Activity { name: wording.text }, all_day)
     :untick => Server.activities.set_tick(home.id, ball_id, :night, false)
-    :remove => Server.activities.remove(home.id, ball_id)
+    :remove => Server.activities.remove(home.id, ball_id, name)
   })
 }
 

@@ -190,7 +190,7 @@ test "the old name is free for another activity, which a late save doesn't reach
     home.ann.send(Server.activities.add(home.id, Activity { name: slip }, all_day))
     expect names(home) == ["napping", "chasing a ball", "chewing slippers", slip]
     expect refusal(home.ann, home.id).message == "Another screen has renamed it “chewing slippers”."
-    home.ann.send(Server.activities.remove(home.id, slippers_id))
+    home.ann.send(Server.activities.remove(home.id, slippers_id, "chewing slippers"))
     expect refusal(home.ann, home.id).message == "That's no longer on the list."
     expect names(home) == ["napping", "chasing a ball", slip]
   })
@@ -239,7 +239,7 @@ test "Home says the new name at once, while the diary's hour keeps the old" with
     expect bars(home).map(bar => bar.strength.morning) == [20, 60, 20]
 
     home.ann.send(Server.activities.set_tick(home.id, slippers_id, :morning, true))
-    home.ann.send(Server.activities.remove(home.id, ball_id))
+    home.ann.send(Server.activities.remove(home.id, ball_id, "fetching"))
     expect becomes_true(3s, () => tab.is_visible("Biscuit is chasing a ball"))
   })
 }

@@ -94,9 +94,9 @@ test "whatever would leave a part or an activity without is refused, and changes
     was = bars(home)
     no_morning = "That would leave nothing to do in the morning."
     expect set_tick(home, ball_id, :morning, false) fails e and e.message == no_morning
-    expect home.ann.send(Server.activities.remove(home.id, ball_id)) fails e
+    expect home.ann.send(Server.activities.remove(home.id, ball_id, "chasing a ball")) fails e
       and e.message == no_morning
-    expect home.ann.send(Server.activities.remove(home.id, nap_id)) fails e
+    expect home.ann.send(Server.activities.remove(home.id, nap_id, "napping")) fails e
       and e.message == "That would leave nothing to do in the evening."
     expect set_tick(home, slippers_id, :night, false) fails e
       and e.message == "That would leave no part of the day for “chewing slippers”."

@@ -90,7 +90,7 @@ test "each person is told what they've missed, even if someone else has visited 
     wait(3h)
     expect home.gus.send(Server.visits.visit(home.id)) == Absence { hours: 3, hours_of_mischief: 0 }
     home.ann.send(Server.activities.add(home.id, chewing, all_day))
-    home.ann.send(Server.activities.remove(home.id, 0))
+    home.ann.send(Server.activities.remove(home.id, 0, "napping"))
     wait(2h)
     expect home.gus.send(Server.visits.visit(home.id)) == Absence { hours: 2, hours_of_mischief: 2 }
 

@@ -60,10 +60,11 @@ pub view ActivitiesCard(pet_id: Text, habits: List<HabitBar>) {
 
 view ActivityRow(pet_id: Text, habit: HabitBar, on.rename) {
   fn remove() {
-    question = "Take “{habit.activity.name}” off the list?"
+    name = copy habit.activity.name  // `habit` follows any change while the question is open.
+    question = "Take “{name}” off the list?"
     detail = "The habit will be forgotten. The diary keeps the hours that were spent on it."
     if await dialog.confirm(question, detail: detail, accept: "Take it off", is_destructive: true) {
-      await Server.activities.remove(pet_id, habit.id)
+      await Server.activities.remove(pet_id, habit.id, name)
     }
   }
 

@@ -115,10 +115,11 @@ view ZoneForm(pet: Overview) {
 
 view DeleteCard(pet: Overview) {
   fn delete() {
-    question = "Delete {pet.profile.name} for everyone?"
+    name = copy pet.profile.name  // `pet` follows any change while the question is open.
+    question = "Delete {name} for everyone?"
     detail = "Its whole diary goes too, and can't be brought back."
     if await dialog.confirm(question, detail: detail, accept: "Delete", is_destructive: true) {
-      await Server.pet_settings.delete(pet.id)
+      await Server.pet_settings.delete(pet.id, name)
       router.push("/")
     }
   }
