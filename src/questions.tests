@@ -1,14 +1,18 @@
 // Agreeing to a question that has been left open while things changed elsewhere.
 import calls { Edit }
 import test_tabs { BrowserTab }
-import server/scenarios { wait }
+import server/scenarios { TestClient, wait }
 import ../share/activity { Activity }
 import ../share/day { all_day }
 import ../share/profile { Profile }
+import ./account { joined }
 import ./activities { HabitBar }
 import ./helpers {
-  biscuit, biscuit_with_routine, care_for, chasing, Home, household_of, look, napping,
+  biscuit, biscuit_with_routine, care_for, chasing, Home, household_of, invitation_for, look,
+  napping,
 }
+import ./household
+import ./invitations
 import ./main { play }
 import ./pet_settings
 import ./pets
@@ -119,5 +123,48 @@ test "a pet is only deleted under the name that the question gave" with test_tab
     expect agree(tab, "Delete")
     expect home.ann.send(Server.pets.mine()).is_empty() == (name == "Biscuit")
     expect says(tab, "Nothing was deleted. Another screen has renamed it “Rex”.") == (name == "Rex")
+  })
+}
+
+fn ask_about_gus(home: Home) -> BrowserTab {
+  tab = home.ann.open_tab("/pets/{home.id}/household")
+  tab.click("Change gus")
+  tab.click("Remove")
+  tab
+}
+
+fn is_in(person: TestClient) -> Bool { not person.send(Server.pets.mine()).is_empty() }
+
+fn works(home: Home, code: Str) -> Bool {
+  home.bo.post_call(Server.invitations.greeting(code)).status() == 200
+}
+
+test "a link that was made since the question is only withdrawn once she has been asked again"
+    with test_tabs {
+  play(() => {
+    home = household_of(biscuit([napping]))
+    tab = ask_about_gus(home)
+    for_cy = invitation_for(home.ann, home.id, "Cy", :family)
+    wait(10s)
+    expect not says(tab, "will be withdrawn")
+    tab.click("Remove them")
+    expect is_in(home.gus) and works(home, for_cy.code)
+    expect says(tab, "To keep them out, 1 invitation will be withdrawn.")
+    wait(1s)
+    tab.click("Remove them")
+    expect not is_in(home.gus) and not works(home, for_cy.code)
+  })
+}
+
+test "if he has left since the question, she's told that the link still works" with test_tabs {
+  play(() => {
+    home = household_of(biscuit([napping]))
+    for_cy = invitation_for(home.ann, home.id, "Cy", :family)
+    tab = ask_about_gus(home)
+    home.gus.send(Server.household.leave(home.id))
+    wait(10s)
+    tab.click("Remove them")
+    expect says(tab, "They had already left, so nothing was withdrawn. 1 invitation still works.")
+    expect joined("cy").send(Server.invitations.accept(for_cy.code)) == home.id
   })
 }
