@@ -168,3 +168,57 @@ test "if he has left since the question, she's told that the link still works" w
     expect joined("cy").send(Server.invitations.accept(for_cy.code)) == home.id
   })
 }
+
+type HouseholdChange = invite | withdraw | gus_leaves | gus_accepts
+type HouseholdChanges = List<HouseholdChange> where it.size <= 4
+type LinkCount = Int where 0 <= it <= 2
+
+fn links(home: Home) -> List<Text> {
+  home.ann.send(Server.invitations.list(home.id)).map(it => it.code)
+}
+
+// It may be refused.
+fn HouseholdChange.make(self, home: Home) {
+  oldest = home.ann.send(Server.invitations.list(home.id)).first()
+  _ = match self {
+    :invite => home.ann.post_call(Server.invitations.invite(home.id, "Cy", :family))
+    :withdraw => home.ann.post_call(Server.invitations.withdraw(home.id, oldest?.id else ""))
+    :gus_leaves => home.gus.post_call(Server.household.leave(home.id))
+    :gus_accepts => home.gus.post_call(Server.invitations.accept(oldest?.code else ""))
+  }
+}
+
+table links_left(count: Int) -> Text {
+  0    => "No invitations still work."
+  1    => "1 invitation still works."
+  else => "{count} invitations still work."
+}
+
+test "whatever happens meanwhile, a removal only withdraws links that its question counted" (
+  at_first: LinkCount,
+  changes: HouseholdChanges,
+  is_heard: Bool,
+) with test_tabs {
+  set_time_limit(5m)
+  play(() => {
+    home = household_of(biscuit([napping]))
+    for _ in 0..at_first { HouseholdChange.invite.make(home) }
+    (counted, tab) = (links(home), ask_about_gus(home))
+    meanwhile(tab, is_heard, () => for change in changes { change.make(home) })
+    (working, was_in) = (links(home), is_in(home.gus))
+    expect agree(tab, "Remove them")
+    if not was_in {
+      expect links(home) == working and says(tab, "already left")
+      expect says(tab, links_left(working.size))
+      return
+    }
+
+    if working.any(code => not counted.has(code)) {
+      expect is_in(home.gus) and links(home) == working
+      expect says(tab, ", {working.size.with_noun("invitation", "invitations")} will be withdrawn")
+      expect agree(tab, "Remove them")
+    }
+
+    expect not is_in(home.gus) and not working.any(code => works(home, code))
+  })
+}
