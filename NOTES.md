@@ -66,7 +66,7 @@
 - Saving a name is refused if the activity has been removed, or no longer has exactly the name that the control opened with. A name that was changed and changed back counts as unchanged. What was typed stays. If it was renamed, the refusal gives its present name, and a button then lets the organizer rename that instead.
 - Removing an activity, or deleting a pet, is refused if it no longer has exactly the name that the question gave, and the refusal gives its present name. If the activity has gone, the organizer is told that.
 - An invitation lasts 14 days, and works for whoever has its link. A member who opens one doesn't use it up. It doesn't work while the organizer's account is disabled.
-- Removing someone withdraws all of that pet's open invitations, and the question before it says how many of them still work. A link that's made afterward works for anyone, the removed person included. Nothing is withdrawn when someone leaves by choice, when a role changes between family and guest, or when a removal is refused or the person had already gone.
+- Removing someone withdraws all of that pet's open invitations, and the question before it says how many of them still work. If a working link wasn't among those, nothing happens, and the question is asked again with the new count. A link that's made afterward works for anyone, the removed person included. Nothing is withdrawn when someone leaves by choice, when a role changes between family and guest, or when a removal is refused. If the person had already gone, it's refused, and the organizer is told how many links still work. A change of the person's name doesn't stop it, or they could dodge it that way.
 - The organizer can't leave until they've handed the job to someone else, which also withdraws the open invitations. It can't be handed to someone whose account is disabled.
 - Nobody takes over from an organizer whose account is disabled or lost.
 - When someone leaves, their praise, their treats and their part in the diary stay. The diary shows a member's present name, and the name that a former member had when they left. If an early release didn't save that name, the one that they have when the server next starts is kept in its place.

@@ -46,7 +46,7 @@ The proofs are about the server. They cover calls that finish, and take Stet's s
 - Whoever leaves a household has their name saved as it was then, and that can't change while they're away. An early release didn't save those names, and filling them in is only tested.
 - Only the organizer deletes the pet, invites people, withdraws invitations, changes roles or removes someone else.
 - Apart from whoever adopts the pet, nobody joins without using up an unexpired invitation. That they need its link, and that it lasts 14 days, are only tested.
-- Removing someone withdraws all of that pet's invitations, so no earlier link works. That a change of role or a repeated removal withdraws none is only tested.
+- Removing someone withdraws all of that pet's invitations, so no earlier link works. That a change of role withdraws none is only tested.
 - Each pet has exactly one organizer, and no two of its habits share an id. Data from an earlier release is checked for both when the server starts.
 - Nobody goes over the limit on pets, by adopting one or by being handed one. That the limit is ten, and that their pets are counted correctly, is only tested.
 
@@ -55,6 +55,7 @@ The proofs are about the server. They cover calls that finish, and take Stet's s
 - Everyone in a household can read any day of the diary, and they're all sent the same page and the same week.
 - A day's page has the hours that the pet lived on that day, each once and in order, with the activity, hunger, encouragers and treat that were saved. This assumes that a time zone stays within a day of UTC, and that its date never goes backward, which is tested for every zone until 2100.
 - For each part of the day, the chart is sent each activity's ticks, its strength, and its chance at the pet's present hunger, to the nearest percent. Each person's share of a bar is only tested.
+- Removing someone is refused if they've already gone, or if a link still works that the page didn't say it had counted. That the question gives that count is only tested.
 - A stranger who asks about a pet always gets the same refusal, whether or not it exists. This covers the calls that are listed in src/privacy.stet, and says nothing of how long they take.
 
 **Proved for the functions that decide these:**

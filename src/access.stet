@@ -82,6 +82,15 @@ pub fn Visitor.invitations(self, db: State) -> List<Invitation> {
   db.invitations.all_with_key(it => it.pet, @pet_id()).map(row => open(row.value(), @reader))
 }
 
+// The ids of the invitations that haven't expired.
+pub fn Visitor.working_links(self, db: State, now: Moment) -> List<Text> {
+  require @standing is :organizer
+  claim every id: Text { result.has(id) == db.has_working_link(@pet_id(), id, now) }
+
+  ids = db.invitations.all_with_key(it => it.pet, @pet_id()).keys()
+  ids.filter(id => db.invitations.get(id) is some(row) and now < open(row, @reader).expires)
+}
+
 // What an invitation's code shows of a household to someone who isn't in it yet.
 pub data Offer {
   pet_id: Text,

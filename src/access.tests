@@ -81,6 +81,7 @@ test "only the organizer can tell whom they've invited" with scenarios {
 
     for member in [bo, gus] {
       _ = member.post_call(Server.household.set_standing(id, bo_id, :organizer))
+      _ = member.post_call(Server.household.remove(id, bo_id, []))
       _ = member.post_call(Server.activities.rename(id, 0, "napping", "dozing"))
       _ = member.post_call(Server.activities.remove(id, 0, "napping"))
     }
@@ -90,6 +91,7 @@ test "only the organizer can tell whom they've invited" with scenarios {
 // two_worlds can't make up the arguments for these by itself.
 fn try_household_changes(outsider: TestClient, pet_id: Str, member_id: Str) {
   _ = outsider.post_call(Server.household.set_standing(pet_id, member_id, :guest))
+  _ = outsider.post_call(Server.household.remove(pet_id, member_id, []))
   _ = outsider.post_call(Server.household.leave(pet_id))
   _ = outsider.post_call(Server.activities.rename(pet_id, 0, "napping", "dozing"))
   _ = outsider.post_call(Server.activities.remove(pet_id, 0, "napping"))
@@ -160,8 +162,11 @@ pub fn set_up_users(name: Str) -> Customer {
   former.send(Server.household.set_standing(id, own_id(user, id), :organizer))
   guest.send(Server.household.leave(id))
   _ = guest.send(Server.invitations.accept(invitation_for(user, id, "guest-{name}", :guest).code))
+  care_for(relative, id, :scolding)
   care_for(former, id, :praise, "Good work, says {name}")
-  _ = invitation_for(user, id, "friend of {name}", :guest)
+  lodger_id = own_id(let_in(user, id, "lodger-{name}", :guest), id)
+  user.send(Server.household.remove(id, lodger_id, []))
+  link = invitation_for(user, id, "friend of {name}", :guest)
   user.send(Server.activities.rename(id, 2, "dreaming of {name}", "pining for {name}"))
   user.send(Server.activities.add(id, Activity { name: "hiding from {name}" }, all_day))
   user.send(Server.activities.remove(id, 3, "hiding from {name}"))
@@ -177,7 +182,7 @@ pub fn set_up_users(name: Str) -> Customer {
     ],
     leavers: [
       (leaver, admin.new_call(Server.people.set_disabled(leaver_id, true))),
-      (former, user.new_call(Server.household.remove(id, former_id))),
+      (former, user.new_call(Server.household.remove(id, former_id, [link.id]))),
     ],
   }
 }

@@ -3,7 +3,7 @@ import calls
 import fields
 import server/backend { Tx, User }
 import ../share/press { Press }
-import ../share/standing { Standing }
+import ../share/standing { Standing, uncounted_link }
 import ./access { Visitor }
 import ./state { max_pets, State }
 
@@ -70,14 +70,47 @@ fn step_down(edit db: State, organizer: Visitor) {
   db.withdraw_invitations(pet_id)
 }
 
-export mutation remove(user: User, edit db: State, pet_id: Text, id: Text, _press: Press = "") {
+// `counted_links` has the ids of the invitations that the question said would be withdrawn.
+export mutation remove(
+  user: User,
+  edit db: State,
+  edit tx: Tx,
+  pet_id: Text,
+  id: Text,
+  counted_links: List<Text>,
+  _press: Press = "",
+) {
+  // It only succeeds by removing someone, and only if every link that worked had been counted.
+  claim if succeeds {
+    (old db).standing(pet_id, id) is not none and db.standing(pet_id, id) is none
+  }
+
+  claim if succeeds {
+    every link: Text {
+      if (old db).has_working_link(pet_id, link, old tx.now) { counted_links.has(link) }
+    }
+  }
+
   organizer = access.visitor(db, user, pet_id, :organize)
   if id == organizer.id { fail calls.invalid(hand_over_first) }
+  links = organizer.working_links(db, tx.now)
+  if db.standing(pet_id, id) is none {
+    fail calls.invalid("They had already left, so nothing was withdrawn. {still_work(links.size)}")
+  }
 
-  // A repeat from a screen that's out of date mustn't withdraw the links that were made since.
-  if db.standing(pet_id, id) is none { return }
+  if links.any(link => not counted_links.has(link)) {
+    fail calls.invalid("They haven't been removed yet, since there's a new invitation.")
+      .with_code(uncounted_link)
+  }
+
   db.remove_member(pet_id, id)
   db.withdraw_invitations(pet_id)
+}
+
+table still_work(links: Int) -> Text {
+  0    => "No invitations still work."
+  1    => "1 invitation still works."
+  else => "{links} invitations still work."
 }
 
 export mutation leave(user: User, edit db: State, pet_id: Text, _press: Press = "") {

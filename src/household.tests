@@ -112,7 +112,8 @@ test "a removal withdraws that pet's links, and a link that's made afterward wor
     other_pet = adopt(home.ann, [napping])
     earlier = ["Cy", "Di"].map(name => invitation_for(home.ann, home.id, name, :family))
     elsewhere = invitation_for(home.ann, other_pet, "Cy", :family)
-    (cy, removal) = (joined("cy"), Server.household.remove(home.id, id_in(home, "gus")))
+    (cy, counted) = (joined("cy"), earlier.map(link => link.id))
+    removal = Server.household.remove(home.id, id_in(home, "gus"), counted)
     home.ann.send(removal)
     for link in earlier {
       for person in [home.gus, cy] {
@@ -123,7 +124,7 @@ test "a removal withdraws that pet's links, and a link that's made afterward wor
     expect cy.send(Server.invitations.accept(elsewhere.code)) == other_pet
 
     later = invitation_for(home.ann, home.id, "Gus", :guest)
-    home.ann.send(removal)  // as from a screen that's out of date
+    expect home.ann.send(removal) fails e and e.message.ends_with(". 1 invitation still works.")
     home.bo.send(Server.household.leave(home.id))
     expect home.gus.send(Server.invitations.accept(later.code)) == home.id
   })
@@ -166,11 +167,13 @@ test "a change of role, a refused removal and a departure withdraw nothing" {
       home.ann.send(Server.household.set_standing(home.id, gus_id, standing))
     }
 
-    expect home.bo.send(Server.household.remove(home.id, gus_id)) fails e and e.kind is :forbidden
-    expect home.ann.send(Server.household.remove(home.id, id_in(home, "ann"))) fails e
+    expect home.bo.send(Server.household.remove(home.id, gus_id, [])) fails e
+      and e.kind is :forbidden
+    expect home.ann.send(Server.household.remove(home.id, id_in(home, "ann"), [])) fails e
       and e.message == hand_over_first
     home.gus.send(Server.household.leave(home.id))
-    home.ann.send(Server.household.remove(home.id, gus_id))
+    expect home.ann.send(Server.household.remove(home.id, gus_id, [link.id])) fails e
+      and e.message.starts_with("They had already left")
     expect home.ann.send(Server.invitations.list(home.id)) == [link]
   })
 }
@@ -179,10 +182,10 @@ test "someone who opens a link just as they're removed ends up outside" {
   gap_ms = each(-8..=8)
   play(() => {
     home = household([napping])
-    code = invitation_for(home.ann, home.id, "Cy", :family).code
+    link = invitation_for(home.ann, home.id, "Cy", :family)
     attempts = [
-      home.ann.new_call(Server.household.remove(home.id, id_in(home, "gus"))),
-      home.gus.new_call(Server.invitations.accept(code)),
+      home.ann.new_call(Server.household.remove(home.id, id_in(home, "gus"), [link.id])),
+      home.gus.new_call(Server.invitations.accept(link.code)),
     ]
 
     [removing, accepting] = race(2, gap_ms, i => attempts[i].send()) else never
@@ -190,6 +193,36 @@ test "someone who opens a link just as they're removed ends up outside" {
     expect accepting.status() == 200 or accepting.contains("It has been used or withdrawn")
     expect home.gus.send(Server.pets.mine()).is_empty()
     expect home.ann.send(Server.invitations.list(home.id)).is_empty()
+  })
+}
+
+test "a link that's made just as someone is removed is never withdrawn uncounted" {
+  gap_ms = each(-8..=8)
+  play(() => {
+    home = household([napping])
+    attempts = [
+      home.ann.new_call(Server.household.remove(home.id, id_in(home, "gus"), [])),
+      home.ann.new_call(Server.invitations.invite(home.id, "Cy", :family)),
+    ]
+
+    [removing, inviting] = race(2, gap_ms, i => attempts[i].send()) else never
+    expect inviting.status() == 200 and home.ann.send(Server.invitations.list(home.id)).size == 1
+    expect removing.status() == 200 or removing.contains(uncounted_link)
+    expect home.gus.send(Server.pets.mine()).is_empty() == (removing.status() == 200)
+  })
+}
+
+test "a link that has expired needn't be counted, and isn't said to work" {
+  play(() => {
+    home = household([napping])
+    _ = invitation_for(home.ann, home.id, "Late", :guest)
+    (bo_id, gus_id) = (id_in(home, "bo"), id_in(home, "gus"))
+    home.gus.send(Server.household.leave(home.id))
+    wait(24h * 14)
+    ann = signed_in("ann")
+    expect ann.send(Server.household.remove(home.id, gus_id, [])) fails e
+      and e.message.ends_with("No invitations still work.")
+    ann.send(Server.household.remove(home.id, bo_id, []))
   })
 }
 
@@ -227,7 +260,7 @@ test "only the organizer changes the household, and can't leave it without one" 
     for member in [home.bo, home.gus] {
       for call in [
         Server.household.set_standing(home.id, gus_id, :family),
-        Server.household.remove(home.id, ann_id),
+        Server.household.remove(home.id, ann_id, []),
       ] {
         expect member.send(call) fails e and e.message == "Only the organizer can do that."
       }
@@ -235,7 +268,7 @@ test "only the organizer changes the household, and can't leave it without one" 
 
     for call in [
       Server.household.set_standing(home.id, ann_id, :family),
-      Server.household.remove(home.id, ann_id),
+      Server.household.remove(home.id, ann_id, []),
       Server.household.leave(home.id),
     ] {
       expect home.ann.send(call) fails e and e.message == hand_over_first
@@ -273,7 +306,7 @@ test "someone who has been removed can't write in the diary by changing their na
   play(() => {
     home = household([napping])
     care_for(home.bo, home.id, :praise)
-    home.ann.send(Server.household.remove(home.id, id_in(home, "bo")))
+    home.ann.send(Server.household.remove(home.id, id_in(home, "bo"), []))
     _ = home.bo.send(Server.account.rename(calls.Edit.of("bo", "Ann is a liar, and nobody")))
     expect whole_diary(home.ann, home.id)[0].remarks[0].name == "bo"
   })
@@ -283,10 +316,10 @@ test "a former member's new name only shows once they've been invited back" {
   play(() => {
     home = household([napping])
     care_for(home.bo, home.id, :praise)
-    removal = Server.household.remove(home.id, id_in(home, "bo"))
+    removal = Server.household.remove(home.id, id_in(home, "bo"), [])
     home.ann.send(removal)
     _ = home.bo.send(Server.account.rename(calls.Edit.of("bo", "Grandpa")))
-    home.ann.send(removal)  // as from a screen that's out of date
+    expect home.ann.send(removal) fails e and e.message.starts_with("They had already left")
     expect whole_diary(home.ann, home.id)[0].remarks[0].name == "bo"
 
     code = invitation_for(home.ann, home.id, "Bo", :family).code
@@ -316,7 +349,7 @@ fn see_bo_off(home: Home, departure: Departure) {
   }
 
   if departure is :removed {
-    home.ann.send(Server.household.remove(home.id, id_in(home, "bo")))
+    home.ann.send(Server.household.remove(home.id, id_in(home, "bo"), []))
   } else {
     home.bo.send(Server.household.leave(home.id))
   }

@@ -38,7 +38,7 @@ pub type Request =
   | set_sleep(sleeps_at_night: Bool)
   | delete(seen_name: Text)
   | set_standing(id: Text, standing: Standing)
-  | remove_member(id: Text)
+  | remove_member(id: Text, counted_links: List<Text>)
   | leave
   | invite(name: UserName, standing: Standing)
   | withdraw(id: Text)
@@ -79,14 +79,15 @@ fn send(user: User, edit db: State, edit tx: Tx, pet_id: Text, request: Request)
       activities.set_tick(user, edit db, edit tx, pet_id, id, part, is_allowed)
     :rename_activity(id, seen_name, name) =>
       activities.rename(user, edit db, edit tx, pet_id, id, seen_name, name)
-    :remove_activity(id, seen_name) => activities.remove(user, edit db, edit tx, pet_id, id, seen_name)
+    :remove_activity(id, seen_name) =>
+      activities.remove(user, edit db, edit tx, pet_id, id, seen_name)
     :update(change) => _ = pet_settings.update(user, edit db, pet_id, change)
     :set_zone(zone) => pet_settings.set_zone(user, edit db, edit tx, pet_id, zone)
     :set_sleep(is_on) => pet_settings.set_sleep(user, edit db, edit tx, pet_id, is_on)
     :delete(seen_name) => pet_settings.delete(user, edit db, pet_id, seen_name)
     :set_standing(id, standing) =>
       household.set_standing(user, edit db, edit tx, pet_id, id, standing)
-    :remove_member(id) => household.remove(user, edit db, pet_id, id)
+    :remove_member(id, counted) => household.remove(user, edit db, edit tx, pet_id, id, counted)
     :leave => household.leave(user, edit db, pet_id)
     :invite(name, standing) => invitations.invite(user, edit db, edit tx, pet_id, name, standing)
     :withdraw(id) => invitations.withdraw(user, edit db, pet_id, id)

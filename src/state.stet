@@ -113,13 +113,19 @@ pub fn State.present_name(self, person_id: Str) -> UserName {
   @names.get(person_id) else panic("every account has a name")
 }
 
-// Claims read the private rows through these two, which code can't call.
+// Claims read the private rows through these three, which code can't call.
 pub spec fn State.saved_pet(self, pet_id: Str) -> Pet? {
   (try @pets.row(pet_id)).read(private_rows.read_as(pet_id))
 }
 
 pub spec fn State.saved_entry(self, pet_id: Str, hour: Int) -> Entry? {
   (try @diary.row((pet_id, hour))).read(private_rows.read_as(pet_id))
+}
+
+pub spec fn State.has_working_link(self, pet_id: Str, id: Str, now: Moment) -> Bool {
+  @invitations.row(id) is some(row)
+    and row.read(private_rows.read_as(pet_id)) is some(invitation)
+    and now < invitation.expires
 }
 
 // From `was` up to `last`, the diary is that of a pet which was looked at every hour.

@@ -5,9 +5,9 @@ import router
 import extra/data_table
 import widgets/dialog
 import widgets/menus
-import ../../share/standing { Standing }
+import ../../share/standing { Standing, uncounted_link }
 import ../../src/household { Housemate }
-import ../../src/invitations
+import ../../src/invitations { OpenInvitation }
 import ../../src/pets { Overview }
 import ./invitations_card { InvitationsCard }
 import ./pet_layout { PetLayout }
@@ -18,6 +18,21 @@ view HouseholdScreen(pet_id: Text) at "/pets/{pet_id}/household" in PetLayout {
   live people = await Server.household.everyone(pet_id)
   live open = await Server.invitations.list(pet_id)
   live may_organize = @pet.standing.may(:organize)
+
+  // If a link is made while the question is open, the server refuses, and she's asked again.
+  fn remove(person: Housemate) {
+    var links = working_links(@open), lead = Text(removal_detail)
+    while await agrees_to_remove(person, lead, links.size) {
+      await Server.household.remove(pet_id, person.id, links, new_press()) catch refusal {
+        if refusal.code != uncounted_link { fail refusal }
+        links = working_links(await Server.invitations.list(pet_id))
+        lead = "{refusal.message} {removal_detail}"
+        continue
+      }
+
+      return
+    }
+  }
 
   <title>"{@pet.profile.name}'s household"</title>
   <header>
@@ -32,10 +47,32 @@ view HouseholdScreen(pet_id: Text) at "/pets/{pet_id}/household" in PetLayout {
       pet_id={pet_id}
       people={@people}
       may_organize={@may_organize}
-      working_links={@open.count(it => not it.has_expired)}
+      on.remove={await remove(value)}
     />
   </div>
   if @may_organize { <InvitationsCard pet_id={pet_id} open={@open}/> }
+}
+
+const removal_detail = "What they've done stays in the diary, but they won't be able to read it."
+
+fn working_links(open: [OpenInvitation]) -> List<Text> {
+  open.filter(it => not it.has_expired).map(it => it.id)
+}
+
+fn agrees_to_remove(person: Housemate, lead: Str, links: Int) -> Bool {
+  var detail = Text(lead)
+  if links > 0 {
+    detail.add(
+      " To keep them out, {links.with_noun("invitation", "invitations")} will be withdrawn."
+    )
+  }
+
+  await dialog.confirm(
+    "Remove {person.name}?",
+    detail: detail,
+    accept: "Remove them",
+    is_destructive: true,
+  )
 }
 
 fn columns_for(may_organize: Bool) -> List<data_table.Column> {
@@ -51,7 +88,7 @@ fn columns_for(may_organize: Bool) -> List<data_table.Column> {
   columns
 }
 
-view PeopleTable(pet_id: Text, people: List<Housemate>, may_organize: Bool, working_links: Int) {
+view PeopleTable(pet_id: Text, people: List<Housemate>, may_organize: Bool, on.remove: Housemate) {
   live columns = columns_for(may_organize)
   live table = data_table.table(people, person => person.id, @columns, default_sort: "standing")
 
@@ -65,7 +102,7 @@ view PeopleTable(pet_id: Text, people: List<Housemate>, may_organize: Bool, work
         </span>
         "standing" => <span class="badge">{person.standing.label}</span>
         "actions" => if not person.is_you {
-          <PersonMenu pet_id={pet_id} person={person} working_links={working_links}/>
+          <PersonMenu pet_id={pet_id} person={person} on.remove={await on.remove(person)}/>
         }
         else => "{@table.cell_text(person, field)}"
       }
@@ -74,7 +111,7 @@ view PeopleTable(pet_id: Text, people: List<Housemate>, may_organize: Bool, work
   if @table.page_count > 1 { <data_table.Footer table={@table}/> }
 }
 
-view PersonMenu(pet_id: Text, person: Housemate, working_links: Int) {
+view PersonMenu(pet_id: Text, person: Housemate, on.remove) {
   live other: Standing = if person.standing is :guest { :family } else { :guest }
 
   fn hand_over() {
@@ -88,23 +125,6 @@ view PersonMenu(pet_id: Text, person: Housemate, working_links: Int) {
     }
   }
 
-  fn remove() {
-    var detail = "What they've done stays in the diary, but they won't be able to read it."
-    if working_links > 0 {
-      links = working_links.with_noun("invitation", "invitations")
-      detail.add(" To keep them out, {links} will be withdrawn.")
-    }
-
-    if await dialog.confirm(
-      "Remove {person.name}?",
-      detail: detail,
-      accept: "Remove them",
-      is_destructive: true,
-    ) {
-      await Server.household.remove(pet_id, person.id, new_press())
-    }
-  }
-
   <menus.Menu class="ghost icon" aria-label="Change {person.name}">
     view label() { <Icon name={icons.ellipsis}/> }
     <menus.MenuItem
@@ -113,7 +133,7 @@ view PersonMenu(pet_id: Text, person: Housemate, working_links: Int) {
       if @other is :guest { "Make a guest" } else { "Make one of the family" }
     </menus.MenuItem>
     <menus.MenuItem on.click={await hand_over()}>"Make the organizer"</menus.MenuItem>
-    <menus.MenuItem on.click={await remove()}>"Remove"</menus.MenuItem>
+    <menus.MenuItem on.click={await on.remove()}>"Remove"</menus.MenuItem>
   </menus.Menu>
 }
 
