@@ -1,11 +1,21 @@
 // Names and notes that could change how the words around them read.
 import calls { Edit }
 import test_tabs { BrowserTab, css }
+import unicode
 import server/scenarios { move_clock, TestClient }
-import ./account
-import ./helpers { care_for, let_in, napping }
+import ../share/act { Act }
+import ../share/activity { Activity }
+import ../share/day { all_day, by_part }
+import ../share/profile { Profile }
+import ./account { joined, signed_in }
+import ./activities
+import ./care
+import ./helpers { biscuit, care_for, Home, household_of, invitation_for, let_in, napping }
 import ./household { id_in }
+import ./invitations
 import ./main { play }
+import ./pet_settings
+import ./pets { Adoption }
 
 with scenarios
 
@@ -49,5 +59,128 @@ test "the whole of a name stands out in the diary, and nothing else does" with t
     expect tab.texts(css(".remark"))[..2]
       == ["Ate a treat from {forgery}", "{forgery} left a treat"]
     expect tab.texts(css(".diary .person")) == ["ann", forgery, forgery, "ann"]
+  })
+}
+
+// By Unicode's rules (UAX #9), these words read left to right if every right-to-left letter and
+// every embedding or override is inside an isolate. The end of a paragraph also ends any isolate.
+fn reads_in_order(words: Str) -> Bool {
+  var depth = 0
+  for char in words.chars {
+    match char {
+      '\u{2066}'..='\u{2068}' => depth += 1
+      '\u{2069}' => depth -= 1
+      '\u{85}' | '\u{2029}' | '\u{1c}'..='\u{1e}' => if depth > 0 { return false }
+      '\u{200f}' | '\u{202a}'..='\u{202e}' => if depth == 0 { return false }
+      else => if depth == 0 and unicode.script(char) is :hebrew | :arabic { return false }
+    }
+
+    if depth < 0 { return false }
+  }
+
+  depth == 0
+}
+
+// Each follows a Latin letter, which is what an avatar shows.
+table Ending | text: Str {
+  hebrew     | "שרה"
+  arabic     | "ليلى٣"
+  override   | "\u{202e}x"
+  mark       | "\u{200f}"
+  left_open  | "\u{2067}\u{202b}x"
+  breakout   | "\u{2069}\u{2069}\u{202e}ש"
+  paragraph  | "ש\u{2029}\u{202e}x"
+}
+
+// Everything that people can name, and a note, ends with this text.
+fn household_ending_in(ending: Str) -> Home {
+  adoption = biscuit([Activity { name: "nap{ending}" }])
+  home = household_of(Adoption { ..adoption, profile: Profile { name: "Rex{ending}" } })
+  rename(home.ann, "ann{ending}")
+  rename(home.bo, "bo{ending}")
+  for act in Act.all.filter(it => it is not :scolding) {
+    care_for(home.bo, home.id, act, "Good{ending}")
+  }
+
+  move_clock(12h)
+  care_for(home.ann, home.id, :meal)
+  home
+}
+
+fn expect_all_in_order(tab: BrowserTab) {
+  expect reads_in_order(tab.title())
+  for words in tab.texts(css("body")) { expect reads_in_order(words) }
+}
+
+test "on no screen does a name or a note reach the words around it" with test_tabs {
+  set_time_limit(3m)
+  ending = Ending.all[each(0..Ending.all.size)].text
+  play(() => {
+    home = household_ending_in(ending)
+    link = invitation_for(home.ann, home.id, "cy{ending}", :guest)
+    expect_all_in_order(joined("cy").open_tab("/join#{link.code}"))
+    expect_all_in_order(signed_in("admin").open_tab("/people"))
+    expect_all_in_order(home.ann.open_tab("/"))
+
+    tab = home.bo.open_tab("/pets/{home.id}")
+    tab.click("Praise")
+    expect_all_in_order(tab)
+    for target in [".bar", ".bar .series-1", ".slot:nth-of-type(11) .square"] {
+      expect reads_in_order(tab.attribute(css(target), "data-tip") else never)
+    }
+
+    tab.click("Household")
+    tab.click("Leave the household")
+    expect_all_in_order(tab)
+
+    anns = home.ann.open_tab("/pets/{home.id}/household")
+    for choice in ["Make the organizer", "Remove"] {
+      anns.click(css("tr:nth-child(2) [aria-haspopup]"))
+      anns.click(choice)
+      expect_all_in_order(anns)
+      anns.press("escape")
+    }
+
+    anns.click("Settings")
+    for label in ["Rename", "Remove", "Delete this pet"] {
+      anns.click(css("button", text: label))
+      expect_all_in_order(anns)
+      anns.press("escape")
+    }
+
+    anns.click("Move house")
+    expect_all_in_order(anns)
+  })
+}
+
+test "in no refusal does a name reach the words around it" {
+  ending = Ending.all[each(0..Ending.all.size)].text
+  play(() => {
+    home = household_ending_in(ending)
+    (id, nap, namesake) = (home.id, Text("nap{ending}"), joined("cy"))
+    rename(namesake, "bo{ending}")
+    for _ in 0..10 { _ = helpers.adopt(home.bo, [napping]) }
+    var reasons = List<Text>()
+    for (person, call) in [
+      (home.ann, Server.care.give(id, :praise, 9, "")),
+      (home.ann, Server.care.give(id, :meal, 0, "")),
+      (home.ann, Server.activities.add(id, Activity { name: nap }, all_day)),
+      (home.ann, Server.activities.add(id, Activity { name: "dig{ending}" }, by_part(_ => false))),
+      (home.ann, Server.activities.rename(id, 0, "napping", "dozing")),
+      (home.ann, Server.activities.remove(id, 0, "napping")),
+      (home.ann, Server.pet_settings.delete(id, "Biscuit")),
+      (home.ann, Server.household.set_standing(id, id_in(home, "bo{ending}"), :organizer)),
+    ] {
+      person.send(call) catch refusal { reasons.push(refusal.message) }
+    }
+
+    rename(home.gus, "bo{ending}") catch refusal { reasons.push(refusal.message) }
+    code = invitation_for(home.ann, id, "Cy", :guest).code
+    _ = namesake.send(Server.invitations.accept(code)) catch refusal {
+      reasons.push(refusal.message)
+    }
+
+    expect reasons.size == 10
+    for reason in reasons { expect reads_in_order(reason) }
   })
 }
