@@ -30,6 +30,7 @@
 ### The pet
 - Praise strengthens only what the pet was doing just beforehand, and is credited to the person who gave it.
 - Whatever anyone does for the pet is in the diary, and does just what the diary says.
+- On every screen, no name or note changes how the words around it read, whenever it was saved. In the diary, each person's name visibly stands out from those words.
 - Everyone reads the same diary. Guests read all of it, including the family's notes.
 - The diary covers every hour since the pet was adopted exactly once, and never runs ahead of the clock.
 - What's in the diary is never rewritten, and is only removed along with the pet.
@@ -73,5 +74,6 @@
 - Names are the same if they differ only in capitals, in spaces at either end, or in how many spaces are between words.
 - A change of name is refused if someone else has the new one in any household that you're now in, and the message names the pet. Accepting an invitation is refused if someone else in that household has your name, and the link isn't used up. Its page says why, and lets you change your name there.
 - The name that a household knows you by never stands in your way, even if you left with it. So people who already share a name keep it until one of them changes it, and may leave and come back with it. Someone who comes back under a new name frees the old one.
+- A name or a note is saved with any characters that set the direction of text, but is shown without its overrides, embeddings and isolates. One in Hebrew or Arabic runs right to left within its own place in the line.
 - No message that appears at the foot of the window covers the navigation, on a phone or anywhere else.
 - A household has up to 40 people, counting invitations. Someone who organizes ten pets can't adopt another, or be handed one.

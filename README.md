@@ -78,7 +78,7 @@ The proofs are about the server. They cover calls that finish, and take Stet's s
 
 The compiler checks that code can only read a pet, its diary and its invitations in four ways: for a visitor who has passed that check, by an invitation's link, to check the rules above, and to fill in former members' names as the server starts.
 
-**Everything else is only tested.** That includes the limits on meals and treats, the acts, names and clock times on a diary's page, which days are in the week, the activity's name on Home, and what outsiders can learn from calls that aren't about one pet. src/model.tests compares the whole server with a plain model, through restarts and with the clock set back.
+**Everything else is only tested.** That includes the limits on meals and treats, the acts, names and clock times on a diary's page, which days are in the week, the activity's name on Home, that no name or note reorders the words around it, and what outsiders can learn from calls that aren't about one pet. src/model.tests compares the whole server with a plain model, through restarts and with the clock set back.
 
 ## Stet's parts
 The page uses the starter's look, data_table, dialog, toasts, menus, tooltips, combobox, tabs, avatar and icons. The tabs choose the chart's part of the day. A pet's screens each have their own address, so those are links. The ticks are plain checkboxes and not a MultiSelect, so that all four show at once and each takes one press. Renaming uses the dialog, with a plain field and not a Draft, which would quietly follow a name that another screen has saved. The diary is a timeline in a fixed order, so it isn't a data_table. Stet has no part for charts, so those are drawn by hand.

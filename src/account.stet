@@ -1,6 +1,7 @@
 // Joining, signing in, and a user's own account.
 import calls
 import server/backend { Password, Session, User }
+import ../share/isolation { isolated }
 import ../share/joining { anyone_may_join }
 import ../share/press { Press }
 import ./access
@@ -26,7 +27,7 @@ export mutation rename(
   if pet_ids.first_where(id => names.is_taken(db, id, user.id, chosen)) is some(pet_id) {
     pet = access.visitor(db, user, pet_id, :look).pet(db)
     fail calls.invalid(
-      "Someone else in {pet.profile.name}'s household has that name, or had it when they left."
+      "Someone else in {isolated(pet.profile.name)}'s household has that name, or had it when they left."
     )
   }
 

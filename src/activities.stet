@@ -3,6 +3,7 @@ import calls
 import server/backend { Tx, User }
 import ../share/activity { Activity, ActivityName, Listing, max_activities, renamed_elsewhere }
 import ../share/day { by_part, ByPart, Part, Ticks }
+import ../share/isolation { isolated }
 import ../share/press { Press }
 import ./access
 import ./choice { all_tickets, Mood, tickets, total_weight, weight }
@@ -166,7 +167,7 @@ fn reword(edit life: Life, id: Int, seen_name: Str, typed: Str) {
   at = position_of(life.habits, id)
   present_name = life.habits[at].activity.name
   if present_name != seen_name {
-    fail calls.invalid("Another screen has renamed it “{present_name}”.")
+    fail calls.invalid("Another screen has renamed it “{isolated(present_name)}”.")
       .with_code(renamed_elsewhere)
   }
 
@@ -186,7 +187,7 @@ fn position_of(habits: [Habit], id: Int) -> Size {
     else fail calls.invalid("That's no longer on the list.")
 }
 
-fn already_listed(name: Str) -> Text { "“{name}” is already on the list." }
+fn already_listed(name: Str) -> Text { "“{isolated(name)}” is already on the list." }
 
 // `seen_name` is what the question called it. If the pet is doing it, it finishes the hour.
 export mutation remove(
@@ -216,7 +217,9 @@ fn forget(edit life: Life, id: Int, seen_name: Str) {
 
   present_name = life.habits[position_of(life.habits, id)].activity.name
   if present_name != seen_name {
-    fail calls.invalid("Nothing was removed. Another screen has renamed it “{present_name}”.")
+    fail calls.invalid(
+      "Nothing was removed. Another screen has renamed it “{isolated(present_name)}”."
+    )
   }
 
   kept = life.habits.filter(habit => habit.id != id)
@@ -241,7 +244,7 @@ fn explain_gaps(habits: [Habit]) -> Text {
     .map(part => Text(part.during))
   unused = habits
     .filter(habit => not Part.all.any(part => habit.ticks.at(part)))
-    .map(habit => Text("“{habit.activity.name}”"))
+    .map(habit => Text("“{isolated(habit.activity.name)}”"))
   var gaps = List<Text>()
   if not idle.is_empty() { gaps.push("nothing to do {either(idle)}") }
   if not unused.is_empty() { gaps.push("no part of the day for {either(unused)}") }

@@ -3,6 +3,7 @@ import calls
 import server/backend { Tx, User }
 import server/private_rows { Private }
 import ../share/act { Act, moved_on, Note }
+import ../share/isolation { isolated }
 import ../share/press { Press }
 import ./access
 import ./life_rules { got_act, is_fair_edit }
@@ -43,7 +44,7 @@ fn tend(edit pet: Pet, person_id: Str, act: Act, seen_habit_id: Int) {
 
   if act is :praise | :scolding and seen_habit_id != pet.life.doing.habit_id {
     fail calls.invalid(
-      "Too late! {pet.profile.name} has moved on to {pet.life.present_activity().name}."
+      "Too late! {isolated(pet.profile.name)} has moved on to {isolated(pet.life.present_activity().name)}."
     ).with_code(moved_on)
   }
 
@@ -65,7 +66,7 @@ export query options(user: User, db: State, pet_id: Text) -> List<Option> {
 }
 
 fn explain(pet: Pet, obstacle: Obstacle) -> Text {
-  name = pet.profile.name
+  name = isolated(pet.profile.name)
   match obstacle {
     :already_judged => "You've had your say for this hour."
     :off_the_list => "That's no longer on {name}'s list, so there's no habit to shape."

@@ -2,6 +2,7 @@
 import calls
 import fields
 import server/backend { Tx, User }
+import ../share/isolation { isolated }
 import ../share/press { Press }
 import ../share/standing { Standing, uncounted_link }
 import ./access { Visitor }
@@ -56,7 +57,7 @@ export mutation set_standing(
   if standing is :organizer {
     // The reason is the other person's business, so the message doesn't give it.
     if db.pets_organized_by(id) > max_pets or tx.members.get(id)?.disabled == true {
-      fail calls.invalid("{db.name_in(pet_id, id)} can't take on a pet just now.")
+      fail calls.invalid("{isolated(db.name_in(pet_id, id))} can't take on a pet just now.")
     }
 
     step_down(edit db, organizer)

@@ -3,6 +3,7 @@
 import calls
 import server/backend { Now, Tx, User }
 import server/private_rows { Private }
+import ../share/isolation { isolated }
 import ../share/press { Press }
 import ../share/profile { Profile }
 import ../share/standing { Standing }
@@ -101,8 +102,7 @@ export mutation accept(
 
   if db.standing(offer.pet_id, user.id) is none {
     if names.is_taken(db, offer.pet_id, user.id, db.present_name(user.id)) {
-      reason =
-        "Someone else in {offer.profile.name}'s household has your name, or had it when they left."
+      reason = "Someone else in {isolated(offer.profile.name)}'s household has your name, or had it when they left."
       fail calls.invalid(reason).with_code("name_taken")
     }
 

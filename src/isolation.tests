@@ -6,6 +6,7 @@ import server/scenarios { move_clock, TestClient }
 import ../share/act { Act }
 import ../share/activity { Activity }
 import ../share/day { all_day, by_part }
+import ../share/isolation { isolated }
 import ../share/profile { Profile }
 import ./account { joined, signed_in }
 import ./activities
@@ -182,5 +183,43 @@ test "in no refusal does a name reach the words around it" {
 
     expect reasons.size == 10
     for reason in reasons { expect reads_in_order(reason) }
+  })
+}
+
+test "Hebrew and Arabic names are shown whole, and in the order of their praise" with test_tabs {
+  set_time_limit(2m)
+  play(() => {
+    home = helpers.household([napping])
+    for (person, name) in [(home.bo, "שרה"), (home.ann, "ليلى")] {
+      rename(person, name)
+      care_for(person, home.id, :praise)
+    }
+
+    move_clock(1h)
+    tab = home.gus.open_tab("/pets/{home.id}")
+    expect tab.texts(css(".cause"))[0]
+      == "Encouraged by \u{2068}שרה\u{2069} and \u{2068}ليلى\u{2069}"
+    expect names_run_left_to_right(tab)
+  })
+}
+
+test "any text can be set among other words" (pieces: List<(Ending, Text)>) {
+  typed = pieces.map(((ending, rest)) => Text("{ending.text}{rest}")).join("")
+  expect reads_in_order("{isolated(typed)} praised this")
+}
+
+test "a name that another screen has saved doesn't garble the question about it" with test_tabs {
+  is_pet = each(true, false)
+  play(() => {
+    home = helpers.household([napping])
+    tab = home.ann.open_tab(if is_pet { "/pets/{home.id}/settings" } else { "/account" })
+    tab.type(if is_pet { "Name" } else { "Your name in the diary" }, "Rex")
+    change = Edit.of(Profile { name: "Biscuit" }, Profile { name: "ab\u{202e}c" })
+    _ = home.ann.send(Server.pet_settings.update(home.id, change))
+    rename(home.ann, "ab\u{202e}c")
+    tab.click(if is_pet { "Save" } else { "Change name" })
+    expect tab.screen().contains("This changed to “abc” while you were editing.")
+    expect_all_in_order(tab)
+    tab.click("Keep mine")
   })
 }

@@ -2,6 +2,7 @@
 import calls { Edit }
 import tzdata
 import server/backend { Tx, User }
+import ../share/isolation { isolated }
 import ../share/press { Press }
 import ../share/profile { Profile }
 import ./access
@@ -71,7 +72,7 @@ export mutation delete(user: User, edit db: State, pet_id: Text, seen_name: Text
 
   name = access.visitor(db, user, pet_id, :organize).pet(db).profile.name
   if name != seen_name {
-    fail calls.invalid("Nothing was deleted. Another screen has renamed it “{name}”.")
+    fail calls.invalid("Nothing was deleted. Another screen has renamed it “{isolated(name)}”.")
   }
 
   db.pets.remove(pet_id)

@@ -3,6 +3,7 @@
 import calls
 import server/backend { Tx, User }
 import server/private_rows { Private }
+import ../share/isolation { isolated }
 import ./access { Visitor }
 import ./hours { hour_at }
 import ./life { watched_hourly, watching_adds_up }
@@ -48,7 +49,9 @@ pub fn present_pet(edit db: State, visitor: Visitor, now: Moment) -> Pet {
 
   pet = catch_up(edit db, visitor, now)
   if pet.life.hour < hour_at(now) {
-    fail calls.invalid("{pet.profile.name}'s diary is still catching up. Try again in a moment.")
+    fail calls.invalid(
+      "{isolated(pet.profile.name)}'s diary is still catching up. Try again in a moment."
+    )
   }
 
   pet

@@ -1,6 +1,7 @@
 // The organizer's list of what a pet can do, and when.
 import widgets/dialog
 import ../../share/day { Part }
+import ../../share/isolation { isolated }
 import ../../src/activities { HabitBar }
 import ./kinds { KindBadge, KindOptions, kinds_hint }
 import ./layout { Field }
@@ -61,7 +62,7 @@ pub view ActivitiesCard(pet_id: Text, habits: List<HabitBar>) {
 view ActivityRow(pet_id: Text, habit: HabitBar, on.rename) {
   fn remove() {
     name = copy habit.activity.name  // `habit` follows any change while the question is open.
-    question = "Take “{name}” off the list?"
+    question = "Take “{isolated(name)}” off the list?"
     detail = "The habit will be forgotten. The diary keeps the hours that were spent on it."
     if await dialog.confirm(question, detail: detail, accept: "Take it off", is_destructive: true) {
       await Server.activities.remove(pet_id, habit.id, name)
@@ -69,12 +70,20 @@ view ActivityRow(pet_id: Text, habit: HabitBar, on.rename) {
   }
 
   <li class="listing">
-    <div class="name">{habit.activity.title()}</div>
+    <div class="name">{isolated(habit.activity.title())}</div>
     <KindBadge kind={habit.activity.kind}/>
-    <button class="ghost" aria-label="Rename {habit.activity.name}" on.click={on.rename()}>
+    <button
+      class="ghost"
+      aria-label="Rename {isolated(habit.activity.name)}"
+      on.click={on.rename()}
+    >
       "Rename"
     </button>
-    <button class="ghost" aria-label="Remove {habit.activity.name}" on.click={await remove()}>
+    <button
+      class="ghost"
+      aria-label="Remove {isolated(habit.activity.name)}"
+      on.click={await remove()}
+    >
       "Remove"
     </button>
     <TickRow activity={habit.activity.name}>

@@ -2,6 +2,7 @@
 import icons { Icon }
 import widgets/toasts
 import ../../share/act { Act, moved_on, Note }
+import ../../share/isolation { isolated }
 import ../../src/care { Option }
 import ../../src/pets { Overview }
 import ./presses { press_in_hour }
@@ -72,10 +73,10 @@ table label(act: Act) -> Str {
 
 fn response(pet: Overview, act: Act) -> Text {
   match act {
-    :praise => "{pet.profile.name} is now keener on {pet.activity.name}."
-    :scolding => "{pet.profile.name} looks sheepish."
-    :meal => "{pet.profile.name} has eaten, and is full."
-    :treat => "Your treat is in the jar, for when {pet.profile.name} gets peckish."
+    :praise => "{isolated(pet.profile.name)} is now keener on {isolated(pet.activity.name)}."
+    :scolding => "{isolated(pet.profile.name)} looks sheepish."
+    :meal => "{isolated(pet.profile.name)} has eaten, and is full."
+    :treat => "Your treat is in the jar, for when {isolated(pet.profile.name)} gets peckish."
   }
 }
 

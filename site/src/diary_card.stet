@@ -4,6 +4,7 @@ import locale
 import time
 import ../../share/act { Act }
 import ../../share/hunger { appetite }
+import ../../share/isolation { isolated }
 import ../../src/diary { DiaryPage, Line }
 import ./care_panel { ActIcon }
 import ./kinds { KindIcon }
@@ -91,7 +92,7 @@ view DiaryLine(line: Line, is_now: Bool) {
     </span>
     <div class="what">
       <p class="row">
-        <strong>{line.activity.title()}</strong>
+        <strong>{isolated(line.activity.title())}</strong>
         if is_now { <span class="badge primary">"Now"</span> }
         <small class="muted end">{appetite(line.hunger).label}</small>
       </p>
@@ -99,23 +100,41 @@ view DiaryLine(line: Line, is_now: Bool) {
         if line.encouraged_by.is_empty() {
           "All its own idea"
         } else {
-          "Encouraged by {locale.list(line.encouraged_by)}"
+          "Encouraged by "
+          <People names={line.encouraged_by}/>
         }
       </p>
       if line.treat_from is some(giver) {
-        <p class="remark"><ActIcon act={:treat}/><span>"Ate a treat from {giver}"</span></p>
+        <p class="remark">
+          <ActIcon act={:treat}/><span>"Ate a treat from " <Person name={giver}/></span>
+        </p>
       }
       for i, remark in line.remarks key i {
         <p class="remark">
           <ActIcon act={remark.act}/>
           <span>
-            "{remark.name} {past_tense(remark.act)}"
-            if not remark.note.is_blank() { ": " <em>"“{remark.note.trim()}”"</em> }
+            <Person name={remark.name}/>
+            " {past_tense(remark.act)}"
+            if not remark.note.is_blank() { ": " <em>"“{isolated(remark.note.trim())}”"</em> }
           </span>
         </p>
       }
     </div>
   </li>
+}
+
+// A name has a look that nothing typed can imitate, so it can't pass for the words around it.
+view Person(name: Str) { <b class="person">{isolated(name)}</b> }
+
+// As in "bo, lena, and ann".
+view People(names: List<Text>) {
+  // A list of placeholders gives the words that go before, between and after the names.
+  live joins = locale.list(names.map(_ => Text("#"))).split('#').map(words => Text(words))
+
+  for i, words in @joins key i {
+    {words}
+    if names.get(i) is some(name) { <Person name={name}/> }
+  }
 }
 
 table past_tense(act: Act) -> Str {

@@ -2,6 +2,7 @@
 // as those count in one part of the day.
 import widgets/tabs
 import ../../share/day { Part }
+import ../../share/isolation { isolated }
 import ../../src/activities { HabitBar }
 import ./kinds { KindIcon }
 import ./parts { PartIcon }
@@ -46,7 +47,7 @@ pub view HabitChart(bars: List<HabitBar>, present: Part) {
       for teacher in @teachers {
         <li>
           <span class="swatch series-{series(@teachers, teacher.id)}"></span>
-          "{teacher.name}'s praise"
+          "{isolated(teacher.name)}'s praise"
         </li>
       }
     </ul>
@@ -60,7 +61,7 @@ view Bar(bar: HabitBar, part: Part, scale: Int, teachers: List<Teacher>) {
   <li class="kind-{bar.activity.kind.name}" class.not-allowed={not bar.ticks.at(part)}>
     <div class="label">
       <KindIcon kind={bar.activity.kind}/>
-      <span class="name">{bar.activity.title()}</span>
+      <span class="name">{isolated(bar.activity.title())}</span>
       <small class="muted chance">{chance_text(bar, part)}</small>
     </div>
     <div
@@ -79,7 +80,7 @@ view Bar(bar: HabitBar, part: Part, scale: Int, teachers: List<Teacher>) {
         <span
           class="part series-{series(teachers, share.person_id)}"
           style.width="{width(share.points.at(part), scale)}%"
-          data-tip="{share.name}'s praise: {share.points.at(part)}"
+          data-tip="{isolated(share.name)}'s praise: {share.points.at(part)}"
         ></span>
       }
       <strong>{bar.strength.at(part)}</strong>
@@ -98,7 +99,7 @@ fn chance_text(bar: HabitBar, part: Part) -> Text {
 
 fn describe(bar: HabitBar, part: Part) -> Text {
   from_people =
-    bar.praise.map(share => Text(", {share.points.at(part)} from {share.name}")).join("")
+    bar.praise.map(share => Text(", {share.points.at(part)} from {isolated(share.name)}")).join("")
   "Strength {bar.strength.at(part)}: {bar.instinct} from instinct{from_people}"
 }
 

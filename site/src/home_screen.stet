@@ -1,5 +1,6 @@
 // A pet's main screen.
 import time
+import ../../share/isolation { isolated }
 import ../../src/activities
 import ../../src/care
 import ../../src/diary
@@ -27,7 +28,7 @@ view HomeScreen(pet_id: Text, edit day: time.Date? = none) at "/pets/{pet_id}" i
   if @pet.household_size == 1 {
     <p class="alert">
       <span>
-        "{@pet.profile.name} hasn't met anyone else yet. "
+        "{isolated(@pet.profile.name)} hasn't met anyone else yet. "
         <a href="/pets/{pet_id}/household">"Invite your family"</a>
       </span>
     </p>

@@ -5,6 +5,7 @@ import router
 import extra/data_table
 import widgets/dialog
 import widgets/menus
+import ../../share/isolation { isolated }
 import ../../share/standing { Standing, uncounted_link }
 import ../../src/household { Housemate }
 import ../../src/invitations { OpenInvitation }
@@ -34,10 +35,10 @@ view HouseholdScreen(pet_id: Text) at "/pets/{pet_id}/household" in PetLayout {
     }
   }
 
-  <title>"{@pet.profile.name}'s household"</title>
+  <title>"{isolated(@pet.profile.name)}'s household"</title>
   <header>
     <hgroup>
-      <h1>"{@pet.profile.name}'s household"</h1>
+      <h1>"{isolated(@pet.profile.name)}'s household"</h1>
       <p>"What everyone has given in the last seven days"</p>
     </hgroup>
     if not @may_organize { <LeaveButton pet={@pet}/> }
@@ -68,7 +69,7 @@ fn agrees_to_remove(person: Housemate, lead: Str, links: Int) -> Bool {
   }
 
   await dialog.confirm(
-    "Remove {person.name}?",
+    "Remove {isolated(person.name)}?",
     detail: detail,
     accept: "Remove them",
     is_destructive: true,
@@ -97,7 +98,7 @@ view PeopleTable(pet_id: Text, people: List<Housemate>, may_organize: Bool, on.r
       match field {
         "name" => <span class="row">
           <Avatar name={person.name}/>
-          <strong>{person.name}</strong>
+          <strong>{isolated(person.name)}</strong>
           if person.is_you { <small class="muted">"you"</small> }
         </span>
         "standing" => <span class="badge">{person.standing.label}</span>
@@ -117,7 +118,7 @@ view PersonMenu(pet_id: Text, person: Housemate, on.remove) {
   fn hand_over() {
     detail = "You'll become one of the family, and any open invitations will be withdrawn."
     if await dialog.confirm(
-      "Make {person.name} the organizer?",
+      "Make {isolated(person.name)} the organizer?",
       detail: detail,
       accept: "Hand over",
     ) {
@@ -125,7 +126,7 @@ view PersonMenu(pet_id: Text, person: Housemate, on.remove) {
     }
   }
 
-  <menus.Menu class="ghost icon" aria-label="Change {person.name}">
+  <menus.Menu class="ghost icon" aria-label="Change {isolated(person.name)}">
     view label() { <Icon name={icons.ellipsis}/> }
     <menus.MenuItem
       on.click={await Server.household.set_standing(pet_id, person.id, @other, new_press())}
@@ -139,7 +140,7 @@ view PersonMenu(pet_id: Text, person: Housemate, on.remove) {
 
 view LeaveButton(pet: Overview) {
   fn leave() {
-    question = "Leave {pet.profile.name}'s household?"
+    question = "Leave {isolated(pet.profile.name)}'s household?"
     detail = "You'll need a new invitation to come back."
     if await dialog.confirm(question, detail: detail, accept: "Leave", is_destructive: true) {
       await Server.household.leave(pet.id, new_press())

@@ -2,6 +2,7 @@
 import browser
 import locale
 import widgets/toasts
+import ../../share/isolation { isolated }
 import ../../share/standing { Standing }
 import ../../src/account { UserName }
 import ../../src/invitations { OpenInvitation }
@@ -58,7 +59,7 @@ view InvitationRow(pet_id: Text, invitation: OpenInvitation) {
 
   <li>
     <div>
-      "{invitation.name} ({invitation.standing.name})"
+      "{isolated(invitation.name)} ({invitation.standing.name})"
       <small>
         if invitation.has_expired {
           "Expired"
@@ -68,14 +69,17 @@ view InvitationRow(pet_id: Text, invitation: OpenInvitation) {
       </small>
     </div>
     if not invitation.has_expired {
-      <input readonly aria-label="Link for {invitation.name}" value={@link}/>
-      <button aria-label="Copy the link for {invitation.name}" on.click={await copy_link(@link)}>
+      <input readonly aria-label="Link for {isolated(invitation.name)}" value={@link}/>
+      <button
+        aria-label="Copy the link for {isolated(invitation.name)}"
+        on.click={await copy_link(@link)}
+      >
         "Copy"
       </button>
     }
     <button
       class="ghost"
-      aria-label="Withdraw the link for {invitation.name}"
+      aria-label="Withdraw the link for {isolated(invitation.name)}"
       on.click={await Server.invitations.withdraw(pet_id, invitation.id)}
     >
       "Withdraw"

@@ -1,6 +1,7 @@
 // The screen that an invitation opens. Its link is /join#CODE, since a browser doesn't send what
 // follows the # to any server's log.
 import router
+import ../../share/isolation { isolated }
 import ../../src/account
 import ../../src/invitations { Greeting }
 import ./creature { Portrait }
@@ -44,7 +45,7 @@ view Doorstep(greeting: Greeting, code: Text) {
     <div class="host">
       <Portrait species={greeting.profile.species} coat={greeting.profile.coat}/>
     </div>
-    <h1>"{greeting.organizer} invites you to meet {greeting.profile.name}"</h1>
+    <h1>"{isolated(greeting.organizer)} invites you to meet {isolated(greeting.profile.name)}"</h1>
     <p class="muted">
       if greeting.is_member {
         "You're already in this household, so this link won't change your role. The organizer can do that on the Household screen."
@@ -56,7 +57,11 @@ view Doorstep(greeting: Greeting, code: Text) {
     </p>
     if greeting.is_signed_in {
       <button id="accept" class="primary" on.click={await accept()}>
-        if greeting.is_member { "Visit {greeting.profile.name}" } else { "Accept the invitation" }
+        if greeting.is_member {
+          "Visit {isolated(greeting.profile.name)}"
+        } else {
+          "Accept the invitation"
+        }
       </button>
     }
   </div>

@@ -1,10 +1,12 @@
 // What the screens share.
 import avatar { Avatar }
 import icons { Icon }
+import notices { Notices }
 import widgets/dialog
 import widgets/menus
 import widgets/toasts
 import widgets/tooltips
+import ../../share/isolation { isolated }
 import ../../src/account
 import ./sign_in { SignInAgain }
 
@@ -48,7 +50,7 @@ pub view AccountMenu(name: Str) {
     <menus.Menu class="ghost" aria-label="Account">
       view label() {
         <Avatar name={name}/>
-        <span class="wide-only">{name}</span>
+        <span class="wide-only">{isolated(name)}</span>
       }
       <menus.MenuLink href="/">"All your pets"</menus.MenuLink>
       <menus.MenuLink href="/account">"Your account"</menus.MenuLink>
@@ -60,3 +62,16 @@ pub view AccountMenu(name: Str) {
 // An input and its label. If what's typed is refused, Stet puts the reason after the label, inside
 // the div.
 pub view Field(label: Str, ...input) {<div><label>{label} <input .../></label></div>}
+
+// For a form that edits a saved name, which Stet quotes if another screen has changed it. This
+// draws that question if the name would garble it, and leaves every other message to Stet.
+pub view NameConflicts() {
+  <Notices class="form-error">
+    view show(notice) {
+      if notice.kind is :changed_elsewhere and isolated(notice.text) != notice.text {
+        "{isolated(notice.text)} "
+        <notices.Buttons notice={notice}/>
+      }
+    }
+  </Notices>
+}

@@ -2,7 +2,7 @@
 import editing { Draft }
 import widgets/toasts
 import ../../src/account
-import ./layout { Field }
+import ./layout { Field, NameConflicts }
 import ./presses { new_press }
 
 pub view NameForm(name: account.UserName, on.rename) {
@@ -19,6 +19,7 @@ pub view NameForm(name: account.UserName, on.rename) {
     }
   >
     <Field label="Your name in the diary" value={edit @draft} required/>
+    <NameConflicts/>
     <button>"Change name"</button>
   </form>
 }

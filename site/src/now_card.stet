@@ -1,6 +1,7 @@
 // What the pet is doing at this moment.
 import locale
 import ../../share/hunger { appetite, Hunger }
+import ../../share/isolation { isolated }
 import ../../src/pets { Overview }
 import ./kinds { KindBadge }
 import ./parts { PartIcon }
@@ -12,14 +13,14 @@ pub view NowCard(pet: Overview, children: view()) {
     <div class="stack details">
       // At the turn of an hour the pet is behind for an instant, which isn't worth a flicker.
       if pet.hours_behind > 1 {
-        <h1>"What has {pet.profile.name} been up to?"</h1>
+        <h1>"What has {isolated(pet.profile.name)} been up to?"</h1>
         <p role="status">"Working out the last {pet.hours_behind.with_commas()} hours…"</p>
       } else {
         <p class="row muted time-of-day">
           <PartIcon part={pet.part}/>
-          "It's {pet.part.name} for {pet.profile.name}"
+          "It's {pet.part.name} for {isolated(pet.profile.name)}"
         </p>
-        <h1>"{pet.profile.name} is {pet.activity.name}"</h1>
+        <h1>"{isolated(pet.profile.name)} is {isolated(pet.activity.name)}"</h1>
         <p class="row">
           <KindBadge kind={pet.activity.kind}/>
           <span class="muted until">"until {locale.moment_time(pet.until)} your time"</span>

@@ -1,6 +1,7 @@
 // How the parts of the day are marked and ticked.
 import icons { Icon }
 import ../../share/day { Part }
+import ../../share/isolation { isolated }
 
 pub const ticks_hint = "Tick the parts of the day in which each is allowed."
 
@@ -15,12 +16,12 @@ pub view PartIcon(part: Part) {
 
 // Holds an activity's four ticks.
 pub view TickRow(activity: Str, children: view()) {
-  <div class="ticks" role="group" aria-label="When {activity} is allowed">children()</div>
+  <div class="ticks" role="group" aria-label="When {isolated(activity)} is allowed">children()</div>
 }
 
 pub view Tick(activity: Str, part: Part, ...input) {
   <label class="tick">
-    <input type="checkbox" aria-label="Allow {activity} {part.during}" .../>
+    <input type="checkbox" aria-label="Allow {isolated(activity)} {part.during}" .../>
     <PartIcon part={part}/>
     <span>{part.label}</span>
   </label>

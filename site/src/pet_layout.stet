@@ -2,6 +2,7 @@
 import icons { Icon }
 import router
 import widgets/toasts
+import ../../share/isolation { isolated }
 import ../../src/account
 import ../../src/pets
 import ../../src/visits { Absence }
@@ -34,11 +35,11 @@ pub view PetLayout(pet_id: Text, children: view()) at "/pets/{pet_id}" in Layout
     }
 
     if missed is some(absence) and absence.hours > 1 {
-      toasts.show(welcome_back(@pet.profile.name, absence), duration: 12s)
+      toasts.show(welcome_back(isolated(@pet.profile.name), absence), duration: 12s)
     }
   }
 
-  <title>{@pet.profile.name}</title>
+  <title>{isolated(@pet.profile.name)}</title>
   <div class="shell">
     <header>
       <Brand/>

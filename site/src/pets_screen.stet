@@ -1,5 +1,6 @@
 // The first screen, which has every pet that the user knows.
 import icons { Icon }
+import ../../share/isolation { isolated }
 import ../../src/pets { PetCard }
 import ./creature { Portrait }
 import ./layout { HomeLayout }
@@ -28,11 +29,15 @@ view PetsScreen() at "/" in HomeLayout {
 
 view Card(card: PetCard) {
   <li>
-    <a class="card pet-card" href="/pets/{card.id}" aria-label="Visit {card.profile.name}">
+    <a
+      class="card pet-card"
+      href="/pets/{card.id}"
+      aria-label="Visit {isolated(card.profile.name)}"
+    >
       <div class="backdrop">
         <Portrait species={card.profile.species} coat={card.profile.coat}/>
       </div>
-      <h2>{card.profile.name}</h2>
+      <h2>{isolated(card.profile.name)}</h2>
       <span class="badge">{card.standing.label}</span>
       <small class="muted">
         if card.hours_unseen == 0 {

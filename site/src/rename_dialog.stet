@@ -1,6 +1,7 @@
 // Correcting an activity's name.
 import widgets/dialog
 import ../../share/activity { renamed_elsewhere }
+import ../../share/isolation { isolated }
 import ../../src/activities { HabitBar }
 import ./layout { Field }
 import ./presses { new_press }
@@ -36,7 +37,7 @@ pub view RenameDialog(pet_id: Text, opened: HabitBar, habits: List<HabitBar>, on
         await save(form)
       }
     >
-      <h2 id="rename-heading">"Rename “{@seen_name}”"</h2>
+      <h2 id="rename-heading">"Rename “{isolated(@seen_name)}”"</h2>
       <Field
         id="new-name"
         label="New name"

@@ -2,6 +2,7 @@
 // the window whether it's dark where it lives.
 import ../../share/activity { Kind }
 import ../../share/hunger { appetite, Appetite }
+import ../../share/isolation { isolated }
 import ../../src/pets { Overview }
 import ./creature { Creature }
 
@@ -12,7 +13,7 @@ pub view Room(pet: Overview) {
     viewBox="0 0 520 300"
     preserveAspectRatio="xMidYMax meet"
     role="img"
-    aria-label="{pet.profile.name} the {pet.profile.species.name}, {pet.activity.name}"
+    aria-label="{isolated(pet.profile.name)} the {pet.profile.species.name}, {isolated(pet.activity.name)}"
   >
     // These run past the viewBox, so that the room fills a frame of any shape.
     <rect class="wall" x="-500" y="-500" width="1520" height="800"/>

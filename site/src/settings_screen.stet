@@ -5,10 +5,12 @@ import text_search
 import widgets/combobox
 import widgets/dialog
 import widgets/toasts
+import ../../share/isolation { isolated }
 import ../../src/activities
 import ../../src/pet_settings
 import ../../src/pets { Overview }
 import ./activities_card { ActivitiesCard }
+import ./layout { NameConflicts }
 import ./pet_layout { PetLayout }
 import ./presses { new_press }
 import ./profile_fields { ProfileFields }
@@ -17,8 +19,8 @@ view SettingsScreen(pet_id: Text) at "/pets/{pet_id}/settings" in PetLayout {
   live pet = await Server.pets.overview(pet_id)
   live habits = await Server.activities.habits(pet_id)
 
-  <title>"{@pet.profile.name}'s settings"</title>
-  <h1>"{@pet.profile.name}'s settings"</h1>
+  <title>"{isolated(@pet.profile.name)}'s settings"</title>
+  <h1>"{isolated(@pet.profile.name)}'s settings"</h1>
   if @pet.standing.may(:organize) {
     <div class="spread">
       <ActivitiesCard pet_id={pet_id} habits={@habits}/>
@@ -68,6 +70,7 @@ view ProfileForm(pet: Overview) {
   >
     <h2>"Name and looks"</h2>
     <ProfileFields profile={edit @draft}/>
+    <NameConflicts/>
     <button>"Save"</button>
   </form>
 }
@@ -90,7 +93,7 @@ view ZoneForm(pet: Overview) {
     on.submit={
       // allow(unchecked-edit): It saves just the one value that's shown, which only one person can set.
       await Server.pet_settings.set_zone(pet.id, form, _press: new_press())
-      toasts.show("{pet.profile.name} now lives in that time zone.", kind: :success)
+      toasts.show("{isolated(pet.profile.name)} now lives in that time zone.", kind: :success)
     }
   >
     <h2>"Where it lives"</h2>
@@ -116,7 +119,7 @@ view ZoneForm(pet: Overview) {
 view DeleteCard(pet: Overview) {
   fn delete() {
     name = copy pet.profile.name  // `pet` follows any change while the question is open.
-    question = "Delete {name} for everyone?"
+    question = "Delete {isolated(name)} for everyone?"
     detail = "Its whole diary goes too, and can't be brought back."
     if await dialog.confirm(question, detail: detail, accept: "Delete", is_destructive: true) {
       await Server.pet_settings.delete(pet.id, name)

@@ -3,6 +3,7 @@ import locale
 import time
 import ../../share/activity { Kind }
 import ../../share/day { Part }
+import ../../share/isolation { isolated }
 import ../../src/diary { DayGlance }
 
 pub view WeekCard(days: List<DayGlance>, open_day: time.Date, on.open: time.Date) {
@@ -43,7 +44,7 @@ view Slots(glance: DayGlance) {
       for i, hour in glance.hours.filter(hour => hour.clock.hour == slot) key i {
         <span
           class="square kind-{hour.activity.kind.name}"
-          data-tip="{locale.time(hour.clock)}: {hour.activity.name}"
+          data-tip="{locale.time(hour.clock)}: {isolated(hour.activity.name)}"
         ></span>
       }
     </span>
