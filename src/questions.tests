@@ -150,6 +150,7 @@ test "a link that was made since the question is only withdrawn once she has bee
     tab.click("Remove them")
     expect is_in(home.gus) and works(home, for_cy.code)
     expect says(tab, "To keep them out, 1 invitation will be withdrawn.")
+    expect tab.screen().lines().count(line => line.contains("haven't been removed yet")) == 1
     wait(1s)
     tab.click("Remove them")
     expect not is_in(home.gus) and not works(home, for_cy.code)

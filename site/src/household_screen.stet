@@ -21,7 +21,9 @@ view HouseholdScreen(pet_id: Text) at "/pets/{pet_id}/household" in PetLayout {
   live may_organize = @pet.standing.may(:organize)
 
   // If a link is made while the question is open, the server refuses, and she's asked again.
-  fn remove(person: Housemate) {
+  action remove(person: Housemate) {
+    overlap if running
+
     var links = working_links(@open), lead = Text(removal_detail)
     while await agrees_to_remove(person, lead, links.size) {
       await Server.household.remove(pet_id, person.id, links, new_press()) catch refusal {
@@ -48,7 +50,7 @@ view HouseholdScreen(pet_id: Text) at "/pets/{pet_id}/household" in PetLayout {
       pet_id={pet_id}
       people={@people}
       may_organize={@may_organize}
-      on.remove={await remove(value)}
+      on.remove={remove(value)}
     />
   </div>
   if @may_organize { <InvitationsCard pet_id={pet_id} open={@open}/> }
@@ -103,7 +105,7 @@ view PeopleTable(pet_id: Text, people: List<Housemate>, may_organize: Bool, on.r
         </span>
         "standing" => <span class="badge">{person.standing.label}</span>
         "actions" => if not person.is_you {
-          <PersonMenu pet_id={pet_id} person={person} on.remove={await on.remove(person)}/>
+          <PersonMenu pet_id={pet_id} person={person} on.remove={on.remove(person)}/>
         }
         else => "{@table.cell_text(person, field)}"
       }
@@ -134,7 +136,7 @@ view PersonMenu(pet_id: Text, person: Housemate, on.remove) {
       if @other is :guest { "Make a guest" } else { "Make one of the family" }
     </menus.MenuItem>
     <menus.MenuItem on.click={await hand_over()}>"Make the organizer"</menus.MenuItem>
-    <menus.MenuItem on.click={await on.remove()}>"Remove"</menus.MenuItem>
+    <menus.MenuItem on.click={on.remove()}>"Remove"</menus.MenuItem>
   </menus.Menu>
 }
 
