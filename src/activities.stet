@@ -10,7 +10,7 @@ import ./choice { all_tickets, Mood, tickets, total_weight, weight }
 import ./habit { Habit }
 import ./life { Habits, has_no_gaps, Life }
 import ./life_rules {
-  has_different_ids, has_different_names, is_fair_edit, got_new_routine, is_untaught,
+  has_different_ids, is_fair_edit, got_new_routine, is_untaught, names_stay_apart,
 }
 import ./rewording { are_twins }
 import ./state { State }
@@ -259,14 +259,14 @@ fn either(items: [Text]) -> Text {
 
 pub fn first_habits(listings: [Listing]) -> Habits {
   claim if succeeds {
-    result.all(is_untaught) and has_different_ids(result) and has_different_names(result)
+    result.all(is_untaught) and has_different_ids(result) and names_stay_apart([], result)
   }
 
   var listed = List<Habit>()
   for id, listing in listings {
     invariant listed.size == id
       and every i, habit in listed { habit.id == i and is_untaught(habit) }
-    invariant has_different_names(listed)
+    invariant names_stay_apart([], listed)
 
     listed.push(new_habit(listed, id, listing))
   }

@@ -5,6 +5,7 @@ import ../share/activity { Activity }
 import ./habit { Habit, has_one_each }
 import ./hours { part_of }
 import ./life { Entry, Life }
+import ./names
 
 // Nobody has done anything for it yet, and its first hour is spent on something that's allowed
 // then.
@@ -87,12 +88,22 @@ pub fn has_different_ids(habits: [Habit]) -> Bool {
   }
 }
 
-pub spec fn has_different_names(habits: [Habit]) -> Bool {
+// Each habit's id, and its name in the form in which names are compared.
+pub fn plain_names(habits: [Habit]) -> List<(Int, Text)> {
+  habits.map(habit => (habit.id, names.plain(habit.activity.name)))
+}
+
+// An earlier release may have saved two with the same name, which can both keep it.
+pub fn has_no_new_namesakes(was: [(Int, Text)], now: [(Int, Text)]) -> Bool {
+  every i, named in now {
+    was.has(named) or every j, other in now { j == i or other.1 != named.1 }
+  }
+}
+
+pub spec fn names_stay_apart(was: [Habit], now: [Habit]) -> Bool {
   opaque
 
-  every i, habit in habits {
-    every j in 0..i { not habits[j].is_called(habit.activity.name) }
-  }
+  has_no_new_namesakes(plain_names(was), plain_names(now))
 }
 
 // Its time zone or its sleep may have changed. Activities may have been given other names or ticks,
@@ -122,7 +133,7 @@ pub spec fn is_fair_edit(alone: Life, life: Life) -> Bool {
     and identical(life.doing, alone.doing)
     and spares_other_habits(alone, life)
     and (has_no_repeats(life) or not has_no_repeats(alone))
-    and (has_different_names(life.habits) or not has_different_names(alone.habits))
+    and names_stay_apart(alone.habits, life.habits)
 }
 
 // These two hide the details, so that a rule's proof can take a mutation's claim as a whole.

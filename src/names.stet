@@ -1,13 +1,14 @@
-// Telling apart the people in a household, who only know each other by name.
+// Telling names apart, above all those of the people in a household, who only know each other so.
 import unicode
 import server/rules
 import ./access
 import ./state { database, State }
 
-// Capitals don't count, and nor do spaces at either end, or how many are between words.
+// Capitals don't count, and nor do spaces at either end, or how many or what kind are between
+// words.
 pub fn are_same(one: Str, other: Str) -> Bool { plain(one) == plain(other) }
 
-fn plain(name: Str) -> Text { unicode.words(unicode.name_key(name)).join(" ") }
+pub fn plain(name: Str) -> Text { unicode.words(unicode.name_key(name)).join(" ") }
 
 // Whether someone else has this name in the household, or left with it. A person can always keep
 // the name that the household knows them by, even if they already share it.

@@ -1,5 +1,4 @@
 // The rules about a pet and its diary. Each compares the rows before a change with those after.
-import unicode
 import server/private_rows
 import ../share/act { Act }
 import ../share/activity { Activity }
@@ -7,10 +6,11 @@ import ../share/day { Ticks }
 import ./hours { hour_at }
 import ./life { Life, watched_hourly }
 import ./life_rules {
-  follows_from_act, got_act, got_new_routine, has_different_names, has_no_repeats, is_routine_edit,
-  is_newborn, spares_other_habits,
+  follows_from_act, got_act, got_new_routine, has_no_new_namesakes, has_no_repeats, is_routine_edit,
+  is_newborn, names_stay_apart, plain_names, spares_other_habits,
 }
 import ./state { Pet, State }
+import ./habit { Habit }
 
 pub fn only_organizer_defines_pet(before: State, after: State, user_id: Str) -> Bool {
   after.pets.all_changes(before.pets, (pet_id, _, _) => {
@@ -195,19 +195,15 @@ pub fn habits_are_told_apart(before: State, after: State) -> Bool {
 pub fn activity_names_stay_apart(before: State, after: State) -> Bool {
   after.pets.all_changes(before.pets, (pet_id, _, _) => {
     life = pet_in(after, pet_id)?.life else return true
-    has_no_namesakes(life)
-      or (pet_in(before, pet_id) is some(was) and not has_no_namesakes(was.life))
+    was = pet_in(before, pet_id)?.life else return are_named_apart([], life.habits)
+    are_named_apart(was.habits, life.habits)
   })
 }
 
-// This runs at every save, so it works out each name's key just once.
-fn has_no_namesakes(life: Life) -> Bool {
-  claim result == has_different_names(life.habits)
+fn are_named_apart(was: [Habit], now: [Habit]) -> Bool {
+  claim result == names_stay_apart(was, now)
 
-  keys = life.habits.map(habit => unicode.name_key(habit.activity.name))
-  every i, key in keys {
-    every j in 0..i { keys[j] != key }
-  }
+  has_no_new_namesakes(plain_names(was), plain_names(now))
 }
 
 // An entry's key is its hour, so no hour can have two. The next two rules leave each with one.

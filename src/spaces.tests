@@ -1,12 +1,12 @@
 // Spaces in activities' names, at adoption, in Add and in Rename.
 import test_tabs { css }
-import server/scenarios
+import server/scenarios { TestClient, wait }
 import ../share/activity { Activity }
 import ../share/day { all_day }
-import ./account { joined }
+import ./account { joined, signed_in }
 import ./activities
-import ./helpers { biscuit, biscuit_with_routine, chasing }
-import ./main { play }
+import ./helpers { adopt, biscuit, biscuit_with_routine, care_for, chasing }
+import ./main { play, play_on_disk }
 import ./pets
 
 with scenarios
@@ -52,5 +52,93 @@ test "spaces of any kind are dropped from a name's ends before it's counted" wit
     names = bars.map(bar => Text(bar.activity.name))
     expect names[0] == "z".repeat(50) and names[3] == "sulking"
     expect names[6..] == [Text("digging"), "w".repeat(50)]
+  })
+}
+
+table Space | text: Str {
+  plain     | " "
+  tab       | "\t"
+  no_break  | "\u{a0}"
+  em        | "\u{2003}"
+  narrow    | "\u{202f}"
+  wide      | "\u{3000}"
+}
+
+table Word | text: Str | number: Int {
+  dig      | "dig"     | 0
+  loud_dig | "DIG"     | 0
+  up       | "up"      | 1
+}
+
+type Spaces = List<Space> where it.size <= 2
+
+// Two words, with at least one space between them.
+data Spelling { before: Spaces, first: Word, gap: Space, more: Spaces, last: Word, after: Spaces }
+type Way = adoption | add | rename
+
+fn written(spaces: [Space]) -> Text { spaces.map(space => Text(space.text)).join("") }
+
+fn Spelling.saved(self) -> Text { "{@first.text}{@gap.text}{written(@more)}{@last.text}" }
+
+fn Spelling.typed(self) -> Text { "{written(@before)}{@saved()}{written(@after)}" }
+
+fn names_of(ann: TestClient) -> List<Text> {
+  id = (ann.send(Server.pets.mine()).last() else return []).id
+  ann.send(Server.activities.habits(id)).map(bar => Text(bar.activity.name))
+}
+
+test "however it gets there, a name is listed just if its words are new, and without its ends" (
+  one: Spelling,
+  other: Spelling,
+  way: Way,
+) {
+  set_time_limit(2m)
+  play(() => {
+    ann = joined("ann")
+    (first, second) = (Activity { name: one.typed() }, Activity { name: other.typed() })
+    reply = match way {
+      :adoption => ann.post_call(Server.pets.adopt(biscuit([first, second])))
+      :add => ann.post_call(Server.activities.add(adopt(ann, [first]), second, all_day))
+      :rename => {
+        id = adopt(ann, [first, chasing])
+        ann.post_call(Server.activities.rename(id, 1, chasing.name, other.typed()))
+      }
+    }
+
+    if one.first.number == other.first.number and one.last.number == other.last.number {
+      expect reply.contains("is already on the list.")
+    } else {
+      expect names_of(ann) == [one.saved(), other.saved()]
+    }
+  })
+}
+
+// The disk that a scene left behind on commit 84b4824. Ann adopted Biscuit with "napping", "chasing
+// a ball", the same with two spaces, and "digging" after a no-break space.
+const old_disk = embed "data_with_namesakes/"
+
+test "a list that already has two of one name keeps both, and can still be edited" {
+  play_on_disk(old_disk, () => {
+    wait(48h)  // until the store has forgotten that scene's calls, whose keys this one repeats
+    ann = signed_in("ann")
+    (id, twin) = (ann.send(Server.pets.mine())[0].id, "chasing  a ball")
+    care_for(ann, id, :praise)
+    expect names_of(ann) == ["napping", "chasing a ball", twin, "\u{a0}digging"]
+    ann.send(Server.activities.set_tick(id, 2, :night, false))
+    ann.send(Server.activities.add(id, Activity { name: "sulking" }, all_day))
+    ann.send(Server.activities.rename(id, 3, "\u{a0}digging", "\u{a0}digging"))
+    ann.send(Server.activities.rename(id, 2, twin, "Chasing  a ball"))
+    for call in [
+      Server.activities.add(id, Activity { name: "chasing a  ball" }, all_day),
+      Server.activities.rename(id, 0, "napping", "chasing a  ball"),
+      Server.activities.rename(id, 2, "Chasing  a ball", "chasing a ball"),
+    ] {
+      expect ann.send(call) fails e and e.message.ends_with("is already on the list.")
+    }
+
+    ann.send(Server.activities.remove(id, 0, "napping"))
+    expect names_of(ann) == ["chasing a ball", "Chasing  a ball", "digging", "sulking"]
+    ann.send(Server.activities.rename(id, 1, "chasing a ball", "fetching"))
+    ann.send(Server.activities.rename(id, 2, "Chasing  a ball", "chasing a ball"))
   })
 }

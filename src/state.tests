@@ -433,6 +433,24 @@ test "no two of a pet's activities come to share a name" {
   expect broken_by("mal", db => adopt_another(edit db, life, life.doing)) == broken
 }
 
+test "two activities that already share a name excuse no others" {
+  rule = "no two of a pet's activities come to share a name"
+  (name, broken) = each(("snoozing", ""), ("a  b", rule), ("A\u{a0}b", rule), ("Scrounging", rule))
+  var db = sample(), pet = biscuit()
+  pet.life.habits[0].activity.name = "a b"
+  pet.life.habits[1].activity.name = "a  b"
+  db.save_pet("p", pet)
+  expect broken_from(db, "ann", after => {
+    var edited = pet
+    for i, entry in edited.life.live_through(1_002) {
+      after.diary.put(("p", 1_001 + i), Private("p", entry))
+    }
+
+    edited.life.habits[2].activity.name = name
+    after.save_pet("p", edited)
+  }) == broken
+}
+
 test "no two habits share an id, and no habit credits a person twice" {
   rule = "no two habits share an id, and no habit credits a person twice"
   expect broken_by("ann", db => tamper(edit db, pet => add_habit(edit pet, 5))) == rule

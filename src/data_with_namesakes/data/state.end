@@ -1,0 +1,2 @@
+
+3315456472 8622 11 2 5646
