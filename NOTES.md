@@ -62,7 +62,7 @@
 - Hours that were saved under a wrong clock stay, however far ahead it was.
 - Diaries are kept for ever, unless the organizer deletes the pet.
 - A pet has from 1 to 24 activities, with different names. If the pet is doing one when it's removed, it finishes the hour, and can't be praised or scolded for it.
-- An activity's new name loses the spaces at either end, and then has to have 1 to 50 characters, and differ from the others on the list by more than capitals. It may be its own name, in any capitals. The old name is then free.
+- At adoption, in Add and in Rename, an activity's name loses the spaces at either end, of any kind. It then has to have 1 to 50 characters, and not be the same as another on the list. A rename may give it its own name, in any capitals, and frees the old one. Two that already share a name both keep it until one is renamed, and the list can be edited as usual.
 - A new name shows at once in Settings, on the chart and in what Home says that the pet is doing. The diary and the week use it from the next hour. If the activity is removed before then, Home goes back to the diary's wording.
 - Saving a name is refused if the activity has been removed, or no longer has exactly the name that the control opened with. A name that was changed and changed back counts as unchanged. What was typed stays. If it was renamed, the refusal gives its present name, and a button then lets the organizer rename that instead.
 - Removing an activity, or deleting a pet, is refused if it no longer has exactly the name that the question gave, and the refusal gives its present name. If the activity has gone, the organizer is told that.
@@ -71,7 +71,7 @@
 - The organizer can't leave until they've handed the job to someone else, which also withdraws the open invitations. It can't be handed to someone whose account is disabled.
 - Nobody takes over from an organizer whose account is disabled or lost.
 - When someone leaves, their praise, their treats and their part in the diary stay. The diary shows a member's present name, and the name that a former member had when they left. If an early release didn't save that name, the one that they have when the server next starts is kept in its place.
-- Names are the same if they differ only in capitals, in spaces at either end, or in how many spaces are between words.
+- Two people's names, or two activities', are the same if they differ only in capitals, in spaces at either end, or in the number or kind of spaces between words. Names that only look alike are different, as with a zero-width character.
 - A change of name is refused if someone else has the new one in any household that you're now in, and the message names the pet. Accepting an invitation is refused if someone else in that household has your name, and the link isn't used up. Its page says why, and lets you change your name there.
 - The name that a household knows you by never stands in your way, even if you left with it. So people who already share a name keep it until one of them changes it, and may leave and come back with it. Someone who comes back under a new name frees the old one.
 - A name or a note is saved with any characters that set the direction of text, but is shown without its overrides, embeddings and isolates. One in Hebrew or Arabic runs right to left within its own place in the line.

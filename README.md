@@ -9,7 +9,7 @@ An imaginary pet that a scattered family shares. It picks something to do each h
 
 Create an account with the code that's printed, adopt a pet, and invite people from its Household screen. NOTES.md says who may do what.
 
-Two people in a household can't take the same name, whatever its capitals or spacing. Names that only look alike are allowed, such as "Ann" and "Ann.", or one with an invisible character or a letter from another alphabet. Capitals follow Unicode's default rules, so the Turkish "Işık" and "IŞIK" count as different.
+Two people in a household can't take the same name, and nor can two of a pet's activities, whatever its capitals or spacing. Names that only look alike are allowed, such as "Ann" and "Ann.", or one with an invisible character or a letter from another alphabet. Capitals follow Unicode's default rules, so the Turkish "Işık" and "IŞIK" count as different.
 
 ## Pressing again after an outage
 The page resends a lost save by itself, and that's never saved twice. If it still hasn't heard after about 40 seconds, it says that the change may or may not have been saved. Pressing again in that tab then goes like this:
@@ -30,7 +30,7 @@ Start reading at src/life.stet and src/upbringing.stet, which are the pet itself
 The proofs are about the server. They cover calls that finish, and take Stet's store and sign-in on trust. Three gaps are shared by many of the rules below:
 - **All that the page does is only tested.** That's what it sends, what it draws, and whether it's right to say that something worked.
 - **Most rules say what can't happen.** That a fair request is accepted and changes the thing that was asked for, and what a refusal says, are only tested, unless a rule says otherwise.
-- **Which spellings count as the same name is only tested.** Capitals and spaces at either end don't count. Extra spaces between words don't count in a person's name, but they do in an activity's, so two activities can look exactly alike.
+- **Which spellings count as the same name is only tested.** Capitals and spaces at either end don't count, and nor does the number or kind of spaces between words.
 
 **Proved for every call that changes data** (a mutation), including any that's added later. Each is also checked at every save. An *act* is praise, a scolding, a meal or a treat.
 - A pet only changes by time passing, by an act that goes in the diary, or by the organizer's edits to its name, looks, time zone, sleep, list or ticks.
@@ -41,7 +41,7 @@ The proofs are about the server. They cover calls that finish, and take Stet's s
 - Each hour that a pet lives has exactly one diary entry. No entry is for an hour outside its life, or one that hasn't begun by the server's clock.
 - Nothing saved in the diary is edited, or removed without its pet. But its days and clock times are shown in the pet's present time zone, so a move shifts them all, and members are shown by their present names.
 - A new pet has no praise or treats, sleeps at night, and starts with an activity that's allowed then.
-- No two activities on a pet's list come to share a name.
+- No two activities on a pet's list come to share a name. Two that already share one may keep it.
 - Nobody comes to share a name with another member or a former one, by joining or by a change of name. Those who already share one may keep it.
 - Whoever leaves a household has their name saved as it was then, and that can't change while they're away. An early release didn't save those names, and filling them in is only tested.
 - Only the organizer deletes the pet, invites people, withdraws invitations, changes roles or removes someone else.
@@ -69,7 +69,7 @@ The proofs are about the server. They cover calls that finish, and take Stet's s
 - Each hour adds 3 to hunger, up to 100, and a pet that isn't full then eats the oldest treat.
 - Praise or a scolding is refused if the pet isn't doing the activity that the person's screen showed.
 - A rename or a removal is refused if the activity has gone, or no longer has the name that the organizer's screen showed. A removal leaves the other activities as they are. A pet isn't deleted under a name that it no longer has.
-- A rename gives that one activity the name that was typed, and changes nothing else about the pet. Ordinary spaces at its ends are dropped, but others stay, such as a no-break space.
+- A rename gives that one activity the name that was typed, and changes nothing else about the pet. Spaces of any kind are dropped from its ends, as they are from a new activity's.
 - An activity's name never sways what the pet picks. That it takes praise and scolding as before is only tested.
 - A habit from before there were parts of the day is allowed in all four, and is as strong in each as it was. That such a pet then lives as it would have is only tested, against five weeks of hours from the release before.
 - Only a household's members pass the check of a visitor, and only its organizer is given its invitations.

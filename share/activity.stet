@@ -13,6 +13,12 @@ pub table Kind | label: Str {
 pub type ActivityName = Text
   where not it.is_blank() and it.char_count() <= 50, "Say what it does, in up to 50 characters."
 
+// Spaces of any kind are dropped from the ends before the characters are counted.
+pub fn name_from(typed: Str) -> ActivityName? { ActivityName.of(unicode.trim(typed)) }
+
+pub type TypedName = Text
+  where name_from(it) is not none, "Say what it does, in up to 50 characters."
+
 // The name finishes the sentence "Biscuit is …", as "chewing slippers" does.
 pub data Activity { name: ActivityName, kind: Kind = :play }
 
@@ -28,8 +34,10 @@ pub fn Activity.title(self) -> Text {
 
 expect Activity { name: "éclair tasting in Paris" }.title() == "Éclair tasting in Paris"
 
+pub data TypedActivity { name: TypedName, kind: Kind = :play }
+
 // An activity as the organizer lists it.
-pub data Listing { activity: Activity, ticks: Ticks = all_day }
+pub data Listing { activity: TypedActivity, ticks: Ticks = all_day }
 
 pub const max_activities = 24
 

@@ -1,7 +1,7 @@
 import server/access_test { Customer }
 import server/scenarios { anonymous, TestClient }
 import server/two_worlds
-import ../share/activity { Activity }
+import ../share/activity { Activity, TypedActivity }
 import ../share/day { all_day, Part }
 import ../share/profile { Coat, Species }
 import ./account { joined, signed_in }
@@ -168,7 +168,7 @@ pub fn set_up_users(name: Str) -> Customer {
   user.send(Server.household.remove(id, lodger_id, []))
   link = invitation_for(user, id, "friend of {name}", :guest)
   user.send(Server.activities.rename(id, 2, "dreaming of {name}", "pining for {name}"))
-  user.send(Server.activities.add(id, Activity { name: "hiding from {name}" }, all_day))
+  user.send(Server.activities.add(id, TypedActivity { name: "hiding from {name}" }, all_day))
   user.send(Server.activities.remove(id, 3, "hiding from {name}"))
   Customer {
     people: [copy user, copy relative, copy guest],

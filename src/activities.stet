@@ -1,7 +1,10 @@
 // The list of things that a pet can do and when, and the habits that it has formed for them.
 import calls
+import unicode
 import server/backend { Tx, User }
-import ../share/activity { Activity, ActivityName, Listing, max_activities, renamed_elsewhere }
+import ../share/activity {
+  Activity, Listing, max_activities, name_from, renamed_elsewhere, TypedActivity,
+}
 import ../share/day { by_part, ByPart, Part, Ticks }
 import ../share/isolation { isolated }
 import ../share/press { Press }
@@ -84,7 +87,7 @@ export mutation add(
   edit db: State,
   edit tx: Tx,
   pet_id: Text,
-  activity: Activity,
+  activity: TypedActivity,
   ticks: Ticks,
   _press: Press = "",
 ) {
@@ -154,7 +157,7 @@ fn reword(edit life: Life, id: Int, seen_name: Str, typed: Str) {
     any at, was in old life.habits {
       was.id == id
         and was.activity.name == seen_name
-        and life.habits[at].activity.name == typed.trim()
+        and life.habits[at].activity.name == unicode.trim(typed)
         and every i, other in old life.habits { i == at or life.habits[i] == other }
     }
   }
@@ -171,13 +174,15 @@ fn reword(edit life: Life, id: Int, seen_name: Str, typed: Str) {
       .with_code(renamed_elsewhere)
   }
 
-  name = ActivityName.of(typed.trim()) else {
+  name = name_from(typed) else {
     reason = if typed.is_blank() { "Enter a name." } else { "Keep the name to 50 characters." }
     fail calls.invalid(reason, field: "name")
   }
 
+  // It can keep its own name, in any capitals, even if an earlier release gave that to another too.
+  is_own = unicode.name_key(name) == unicode.name_key(present_name)
   is_taken = any i, other in life.habits { i != at and other.is_called(name) }
-  if is_taken { fail calls.invalid(already_listed(name), field: "name") }
+  if is_taken and not is_own { fail calls.invalid(already_listed(name), field: "name") }
 
   life.habits[at].activity.name = name
 }
@@ -280,12 +285,13 @@ pub fn first_habits(listings: [Listing]) -> Habits {
 
 fn new_habit(others: [Habit], id: Int, listing: Listing) -> Habit {
   claim if succeeds { result.id == id and is_untaught(result) }
+  claim if succeeds { result.activity.name == unicode.trim(listing.activity.name) }
   claim if succeeds {
     not others.any(other => other.is_called(result.activity.name))
   }
 
   Listing { activity, ticks } = listing
-  name = activity.name.trim()
+  name = name_from(activity.name) else panic("a TypedName has one")
   if others.any(other => other.is_called(name)) { fail calls.invalid(already_listed(name)) }
 
   if others.size >= max_activities {

@@ -3,7 +3,7 @@ import test_tabs { css }
 import server/scenarios { becomes_true, move_clock, wait }
 import ../share/day { all_day }
 import ./diary { whole_diary }
-import ./helpers { care_for, chewing, household, look, napping }
+import ./helpers { care_for, chewing, household, look, napping, typed }
 import ./main { play }
 
 with scenarios
@@ -125,7 +125,7 @@ test "a change to the list leaves alone the hours that nobody had looked at" {
   play(() => {
     home = household([napping])
     wait(2h)
-    home.ann.send(Server.activities.add(home.id, chewing, all_day))
+    home.ann.send(Server.activities.add(home.id, typed(chewing), all_day))
     home.ann.send(Server.activities.remove(home.id, 0, "napping"))
     expect care_for(home.bo, home.id, :praise) fails e
       and e.message == "That's no longer on Biscuit's list, so there's no habit to shape."
@@ -140,7 +140,7 @@ test "only the organizer changes the list" with test_tabs {
     home = household([napping, chewing])
     for member in [home.bo, home.gus] {
       expect member.send(
-        Server.activities.add(home.id, Activity { name: "sulking" }, all_day)
+        Server.activities.add(home.id, TypedActivity { name: "sulking" }, all_day)
       ) fails e and e.kind is :forbidden
       expect member.send(Server.activities.remove(home.id, 0, "napping")) fails e
         and e.kind is :forbidden
@@ -169,10 +169,10 @@ test "a habit that outgrows the chart's scale just fills its width" with test_ta
 test "a new activity never takes the id of another, even one that has been removed" {
   play(() => {
     home = household([napping])
-    home.ann.send(Server.activities.add(home.id, chewing, all_day))
+    home.ann.send(Server.activities.add(home.id, typed(chewing), all_day))
     home.ann.send(Server.activities.remove(home.id, 1, chewing.name))
     for name in ["sulking", "yodeling"] {
-      home.ann.send(Server.activities.add(home.id, Activity { name }, all_day))
+      home.ann.send(Server.activities.add(home.id, TypedActivity { name }, all_day))
     }
 
     expect home.ann.send(Server.activities.habits(home.id)).map(bar => bar.id) == [0, 2, 3]

@@ -3,7 +3,7 @@ import server/scenarios { anonymous, becomes_true, kill, move_clock, start, Test
 import ../share/day { all_day }
 import ./account { joined, signed_in }
 import ./activities
-import ./helpers { adopt, care_for, chewing, Home, household, look, napping, race }
+import ./helpers { adopt, care_for, chewing, Home, household, look, napping, race, typed }
 import ./main { play }
 
 with scenarios
@@ -162,7 +162,7 @@ test "a note stays with its activity through any setback, until its writer is to
 
 // Lets an hour pass, in which a pet that could only nap starts on the slippers.
 fn turn_to_chewing(home: Home) {
-  home.ann.send(Server.activities.add(home.id, chewing, all_day))
+  home.ann.send(Server.activities.add(home.id, typed(chewing), all_day))
   home.ann.send(Server.activities.remove(home.id, 0, "napping"))
   move_clock(1h)
   _ = look(home.ann, home.id)

@@ -4,7 +4,7 @@ import ../share/day { all_day }
 import ./account { joined, signed_in }
 import ./activities
 import ./care
-import ./helpers { adopt, care_for, chewing, household, look, napping, open_abroad, race }
+import ./helpers { adopt, care_for, chewing, household, look, napping, open_abroad, race, typed }
 import ./main { play }
 
 with scenarios
@@ -153,7 +153,7 @@ test "the week has a square for each hour, and opens a day of the diary" with te
     wait(24h * 14)  // It's 5:00 AM on Monday there, and the clocks went forward on Sunday.
     start([])
     again = signed_in("ann")
-    again.send(Server.activities.add(id, chewing, all_day))
+    again.send(Server.activities.add(id, typed(chewing), all_day))
     again.send(Server.activities.remove(id, 0, "napping"))
     wait(2h)
 

@@ -1,7 +1,7 @@
 // How strongly a pet is drawn to one activity, and how praise, scolding and time change that.
-import unicode
 import ../share/activity { Activity }
 import ../share/day { all_day, by_part, ByPart, Part, Ticks }
+import ./names
 
 const full_instinct = 20
 const points_for_praise = 10
@@ -46,10 +46,7 @@ pub data Habit {
   credits: List<Credit> = [],
 }
 
-// Capitals don't count.
-pub fn Habit.is_called(self, name: Str) -> Bool {
-  unicode.name_key(@activity.name) == unicode.name_key(name)
-}
+pub fn Habit.is_called(self, name: Str) -> Bool { names.are_same(@activity.name, name) }
 
 pub spec fn Habit.differs_only_in_name(self, other: Habit) -> Bool {
   self == Habit { ..other, activity: Activity { ..other.activity, name: @activity.name } }

@@ -3,7 +3,7 @@ import tasks
 import test_tabs { BrowserTab, open_blank_tab }
 import server/scenarios { read_file_bytes, send_sigterm, TestClient, wait }
 import ../share/act { Act }
-import ../share/activity { Activity, Listing }
+import ../share/activity { Activity, Listing, TypedActivity }
 import ../share/day { by_part, Part }
 import ../share/profile { Profile }
 import ../share/standing { Standing }
@@ -17,13 +17,17 @@ pub const napping = Activity { name: "napping", kind: :rest }
 pub const chewing = Activity { name: "chewing slippers", kind: :mischief }
 pub const chasing = Activity { name: "chasing a ball", kind: :play }
 
+pub fn typed(activity: Activity) -> TypedActivity {
+  TypedActivity { name: activity.name, kind: activity.kind }
+}
+
 pub fn only_in(activity: Activity, parts: [Part]) -> Listing {
-  Listing { activity, ticks: by_part(part => parts.has(part)) }
+  Listing { activity: typed(activity), ticks: by_part(part => parts.has(part)) }
 }
 
 // Each activity is allowed all day.
 pub fn biscuit(activities: [Activity], zone: Str = "UTC") -> Adoption {
-  listings = activities.map(activity => Listing { activity })
+  listings = activities.map(activity => Listing { activity: typed(activity) })
   Adoption { profile: Profile { name: "Biscuit" }, activities: listings, zone }
 }
 

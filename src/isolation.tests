@@ -4,7 +4,7 @@ import test_tabs { BrowserTab, css }
 import unicode
 import server/scenarios { move_clock, TestClient }
 import ../share/act { Act }
-import ../share/activity { Activity }
+import ../share/activity { Activity, TypedActivity }
 import ../share/day { all_day, by_part }
 import ../share/isolation { isolated }
 import ../share/profile { Profile }
@@ -165,8 +165,11 @@ test "in no refusal does a name reach the words around it" {
     for (person, call) in [
       (home.ann, Server.care.give(id, :praise, 9, "")),
       (home.ann, Server.care.give(id, :meal, 0, "")),
-      (home.ann, Server.activities.add(id, Activity { name: nap }, all_day)),
-      (home.ann, Server.activities.add(id, Activity { name: "dig{ending}" }, by_part(_ => false))),
+      (home.ann, Server.activities.add(id, TypedActivity { name: nap }, all_day)),
+      (
+        home.ann,
+        Server.activities.add(id, TypedActivity { name: "dig{ending}" }, by_part(_ => false)),
+      ),
       (home.ann, Server.activities.rename(id, 0, "napping", "dozing")),
       (home.ann, Server.activities.remove(id, 0, "napping")),
       (home.ann, Server.pet_settings.delete(id, "Biscuit")),

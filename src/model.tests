@@ -22,12 +22,13 @@ table Place | zone: Str      | hours_ahead: Int {
 }
 
 // What Ann might type as an activity's name. `saved` is empty if that's never allowed.
-table Wording | typed: Str         | saved: Str {
-  nap         | "napping"          | "napping"
-  loud_nap    | " NAPPING "        | "NAPPING"
-  chew        | "chewing slippers" | "chewing slippers"
-  sulk        | "sulking "         | "sulking"
-  blank       | "  "               | ""
+table Wording | typed: Str                  | saved: Str {
+  nap         | "napping"                   | "napping"
+  loud_nap    | " NAPPING "                 | "NAPPING"
+  chew        | "chewing slippers"          | "chewing slippers"
+  sulk        | "sulking "                  | "sulking"
+  wide_chew   | "chewing  slippers\u{3000}" | "chewing  slippers"
+  blank       | "  "                        | ""
 }
 
 type Step =
@@ -140,9 +141,11 @@ fn PlainPet.tick(edit self, id: Int, part: Int, is_allowed: Bool) -> Bool {
   true
 }
 
+fn words_of(name: Str) -> Text { name.lower_ascii().words().list().join(" ") }
+
 // Returns false if the name is refused.
 fn PlainPet.rename(edit self, id: Int, seen: Str, name: Str) -> Bool {
-  is_taken = name.lower_ascii() == @habits[1 - id].name.lower_ascii()
+  is_taken = words_of(name) == words_of(@habits[1 - id].name)
   if name == "" or is_taken or seen != @habits[id].name { return false }
   @habits[id].name = name
   true
@@ -258,7 +261,7 @@ test "the server agrees with the model through five busy days" with scenarios {
     }
 
     steps.push(:tick(round % 2, Part.all[round / 2 % 4], round >= 8))
-    steps.push(:rename(round % 2, if round == 8 { :nap } else { none }, Wording.all[round % 5]))
+    steps.push(:rename(round % 2, if round == 8 { :nap } else { none }, Wording.all[round % 6]))
     steps.extend([:sleep(round % 3 == 0), :move(Place.all[round % 3])])
     steps.push(:pass(if round % 2 == 0 { 1 } else { 26 }))
     if round == 4 { steps.extend([:set_back(3), :restart]) }

@@ -4,7 +4,7 @@ import calls { Edit }
 import time
 import server/backend { Now, Tx, User }
 import ../share/act { Act, Note }
-import ../share/activity { Activity }
+import ../share/activity { TypedActivity }
 import ../share/day { Part, Ticks }
 import ../share/profile { Profile }
 import ../share/standing { Standing }
@@ -29,7 +29,7 @@ pub type Request =
   | list_invitations(now: Now)
   | visit
   | give(act: Act, seen_habit_id: Int, note: Note)
-  | add_activity(activity: Activity, ticks: Ticks)
+  | add_activity(activity: TypedActivity, ticks: Ticks)
   | set_tick(id: Int, part: Part, is_allowed: Bool)
   | rename_activity(id: Int, seen_name: Text, name: Text)
   | remove_activity(id: Int, seen_name: Text)

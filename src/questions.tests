@@ -2,7 +2,7 @@
 import calls { Edit }
 import test_tabs { BrowserTab }
 import server/scenarios { TestClient, wait }
-import ../share/activity { Activity }
+import ../share/activity { Activity, TypedActivity }
 import ../share/day { all_day }
 import ../share/profile { Profile }
 import ./account { joined }
@@ -34,7 +34,7 @@ test "an activity that has been renamed since the question isn't removed" with t
     tab = home.ann.open_tab("/pets/{home.id}/settings")
     tab.click("Remove chasing a ball")
     home.ann.send(Server.activities.rename(home.id, ball_id, "chasing a ball", "fetching sticks"))
-    home.ann.send(Server.activities.add(home.id, Activity { name: "chasing a ball" }, all_day))
+    home.ann.send(Server.activities.add(home.id, TypedActivity { name: "chasing a ball" }, all_day))
     wait(5s)
     tab.click("Take it off")
     expect names(home) == ["napping", "fetching sticks", "chewing slippers", "chasing a ball"]
@@ -65,7 +65,7 @@ fn ListChange.make(self, home: Home) {
   name = Text(ball_bar(home)?.activity.name else "")
   _ = home.ann.post_call(match self {
     :rename(wording) => Server.activities.rename(home.id, ball_id, name, wording.text)
-    :add(wording) => Server.activities.add(home.id, Activity { name: wording.text }, all_day)
+    :add(wording) => Server.activities.add(home.id, TypedActivity { name: wording.text }, all_day)
     :untick => Server.activities.set_tick(home.id, ball_id, :night, false)
     :remove => Server.activities.remove(home.id, ball_id, name)
   })

@@ -3,7 +3,7 @@
 import calls { CallError }
 import test_tabs { BrowserTab, css }
 import server/scenarios { becomes_true, move_clock, TestClient, wait }
-import ../share/activity { Activity }
+import ../share/activity { Activity, TypedActivity }
 import ../share/day { all_day, Part }
 import ./account { joined }
 import ./activities { HabitBar }
@@ -142,7 +142,7 @@ test "of two changes that want one name at the same moment, just one succeeds" {
   (gap_ms, is_adding) = (each(-8..=8), each(true, false))
   play(() => {
     home = household_with_slip()
-    socks = Activity { name: "Stealing socks" }
+    socks = TypedActivity { name: "Stealing socks" }
     attempts = [
       home.ann.new_call(Server.activities.rename(home.id, slippers_id, slip, "stealing socks")),
       if is_adding {
@@ -187,7 +187,7 @@ test "the old name is free for another activity, which a late save doesn't reach
   play(() => {
     home = household_with_slip()
     rename(home, slippers_id, "chewing slippers")
-    home.ann.send(Server.activities.add(home.id, Activity { name: slip }, all_day))
+    home.ann.send(Server.activities.add(home.id, TypedActivity { name: slip }, all_day))
     expect names(home) == ["napping", "chasing a ball", "chewing slippers", slip]
     expect refusal(home.ann, home.id).message == "Another screen has renamed it “chewing slippers”."
     home.ann.send(Server.activities.remove(home.id, slippers_id, "chewing slippers"))

@@ -1,11 +1,11 @@
 // Spaces in activities' names, at adoption, in Add and in Rename.
 import test_tabs { css }
 import server/scenarios { TestClient, wait }
-import ../share/activity { Activity }
+import ../share/activity { Activity, TypedActivity }
 import ../share/day { all_day }
 import ./account { joined, signed_in }
 import ./activities
-import ./helpers { adopt, biscuit, biscuit_with_routine, care_for, chasing }
+import ./helpers { adopt, biscuit, biscuit_with_routine, care_for, chasing, typed }
 import ./main { play, play_on_disk }
 import ./pets
 
@@ -20,7 +20,7 @@ test "a name that only differs in its spaces is already on the list" {
     id = ann.send(Server.pets.adopt(biscuit_with_routine()))
     reason = "“{name}” is already on the list."
     for call in [
-      Server.activities.add(id, Activity { name }, all_day),
+      Server.activities.add(id, TypedActivity { name }, all_day),
       Server.activities.rename(id, slippers_id, "chewing slippers", name),
     ] {
       expect ann.send(call) fails e and e.message == reason
@@ -98,7 +98,7 @@ test "however it gets there, a name is listed just if its words are new, and wit
     (first, second) = (Activity { name: one.typed() }, Activity { name: other.typed() })
     reply = match way {
       :adoption => ann.post_call(Server.pets.adopt(biscuit([first, second])))
-      :add => ann.post_call(Server.activities.add(adopt(ann, [first]), second, all_day))
+      :add => ann.post_call(Server.activities.add(adopt(ann, [first]), typed(second), all_day))
       :rename => {
         id = adopt(ann, [first, chasing])
         ann.post_call(Server.activities.rename(id, 1, chasing.name, other.typed()))
@@ -125,11 +125,11 @@ test "a list that already has two of one name keeps both, and can still be edite
     care_for(ann, id, :praise)
     expect names_of(ann) == ["napping", "chasing a ball", twin, "\u{a0}digging"]
     ann.send(Server.activities.set_tick(id, 2, :night, false))
-    ann.send(Server.activities.add(id, Activity { name: "sulking" }, all_day))
+    ann.send(Server.activities.add(id, TypedActivity { name: "sulking" }, all_day))
     ann.send(Server.activities.rename(id, 3, "\u{a0}digging", "\u{a0}digging"))
     ann.send(Server.activities.rename(id, 2, twin, "Chasing  a ball"))
     for call in [
-      Server.activities.add(id, Activity { name: "chasing a  ball" }, all_day),
+      Server.activities.add(id, TypedActivity { name: "chasing a  ball" }, all_day),
       Server.activities.rename(id, 0, "napping", "chasing a  ball"),
       Server.activities.rename(id, 2, "Chasing  a ball", "chasing a ball"),
     ] {

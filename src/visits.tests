@@ -4,7 +4,7 @@ import ../share/day { all_day }
 import ./account { joined, signed_in }
 import ./activities
 import ./diary { is_hourly, whole_diary }
-import ./helpers { adopt, care_for, chewing, household, let_in, look, napping }
+import ./helpers { adopt, care_for, chewing, household, let_in, look, napping, typed }
 import ./main { play }
 import ./pets { Overview }
 
@@ -89,7 +89,7 @@ test "each person is told what they've missed, even if someone else has visited 
     home = household([napping])
     wait(3h)
     expect home.gus.send(Server.visits.visit(home.id)) == Absence { hours: 3, hours_of_mischief: 0 }
-    home.ann.send(Server.activities.add(home.id, chewing, all_day))
+    home.ann.send(Server.activities.add(home.id, typed(chewing), all_day))
     home.ann.send(Server.activities.remove(home.id, 0, "napping"))
     wait(2h)
     expect home.gus.send(Server.visits.visit(home.id)) == Absence { hours: 2, hours_of_mischief: 2 }

@@ -3,7 +3,7 @@ import editing { Draft }
 import icons { Icon }
 import locale
 import router
-import ../../share/activity { Activity, Listing, max_activities }
+import ../../share/activity { Listing, max_activities, TypedActivity }
 import ../../share/day { all_day, ByPart, Ticks }
 import ../../share/profile { Profile }
 import ../../src/pets { Adoption }
@@ -13,21 +13,29 @@ import ./parts { Tick, TickRow, ticks_hint }
 import ./presses { row_adder }
 import ./profile_fields { ProfileFields }
 
-data Line { key id: Int, activity: Activity, ticks: Ticks = all_day }
+data Line { key id: Int, activity: TypedActivity, ticks: Ticks = all_day }
 data Papers { profile: Profile, lines: List<Line> = suggestions }
 
 const awake: Ticks = ByPart { ..all_day, night: false }
 const in_daylight: Ticks = ByPart { ..awake, evening: false }
 
 const suggestions: List<Line> = [
-  Line { id: 1, activity: Activity { name: "napping", kind: :rest } },
-  Line { id: 2, activity: Activity { name: "dozing in the sun", kind: :rest }, ticks: in_daylight },
-  Line { id: 3, activity: Activity { name: "chasing a ball", kind: :play }, ticks: awake },
-  Line { id: 4, activity: Activity { name: "chewing slippers", kind: :mischief } },
-  Line { id: 5, activity: Activity { name: "digging up the fern", kind: :mischief }, ticks: awake },
+  Line { id: 1, activity: TypedActivity { name: "napping", kind: :rest } },
+  Line {
+    id: 2,
+    activity: TypedActivity { name: "dozing in the sun", kind: :rest },
+    ticks: in_daylight,
+  },
+  Line { id: 3, activity: TypedActivity { name: "chasing a ball", kind: :play }, ticks: awake },
+  Line { id: 4, activity: TypedActivity { name: "chewing slippers", kind: :mischief } },
+  Line {
+    id: 5,
+    activity: TypedActivity { name: "digging up the fern", kind: :mischief },
+    ticks: awake,
+  },
   Line {
     id: 6,
-    activity: Activity { name: "begging for scraps", kind: :scrounging },
+    activity: TypedActivity { name: "begging for scraps", kind: :scrounging },
     ticks: awake,
   },
 ]
@@ -84,7 +92,7 @@ view AdoptScreen() at "/adopt" in HomeLayout {
   </form>
 }
 
-view LineFields(number: Int, edit activity: Draft<Activity>, on.remove) {
+view LineFields(number: Int, edit activity: Draft<TypedActivity>, on.remove) {
   <div class="line">
     <div>
       <input
