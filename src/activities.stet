@@ -180,9 +180,10 @@ fn reword(edit life: Life, id: Int, seen_name: Str, typed: Str) {
   }
 
   // It can keep its own name, in any capitals, even if an earlier release gave that to another too.
-  is_own = unicode.name_key(name) == unicode.name_key(present_name)
   is_taken = any i, other in life.habits { i != at and other.is_called(name) }
-  if is_taken and not is_own { fail calls.invalid(already_listed(name), field: "name") }
+  if is_taken and not life.habits[at].is_spelled(name) {
+    fail calls.invalid(already_listed(name), field: "name")
+  }
 
   life.habits[at].activity.name = name
 }
@@ -209,30 +210,39 @@ export mutation remove(
 }
 
 fn forget(edit life: Life, id: Int, seen_name: Str) {
-  // The habit that goes has the name that she saw, and the others stay as they are.
-  claim if succeeds {
-    (old life.habits).any(habit => habit.id == id and habit.activity.name == seen_name)
-      and life.habits == (old life.habits).filter(habit => habit.id != id)
-  }
+  claim if succeeds { lost_only(old life.habits, life.habits, id, seen_name) }
 
   // This is what the store's rules ask of an edit.
   claim if succeeds {
     got_new_routine(old life, life) and is_fair_edit(old life, life)
   }
 
-  present_name = life.habits[position_of(life.habits, id)].activity.name
-  if present_name != seen_name {
-    fail calls.invalid(
-      "Nothing was removed. Another screen has renamed it “{isolated(present_name)}”."
-    )
-  }
-
+  check_not_renamed(life.habits, id, seen_name)
   kept = life.habits.filter(habit => habit.id != id)
   if kept.is_empty() {
     fail calls.invalid("A pet needs at least one thing to do. {explain_gaps(kept)}")
   }
 
   life.habits = without_gaps(kept)
+}
+
+fn check_not_renamed(habits: [Habit], id: Int, seen_name: Str) {
+  claim if succeeds {
+    habits.any(habit => habit.id == id and habit.activity.name == seen_name)
+  }
+
+  name = habits[position_of(habits, id)].activity.name
+  if name != seen_name {
+    fail calls.invalid("Nothing was removed. Another screen has renamed it “{isolated(name)}”.")
+  }
+}
+
+// The habit that has gone had this id and this name, and the others are as they were.
+spec fn lost_only(was: [Habit], now: [Habit], id: Int, name: Str) -> Bool {
+  opaque
+
+  was.any(habit => habit.id == id and habit.activity.name == name)
+    and now == was.filter(habit => habit.id != id)
 }
 
 fn without_gaps(habits: [Habit]) -> Habits {

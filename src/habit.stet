@@ -1,4 +1,5 @@
 // How strongly a pet is drawn to one activity, and how praise, scolding and time change that.
+import unicode
 import ../share/activity { Activity }
 import ../share/day { all_day, by_part, ByPart, Part, Ticks }
 import ./names
@@ -47,6 +48,11 @@ pub data Habit {
 }
 
 pub fn Habit.is_called(self, name: Str) -> Bool { names.are_same(@activity.name, name) }
+
+// Unlike in `is_called`, the spaces between words count.
+pub fn Habit.is_spelled(self, name: Str) -> Bool {
+  @activity.name == name or unicode.name_key(@activity.name) == unicode.name_key(name)
+}
 
 pub spec fn Habit.differs_only_in_name(self, other: Habit) -> Bool {
   self == Habit { ..other, activity: Activity { ..other.activity, name: @activity.name } }

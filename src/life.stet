@@ -8,7 +8,7 @@ import ../share/hunger { appetite, Hunger }
 import ./choice { Mood }
 import ./habit { Habit }
 import ./hours { part_of, zone_named }
-import ./life_rules { has_different_ids, has_no_repeats, is_newborn, is_untaught, plain_names }
+import ./life_rules { has_different_ids, has_no_repeats, is_newborn, is_untaught }
 
 const hunger_at_adoption = 30
 const hunger_each_hour = 3
@@ -178,7 +178,6 @@ pub fn Life.live_through(edit self, hour: Int) -> List<Entry> {
   claim result.size == max(0, hour - old @hour) and @hour == old @hour + result.size
   claim @first_hour == old @first_hour and @has_same_routine(old self)
   claim if has_no_repeats(old self) { has_no_repeats(self) }
-  claim identical(plain_names(@habits), plain_names(old @habits))
   claim if hour <= old @hour { identical(self, old self) }
   claim identical(self, watched_hourly(old self, result.size))
   claim every i in 0..result.size { result[i] == watched_hourly(old self, i + 1).doing }

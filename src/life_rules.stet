@@ -5,7 +5,6 @@ import ../share/activity { Activity }
 import ./habit { Habit, has_one_each }
 import ./hours { part_of }
 import ./life { Entry, Life }
-import ./names
 
 // Nobody has done anything for it yet, and its first hour is spent on something that's allowed
 // then.
@@ -88,22 +87,15 @@ pub fn has_different_ids(habits: [Habit]) -> Bool {
   }
 }
 
-// Each habit's id, and its name in the form in which names are compared.
-pub fn plain_names(habits: [Habit]) -> List<(Int, Text)> {
-  habits.map(habit => (habit.id, names.plain(habit.activity.name)))
-}
-
-// An earlier release may have saved two with the same name, which can both keep it.
-pub fn has_no_new_namesakes(was: [(Int, Text)], now: [(Int, Text)]) -> Bool {
-  every i, named in now {
-    was.has(named) or every j, other in now { j == i or other.1 != named.1 }
-  }
-}
-
+// Each habit has kept its name, or else no other has it. An earlier release may have saved a pair.
 pub spec fn names_stay_apart(was: [Habit], now: [Habit]) -> Bool {
   opaque
 
-  has_no_new_namesakes(plain_names(was), plain_names(now))
+  every i, habit in now {
+    (any k in 0..was.size {
+      was[k].id == habit.id and was[k].is_spelled(habit.activity.name)
+    }) or every j, other in now { j == i or not other.is_called(habit.activity.name) }
+  }
 }
 
 // Its time zone or its sleep may have changed. Activities may have been given other names or ticks,

@@ -8,7 +8,7 @@ import ./state { database, State }
 // words.
 pub fn are_same(one: Str, other: Str) -> Bool { plain(one) == plain(other) }
 
-pub fn plain(name: Str) -> Text { unicode.words(unicode.name_key(name)).join(" ") }
+fn plain(name: Str) -> Text { unicode.words(unicode.name_key(name)).join(" ") }
 
 // Whether someone else has this name in the household, or left with it. A person can always keep
 // the name that the household knows them by, even if they already share it.

@@ -3,14 +3,14 @@ import server/private_rows
 import ../share/act { Act }
 import ../share/activity { Activity }
 import ../share/day { Ticks }
+import ./habit { Habit }
 import ./hours { hour_at }
 import ./life { Life, watched_hourly }
 import ./life_rules {
-  follows_from_act, got_act, got_new_routine, has_no_new_namesakes, has_no_repeats, is_routine_edit,
-  is_newborn, names_stay_apart, plain_names, spares_other_habits,
+  follows_from_act, got_act, got_new_routine, has_no_repeats, is_routine_edit, is_newborn,
+  names_stay_apart, spares_other_habits,
 }
 import ./state { Pet, State }
-import ./habit { Habit }
 
 pub fn only_organizer_defines_pet(before: State, after: State, user_id: Str) -> Bool {
   after.pets.all_changes(before.pets, (pet_id, _, _) => {
@@ -195,24 +195,42 @@ pub fn habits_are_told_apart(before: State, after: State) -> Bool {
 pub fn activity_names_stay_apart(before: State, after: State) -> Bool {
   after.pets.all_changes(before.pets, (pet_id, _, _) => {
     life = pet_in(after, pet_id)?.life else return true
-    was = pet_in(before, pet_id)?.life else return are_named_apart([], life.habits)
-    are_named_apart(was.habits, life.habits)
+    was = pet_in(before, pet_id)?.life else return has_no_new_namesakes([], life.habits)
+    stays_named_apart(was, life)
   })
 }
 
-fn are_named_apart(was: [Habit], now: [Habit]) -> Bool {
+fn stays_named_apart(was: Life, life: Life) -> Bool {
+  // A mutation's claims are about the pet that has caught up, whose list is as it was.
+  spec alone = watched_hourly(was, life.hour - was.hour)
+  claim if alone.has_same_routine(was) and names_stay_apart(alone.habits, life.habits) { result }
+  claim if life.has_same_routine(was) { result }
+
+  has_no_new_namesakes(was.habits, life.habits)
+}
+
+fn has_no_new_namesakes(was: [Habit], now: [Habit]) -> Bool {
   claim result == names_stay_apart(was, now)
 
-  has_no_new_namesakes(plain_names(was), plain_names(now))
+  every i, habit in now {
+    was.any(earlier => earlier.id == habit.id and earlier.is_spelled(habit.activity.name))
+      or every j, other in now { j == i or not other.is_called(habit.activity.name) }
+  }
 }
 
 // An entry's key is its hour, so no hour can have two. The next two rules leave each with one.
 pub fn entries_match_lifetime(before: State, after: State) -> Bool {
   after.diary.all_changes(before.diary, (key, _, entry) => {
     (pet_id, hour) = key
-    pet = pet_in(after, pet_id) else return entry is none
-    entry is not none and pet.life.first_hour <= hour <= pet.life.hour
+    if entry is none { pet_in(after, pet_id) is none } else { has_lived(after, pet_id, hour) }
   })
+}
+
+fn has_lived(db: State, pet_id: Str, hour: Int) -> Bool {
+  claim result
+    == (db.saved_pet(pet_id) is some(pet) and pet.life.first_hour <= hour <= pet.life.hour)
+
+  pet_in(db, pet_id)?.life.has_lived(hour) == true
 }
 
 pub fn covers_every_hour(before: State, after: State) -> Bool {

@@ -123,6 +123,8 @@ pub spec fn State.saved_entry(self, pet_id: Str, hour: Int) -> Entry? {
 }
 
 pub spec fn State.has_working_link(self, pet_id: Str, id: Str, now: Moment) -> Bool {
+  opaque
+
   @invitations.row(id) is some(row)
     and row.read(private_rows.read_as(pet_id)) is some(invitation)
     and now < invitation.expires
@@ -147,6 +149,8 @@ pub fn State.remove_member(edit self, pet_id: Str, person_id: Str) {
 }
 
 pub fn State.withdraw_invitations(edit self, pet_id: Str) {
+  claim @invitations.count_by(it => it.pet, pet_id) == 0
+
   ids = @invitations.all_with_key(it => it.pet, pet_id).keys()
   for done, id in ids {
     invariant every i in 0..done { @invitations.row(ids[i]) is none }

@@ -7,7 +7,7 @@ import ../share/isolation { isolated }
 import ./access { Visitor }
 import ./hours { hour_at }
 import ./life { watched_hourly, watching_adds_up }
-import ./life_rules { has_no_repeats, plain_names }
+import ./life_rules { has_no_repeats }
 import ./state { Pet, State }
 
 // Other people's saves wait for this one, so a very long absence takes several calls.
@@ -95,7 +95,6 @@ spec fn has_caught_up(before: State, after: State, pet_id: Str, now: Moment, pet
     and pet.life.first_hour == was.life.first_hour
     and pet.life.has_same_routine(was.life)
     and (has_no_repeats(pet.life) or not has_no_repeats(was.life))
-    and identical(plain_names(pet.life.habits), plain_names(was.life.habits))
     and only_time_passed(before, after, pet_id, was, pet)
 }
 
