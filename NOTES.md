@@ -1,8 +1,5 @@
 # Notes
 
-## Open questions
-- **Should a corrected name also show in the diary's earlier hours?** The ticket asks for it "wherever the app shows that activity", but it doesn't lift the rule that the diary is never rewritten. So an hour that had begun keeps its wording there, and in the week at a glance. The app can't tell a spelling fix from a new meaning, and otherwise the organizer could make the diary say that Bo praised "biting the postman". The alternative is to exempt names from that rule. Each hour is saved with its activity's id, so that could still be done later.
-
 ## Rules that must always hold
 
 ### Who may see and do what
@@ -63,7 +60,7 @@
 - Diaries are kept for ever, unless the organizer deletes the pet.
 - A pet has from 1 to 24 activities, with different names. If the pet is doing one when it's removed, it finishes the hour, and can't be praised or scolded for it.
 - At adoption, in Add and in Rename, an activity's name loses the spaces at either end, of any kind. It then has to have 1 to 50 characters, and not be the same as another on the list. A rename may give it its own name, in any capitals, and frees the old one. Two that already share a name both keep it until one is renamed, and the list can be edited as usual.
-- A new name shows at once in Settings, on the chart and in what Home says that the pet is doing. The diary and the week use it from the next hour. If the activity is removed before then, Home goes back to the diary's wording.
+- A new name shows at once in Settings, on the chart and in what Home says that the pet is doing. The diary and the week use it from the next hour, and hours that had begun keep the old one. If the activity is removed before then, Home goes back to the diary's wording.
 - Saving a name is refused if the activity has been removed, or no longer has exactly the name that the control opened with. A name that was changed and changed back counts as unchanged. What was typed stays. If it was renamed, the refusal gives its present name, and a button then lets the organizer rename that instead.
 - Removing an activity, or deleting a pet, is refused if it no longer has exactly the name that the question gave, and the refusal gives its present name. If the activity has gone, the organizer is told that.
 - An invitation lasts 14 days, and works for whoever has its link. A member who opens one doesn't use it up. It doesn't work while the organizer's account is disabled.

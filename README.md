@@ -28,7 +28,7 @@ Start reading at src/life.stet and src/upbringing.stet, which are the pet itself
 
 ## What's proved, and what's only tested
 The proofs are about the server. They cover calls that finish, and take Stet's store and sign-in on trust. Three gaps are shared by many of the rules below:
-- **All that the page does is only tested.** That's what it sends, what it draws, and whether it's right to say that something worked.
+- **All that the page does is only tested.** That's what it sends, what it draws, whether a press is a repeat, and whether it's right to say that something worked.
 - **Most rules say what can't happen.** That a fair request is accepted and changes the thing that was asked for, and what a refusal says, are only tested, unless a rule says otherwise.
 - **Which spellings count as the same name is only tested.** Capitals and spaces at either end don't count, and nor does the number or kind of spaces between words.
 
@@ -81,7 +81,7 @@ The compiler checks that code can only read a pet, its diary and its invitations
 **Everything else is only tested.** That includes the limits on meals and treats, the acts, names and clock times on a diary's page, which days are in the week, the activity's name on Home, that no name or note reorders the words around it, and what outsiders can learn from calls that aren't about one pet. src/model.tests compares the whole server with a plain model, through restarts and with the clock set back.
 
 ## Stet's parts
-The page uses the starter's look, data_table, dialog, toasts, menus, tooltips, combobox, tabs, avatar and icons. The tabs choose the chart's part of the day. A pet's screens each have their own address, so those are links. The ticks are plain checkboxes and not a MultiSelect, so that all four show at once and each takes one press. Renaming uses the dialog, with a plain field and not a Draft, which would quietly follow a name that another screen has saved. The diary is a timeline in a fixed order, so it isn't a data_table. Stet has no part for charts, so those are drawn by hand.
+The page uses the starter's look, data_table, dialog, toasts, menus, tooltips, combobox, tabs, avatar and icons. The tabs choose the chart's part of the day. A pet's screens each have their own address, so those are links. The ticks are plain checkboxes and not a MultiSelect, so that all four show at once and each takes one press. Renaming uses the dialog, with a plain field and not a Draft, which would quietly follow a name that another screen has saved. The diary is a timeline in a fixed order, so it isn't a data_table. The questions before a removal send what they said themselves, and not a `Seen`, so that a tick or a link that has been used doesn't stop one. Stet has no part for charts, so those are drawn by hand.
 
 ## Putting it online
 Stet's pages are experimental. The server starts with no settings, but nobody can join until it can send mail.
@@ -100,4 +100,4 @@ At /people, staff can invite and disable accounts. Admins give those roles, and 
 **Before you open it to others, be warned of three things.**
 - **Nobody takes over from an organizer whose account is disabled or lost.** Their household then can't invite or remove anyone, or edit or delete the pet. So have them hand over their pets before you disable them.
 - **Hours that were saved under a wrong clock stay.** If the server's clock jumps ahead and someone visits a pet, those hours are in its diary for good. Once the clock is put right, the pet stands still until the clock catches up, and only restoring a backup undoes that. So keep the clock in sync.
-- **Diaries are kept for ever, in the server's memory.** A pet that's visited takes up to about 3 MB a year, and all the data has to fit in half of the memory. Anyone can create an account and adopt ten pets, so there's no overall limit while sign-up is open. To close it, set `anyone_may_join` to false in share/joining.stet, and release again. Existing accounts go on working, and staff have to invite each new person at /people before a household's link can let them in.
+- **Diaries are kept for ever, in the server's memory.** A pet that's visited takes about 3 MB a year if two people praise it daily, and 6 MB if ten do. A larger household takes more, and all the data has to fit in half of the memory. Anyone can create an account and adopt ten pets, so there's no overall limit while sign-up is open. To close it, set `anyone_may_join` to false in share/joining.stet, and release again. Existing accounts go on working, and staff have to invite each new person at /people before a household's link can let them in.
