@@ -34,6 +34,7 @@ pub fn Activity.title(self) -> Text {
 
 expect Activity { name: "éclair tasting in Paris" }.title() == "Éclair tasting in Paris"
 
+// It's made into an Activity before it's saved.
 pub data TypedActivity { name: TypedName, kind: Kind = :play }
 
 // An activity as the organizer lists it.

@@ -1,11 +1,10 @@
-// Telling names apart, above all those of the people in a household, who only know each other so.
+// Comparing names, and telling apart the people in a household, who only know each other by name.
 import unicode
 import server/rules
 import ./access
 import ./state { database, State }
 
-// Capitals don't count, and nor do spaces at either end, or how many or what kind are between
-// words.
+// Capitals don't count, and nor do spaces at either end, or the number or kind between words.
 pub fn are_same(one: Str, other: Str) -> Bool { plain(one) == plain(other) }
 
 fn plain(name: Str) -> Text { unicode.words(unicode.name_key(name)).join(" ") }
