@@ -22,17 +22,16 @@ li:not(:last-child)::before {
 .cause { font-size: 0.875rem }
 
 .person {
-  display: inline-block;
-  max-width: 100%;
   padding-inline: 0.3em;
   border-radius: 0.3em;
   background: color-mix(in srgb, var(--primary) 16%, var(--card));
   color: var(--primary-text);
   font-weight: 600;
+  box-decoration-break: clone;
 }
 
 /* A letter can carry any number of stacked accents, which would cover other words. */
-.person, .what p { overflow: clip }
+.what p { overflow: clip }
 
 .what .remark {
   display: flex;
