@@ -59,6 +59,20 @@ test "the diary shows each hour, who encouraged it, and what people did" with te
   })
 }
 
+test "a note is shown without the spaces at its ends, and a blank one not at all" with test_tabs {
+  play(() => {
+    home = household([napping])
+    for (person, note) in [(home.bo, "   "), (home.ann, "  Good cat  ")] {
+      tab = person.open_tab("/pets/{home.id}")
+      tab.type("Note", note)
+      tab.click("Praise")
+    }
+
+    expect home.gus.open_tab("/pets/{home.id}").texts(css(".remark"))
+      == ["bo praised this", "ann praised this: “Good cat”"]
+  })
+}
+
 test "a reader abroad turns the same pages, and also sees their own times" with test_tabs {
   play(() => {
     id = adopt(joined("ann"), [napping], "America/New_York")  // It's 4:00 AM there.

@@ -312,6 +312,21 @@ test "someone who has been removed can't write in the diary by changing their na
   })
 }
 
+test "a treat that's eaten after its giver has left is from the name that he left with"
+    with test_tabs {
+  play(() => {
+    home = household([napping])
+    care_for(home.ann, home.id, :meal)
+    care_for(home.gus, home.id, :treat)
+    home.gus.send(Server.household.leave(home.id))
+    _ = home.gus.send(Server.account.rename(calls.Edit.of("gus", "Augustus")))
+    wait(7h)
+    tab = home.ann.open_tab("/pets/{home.id}")
+    expect tab.texts(css(".diary time"))[0] == "4:00 PM" and tab.is_visible("Hunger 11%")
+    expect tab.texts(css(".diary li:first-child .remark")) == ["Ate a treat from gus"]
+  })
+}
+
 test "a former member's new name only shows once they've been invited back" {
   play(() => {
     home = household([napping])

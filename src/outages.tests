@@ -103,6 +103,36 @@ test "a treat that's left again in the same hour as an outage is saved once" wit
   })
 }
 
+test "a treat with another note is new, so it's stopped once and then saved" with test_tabs {
+  play(() => {
+    home = helpers.household([napping])
+    tab = home.bo.open_tab("/pets/{home.id}")
+    tab.type("Note", "one")
+    in_outage(tab, () => tab.click("Leave a treat"))
+    wait(1m)
+    tab.type("Note", "two")
+    tab.click("Leave a treat")
+    expect tab.screen().contains(stopped) and tab.value("Note") == "two"
+    expect look(home.bo, home.id).treats == 1
+    wait(1s)
+    tab.click("Leave a treat")
+    expect tab.is_visible("2 treats in the jar")
+    expect tab.texts(css(".remark")) == ["bo left a treat: “one”", "bo left a treat: “two”"]
+  })
+}
+
+test "after a reload, the same treat is a second one" with test_tabs {
+  play(() => {
+    home = helpers.household([napping])
+    tab = home.bo.open_tab("/pets/{home.id}")
+    in_outage(tab, () => tab.click("Leave a treat"))
+    wait(1m)
+    tab.reload()
+    tab.click("Leave a treat")
+    expect tab.is_visible("2 treats in the jar")
+  })
+}
+
 fn add_digging(tab: BrowserTab) {
   tab.type("Something new", "digging")
   tab.click("Add")

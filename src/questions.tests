@@ -1,6 +1,6 @@
 // Agreeing to a question that has been left open while things changed elsewhere.
 import calls { Edit }
-import test_tabs { BrowserTab }
+import test_tabs { BrowserTab, css }
 import server/scenarios { TestClient, wait }
 import ../share/activity { Activity, TypedActivity }
 import ../share/day { all_day }
@@ -167,6 +167,20 @@ test "if he has left since the question, she's told that the link still works" w
     tab.click("Remove them")
     expect says(tab, "They had already left, so nothing was withdrawn. 1 invitation still works.")
     expect joined("cy").send(Server.invitations.accept(for_cy.code)) == home.id
+  })
+}
+
+test "a change of name since the question doesn't save him from removal" with test_tabs {
+  play(() => {
+    home = household_of(biscuit([napping]))
+    care_for(home.gus, home.id, :treat)
+    tab = ask_about_gus(home)
+    _ = home.gus.send(Server.account.rename(Edit.of("gus", "Augustus")))
+    wait(5s)
+    tab.click("Remove them")
+    expect not is_in(home.gus)
+    tab.click("Home")
+    expect tab.texts(css(".remark")) == ["Augustus left a treat"]
   })
 }
 

@@ -4,7 +4,7 @@ import calls { CallError }
 import test_tabs { BrowserTab, css }
 import time
 import server/scenarios { move_clock, wait }
-import ../share/activity { Activity }
+import ../share/activity { Activity, TypedActivity }
 import ../share/day { all_day, ByPart, Part }
 import ./account { joined, signed_in }
 import ./activities { HabitBar }
@@ -84,6 +84,23 @@ test "praise and a scolding move the chances in each part" with test_tabs {
     tab.reload()
     expect chart(tab)[0] == "Chasing a ball 43 68%"
     expect chart_for(tab, :afternoon)[0] == "Chasing a ball 22 52%"
+  })
+}
+
+test "an activity that's allowed is never shown as impossible" with test_tabs {
+  play(() => {
+    home = helpers.household([napping])
+    for hour in 9..=15 {
+      if hour > 9 { wait(1h) }
+      for person in [home.ann, home.bo] { care_for(person, home.id, :praise) }
+    }
+
+    begging = TypedActivity { name: "begging", kind: :scrounging }
+    home.ann.send(Server.activities.add(home.id, begging, all_day))
+    care_for(home.ann, home.id, :meal)
+    tab = home.gus.open_tab("/pets/{home.id}")
+    expect chart_for(tab, :night) == ["Napping 160 100%", "Begging 20 <1%"]
+    expect chart_for(tab, :evening) == ["Napping 160 98%", "Begging 20 2%"]
   })
 }
 
@@ -245,6 +262,20 @@ test "in Kolkata it's night at 6:30, and morning at 7:30" {
     lines = diary_of_clockwork_pet("Asia/Kolkata", 1)[16..18]
     expect lines.map(line => "{line.clock} {line.activity.name}")
       == ["06:30:00 napping", "07:30:00 chasing a ball"]
+  })
+}
+
+test "in Kolkata the moon goes by the clock, and Home and the chart by the hour" with test_tabs {
+  play(() => {
+    home = household_of(helpers.biscuit([napping], "Asia/Kolkata"))
+    wait(16h + 20m)  // It's 6:50 on Tuesday there.
+    tab = home.gus.open_tab("/pets/{home.id}")
+    for (gap, part, moons) in [(0m, Part.night, 1), (20m, Part.night, 0), (25m, Part.morning, 0)] {
+      wait(gap)
+      expect tab.is_visible("It's {part.name} for Biscuit")
+      expect tab.texts(css("[role=tab][aria-selected=true]")) == [part.label]
+      expect tab.count(css(".room.night")) == moons and tab.count(css(".room .stars")) == moons
+    }
   })
 }
 

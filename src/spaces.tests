@@ -5,7 +5,7 @@ import ../share/activity { Activity, TypedActivity }
 import ../share/day { all_day }
 import ./account { joined, signed_in }
 import ./activities
-import ./helpers { adopt, biscuit, biscuit_with_routine, care_for, chasing, typed }
+import ./helpers { adopt, biscuit, biscuit_with_routine, care_for, chasing, napping, typed }
 import ./main { play, play_on_disk }
 import ./pets
 
@@ -52,6 +52,21 @@ test "spaces of any kind are dropped from a name's ends before it's counted" wit
     names = bars.map(bar => Text(bar.activity.name))
     expect names[0] == "z".repeat(50) and names[3] == "sulking"
     expect names[6..] == [Text("digging"), "w".repeat(50)]
+  })
+}
+
+test "names that only look alike are different" with test_tabs {
+  play(() => {
+    home = helpers.household([napping])
+    tab = home.ann.open_tab("/pets/{home.id}/settings")
+    for name in ["napping.", "napping\u{200b}"] {
+      tab.type("Something new", name)
+      tab.click("Add")
+      wait(1s)
+    }
+
+    expect tab.count(css(".list .name")) == 3
+    expect names_of(home.ann) == ["napping", "napping.", "napping\u{200b}"]
   })
 }
 
