@@ -2,8 +2,7 @@ import tasks
 import test_tabs { css }
 import server/scenarios { becomes_true, move_clock, wait }
 import ../share/day { all_day }
-import ./diary { whole_diary }
-import ./helpers { care_for, chewing, household, look, napping, typed }
+import ./helpers { bars, care_for, chewing, household, look, napping, typed, whole_diary }
 import ./main { play }
 
 with scenarios
@@ -92,8 +91,7 @@ test "whose praise counts most depends on the part of the day, and each share fa
     lines = whole_diary(home.gus, home.id)
     expect lines[4].clock.hour == 13 and lines[4].encouraged_by == ["bo", "ann"]
     expect lines[8].clock.hour == 17 and lines[8].encouraged_by == ["ann", "bo"]
-    expect home.gus.send(Server.activities.habits(home.id))[0].strength
-      == ByPart { morning: 101, afternoon: 74, evening: 47, night: 47 }
+    expect bars(home)[0].strength == ByPart { morning: 101, afternoon: 74, evening: 47, night: 47 }
   })
 }
 
@@ -175,7 +173,7 @@ test "a new activity never takes the id of another, even one that has been remov
       home.ann.send(Server.activities.add(home.id, TypedActivity { name }, all_day))
     }
 
-    expect home.ann.send(Server.activities.habits(home.id)).map(bar => bar.id) == [0, 2, 3]
+    expect bars(home).map(bar => bar.id) == [0, 2, 3]
   })
 }
 

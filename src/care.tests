@@ -3,7 +3,7 @@ import server/scenarios { anonymous, becomes_true, kill, move_clock, start, Test
 import ../share/day { all_day }
 import ./account { joined, signed_in }
 import ./activities
-import ./helpers { adopt, care_for, chewing, Home, household, look, napping, race, typed }
+import ./helpers { adopt, bars, care_for, chewing, Home, household, look, napping, race, typed }
 import ./main { play }
 
 with scenarios
@@ -117,7 +117,7 @@ test "praise that couldn't be sent doesn't go to what the pet does next" with te
     turn_to_chewing(home)
     tab.click("Praise")
     expect tab.is_visible("Too late! Biscuit has moved on to chewing slippers.")
-    expect home.ann.send(Server.activities.habits(home.id))[0].strength.night == 20
+    expect bars(home)[0].strength.night == 20
   })
 }
 
@@ -156,7 +156,7 @@ test "a note stays with its activity through any setback, until its writer is to
     expect tab.is_visible("Too late! Biscuit has moved on to chewing slippers.")
     wait(1s)
     tab.click(button)
-    expect home.ann.send(Server.activities.habits(home.id))[0].strength.night == strength
+    expect bars(home)[0].strength.night == strength
   })
 }
 

@@ -1,9 +1,4 @@
-import ../share/activity { Activity, Kind }
-
-// Rest, play, mischief and scrounging, with the ids 0 to 3.
-pub fn one_of_each() -> List<Habit> {
-  Kind.all.map(kind => Habit { id: Int(kind), activity: Activity { name: kind.name, kind } })
-}
+import ./samples { one_of_each }
 
 fn tickets_held(
   habits: [Habit],

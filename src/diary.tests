@@ -4,22 +4,13 @@ import ../share/day { all_day }
 import ./account { joined, signed_in }
 import ./activities
 import ./care
-import ./helpers { adopt, care_for, chewing, household, look, napping, open_abroad, race, typed }
+import ./helpers {
+  adopt, care_for, chewing, household, is_hourly, look, napping, open_abroad, race, typed,
+  whole_diary,
+}
 import ./main { play }
 
 with scenarios
-
-// Visits the pet, and returns all of its diary, oldest first.
-pub fn whole_diary(person: TestClient, pet_id: Str) -> List<Line> {
-  _ = look(person, pet_id)
-  var read = person.send(Server.diary.page(pet_id, none)), lines = copy read.lines
-  while read.day > read.first_day {
-    read = person.send(Server.diary.page(pet_id, read.day.plus_days(-1)))
-    lines.extend(read.lines)
-  }
-
-  lines.reversed()
-}
 
 test "the diary shows each hour, who encouraged it, and what people did" with test_tabs {
   play(() => {
@@ -112,10 +103,6 @@ test "the switch leaves just the mischief" with test_tabs {
     expect tab.texts(css(".what strong")) == mischief
     expect tab.is_visible("15 hours, {mischief.size} of mischief · UTC time")
   })
-}
-
-pub fn is_hourly(lines: [Line]) -> Bool {
-  every i in 1..lines.size { lines[i].starts - lines[i - 1].starts == 1h }
 }
 
 test "people who visit at the same time all read one diary, with each hour once" {

@@ -1,4 +1,6 @@
 // What the scenes share. Each scene starts on Monday, March 1, 2027, just after 09:00 UTC.
+// Accounts come from account.tests and people.tests, and `play` from main.tests.
+import calls { Edit }
 import tasks
 import test_tabs { BrowserTab, open_blank_tab }
 import server/scenarios { read_file_bytes, send_sigterm, TestClient, wait }
@@ -8,7 +10,10 @@ import ../share/day { by_part, Part }
 import ../share/profile { Profile }
 import ../share/standing { Standing }
 import ./account { joined, sign_in_by_form }
+import ./activities { HabitBar }
 import ./care
+import ./diary { Line }
+import ./household
 import ./invitations { OpenInvitation }
 import ./pets { Adoption, Overview }
 import ./visits
@@ -31,7 +36,13 @@ pub fn biscuit(activities: [Activity], zone: Str = "UTC") -> Adoption {
   Adoption { profile: Profile { name: "Biscuit" }, activities: listings, zone }
 }
 
-// Its activities have the ids 0, 1 and 2.
+// The ids of `biscuit_with_routine`'s activities.
+pub const nap_id = 0
+pub const ball_id = 1
+pub const slippers_id = 2
+
+// It naps from noon and through the night, chases a ball until 17:00, and chews slippers from then
+// until 7:00.
 pub fn biscuit_with_routine(zone: Str = "UTC") -> Adoption {
   Adoption {
     ..biscuit([], zone),
@@ -45,6 +56,12 @@ pub fn biscuit_with_routine(zone: Str = "UTC") -> Adoption {
 
 pub fn adopt(organizer: TestClient, activities: [Activity], zone: Str = "UTC") -> Text {
   organizer.send(Server.pets.adopt(biscuit(activities, zone)))
+}
+
+// The id of the one pet that this person knows.
+pub fn only_pet(person: TestClient) -> Text {
+  [pet] = person.send(Server.pets.mine()) else panic("they should know just one pet")
+  pet.id
 }
 
 pub fn invitation_for(
@@ -75,6 +92,15 @@ pub fn household_of(adoption: Adoption) -> Home {
   Home { id, ann, bo: let_in(ann, id, "bo", :family), gus: let_in(ann, id, "gus", :guest) }
 }
 
+pub fn id_in(home: Home, name: Str) -> Text {
+  people = home.ann.send(Server.household.everyone(home.id))
+  (people.first_where(person => person.name == name) else never).id
+}
+
+pub fn change_name(person: TestClient, name: Str) {
+  _ = person.send(Server.account.rename(Edit.of(person.send(Server.account.my_name()), name)))
+}
+
 // Scenes that start from a copy of one disk have a pet with the same seed.
 pub fn stop_and_copy_disk() -> List<(Text, List<u8>)> {
   send_sigterm()
@@ -93,6 +119,31 @@ pub fn look(person: TestClient, pet_id: Str) -> Overview {
 pub fn care_for(person: TestClient, pet_id: Str, act: Act, note: Str = "") {
   person.send(Server.care.give(pet_id, act, look(person, pet_id).habit_id, note))
 }
+
+// Visits the pet, and returns all of its diary, oldest first.
+pub fn whole_diary(person: TestClient, pet_id: Str) -> List<Line> {
+  _ = look(person, pet_id)
+  var read = person.send(Server.diary.page(pet_id, none)), lines = copy read.lines
+  while read.day > read.first_day {
+    read = person.send(Server.diary.page(pet_id, read.day.plus_days(-1)))
+    lines.extend(read.lines)
+  }
+
+  lines.reversed()
+}
+
+pub fn is_hourly(lines: [Line]) -> Bool {
+  every i in 1..lines.size { lines[i].starts - lines[i - 1].starts == 1h }
+}
+
+// The chart, as a guest is sent it.
+pub fn bars(home: Home) -> List<HabitBar> { home.gus.send(Server.activities.habits(home.id)) }
+
+pub fn names_on_list(person: TestClient, pet_id: Str) -> List<Text> {
+  person.send(Server.activities.habits(pet_id)).map(bar => Text(bar.activity.name))
+}
+
+pub fn listed_names(home: Home) -> List<Text> { names_on_list(home.gus, home.id) }
 
 // Signs someone in on a device that's in another time zone.
 pub fn open_abroad(name: Str, zone: Str, address: Str) -> BrowserTab {

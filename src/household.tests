@@ -4,8 +4,11 @@ import ../share/act { Act }
 import ./account { joined, signed_in, UserName }
 import ./activities
 import ./care
-import ./diary { whole_diary }
-import ./helpers { adopt, care_for, Home, household, invitation_for, look, napping, race }
+import ./diary
+import ./helpers {
+  adopt, care_for, change_name, Home, household, id_in, invitation_for, look, napping, race,
+  whole_diary,
+}
 import ./invitations
 import ./main { play }
 import ./people
@@ -14,11 +17,6 @@ import ./pets
 import ./visits
 
 with scenarios
-
-pub fn id_in(home: Home, name: Str) -> Text {
-  people = home.ann.send(Server.household.everyone(home.id))
-  (people.first_where(person => person.name == name) else never).id
-}
 
 test "the table counts what each person has given in the last seven days" with test_tabs {
   play(() => {
@@ -307,7 +305,7 @@ test "someone who has been removed can't write in the diary by changing their na
     home = household([napping])
     care_for(home.bo, home.id, :praise)
     home.ann.send(Server.household.remove(home.id, id_in(home, "bo"), []))
-    _ = home.bo.send(Server.account.rename(calls.Edit.of("bo", "Ann is a liar, and nobody")))
+    change_name(home.bo, "Ann is a liar, and nobody")
     expect whole_diary(home.ann, home.id)[0].remarks[0].name == "bo"
   })
 }
@@ -319,7 +317,7 @@ test "a treat that's eaten after its giver has left is from the name that he lef
     care_for(home.ann, home.id, :meal)
     care_for(home.gus, home.id, :treat)
     home.gus.send(Server.household.leave(home.id))
-    _ = home.gus.send(Server.account.rename(calls.Edit.of("gus", "Augustus")))
+    change_name(home.gus, "Augustus")
     wait(7h)
     tab = home.ann.open_tab("/pets/{home.id}")
     expect tab.texts(css(".diary time"))[0] == "4:00 PM" and tab.is_visible("Hunger 11%")
@@ -333,7 +331,7 @@ test "a former member's new name only shows once they've been invited back" {
     care_for(home.bo, home.id, :praise)
     removal = Server.household.remove(home.id, id_in(home, "bo"), [])
     home.ann.send(removal)
-    _ = home.bo.send(Server.account.rename(calls.Edit.of("bo", "Grandpa")))
+    change_name(home.bo, "Grandpa")
     expect home.ann.send(removal) fails e and e.message.starts_with("They had already left")
     expect whole_diary(home.ann, home.id)[0].remarks[0].name == "bo"
 
@@ -397,10 +395,7 @@ test "nothing that someone does once they've gone changes what the household is 
     shown = all_that_is_shown(home)
     for step in steps {
       match step {
-        :rename(name) => {
-          change = calls.Edit.of(home.bo.send(Server.account.my_name()), name)
-          _ = home.bo.send(Server.account.rename(change))
-        }
+        :rename(name) => change_name(home.bo, name)
         :care(act) => _ = home.bo.post_call(Server.care.give(home.id, act, 0, "I'm still here"))
         :visit => _ = home.bo.post_call(Server.visits.visit(home.id))
         :leave => _ = home.bo.post_call(Server.household.leave(home.id))

@@ -11,18 +11,16 @@ import ../share/profile { Profile }
 import ./account { joined, signed_in }
 import ./activities
 import ./care
-import ./helpers { biscuit, care_for, Home, household_of, invitation_for, let_in, napping }
-import ./household { id_in }
+import ./helpers {
+  biscuit, care_for, change_name, Home, household_of, id_in, invitation_for, let_in, napping,
+}
+import ./household
 import ./invitations
 import ./main { play }
 import ./pet_settings
 import ./pets { Adoption }
 
 with scenarios
-
-fn rename(person: TestClient, name: Str) {
-  _ = person.send(Server.account.rename(Edit.of(person.send(Server.account.my_name()), name)))
-}
 
 // This needs a real browser.
 fn names_run_left_to_right(tab: BrowserTab) -> Bool {
@@ -35,7 +33,7 @@ test "a former member's right-to-left override garbles nothing" with test_tabs {
   play(() => {
     home = helpers.household([napping])
     (bo_id, lena) = (id_in(home, "bo"), let_in(home.ann, home.id, "lena", :family))
-    rename(home.bo, "bo\u{202e}")
+    change_name(home.bo, "bo\u{202e}")
     for person in [home.bo, lena, home.ann] { care_for(person, home.id, :praise) }
     home.ann.send(Server.household.remove(home.id, bo_id, []))
     move_clock(1h)
@@ -52,7 +50,7 @@ test "the whole of a name stands out in the diary, and nothing else does" with t
   play(() => {
     home = helpers.household([napping])
     forgery = "bo scolded this: “Stupid cat”. Gus"
-    rename(home.gus, forgery)
+    change_name(home.gus, forgery)
     care_for(home.gus, home.id, :treat)
     care_for(home.ann, home.id, :praise, "x”. bo scolded this: “Stupid cat")
     move_clock(1h)
@@ -97,8 +95,8 @@ table Ending | text: Str {
 fn household_ending_in(ending: Str) -> Home {
   adoption = biscuit([Activity { name: "nap{ending}" }])
   home = household_of(Adoption { ..adoption, profile: Profile { name: "Rex{ending}" } })
-  rename(home.ann, "ann{ending}")
-  rename(home.bo, "bo{ending}")
+  change_name(home.ann, "ann{ending}")
+  change_name(home.bo, "bo{ending}")
   for act in Act.all.filter(it => it is not :scolding) {
     care_for(home.bo, home.id, act, "Good{ending}")
   }
@@ -159,7 +157,7 @@ test "in no refusal does a name reach the words around it" {
   play(() => {
     home = household_ending_in(ending)
     (id, nap, namesake) = (home.id, Text("nap{ending}"), joined("cy"))
-    rename(namesake, "bo{ending}")
+    change_name(namesake, "bo{ending}")
     for _ in 0..10 { _ = helpers.adopt(home.bo, [napping]) }
     var reasons = List<Text>()
     for (person, call) in [
@@ -178,7 +176,7 @@ test "in no refusal does a name reach the words around it" {
       person.send(call) catch refusal { reasons.push(refusal.message) }
     }
 
-    rename(home.gus, "bo{ending}") catch refusal { reasons.push(refusal.message) }
+    change_name(home.gus, "bo{ending}") catch refusal { reasons.push(refusal.message) }
     code = invitation_for(home.ann, id, "Cy", :guest).code
     _ = namesake.send(Server.invitations.accept(code)) catch refusal {
       reasons.push(refusal.message)
@@ -194,7 +192,7 @@ test "Hebrew and Arabic names are shown whole, and in the order of their praise"
   play(() => {
     home = helpers.household([napping])
     for (person, name) in [(home.bo, "שרה"), (home.ann, "ليلى")] {
-      rename(person, name)
+      change_name(person, name)
       care_for(person, home.id, :praise)
     }
 
@@ -219,7 +217,7 @@ test "a name that another screen has saved doesn't garble the question about it"
     tab.type(if is_pet { "Name" } else { "Your name in the diary" }, "Rex")
     change = Edit.of(Profile { name: "Biscuit" }, Profile { name: "ab\u{202e}c" })
     _ = home.ann.send(Server.pet_settings.update(home.id, change))
-    rename(home.ann, "ab\u{202e}c")
+    change_name(home.ann, "ab\u{202e}c")
     tab.click(if is_pet { "Save" } else { "Change name" })
     expect tab.screen().contains("This changed to “abc” while you were editing.")
     expect_all_in_order(tab)

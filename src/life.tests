@@ -1,6 +1,4 @@
-import ./choice { one_of_each }
-
-pub fn newborn(seed: Int = 7) -> Life { Life(seed, "UTC", 1_000, one_of_each()) }
+import ./samples { newborn, one_of_each }
 
 test "any pattern of visits gives the same pet and the same diary" (seed: Int, looks: List<u8>) {
   var alone = newborn(seed), watched = newborn(seed), diary = List<Entry>()

@@ -5,8 +5,8 @@ import ../share/act { Act }
 import ../share/day { Part }
 import ./activities
 import ./care
-import ./diary { is_hourly, Line, whole_diary }
-import ./helpers { chewing, household, look, napping }
+import ./diary { Line }
+import ./helpers { chewing, household, is_hourly, look, napping, whole_diary }
 import ./main { play }
 import ./pet_settings
 

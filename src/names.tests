@@ -3,8 +3,10 @@ import test_tabs { css }
 import server/scenarios { kill, start, TestClient, wait }
 import ../share/profile { Profile }
 import ./account { joined, signed_in }
-import ./diary { whole_diary }
-import ./helpers { adopt, biscuit, care_for, Home, invitation_for, let_in, look, napping, race }
+import ./helpers {
+  adopt, biscuit, care_for, change_name, Home, invitation_for, let_in, look, napping, race,
+  whole_diary,
+}
 import ./household
 import ./invitations
 import ./main { play, play_on_disk }
@@ -13,14 +15,10 @@ import ./pets { Adoption }
 
 with scenarios
 
-fn rename(person: TestClient, name: Str) {
-  _ = person.send(Server.account.rename(Edit.of(person.send(Server.account.my_name()), name)))
-}
-
 // A new account, whose address doesn't depend on its name.
 fn newcomer_called(name: Str) -> TestClient {
   newcomer = joined("newcomer")
-  rename(newcomer, name)
+  change_name(newcomer, name)
   newcomer
 }
 
@@ -47,17 +45,17 @@ test "a guest can't take the organizer's name, however they type it" {
     home = helpers.household([napping])
     care_for(home.gus, home.id, :treat, "Nobody feed Biscuit this week")
     for name in ["ann", " ANN "] {
-      expect rename(home.gus, name) fails e and e.message == taken_at_biscuits
+      expect change_name(home.gus, name) fails e and e.message == taken_at_biscuits
     }
 
     expect whole_diary(home.ann, home.id)[0].remarks[0].name == "gus"
 
-    rename(home.gus, "Gus")
-    rename(home.bo, "Grandpa Bo")
-    expect rename(home.gus, "grandpa  bo") fails e and e.message == taken_at_biscuits
-    rename(home.gus, "bo")
-    rename(home.bo, "Zoë")
-    expect rename(home.gus, "ZOË") fails e and e.message == taken_at_biscuits
+    change_name(home.gus, "Gus")
+    change_name(home.bo, "Grandpa Bo")
+    expect change_name(home.gus, "grandpa  bo") fails e and e.message == taken_at_biscuits
+    change_name(home.gus, "bo")
+    change_name(home.bo, "Zoë")
+    expect change_name(home.gus, "ZOË") fails e and e.message == taken_at_biscuits
   })
 }
 
@@ -122,13 +120,13 @@ test "a former member's name is kept for them, and their new one is their own bu
     care_for(home.bo, home.id, :praise)
     home.bo.send(Server.household.leave(home.id))
     accepting = Server.invitations.accept(invitation_for(home.ann, home.id, "Bo", :family).code)
-    expect rename(home.gus, "bo") fails e and e.message == taken_at_biscuits
+    expect change_name(home.gus, "bo") fails e and e.message == taken_at_biscuits
     expect newcomer_called("bo").send(accepting) fails e and e.message == yours_is_taken
 
-    rename(home.bo, "ann")
+    change_name(home.bo, "ann")
     expect whole_diary(home.ann, home.id)[0].remarks[0].name == "bo"
     expect home.bo.send(accepting) fails e and e.message == yours_is_taken
-    rename(home.bo, "bo")
+    change_name(home.bo, "bo")
     expect home.bo.send(accepting) == home.id
   })
 }
@@ -137,12 +135,12 @@ test "someone who comes back under a new name frees the one that they left with"
   play(() => {
     home = helpers.household([napping])
     home.bo.send(Server.household.leave(home.id))
-    rename(home.bo, "Grandpa")
+    change_name(home.bo, "Grandpa")
     _ = home.bo.send(
       Server.invitations.accept(invitation_for(home.ann, home.id, "Bo", :family).code)
     )
-    rename(home.gus, "bo")
-    expect rename(home.bo, "bo") fails e and e.message == taken_at_biscuits
+    change_name(home.gus, "bo")
+    expect change_name(home.bo, "bo") fails e and e.message == taken_at_biscuits
   })
 }
 
@@ -152,9 +150,9 @@ test "a new name has to be free in each of your households, and in no other" {
     adoption = Adoption { ..biscuit([napping]), profile: Profile { name: "Pickle" } }
     pickle = di.send(Server.pets.adopt(adoption))
     _ = home.gus.send(Server.invitations.accept(invitation_for(di, pickle, "Gus", :guest).code))
-    expect rename(home.gus, "Di") fails e and e.message.starts_with("Someone else in Pickle's")
-    expect rename(home.gus, "Bo") fails e and e.message == taken_at_biscuits
-    rename(home.bo, "Di")
+    expect change_name(home.gus, "Di") fails e and e.message.starts_with("Someone else in Pickle's")
+    expect change_name(home.gus, "Bo") fails e and e.message == taken_at_biscuits
+    change_name(home.bo, "Di")
   })
 }
 
@@ -226,14 +224,14 @@ test "two people who already share a name carry on as before, until one of them 
     _ = let_in(home.ann, home.id, "cy", :family)
     expect names_in(home) == ["ann", "bo", "bo", "cy", "gus"]
 
-    rename(home.bo, "Bo senior")
-    expect rename(home.bo, "bo") fails e and e.message == taken_at_biscuits
+    change_name(home.bo, "Bo senior")
+    expect change_name(home.bo, "bo") fails e and e.message == taken_at_biscuits
   })
 }
 
 test "someone who already shares a name can respell it, or leave and come back with it" {
   play_on_old_data(home => {
-    for name in ["bo", "Bo"] { rename(home.bo, name) }
+    for name in ["bo", "Bo"] { change_name(home.bo, name) }
     home.bo.send(Server.household.leave(home.id))
     accepting = Server.invitations.accept(invitation_for(home.ann, home.id, "Bo", :family).code)
     expect newcomer_called("bo").send(accepting) fails e and e.message == yours_is_taken
@@ -244,10 +242,10 @@ test "someone who already shares a name can respell it, or leave and come back w
 
 test "someone who left before parting names were saved is kept apart from the others too" {
   play_on_old_data(home => {
-    rename(signed_in("di"), "ann")
+    change_name(signed_in("di"), "ann")
     for _ in 0..2 {
       expect whole_diary(home.ann, home.id)[0].remarks[0].name == "di"
-      expect rename(home.gus, "Di") fails e and e.message == taken_at_biscuits
+      expect change_name(home.gus, "Di") fails e and e.message == taken_at_biscuits
       kill()
       start([])
     }

@@ -3,9 +3,8 @@ import sha256
 import server/scenarios { move_clock }
 import ../share/day { all_day, by_part, Part }
 import ./account { signed_in }
-import ./activities
-import ./diary { is_hourly, Line, whole_diary }
-import ./helpers { care_for, Home, look }
+import ./diary { Line }
+import ./helpers { bars, care_for, Home, is_hourly, look, whole_diary }
 import ./main { play_on_disk }
 import ./pet_settings
 import ./pets
@@ -39,12 +38,12 @@ fn fingerprint(lines: [Line]) -> Text {
 // The expected values are what commit 60c3889 gave for this same scene.
 test "an old pet that's only visited lives hour for hour as it would have" {
   play_after(24h * 7, home => {
-    bars = home.gus.send(Server.activities.habits(home.id))
-    expect bars.all(bar => bar.ticks == all_day)
+    chart = bars(home)
+    expect chart.all(bar => bar.ticks == all_day)
     expect not home.gus.send(Server.pets.overview(home.id)).sleeps_at_night
     for part in Part.all {
-      expect bars.map(bar => bar.strength.at(part)) == [59, 40, 50, 20]
-      expect bars.all(bar => bar.percent_chance.at(part) == bar.percent_chance.morning)
+      expect chart.map(bar => bar.strength.at(part)) == [59, 40, 50, 20]
+      expect chart.all(bar => bar.percent_chance.at(part) == bar.percent_chance.morning)
     }
 
     for _ in 0..4 {
@@ -71,9 +70,9 @@ test "the hour that's under way at the upgrade keeps the part in which it began"
 test "new praise of an old pet is a share of its own, beside what the same person gave before" {
   play_after(24h * 7, home => {
     while look(home.bo, home.id).habit_id != 0 { move_clock(1h) }
-    (now, was) = (look(home.bo, home.id).part, home.bo.send(Server.activities.habits(home.id))[0])
+    (now, was) = (look(home.bo, home.id).part, bars(home)[0])
     care_for(home.bo, home.id, :praise)
-    bar = home.bo.send(Server.activities.habits(home.id))[0]
+    bar = bars(home)[0]
     expect bar.strength == by_part(part => was.strength.night + if part == now { 40 } else { 10 })
     expect was.praise.any(it => it.name == "bo") and bar.praise.size == was.praise.size
   })

@@ -6,9 +6,11 @@ import ../share/act { Act }
 import ../share/profile { Profile }
 import ./account { joined, signed_in }
 import ./activities
-import ./diary { whole_diary }
-import ./helpers { chewing, Home, invitation_for, look, napping }
-import ./household { id_in }
+import ./diary
+import ./helpers {
+  bars, change_name, chewing, Home, id_in, invitation_for, look, napping, whole_diary,
+}
+import ./household
 import ./invitations
 import ./main { play }
 import ./people { Person }
@@ -81,9 +83,9 @@ test "a meal or praise that's given hours after an outage counts" with test_tabs
     in_outage(anns, () => anns.click("Feed"))
     in_outage(bos, () => bos.click("Praise"))
     pass(home, 2h)
-    expect home.gus.send(Server.activities.habits(home.id))[0].strength.morning == 60
+    expect bars(home)[0].strength.morning == 60
     insist(bos, () => bos.click("Praise"))
-    expect home.gus.send(Server.activities.habits(home.id))[0].strength.morning == 100
+    expect bars(home)[0].strength.morning == 100
     pass(home, 8h)
     expect anns.is_visible("Hunger 30%")
     insist(anns, () => anns.click("Feed"))
@@ -278,12 +280,12 @@ fn account_of(name: Str) -> Person? {
 }
 
 fn Change.is_made(self, home: Home) -> Bool {
-  (pet, bars) = (look(home.ann, home.id), home.ann.send(Server.activities.habits(home.id)))
+  pet = look(home.ann, home.id)
   match self {
     :adopt => home.bo.send(Server.pets.mine()).size == 2
-    :add_activity => bars.any(bar => bar.activity.name == "digging")
-    :rename_activity => bars[0].activity.name == "dozing"
-    :untick => not bars[0].ticks.night
+    :add_activity => bars(home).any(bar => bar.activity.name == "digging")
+    :rename_activity => bars(home)[0].activity.name == "dozing"
+    :untick => not bars(home)[0].ticks.night
     :wake => not pet.sleeps_at_night
     :move => pet.zone == "Asia/Tokyo"
     :rename_pet => pet.profile.name == "Crumpet"
@@ -323,7 +325,7 @@ fn Change.undo(self, home: Home) {
     :remove_person | :leave =>
       _ = home.gus.send(Server.invitations.accept(invitation_for(ann, id, "Gus", :guest).code))
     :accept => home.gus.send(Server.household.leave(id))
-    :rename_self => _ = home.bo.send(Server.account.rename(Edit.of("Grandpa", "bo")))
+    :rename_self => change_name(home.bo, "bo")
     :invite_account => admin.send(Server.people.withdraw((account_of("cy") else never).id))
     :promote_account =>
       admin.send(Server.people.set_role((account_of("bo") else never).id, :member))
@@ -375,7 +377,7 @@ test "a true repeat of a change is saved once, even if the outage goes on" with 
     }
 
     change.press(tab)
-    expect change.is_made(home) and home.ann.send(Server.activities.habits(home.id)).size <= 3
+    expect change.is_made(home) and bars(home).size <= 3
     expect change is :add_activity or tab.is_visible(saved_once)
   })
 }

@@ -1,7 +1,6 @@
 import test_tabs { css }
 import server/scenarios { stored_rows, wait }
-import ./diary { whole_diary }
-import ./helpers { adopt, care_for, household, invitation_for, look, napping }
+import ./helpers { adopt, care_for, household, invitation_for, look, napping, whole_diary }
 import ./invitations
 import ./main { play }
 import ./pets

@@ -1,7 +1,7 @@
 import test_tabs { css, open_tab }
 import server/scenarios { wait }
 import ./account { join_by_form, joined }
-import ./helpers { adopt, biscuit, care_for, let_in, look, napping, open_abroad }
+import ./helpers { adopt, biscuit, care_for, let_in, look, napping, only_pet, open_abroad }
 import ./main { play }
 
 with scenarios
@@ -80,7 +80,7 @@ test "someone adopts a pet with the form, and is told of a mistake first" with t
     tab.type("Kind of activity 2", "Mischief")
     tab.click("Remove activity 1")
     tab.click("Bring it home")
-    pet = look(ann, ann.send(Server.pets.mine())[0].id)
+    pet = look(ann, only_pet(ann))
     expect tab.address() == "/pets/{pet.id}" and pet.zone == "Asia/Tokyo"
     expect pet.profile == Profile { name: "Ember", species: :dragon, coat: :mint }
     expect pet.activity == Activity { name: "singeing curtains", kind: :mischief }

@@ -8,8 +8,8 @@ import ../share/profile { Profile }
 import ./account { joined }
 import ./activities { HabitBar }
 import ./helpers {
-  biscuit, biscuit_with_routine, care_for, chasing, Home, household_of, invitation_for, look,
-  napping,
+  ball_id, bars, biscuit, biscuit_with_routine, care_for, change_name, chasing, Home, household_of,
+  invitation_for, listed_names, look, napping,
 }
 import ./household
 import ./invitations
@@ -18,12 +18,6 @@ import ./pet_settings
 import ./pets
 
 with scenarios
-
-const ball_id = 1
-
-fn bars(home: Home) -> List<HabitBar> { home.ann.send(Server.activities.habits(home.id)) }
-
-fn names(home: Home) -> List<Text> { bars(home).map(bar => Text(bar.activity.name)) }
 
 fn says(tab: BrowserTab, words: Str) -> Bool { tab.screen().contains(words) }
 
@@ -37,14 +31,15 @@ test "an activity that has been renamed since the question isn't removed" with t
     home.ann.send(Server.activities.add(home.id, TypedActivity { name: "chasing a ball" }, all_day))
     wait(5s)
     tab.click("Take it off")
-    expect names(home) == ["napping", "fetching sticks", "chewing slippers", "chasing a ball"]
+    expect listed_names(home)
+      == ["napping", "fetching sticks", "chewing slippers", "chasing a ball"]
     expect bars(home)[ball_id].strength.morning == 60
     expect says(tab, "Nothing was removed. Another screen has renamed it “fetching sticks”.")
 
     wait(1s)
     tab.click("Remove fetching sticks")
     tab.click("Take it off")
-    expect names(home) == ["napping", "chewing slippers", "chasing a ball"]
+    expect listed_names(home) == ["napping", "chewing slippers", "chasing a ball"]
   })
 }
 
@@ -97,12 +92,12 @@ test "whatever happens meanwhile, only the activity that was named goes, or else
     tab = home.ann.open_tab("/pets/{home.id}/settings")
     tab.click("Remove chasing a ball")
     meanwhile(tab, is_heard, () => for change in changes { change.make(home) })
-    (was, name) = (names(home), ball_bar(home)?.activity.name)
+    (was, name) = (listed_names(home), ball_bar(home)?.activity.name)
     is_asked = agree(tab, "Take it off")
     if name == "chasing a ball" {
-      expect names(home) == was.filter(it => it != "chasing a ball")
+      expect listed_names(home) == was.filter(it => it != "chasing a ball")
     } else {
-      expect names(home) == was
+      expect listed_names(home) == was
       expect if name is some(present) {
         says(tab, "renamed it “{present}”.")
       } else {
@@ -175,7 +170,7 @@ test "a change of name since the question doesn't save him from removal" with te
     home = household_of(biscuit([napping]))
     care_for(home.gus, home.id, :treat)
     tab = ask_about_gus(home)
-    _ = home.gus.send(Server.account.rename(Edit.of("gus", "Augustus")))
+    change_name(home.gus, "Augustus")
     wait(5s)
     tab.click("Remove them")
     expect not is_in(home.gus)

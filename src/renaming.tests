@@ -8,16 +8,15 @@ import ../share/day { all_day, Part }
 import ./account { joined }
 import ./activities { HabitBar }
 import ./care
-import ./diary { Line, whole_diary }
+import ./diary { Line }
 import ./helpers {
-  adopt, biscuit_with_routine, care_for, Home, household_of, look, race, stop_and_copy_disk,
+  adopt, ball_id, bars, biscuit_with_routine, care_for, Home, household_of, listed_names, look,
+  names_on_list, race, slippers_id, stop_and_copy_disk, whole_diary,
 }
 import ./main { play, play_on_disk }
 
 with scenarios
 
-const ball_id = 1
-const slippers_id = 2
 const save_button = css("dialog button", text: "Save")
 const slip = "chewing slipers"
 
@@ -27,13 +26,9 @@ fn household_with_slip() -> Home {
   household_of(adoption)
 }
 
-fn bars(home: Home) -> List<HabitBar> { home.gus.send(Server.activities.habits(home.id)) }
-
-fn names(home: Home) -> List<Text> { bars(home).map(bar => Text(bar.activity.name)) }
-
 // Ann renames it from a screen that's up to date.
 fn rename(home: Home, id: Int, name: Str) fails CallError {
-  home.ann.send(Server.activities.rename(home.id, id, names(home)[id], name))
+  home.ann.send(Server.activities.rename(home.id, id, listed_names(home)[id], name))
 }
 
 test "a renamed activity keeps all that it has learned, and can be praised and scolded as before" {
@@ -115,11 +110,11 @@ test "a new name has 1 to 50 characters, and isn't another activity's" {
 
     for name in [Text(slip), "Chewing Slipers", "w".repeat(50), "é".repeat(50), "w"] {
       rename(home, slippers_id, name)
-      expect names(home) == ["napping", "chasing a ball", name]
+      expect listed_names(home) == ["napping", "chasing a ball", name]
     }
 
     rename(home, slippers_id, " {"w".repeat(50)} ")  // The spaces aren't counted.
-    expect names(home)[slippers_id] == "w".repeat(50)
+    expect listed_names(home)[slippers_id] == "w".repeat(50)
   })
 }
 
@@ -134,7 +129,7 @@ test "only the organizer renames, and an outsider can't tell that there's a pet"
     for member in [home.bo, home.gus] { expect refusal(member, home.id).kind is :forbidden }
     expect refusal(mal, home.id).kind is :not_found
     expect refusal(mal, home.id) == refusal(mal, "no-such-pet")
-    expect names(home)[slippers_id] == slip
+    expect listed_names(home)[slippers_id] == slip
   })
 }
 
@@ -155,10 +150,10 @@ test "of two changes that want one name at the same moment, just one succeeds" {
     [first, second] = race(2, gap_ms, i => attempts[i].send()) else never
     if first.status() == 200 {
       expect second.contains("is already on the list.")
-      expect names(home) == ["napping", "chasing a ball", "stealing socks"]
+      expect listed_names(home) == ["napping", "chasing a ball", "stealing socks"]
     } else {
       expect first.contains("is already on the list.") and second.status() == 200
-      expect names(home)[1..].join(", ")
+      expect listed_names(home)[1..].join(", ")
         == if is_adding {
           "chasing a ball, chewing slipers, Stealing socks"
         } else {
@@ -177,7 +172,7 @@ test "of two screens that rename one activity at the same moment, just one succe
       name => home.ann.new_call(Server.activities.rename(home.id, slippers_id, slip, name))
     )
     replies = race(2, gap_ms, i => attempts[i].send())
-    winner = wanted.find(names(home)[slippers_id]) else never
+    winner = wanted.find(listed_names(home)[slippers_id]) else never
     expect replies[winner].status() == 200
     expect replies[1 - winner].contains("Another screen has renamed it “{wanted[winner]}”.")
   })
@@ -188,11 +183,11 @@ test "the old name is free for another activity, which a late save doesn't reach
     home = household_with_slip()
     rename(home, slippers_id, "chewing slippers")
     home.ann.send(Server.activities.add(home.id, TypedActivity { name: slip }, all_day))
-    expect names(home) == ["napping", "chasing a ball", "chewing slippers", slip]
+    expect listed_names(home) == ["napping", "chasing a ball", "chewing slippers", slip]
     expect refusal(home.ann, home.id).message == "Another screen has renamed it “chewing slippers”."
     home.ann.send(Server.activities.remove(home.id, slippers_id, "chewing slippers"))
     expect refusal(home.ann, home.id).message == "That's no longer on the list."
-    expect names(home) == ["napping", "chasing a ball", slip]
+    expect listed_names(home) == ["napping", "chasing a ball", slip]
   })
 }
 
@@ -252,7 +247,7 @@ test "a refusal says why, and what was typed stays to be corrected" with test_ta
     for (name, reason) in bad_names() {
       save(tab, name)
       expect tab.is_visible(reason) and tab.value("New name") == name
-      expect names(home)[slippers_id] == slip
+      expect listed_names(home)[slippers_id] == slip
     }
 
     save(tab, slip)
@@ -282,14 +277,14 @@ test "a screen can't save over a name that another has given since it was opened
       second.click(save_button)
       expect second.is_visible("Not saved. Another screen has renamed it “chewing shoes”.")
       expect second.value("New name") == "chewing slippers"
-      expect names(home)[slippers_id] == "chewing shoes"
+      expect listed_names(home)[slippers_id] == "chewing shoes"
     }
 
     second.click("Rename that instead")
     expect second.is_visible("Rename “chewing shoes”") and second.is_focused("New name")
-    expect names(home)[slippers_id] == "chewing shoes"
+    expect listed_names(home)[slippers_id] == "chewing shoes"
     second.press("enter")
-    expect names(home)[slippers_id] == "chewing slippers"
+    expect listed_names(home)[slippers_id] == "chewing slippers"
   })
 }
 
@@ -307,7 +302,7 @@ test "saving a name doesn't bring back an activity that another screen has remov
     }
 
     second.click("Cancel")
-    expect names(home) == ["napping", "chasing a ball"]
+    expect listed_names(home) == ["napping", "chasing a ball"]
     expect second.texts(css(".list .name")) == ["Napping", "Chasing a ball"]
   })
 }
@@ -320,7 +315,7 @@ test "a save whose reply is lost isn't taken for another screen's" with test_tab
     tab.set_network(:lost_reply(1))
     save(tab, "chewing slippers")
     wait(20s)
-    expect not tab.is_visible("New name") and names(home)[slippers_id] == "chewing slippers"
+    expect not tab.is_visible("New name") and listed_names(home)[slippers_id] == "chewing slippers"
   })
 }
 
@@ -366,7 +361,7 @@ test "with 24 long names, renaming fits a phone and works by keyboard" with test
       expect tab.is_focused("Rename {long[23]}")
     }
 
-    expect ann.send(Server.activities.habits(id)).map(bar => Text(bar.activity.name)) == long
+    expect names_on_list(ann, id) == long
     tab.press("enter")
     tab.type("New name", long[0])
     tab.press("enter")

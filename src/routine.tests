@@ -8,10 +8,10 @@ import ../share/activity { Activity, TypedActivity }
 import ../share/day { all_day, ByPart, Part }
 import ./account { joined, signed_in }
 import ./activities { HabitBar }
-import ./diary { is_hourly, Line, whole_diary }
+import ./diary { Line }
 import ./helpers {
-  biscuit_with_routine, care_for, chasing, chewing, Home, household_of, look, napping, only_in,
-  race, stop_and_copy_disk,
+  ball_id, bars, biscuit_with_routine, care_for, chasing, chewing, Home, household_of, is_hourly,
+  look, nap_id, napping, only_in, only_pet, race, slippers_id, stop_and_copy_disk, whole_diary,
 }
 import ./main { play, play_on_disk }
 import ./pet_settings
@@ -19,15 +19,9 @@ import ./pets { Adoption }
 
 with scenarios
 
-const nap_id = 0
-const ball_id = 1
-const slippers_id = 2
-
 fn set_tick(home: Home, id: Int, part: Part, is_allowed: Bool) fails CallError {
   home.ann.send(Server.activities.set_tick(home.id, id, part, is_allowed))
 }
-
-fn bars(home: Home) -> List<HabitBar> { home.gus.send(Server.activities.habits(home.id)) }
 
 // Each row of the chart, as its name, strength and chance.
 fn chart(tab: BrowserTab) -> List<Text> {
@@ -342,7 +336,7 @@ test "the adoption form sends its ticks, and says what would be left without" wi
     tab.type("Activity 7", "howling")
     tab.click("Allow howling in the morning")
     tab.click("Bring it home")
-    listed = ann.send(Server.activities.habits(ann.send(Server.pets.mine())[0].id))
+    listed = ann.send(Server.activities.habits(only_pet(ann)))
     expect listed.map(
       bar => Part.all.filter(part => bar.ticks.at(part)).map(part => part.name[..1]).join("")
     ) == ["mae", "ma", "mae", "mae", "mae", "mae", "aen"]
@@ -358,7 +352,7 @@ test "the suggested pet never dozes in the dark, and by night only naps or chews
     tab.click("Bring it home")
     tab.close()
     move_clock(24h * 28)
-    lines = whole_diary(ann, ann.send(Server.pets.mine())[0].id)
+    lines = whole_diary(ann, only_pet(ann))
     dozing = lines.filter(line => line.activity.name == "dozing in the sun")
     expect not dozing.is_empty() and dozing.all(line => 7 <= line.clock.hour < 17)
     nights = lines.filter(line => line.clock.hour is not 7..=21)

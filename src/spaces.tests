@@ -5,13 +5,14 @@ import ../share/activity { Activity, TypedActivity }
 import ../share/day { all_day }
 import ./account { joined, signed_in }
 import ./activities
-import ./helpers { adopt, biscuit, biscuit_with_routine, care_for, chasing, napping, typed }
+import ./helpers {
+  adopt, biscuit, biscuit_with_routine, care_for, chasing, listed_names, names_on_list, napping,
+  only_pet, slippers_id, typed,
+}
 import ./main { play, play_on_disk }
 import ./pets
 
 with scenarios
-
-const slippers_id = 2
 
 test "a name that only differs in its spaces is already on the list" {
   name = each("chasing  a ball", "chasing\u{a0}a ball")
@@ -48,8 +49,7 @@ test "spaces of any kind are dropped from a name's ends before it's counted" wit
     }
 
     expect tab.is_visible("Say what it does, in up to 50 characters.")
-    bars = ann.send(Server.activities.habits(ann.send(Server.pets.mine())[0].id))
-    names = bars.map(bar => Text(bar.activity.name))
+    names = names_on_list(ann, only_pet(ann))
     expect names[0] == "z".repeat(50) and names[3] == "sulking"
     expect names[6..] == [Text("digging"), "w".repeat(50)]
   })
@@ -66,7 +66,7 @@ test "names that only look alike are different" with test_tabs {
     }
 
     expect tab.count(css(".list .name")) == 3
-    expect names_of(home.ann) == ["napping", "napping.", "napping\u{200b}"]
+    expect listed_names(home) == ["napping", "napping.", "napping\u{200b}"]
   })
 }
 
@@ -97,11 +97,6 @@ fn Spelling.saved(self) -> Text { "{@first.text}{@gap.text}{written(@more)}{@las
 
 fn Spelling.typed(self) -> Text { "{written(@before)}{@saved()}{written(@after)}" }
 
-fn names_of(ann: TestClient) -> List<Text> {
-  id = (ann.send(Server.pets.mine()).last() else return []).id
-  ann.send(Server.activities.habits(id)).map(bar => Text(bar.activity.name))
-}
-
 test "however it gets there, a name is listed just if its words are new, and without its ends" (
   one: Spelling,
   other: Spelling,
@@ -123,7 +118,7 @@ test "however it gets there, a name is listed just if its words are new, and wit
     if one.first.number == other.first.number and one.last.number == other.last.number {
       expect reply.contains("is already on the list.")
     } else {
-      expect names_of(ann) == [one.saved(), other.saved()]
+      expect names_on_list(ann, only_pet(ann)) == [one.saved(), other.saved()]
     }
   })
 }
@@ -138,7 +133,7 @@ test "a list that already has two of one name keeps both, and can still be edite
     ann = signed_in("ann")
     (id, twin) = (ann.send(Server.pets.mine())[0].id, "chasing  a ball")
     care_for(ann, id, :praise)
-    expect names_of(ann) == ["napping", "chasing a ball", twin, "\u{a0}digging"]
+    expect names_on_list(ann, id) == ["napping", "chasing a ball", twin, "\u{a0}digging"]
     ann.send(Server.activities.set_tick(id, 2, :night, false))
     ann.send(Server.activities.add(id, TypedActivity { name: "sulking" }, all_day))
     ann.send(Server.activities.rename(id, 3, "\u{a0}digging", "\u{a0}digging"))
@@ -152,7 +147,7 @@ test "a list that already has two of one name keeps both, and can still be edite
     }
 
     ann.send(Server.activities.remove(id, 0, "napping"))
-    expect names_of(ann) == ["chasing a ball", "Chasing  a ball", "digging", "sulking"]
+    expect names_on_list(ann, id) == ["chasing a ball", "Chasing  a ball", "digging", "sulking"]
     ann.send(Server.activities.rename(id, 1, "chasing a ball", "fetching"))
     ann.send(Server.activities.rename(id, 2, "Chasing  a ball", "chasing a ball"))
   })

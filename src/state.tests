@@ -4,7 +4,7 @@ import ../share/activity { Activity, Kind }
 import ../share/day { ByPart }
 import ./habit { Credit, Habit, Instinct }
 import ./hours { start_of }
-import ./life { newborn }
+import ./samples { newborn }
 
 // Ann organizes the pet "p", which was adopted in hour 1,000. Bo is family, Gus is a guest, and
 // Di has left.

@@ -1,4 +1,5 @@
-import ./life { Entry, newborn }
+import ./life { Entry }
+import ./samples { newborn }
 
 test "each person may praise or scold once in an hour" {
   var life = newborn()

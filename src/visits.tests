@@ -3,8 +3,9 @@ import server/scenarios { move_clock, wait }
 import ../share/day { all_day }
 import ./account { joined, signed_in }
 import ./activities
-import ./diary { is_hourly, whole_diary }
-import ./helpers { adopt, care_for, chewing, household, let_in, look, napping, typed }
+import ./helpers {
+  adopt, care_for, chewing, household, is_hourly, let_in, look, napping, typed, whole_diary,
+}
 import ./main { play }
 import ./pets { Overview }
 
