@@ -9,7 +9,8 @@ import ./helpers {
 }
 import ./household
 import ./invitations
-import ./main { play, play_on_disk }
+import ./main { play }
+import ./old_disks { play_in_old_household, returning }
 import ./people { invited }
 import ./pets { Adoption }
 
@@ -199,28 +200,14 @@ test "if someone asks for a newcomer's name just as they join, one of the two is
   })
 }
 
-// The disk that a scene left behind, on two earlier releases. On commit 4b448d1, which didn't save
-// parting names, Ann, Bo and Gus set up their usual household, and "di" joined, praised and left.
-// Two days later, on commit d250423, bob@example.com joined as a second "bo", also family.
-const old_disk = embed "old_data/"
-
-fn play_on_old_data(scene: fn(Home)) {
-  play_on_disk(old_disk, () => {
-    wait(96h)  // until the store has forgotten that scene's calls, whose keys this one repeats
-    ann = signed_in("ann")
-    id = ann.send(Server.pets.mine())[0].id
-    scene(Home { id, ann, bo: signed_in("bo"), gus: signed_in("gus") })
-  })
-}
-
 test "two people who already share a name carry on as before, until one of them changes it" {
-  play_on_old_data(home => {
-    for bo in [home.bo, signed_in("bob")] { care_for(bo, home.id, :praise) }
+  play_in_old_household(:two_bos, home => {
+    for bo in [home.bo, returning("bob")] { care_for(bo, home.id, :praise) }
     for person in home.ann.send(Server.household.everyone(home.id)).filter(it => it.name == "bo") {
       home.ann.send(Server.household.set_standing(home.id, person.id, :guest))
     }
 
-    for bo in [home.bo, signed_in("bob")] { expect look(bo, home.id).standing is :guest }
+    for bo in [home.bo, returning("bob")] { expect look(bo, home.id).standing is :guest }
     _ = let_in(home.ann, home.id, "cy", :family)
     expect names_in(home) == ["ann", "bo", "bo", "cy", "gus"]
 
@@ -230,7 +217,7 @@ test "two people who already share a name carry on as before, until one of them 
 }
 
 test "someone who already shares a name can respell it, or leave and come back with it" {
-  play_on_old_data(home => {
+  play_in_old_household(:two_bos, home => {
     for name in ["bo", "Bo"] { change_name(home.bo, name) }
     home.bo.send(Server.household.leave(home.id))
     accepting = Server.invitations.accept(invitation_for(home.ann, home.id, "Bo", :family).code)
@@ -241,8 +228,8 @@ test "someone who already shares a name can respell it, or leave and come back w
 }
 
 test "someone who left before parting names were saved is kept apart from the others too" {
-  play_on_old_data(home => {
-    change_name(signed_in("di"), "ann")
+  play_in_old_household(:two_bos, home => {
+    change_name(returning("di"), "ann")
     for _ in 0..2 {
       expect whole_diary(home.ann, home.id)[0].remarks[0].name == "di"
       expect change_name(home.gus, "Di") fails e and e.message == taken_at_biscuits

@@ -5,25 +5,11 @@ import ../share/day { all_day, by_part, Part }
 import ./account { signed_in }
 import ./diary { Line }
 import ./helpers { bars, care_for, Home, is_hourly, look, whole_diary }
-import ./main { play_on_disk }
+import ./old_disks { play_in_old_household, returning }
 import ./pet_settings
 import ./pets
 
 with scenarios
-
-// The disk that a scene left behind on commit 60c3889, before pets had a routine. Ann adopted
-// Biscuit in New York, with one activity of each kind. For seven hours she and Bo praised whatever
-// it did, with one scolding, and the last visit was at 10:00 there on Monday, March 1.
-const old_disk = embed "data_before_routines/"
-
-fn play_after(gap: Duration, scene: fn(Home)) {
-  play_on_disk(old_disk, () => {
-    move_clock(6h + gap)
-    ann = signed_in("ann")
-    id = ann.send(Server.pets.mine())[0].id
-    scene(Home { id, ann, bo: signed_in("bo"), gus: signed_in("gus") })
-  })
-}
 
 fn fingerprint(lines: [Line]) -> Text {
   told = lines.map(
@@ -37,7 +23,8 @@ fn fingerprint(lines: [Line]) -> Text {
 
 // The expected values are what commit 60c3889 gave for this same scene.
 test "an old pet that's only visited lives hour for hour as it would have" {
-  play_after(24h * 7, home => {
+  play_in_old_household(:no_routine, home => {
+    move_clock(24h * 7)
     chart = bars(home)
     expect chart.all(bar => bar.ticks == all_day)
     expect not home.gus.send(Server.pets.overview(home.id)).sleeps_at_night
@@ -51,24 +38,24 @@ test "an old pet that's only visited lives hour for hour as it would have" {
       move_clock(24h * 7)
     }
 
-    lines = whole_diary(signed_in("bo"), home.id)
+    lines = whole_diary(returning("bo"), home.id)
     expect lines.size == 7 + 35 * 24 and is_hourly(lines)
     expect fingerprint(lines) == "dee8ab06fef72d9e64554af7e9690a6fb76826da060771fb96e23ac4654a5aaf"
   })
 }
 
 test "the hour that's under way at the upgrade keeps the part in which it began" {
-  play_after(10m, home => {
-    // The store still remembers the old scene's calls, whose keys this one would repeat.
-    ann = home.ann.with_header("idempotency-key", "a-new-key")
-    ann.send(Server.pet_settings.set_zone(home.id, "UTC"))  // It's 15:10 there.
+  play_in_old_household(:no_routine, home => {
+    move_clock(10m)
+    home.ann.send(Server.pet_settings.set_zone(home.id, "UTC"))  // It's 15:10 there.
     pet = home.bo.send(Server.pets.overview(home.id))
     expect pet.zone == "UTC" and pet.hours_behind == 0 and pet.part is :morning
   })
 }
 
 test "new praise of an old pet is a share of its own, beside what the same person gave before" {
-  play_after(24h * 7, home => {
+  play_in_old_household(:no_routine, home => {
+    move_clock(24h * 7)
     while look(home.bo, home.id).habit_id != 0 { move_clock(1h) }
     (now, was) = (look(home.bo, home.id).part, bars(home)[0])
     care_for(home.bo, home.id, :praise)

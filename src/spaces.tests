@@ -9,7 +9,8 @@ import ./helpers {
   adopt, biscuit, biscuit_with_routine, care_for, chasing, listed_names, names_on_list, napping,
   only_pet, slippers_id, typed,
 }
-import ./main { play, play_on_disk }
+import ./main { play }
+import ./old_disks { play_on_old_disk }
 import ./pets
 
 with scenarios
@@ -123,15 +124,9 @@ test "however it gets there, a name is listed just if its words are new, and wit
   })
 }
 
-// The disk that a scene left behind on commit 84b4824. Ann adopted Biscuit with "napping", "chasing
-// a ball", the same with two spaces, and "digging" after a no-break space.
-const old_disk = embed "data_with_namesakes/"
-
 test "a list that already has two of one name keeps both, and can still be edited" {
-  play_on_disk(old_disk, () => {
-    wait(48h)  // until the store has forgotten that scene's calls, whose keys this one repeats
-    ann = signed_in("ann")
-    (id, twin) = (ann.send(Server.pets.mine())[0].id, "chasing  a ball")
+  play_on_old_disk(:twin_activities, (ann, id) => {
+    twin = "chasing  a ball"
     care_for(ann, id, :praise)
     expect names_on_list(ann, id) == ["napping", "chasing a ball", twin, "\u{a0}digging"]
     ann.send(Server.activities.set_tick(id, 2, :night, false))
