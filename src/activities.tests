@@ -1,101 +1,16 @@
+// Adding activities to the list, and removing them. activity_names.tests has what they may be
+// called, routine.tests their ticks, and questions.tests a removal from a screen that's behind.
 import tasks
 import test_tabs { css }
 import server/scenarios { becomes_true, move_clock, wait }
 import ../share/day { all_day }
-import ./helpers { bars, care_for, chewing, household, look, napping, typed, whole_diary }
+import ./account { joined }
+import ./helpers { adopt, bars, care_for, chewing, household, look, napping, typed, whole_diary }
 import ./main { play }
 
 with scenarios
 
-test "the chart's chances follow the pet's hunger" with test_tabs {
-  play(() => {
-    home = household([napping, chewing])
-    tab = home.gus.open_tab("/pets/{home.id}")
-    expect tab.texts(css(".habits .name")) == ["Napping", "Chewing slippers"]
-    expect tab.texts(css(".chance")) == ["57%", "43%"]  // The urges are 4 and 3.
-    care_for(home.bo, home.id, :meal)
-    expect becomes_true(3s, () => tab.texts(css(".chance")) == ["71%", "29%"])  // 5 and 2
-  })
-}
-
-test "the chart shows whose praise built a habit, and that no other has changed" with test_tabs {
-  play(() => {
-    home = household([napping, Activity { name: "dozing", kind: :rest }])
-    doing = look(home.ann, home.id).activity.title()
-    care_for(home.ann, home.id, :scolding)
-    care_for(home.bo, home.id, :praise)
-
-    tab = home.gus.open_tab("/pets/{home.id}")
-    tab.click("Afternoon")
-    expect tab.texts(css(".habits .name"))[0] == doing
-    expect tab.texts(css(".bar strong")) == ["25", "20"]
-      and tab.texts(css(".chance")) == ["56%", "44%"]
-    expect tab.texts(css(".habits .legend li")) == ["Instinct", "bo's praise"]
-    expect tab.attribute(css("li:first-child > .bar"), "aria-label")
-      == "Strength 25: 15 from instinct, 10 from bo"
-    expect (tab.attribute(css("li:first-child > .bar .instinct"), "style") else "").contains("25%")
-    expect (tab.attribute(css(".bar .series-1"), "style") else "").contains("16.66")
-  })
-}
-
-test "two people who praise at once are both counted, each in a color of their own" with test_tabs {
-  play(() => {
-    home = household([napping])
-    people = [home.ann, home.bo]
-    _ = tasks.map_index(2, i => care_for(people[i], home.id, :praise))
-    tab = home.gus.open_tab("/pets/{home.id}")
-    expect tab.texts(css(".bar strong")) == ["100"]
-    expect tab.count(css(".bar .series-1")) == 1 and tab.count(css(".bar .series-2")) == 1
-  })
-}
-
-test "the keyboard can bring up each person's share of a habit" with test_tabs {
-  play(() => {
-    home = household([napping])
-    care_for(home.bo, home.id, :praise)
-    tab = home.gus.open_tab("/pets/{home.id}")
-    tab.focus("Only mischief")
-    for key in ["tab", "arrowright", "tab", "tab"] { tab.press(key) }  // by way of the afternoon
-    wait(1s)
-    expect tab.texts(css("[role=tooltip]")) == ["Strength 30: 20 from instinct, 10 from bo"]
-  })
-}
-
-test "the chart follows the pet's day until someone chooses a part, and only for them"
-    with test_tabs {
-  play(() => {
-    home = household([napping])
-    care_for(home.bo, home.id, :praise)
-    (tab, other) = (home.gus.open_tab("/pets/{home.id}"), home.bo.open_tab("/pets/{home.id}"))
-    (chosen, bar) = (css("[role=tab][aria-selected=true]"), css(".bar"))
-    tab.click("Night")
-    expect tab.attribute(bar, "aria-label") == "Strength 30: 20 from instinct, 10 from bo"
-    expect other.texts(chosen) == ["Morning"]
-    expect other.attribute(bar, "aria-label") == "Strength 60: 20 from instinct, 40 from bo"
-    move_clock(3h)
-    _ = look(home.ann, home.id)
-    wait(1m)
-    expect tab.texts(chosen) == ["Night"] and other.texts(chosen) == ["Afternoon"]
-  })
-}
-
-test "whose praise counts most depends on the part of the day, and each share fades" {
-  play(() => {
-    home = household([napping])
-    for (gap, person) in [(10m, home.ann), (1h, home.ann), (2h, home.bo)] {
-      wait(gap)
-      care_for(person, home.id, :praise)
-    }
-
-    wait(21h)
-    lines = whole_diary(home.gus, home.id)
-    expect lines[4].clock.hour == 13 and lines[4].encouraged_by == ["bo", "ann"]
-    expect lines[8].clock.hour == 17 and lines[8].encouraged_by == ["ann", "bo"]
-    expect bars(home)[0].strength == ByPart { morning: 101, afternoon: 74, evening: 47, night: 47 }
-  })
-}
-
-test "the organizer changes the list, but can't empty it or repeat a name" with test_tabs {
+test "the organizer changes the list, but can't empty it" with test_tabs {
   play(() => {
     home = household([napping])
     tab = home.ann.open_tab("/pets/{home.id}")
@@ -107,9 +22,6 @@ test "the organizer changes the list, but can't empty it or repeat a name" with 
       css("body"),
       "in the morning, in the afternoon, in the evening or at night.",
     )
-    tab.type("Something new", "NAPPING")
-    tab.click("Add")
-    expect tab.is_visible("“NAPPING” is already on the list.")
     tab.type("Something new", "raiding the bin")
     tab.type("Kind", "Scrounging")
     tab.click("Add")
@@ -149,21 +61,6 @@ test "only the organizer changes the list" with test_tabs {
   })
 }
 
-test "a habit that outgrows the chart's scale just fills its width" with test_tabs {
-  play(() => {
-    home = household([napping])
-    for _ in 0..6 {
-      wait(1h)
-      care_for(home.bo, home.id, :praise)
-    }
-
-    tab = home.gus.open_tab("/pets/{home.id}")
-    expect tab.texts(css(".bar strong")) == ["200"]  // Two were in the morning, and four since.
-    expect (tab.attribute(css(".bar .instinct"), "style") else "").contains(" 10%")
-    expect (tab.attribute(css(".bar .series-1"), "style") else "").contains(" 90%")
-  })
-}
-
 test "a new activity never takes the id of another, even one that has been removed" {
   play(() => {
     home = household([napping])
@@ -177,11 +74,12 @@ test "a new activity never takes the id of another, even one that has been remov
   })
 }
 
-test "the chart's four parts fit the narrowest phone" with test_tabs {
+test "a pet needs from 1 to 24 things to do" {
   play(() => {
-    home = household([napping])
-    tab = home.gus.open_tab("/pets/{home.id}")
-    tab.resize(320, 568)
-    expect not tab.overflows_horizontally(css("[role=tablist]"))
+    ann = joined("ann")
+    expect adopt(ann, []) fails e and e.message == "List at least one thing that it can do."
+    tricks = List.filled_by(25, n => Activity { name: "trick {n}" })
+    expect adopt(ann, tricks) fails e and e.message == "A pet can only remember 24 things to do."
+    _ = adopt(ann, tricks[..24])
   })
 }

@@ -1,6 +1,6 @@
 // What the scenes share. Each scene starts on Monday, March 1, 2027, just after 09:00 UTC.
 // Accounts come from account.tests and people.tests, and `play` from main.tests.
-import calls { Edit }
+import calls { CallError, Edit }
 import tasks
 import test_tabs { BrowserTab, open_blank_tab }
 import server/scenarios { read_file_bytes, send_sigterm, TestClient, wait }
@@ -144,6 +144,10 @@ pub fn names_on_list(person: TestClient, pet_id: Str) -> List<Text> {
 }
 
 pub fn listed_names(home: Home) -> List<Text> { names_on_list(home.gus, home.id) }
+
+pub fn set_tick(home: Home, id: Int, part: Part, is_allowed: Bool) fails CallError {
+  home.ann.send(Server.activities.set_tick(home.id, id, part, is_allowed))
+}
 
 // Signs someone in on a device that's in another time zone.
 pub fn open_abroad(name: Str, zone: Str, address: Str) -> BrowserTab {

@@ -30,18 +30,6 @@ test "an eleventh pet is refused" {
   })
 }
 
-test "a pet needs from 1 to 24 different things to do" {
-  play(() => {
-    ann = joined("ann")
-    expect adopt(ann, []) fails e and e.message == "List at least one thing that it can do."
-    expect adopt(ann, [napping, Activity { name: "Napping " }]) fails e
-      and e.message == "“Napping” is already on the list."
-    tricks = List.filled_by(25, n => Activity { name: "trick {n}" })
-    expect adopt(ann, tricks) fails e and e.message == "A pet can only remember 24 things to do."
-    _ = adopt(ann, tricks[..24])
-  })
-}
-
 test "a pet lives in its organizer's time zone, or in UTC if that isn't known" {
   play(() => {
     ann = joined("ann")

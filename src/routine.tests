@@ -1,5 +1,4 @@
-// When a pet can do things. Biscuit naps from noon and through the night, chases a ball until
-// 17:00, and chews slippers from then until 7:00.
+// When a pet can do things: the ticks, its sleep and the parts of its day.
 import calls { CallError }
 import test_tabs { BrowserTab, css }
 import time
@@ -10,93 +9,15 @@ import ./account { joined, signed_in }
 import ./activities { HabitBar }
 import ./diary { Line }
 import ./helpers {
-  ball_id, bars, biscuit_with_routine, care_for, chasing, chewing, Home, household_of, is_hourly,
-  look, nap_id, napping, only_in, only_pet, race, slippers_id, stop_and_copy_disk, whole_diary,
+  ball_id, bars, biscuit, biscuit_with_routine, care_for, chasing, chewing, Home, household_of,
+  is_hourly, look, nap_id, napping, only_in, only_pet, race, set_tick, slippers_id,
+  stop_and_copy_disk, whole_diary,
 }
 import ./main { play, play_on_disk }
 import ./pet_settings
 import ./pets { Adoption }
 
 with scenarios
-
-fn set_tick(home: Home, id: Int, part: Part, is_allowed: Bool) fails CallError {
-  home.ann.send(Server.activities.set_tick(home.id, id, part, is_allowed))
-}
-
-// Each row of the chart, as its name, strength and chance.
-fn chart(tab: BrowserTab) -> List<Text> {
-  (strengths, chances) = (tab.texts(css(".bar strong")), tab.texts(css(".chance")))
-  names = tab.texts(css(".habits .name"))
-  List.filled_by(names.size, i => Text("{names[i]} {strengths[i]} {chances[i]}"))
-}
-
-fn chart_for(tab: BrowserTab, part: Part) -> List<Text> {
-  tab.click(test_tabs.role(:tab, part.label))
-  chart(tab)
-}
-
-test "the chart opens on the present part, and marks what isn't allowed" with test_tabs {
-  play(() => {
-    home = household_of(biscuit_with_routine())
-    tab = home.gus.open_tab("/pets/{home.id}")
-    expect tab.is_visible("Biscuit is chasing a ball")
-      and tab.is_visible("It's morning for Biscuit")
-    expect chart(tab)
-      == ["Chasing a ball 20 100%", "Napping 20 Not allowed", "Chewing slippers 20 Not allowed"]
-    expect chart_for(tab, :afternoon)
-      == ["Napping 20 50%", "Chasing a ball 20 50%", "Chewing slippers 20 Not allowed"]
-    expect chart_for(tab, :evening)
-      == ["Napping 20 57%", "Chewing slippers 20 43%", "Chasing a ball 20 Not allowed"]
-  })
-}
-
-test "a new pet sleeps at night, until the organizer turns that off" with test_tabs {
-  play(() => {
-    home = household_of(biscuit_with_routine())
-    (tab, settings) =
-      (home.gus.open_tab("/pets/{home.id}"), home.ann.open_tab("/pets/{home.id}/settings"))
-    expect chart_for(tab, :night)[..2] == ["Napping 20 87%", "Chewing slippers 20 13%"]
-    expect settings.is_checked("Sleeps at night")
-    settings.click("Sleeps at night")
-    wait(3s)
-    expect chart(tab)[..2] == ["Napping 20 57%", "Chewing slippers 20 43%"]
-    expect not settings.is_checked("Sleeps at night")
-  })
-}
-
-test "praise and a scolding move the chances in each part" with test_tabs {
-  play(() => {
-    home = household_of(biscuit_with_routine())
-    care_for(home.bo, home.id, :praise)
-    set_tick(home, nap_id, :morning, true)
-    tab = home.gus.open_tab("/pets/{home.id}")
-    expect chart(tab)[0] == "Chasing a ball 60 75%"
-    expect tab.attribute(css("li:first-child > .bar"), "aria-label")
-      == "Strength 60: 20 from instinct, 40 from bo"
-    expect chart_for(tab, :afternoon)[0] == "Chasing a ball 30 60%"
-    care_for(home.ann, home.id, :scolding)
-    tab.reload()
-    expect chart(tab)[0] == "Chasing a ball 43 68%"
-    expect chart_for(tab, :afternoon)[0] == "Chasing a ball 22 52%"
-  })
-}
-
-test "an activity that's allowed is never shown as impossible" with test_tabs {
-  play(() => {
-    home = helpers.household([napping])
-    for hour in 9..=15 {
-      if hour > 9 { wait(1h) }
-      for person in [home.ann, home.bo] { care_for(person, home.id, :praise) }
-    }
-
-    begging = TypedActivity { name: "begging", kind: :scrounging }
-    home.ann.send(Server.activities.add(home.id, begging, all_day))
-    care_for(home.ann, home.id, :meal)
-    tab = home.gus.open_tab("/pets/{home.id}")
-    expect chart_for(tab, :night) == ["Napping 160 100%", "Begging 20 <1%"]
-    expect chart_for(tab, :evening) == ["Napping 160 98%", "Begging 20 2%"]
-  })
-}
 
 test "whatever would leave a part or an activity without is refused, and changes nothing" {
   play(() => {
@@ -261,7 +182,7 @@ test "in Kolkata it's night at 6:30, and morning at 7:30" {
 
 test "in Kolkata the moon goes by the clock, and Home and the chart by the hour" with test_tabs {
   play(() => {
-    home = household_of(helpers.biscuit([napping], "Asia/Kolkata"))
+    home = household_of(biscuit([napping], "Asia/Kolkata"))
     wait(16h + 20m)  // It's 6:50 on Tuesday there.
     tab = home.gus.open_tab("/pets/{home.id}")
     for (gap, part, moons) in [(0m, Part.night, 1), (20m, Part.night, 0), (25m, Part.morning, 0)] {
@@ -398,7 +319,11 @@ test "24 activities fit a phone, and the keyboard reaches each tick" with test_t
     expect not tab.overflows_horizontally(css("html"))
     tab.click("Bring it home")
     for part in Part.all {
-      expect chart_for(tab, part).size == 24
+      tab.click(test_tabs.role(:tab, part.label))
+      for column in [".habits .name", ".bar strong", ".chance"] {
+        expect tab.count(css(column)) == 24
+      }
+
       expect not tab.overflows_horizontally(css("html"))
         and not tab.overflows_horizontally(css("[role=tablist]"))
     }

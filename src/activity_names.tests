@@ -1,5 +1,4 @@
-// Correcting an activity's name. Biscuit naps from noon and through the night, chases a ball until
-// 17:00, and is "chewing slipers" from then until 7:00.
+// What a pet's activities may be called, and renaming them.
 import calls { CallError }
 import test_tabs { BrowserTab, css }
 import server/scenarios { becomes_true, move_clock, TestClient, wait }
@@ -10,16 +9,20 @@ import ./activities { HabitBar }
 import ./care
 import ./diary { Line }
 import ./helpers {
-  adopt, ball_id, bars, biscuit_with_routine, care_for, Home, household_of, listed_names, look,
-  names_on_list, race, slippers_id, stop_and_copy_disk, whole_diary,
+  adopt, ball_id, bars, biscuit, biscuit_with_routine, care_for, chasing, Home, household_of,
+  listed_names, look, names_on_list, napping, only_pet, race, slippers_id, stop_and_copy_disk,
+  typed, whole_diary,
 }
 import ./main { play, play_on_disk }
+import ./old_disks { play_on_old_disk }
+import ./pets
 
 with scenarios
 
 const save_button = css("dialog button", text: "Save")
 const slip = "chewing slipers"
 
+// In the evening and at night, this pet is "chewing slipers".
 fn household_with_slip() -> Home {
   var adoption = biscuit_with_routine()
   adoption.activities[slippers_id].activity.name = slip
@@ -30,6 +33,224 @@ fn household_with_slip() -> Home {
 fn rename(home: Home, id: Int, name: Str) fails CallError {
   home.ann.send(Server.activities.rename(home.id, id, listed_names(home)[id], name))
 }
+
+fn settings(home: Home) -> BrowserTab { home.ann.open_tab("/pets/{home.id}/settings") }
+
+fn save(tab: BrowserTab, name: Str) {
+  tab.type("New name", name)
+  tab.click(save_button)
+}
+
+// ---- Which names are allowed, at adoption, in Add and in Rename
+
+// Each comes with the reason that it's refused.
+fn bad_names() -> List<(Text, Text)> {
+  [
+    ("   ", "Enter a name."),
+    ("w".repeat(51), "Keep the name to 50 characters."),
+    ("", "Enter a name."),
+    (" NAPPING ", "“NAPPING” is already on the list."),
+  ]
+}
+
+test "a new name has 1 to 50 characters, and isn't another activity's" {
+  play(() => {
+    home = household_with_slip()
+    was = bars(home)
+    for (name, reason) in bad_names() {
+      expect rename(home, slippers_id, name) fails e and e.message == reason
+      expect bars(home) == was
+    }
+
+    for name in [Text(slip), "Chewing Slipers", "w".repeat(50), "é".repeat(50), "w"] {
+      rename(home, slippers_id, name)
+      expect listed_names(home) == ["napping", "chasing a ball", name]
+    }
+
+    rename(home, slippers_id, " {"w".repeat(50)} ")  // The spaces aren't counted.
+    expect listed_names(home)[slippers_id] == "w".repeat(50)
+  })
+}
+
+test "a name that only differs in its capitals is already on the list" with test_tabs {
+  play(() => {
+    home = helpers.household([napping])
+    expect adopt(home.ann, [napping, Activity { name: "Napping " }]) fails e
+      and e.message == "“Napping” is already on the list."
+    tab = settings(home)
+    tab.type("Something new", "NAPPING")
+    tab.click("Add")
+    expect tab.is_visible("“NAPPING” is already on the list.")
+    tab.type("Something new", "raiding the bin")
+    tab.click("Add")
+    expect tab.texts(css(".list .name")) == ["Napping", "Raiding the bin"]
+  })
+}
+
+test "a name that only differs in its spaces is already on the list" {
+  name = each("chasing  a ball", "chasing\u{a0}a ball")
+  play(() => {
+    ann = joined("ann")
+    id = ann.send(Server.pets.adopt(biscuit_with_routine()))
+    reason = "“{name}” is already on the list."
+    for call in [
+      Server.activities.add(id, TypedActivity { name }, all_day),
+      Server.activities.rename(id, slippers_id, "chewing slippers", name),
+    ] {
+      expect ann.send(call) fails e and e.message == reason
+    }
+
+    expect ann.send(Server.pets.adopt(biscuit([chasing, Activity { name }]))) fails e
+      and e.message == reason
+  })
+}
+
+test "spaces of any kind are dropped from a name's ends before it's counted" with test_tabs {
+  play(() => {
+    ann = joined("ann")
+    tab = ann.open_tab("/adopt")
+    tab.type("Name", "Biscuit")
+    tab.type("Activity 1", "\u{2003}{"z".repeat(50)} ")
+    tab.click("Bring it home")
+    tab.click("Settings")
+    tab.click("Rename chewing slippers")
+    tab.type("New name", "\u{3000}sulking\u{3000}")
+    tab.click(css("dialog button", text: "Save"))
+    for name in [Text("\u{a0}digging"), "{"w".repeat(50)} ", "x".repeat(51)] {
+      tab.type("Something new", name)
+      tab.click("Add")
+    }
+
+    expect tab.is_visible("Say what it does, in up to 50 characters.")
+    names = names_on_list(ann, only_pet(ann))
+    expect names[0] == "z".repeat(50) and names[3] == "sulking"
+    expect names[6..] == [Text("digging"), "w".repeat(50)]
+  })
+}
+
+test "names that only look alike are different" with test_tabs {
+  play(() => {
+    home = helpers.household([napping])
+    tab = home.ann.open_tab("/pets/{home.id}/settings")
+    for name in ["napping.", "napping\u{200b}"] {
+      tab.type("Something new", name)
+      tab.click("Add")
+      wait(1s)
+    }
+
+    expect tab.count(css(".list .name")) == 3
+    expect listed_names(home) == ["napping", "napping.", "napping\u{200b}"]
+  })
+}
+
+table Space | text: Str {
+  plain     | " "
+  tab       | "\t"
+  no_break  | "\u{a0}"
+  em        | "\u{2003}"
+  narrow    | "\u{202f}"
+  wide      | "\u{3000}"
+}
+
+table Word | text: Str | number: Int {
+  dig      | "dig"     | 0
+  loud_dig | "DIG"     | 0
+  up       | "up"      | 1
+}
+
+type Spaces = List<Space> where it.size <= 2
+
+// Two words, with at least one space between them.
+data Spelling { before: Spaces, first: Word, gap: Space, more: Spaces, last: Word, after: Spaces }
+type Way = adoption | add | rename
+
+fn written(spaces: [Space]) -> Text { spaces.map(space => Text(space.text)).join("") }
+
+fn Spelling.saved(self) -> Text { "{@first.text}{@gap.text}{written(@more)}{@last.text}" }
+
+fn Spelling.typed(self) -> Text { "{written(@before)}{@saved()}{written(@after)}" }
+
+test "however it gets there, a name is listed just if its words are new, and without its ends" (
+  one: Spelling,
+  other: Spelling,
+  way: Way,
+) {
+  set_time_limit(2m)
+  play(() => {
+    ann = joined("ann")
+    (first, second) = (Activity { name: one.typed() }, Activity { name: other.typed() })
+    reply = match way {
+      :adoption => ann.post_call(Server.pets.adopt(biscuit([first, second])))
+      :add => ann.post_call(Server.activities.add(adopt(ann, [first]), typed(second), all_day))
+      :rename => {
+        id = adopt(ann, [first, chasing])
+        ann.post_call(Server.activities.rename(id, 1, chasing.name, other.typed()))
+      }
+    }
+
+    if one.first.number == other.first.number and one.last.number == other.last.number {
+      expect reply.contains("is already on the list.")
+    } else {
+      expect names_on_list(ann, only_pet(ann)) == [one.saved(), other.saved()]
+    }
+  })
+}
+
+test "a list that already has two of one name keeps both, and can still be edited" {
+  play_on_old_disk(:twin_activities, (ann, id) => {
+    twin = "chasing  a ball"
+    care_for(ann, id, :praise)
+    expect names_on_list(ann, id) == ["napping", "chasing a ball", twin, "\u{a0}digging"]
+    ann.send(Server.activities.set_tick(id, 2, :night, false))
+    ann.send(Server.activities.add(id, TypedActivity { name: "sulking" }, all_day))
+    ann.send(Server.activities.rename(id, 3, "\u{a0}digging", "\u{a0}digging"))
+    ann.send(Server.activities.rename(id, 2, twin, "Chasing  a ball"))
+    for call in [
+      Server.activities.add(id, TypedActivity { name: "chasing a  ball" }, all_day),
+      Server.activities.rename(id, 0, "napping", "chasing a  ball"),
+      Server.activities.rename(id, 2, "Chasing  a ball", "chasing a ball"),
+    ] {
+      expect ann.send(call) fails e and e.message.ends_with("is already on the list.")
+    }
+
+    ann.send(Server.activities.remove(id, 0, "napping"))
+    expect names_on_list(ann, id) == ["chasing a ball", "Chasing  a ball", "digging", "sulking"]
+    ann.send(Server.activities.rename(id, 1, "chasing a ball", "fetching"))
+    ann.send(Server.activities.rename(id, 2, "Chasing  a ball", "chasing a ball"))
+  })
+}
+
+test "of two changes that want one name at the same moment, just one succeeds" {
+  (gap_ms, is_adding) = (each(-8..=8), each(true, false))
+  play(() => {
+    home = household_with_slip()
+    socks = TypedActivity { name: "Stealing socks" }
+    attempts = [
+      home.ann.new_call(Server.activities.rename(home.id, slippers_id, slip, "stealing socks")),
+      if is_adding {
+        home.ann.new_call(Server.activities.add(home.id, socks, all_day))
+      } else {
+        home.ann.new_call(Server.activities.rename(home.id, ball_id, "chasing a ball", socks.name))
+      },
+    ]
+
+    [first, second] = race(2, gap_ms, i => attempts[i].send()) else never
+    if first.status() == 200 {
+      expect second.contains("is already on the list.")
+      expect listed_names(home) == ["napping", "chasing a ball", "stealing socks"]
+    } else {
+      expect first.contains("is already on the list.") and second.status() == 200
+      expect listed_names(home)[1..].join(", ")
+        == if is_adding {
+          "chasing a ball, chewing slipers, Stealing socks"
+        } else {
+          "Stealing socks, chewing slipers"
+        }
+    }
+  })
+}
+
+// ---- What renaming does
 
 test "a renamed activity keeps all that it has learned, and can be praised and scolded as before" {
   play(() => {
@@ -89,35 +310,6 @@ test "the hours that had begun keep their wording, whether or not anyone had loo
   })
 }
 
-// Each comes with the reason that it's refused.
-fn bad_names() -> List<(Text, Text)> {
-  [
-    ("   ", "Enter a name."),
-    ("w".repeat(51), "Keep the name to 50 characters."),
-    ("", "Enter a name."),
-    (" NAPPING ", "“NAPPING” is already on the list."),
-  ]
-}
-
-test "a new name has 1 to 50 characters, and isn't another activity's" {
-  play(() => {
-    home = household_with_slip()
-    was = bars(home)
-    for (name, reason) in bad_names() {
-      expect rename(home, slippers_id, name) fails e and e.message == reason
-      expect bars(home) == was
-    }
-
-    for name in [Text(slip), "Chewing Slipers", "w".repeat(50), "é".repeat(50), "w"] {
-      rename(home, slippers_id, name)
-      expect listed_names(home) == ["napping", "chasing a ball", name]
-    }
-
-    rename(home, slippers_id, " {"w".repeat(50)} ")  // The spaces aren't counted.
-    expect listed_names(home)[slippers_id] == "w".repeat(50)
-  })
-}
-
 fn refusal(person: TestClient, pet_id: Str) -> CallError {
   person.send(Server.activities.rename(pet_id, slippers_id, slip, "sulking")) catch e { return e }
   panic("it was accepted")
@@ -130,36 +322,6 @@ test "only the organizer renames, and an outsider can't tell that there's a pet"
     expect refusal(mal, home.id).kind is :not_found
     expect refusal(mal, home.id) == refusal(mal, "no-such-pet")
     expect listed_names(home)[slippers_id] == slip
-  })
-}
-
-test "of two changes that want one name at the same moment, just one succeeds" {
-  (gap_ms, is_adding) = (each(-8..=8), each(true, false))
-  play(() => {
-    home = household_with_slip()
-    socks = TypedActivity { name: "Stealing socks" }
-    attempts = [
-      home.ann.new_call(Server.activities.rename(home.id, slippers_id, slip, "stealing socks")),
-      if is_adding {
-        home.ann.new_call(Server.activities.add(home.id, socks, all_day))
-      } else {
-        home.ann.new_call(Server.activities.rename(home.id, ball_id, "chasing a ball", socks.name))
-      },
-    ]
-
-    [first, second] = race(2, gap_ms, i => attempts[i].send()) else never
-    if first.status() == 200 {
-      expect second.contains("is already on the list.")
-      expect listed_names(home) == ["napping", "chasing a ball", "stealing socks"]
-    } else {
-      expect first.contains("is already on the list.") and second.status() == 200
-      expect listed_names(home)[1..].join(", ")
-        == if is_adding {
-          "chasing a ball, chewing slipers, Stealing socks"
-        } else {
-          "Stealing socks, chewing slipers"
-        }
-    }
   })
 }
 
@@ -191,12 +353,7 @@ test "the old name is free for another activity, which a late save doesn't reach
   })
 }
 
-fn settings(home: Home) -> BrowserTab { home.ann.open_tab("/pets/{home.id}/settings") }
-
-fn save(tab: BrowserTab, name: Str) {
-  tab.type("New name", name)
-  tab.click(save_button)
-}
+// ---- The dialog for renaming
 
 test "a correction reaches the list and a guest's chart without a reload" with test_tabs {
   play(() => {
