@@ -16,6 +16,7 @@ pub type ActivityName = Text
 // Spaces of any kind are dropped from the ends before the characters are counted.
 pub fn name_from(typed: Str) -> ActivityName? { ActivityName.of(unicode.trim(typed)) }
 
+// A name that may still have those spaces.
 pub type TypedName = Text
   where name_from(it) is not none, "Say what it does, in up to 50 characters."
 
@@ -34,8 +35,14 @@ pub fn Activity.title(self) -> Text {
 
 expect Activity { name: "éclair tasting in Paris" }.title() == "Éclair tasting in Paris"
 
-// It's made into an Activity before it's saved.
+// A new activity as a form sends it, so that the form can check its name.
 pub data TypedActivity { name: TypedName, kind: Kind = :play }
+
+pub fn TypedActivity.trimmed(self) -> Activity {
+  claim never panics  // A TypedName always leaves an ActivityName.
+
+  Activity { name: unicode.trim(@name), kind: @kind }
+}
 
 // An activity as the organizer lists it.
 pub data Listing { activity: TypedActivity, ticks: Ticks = all_day }

@@ -6,7 +6,7 @@ import ../share/joining { anyone_may_join }
 import ../share/press { Press }
 import ./access
 import ./account_mail
-import ./names
+import ./member_names
 import ./roles { Role }
 import ./state { database, State }
 
@@ -24,7 +24,7 @@ export mutation rename(
 ) -> UserName {
   chosen = name.over(my_name(user, db))
   pet_ids = access.pet_ids(db, user)
-  if pet_ids.first_where(id => names.is_taken(db, id, user.id, chosen)) is some(pet_id) {
+  if pet_ids.first_where(id => member_names.is_taken(db, id, user.id, chosen)) is some(pet_id) {
     pet = access.visitor(db, user, pet_id, :look).pet(db)
     fail calls.invalid(
       "Someone else in {isolated(pet.profile.name)}'s household has that name, or had it when they left."

@@ -2,19 +2,19 @@
 import calls
 import unicode
 import server/backend { Tx, User }
-import ../share/activity {
-  Activity, Listing, max_activities, name_from, renamed_elsewhere, TypedActivity,
-}
+import ../share/activity { Activity, Listing, max_activities, renamed_elsewhere, TypedActivity }
 import ../share/day { by_part, ByPart, Part, Ticks }
 import ../share/isolation { isolated }
 import ../share/press { Press }
 import ./access
+import ./activity_names
 import ./choice { all_tickets, Mood, tickets, total_weight, weight }
 import ./habit { Habit }
 import ./life { Habits, has_no_gaps, Life }
 import ./life_rules {
-  has_different_ids, is_fair_edit, got_new_routine, is_untaught, names_stay_apart,
+  activities_stay_apart_for_claims, got_new_routine, has_different_ids, is_fair_edit, is_untaught,
 }
+import ./names
 import ./rewording { are_twins }
 import ./state { State }
 import ./visits { present_pet }
@@ -135,6 +135,9 @@ fn reschedule(edit life: Life, id: Int, part: Part, is_allowed: Bool) {
 
 // `seen_name` is what it was called when the control was opened. The pet catches up first, so that
 // the hours that have begun keep the old name, whether or not anyone had looked at them.
+//
+// `name` is plain text, where `add` has a TypedName. A type would refuse it before we could say
+// that the screen is out of date, and with one message for both a blank name and a long one.
 export mutation rename(
   user: User,
   edit db: State,
@@ -174,26 +177,13 @@ fn reword(edit life: Life, id: Int, seen_name: Str, typed: Str) {
       .with_code(renamed_elsewhere)
   }
 
-  name = name_from(typed) else {
-    reason = if typed.is_blank() { "Enter a name." } else { "Keep the name to 50 characters." }
-    fail calls.invalid(reason, field: "name")
-  }
-
-  // It can keep its own name, in any capitals, even if an earlier release gave that to another too.
-  is_taken = any i, other in life.habits { i != at and other.is_called(name) }
-  if is_taken and not life.habits[at].is_spelled(name) {
-    fail calls.invalid(already_listed(name), field: "name")
-  }
-
-  life.habits[at].activity.name = name
+  life.habits[at].activity.name = activity_names.new_name_for(life.habits, at, typed)
 }
 
 fn position_of(habits: [Habit], id: Int) -> Size {
   habits.find_where(habit => habit.id == id)
     else fail calls.invalid("That's no longer on the list.")
 }
-
-fn already_listed(name: Str) -> Text { "“{isolated(name)}” is already on the list." }
 
 // `seen_name` is what the question called it. If the pet is doing it, it finishes the hour.
 export mutation remove(
@@ -274,14 +264,16 @@ fn either(items: [Text]) -> Text {
 
 pub fn first_habits(listings: [Listing]) -> Habits {
   claim if succeeds {
-    result.all(is_untaught) and has_different_ids(result) and names_stay_apart([], result)
+    result.all(is_untaught)
+      and has_different_ids(result)
+      and activities_stay_apart_for_claims([], result)
   }
 
   var listed = List<Habit>()
   for id, listing in listings {
     invariant listed.size == id
       and every i, habit in listed { habit.id == i and is_untaught(habit) }
-    invariant names_stay_apart([], listed)
+    invariant activities_stay_apart_for_claims([], listed)
 
     listed.push(new_habit(listed, id, listing))
   }
@@ -297,16 +289,14 @@ fn new_habit(others: [Habit], id: Int, listing: Listing) -> Habit {
   claim if succeeds { result.id == id and is_untaught(result) }
   claim if succeeds { result.activity.name == unicode.trim(listing.activity.name) }
   claim if succeeds {
-    not others.any(other => other.is_called(result.activity.name))
+    not others.any(other => names.are_same(other.activity.name, result.activity.name))
   }
 
-  Listing { activity, ticks } = listing
-  name = name_from(activity.name) else panic("a TypedName has one")
-  if others.any(other => other.is_called(name)) { fail calls.invalid(already_listed(name)) }
-
+  activity = listing.activity.trimmed()
+  activity_names.check_is_free(others, activity.name)
   if others.size >= max_activities {
     fail calls.invalid("A pet can only remember {max_activities} things to do.")
   }
 
-  Habit { id, activity: Activity { name, kind: activity.kind }, ticks }
+  Habit { id, activity, ticks: listing.ticks }
 }

@@ -1,8 +1,6 @@
 // How strongly a pet is drawn to one activity, and how praise, scolding and time change that.
-import unicode
 import ../share/activity { Activity }
 import ../share/day { all_day, by_part, ByPart, Part, Ticks }
-import ./names
 
 const full_instinct = 20
 const points_for_praise = 10
@@ -45,13 +43,6 @@ pub data Habit {
   ticks: Ticks = all_day,
   instinct: Instinct = full_instinct,
   credits: List<Credit> = [],
-}
-
-pub fn Habit.is_called(self, name: Str) -> Bool { names.are_same(@activity.name, name) }
-
-// Unlike in `is_called`, the spaces between words count.
-pub fn Habit.is_spelled(self, name: Str) -> Bool {
-  @activity.name == name or unicode.name_key(@activity.name) == unicode.name_key(name)
 }
 
 pub spec fn Habit.differs_only_in_name(self, other: Habit) -> Bool {

@@ -150,22 +150,22 @@ pub fn leavers_keep_their_names(before: State, after: State, user_id: Str) -> Bo
 }
 
 // Two people who shared a name before this was a rule may go on sharing it.
-pub fn names_stay_apart(before: State, after: State) -> Bool {
+pub fn member_names_stay_apart(before: State, after: State) -> Bool {
   on_joining = after.household.all_changes(before.household, (key, old_member, new_member) => {
     is_joining = old_member is none and new_member is not none and before.pets.has(key.0)
-    not is_joining or has_no_new_namesake(before, after, key.0, key.1)
+    not is_joining or member_gains_no_namesake(before, after, key.0, key.1)
   })
 
   on_renaming = after.names.all_changes(before.names, (person_id, old_name, new_name) => {
     if old_name is none or new_name is none { return true }
     places = after.household.all_with_key(it => it.person, person_id).keys()
-    places.all(key => has_no_new_namesake(before, after, key.0, person_id))
+    places.all(key => member_gains_no_namesake(before, after, key.0, person_id))
   })
 
   on_joining and on_renaming
 }
 
-fn has_no_new_namesake(before: State, after: State, pet_id: Str, person_id: Str) -> Bool {
+fn member_gains_no_namesake(before: State, after: State, pet_id: Str, person_id: Str) -> Bool {
   claim result == every other: Text {
     if are_namesakes(after, pet_id, person_id, other) {
       are_namesakes(before, pet_id, person_id, other)

@@ -10,7 +10,7 @@ import ../share/standing { Standing }
 import ./access
 import ./account { UserName }
 import ./hours { hour_at }
-import ./names
+import ./member_names
 import ./state { Invitation, invitation_id, Member, State }
 
 const lifetime = 24h * 14
@@ -101,7 +101,7 @@ export mutation accept(
   }
 
   if db.standing(offer.pet_id, user.id) is none {
-    if names.is_taken(db, offer.pet_id, user.id, db.present_name(user.id)) {
+    if member_names.is_taken(db, offer.pet_id, user.id, db.present_name(user.id)) {
       reason = "Someone else in {isolated(offer.profile.name)}'s household has your name, or had it when they left."
       fail calls.invalid(reason).with_code("name_taken")
     }

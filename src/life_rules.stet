@@ -4,7 +4,8 @@ import ../share/act { Act }
 import ../share/activity { Activity }
 import ./habit { Habit, has_one_each }
 import ./hours { part_of }
-import ./life { Entry, Life }
+import ./life { Entry, Life, watched_hourly }
+import ./names { are_same, old_pair_may_keep }
 
 // Nobody has done anything for it yet, and its first hour is spent on something that's allowed
 // then.
@@ -88,14 +89,37 @@ pub fn has_different_ids(habits: [Habit]) -> Bool {
 }
 
 // Each habit has kept its name, or else no other has it. An earlier release may have saved a pair.
-pub spec fn names_stay_apart(was: [Habit], now: [Habit]) -> Bool {
+pub spec fn activities_stay_apart_for_claims(was: [Habit], now: [Habit]) -> Bool {
   opaque
 
   every i, habit in now {
+    name = habit.activity.name
     (any k in 0..was.size {
-      was[k].id == habit.id and was[k].is_spelled(habit.activity.name)
-    }) or every j, other in now { j == i or not other.is_called(habit.activity.name) }
+      was[k].id == habit.id and old_pair_may_keep(was[k].activity.name, name)
+    }) or every j, other in now { j == i or not are_same(other.activity.name, name) }
   }
+}
+
+// The same, as code that the store's rule can run.
+pub fn activities_stay_apart_for_rules(was: [Habit], now: [Habit]) -> Bool {
+  claim result == activities_stay_apart_for_claims(was, now)
+
+  every i, habit in now {
+    name = habit.activity.name
+    was.any(earlier => earlier.id == habit.id and old_pair_may_keep(earlier.activity.name, name))
+      or every j, other in now { j == i or not are_same(other.activity.name, name) }
+  }
+}
+
+// The rule compares with the saved pet, while a mutation's claims compare with the pet that has
+// caught up. These claims tell the prover that the hours between leave the list as it was.
+pub fn activities_stay_apart_since_saved(saved: Life, life: Life) -> Bool {
+  spec alone = watched_hourly(saved, life.hour - saved.hour)
+  claim if alone.has_same_routine(saved)
+    and activities_stay_apart_for_claims(alone.habits, life.habits) { result }
+  claim if life.has_same_routine(saved) { result }
+
+  activities_stay_apart_for_rules(saved.habits, life.habits)
 }
 
 // Its time zone or its sleep may have changed. Activities may have been given other names or ticks,
@@ -125,7 +149,7 @@ pub spec fn is_fair_edit(alone: Life, life: Life) -> Bool {
     and identical(life.doing, alone.doing)
     and spares_other_habits(alone, life)
     and (has_no_repeats(life) or not has_no_repeats(alone))
-    and names_stay_apart(alone.habits, life.habits)
+    and activities_stay_apart_for_claims(alone.habits, life.habits)
 }
 
 // These two hide the details, so that a rule's proof can take a mutation's claim as a whole.

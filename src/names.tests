@@ -9,3 +9,8 @@ test are_same {
   "Ann", "Ann."                         => false
   "Jo Ann", "Joann"                     => false
 }
+
+test old_pair_may_keep {
+  "chasing  a ball", "Chasing  a ball" => true
+  "chasing  a ball", "chasing a ball"  => false
+}

@@ -6,10 +6,7 @@ import ../share/day { Ticks }
 import ./habit { Habit }
 import ./hours { hour_at }
 import ./life { Life, watched_hourly }
-import ./life_rules {
-  follows_from_act, got_act, got_new_routine, has_no_repeats, is_routine_edit, is_newborn,
-  names_stay_apart, spares_other_habits,
-}
+import ./life_rules { activities_stay_apart_for_rules, activities_stay_apart_since_saved, follows_from_act, got_act, got_new_routine, has_no_repeats, is_newborn, is_routine_edit, spares_other_habits }
 import ./state { Pet, State }
 
 pub fn only_organizer_defines_pet(before: State, after: State, user_id: Str) -> Bool {
@@ -195,27 +192,9 @@ pub fn habits_are_told_apart(before: State, after: State) -> Bool {
 pub fn activity_names_stay_apart(before: State, after: State) -> Bool {
   after.pets.all_changes(before.pets, (pet_id, _, _) => {
     life = pet_in(after, pet_id)?.life else return true
-    was = pet_in(before, pet_id)?.life else return has_no_new_namesakes([], life.habits)
-    stays_named_apart(was, life)
+    was = pet_in(before, pet_id)?.life else return activities_stay_apart_for_rules([], life.habits)
+    activities_stay_apart_since_saved(was, life)
   })
-}
-
-fn stays_named_apart(was: Life, life: Life) -> Bool {
-  // A mutation's claims are about the pet that has caught up, whose list is as it was.
-  spec alone = watched_hourly(was, life.hour - was.hour)
-  claim if alone.has_same_routine(was) and names_stay_apart(alone.habits, life.habits) { result }
-  claim if life.has_same_routine(was) { result }
-
-  has_no_new_namesakes(was.habits, life.habits)
-}
-
-fn has_no_new_namesakes(was: [Habit], now: [Habit]) -> Bool {
-  claim result == names_stay_apart(was, now)
-
-  every i, habit in now {
-    was.any(earlier => earlier.id == habit.id and earlier.is_spelled(habit.activity.name))
-      or every j, other in now { j == i or not other.is_called(habit.activity.name) }
-  }
 }
 
 // An entry's key is its hour, so no hour can have two. The next two rules leave each with one.

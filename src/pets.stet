@@ -14,7 +14,7 @@ import ./access
 import ./activities { first_habits }
 import ./hours { hour_at, start_of }
 import ./life { Life }
-import ./life_rules { has_no_repeats, is_newborn, names_stay_apart }
+import ./life_rules { activities_stay_apart_for_claims, has_no_repeats, is_newborn }
 import ./state { max_pets, Member, Pet, State }
 
 pub data PetCard { key id: Text, profile: Profile, standing: Standing, hours_unseen: Int }
@@ -99,7 +99,7 @@ fn new_life(adoption: Adoption, seed: Int, hour: Int) -> Life {
   // This is what the store's rules ask of a new pet.
   claim if succeeds { result.first_hour == hour and result.hour == hour }
   claim if succeeds { is_newborn(result, hour) and has_no_repeats(result) }
-  claim if succeeds { names_stay_apart([], result.habits) }
+  claim if succeeds { activities_stay_apart_for_claims([], result.habits) }
 
   // The zone is the device's, which may be one that the server doesn't know.
   zone: Text = if tzdata.load(adoption.zone) is none { "UTC" } else { adoption.zone }

@@ -251,7 +251,7 @@ pub State is saved_state.Stored {
 
     kept_apart = tx.keeps_rule(
       "no two people in a household come to share a name",
-      household_rules.names_stay_apart(before, after),
+      household_rules.member_names_stay_apart(before, after),
     )
     proved require kept_apart
 
