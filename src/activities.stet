@@ -2,36 +2,21 @@
 import calls
 import unicode
 import server/backend { Tx, User }
-import ../share/activity { Activity, Listing, max_activities, renamed_elsewhere, TypedActivity }
-import ../share/day { by_part, ByPart, Part, Ticks }
+import ../share/activity { Listing, renamed_elsewhere, TypedActivity }
+import ../share/day { Part, Ticks }
 import ../share/isolation { isolated }
 import ../share/press { Press }
 import ./access
 import ./activity_names
-import ./choice { all_tickets, Mood, tickets, total_weight, weight }
+import ./chart { HabitBar }
+import ./gaps { explain_gaps, without_gaps }
 import ./habit { Habit }
-import ./life { Habits, has_no_gaps, Life }
-import ./life_rules {
-  activities_stay_apart_for_claims, got_new_routine, has_different_ids, is_fair_edit, is_untaught,
-}
-import ./names
+import ./life { Life }
+import ./life_rules { got_new_routine, is_fair_edit }
+import ./listings { new_habit }
 import ./rewording { are_twins }
 import ./state { State }
 import ./visits { present_pet }
-
-// How much one person's praise counts in each part of the day.
-pub data PraiseShare { key person_id: Text, name: Text, points: ByPart<Int> }
-
-// `percent_chance` is how likely the pet would be to pick this, as hungry as it is now.
-pub data HabitBar {
-  key id: Int,
-  activity: Activity,
-  ticks: Ticks,
-  strength: ByPart<Int>,
-  instinct: Int,
-  praise: List<PraiseShare>,
-  percent_chance: ByPart<Int>,
-}
 
 export query habits(user: User, db: State, pet_id: Text) -> List<HabitBar> {
   claim if succeeds {
@@ -41,45 +26,7 @@ export query habits(user: User, db: State, pet_id: Text) -> List<HabitBar> {
   }
 
   life = access.visitor(db, user, pet_id, :look).pet(db).life
-  totals = by_part(part => total_weight(life.habits, life.mood(part)))
-  life.habits.map(habit => HabitBar {
-    id: habit.id,
-    activity: habit.activity,
-    ticks: habit.ticks,
-    strength: by_part(part => habit.strength(part)),
-    instinct: habit.instinct,
-    praise: habit.credits.map(credit => PraiseShare {
-      person_id: credit.person_id,
-      name: db.name_in(pet_id, credit.person_id),
-      points: by_part(part => credit.worth(part)),
-    }),
-    percent_chance: by_part(part => percent(weight(habit, life.mood(part)), totals.at(part))),
-  })
-}
-
-// For each part of the day, it has the habit's strength, and its share of the tickets that the pet
-// would draw from then.
-spec fn HabitBar.shows(self, habit: Habit, life: Life) -> Bool {
-  @id == habit.id and @activity == habit.activity and @ticks == habit.ticks and every part: Part {
-    mood = Mood { hunger: life.hunger, part, sleeps_at_night: life.sleeps_at_night }
-    @strength.at(part) == habit.exact_strength(part)
-      and is_nearest_percent(
-        @percent_chance.at(part),
-        tickets(habit, mood),
-        all_tickets(life.habits, mood),
-      )
-  }
-}
-
-spec fn is_nearest_percent(shown: Int, share: Int, total: Int) -> Bool {
-  total > 0 and -total <= 2 * (shown * total - 100 * share) <= total
-}
-
-fn percent(share: Int, total: Int) -> Int {
-  require share >= 0 and total > 0
-  claim is_nearest_percent(result, share, total)
-
-  (share * 100 + total / 2) / total
+  chart.bars_for(db, pet_id, life)
 }
 
 export mutation add(
@@ -233,70 +180,4 @@ spec fn lost_only(was: [Habit], now: [Habit], id: Int, name: Str) -> Bool {
 
   was.any(habit => habit.id == id and habit.activity.name == name)
     and now == was.filter(habit => habit.id != id)
-}
-
-fn without_gaps(habits: [Habit]) -> Habits {
-  claim succeeds == has_no_gaps(habits)
-  claim if succeeds { identical(result[..], habits) }
-
-  Habits.of(habits) else fail calls.invalid(explain_gaps(habits))
-}
-
-// Names each part of the day that has no activity, and each activity that has no part.
-fn explain_gaps(habits: [Habit]) -> Text {
-  idle = Part.all
-    .filter(part => not habits.any(habit => habit.ticks.at(part)))
-    .map(part => Text(part.during))
-  unused = habits
-    .filter(habit => not Part.all.any(part => habit.ticks.at(part)))
-    .map(habit => Text("“{isolated(habit.activity.name)}”"))
-  var gaps = List<Text>()
-  if not idle.is_empty() { gaps.push("nothing to do {either(idle)}") }
-  if not unused.is_empty() { gaps.push("no part of the day for {either(unused)}") }
-  "That would leave {gaps.join(", and ")}."
-}
-
-// Gives "a, b or c".
-fn either(items: [Text]) -> Text {
-  last = items.size - 1
-  if last == 0 { items[0] } else { "{items[..last].join(", ")} or {items[last]}" }
-}
-
-pub fn first_habits(listings: [Listing]) -> Habits {
-  claim if succeeds {
-    result.all(is_untaught)
-      and has_different_ids(result)
-      and activities_stay_apart_for_claims([], result)
-  }
-
-  var listed = List<Habit>()
-  for id, listing in listings {
-    invariant listed.size == id
-      and every i, habit in listed { habit.id == i and is_untaught(habit) }
-    invariant activities_stay_apart_for_claims([], listed)
-
-    listed.push(new_habit(listed, id, listing))
-  }
-
-  if listed.is_empty() {
-    fail calls.invalid("List at least one thing that it can do.")
-  }
-
-  without_gaps(listed)
-}
-
-fn new_habit(others: [Habit], id: Int, listing: Listing) -> Habit {
-  claim if succeeds { result.id == id and is_untaught(result) }
-  claim if succeeds { result.activity.name == unicode.trim(listing.activity.name) }
-  claim if succeeds {
-    not others.any(other => names.are_same(other.activity.name, result.activity.name))
-  }
-
-  activity = listing.activity.trimmed()
-  activity_names.check_is_free(others, activity.name)
-  if others.size >= max_activities {
-    fail calls.invalid("A pet can only remember {max_activities} things to do.")
-  }
-
-  Habit { id, activity, ticks: listing.ticks }
 }

@@ -3,6 +3,7 @@
 import tasks
 import test_tabs { css }
 import server/scenarios { becomes_true, move_clock, wait }
+import ../share/activity { Activity }
 import ../share/day { all_day }
 import ./account { joined }
 import ./helpers { adopt, bars, care_for, chewing, household, look, napping, typed, whole_diary }

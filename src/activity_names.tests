@@ -5,7 +5,7 @@ import server/scenarios { becomes_true, move_clock, TestClient, wait }
 import ../share/activity { Activity, TypedActivity }
 import ../share/day { all_day, Part }
 import ./account { joined }
-import ./activities { HabitBar }
+import ./activities
 import ./care
 import ./diary { Line }
 import ./helpers {

@@ -10,8 +10,9 @@ import ../share/day { by_part, Part }
 import ../share/profile { Profile }
 import ../share/standing { Standing }
 import ./account { joined, sign_in_by_form }
-import ./activities { HabitBar }
+import ./activities
 import ./care
+import ./chart { HabitBar }
 import ./diary { Line }
 import ./household
 import ./invitations { OpenInvitation }

@@ -116,7 +116,10 @@ pub fn activities_stay_apart_for_rules(was: [Habit], now: [Habit]) -> Bool {
 pub fn activities_stay_apart_since_saved(saved: Life, life: Life) -> Bool {
   spec alone = watched_hourly(saved, life.hour - saved.hour)
   claim if alone.has_same_routine(saved)
-    and activities_stay_apart_for_claims(alone.habits, life.habits) { result }
+      and activities_stay_apart_for_claims(alone.habits, life.habits) {
+    result
+  }
+
   claim if life.has_same_routine(saved) { result }
 
   activities_stay_apart_for_rules(saved.habits, life.habits)

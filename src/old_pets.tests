@@ -2,7 +2,6 @@ import codec
 import sha256
 import server/scenarios { move_clock }
 import ../share/day { all_day, by_part, Part }
-import ./account { signed_in }
 import ./diary { Line }
 import ./helpers { bars, care_for, Home, is_hourly, look, whole_diary }
 import ./old_disks { play_in_old_household, returning }

@@ -3,10 +3,12 @@ import server/private_rows
 import ../share/act { Act }
 import ../share/activity { Activity }
 import ../share/day { Ticks }
-import ./habit { Habit }
 import ./hours { hour_at }
 import ./life { Life, watched_hourly }
-import ./life_rules { activities_stay_apart_for_rules, activities_stay_apart_since_saved, follows_from_act, got_act, got_new_routine, has_no_repeats, is_newborn, is_routine_edit, spares_other_habits }
+import ./life_rules {
+  activities_stay_apart_for_rules, activities_stay_apart_since_saved, follows_from_act, got_act,
+  got_new_routine, has_no_repeats, is_newborn, is_routine_edit, spares_other_habits,
+}
 import ./state { Pet, State }
 
 pub fn only_organizer_defines_pet(before: State, after: State, user_id: Str) -> Bool {

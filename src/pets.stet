@@ -11,10 +11,10 @@ import ../share/press { Press }
 import ../share/profile { Profile }
 import ../share/standing { Standing }
 import ./access
-import ./activities { first_habits }
 import ./hours { hour_at, start_of }
 import ./life { Life }
 import ./life_rules { activities_stay_apart_for_claims, has_no_repeats, is_newborn }
+import ./listings { first_habits }
 import ./state { max_pets, Member, Pet, State }
 
 pub data PetCard { key id: Text, profile: Profile, standing: Standing, hours_unseen: Int }

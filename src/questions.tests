@@ -6,7 +6,8 @@ import ../share/activity { Activity, TypedActivity }
 import ../share/day { all_day }
 import ../share/profile { Profile }
 import ./account { joined }
-import ./activities { HabitBar }
+import ./activities
+import ./chart { HabitBar }
 import ./helpers {
   ball_id, bars, biscuit, biscuit_with_routine, care_for, change_name, chasing, Home, household_of,
   invitation_for, listed_names, look, napping,

@@ -6,7 +6,7 @@ import server/scenarios { move_clock, wait }
 import ../share/activity { Activity, TypedActivity }
 import ../share/day { all_day, ByPart, Part }
 import ./account { joined, signed_in }
-import ./activities { HabitBar }
+import ./activities
 import ./diary { Line }
 import ./helpers {
   ball_id, bars, biscuit, biscuit_with_routine, care_for, chasing, chewing, Home, household_of,

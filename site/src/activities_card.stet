@@ -2,7 +2,8 @@
 import widgets/dialog
 import ../../share/day { Part }
 import ../../share/isolation { isolated }
-import ../../src/activities { HabitBar }
+import ../../src/activities
+import ../../src/chart { HabitBar }
 import ./kinds { KindBadge, KindOptions, kinds_hint }
 import ./layout { Field }
 import ./parts { Tick, TickRow, ticks_hint }

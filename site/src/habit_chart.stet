@@ -3,7 +3,7 @@
 import widgets/tabs
 import ../../share/day { Part }
 import ../../share/isolation { isolated }
-import ../../src/activities { HabitBar }
+import ../../src/chart { HabitBar }
 import ./kinds { KindIcon }
 import ./parts { PartIcon }
 

@@ -2,7 +2,8 @@
 import widgets/dialog
 import ../../share/activity { renamed_elsewhere }
 import ../../share/isolation { isolated }
-import ../../src/activities { HabitBar }
+import ../../src/activities
+import ../../src/chart { HabitBar }
 import ./layout { Field }
 import ./presses { new_press }
 
