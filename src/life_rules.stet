@@ -155,6 +155,11 @@ pub spec fn is_fair_edit(alone: Life, life: Life) -> Bool {
     and activities_stay_apart_for_claims(alone.habits, life.habits)
 }
 
+// All that they ask of an edit to the routine. Each function in routine_edits.stet claims this.
+pub spec fn is_fair_routine_edit(alone: Life, life: Life) -> Bool {
+  got_new_routine(alone, life) and is_fair_edit(alone, life)
+}
+
 // These two hide the details, so that a rule's proof can take a mutation's claim as a whole.
 pub spec fn got_act(alone: Life, life: Life, person_id: Str, act: Act) -> Bool {
   opaque

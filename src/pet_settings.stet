@@ -6,8 +6,7 @@ import ../share/isolation { isolated }
 import ../share/press { Press }
 import ../share/profile { Profile }
 import ./access
-import ./life { Life }
-import ./life_rules { is_fair_edit, got_new_routine }
+import ./routine_edits
 import ./state { State }
 import ./visits { present_pet }
 
@@ -35,17 +34,8 @@ export mutation set_zone(
   _press: Press = "",
 ) {
   var pet = present_pet(edit db, access.visitor(db, user, pet_id, :organize), tx.now)
-  move_house(edit pet.life, zone)
+  routine_edits.set_zone(edit pet.life, zone)
   db.save_pet(pet_id, pet)
-}
-
-fn move_house(edit life: Life, zone: Str) {
-  claim if succeeds {
-    got_new_routine(old life, life) and is_fair_edit(old life, life)
-  }
-
-  if tzdata.load(zone) is none { fail calls.invalid("That isn't a time zone.", field: "zone") }
-  life.zone = zone
 }
 
 export mutation set_sleep(
@@ -56,14 +46,8 @@ export mutation set_sleep(
   sleeps_at_night: Bool,
 ) {
   var pet = present_pet(edit db, access.visitor(db, user, pet_id, :organize), tx.now)
-  switch_sleep(edit pet.life, sleeps_at_night)
+  routine_edits.set_sleep(edit pet.life, sleeps_at_night)
   db.save_pet(pet_id, pet)
-}
-
-fn switch_sleep(edit life: Life, is_on: Bool) {
-  claim got_new_routine(old life, life) and is_fair_edit(old life, life)
-
-  life.sleeps_at_night = is_on
 }
 
 // `seen_name` is what the question called it.
