@@ -1,14 +1,10 @@
 // The rules about a pet and its diary. Each compares the rows before a change with those after.
 import server/private_rows
-import ../share/act { Act }
 import ../share/activity { Activity }
 import ../share/day { Ticks }
 import ./hours { hour_at }
 import ./life { Life, watched_hourly }
-import ./life_rules {
-  activities_stay_apart_for_rules, activities_stay_apart_since_saved, follows_from_act, got_act,
-  got_new_routine, has_no_repeats, is_newborn, is_routine_edit, spares_other_habits,
-}
+import ./life_rules { activities_stay_apart_for_rules, activities_stay_apart_since_saved, follows_from_act_for_rules, has_no_repeats, is_newborn, is_routine_edit_for_rules, spares_other_habits }
 import ./state { Pet, State }
 
 pub fn only_organizer_defines_pet(before: State, after: State, user_id: Str) -> Bool {
@@ -74,7 +70,7 @@ pub fn only_present_habit_grows(before: State, after: State) -> Bool {
 pub fn guests_only_leave_treats(before: State, after: State, user_id: Str) -> Bool {
   all_interventions(before, after, (pet_id, alone, life) => match before.standing(pet_id, user_id) {
     some(:organizer) | some(:family) => true
-    some(:guest) => is_after_act(alone, life, user_id, :treat) or life == alone
+    some(:guest) => follows_from_act_for_rules(alone, life, user_id, :treat) or life == alone
     none => false
   })
 }
@@ -95,21 +91,9 @@ pub fn deeds_are_truthful(before: State, after: State, user_id: Str) -> Bool {
 pub fn changes_are_in_diary(before: State, after: State, user_id: Str) -> Bool {
   all_interventions(before, after, (pet_id, alone, life) => {
     has_new_deed(before, after, pet_id, life.hour)
-      or (before.standing(pet_id, user_id) == :organizer and is_after_routine_edit(alone, life))
+      or (before.standing(pet_id, user_id) == :organizer and is_routine_edit_for_rules(alone, life))
       or life == alone
   })
-}
-
-fn is_after_act(alone: Life, life: Life, person_id: Str, act: Act) -> Bool {
-  claim result == got_act(alone, life, person_id, act)
-
-  follows_from_act(alone, life, person_id, act)
-}
-
-fn is_after_routine_edit(alone: Life, life: Life) -> Bool {
-  claim result == got_new_routine(alone, life)
-
-  is_routine_edit(alone, life)
 }
 
 // A change has only one act for a pet, so that one treat can't be written down as two.
@@ -129,7 +113,7 @@ pub fn deeds_take_effect(before: State, after: State) -> Bool {
     deed = row.read(private_rows.read_as(pet_id)) else return false
     was = pet_in(before, pet_id)?.life else return false
     life = pet_in(after, pet_id)?.life else return false
-    is_after_act(left_alone(was, hour), life, deed.person_id, deed.act)
+    follows_from_act_for_rules(left_alone(was, hour), life, deed.person_id, deed.act)
   })
 
   are_single and are_done
