@@ -1,99 +1,42 @@
 // The rules about who is in a household. Each compares the rows before a change with those after.
+// Under each heading, a `check_…` function lists its rules, which then follow in the same order.
 import server/private_rows { Private }
+import server/saved_state { Tx }
 import ../share/standing { Standing }
 import ./names
 import ./state { Invitation, max_pets, State }
 
-pub fn has_one_organizer(before: State, after: State) -> Bool {
-  after.pets.all_changes(before.pets, (pet_id, _, _) => is_organized(after, pet_id))
-    and after.household.all_changes(before.household, (key, _, _) => is_organized(after, key.0))
+// ---- Invitations
+
+pub fn check_invitations(before: State, after: State, edit tx: Tx) {
+  kept_only_organizer_invites = tx.keeps_rule(
+    "only the organizer invites people",
+    only_organizer_invites(before, after, tx.user_id),
+  )
+  proved require kept_only_organizer_invites
+
+  kept_newcomers_were_invited = tx.keeps_rule(
+    "nobody joins without using up an invitation",
+    newcomers_were_invited(before, after, tx.user_id, tx.now),
+  )
+  proved require kept_newcomers_were_invited
+
+  kept_only_organizer_withdraws = tx.keeps_rule(
+    "only the organizer withdraws an invitation",
+    only_organizer_withdraws(before, after, tx.user_id),
+  )
+  proved require kept_only_organizer_withdraws
 }
 
-fn is_organized(db: State, pet_id: Str) -> Bool {
-  if db.pets.has(pet_id) {
-    db.household.count_by(it => it.organizer_of, pet_id) == 1
-  } else {
-    db.household.count_under(pet_id) == 0
-  }
-}
-
-// What `has_one_organizer` and `nobody_is_invited_to_organize` guard, said of all the rows.
-pub spec fn all_are_organized(db: State) -> Bool {
-  (every pet_id: Text {
-    if db.pets.row(pet_id) is not none {
-      any id: Text { organizes(db, (pet_id, id)) }
-    }
-  })
-    and (every one: (Text, Text) {
-      every other: (Text, Text) {
-        if one.0 == other.0 and organizes(db, one) and organizes(db, other) { one.1 == other.1 }
-      }
-    })
-    and (every key: (Text, Text) {
-      if db.household.row(key) is not none { db.pets.row(key.0) is not none }
-    })
-    and (every id: Text {
-      if db.invitations.row(id) is some(row) { not is_to_organize(row) }
-    })
-}
-
-spec fn organizes(db: State, key: (Text, Text)) -> Bool {
-  db.household.row(key)?.standing == :organizer
-}
-
-pub proof fn a_new_store_is_organized() { claim all_are_organized(State {}) }
-
-pub fn new_organizers_have_room(before: State, after: State) -> Bool {
-  all_new_organizers(before, after, id => after.pets_organized_by(id) <= max_pets)
-}
-
-// Gives `rule` the id of each person who has become a pet's organizer.
-pub fn all_new_organizers(before: State, after: State, rule: fn(Str) -> Bool) -> Bool {
-  after.household.all_changes(before.household, (key, old_member, new_member) => {
-    new_member?.standing != :organizer or old_member?.standing == :organizer or rule(key.1)
-  })
-}
-
-pub fn nobody_is_invited_to_organize(before: State, after: State) -> Bool {
-  after.invitations.all_changes(before.invitations, (_, _, new_row) => {
-    not is_to_organize(new_row else return true)
-  })
-}
-
-fn is_to_organize(row: Private<Invitation>) -> Bool {
-  row.read(private_rows.read_as(row.owner))?.standing == :organizer
-}
-
-pub fn only_organizer_invites(before: State, after: State, user_id: Str) -> Bool {
+fn only_organizer_invites(before: State, after: State, user_id: Str) -> Bool {
   after.invitations.all_changes(before.invitations, (_, _, new_row) => {
     row = new_row else return true
     before.standing(row.owner, user_id) == :organizer
   })
 }
 
-// Anyone else can only use one up, by joining.
-pub fn only_organizer_withdraws(before: State, after: State, user_id: Str) -> Bool {
-  after.invitations.all_old_rows(before.invitations, row => {
-    match before.standing(row.owner, user_id) {
-      some(standing) => standing is :organizer
-      none => after.standing(row.owner, user_id) is not none
-        and invitations_to(after, row.owner) >= invitations_to(before, row.owner) - 1
-    }
-  })
-}
-
-// Whoever is removed may have seen any of the links, and could use one from another account.
-pub fn removals_leave_no_links(before: State, after: State, user_id: Str) -> Bool {
-  after.household.all_changes(before.household, (key, _, new_member) => {
-    (pet_id, person_id) = key
-    new_member is not none or person_id == user_id or invitations_to(after, pet_id) == 0
-  })
-}
-
-fn invitations_to(db: State, pet_id: Str) -> Int { db.invitations.count_by(it => it.pet, pet_id) }
-
 // Whoever adopts a pet needs no invitation.
-pub fn newcomers_were_invited(before: State, after: State, user_id: Str, now: Moment) -> Bool {
+fn newcomers_were_invited(before: State, after: State, user_id: Str, now: Moment) -> Bool {
   after.household.all_changes(before.household, (key, old_member, new_member) => {
     (pet_id, person_id) = key
     member = new_member else return true
@@ -120,7 +63,48 @@ fn uses_invitation(
   not uses_none
 }
 
-pub fn only_organizer_changes_standings(before: State, after: State, user_id: Str) -> Bool {
+// Anyone else can only use one up, by joining.
+fn only_organizer_withdraws(before: State, after: State, user_id: Str) -> Bool {
+  after.invitations.all_old_rows(before.invitations, row => {
+    match before.standing(row.owner, user_id) {
+      some(standing) => standing is :organizer
+      none => after.standing(row.owner, user_id) is not none
+        and invitations_to(after, row.owner) >= invitations_to(before, row.owner) - 1
+    }
+  })
+}
+
+fn invitations_to(db: State, pet_id: Str) -> Int { db.invitations.count_by(it => it.pet, pet_id) }
+
+// ---- Roles and removals
+
+pub fn check_roles(before: State, after: State, edit tx: Tx) {
+  kept_only_organizer_changes_standings = tx.keeps_rule(
+    "only the organizer changes a role, or removes someone else",
+    only_organizer_changes_standings(before, after, tx.user_id),
+  )
+  proved require kept_only_organizer_changes_standings
+
+  kept_removals_leave_no_links = tx.keeps_rule(
+    "no invitation outlasts someone's removal",
+    removals_leave_no_links(before, after, tx.user_id),
+  )
+  proved require kept_removals_leave_no_links
+
+  // The proof needs to know that no saved invitation is to be an organizer.
+  have_room = new_organizers_have_room(before, after)
+  tx.guard_rule("nobody takes on more than ten pets", have_room)
+  if not tx.skips_proof {
+    proved require if all_are_organized(before) { have_room }
+  }
+
+  tx.guard_rule(
+    "nobody whose account is disabled becomes an organizer",
+    all_new_organizers(before, after, id => tx.members.get(id)?.disabled != true),
+  )
+}
+
+fn only_organizer_changes_standings(before: State, after: State, user_id: Str) -> Bool {
   after.household.all_changes(before.household, (key, old_member, new_member) => {
     (pet_id, person_id) = key
     is_leaving = person_id == user_id and new_member is none
@@ -131,9 +115,44 @@ pub fn only_organizer_changes_standings(before: State, after: State, user_id: St
   })
 }
 
+// Whoever is removed may have seen any of the links, and could use one from another account.
+fn removals_leave_no_links(before: State, after: State, user_id: Str) -> Bool {
+  after.household.all_changes(before.household, (key, _, new_member) => {
+    (pet_id, person_id) = key
+    new_member is not none or person_id == user_id or invitations_to(after, pet_id) == 0
+  })
+}
+
+fn new_organizers_have_room(before: State, after: State) -> Bool {
+  all_new_organizers(before, after, id => after.pets_organized_by(id) <= max_pets)
+}
+
+// Gives `rule` the id of each person who has become a pet's organizer.
+pub fn all_new_organizers(before: State, after: State, rule: fn(Str) -> Bool) -> Bool {
+  after.household.all_changes(before.household, (key, old_member, new_member) => {
+    new_member?.standing != :organizer or old_member?.standing == :organizer or rule(key.1)
+  })
+}
+
+// ---- Members' names
+
+pub fn check_names(before: State, after: State, edit tx: Tx) {
+  kept_leavers_keep_their_names = tx.keeps_rule(
+    "someone who has left keeps the name that they left with",
+    leavers_keep_their_names(before, after, tx.user_id),
+  )
+  proved require kept_leavers_keep_their_names
+
+  kept_member_names_stay_apart = tx.keeps_rule(
+    "no two people in a household come to share a name",
+    member_names_stay_apart(before, after),
+  )
+  proved require kept_member_names_stay_apart
+}
+
 // A parting name is saved just when its owner leaves, and is only removed along with the pet.
 // The server itself may also fill in one that's missing, with the name that's already shown.
-pub fn leavers_keep_their_names(before: State, after: State, user_id: Str) -> Bool {
+fn leavers_keep_their_names(before: State, after: State, user_id: Str) -> Bool {
   are_saved = after.household.all_changes(before.household, (key, _, new_member) => {
     new_member is not none
       or not after.pets.has(key.0)
@@ -150,7 +169,7 @@ pub fn leavers_keep_their_names(before: State, after: State, user_id: Str) -> Bo
 }
 
 // Two people who shared a name before this was a rule may go on sharing it.
-pub fn member_names_stay_apart(before: State, after: State) -> Bool {
+fn member_names_stay_apart(before: State, after: State) -> Bool {
   on_joining = after.household.all_changes(before.household, (key, old_member, new_member) => {
     is_joining = old_member is none and new_member is not none and before.pets.has(key.0)
     not is_joining or member_gains_no_namesake(before, after, key.0, key.1)
@@ -185,3 +204,54 @@ fn are_namesakes(db: State, pet_id: Str, one: Str, other: Str) -> Bool {
     and db.known_as(pet_id, other) is some(other_name)
     and names.are_same(name, other_name)
 }
+
+// ---- For `State.invariants`
+
+pub fn has_one_organizer(before: State, after: State) -> Bool {
+  after.pets.all_changes(before.pets, (pet_id, _, _) => is_organized(after, pet_id))
+    and after.household.all_changes(before.household, (key, _, _) => is_organized(after, key.0))
+}
+
+fn is_organized(db: State, pet_id: Str) -> Bool {
+  if db.pets.has(pet_id) {
+    db.household.count_by(it => it.organizer_of, pet_id) == 1
+  } else {
+    db.household.count_under(pet_id) == 0
+  }
+}
+
+pub fn nobody_is_invited_to_organize(before: State, after: State) -> Bool {
+  after.invitations.all_changes(before.invitations, (_, _, new_row) => {
+    not is_to_organize(new_row else return true)
+  })
+}
+
+fn is_to_organize(row: Private<Invitation>) -> Bool {
+  row.read(private_rows.read_as(row.owner))?.standing == :organizer
+}
+
+// What `has_one_organizer` and `nobody_is_invited_to_organize` guard, said of all the rows.
+pub spec fn all_are_organized(db: State) -> Bool {
+  (every pet_id: Text {
+    if db.pets.row(pet_id) is not none {
+      any id: Text { organizes(db, (pet_id, id)) }
+    }
+  })
+    and (every one: (Text, Text) {
+      every other: (Text, Text) {
+        if one.0 == other.0 and organizes(db, one) and organizes(db, other) { one.1 == other.1 }
+      }
+    })
+    and (every key: (Text, Text) {
+      if db.household.row(key) is not none { db.pets.row(key.0) is not none }
+    })
+    and (every id: Text {
+      if db.invitations.row(id) is some(row) { not is_to_organize(row) }
+    })
+}
+
+spec fn organizes(db: State, key: (Text, Text)) -> Bool {
+  db.household.row(key)?.standing == :organizer
+}
+
+pub proof fn a_new_store_is_organized() { claim all_are_organized(State {}) }

@@ -190,146 +190,30 @@ pub State is saved_state.Stored {
     State { names, pets: _, household: _, parting_names: _, invitations: _, diary: _, deeds: _ } =
       after
 
+    // Accounts.
     only_own_name = names.all_changes(before.names, (member_id, _, _) => member_id == tx.user_id)
     tx.guard_rule(
       "only staff can set someone else's name",
       only_own_name or tx.role >= Role.staff.rank(),
     )
 
-    kept_inviting = tx.keeps_rule(
-      "only the organizer invites people",
-      household_rules.only_organizer_invites(before, after, tx.user_id),
-    )
-    proved require kept_inviting
+    // Who is in a household.
+    household_rules.check_invitations(before, after, edit tx)
+    household_rules.check_roles(before, after, edit tx)
+    household_rules.check_names(before, after, edit tx)
 
-    kept_joining = tx.keeps_rule(
-      "nobody joins without using up an invitation",
-      household_rules.newcomers_were_invited(before, after, tx.user_id, tx.now),
-    )
-    proved require kept_joining
+    // A pet and its diary.
+    pet_rules.check_diary(before, after, edit tx)
+    pet_rules.check_time(before, after, edit tx)
+    pet_rules.check_rights(before, after, edit tx)
+    pet_rules.check_acts(before, after, edit tx)
+    pet_rules.check_new_pets(before, after, edit tx)
+    pet_rules.check_names(before, after, edit tx)
 
-    kept_withdrawing = tx.keeps_rule(
-      "only the organizer withdraws an invitation",
-      household_rules.only_organizer_withdraws(before, after, tx.user_id),
-    )
-    proved require kept_withdrawing
-
-    // `invariants` guards this, and tests it on the rows that a release starts with.
+    // Each pet has one organizer. `invariants` guards this, and here it's proved.
     if not tx.skips_proof {
       proved require if all_are_organized(before) { all_are_organized(after) }
     }
-
-    kept_standings = tx.keeps_rule(
-      "only the organizer changes a role, or removes someone else",
-      household_rules.only_organizer_changes_standings(before, after, tx.user_id),
-    )
-    proved require kept_standings
-
-    kept_out = tx.keeps_rule(
-      "no invitation outlasts someone's removal",
-      household_rules.removals_leave_no_links(before, after, tx.user_id),
-    )
-    proved require kept_out
-
-    // The proof needs to know that no saved invitation is to be an organizer.
-    have_room = household_rules.new_organizers_have_room(before, after)
-    tx.guard_rule("nobody takes on more than ten pets", have_room)
-    if not tx.skips_proof {
-      proved require if all_are_organized(before) { have_room }
-    }
-
-    tx.guard_rule(
-      "nobody whose account is disabled becomes an organizer",
-      household_rules.all_new_organizers(before, after, id => tx.members.get(id)?.disabled != true),
-    )
-
-    kept_names = tx.keeps_rule(
-      "someone who has left keeps the name that they left with",
-      household_rules.leavers_keep_their_names(before, after, tx.user_id),
-    )
-    proved require kept_names
-
-    kept_apart = tx.keeps_rule(
-      "no two people in a household come to share a name",
-      household_rules.member_names_stay_apart(before, after),
-    )
-    proved require kept_apart
-
-    kept_history =
-      tx.keeps_rule("the diary is never rewritten", pet_rules.diary_only_grows(before, after))
-    proved require kept_history
-
-    kept_time = tx.keeps_rule(
-      "the diary never runs ahead of the clock",
-      pet_rules.new_hours_have_begun(before, after, tx.now),
-    )
-    proved require kept_time
-
-    kept_deeds = tx.keeps_rule(
-      "the diary says truly who did what, and when",
-      pet_rules.deeds_are_truthful(before, after, tx.user_id),
-    )
-    proved require kept_deeds
-
-    kept_hours = tx.keeps_rule(
-      "a visit never changes how the pet spent its hours",
-      pet_rules.hours_pass_untouched(before, after),
-    )
-    proved require kept_hours
-
-    kept_present = tx.keeps_rule(
-      "nothing changes an hour that has begun",
-      pet_rules.hour_under_way_is_untouched(before, after, tx.now),
-    )
-    proved require kept_present
-
-    kept_definition = tx.keeps_rule(
-      "only the organizer names a pet, lists what it can do or deletes it",
-      pet_rules.only_organizer_defines_pet(before, after, tx.user_id),
-    )
-    proved require kept_definition
-
-    kept_habits = tx.keeps_rule(
-      "praise and scolding only shape what the pet is doing",
-      pet_rules.only_present_habit_grows(before, after),
-    )
-    proved require kept_habits
-
-    kept_guests = tx.keeps_rule(
-      "guests can only leave treats, and strangers can do nothing",
-      pet_rules.guests_only_leave_treats(before, after, tx.user_id),
-    )
-    proved require kept_guests
-
-    kept_record = tx.keeps_rule(
-      "whatever is done to a pet is in its diary",
-      pet_rules.changes_are_in_diary(before, after, tx.user_id),
-    )
-    proved require kept_record
-
-    kept_effects = tx.keeps_rule(
-      "an act does just what the diary says",
-      pet_rules.deeds_take_effect(before, after),
-    )
-    proved require kept_effects
-
-    kept_past = tx.keeps_rule(
-      "no act is added to an hour that's over",
-      pet_rules.new_deeds_are_timely(before, after, tx.now),
-    )
-    proved require kept_past
-
-    kept_start = tx.keeps_rule(
-      "a new pet has no past, and its diary begins with what it's doing",
-      pet_rules.new_pets_start_afresh(before, after, tx.now),
-    )
-    proved require kept_start
-
-    kept_wording = tx.keeps_rule(
-      "no two of a pet's activities come to share a name",
-      pet_rules.activity_names_stay_apart(before, after),
-    )
-    proved require kept_wording
   }
 
   // These also run on all the stored rows when a new release starts.
@@ -339,28 +223,28 @@ pub State is saved_state.Stored {
       household_rules.has_one_organizer(before, after),
     )
 
-    kept_invitations = checks.keeps_rule(
+    kept_nobody_is_invited_to_organize = checks.keeps_rule(
       "nobody is invited to be a second organizer",
       household_rules.nobody_is_invited_to_organize(before, after),
     )
-    proved require kept_invitations
+    proved require kept_nobody_is_invited_to_organize
 
-    kept_lifetime = checks.keeps_rule(
+    kept_entries_match_lifetime = checks.keeps_rule(
       "the diary's hours are those that the pet has lived",
       pet_rules.entries_match_lifetime(before, after),
     )
-    proved require kept_lifetime
+    proved require kept_entries_match_lifetime
 
-    kept_ids = checks.keeps_rule(
+    kept_habits_are_told_apart = checks.keeps_rule(
       "no two habits share an id, and no habit credits a person twice",
       pet_rules.habits_are_told_apart(before, after),
     )
-    proved require kept_ids
+    proved require kept_habits_are_told_apart
 
-    kept_coverage = checks.keeps_rule(
+    kept_covers_every_hour = checks.keeps_rule(
       "the diary covers every hour exactly once",
       pet_rules.covers_every_hour(before, after),
     )
-    proved require kept_coverage
+    proved require kept_covers_every_hour
   }
 }
