@@ -35,7 +35,8 @@ export mutation add(
   db.save_pet(pet_id, pet)
 }
 
-// This changes just one tick, so that a screen that's out of date can't undo another.
+// This changes just one tick, so that a screen that's out of date can't undo another. It takes no
+// Press, since the page doesn't wait for it, and Stet never takes such a call for a repeat.
 export mutation set_tick(
   user: User,
   edit db: State,
@@ -71,6 +72,7 @@ export mutation rename(
 }
 
 // `seen_name` is what the question called it. If the pet is doing it, it finishes the hour.
+// It takes no Press, since an id never comes back, so the same call can only be a repeat.
 export mutation remove(
   user: User,
   edit db: State,

@@ -57,6 +57,7 @@ export mutation invite(
   db.invitations.insert(invitation_id(code), Private(pet_id, invitation))
 }
 
+// It takes no Press, since a link never comes back, so the same call can only be a repeat.
 export mutation withdraw(user: User, edit db: State, pet_id: Text, id: Text) {
   _ = access.visitor(db, user, pet_id, :organize)
   if db.invitations.get(id)?.owner != pet_id {

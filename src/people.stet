@@ -81,7 +81,8 @@ Invitation is backend.Change {
   }
 }
 
-// Removes someone who hasn't accepted, which ends their link and frees their address.
+// Removes someone who hasn't accepted, which ends their link and frees their address. It takes no
+// Press, since they'd have a new id if invited again, so the same call can only be a repeat.
 export mutation withdraw(staff: Staff, edit db: State, edit tx: Tx, id: Text) {
   members.withdraw_invitation(edit tx, id, members.as_staff(staff), database)
   db.names.remove(id)

@@ -38,6 +38,8 @@ export mutation set_zone(
   db.save_pet(pet_id, pet)
 }
 
+// It takes no Press, since the page doesn't wait for it, and Stet never takes such a call for a
+// repeat.
 export mutation set_sleep(
   user: User,
   edit db: State,
@@ -50,7 +52,8 @@ export mutation set_sleep(
   db.save_pet(pet_id, pet)
 }
 
-// `seen_name` is what the question called it.
+// `seen_name` is what the question called it. It takes no Press, since a deleted pet never comes
+// back, so the same call can only be a repeat.
 export mutation delete(user: User, edit db: State, pet_id: Text, seen_name: Text) {
   claim if succeeds { (old db).saved_pet(pet_id)?.profile.name == seen_name }
 

@@ -49,10 +49,13 @@ view AdoptScreen() at "/adopt" in HomeLayout {
     activities = papers.lines.map(line => Listing { activity: line.activity, ticks: line.ticks })
     zone = locale.zone_name() else "UTC"
     adoption = Adoption { profile: papers.profile, activities, zone }
-    mine = if @adder.has_failed { await Server.pets.mine() } else { @cards }
-    alike = mine.filter(it => it.profile == papers.profile.trimmed()).map(it => it.id)
-    id = await Server.pets.adopt(adoption, @adder.press(alike))
-    @adder.finish()
+    id = await @adder.add(
+      shown: @cards,
+      fetch: () => await Server.pets.mine(),
+      id_if_alike: card => if card.profile == papers.profile.trimmed() { card.id } else { none },
+      save: press => await Server.pets.adopt(adoption, _press: press),
+    )
+
     router.push("/pets/{id}")
   }
 

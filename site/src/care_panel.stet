@@ -15,7 +15,7 @@ pub view CarePanel(pet: Overview, options: List<Option>) {
 
   fn give(act: Act, note: Note) {
     (seen_habit_id, press) = (@noted_habit_id else pet.habit_id, press_in_hour(pet.until))
-    await Server.care.give(pet.id, act, seen_habit_id, note, press) catch refusal {
+    await Server.care.give(pet.id, act, seen_habit_id, note, _press: press) catch refusal {
       // They've now been told what it's doing, so another press is meant for that.
       if refusal.code == moved_on { @noted_habit_id = none }
       fail refusal

@@ -26,7 +26,7 @@ view HouseholdScreen(pet_id: Text) at "/pets/{pet_id}/household" in PetLayout {
 
     var links = working_links(@open), lead = Text(removal_detail)
     while await agrees_to_remove(person, lead, links.size) {
-      await Server.household.remove(pet_id, person.id, links, new_press()) catch refusal {
+      await Server.household.remove(pet_id, person.id, links, _press: new_press()) catch refusal {
         if refusal.code != uncounted_link { fail refusal }
         links = working_links(await Server.invitations.list(pet_id))
         lead = "{refusal.message} {removal_detail}"
@@ -124,14 +124,14 @@ view PersonMenu(pet_id: Text, person: Housemate, on.remove) {
       detail: detail,
       accept: "Hand over",
     ) {
-      await Server.household.set_standing(pet_id, person.id, :organizer, new_press())
+      await Server.household.set_standing(pet_id, person.id, :organizer, _press: new_press())
     }
   }
 
   <menus.Menu class="ghost icon" aria-label="Change {isolated(person.name)}">
     view label() { <Icon name={icons.ellipsis}/> }
     <menus.MenuItem
-      on.click={await Server.household.set_standing(pet_id, person.id, @other, new_press())}
+      on.click={await Server.household.set_standing(pet_id, person.id, @other, _press: new_press())}
     >
       if @other is :guest { "Make a guest" } else { "Make one of the family" }
     </menus.MenuItem>
@@ -145,7 +145,7 @@ view LeaveButton(pet: Overview) {
     question = "Leave {isolated(pet.profile.name)}'s household?"
     detail = "You'll need a new invitation to come back."
     if await dialog.confirm(question, detail: detail, accept: "Leave", is_destructive: true) {
-      await Server.household.leave(pet.id, new_press())
+      await Server.household.leave(pet.id, _press: new_press())
       router.push("/")
     }
   }

@@ -18,10 +18,12 @@ pub view InvitationsCard(pet_id: Text, open: List<OpenInvitation>) {
   live adder = row_adder()
 
   fn invite(name: UserName, standing: Standing) {
-    links = if @adder.has_failed { await Server.invitations.list(pet_id) } else { open }
-    alike = links.filter(it => it.name == name and it.standing == standing).map(it => it.id)
-    await Server.invitations.invite(pet_id, name, standing, @adder.press(alike))
-    @adder.finish()
+    await @adder.add(
+      shown: open,
+      fetch: () => await Server.invitations.list(pet_id),
+      id_if_alike: it => if it.name == name and it.standing == standing { it.id } else { none },
+      save: press => await Server.invitations.invite(pet_id, name, standing, _press: press),
+    )
   }
 
   <div class="card stack">

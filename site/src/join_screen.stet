@@ -32,7 +32,7 @@ view Doorstep(greeting: Greeting, code: Text) {
   var name_refusal: Text? = none
 
   fn accept() {
-    pet_id = await Server.invitations.accept(code, new_press()) catch error {
+    pet_id = await Server.invitations.accept(code, _press: new_press()) catch error {
       if error.code != "name_taken" { fail error }
       @name_refusal = error.message
       return

@@ -54,7 +54,7 @@ view PersonRow(person: Person, is_admin: Bool) {
       for role in Role.all.filter(it => is_admin and it != person.role) key role {
         <button
           aria-label="Make {person.email} {role.name}"
-          on.click={await Server.people.set_role(person.id, role, new_press())}
+          on.click={await Server.people.set_role(person.id, role, _press: new_press())}
         >
           "Make {role.name}"
         </button>
@@ -62,7 +62,9 @@ view PersonRow(person: Person, is_admin: Bool) {
       verb = if person.is_disabled { "Enable" } else { "Disable" }
       <button
         aria-label="{verb} {person.email}"
-        on.click={await Server.people.set_disabled(person.id, not person.is_disabled, new_press())}
+        on.click={
+          await Server.people.set_disabled(person.id, not person.is_disabled, _press: new_press())
+        }
       >
         {verb}
       </button>

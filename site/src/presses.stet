@@ -1,4 +1,5 @@
 // Marks for presses. share/press.stet says what they're for.
+import calls { CallError }
 import ../../share/press { Press }
 
 // For a change that may have been undone since the last press, which no screen can be sure of.
@@ -14,17 +15,26 @@ pub helper row_adder() {
   var unfinished: Press? = none
   var earlier_ids: List<Text> = []
 
-  // If so, the screen may be out of date too, so ask the server for the rows.
-  pub live has_failed = @unfinished is not none
+  // Calls `save` with the mark for this press. `shown` has the screen's rows, and `fetch` asks the
+  // server for them. `id_if_alike` gives the id of a row that's just like the one to add.
+  pub fn add<Row: Copy + Owned, Saved: Owned>(
+    shown: List<Row>,
+    fetch: fn() -> List<Row> fails CallError,
+    id_if_alike: fn(Row) -> Text?,
+    save: fn(Press) -> Saved fails CallError,
+  ) -> Saved {
+    // After a failure, the screen may be out of date too.
+    rows = if @unfinished is none { shown } else { await fetch() }
+    saved = await save(mark_for(rows.filter_map(id_if_alike)))
+    @unfinished = none
+    saved
+  }
 
-  // `ids` are those of the rows that are just like the one to add.
-  pub fn press(ids: List<Text>) -> Press {
+  fn mark_for(ids: List<Text>) -> Press {
     if @unfinished is some(mark) and ids.any(id => not @earlier_ids.has(id)) { return mark }
     mark = new_press()
     @unfinished = mark
     @earlier_ids = ids
     mark
   }
-
-  pub fn finish() { @unfinished = none }
 }

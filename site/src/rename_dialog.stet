@@ -14,7 +14,13 @@ pub view RenameDialog(pet_id: Text, opened: HabitBar, habits: List<HabitBar>, on
 
   fn save(name: Text) {
     @conflict = none
-    await Server.activities.rename(pet_id, opened.id, @seen_name, name, new_press()) catch refusal {
+    await Server.activities.rename(
+      pet_id,
+      opened.id,
+      @seen_name,
+      name,
+      _press: new_press(),
+    ) catch refusal {
       if refusal.code != renamed_elsewhere { fail refusal }
       @conflict = refusal.message
       return
