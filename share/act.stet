@@ -10,6 +10,3 @@ pub table Act | right: Right {
 
 // A few words that go in the diary along with an act. They may be empty.
 pub type Note = Text where it.char_count() <= 140, "Keep the note to 140 characters."
-
-// The code of the refusal that's given when the pet is no longer doing what someone saw.
-pub const moved_on = "moved_on"

@@ -48,6 +48,3 @@ pub fn TypedActivity.trimmed(self) -> Activity {
 pub data Listing { activity: TypedActivity, ticks: Ticks = all_day }
 
 pub const max_activities = 24
-
-// The code of the refusal that's given when an activity no longer has the name that someone saw.
-pub const renamed_elsewhere = "renamed_elsewhere"

@@ -15,6 +15,3 @@ pub table Standing.may(self, right: Right) -> Bool {
   :guest     | :look or :leave_treats           => true
   _          | _                                => false
 }
-
-// The code of the refusal that's given when a removal would withdraw a link that wasn't counted.
-pub const uncounted_link = "uncounted_link"

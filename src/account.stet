@@ -12,8 +12,6 @@ import ./state { database, State }
 
 pub type UserName = state.UserName
 
-pub fn name_of(db: State, user_id: Str) -> Text { db.names.get(user_id) else "" }
-
 export query my_name(user: User, db: State) -> UserName { db.present_name(user.id) }
 
 export mutation rename(

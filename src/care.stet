@@ -2,9 +2,10 @@
 import calls
 import server/backend { Tx, User }
 import server/private_rows { Private }
-import ../share/act { Act, moved_on, Note }
+import ../share/act { Act, Note }
 import ../share/isolation { isolated }
 import ../share/press { Press }
+import ../share/refusals { moved_on }
 import ./access
 import ./life_rules { follows_from_act_for_claims, is_fair_edit }
 import ./state { Deed, Pet, State }

@@ -4,7 +4,8 @@ import fields
 import server/backend { Tx, User }
 import ../share/isolation { isolated }
 import ../share/press { Press }
-import ../share/standing { Standing, uncounted_link }
+import ../share/refusals { uncounted_link }
+import ../share/standing { Standing }
 import ./access { Visitor }
 import ./state { max_pets, State }
 

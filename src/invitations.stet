@@ -6,6 +6,7 @@ import server/private_rows { Private }
 import ../share/isolation { isolated }
 import ../share/press { Press }
 import ../share/profile { Profile }
+import ../share/refusals { name_taken }
 import ../share/standing { Standing }
 import ./access
 import ./account { UserName }
@@ -104,7 +105,7 @@ export mutation accept(
   if db.standing(offer.pet_id, user.id) is none {
     if member_names.is_taken(db, offer.pet_id, user.id, db.present_name(user.id)) {
       reason = "Someone else in {isolated(offer.profile.name)}'s household has your name, or had it when they left."
-      fail calls.invalid(reason).with_code("name_taken")
+      fail calls.invalid(reason).with_code(name_taken)
     }
 
     db.invitations.remove(invitation_id(code))

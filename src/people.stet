@@ -8,7 +8,6 @@ import server/backend { After, Staff, Tx }
 import server/members
 import server/password_reset
 import ../share/press { Press }
-import ./account
 import ./account { UserName }
 import ./account_mail
 import ./roles
@@ -40,7 +39,8 @@ pub data Person {
 export query list(staff: Staff) -> List<Person> {
   database.members().list().items.map(member => Person {
     id: member.id,
-    name: account.name_of(database.state(), member.id),
+    // The two reads aren't one snapshot, so an account may have been withdrawn between them.
+    name: database.state().names.get(member.id) else "",
     email: member.name,
     role: roles.with_rank(member.role),
     is_invited: member.invited,

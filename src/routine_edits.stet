@@ -3,9 +3,10 @@
 import calls
 import tzdata
 import unicode
-import ../share/activity { Listing, renamed_elsewhere }
+import ../share/activity { Listing }
 import ../share/day { Part }
 import ../share/isolation { isolated }
+import ../share/refusals { renamed_elsewhere }
 import ./activity_names
 import ./gaps { explain_gaps, without_gaps }
 import ./habit { Habit }

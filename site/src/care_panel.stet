@@ -1,10 +1,11 @@
 // The buttons for praising, scolding, feeding and leaving a treat.
-import icons { Icon }
 import widgets/toasts
-import ../../share/act { Act, moved_on, Note }
+import ../../share/act { Act, Note }
 import ../../share/isolation { isolated }
+import ../../share/refusals { moved_on }
 import ../../src/care { Option }
 import ../../src/pets { Overview }
+import ./acts { ActIcon }
 import ./presses { press_in_hour }
 
 pub view CarePanel(pet: Overview, options: List<Option>) {
@@ -77,14 +78,5 @@ fn response(pet: Overview, act: Act) -> Text {
     :scolding => "{isolated(pet.profile.name)} looks sheepish."
     :meal => "{isolated(pet.profile.name)} has eaten, and is full."
     :treat => "Your treat is in the jar, for when {isolated(pet.profile.name)} gets peckish."
-  }
-}
-
-pub view ActIcon(act: Act) {
-  match act {
-    :praise => <Icon name={icons.heart}/>
-    :scolding => <Icon name={icons.hand}/>
-    :meal => <Icon name={icons.soup}/>
-    :treat => <Icon name={icons.cookie}/>
   }
 }

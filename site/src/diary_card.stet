@@ -6,7 +6,7 @@ import ../../share/act { Act }
 import ../../share/hunger { appetite }
 import ../../share/isolation { isolated }
 import ../../src/diary { DiaryPage, Line }
-import ./care_panel { ActIcon }
+import ./acts { ActIcon }
 import ./kinds { KindIcon }
 
 pub view DiaryCard(page: DiaryPage, zone: Str, on.turn: time.Date?) {

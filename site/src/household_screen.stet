@@ -6,7 +6,8 @@ import extra/data_table
 import widgets/dialog
 import widgets/menus
 import ../../share/isolation { isolated }
-import ../../share/standing { Standing, uncounted_link }
+import ../../share/refusals { uncounted_link }
+import ../../share/standing { Standing }
 import ../../src/household { Housemate }
 import ../../src/invitations { OpenInvitation }
 import ../../src/pets { Overview }

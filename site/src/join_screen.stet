@@ -2,6 +2,7 @@
 // follows the # to any server's log.
 import router
 import ../../share/isolation { isolated }
+import ../../share/refusals { name_taken }
 import ../../src/account
 import ../../src/invitations { Greeting }
 import ./creature { Portrait }
@@ -33,7 +34,7 @@ view Doorstep(greeting: Greeting, code: Text) {
 
   fn accept() {
     pet_id = await Server.invitations.accept(code, _press: new_press()) catch error {
-      if error.code != "name_taken" { fail error }
+      if error.code != name_taken { fail error }
       @name_refusal = error.message
       return
     }

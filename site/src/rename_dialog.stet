@@ -1,7 +1,7 @@
 // Correcting an activity's name.
 import widgets/dialog
-import ../../share/activity { renamed_elsewhere }
 import ../../share/isolation { isolated }
+import ../../share/refusals { renamed_elsewhere }
 import ../../src/activities
 import ../../src/chart { HabitBar }
 import ./layout { Field }
