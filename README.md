@@ -1,32 +1,33 @@
 # The Household Pet
 
-An imaginary pet that a scattered family shares. It picks something to do each hour, by the time of day, its hunger and the habits that praise has taught it. Its diary shows every hour and who encouraged it, beside a chart of its habits. It's a web page and its server, written in Stet.
+The Household Pet is a web app for a family that lives apart and would like a pet to share. The pet is imaginary. Each hour it picks something to do, by the time of day, its hunger and the habits that praise has taught it. Everyone reads the same diary, which shows each hour and who encouraged it, beside a chart of its habits.
 
-    stet run --watch    # serves it at http://127.0.0.1:8081, and prints any mail. Needs Node 22.15.
-    stet prove          # proves the claims
-    stet test           # runs the tests. With --scripts, it also opens the built server in Chromium.
-    stet accept         # records the stored types, after they change
+Whoever adopts a pet is its organizer, who lists what it can do and invites the others into its household. Family members feed, praise and scold it, and guests can only leave treats. One server holds many households. The page and the server are both written in Stet.
 
-Create an account with the code that's printed, adopt a pet, and invite people from its Household screen. NOTES.md says who may do what.
+## Try it
+You need Stet, and Node 22.15 or later. Start the server from this folder, and leave it running:
 
-Two people in a household can't take the same name, and nor can two of a pet's activities, whatever its capitals or spacing. Names that only look alike are allowed, such as "Ann" and "Ann.", or one with an invisible character or a letter from another alphabet. Capitals follow Unicode's default rules, so the Turkish "Işık" and "IŞIK" count as different.
+    stet run --watch
 
-## Pressing again after an outage
-The page resends a lost save by itself, and that's never saved twice. If it still hasn't heard after about 40 seconds, it says that the change may or may not have been saved. Pressing again in that tab then goes like this:
-- **It's a repeat** if it's the same act with the same note, in the same hour of both the pet's day and the device's clock. So is the same invitation or adoption, while the link or the pet from the first press is still there. A repeat is saved once, and the page says so.
-- **Anything else is new,** such as an act in a later hour, or a change that has been undone since. If the earlier press was saved, the new one may be stopped once, with a message that it wasn't sent. What was typed stays, and the next press carries it out. Other changes, such as adding an activity or removing someone, always count as new, since making one twice changes nothing more.
-- Once the page has said what became of the first press, or after leaving the screen, a reload or 23 hours, every press is new. So is one in another tab.
+1. **Create an account.** Open http://127.0.0.1:8081 and press "Create an account". Enter the email `ann@example.com`, the name `Ann` and a password such as `purring-teapot`, and press "Join". No mail is really sent, so copy the code from the mail that the server prints in your terminal. Enter it, and press "Join" again.
+2. **Adopt a pet.** Press "Adopt a pet", name it `Biscuit`, keep the suggested activities, and press "Bring it home". Its Home screen says what it's doing this hour, such as "Biscuit is napping".
+3. **Invite someone.** Go to "Household", type `Bo` under "Who is it for?", and press "Make a link" and then "Copy". Open that link in a private window, so that Ann stays signed in. Create an account there as before, with `bo@example.com` and the name `Bo`, and press "Accept the invitation".
+4. **Praise the pet.** In Bo's window, type `Good cat` in the field above the buttons, and press "Praise".
+5. **See what that did.** Go back to "Home" in Ann's window. The diary says `Bo praised this: “Good cat”` under the present hour. In the chart of habits, that activity has grown from 20 to 60, and the key marks the new part of its bar as "Bo's praise".
+
+Biscuit is now likelier to do that again, most of all at this time of day. When it does, the diary will say "Encouraged by Bo". Press Ctrl-C to stop the server. Your pet is kept for the next time that you start it.
 
 ## How a pet works
+Nothing runs while nobody is there. Whenever someone visits, the server works out the hours since the last visit, by these rules.
 - **Parts of the day.** Morning starts at 7:00, afternoon at 12:00, evening at 17:00 and night at 22:00, in the pet's time zone. An hour belongs for good to the part in which it began. The organizer ticks the parts in which each activity is allowed.
-- **Habits.** Each activity starts with a strength of 20. Praise adds 10 to what the pet is doing, in its giver's share for that part of the day. A share counts four times over in its own part, and once in the others. A scolding takes a quarter from the instinct and from every share. Each day a tenth of each share is forgotten, and a scolded habit recovers by 1.
+- **Habits.** Each activity starts with a strength of 20, which is its instinct. Praise adds 10 to what the pet is doing, in its giver's share for that part of the day. A share counts four times over in its own part, and once in the others. A scolding takes a quarter from the instinct and from every share. Each person may praise or scold once in an hour. Each day a tenth of each share is forgotten, and a scolded habit recovers by 1.
 - **Renaming** an activity in Settings changes only its wording. The diary is never rewritten, so the hours that had already begun keep the old name there.
-- **Hunger** rises by 3 an hour, up to 100, and a meal ends it. A treat waits in a jar until the pet isn't full, and then takes away 10.
+- **Hunger** rises by 3 an hour, up to 100, and a meal ends it. A treat waits in a jar until an hour begins in which the pet isn't full, and then takes away 10.
 - **Choosing.** An allowed activity's chance follows its strength in that part of the day, times an urge that depends on its kind and on hunger (share/hunger.stet). While "Sleeps at night" is on, the urge to rest is five times as strong at night. The dice come from the pet's secret seed and the hour's number, so an hour turns out the same whenever it's worked out.
 
-Start reading at src/life.stet and src/upbringing.stet, which are the pet itself. src/state.stet has the data and lists its rules, src/access.stet says who sees what, and the screens are in site/src/.
-
 ## What's proved, and what's only tested
+Stet's compiler proves a rule for every possible input, while a test only tries some. In short, it's proved that praise strengthens only what the pet is doing, that everyone reads the same diary, that it has each hour exactly once, that looking more often changes nothing, and that a guest's only act is to leave a treat. The screens, the limits on meals and treats, and the fairness of the dice are only tested. The rest of this section gives the exact terms.
+
 The proofs are about the server. They cover calls that finish, and take Stet's store and sign-in on trust. Three gaps are shared by many of the rules below:
 - **All that the page does is only tested.** That's what it sends, what it draws, whether a press is a repeat, and whether it's right to say that something worked.
 - **Most rules say what can't happen.** That a fair request is accepted and changes the thing that was asked for, and what a refusal says, are only tested, unless a rule says otherwise.
@@ -80,7 +81,34 @@ The compiler checks that code can only read a pet, its diary and its invitations
 
 **Everything else is only tested.** That includes the limits on meals and treats, the acts, names and clock times on a diary's page, which days are in the week, the activity's name on Home, that no name or note reorders the words around it, and what outsiders can learn from calls that aren't about one pet. src/model.tests compares the whole server with a plain model, through restarts and with the clock set back.
 
-## Stet's parts
+## Finer points
+NOTES.md has a table of who may do what, and the smaller rules that aren't told here.
+
+### Names
+Two people in a household can't take the same name, and nor can two of a pet's activities, whatever its capitals or spacing. Names that only look alike are allowed, such as "Ann" and "Ann.", or one with an invisible character or a letter from another alphabet. Capitals follow Unicode's default rules, so the Turkish "Işık" and "IŞIK" count as different.
+
+### Pressing again after an outage
+The page resends a lost save by itself, and that's never saved twice. If it still hasn't heard after about 40 seconds, it says that the change may or may not have been saved. Pressing again in that tab then goes like this:
+- **It's a repeat** if it's the same act with the same note, in the same hour of both the pet's day and the device's clock. So is the same invitation or adoption, while the link or the pet from the first press is still there. A repeat is saved once, and the page says so.
+- **Anything else is new,** such as an act in a later hour, or a change that has been undone since. If the earlier press was saved, the new one may be stopped once, with a message that it wasn't sent. What was typed stays, and the next press carries it out. Other changes, such as adding an activity or removing someone, always count as new, since making one twice changes nothing more.
+- Once the page has said what became of the first press, or after leaving the screen, a reload or 23 hours, every press is new. So is one in another tab.
+
+### Known limits
+- A guest can pass for someone else by taking a name that only looks like theirs, and an activity's whole name can be an invisible character.
+- Praise stays with an activity when it's renamed, so the diary can say that someone encouraged "biting the postman" when they praised "chasing a ball".
+- An expired invitation takes up one of a household's 40 places until it's withdrawn. A disabled organizer's link still opens, and is only refused when it's accepted.
+- A reload empties the adoption form.
+- The chart has eight colors, so they repeat from the ninth person who praises.
+- On a phone, a message about a name that's one very long word runs off the screen. At 320 pixels wide, two of the labels above the week overlap.
+
+## Working on it
+Start reading at src/life.stet and src/upbringing.stet, which are the pet itself. src/state.stet has the data and leads to its rules, src/access.stet says who sees what, and the screens are in site/src/. AGENTS.md says what to keep in mind as you change it.
+
+    stet test      # runs the tests. With --scripts, it also opens the built server in Chromium.
+    stet prove     # proves the claims
+    stet accept    # records the stored types, after they change
+
+### Stet's parts
 The page uses the starter's look, data_table, dialog, toasts, menus, tooltips, combobox, tabs, avatar and icons. The tabs choose the chart's part of the day. A pet's screens each have their own address, so those are links. The ticks are plain checkboxes and not a MultiSelect, so that all four show at once and each takes one press. Renaming uses the dialog, with a plain field and not a Draft, which would quietly follow a name that another screen has saved. The diary is a timeline in a fixed order, so it isn't a data_table. The questions before a removal send what they said themselves, and not a `Seen`, so that a tick or a link that has been used doesn't stop one. Stet has no part for charts, so those are drawn by hand.
 
 ## Putting it online
