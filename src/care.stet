@@ -7,7 +7,7 @@ import ../share/isolation { isolated }
 import ../share/press { Press }
 import ../share/refusals { moved_on }
 import ./access
-import ./life_rules { follows_from_act_for_claims, is_fair_edit }
+import ./life_rules { follows_from_act, is_fair_edit }
 import ./state { Deed, Pet, State }
 import ./upbringing { max_treats_each, Obstacle }
 import ./visits { present_pet }
@@ -40,7 +40,7 @@ fn tend(edit pet: Pet, person_id: Str, act: Act, seen_habit_id: Int) {
 
   // The rest is what the store's rules ask of an act.
   claim identical(pet, Pet { ..old pet, life: pet.life })
-  claim if succeeds { follows_from_act_for_claims(was, pet.life, person_id, act) }
+  claim if succeeds { follows_from_act(was, pet.life, person_id, act) }
   claim pet.life.has_same_routine(was) and is_fair_edit(was, pet.life)
 
   if act is :praise | :scolding and seen_habit_id != pet.life.doing.habit_id {

@@ -1,12 +1,5 @@
 // What a change may do to a pet's life. `alone` is what time alone would have made of the pet, and
 // `life` is what's being saved. pet_rules.stet asks these of every pet that changes.
-//
-// The store's rules are proved afresh for every mutation, and the prover loses its way if it has to
-// look inside the larger tests each time. So such a test has two more forms, which stand beside it:
-// - `…_for_claims` is opaque, so a proof takes it whole. An edit claims this. It can't be run,
-//   since only a spec function can be opaque.
-// - `…_for_rules` is what a store's rule runs. It claims to give the same answer, which is how the
-//   rule follows from the edit's claim.
 import ../share/act { Act }
 import ../share/activity { Activity }
 import ./habit { Habit, has_one_each }
@@ -77,18 +70,6 @@ pub fn follows_from_act(alone: Life, life: Life, person_id: Str, act: Act) -> Bo
   }
 }
 
-pub spec fn follows_from_act_for_claims(alone: Life, life: Life, person_id: Str, act: Act) -> Bool {
-  opaque
-
-  follows_from_act(alone, life, person_id, act)
-}
-
-pub fn follows_from_act_for_rules(alone: Life, life: Life, person_id: Str, act: Act) -> Bool {
-  claim result == follows_from_act_for_claims(alone, life, person_id, act)
-
-  follows_from_act(alone, life, person_id, act)
-}
-
 // `praised` and `scolded` are the commands' own helpers, so each has claims that say what it does.
 fn shapes_present_habit(alone: Life, life: Life, person_id: Str, act: Act) -> Bool {
   at = alone.habits.find_where(habit => habit.id == alone.doing.habit_id) else return false
@@ -103,7 +84,7 @@ fn shapes_present_habit(alone: Life, life: Life, person_id: Str, act: Act) -> Bo
 
 // Its time zone or its sleep may have changed. Activities may have been given other names or ticks,
 // or removed, or added under ids that have never been used.
-fn is_routine_edit(alone: Life, life: Life) -> Bool {
+pub fn is_routine_edit(alone: Life, life: Life) -> Bool {
   life == Life {
     ..alone,
     zone: life.zone,
@@ -117,25 +98,15 @@ fn is_routine_edit(alone: Life, life: Life) -> Bool {
     })
 }
 
-spec fn is_routine_edit_for_claims(alone: Life, life: Life) -> Bool {
-  opaque
-
-  is_routine_edit(alone, life)
-}
-
-pub fn is_routine_edit_for_rules(alone: Life, life: Life) -> Bool {
-  claim result == is_routine_edit_for_claims(alone, life)
-
-  is_routine_edit(alone, life)
-}
-
 // All that the store's rules ask of an edit to the routine. Each function in routine_edits.stet
 // claims this.
 pub spec fn is_fair_routine_edit(alone: Life, life: Life) -> Bool {
-  is_routine_edit_for_claims(alone, life) and is_fair_edit(alone, life)
+  is_routine_edit(alone, life) and is_fair_edit(alone, life)
 }
 
 // ---- Activities' names
+// This rule is stated once for the edits' claims, and once as code for the store to run. The first
+// is opaque, so that a proof can take it whole, and the second is proved to agree with it.
 
 // Each habit has kept its name, or else no other has it. An earlier release may have saved a pair.
 pub spec fn activities_stay_apart_for_claims(was: [Habit], now: [Habit]) -> Bool {

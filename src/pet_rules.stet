@@ -7,8 +7,8 @@ import ../share/day { Ticks }
 import ./hours { hour_at }
 import ./life { Life, watched_hourly }
 import ./life_rules {
-  activities_stay_apart_for_rules, activities_stay_apart_since_saved, follows_from_act_for_rules,
-  has_no_repeats, is_newborn, is_routine_edit_for_rules, spares_other_habits,
+  activities_stay_apart_for_rules, activities_stay_apart_since_saved, follows_from_act,
+  has_no_repeats, is_newborn, is_routine_edit, spares_other_habits,
 }
 import ./state { Pet, State }
 
@@ -161,7 +161,7 @@ fn only_present_habit_grows(before: State, after: State) -> Bool {
 fn guests_only_leave_treats(before: State, after: State, user_id: Str) -> Bool {
   all_interventions(before, after, (pet_id, alone, life) => match before.standing(pet_id, user_id) {
     some(:organizer) | some(:family) => true
-    some(:guest) => follows_from_act_for_rules(alone, life, user_id, :treat) or life == alone
+    some(:guest) => follows_from_act(alone, life, user_id, :treat) or life == alone
     none => false
   })
 }
@@ -190,7 +190,7 @@ pub fn check_acts(before: State, after: State, edit tx: Tx) {
 fn changes_are_in_diary(before: State, after: State, user_id: Str) -> Bool {
   all_interventions(before, after, (pet_id, alone, life) => {
     has_new_deed(before, after, pet_id, life.hour)
-      or (before.standing(pet_id, user_id) == :organizer and is_routine_edit_for_rules(alone, life))
+      or (before.standing(pet_id, user_id) == :organizer and is_routine_edit(alone, life))
       or life == alone
   })
 }
@@ -212,7 +212,7 @@ fn deeds_take_effect(before: State, after: State) -> Bool {
     deed = row.read(private_rows.read_as(pet_id)) else return false
     was = pet_in(before, pet_id)?.life else return false
     life = pet_in(after, pet_id)?.life else return false
-    follows_from_act_for_rules(left_alone(was, hour), life, deed.person_id, deed.act)
+    follows_from_act(left_alone(was, hour), life, deed.person_id, deed.act)
   })
 
   are_single and are_done
