@@ -1,12 +1,11 @@
 // Adding activities to the list, and removing them. activity_names.tests has what they may be
 // called, routine.tests their ticks, and questions.tests a removal from a screen that's behind.
-import tasks
 import test_tabs { css }
-import server/scenarios { becomes_true, move_clock, wait }
+import server/scenarios { wait }
 import ../share/activity { Activity }
 import ../share/day { all_day }
 import ./account { joined }
-import ./helpers { adopt, bars, care_for, chewing, household, look, napping, typed, whole_diary }
+import ./helpers { adopt, bars, care_for, chewing, household, napping, typed, whole_diary }
 import ./main { play }
 
 with scenarios

@@ -1,12 +1,11 @@
 import test_tabs { css }
-import server/scenarios { kill, move_clock, start, TestClient, wait }
+import server/scenarios { kill, move_clock, start, wait }
 import ../share/day { all_day }
 import ./account { joined, signed_in }
 import ./activities
 import ./care
 import ./helpers {
-  adopt, care_for, chewing, household, is_hourly, look, napping, open_abroad, race, typed,
-  whole_diary,
+  adopt, care_for, chewing, household, is_hourly, napping, open_abroad, race, typed, whole_diary,
 }
 import ./main { play }
 

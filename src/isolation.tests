@@ -2,7 +2,7 @@
 import calls { Edit }
 import test_tabs { BrowserTab, css }
 import unicode
-import server/scenarios { move_clock, TestClient }
+import server/scenarios { move_clock }
 import ../share/act { Act }
 import ../share/activity { Activity, TypedActivity }
 import ../share/day { all_day, by_part }

@@ -1,7 +1,7 @@
 // Telling apart the people in a household.
 import calls { Edit }
 import test_tabs { css }
-import server/scenarios { kill, start, TestClient, wait }
+import server/scenarios { kill, start, TestClient }
 import ../share/profile { Profile }
 import ./account { joined, signed_in }
 import ./helpers {

@@ -3,7 +3,7 @@ import sha256
 import server/scenarios { move_clock }
 import ../share/day { all_day, by_part, Part }
 import ./diary { Line }
-import ./helpers { bars, care_for, Home, is_hourly, look, whole_diary }
+import ./helpers { bars, care_for, is_hourly, look, whole_diary }
 import ./old_disks { play_in_old_household, returning }
 import ./pet_settings
 import ./pets

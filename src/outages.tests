@@ -1,7 +1,7 @@
 // Pressing again in a tab that was never told whether its earlier press had been saved.
 import calls { Edit }
 import test_tabs { BrowserTab, css }
-import server/scenarios { move_clock, TestClient, wait }
+import server/scenarios { move_clock, wait }
 import ../share/act { Act }
 import ../share/profile { Profile }
 import ./account { joined, signed_in }

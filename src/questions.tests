@@ -2,7 +2,7 @@
 import calls { Edit }
 import test_tabs { BrowserTab, css }
 import server/scenarios { TestClient, wait }
-import ../share/activity { Activity, TypedActivity }
+import ../share/activity { TypedActivity }
 import ../share/day { all_day }
 import ../share/profile { Profile }
 import ./account { joined }

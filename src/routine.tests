@@ -1,9 +1,8 @@
 // When a pet can do things: the ticks, its sleep and the parts of its day.
-import calls { CallError }
 import test_tabs { BrowserTab, css }
 import time
 import server/scenarios { move_clock, wait }
-import ../share/activity { Activity, TypedActivity }
+import ../share/activity { Activity }
 import ../share/day { all_day, ByPart, Part }
 import ./account { joined, signed_in }
 import ./activities
