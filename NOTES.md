@@ -59,12 +59,13 @@
 
 ### Names
 - An activity's name has 1 to 50 characters once the spaces at its ends are dropped. A pet's own name only loses ASCII spaces from its ends.
-- Your own name never stands in your way. So two people who already share a name keep it until one changes it, and may respell it, or leave and come back with it. One of two such activities may change its capitals, but can't take the other's spacing. Renaming an activity, or coming back under a new name, frees the old one.
+- Anyone may keep the name that a household knows them by, even if they left with it, and an activity may keep its own. So two people who already share a name keep it until one changes it, and may respell it, or leave and come back with it. One of two such activities may change its capitals, but can't take the other's spacing. Renaming an activity, or coming back under a new name, frees the old one.
 - A person's new name is refused if it's taken in any household that they're now in, and the message names the pet. So is accepting an invitation if their name is taken there. The link isn't used up, and its page says why and lets them change their name.
 - A name or a note is saved with any characters that set the direction of text, but is shown without its overrides, embeddings and isolates. One in Hebrew or Arabic runs right to left within its own place in the line.
 
-### Screens that are out of date
-- Renaming or removing an activity, or deleting a pet, is refused if it no longer has exactly the name that the screen gave, and the refusal gives its present name. A name that was changed and changed back counts as unchanged. If the activity has gone, the organizer is told that. In Rename, what was typed stays, and a button lets her rename it under its present name.
+### Screens
+- No message that appears at the foot of the window covers the navigation, on a phone or anywhere else.
+- Renaming or removing an activity, or deleting a pet, is refused if it no longer has exactly the name that the screen gave, and the refusal gives its present name. A name that was changed and changed back counts as unchanged. If the activity has gone, the organizer is told that. In Rename, what was typed stays, and a button lets the organizer rename it under its present name.
 - The question before a person is removed says how many invitations still work. If a working link wasn't among those, nothing happens, and it's asked again with the new count. If the person had already gone, it's refused, and the organizer is told how many links still work. A change of their name doesn't stop it, or they could dodge it that way.
 
 ### Households
@@ -72,4 +73,3 @@
 - A member who opens an invitation doesn't use it up. No invitation works while the organizer's account is disabled.
 - The organizer can't leave until they've handed the job to someone else. Handing over withdraws all of that pet's invitations, as removing someone does, but leaving by choice withdraws none. A link that's made afterward works for anyone, the removed person included.
 - When someone leaves, their praise, their treats and their part in the diary stay, under the name that they left with. If an early release didn't save that name, the one that they have when the server next starts is kept in its place.
-- No message that appears at the foot of the window covers the navigation, on a phone or anywhere else.

@@ -11,7 +11,7 @@ You need Stet, and Node 22.15 or later. Start the server from this folder, and l
 
 1. **Create an account.** Open http://127.0.0.1:8081 and press "Create an account". Enter the email `ann@example.com`, the name `Ann` and a password such as `purring-teapot`, and press "Join". No mail is really sent, so copy the code from the mail that the server prints in your terminal. Enter it, and press "Join" again.
 2. **Adopt a pet.** Press "Adopt a pet", name it `Biscuit`, keep the suggested activities, and press "Bring it home". Its Home screen says what it's doing this hour, such as "Biscuit is napping".
-3. **Invite someone.** Go to "Household", type `Bo` under "Who is it for?", and press "Make a link" and then "Copy". Open that link in a private window, so that Ann stays signed in. Create an account there as before, with `bo@example.com` and the name `Bo`, and press "Accept the invitation".
+3. **Invite someone.** Go to "Household", type `Bo` under "Who is it for?", and press "Make a link" and then "Copy". A link works once, for whoever has it, and lasts 14 days. Open it in a private window, so that Ann stays signed in. Create an account there as before, with `bo@example.com` and the name `Bo`, and press "Accept the invitation".
 4. **Praise the pet.** In Bo's window, type `Good cat` in the field above the buttons, and press "Praise".
 5. **See what that did.** Go back to "Home" in Ann's window. The diary says `Bo praised this: “Good cat”` under the present hour. In the chart of habits, that activity has grown from 20 to 60, and the key marks the new part of its bar as "Bo's praise".
 
